@@ -1,0 +1,114 @@
+// Everyone in the network. No change is accepted that would cut someone off from the company.
+import json { Json }
+import time { Date }
+import unicode
+import ./lines { People }
+import ./person { Id, Person, Transfer }
+
+pub type Refusal =
+  | name_taken(Text)
+  | unknown_person
+  | loop_on(Date)
+  | has_team(Text)
+  | has_activity(Text)
+
+pub data Move { person: Id, to: Id? }
+
+pub type Network { pub readonly people: People = Map() } where lines.broken_day(people) is none
+pub Network is Json
+
+pub const empty = Network {}
+
+pub fn Network.person(self, id: Id) -> read Person {
+  @people.get(id) else panic("nobody has that id")
+}
+
+// Returns this person, their supervisor on that day, and so on to the top.
+pub fn Network.line(self, id: Id, day: Date) -> List<Id> {
+  require @people.has(id)
+  claim lines.is_line(result, @people, id, day)
+
+  prove lines.is_whole_on(@people, day)
+  found = lines.climb(@people, id, day)
+  prove found is not none
+  found else panic("every line reaches the company")
+}
+
+// Pasted activity names its agents, so no two people may have the same name.
+pub fn name_key(name: Str) -> Text { unicode.name_key(name.words().list().join(" ")) }
+
+pub fn Network.ids_by_name(self) -> Map<Text, Id> {
+  Map.of(@people.keys(), id => (name_key(@person(id).name), id))
+}
+
+fn checked(take people: People) -> Network {
+  if lines.broken_day(people) is some(day) { fail Refusal.loop_on(day) }
+  Network { people }
+}
+
+fn Network.check_known(self, id: Id?) {
+  if id is some(known) and not @people.has(known) { fail Refusal.unknown_person }
+}
+
+pub fn Network.next_id(self) -> Id { (@people.keys().max() else 0) + 1 }
+
+// Adds these people, or replaces those who have the same ids.
+pub fn Network.with_people(self, changed: People) -> Network {
+  var people = @people
+  for id, person in changed { people[id] = person }
+
+  var names = Set<Text>()
+  for _, person in people {
+    if not names.add(name_key(person.name)) { fail Refusal.name_taken(person.name) }
+    if person.first_supervisor is some(id) and not people.has(id) { fail Refusal.unknown_person }
+  }
+
+  checked(people)
+}
+
+pub fn Network.with_person(self, id: Id, take person: Person) -> Network {
+  var changed = People()
+  changed[id] = person
+  @with_people(changed)
+}
+
+// The moves are made together, so two people can trade places.
+pub fn Network.with_moves(self, moves: [Move], from: Date) -> Network {
+  // What happened before that date is credited as it was.
+  claim if succeeds {
+    every id, before in @people {
+      result.people.get(id) is some(after) and every day: Date {
+        if day < from { after.supervisor_on(day) == before.supervisor_on(day) }
+      }
+    }
+  }
+
+  var people = @people
+  for move in moves {
+    invariant every id, before in @people {
+      people.get(id) is some(after) and every day: Date {
+        if day < from { after.supervisor_on(day) == before.supervisor_on(day) }
+      }
+    }
+
+    @check_known(move.to)
+    person = people.get(move.person) else fail Refusal.unknown_person
+    people[move.person] = person.with_transfer(Transfer { from, to: move.to })
+  }
+
+  checked(people)
+}
+
+pub fn Network.without_transfer(self, id: Id, from: Date) -> Network {
+  @check_known(id)
+  @with_person(id, @person(id).without_transfer(from))
+}
+
+pub fn Network.without_person(self, id: Id) -> Network {
+  @check_known(id)
+  if @people.any((_, other) => other.has_reported_to(id)) {
+    fail Refusal.has_team(@person(id).name)
+  }
+
+  checked(@people.filter((other, _) => other != id))
+}

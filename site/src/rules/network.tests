@@ -1,0 +1,48 @@
+import json
+import ./helpers { ada, bayo, march, moved, pat, sade, sani, small_network }
+
+test "a line follows each supervisor on that day" {
+  after = moved(moved(small_network(), ada, sani, 10), sani, none, 20)
+  expect after.line(ada, march(9)) == [ada, sade, pat]
+  expect after.line(ada, march(10)) == [ada, sani, pat]
+  expect after.line(ada, march(20)) == [ada, sani]
+}
+
+test "nobody can report to themselves, or to their own team" {
+  expect moved(small_network(), sade, sade, 10) fails Refusal.loop_on(_)
+  expect moved(small_network(), pat, ada, 10) fails Refusal.loop_on(_)
+}
+
+test "a transfer is refused if it would close a loop with a later one" {
+  planned = moved(small_network(), sani, sade, 20)
+  expect moved(planned, sade, sani, 10) fails Refusal.loop_on(Date { day: 20, .. })
+}
+
+test "a transfer can't be taken back if a later one depends on it" {
+  swapped = moved(moved(small_network(), sade, none, 10), pat, sade, 20)
+  expect swapped.without_transfer(sade, march(10)) fails Refusal.loop_on(Date { day: 20, .. })
+}
+
+test "two people can trade places on one day" {
+  moves = [Move { person: pat, to: sade }, Move { person: sade, to: none }]
+  expect small_network().with_moves(moves, march(5)).line(bayo, march(5)) == [bayo, sani, pat, sade]
+}
+
+test "a name can't be used twice, however it's typed" {
+  first = small_network().with_person(6, Person { name: "Ngozi Eze", role: :agent })
+  expect first.with_person(7, Person { name: "ngozi  EZE", role: :agent }) fails Refusal.name_taken(
+    _
+  )
+}
+
+test "someone who has ever had a team stays" {
+  expect moved(small_network(), ada, sani, 1).without_person(sade) fails Refusal.has_team("Sade")
+  expect small_network().without_person(ada).people.keys() == [pat, sade, sani, bayo]
+}
+
+test "a saved network with a loop in it isn't read" {
+  saved = json.encode(small_network())
+  expect json.try_decode<Network>(saved) == small_network()
+  looped = saved.replace(`"first_supervisor":1`, `"first_supervisor":4`)
+  expect json.try_decode<Network>(looped) is none
+}
