@@ -1,7 +1,9 @@
 import time { Date }
 import ./lines { People }
 import ./network { Move, Network }
+import ./payout { Entry }
 import ./person { Id, Person, Role }
+import ./plan { Plan, Tier }
 
 pub fn march(day: Int) -> Date { Date.of(2027, 3, day) else panic("March has no such day") }
 
@@ -25,3 +27,19 @@ pub fn small_network() -> Network {
 pub fn moved(before: Network, person: Id, to: Id?, day: Int) -> Network {
   before.with_moves([Move { person, to }], march(day))
 }
+
+// The rate is 40%, then 55% from 1,000 kobo, and 70% from 3,000.
+pub const small_plan = Plan {
+  tiers: [
+    Tier { from: 0, rate: 4_000 },
+    Tier { from: 1_000, rate: 5_500 },
+    Tier { from: 3_000, rate: 7_000 },
+  ],
+}
+
+pub const small_month: List<Entry> = [
+  Entry { date: march(9), agent: ada, amount: 900, fee: 1_000 },
+  Entry { date: march(10), agent: ada, amount: 300, fee: 200 },
+  Entry { date: march(12), agent: bayo, amount: 600, fee: 400 },
+  Entry { date: march(15), agent: sade, amount: 1_500, fee: 100 },
+]

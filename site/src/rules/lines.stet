@@ -14,6 +14,21 @@ pub spec fn is_line(line: [Id], people: People, id: Id, day: Date) -> Bool {
   }
 }
 
+pub spec fn has_no_repeats(line: [Id]) -> Bool {
+  every upper in 0..line.size {
+    every lower in 0..upper { line[lower] != line[upper] }
+  }
+}
+
+// If two places on a line had the same person, so would the two above them, and so on past its end.
+pub proof fn places_differ(line: [Id], people: People, id: Id, day: Date, lower: Int, upper: Int) {
+  require is_line(line, people, id, day) and 0 <= lower < upper < line.size
+  claim line[lower] != line[upper]
+  decreases line.size - upper
+
+  if upper + 1 < line.size { places_differ(line, people, id, day, lower + 1, upper + 1) }
+}
+
 pub spec fn reaches_company(people: People, next: Id?, day: Date, steps: Size) -> Bool {
   id = next else return true
   person = people.get(id) else return false

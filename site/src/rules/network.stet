@@ -26,12 +26,17 @@ pub fn Network.person(self, id: Id) -> read Person {
 // Returns this person, their supervisor on that day, and so on to the top.
 pub fn Network.line(self, id: Id, day: Date) -> List<Id> {
   require @people.has(id)
-  claim lines.is_line(result, @people, id, day)
+  claim lines.is_line(result, @people, id, day) and lines.has_no_repeats(result)
 
   prove lines.is_whole_on(@people, day)
   found = lines.climb(@people, id, day)
   prove found is not none
-  found else panic("every line reaches the company")
+  line = found else panic("every line reaches the company")
+  prove every upper in 0..line.size, lower in 0..upper { line[lower] != line[upper] } by {
+    lines.places_differ(line, @people, id, day, lower, upper)
+  }
+
+  line
 }
 
 // Pasted activity names its agents, so no two people may have the same name.

@@ -1,0 +1,135 @@
+// Settles a month: whose branch each row counts toward, the rates that follow, and who is paid
+// what.
+import json { Json }
+import time { Date }
+import ./lines
+import ./money { Kobo, Rate }
+import ./network { Network }
+import ./person { Id }
+import ./plan { Plan }
+import ./split { Split }
+
+// A row of activity, which may be one transaction or a day's total. The amount counts toward
+// volume, and the fee is what's divided.
+pub data Entry { date: Date, agent: Id, amount: Kobo, fee: Kobo }
+pub Entry is Json
+
+// A row with the people it's credited to, from its agent upward.
+pub data Route { entry: Entry, line: List<Id> }
+
+pub data Credit { entry: Entry, line: List<Id>, split: Split }
+  where split.shares.size == line.size and split.fee == entry.fee
+
+// Someone who isn't in it has a total of 0.
+pub type Totals = Map<Id, Int>
+
+pub fn total_of(totals: Totals, id: Id) -> Int { totals.get(id) else 0 }
+
+pub data Payout {
+  plan: Plan,
+  credits: List<Credit>,
+  volumes: Totals,
+  earnings: Totals,
+  company: Int,
+}
+
+pub fn Payout.volume(self, id: Id) -> Int { total_of(@volumes, id) }
+pub fn Payout.rate(self, id: Id) -> Rate { @plan.rate(@volume(id)) }
+pub fn Payout.earned(self, id: Id) -> Int { total_of(@earnings, id) }
+pub fn Payout.fees(self) -> Int { @credits.sum(credit => Int(credit.entry.fee)) }
+
+spec fn counted_toward(id: Id, line: [Id], entry: Entry) -> Int {
+  if line.has(id) { entry.amount } else { 0 }
+}
+
+spec fn paid_to(id: Id, credit: Credit) -> Int {
+  range_list(0, credit.line.size)
+    .sum(at => if credit.line[at] == id { credit.split.shares[at].kobo } else { 0 })
+}
+
+fn branch_volumes(routes: [Route]) -> Totals {
+  proved require every route in routes { lines.has_no_repeats(route.line) }
+  claim every id: Id {
+    total_of(result, id) == routes.sum(route => counted_toward(id, route.line, route.entry))
+  }
+
+  var volumes = Totals()
+  for route in routes {
+    for id in route.line { volumes.get_or_insert(id, 0) += route.entry.amount }
+  }
+
+  volumes
+}
+
+fn pay(edit earnings: Totals, credit: Credit) {
+  claim every id: Id {
+    total_of(earnings, id) == total_of(old earnings, id) + paid_to(id, credit)
+  }
+
+  claim every id: Id { total_of(earnings, id) >= total_of(old earnings, id) }
+  claim earnings.values().sum() + credit.split.company
+    == (old earnings).values().sum() + credit.entry.fee
+
+  for at, share in credit.split.shares {
+    invariant earnings.values().sum()
+      == (old earnings).values().sum() + credit.split.shares[..at].sum(it => it.kobo)
+
+    earnings.get_or_insert(credit.line[at], 0) += share.kobo
+  }
+}
+
+// Each share is for the gap between its owner's rate and the highest rate below them on the line.
+spec fn is_fairly_split(credit: Credit, plan: Plan, volumes: Totals) -> Bool {
+  rates = credit.line.map(id => plan.rate(total_of(volumes, id)))
+  every at, share in credit.split.shares { split.is_fair(share, credit.entry.fee, rates, at) }
+}
+
+fn credit_for(route: Route, plan: Plan, volumes: Totals) -> Credit {
+  claim result.entry == route.entry and result.line == route.line
+  claim is_fairly_split(result, plan, volumes)
+
+  rates = route.line.map(id => plan.rate(total_of(volumes, id)))
+  Credit { entry: route.entry, line: route.line, split: split.divide(route.entry.fee, rates) }
+}
+
+// The entries are those of one month.
+pub fn settle(network: Network, plan: Plan, entries: [Entry]) -> Payout {
+  require every entry in entries { network.people.has(entry.agent) }
+
+  // Each row is credited once, along the line that was in force on its date.
+  claim result.credits.map(credit => credit.entry) == entries
+  claim every credit in result.credits {
+    lines.is_line(credit.line, network.people, credit.entry.agent, credit.entry.date)
+  }
+
+  // Those rows make up each branch's volume, and that sets the rates that divide each fee.
+  claim every id: Id {
+    result.volume(id) == result.credits.sum(credit => counted_toward(id, credit.line, credit.entry))
+  }
+
+  claim result.plan == plan
+  claim every credit in result.credits { is_fairly_split(credit, plan, result.volumes) }
+
+  // People earn just their own shares, nobody owes anything, and no kobo is lost or made up.
+  claim every id: Id {
+    result.earned(id) == result.credits.sum(credit => paid_to(id, credit))
+  }
+
+  claim result.company >= 0 and every id: Id { result.earned(id) >= 0 }
+  claim result.earnings.values().sum() + result.company == entries.sum(entry => entry.fee)
+
+  routes = entries.map(entry => Route { entry, line: network.line(entry.agent, entry.date) })
+  volumes = branch_volumes(routes)
+  var credits = List<Credit>()
+  for route in routes { credits.push(credit_for(route, plan, volumes)) }
+
+  var earnings = Totals(), company = 0
+  for at, credit in credits {
+    invariant earnings.values().sum() + company == entries[..at].sum(entry => entry.fee)
+
+    pay(edit earnings, credit)
+    company += credit.split.company
+  }
+
+  Payout { plan, credits, volumes, earnings, company }
+}
