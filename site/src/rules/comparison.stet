@@ -1,0 +1,37 @@
+// Who gains and who loses between two ways of settling the same month.
+import ./money { Rate }
+import ./payout { Payout }
+import ./person { Id }
+
+pub data Standing { volume: Int, rate: Rate, earned: Int }
+
+pub fn standing(paid: Payout, id: Id) -> Standing {
+  Standing { volume: paid.volume(id), rate: paid.rate(id), earned: paid.earned(id) }
+}
+
+pub data Change { key person: Id, before: Standing, after: Standing }
+
+pub fn Change.gain(self) -> Int { @after.earned - @before.earned }
+
+pub fn Change.matters(self) -> Bool { @gain() != 0 or @before.rate != @after.rate }
+
+// Lists everyone whose rate or earnings differ, with the greatest gain first.
+pub fn changes(people: [Id], before: Payout, after: Payout) -> List<Change> {
+  claim every id in people {
+    is_same = after.earned(id) == before.earned(id) and after.rate(id) == before.rate(id)
+    is_same or any change in result { change.person == id }
+  }
+
+  claim every change in result {
+    change.before == standing(before, change.person)
+      and change.after == standing(after, change.person)
+  }
+
+  everyone = people.map(id => Change {
+    person: id,
+    before: standing(before, id),
+    after: standing(after, id),
+  })
+
+  everyone.filter(change => change.matters()).sorted_by(change => -change.gain())
+}
