@@ -1,0 +1,16 @@
+.app { --gutter: max(1rem, (100vw - 84rem) / 2) }
+
+.masthead {
+  display: flex;
+  flex-wrap: wrap;
+  align-items: center;
+  gap: 0 1.5rem;
+  min-height: 3.5rem;
+  padding-inline: var(--gutter);
+  color: white;
+  background: var(--forest);
+}
+
+h1 { margin: 0; display: flex; align-items: center; gap: 0.4rem; font-size: 1.35rem; color: inherit }
+h1 img { width: 2.1rem }
+main { display: grid; grid-template-columns: minmax(0, 1fr); gap: 1rem; padding: 1rem var(--gutter) 3rem }

@@ -1,0 +1,37 @@
+// A small book whose figures are easy to work out by hand, and ways to read them off the page.
+//
+// The rate is 40%, then 55% from ₦1m of volume, and 70% from ₦3m.
+//
+//     Pat (₦3.3m, 70%)
+//       Sade (₦2.7m, 55%) handled ₦1.5m on 15 March, for a fee of ₦100
+//         Ada (₦1.2m, 55%) handled ₦900,000 on the 9th for ₦1,000, and ₦300,000 on the 10th for ₦200
+//       Sani (₦600,000, 40%)
+//         Bayo (₦600,000, 40%) handled ₦600,000 on the 12th, for ₦400
+import json
+import test_tabs { BrowserTab, css, open_blank_tab }
+import ./rules/book { Book }
+import ./rules/helpers { march, small_month, small_network, small_plan }
+import ./rules/payout { Entry }
+import ./rules/plan { Plan, Tier }
+
+pub fn small_book() -> Book {
+  tiers = small_plan.tiers.map(tier => Tier { ..tier, from: tier.from * 100_000 })
+  entries = small_month.map(it => Entry { ..it, amount: it.amount * 100_000, fee: it.fee * 100 })
+  Book { network: small_network(), entries }.with_plan(march(1).year_month(), Plan { tiers })
+}
+
+pub fn open_with(saved: Book) -> BrowserTab {
+  tab = open_blank_tab()
+  tab.store(:local, "book", json.encode(saved))
+  tab.visit("/")
+  tab
+}
+
+// Returns the names in the outline, each after a dash for every person above them.
+pub fn outline(tab: BrowserTab) -> List<Text> {
+  tab.texts(css(".outline .name")).map(name => {
+    level = tab.attribute(css("[role=treeitem]", showing: name), "aria-level")?.to_int()
+      else panic("a row has a level")
+    "{"-".repeat(level - 1)}{name}"
+  })
+}

@@ -1,0 +1,53 @@
+// How sums, rates and dates are written. They're the same on every device, so that a statement
+// reads alike for the person who prints it and the person who is paid.
+import time { Date, YearMonth }
+import ../rules/money { kobo_per_naira }
+
+pub fn naira(kobo: Int) -> Text {
+  sign = if kobo < 0 { "−" } else { "" }
+  size = kobo.abs()
+  "{sign}₦{(size / kobo_per_naira).with_commas()}.{(size % kobo_per_naira).zero_pad(2)}"
+}
+
+pub fn gain(kobo: Int) -> Text {
+  if kobo > 0 { "+{naira(kobo)}" } else { naira(kobo) }
+}
+
+fn hundredths(count: Int) -> Text {
+  (ones, rest) = (count / 100, count % 100)
+  if rest == 0 { return ones.with_commas() }
+  if rest % 10 == 0 {
+    "{ones.with_commas()}.{rest / 10}"
+  } else {
+    "{ones.with_commas()}.{rest.zero_pad(2)}"
+  }
+}
+
+// It rounds down, so a branch never seems to have reached a tier that it has missed.
+pub fn short_naira(kobo: Int) -> Text {
+  whole_naira = kobo / kobo_per_naira
+  if whole_naira >= 1_000_000_000 { return "₦{hundredths(whole_naira / 10_000_000)}bn" }
+  if whole_naira >= 1_000_000 { return "₦{hundredths(whole_naira / 10_000)}m" }
+  "₦{whole_naira.with_commas()}"
+}
+
+pub fn percent(rate: Int) -> Text { "{hundredths(rate)}%" }
+
+pub fn month(it: YearMonth) -> Text { "{time.month_names[it.month - 1]} {it.year}" }
+
+pub fn day(date: Date) -> Text { "{date.day} {time.month_names[date.month - 1][..3]}" }
+
+pub fn date(it: Date) -> Text { "{day(it)} {it.year}" }
+
+test "money keeps every kobo" {
+  expect [0, 5, 123_456_789, -250].map(naira) == ["₦0.00", "₦0.05", "₦1,234,567.89", "−₦2.50"]
+  expect [100, 0, -100].map(gain) == ["+₦1.00", "₦0.00", "−₦1.00"]
+}
+
+test "a short sum is never rounded up" {
+  expect [99_999_999, 500_000_000, 1_199_999_999, 150_000_000_000].map(short_naira)
+    == ["₦999,999", "₦5m", "₦11.99m", "₦1.5bn"]
+}
+
+expect [4_000, 5_750, 5, 10_000].map(percent) == ["40%", "57.5%", "0.05%", "100%"]
+expect date(Date { year: 2026, month: 12, day: 5 }) == "5 Dec 2026"

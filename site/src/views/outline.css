@@ -1,0 +1,29 @@
+.outline { container-type: inline-size; padding: 0 0.5rem 0.5rem }
+
+.line {
+  display: grid;
+  grid-template-columns: minmax(0, 1fr) 7rem 7.5rem 8.5rem;
+  align-items: center;
+  gap: 0.5rem;
+  width: 100%;
+}
+
+.heading { padding: 0.7rem 0.75rem 0.5rem; font-size: 0.78rem; color: var(--muted-foreground) }
+.who { display: flex; align-items: center; gap: 0.5rem; min-width: 0 }
+.who .name, .who small { overflow: hidden; text-overflow: ellipsis; white-space: nowrap }
+.who small { flex: 1 1 0; color: var(--muted-foreground) }
+.volume, .rate, .earned { text-align: end; white-space: nowrap }
+.volume { color: var(--muted-foreground) }
+
+.outline :global(.tree-row) { min-height: 2.35rem; padding-inline-end: 0.75rem; gap: 0; cursor: grab }
+.outline :global(.tree-text) { flex: 1; min-width: 0 }
+.outline :global(.tree-row[aria-expanded]) .name { font-weight: 600 }
+
+/* A faint line runs down from each supervisor, through the indents of their team. */
+.outline :global(.tree-row) {
+  --indent: 1.5rem;
+  padding-inline-start: calc(var(--depth) * var(--indent) + 0.25rem);
+  background-image: repeating-linear-gradient(to right, transparent 0 0.9rem, var(--border) 0.9rem calc(0.9rem + 1px), transparent calc(0.9rem + 1px) var(--indent));
+  background-size: calc(var(--depth) * var(--indent)) 100%;
+  background-repeat: no-repeat;
+}

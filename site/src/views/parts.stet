@@ -1,0 +1,15 @@
+// Small pieces that several views share.
+import avatar { Avatar }
+import ../rules/money { Rate }
+import ../rules/person { Person }
+import ../text/words
+
+// The style sheet colors a face by its role.
+pub view Face(member: Person) {
+  <Avatar name={member.name} class="face" data-role={member.role} aria-hidden="true"/>
+}
+
+// A higher rate has a deeper color.
+pub view RateBadge(rate: Rate) {
+  <span class="rate-badge" style.--rate={rate}>{words.percent(rate)}</span>
+}
