@@ -1,10 +1,11 @@
-import ./views/outline { Outline }
+import ./views/network_screen { NetworkScreen }
+import ./views/summary { Summary }
 
 view Page() {
   <div class="app">
     <header class="masthead">
       <h1><img src="/icon.svg" alt=""/>"Up the Line"</h1>
     </header>
-    <main><Outline/></main>
+    <main><Summary/><NetworkScreen/></main>
   </div>
 }

@@ -10,7 +10,7 @@
 import json
 import test_tabs { BrowserTab, css, open_blank_tab }
 import ./rules/book { Book }
-import ./rules/helpers { march, small_month, small_network, small_plan }
+import ./rules/helpers { bayo, march, moved, sade, small_month, small_network, small_plan }
 import ./rules/payout { Entry }
 import ./rules/plan { Plan, Tier }
 
@@ -34,4 +34,14 @@ pub fn outline(tab: BrowserTab) -> List<Text> {
       else panic("a row has a level")
     "{"-".repeat(level - 1)}{name}"
   })
+}
+
+// Returns the lengths of a chart's bars, as they're written in their styles.
+pub fn styles(tab: BrowserTab, selectors: [Text]) -> List<Text> {
+  selectors.map(selector => tab.attribute(css(selector), "style") else "")
+}
+
+// Bayo has joined Sade on 12 March, the day of his only sale.
+pub fn book_with_transfer() -> Book {
+  Book { ..small_book(), network: moved(small_network(), bayo, sade, 12) }
 }

@@ -3,6 +3,7 @@ import locale
 import storage
 import time { Date }
 import ../rules/book { Book }
+import ../rules/person { Id }
 import ../sample
 
 live saved = storage.slot("book", sample.book())
@@ -13,6 +14,20 @@ pub var day = opening_day(@ledger)
 pub live month = @day.year_month()
 
 pub live payout = @ledger.settle(@month)
+
+var chosen: Id? = none
+
+pub live selected = if @chosen is some(id) and @ledger.network.people.has(id) {
+  some(id)
+} else {
+  none
+}
+
+pub fn select(id: Id?) { @chosen = id }
+
+pub fn go_to(date: Date) { @day = date }
+
+pub fn step_month(count: Int) { @day = @day.plus_months(count) else @day }
 
 // The page opens in the middle of the latest month that has activity, or else today.
 fn opening_day(opened: Book) -> Date {

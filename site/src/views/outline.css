@@ -22,7 +22,7 @@
 /* A faint line runs down from each supervisor, through the indents of their team. */
 .outline :global(.tree-row) {
   --indent: 1.5rem;
-  padding-inline-start: calc(var(--depth) * var(--indent) + 0.25rem);
+  padding-inline-start: calc(var(--depth) * 0.5rem + 0.25rem);
   background-image: repeating-linear-gradient(to right, transparent 0 0.9rem, var(--border) 0.9rem calc(0.9rem + 1px), transparent calc(0.9rem + 1px) var(--indent));
   background-size: calc(var(--depth) * var(--indent)) 100%;
   background-repeat: no-repeat;

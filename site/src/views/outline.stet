@@ -24,9 +24,15 @@ fn outline_of(network: Network, day: Date) -> trees.Tree {
 
 pub view Outline() {
   live outline = outline_of(desk.ledger.network, desk.day)
-  live tree = tree_view.tree(@outline, selects_branches: true)
+  live selected = desk.selected.map(id => "{id}")
+  live tree = tree_view.tree(
+    @outline,
+    selected: @selected,
+    selects_branches: true,
+    on.select: desk.select(value.to_int()),
+  )
 
-  <section class="outline card" aria-label="Outline">
+  <section class="outline" aria-label="Outline">
     <div class="line heading" aria-hidden="true">
       <span>"The line on {words.day(desk.day)}"</span>
       <span class="volume">"Branch volume"</span>

@@ -13,3 +13,8 @@ pub view Face(member: Person) {
 pub view RateBadge(rate: Rate) {
   <span class="rate-badge" style.--rate={rate}>{words.percent(rate)}</span>
 }
+
+// Returns a length for a chart, as a percentage of its room.
+pub fn percent_of(part: Int, all: Int) -> F64 {
+  if all == 0 { 0.0 } else { (10_000.0 * F64(part) / F64(all)).round() / 100.0 }
+}
