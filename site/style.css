@@ -20,3 +20,12 @@ body { background: var(--paper); font-variant-numeric: tabular-nums }
 [data-role="company"] { --role: light-dark(#8a938d, #77817b) }
 
 .card { background: var(--card); min-width: 0 }
+
+/* A panel is a column of short sections, each under a small heading. */
+.panel { display: grid; grid-template-columns: minmax(0, 1fr); gap: 1rem; padding: 1.1rem 1.25rem }
+.panel :is(h2, h3, p) { margin: 0 }
+.panel h2 { font-family: var(--font-heading); font-size: 1.35rem }
+.panel h3 { font-size: 0.75rem; font-weight: 600; letter-spacing: 0.05em; text-transform: uppercase; color: var(--muted-foreground) }
+.panel > section { display: grid; grid-template-columns: minmax(0, 1fr); gap: 0.5rem }
+.bare { margin: 0; padding: 0; list-style: none }
+.bare > li { margin: 0 }

@@ -1,3 +1,4 @@
+import widgets/toasts
 import ./views/network_screen { NetworkScreen }
 import ./views/summary { Summary }
 
@@ -7,5 +8,6 @@ view Page() {
       <h1><img src="/icon.svg" alt=""/>"Up the Line"</h1>
     </header>
     <main><Summary/><NetworkScreen/></main>
+    <toasts.ToastList/>
   </div>
 }

@@ -45,3 +45,12 @@ pub fn styles(tab: BrowserTab, selectors: [Text]) -> List<Text> {
 pub fn book_with_transfer() -> Book {
   Book { ..small_book(), network: moved(small_network(), bayo, sade, 12) }
 }
+
+pub fn row_of(name: Str) -> Text { css(".outline .name", text: name) }
+
+pub fn transfer(tab: BrowserTab, name: Str, to: Str, day: Int) {
+  tab.type("Day of the month", "{day}")
+  tab.drag(row_of(name), row_of(to))
+}
+
+pub fn earnings(tab: BrowserTab) -> List<Text> { tab.texts(css("[data-person] .earned")) }

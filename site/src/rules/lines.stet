@@ -63,7 +63,8 @@ pub fn climb(people: People, id: Id, day: Date) -> List<Id>? {
   line
 }
 
-const first_day = Date { year: 0, month: 1, day: 1 }
+// First supervisors are in force from this day.
+pub const first_day = Date { year: 0, month: 1, day: 1 }
 
 spec fn has_every_change(days: Set<Date>, people: People) -> Bool {
   days.has(first_day) and every _, person in people {

@@ -51,8 +51,11 @@ fn checked(take people: People) -> Network {
   Network { people }
 }
 
+// The company, which is none, is always there.
+pub fn Network.knows(self, id: Id?) -> Bool { @people.has(id else return true) }
+
 fn Network.check_known(self, id: Id?) {
-  if id is some(known) and not @people.has(known) { fail Refusal.unknown_person }
+  if not @knows(id) { fail Refusal.unknown_person }
 }
 
 pub fn Network.next_id(self) -> Id { (@people.keys().max() else 0) + 1 }

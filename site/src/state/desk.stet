@@ -3,6 +3,7 @@ import locale
 import storage
 import time { Date }
 import ../rules/book { Book }
+import ../rules/network { Refusal }
 import ../rules/person { Id }
 import ../sample
 
@@ -22,6 +23,9 @@ pub live selected = if @chosen is some(id) and @ledger.network.people.has(id) {
 } else {
   none
 }
+
+// Saves a change to the book. A change that's refused leaves it as it was.
+pub fn change(revise: pure fn(Book) -> Book fails Refusal) { @saved.change(it => it = revise(it)) }
 
 pub fn select(id: Id?) { @chosen = id }
 

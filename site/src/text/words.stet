@@ -1,7 +1,10 @@
 // How sums, rates and dates are written. They're the same on every device, so that a statement
 // reads alike for the person who prints it and the person who is paid.
 import time { Date, YearMonth }
+import ../rules/lines
 import ../rules/money { kobo_per_naira }
+import ../rules/network { Network, Refusal }
+import ../rules/person { Id }
 
 pub fn naira(kobo: Int) -> Text {
   sign = if kobo < 0 { "−" } else { "" }
@@ -38,6 +41,22 @@ pub fn month(it: YearMonth) -> Text { "{time.month_names[it.month - 1]} {it.year
 pub fn day(date: Date) -> Text { "{date.day} {time.month_names[date.month - 1][..3]}" }
 
 pub fn date(it: Date) -> Text { "{day(it)} {it.year}" }
+
+pub fn supervisor(network: Network, id: Id?) -> Text {
+  if id is some(known) { network.person(known).name } else { "the company" }
+}
+
+pub fn refusal(reason: Refusal) -> Text {
+  match reason {
+    :name_taken(name) =>
+      "Two people would be called {name}. Add a town or a number to tell them apart."
+    :unknown_person => "Someone in this change is no longer in the network."
+    :loop_on(from) if from == lines.first_day => "That would put someone under their own team."
+    :loop_on(from) => "That would put someone under their own team on {date(from)}."
+    :has_team(name) => "{name} can’t be removed, since others report to them on some date."
+    :has_activity(name) => "{name} can’t be removed while they have activity."
+  }
+}
 
 test "money keeps every kobo" {
   expect [0, 5, 123_456_789, -250].map(naira) == ["₦0.00", "₦0.05", "₦1,234,567.89", "−₦2.50"]

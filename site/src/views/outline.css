@@ -11,10 +11,16 @@
 .heading { padding: 0.7rem 0.75rem 0.5rem; font-size: 0.78rem; color: var(--muted-foreground) }
 .who { display: flex; align-items: center; gap: 0.5rem; min-width: 0 }
 .who .name, .who small { overflow: hidden; text-overflow: ellipsis; white-space: nowrap }
-.who small { flex: 1 1 0; color: var(--muted-foreground) }
-.volume, .rate, .earned { text-align: end; white-space: nowrap }
+.who small { flex: 0 1000 auto; color: var(--muted-foreground) }
+.volume, .rate, .pay { text-align: end; white-space: nowrap }
 .volume { color: var(--muted-foreground) }
 
+.pay { display: grid; line-height: 1.15 }
+.pay small { font-size: 0.75rem }
+
+.transfer { display: inline-flex; flex: none; align-items: center; gap: 0.25rem; padding: 0 0.45rem; border-radius: 1rem; font-size: 0.72rem; color: var(--warning); background: var(--warning-soft) }
+
+.outline :global(.tree-row):has(.moving) { background-color: var(--warning-soft); box-shadow: inset 0 0 0 1px var(--gold) }
 .outline :global(.tree-row) { min-height: 2.35rem; padding-inline-end: 0.75rem; gap: 0; cursor: grab }
 .outline :global(.tree-text) { flex: 1; min-width: 0 }
 .outline :global(.tree-row[aria-expanded]) .name { font-weight: 600 }

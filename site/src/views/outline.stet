@@ -1,13 +1,16 @@
 // The network as it stands on the chosen day, with each person's figures for the month.
+import icons { Icon }
 import time { Date }
 import extra/tree_view
 import extra/tree_view/movable
 import extra/viewers/trees
-import ../rules/network { Network }
+import ../rules/comparison
+import ../rules/network { Move, Network }
 import ../rules/person { Id }
 import ../state/desk
+import ../state/preview
 import ../text/words
-import ./parts { Face, RateBadge }
+import ./parts { Face, Gain, RateChange }
 
 fn outline_of(network: Network, day: Date) -> trees.Tree {
   trees.from_records(
@@ -22,8 +25,13 @@ fn outline_of(network: Network, day: Date) -> trees.Tree {
   )
 }
 
+fn drop(move: movable.Move) {
+  id = move.id.to_int() else panic("a row's id is a person's")
+  preview.propose(Move { person: id, to: move.parent?.to_int() })
+}
+
 pub view Outline() {
-  live outline = outline_of(desk.ledger.network, desk.day)
+  live outline = outline_of(preview.network, desk.day)
   live selected = desk.selected.map(id => "{id}")
   live tree = tree_view.tree(
     @outline,
@@ -37,9 +45,9 @@ pub view Outline() {
       <span>"The line on {words.day(desk.day)}"</span>
       <span class="volume">"Branch volume"</span>
       <span class="rate">"Rate"</span>
-      <span class="earned">"Month’s earnings"</span>
+      <span class="pay">"Month’s earnings"</span>
     </div>
-    <movable.Movable tree={@tree} label="Reporting lines">
+    <movable.Movable tree={@tree} label="Reporting lines" on.move={drop(value)}>
       view text(row) {
         if row.id.to_int() is some(id) { <PersonLine id={id}/> }
       }
@@ -48,16 +56,32 @@ pub view Outline() {
 }
 
 view PersonLine(id: Id) {
-  member = desk.ledger.network.people.get(id) else return
+  member = preview.network.people.get(id) else return
+  before = comparison.standing(desk.payout, id)
+  after = comparison.standing(preview.payout, id)
 
-  <span class="line" data-person={id}>
+  <span class="line" class.moving={preview.moves.any(move => move.person == id)} data-person={id}>
     <span class="who">
       <Face member={member}/>
       <span class="name">{member.name}</span>
       <small>{member.place}</small>
+      for transfer in member.transfers
+          if transfer.from.year_month() == desk.month
+          key transfer.from {
+        <span class="transfer">
+          <Icon name={icons.arrow_right_left}/>
+          <span class="sr-only">"transfer on "</span>
+          {words.day(transfer.from)}
+        </span>
+      }
     </span>
-    <span class="volume">{words.short_naira(desk.payout.volume(id))}</span>
-    <span class="rate"><RateBadge rate={desk.payout.rate(id)}/></span>
-    <span class="earned">{words.naira(desk.payout.earned(id))}</span>
+    <span class="volume">{words.short_naira(after.volume)}</span>
+    <span class="rate"><RateChange before={before.rate} after={after.rate}/></span>
+    <span class="pay">
+      <span class="earned">{words.naira(after.earned)}</span>
+      if after.earned != before.earned {
+        <small><Gain kobo={after.earned - before.earned}/></small>
+      }
+    </span>
   </span>
 }

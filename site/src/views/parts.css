@@ -19,3 +19,6 @@
   color: var(--foreground);
   background: color-mix(in oklab, #16a673 clamp(6%, var(--rate) * 0.012% - 40%, 52%), var(--card));
 }
+
+.old-rate { color: var(--muted-foreground) }
+.gain { font-weight: 600; white-space: nowrap }

@@ -14,6 +14,15 @@ pub view RateBadge(rate: Rate) {
   <span class="rate-badge" style.--rate={rate}>{words.percent(rate)}</span>
 }
 
+pub view RateChange(before: Rate, after: Rate) {
+  if before != after { <small class="old-rate">"{words.percent(before)} → "</small> }
+  <RateBadge rate={after}/>
+}
+
+pub view Gain(kobo: Int) {
+  <span class="gain" class.success={kobo > 0} class.danger={kobo < 0}>{words.gain(kobo)}</span>
+}
+
 // Returns a length for a chart, as a percentage of its room.
 pub fn percent_of(part: Int, all: Int) -> F64 {
   if all == 0 { 0.0 } else { (10_000.0 * F64(part) / F64(all)).round() / 100.0 }

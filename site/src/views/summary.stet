@@ -3,18 +3,19 @@ import icons { Icon }
 import ../rules/figures
 import ../rules/person { Role }
 import ../state/desk
+import ../state/preview
 import ../text/words
 import ./parts { percent_of }
 
 data Slice { key role: Text, label: Text, kobo: Int }
 
 pub view Summary() {
-  live fees = desk.payout.fees()
+  live fees = preview.payout.fees()
   live slices = Role.all.map(role => Slice {
     role: role.name,
     label: role.plural,
-    kobo: figures.earned_by(desk.payout, desk.ledger.network, role),
-  }) + [Slice { role: "company", label: "The company", kobo: desk.payout.company }]
+    kobo: figures.earned_by(preview.payout, preview.network, role),
+  }) + [Slice { role: "company", label: "The company", kobo: preview.payout.company }]
 
   <section class="summary" aria-label="The month’s fees">
     <div>

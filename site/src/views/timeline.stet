@@ -1,15 +1,15 @@
 // The month's volume day by day. It's also the slider that chooses the date.
 import ../rules/figures
 import ../state/desk
+import ../state/preview
 import ../text/words
 import ./parts { percent_of }
 
 pub view Timeline() {
   live dates = desk.month.first_day().through(desk.month.last_day())
-  live days = figures.daily_volumes(desk.payout, @dates, desk.selected)
+  live days = figures.daily_volumes(preview.payout, @dates, desk.selected)
   live busiest = @days.map(day => day.volume).max() else 0
-  live transfer_days =
-    @dates.filter(date => not figures.moved_on(desk.ledger.network, date).is_empty())
+  live transfer_days = @dates.filter(date => not figures.moved_on(preview.network, date).is_empty())
 
   <div class="timeline" style.--days={@dates.size}>
     <div class="caption">
@@ -19,7 +19,7 @@ pub view Timeline() {
       <p class="key" aria-hidden="true">
         <span class="all">"Daily volume"</span>
         if desk.selected is some(id) {
-          <span class="branch">"{desk.ledger.network.person(id).name}’s part"</span>
+          <span class="branch">"{preview.network.person(id).name}’s part"</span>
         }
         if not @transfer_days.is_empty() { <span class="moved">"Transfer"</span> }
       </p>

@@ -1,0 +1,71 @@
+// Transfers that are being tried out. Nothing is saved until they're confirmed.
+//
+// They have no date of their own. They start on the chosen day, so that sliding it shows what an
+// earlier or a later transfer would do.
+import time { Date }
+import widgets/toasts
+import ../rules/network as networks { Move, Network, Refusal }
+import ../rules/payout as payouts
+import ../rules/person { Id }
+import ../text/words
+import ./desk
+
+type Trial = allowed(Network) | refused(Refusal)
+
+var wanted = List<Move>()
+
+pub live moves = @wanted.filter(
+  move => desk.ledger.network.knows(move.person) and desk.ledger.network.knows(move.to)
+)
+
+pub live is_open = not @moves.is_empty()
+
+live trial = if @is_open { some(try_moves(desk.ledger.network, @moves, desk.day)) } else { none }
+
+pub live refusal: Refusal? = if @trial is some(:refused(reason)) { reason } else { none }
+
+// The views draw these two, which are the saved ones unless there's a preview.
+pub live network = if @trial is some(:allowed(proposed)) { proposed } else { desk.ledger.network }
+
+pub live payout = if @trial is some(:allowed(proposed)) {
+  payouts.settle(proposed, desk.payout.plan, desk.ledger.entries_in(desk.month))
+} else {
+  desk.payout
+}
+
+pub live can_confirm = @network != desk.ledger.network
+
+fn try_moves(saved: Network, tried: [Move], from: Date) -> Trial {
+  :allowed(saved.with_moves(tried, from) catch reason { return :refused(reason) })
+}
+
+// Dragging someone back to where they were takes them out of the preview.
+pub fn propose(move: Move) {
+  was_moving = @moves.any(other => other.person == move.person)
+  withdraw(move.person)
+
+  member = desk.ledger.network.person(move.person)
+  if member.supervisor_on(desk.day) != move.to {
+    @wanted.push(move)
+  } else if not was_moving {
+    supervisor = words.supervisor(desk.ledger.network, move.to)
+    toasts.show("{member.name} already reports to {supervisor} on {words.day(desk.day)}.")
+  }
+}
+
+pub fn withdraw(id: Id) { @wanted.retain(move => move.person != id) }
+
+pub fn discard() { @wanted.clear() }
+
+pub fn confirm() {
+  (agreed, from) = (copy @moves, desk.day)
+  desk.change(book => book.with_network(book.network.with_moves(agreed, from))) catch reason {
+    return toasts.show(words.refusal(reason), kind: :error)
+  }
+
+  discard()
+  toasts.show(
+    "Saved {agreed.size.with_noun("transfer", "transfers")} from {words.date(from)}.",
+    kind: :success,
+  )
+}

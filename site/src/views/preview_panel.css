@@ -1,0 +1,3 @@
+.moves { display: grid; gap: 0.4rem }
+.moves li { display: flex; align-items: center; justify-content: space-between; gap: 0.5rem; padding: 0.45rem 0.4rem 0.45rem 0.75rem; border-radius: var(--radius); background: var(--warning-soft) }
+.moves button { flex: none }

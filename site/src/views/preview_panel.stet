@@ -1,0 +1,74 @@
+// The transfers that are being tried out, what they'd do, and the buttons that settle it.
+import icons { Icon }
+import locale
+import ../rules/book
+import ../rules/network { Move }
+import ../state/desk
+import ../state/preview
+import ../text/words
+import ./effects { Effects }
+
+pub view PreviewPanel() {
+  live later_months = book.months_of(desk.ledger.entries).filter(month => month > desk.month)
+
+  <div class="panel preview">
+    <hgroup>
+      <h3>"Preview, not saved"</h3>
+      <h2>"From {words.date(desk.day)}"</h2>
+    </hgroup>
+    <ul class="moves bare">
+      for move in preview.moves key move.person { <ProposedMove move={move}/> }
+    </ul>
+    <div class="row">
+      <button class="primary" disabled={not preview.can_confirm} on.click={preview.confirm()}>
+        if preview.moves.size == 1 { "Confirm transfer" } else { "Confirm transfers" }
+      </button>
+      <button on.click={preview.discard()}>"Discard"</button>
+    </div>
+    if preview.refusal is some(reason) {
+      <p class="alert danger" role="alert">
+        "{words.refusal(reason)} Choose another date or supervisor."
+      </p>
+    } else {
+      <section>
+        <h3>"Who gains and who loses in {words.month(desk.month)}"</h3>
+        <Effects network={preview.network} before={desk.payout} after={preview.payout}/>
+      </section>
+      if not @later_months.is_empty() {
+        <p class="alert warning">
+          "This may also change {locale.list(@later_months.map(words.month))}, which these figures leave out."
+        </p>
+      }
+    }
+    <p class="muted">"Slide along the month to try another date, or drag more people."</p>
+  </div>
+}
+
+view ProposedMove(move: Move) {
+  saved = desk.ledger.network
+  member = saved.people.get(move.person) else return
+  current = member.supervisor_on(desk.day)
+
+  <li>
+    <p>
+      <strong>{member.name}</strong>
+      if current == move.to {
+        " already reports to {words.supervisor(saved, current)} on this date."
+      } else {
+        " leaves {words.supervisor(saved, current)} for "
+        <strong>{words.supervisor(saved, move.to)}</strong>
+        if member.transfers.first_where(it => it.from > desk.day) is some(next) {
+          ", until the transfer on {words.date(next.from)}"
+        }
+        "."
+      }
+    </p>
+    <button
+      class="ghost icon small"
+      aria-label="Leave {member.name} in place"
+      on.click={preview.withdraw(move.person)}
+    >
+      <Icon name={icons.x}/>
+    </button>
+  </li>
+}
