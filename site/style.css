@@ -29,3 +29,7 @@ body { background: var(--paper); font-variant-numeric: tabular-nums }
 .panel > section { display: grid; grid-template-columns: minmax(0, 1fr); gap: 0.5rem }
 .bare { margin: 0; padding: 0; list-style: none }
 .bare > li { margin: 0 }
+
+.figures { display: flex; flex-wrap: wrap; justify-content: space-between; gap: 0.5rem 1.5rem; margin: 0 }
+.figures dt { font-size: 0.8rem; color: var(--muted-foreground) }
+.figures dd { margin: 0; font-size: 1.2rem; font-weight: 600 }

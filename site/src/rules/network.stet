@@ -39,6 +39,9 @@ pub fn Network.line(self, id: Id, day: Date) -> List<Id> {
   line
 }
 
+// These are the people whom the page offers as supervisors.
+pub fn Network.leaders(self) -> List<Id> { @people.keys().filter(id => @person(id).role != :agent) }
+
 // Pasted activity names its agents, so no two people may have the same name.
 pub fn name_key(name: Str) -> Text { unicode.name_key(name.words().list().join(" ")) }
 

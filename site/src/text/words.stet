@@ -4,7 +4,7 @@ import time { Date, YearMonth }
 import ../rules/lines
 import ../rules/money { kobo_per_naira }
 import ../rules/network { Network, Refusal }
-import ../rules/person { Id }
+import ../rules/person { Id, Person }
 
 pub fn naira(kobo: Int) -> Text {
   sign = if kobo < 0 { "−" } else { "" }
@@ -41,6 +41,20 @@ pub fn month(it: YearMonth) -> Text { "{time.month_names[it.month - 1]} {it.year
 pub fn day(date: Date) -> Text { "{date.day} {time.month_names[date.month - 1][..3]}" }
 
 pub fn date(it: Date) -> Text { "{day(it)} {it.year}" }
+
+// Says what a share is for, given its owner's rate and the highest one below them.
+pub fn gap(rate: Int, paid_below: Int) -> Text {
+  if paid_below == 0 { return percent(rate) }
+  if rate <= paid_below {
+    return "{percent(rate)}, with {percent(paid_below)} already paid"
+  }
+
+  "{percent(rate)} − {percent(paid_below)} = {percent(rate - paid_below)}"
+}
+
+pub fn title(member: Person) -> Text {
+  if member.place.is_empty() { member.role.label } else { "{member.role.label}, {member.place}" }
+}
 
 pub fn supervisor(network: Network, id: Id?) -> Text {
   if id is some(known) { network.person(known).name } else { "the company" }

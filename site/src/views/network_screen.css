@@ -1,5 +1,7 @@
 .screen { display: grid; grid-template-columns: minmax(0, 1fr) 26rem; align-items: start; gap: 1rem }
-.screen > .card { padding: 0 }
+.card { padding: 0 }
+.tools { display: flex; flex-wrap: wrap; align-items: center; gap: 0.25rem; padding: 0.7rem 1.25rem 0 }
+.tools :global(input) { flex: 0 1 15rem; width: 8rem; margin-inline-end: auto }
 
-aside.card { position: sticky; top: 1rem; max-height: calc(100dvh - 2rem); overflow: auto }
-aside.previewing { border-color: var(--gold); box-shadow: 0 0 0 1px var(--gold) }
+aside { position: sticky; top: 1rem; display: grid; gap: 1rem; max-height: calc(100dvh - 2rem); overflow: auto; outline: none }
+.previewing { border: 2px solid var(--gold) }

@@ -1,0 +1,129 @@
+// The selected person: their month, how a fee of theirs is divided, and whom they report to.
+import icons { Icon }
+import time { Date }
+import widgets/toasts
+import ../rules/money { kobo_per_naira }
+import ../rules/network { Move, Network }
+import ../rules/person { Id }
+import ../rules/split
+import ../state/desk
+import ../state/preview
+import ../text/words
+import ./ladder { Ladder }
+import ./parts { Face, percent_of }
+import ./picker { Choice, Picker }
+
+pub view PersonPanel(id: Id) {
+  member = preview.network.people.get(id) else return
+
+  <div class="panel person">
+    <header>
+      <Face member={member}/>
+      <hgroup><h2>{member.name}</h2><p class="muted">{words.title(member)}</p></hgroup>
+      <button
+        class="ghost icon small"
+        aria-label="Close {member.name}"
+        on.click={desk.select(none)}
+      >
+        <Icon name={icons.x}/>
+      </button>
+    </header>
+    <dl class="figures">
+      <div><dt>"Earnings"</dt><dd>{words.naira(preview.payout.earned(id))}</dd></div>
+      <div><dt>"Branch volume"</dt><dd>{words.short_naira(preview.payout.volume(id))}</dd></div>
+      <div><dt>"Rate"</dt><dd>{words.percent(preview.payout.rate(id))}</dd></div>
+    </dl>
+    <NextTier volume={preview.payout.volume(id)}/>
+    <ExampleFee id={id}/>
+    <Supervisors id={id}/>
+  </div>
+}
+
+view NextTier(volume: Int) {
+  plan = preview.payout.plan
+
+  <div class="next-tier">
+    if plan.tiers.get(plan.level(volume) + 1) is some(next) {
+      <span class="progress" aria-hidden="true">
+        <span style.width="{percent_of(volume, next.from)}%"></span>
+      </span>
+      <small>
+        "{words.naira(next.from - volume)} more volume would reach {words.percent(next.rate)}."
+      </small>
+    } else {
+      <small>"This is the top tier."</small>
+    }
+  </div>
+}
+
+pub view ExampleFee(id: Id) {
+  member = preview.network.people.get(id) else return
+  line = preview.network.line(id, desk.day)
+
+  <section>
+    <h3>"If {member.name} takes a ₦100 fee on {words.day(desk.day)}"</h3>
+    <Ladder
+      network={preview.network}
+      line={line}
+      split={split.divide(100 * kobo_per_naira, line.map(it => preview.payout.rate(it)))}
+    />
+  </section>
+}
+
+// Nobody is offered their present supervisor, a kiosk agent, or anyone in their own team.
+fn new_supervisors(network: Network, id: Id, day: Date) -> List<Choice> {
+  current = (network.people.get(id) else return []).supervisor_on(day)
+  leaders = network.leaders().filter(it => it != current and not network.line(it, day).has(id))
+  company: List<Choice> = if current is none {
+    []
+  } else {
+    [Choice { id: none, name: "The company" }]
+  }
+
+  picker.choices(network, leaders) + company
+}
+
+// This lists what's saved, since a transfer in the preview has its own place.
+view Supervisors(id: Id) {
+  saved = desk.ledger.network
+  member = saved.people.get(id) else return
+
+  <section>
+    <h3>"Reports to"</h3>
+    <ul class="history bare">
+      <li>
+        <span>
+          if member.transfers.is_empty() { "On every date" } else { "At first" }
+        </span>
+        <strong>{words.supervisor(saved, member.first_supervisor)}</strong>
+      </li>
+      for transfer in member.transfers key transfer.from {
+        <li>
+          <span>"From {words.date(transfer.from)}"</span>
+          <strong>{words.supervisor(saved, transfer.to)}</strong>
+          <button
+            class="link"
+            aria-label="Cancel the transfer on {words.date(transfer.from)}"
+            on.click={cancel(id, transfer.from)}
+          >
+            "Cancel"
+          </button>
+        </li>
+      }
+    </ul>
+    <Picker
+      label="New supervisor"
+      hint="Transfer on {words.day(desk.day)} to…"
+      options={new_supervisors(preview.network, id, desk.day)}
+      on.pick={preview.propose(Move { person: id, to: value.id })}
+    />
+  </section>
+}
+
+fn cancel(id: Id, from: Date) {
+  desk.change(book => book.with_network(book.network.without_transfer(id, from))) catch reason {
+    return toasts.show(words.refusal(reason), kind: :error)
+  }
+
+  toasts.show("Canceled the transfer on {words.date(from)}.")
+}

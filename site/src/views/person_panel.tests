@@ -1,0 +1,64 @@
+import test_tabs { css, open_tab }
+import ../helpers { book_with_transfer, open_with, outline, row_of, small_book, styles }
+import ../rules/book { Book }
+import ../rules/helpers as people { ada, moved, sani, small_network }
+
+with test_tabs
+
+test "a person's panel has their figures, and the way to the next tier" {
+  tab = open_with(small_book())
+  tab.click(row_of("Sade"))
+  expect tab.texts(css(".person dd")) == ["₦55.00", "₦2.7m", "55%"]
+  expect tab.texts(css(".next-tier")) == ["₦300,000.00 more volume would reach 70%."]
+  expect styles(tab, [".progress span"]) == ["width: 90%;"]
+
+  tab.type("Find someone", "pat")
+  tab.press("enter")
+  expect tab.texts(css(".next-tier")) == ["This is the top tier."]
+}
+
+test "a fee climbs the line of the chosen day, and skips a supervisor who is outranked" {
+  tab = open_with(Book { ..small_book(), network: moved(small_network(), ada, sani, 10) })
+  tab.click(row_of("Ada"))
+  expect tab.texts(css(".ladder strong")) == ["The company", "Pat", "Sani", "Ada"]
+  expect tab.texts(css(".ladder small"))
+    == ["keeps the other 30%", "70% − 55% = 15%", "40%, with 55% already paid", "55%"]
+  expect tab.texts(css(".ladder .share")) == ["₦30.00", "₦15.00", "₦0.00", "₦55.00"]
+  expect styles(tab, [1, 2, 3, 4].map(n => ".ladder li:nth-child({n}) .track span")) == [
+    "left: 70%; width: 30%;",
+    "left: 55%; width: 15%;",
+    "left: 40%; width: 0%;",
+    "left: 0%; width: 55%;",
+  ]
+
+  tab.type("Day of the month", "9")
+  expect tab.texts(css(".ladder strong")) == ["The company", "Pat", "Sade", "Ada"]
+}
+
+test "a transfer can be made without dragging, and the company can be what gains" {
+  tab = open_with(small_book())
+  tab.type("Day of the month", "1")
+  tab.click(row_of("Sani"))
+  tab.click("New supervisor")
+  expect tab.texts(css("[role=option]")) == ["Sade", "The company"]
+  tab.click(css("[role=option]", text: "The company"))
+  expect tab.texts(css(".effects .name")) == ["Pat", "The company"]
+  expect tab.texts(css(".effects .gain")) == ["−₦315.00", "+₦315.00"]
+}
+
+test "a saved transfer is listed, and can be canceled" {
+  tab = open_with(book_with_transfer())
+  tab.click(row_of("Bayo"))
+  expect tab.texts(css(".history span")) == ["At first", "From 12 Mar 2027"]
+  expect tab.texts(css(".history strong")) == ["Sani", "Sade"]
+  tab.click("Cancel the transfer on 12 Mar 2027")
+  expect outline(tab) == ["Pat", "-Sade", "--Ada", "-Sani", "--Bayo"]
+}
+
+test "the sample's suggestion changes two rates, and isn't offered once it's done" {
+  tab = open_tab("/")
+  tab.click("Try moving Emeka Obi to Ngozi Eze")
+  expect tab.count(css(".effects .old-rate")) == 2
+  tab.click("Confirm transfer")
+  expect not tab.is_visible("Try moving Emeka Obi to Ngozi Eze")
+}
