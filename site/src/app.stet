@@ -1,13 +1,55 @@
+import icons { Icon }
+import widgets/shortcuts
 import widgets/toasts
+import widgets/tooltips
+import ./state/preview
 import ./views/network_screen { NetworkScreen }
 import ./views/summary { Summary }
 
+type Action = undo | redo
+
+const commands = [
+  shortcuts.Command { id: Action.undo, label: "Undo", keys: "mod+z" },
+  shortcuts.Command { id: Action.redo, label: "Redo", keys: "mod+shift+z" },
+]
+
 view Page() {
-  <div class="app">
+  var listener = shortcuts.Listener()
+
+  fn press(key: KeyEvent) {
+    chosen = @listener.press(key, commands) else return
+    match chosen {
+      :undo => preview.undo()
+      :redo => preview.redo()
+    }
+  }
+
+  <div class="app" on.keydown={press(event)}>
     <header class="masthead">
       <h1><img src="/icon.svg" alt=""/>"Up the Line"</h1>
+      <div class="actions">
+        <button
+          class="ghost icon"
+          aria-label="Undo"
+          data-tip="Undo"
+          disabled={not preview.can_undo}
+          on.click={preview.undo()}
+        >
+          <Icon name={icons.undo_2}/>
+        </button>
+        <button
+          class="ghost icon"
+          aria-label="Redo"
+          data-tip="Redo"
+          disabled={not preview.can_redo}
+          on.click={preview.redo()}
+        >
+          <Icon name={icons.redo_2}/>
+        </button>
+      </div>
     </header>
     <main><Summary/><NetworkScreen/></main>
     <toasts.ToastList/>
+    <tooltips.Tooltips/>
   </div>
 }

@@ -1,5 +1,6 @@
+import json
 import test_tabs { css, open_tab }
-import ./helpers { open_with, outline, small_book }
+import ./helpers { book_with_transfer, open_with, outline, small_book, transfer }
 
 with test_tabs
 
@@ -13,4 +14,28 @@ test "the outline has everyone's place, volume, rate and earnings" {
   expect tab.texts(css("[data-person] .rate")) == ["70%", "55%", "55%", "40%", "40%"]
   expect tab.texts(css("[data-person] .earned"))
     == ["₦315.00", "₦55.00", "₦660.00", "₦0.00", "₦160.00"]
+}
+
+test "Undo takes back a drag first, and then what was saved" {
+  tab = open_with(small_book())
+  expect tab.is_disabled("Undo")
+  transfer(tab, "Ada", "Sani", 9)
+  tab.click("Confirm transfer")
+  transfer(tab, "Bayo", "Sade", 9)
+
+  tab.press("ctrl+z")
+  expect outline(tab) == ["Pat", "-Sade", "-Sani", "--Ada", "--Bayo"]
+  tab.click("Undo")
+  expect outline(tab) == ["Pat", "-Sade", "--Ada", "-Sani", "--Bayo"]
+  tab.press("ctrl+shift+z")
+  expect outline(tab) == ["Pat", "-Sade", "-Sani", "--Ada", "--Bayo"]
+}
+
+test "Undo never erases another tab's work, even before this one has heard of it" {
+  tab = open_with(small_book())
+  transfer(tab, "Ada", "Sani", 20)
+  tab.click("Confirm transfer")
+  tab.store(:local, "book", json.encode(book_with_transfer()), is_heard: each(true, false))
+  tab.press("ctrl+z")
+  expect outline(tab) == ["Pat", "-Sade", "--Ada", "--Bayo", "-Sani"] and tab.is_disabled("Undo")
 }

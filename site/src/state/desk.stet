@@ -2,12 +2,16 @@
 import locale
 import storage
 import time { Date }
+import extra/undo
 import ../rules/book { Book }
 import ../rules/network { Refusal }
 import ../rules/person { Id }
 import ../sample
 
-live saved = storage.slot("book", sample.book())
+var history = undo.History<Book>.new(max_steps: 30)
+
+// Undo would erase another tab's work, so a change from there ends the history.
+live saved = storage.slot("book", sample.book(), on.outside_change: @history.clear())
 
 pub live ledger = @saved.value
 
@@ -25,7 +29,29 @@ pub live selected = if @chosen is some(id) and @ledger.network.people.has(id) {
 }
 
 // Saves a change to the book. A change that's refused leaves it as it was.
-pub fn change(revise: pure fn(Book) -> Book fails Refusal) { @saved.change(it => it = revise(it)) }
+pub fn change(revise: pure fn(Book) -> Book fails Refusal) {
+  before = @saved.change(it => {
+    revised = revise(it)
+    replace(edit it, revised)
+  })
+
+  if before != @saved.value { @history.record(before) }
+}
+
+pub live can_undo = @history.can_undo()
+pub live can_redo = @history.can_redo()
+
+pub fn step_back() {
+  @saved.read_again()
+  var restored = copy @saved.value
+  if @history.undo(edit restored) { @saved.set(restored) }
+}
+
+pub fn step_forward() {
+  @saved.read_again()
+  var restored = copy @saved.value
+  if @history.redo(edit restored) { @saved.set(restored) }
+}
 
 pub fn select(id: Id?) { @chosen = id }
 

@@ -57,6 +57,19 @@ pub fn withdraw(id: Id) { @wanted.retain(move => move.person != id) }
 
 pub fn discard() { @wanted.clear() }
 
+// While there's a preview, Undo takes back its latest drag and leaves the saved book alone.
+pub live can_undo = @is_open or desk.can_undo
+pub live can_redo = not @is_open and desk.can_redo
+
+pub fn undo() {
+  if @moves.last() is some(latest) { return withdraw(latest.person) }
+  desk.step_back()
+}
+
+pub fn redo() {
+  if @can_redo { desk.step_forward() }
+}
+
 pub fn confirm() {
   (agreed, from) = (copy @moves, desk.day)
   desk.change(book => book.with_network(book.network.with_moves(agreed, from))) catch reason {
