@@ -42,7 +42,7 @@ spec fn counted_toward(id: Id, line: [Id], entry: Entry) -> Int {
   if line.has(id) { entry.amount } else { 0 }
 }
 
-spec fn paid_to(id: Id, credit: Credit) -> Int {
+pub spec fn paid_to(id: Id, credit: Credit) -> Int {
   range_list(0, credit.line.size)
     .sum(at => if credit.line[at] == id { credit.split.shares[at].kobo } else { 0 })
 }
@@ -115,6 +115,7 @@ pub fn settle(network: Network, plan: Plan, entries: [Entry]) -> Payout {
     result.earned(id) == result.credits.sum(credit => paid_to(id, credit))
   }
 
+  claim result.company == result.credits.sum(credit => credit.split.company)
   claim result.company >= 0 and every id: Id { result.earned(id) >= 0 }
   claim result.earnings.values().sum() + result.company == entries.sum(entry => entry.fee)
 

@@ -18,6 +18,8 @@ pub type Split {
 }
   claim @shares.sum(share => share.kobo) + @company == @fee
 
+pub fn Split.highest_rate(self) -> Rate { @shares.map(share => share.rate).max() else 0 }
+
 pub spec fn is_highest(rate: Int, rates: [Rate]) -> Bool {
   (every other in rates { other <= rate }) and (rate == 0 or any other in rates { other == rate })
 }

@@ -7,7 +7,7 @@ import ../text/words
 import ./parts { percent_of }
 
 pub view Ladder(network: Network, line: List<Id>, split: Split) {
-  highest = split.shares.map(share => Int(share.rate)).max() else 0
+  highest = split.highest_rate()
 
   <ol class="ladder bare">
     <li data-role="company">
