@@ -19,3 +19,9 @@ main { display: grid; grid-template-columns: minmax(0, 1fr); gap: 1rem; padding:
 .actions > :global(button) { color: white; background: none }
 .actions > :global(button:hover:enabled) { background: #fff2 }
 .actions > :global(button:disabled) { opacity: 0.35 }
+
+.screens { align-self: stretch; gap: 1.25rem; margin: 0; border: 0; box-shadow: none }
+.screens :global([role="tab"]) { height: auto; min-height: 2.75rem; padding-inline: 0.15rem; border: 0; border-radius: 0; color: #fffb; background: none; box-shadow: none }
+.screens :global([role="tab"]:is(:hover, [aria-selected="true"])) { color: white }
+.screens :global([role="tab"][aria-selected="true"]) { box-shadow: inset 0 -3px var(--gold) }
+.screen { padding: 0 }

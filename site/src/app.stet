@@ -1,9 +1,14 @@
 import icons { Icon }
 import widgets/shortcuts
+import widgets/tabs
 import widgets/toasts
 import widgets/tooltips
 import ./state/preview
 import ./views/network_screen { NetworkScreen }
+import ./state/screens { Screen }
+import ./views/preview_panel { PreviewBanner }
+import ./views/statement_dialog { StatementDialog }
+import ./views/statements_screen { StatementsScreen }
 import ./views/summary { Summary }
 
 type Action = undo | redo
@@ -27,6 +32,16 @@ view Page() {
   <div class="app" on.keydown={press(event)}>
     <header class="masthead">
       <h1><img src="/icon.svg" alt=""/>"Up the Line"</h1>
+      <tabs.Tabs
+        id="screens"
+        class="screens"
+        aria-label="Screens"
+        items={Screen.all}
+        selected={screens.current}
+        on.select={screens.show(value)}
+      >
+        view label(screen) { {screen.label} }
+      </tabs.Tabs>
       <div class="actions">
         <button
           class="ghost icon"
@@ -48,7 +63,17 @@ view Page() {
         </button>
       </div>
     </header>
-    <main><Summary/><NetworkScreen/></main>
+    <main>
+      <Summary/>
+      if preview.is_open and screens.current != :network { <PreviewBanner/> }
+      <tabs.Panel id="screens" class="screen">
+        match screens.current {
+          :network => <NetworkScreen/>
+          :statements => <StatementsScreen/>
+        }
+      </tabs.Panel>
+    </main>
+    <StatementDialog/>
     <toasts.ToastList/>
     <tooltips.Tooltips/>
   </div>

@@ -54,3 +54,9 @@ pub fn transfer(tab: BrowserTab, name: Str, to: Str, day: Int) {
 }
 
 pub fn earnings(tab: BrowserTab) -> List<Text> { tab.texts(css("[data-person] .earned")) }
+
+// Returns each row of a table, with a bar between its cells.
+pub fn rows(tab: BrowserTab, table: Str) -> List<Text> {
+  cells = tab.texts(css("{table} tbody td")).filter(cell => not cell.is_empty())
+  cells.chunks(tab.count(css("{table} thead th"))).map(row => row.join(" | "))
+}

@@ -42,6 +42,11 @@ pub fn day(date: Date) -> Text { "{date.day} {time.month_names[date.month - 1][.
 
 pub fn date(it: Date) -> Text { "{day(it)} {it.year}" }
 
+// Both dates are in one month.
+pub fn days(first: Date, last: Date) -> Text {
+  if first == last { day(first) } else { "{first.day}–{day(last)}" }
+}
+
 // Says what a share is for, given its owner's rate and the highest one below them.
 pub fn gap(rate: Int, paid_below: Int) -> Text {
   if paid_below == 0 { return percent(rate) }

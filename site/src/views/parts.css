@@ -22,3 +22,4 @@
 
 .old-rate { color: var(--muted-foreground) }
 .gain { font-weight: 600; white-space: nowrap }
+.unchanged { font-weight: 400; color: var(--muted-foreground) }

@@ -1,5 +1,6 @@
 // Small pieces that several views share.
 import avatar { Avatar }
+import extra/data_table
 import ../rules/money { Rate }
 import ../rules/person { Person }
 import ../text/words
@@ -20,7 +21,14 @@ pub view RateChange(before: Rate, after: Rate) {
 }
 
 pub view Gain(kobo: Int) {
-  <span class="gain" class.success={kobo > 0} class.danger={kobo < 0}>{words.gain(kobo)}</span>
+  <span class="gain" class.unchanged={kobo == 0} class.success={kobo > 0} class.danger={kobo < 0}>
+    {words.gain(kobo)}
+  </span>
+}
+
+// A table's search leaves these out, since it would see kobo where people see naira.
+pub fn figure_column(field: Str, label: Str) -> data_table.Column {
+  data_table.column(field, label, numeric: true, searchable: false)
 }
 
 // Returns a length for a chart, as a percentage of its room.

@@ -12,6 +12,7 @@ import ../text/words
 import ./ladder { Ladder }
 import ./parts { Face, percent_of }
 import ./picker { Choice, Picker }
+import ./statement_dialog
 
 pub view PersonPanel(id: Id) {
   member = preview.network.people.get(id) else return
@@ -36,6 +37,11 @@ pub view PersonPanel(id: Id) {
     <NextTier volume={preview.payout.volume(id)}/>
     <ExampleFee id={id}/>
     <Supervisors id={id}/>
+    <div class="row">
+      <button on.click={statement_dialog.open(:person(id))}>
+        <Icon name={icons.receipt_text}/>"Statement"
+      </button>
+    </div>
   </div>
 }
 

@@ -5,6 +5,7 @@ import ../rules/book
 import ../rules/network { Move }
 import ../state/desk
 import ../state/preview
+import ../state/screens
 import ../text/words
 import ./effects { Effects }
 
@@ -41,6 +42,17 @@ pub view PreviewPanel() {
       }
     }
     <p class="muted">"Slide along the month to try another date, or drag more people."</p>
+  </div>
+}
+
+// The other screens show the preview's figures too, so they say that it's there.
+pub view PreviewBanner() {
+  <div class="banner">
+    <span>
+      "You’re previewing {preview.moves.size.with_noun("transfer", "transfers")} from {words.date(desk.day)}. Nothing is saved yet."
+    </span>
+    <button class="small end" on.click={screens.show(:network)}>"Review"</button>
+    <button class="small ghost" on.click={preview.discard()}>"Discard"</button>
   </div>
 }
 

@@ -1,0 +1,8 @@
+pub table Screen | label: Str {
+  network        | "Network"
+  statements     | "Statements"
+}
+
+pub var current = Screen.network
+
+pub fn show(screen: Screen) { @current = screen }

@@ -1,0 +1,1 @@
+.payee { display: inline-flex; align-items: center; gap: 0.5rem; font-weight: 600 }

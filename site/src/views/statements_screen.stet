@@ -1,0 +1,89 @@
+// What everyone earned this month. Each row opens that person's statement.
+import fields
+import extra/data_table { DataTable }
+import ../rules/person { Id, Role }
+import ../state/desk
+import ../state/preview
+import ../text/words
+import ./parts { Face, Gain, RateChange, figure_column }
+import ./statement_dialog
+
+data Row {
+  id: Id,
+  name: Text,
+  role: Role,
+  place: Text,
+  volume: Int,
+  rate: Int,
+  earned: Int,
+  gain: Int,
+}
+
+Row is fields.Fields
+
+live rows = preview.network.people.map((id, member) => Row {
+  id,
+  name: member.name,
+  role: member.role,
+  place: member.place,
+  volume: preview.payout.volume(id),
+  rate: preview.payout.rate(id),
+  earned: preview.payout.earned(id),
+  gain: preview.payout.earned(id) - desk.payout.earned(id),
+})
+
+fn columns_for(is_preview: Bool) -> List<data_table.Column> {
+  roles = Role.all.map(role => data_table.FilterOption { value: role.name, label: role.label })
+  var columns: List<data_table.Column> = [
+    data_table.column("name", "Name"),
+    data_table.column("role", "Role", filter: true, options: roles),
+    data_table.column("place", "Place"),
+    figure_column("volume", "Branch volume"),
+    figure_column("rate", "Rate"),
+    figure_column("earned", "Earned"),
+  ]
+
+  if is_preview { columns.push(figure_column("gain", "Change")) }
+  columns
+}
+
+pub view StatementsScreen() {
+  live columns = columns_for(preview.can_confirm)
+  live table = data_table.table(@rows, row => "{row.id}", @columns, default_sort: "-earned")
+
+  <div class="card panel">
+    <DataTable
+      table={@table}
+      label="Statements"
+      class="payees"
+      empty="There’s nobody in the network yet."
+    >
+      view cell(row, field) { <Cell row={row} field={field}/> }
+      view buttons() {
+        <button on.click={statement_dialog.open(:company)}>"The company’s statement"</button>
+      }
+    </DataTable>
+  </div>
+}
+
+view Cell(row: Row, field: Str) {
+  member = preview.network.people.get(row.id) else return
+
+  match field {
+    "name" => <button
+      class="plain row-link payee"
+      aria-label="Statement for {row.name}"
+      on.click={statement_dialog.open(:person(row.id))}
+    >
+      <Face member={member}/><span class="name">{row.name}</span>
+    </button>
+    "role" => "{row.role.label}"
+    "place" => "{row.place}"
+    "volume" => "{words.naira(row.volume)}"
+    "rate" => <span>
+      <RateChange before={desk.payout.rate(row.id)} after={preview.payout.rate(row.id)}/>
+    </span>
+    "earned" => <strong>{words.naira(row.earned)}</strong>
+    else => <Gain kobo={row.gain}/>
+  }
+}

@@ -1,0 +1,62 @@
+import test_tabs { css }
+import ../helpers { book_with_transfer, open_with, row_of, rows, small_book, transfer }
+
+with test_tabs
+
+test "everyone is listed, with the highest earner first" {
+  tab = open_with(small_book())
+  tab.click("Statements")
+  expect tab.texts(css(".payee .name")) == ["Ada", "Pat", "Bayo", "Sade", "Sani"]
+  expect tab.texts(css(".payees td strong")) == ["₦660.00", "₦315.00", "₦160.00", "₦55.00", "₦0.00"]
+  expect tab.texts(css(".payees .rate-badge")) == ["55%", "70%", "40%", "55%", "40%"]
+  expect tab.has_text(css(".payees"), "₦2,700,000.00")
+}
+
+test "a partner's statement shows the gap on each agent's fees" {
+  tab = open_with(small_book())
+  tab.click("Statements")
+  tab.click("Statement for Pat")
+  expect tab.texts(css(".statement dd")) == ["₦3,300,000.00", "70%", "₦315.00"]
+  expect rows(tab, ".items") == [
+    "Ada | 9–10 Mar | ₦1,200,000.00 | ₦1,200.00 | 70% − 55% = 15% | ₦180.00",
+    "Bayo | 12 Mar | ₦600,000.00 | ₦400.00 | 70% − 40% = 30% | ₦120.00",
+    "Sade | 15 Mar | ₦1,500,000.00 | ₦100.00 | 70% − 55% = 15% | ₦15.00",
+  ]
+}
+
+test "the company has a statement too" {
+  tab = open_with(small_book())
+  tab.click("Statements")
+  tab.click("The company’s statement")
+  expect tab.texts(css(".statement dd")) == ["₦1,700.00", "₦1,190.00", "₦510.00"]
+  expect rows(tab, ".items")[0]
+    == "Ada | 9–10 Mar | ₦1,200,000.00 | ₦1,200.00 | 100% − 70% = 30% | ₦360.00"
+}
+
+test "a statement names each supervisor of the month, and says if there was no activity" {
+  tab = open_with(book_with_transfer())
+  tab.click(row_of("Bayo"))
+  tab.click("Statement")
+  expect tab.is_visible("Kiosk agent. Reports to Sani (1–11 Mar) and Sade (12–31 Mar).")
+  expect rows(tab, ".items") == ["Own activity | 12 Mar | ₦600,000.00 | ₦400.00 | 40% | ₦160.00"]
+
+  tab.click("Close")
+  tab.click(row_of("Sani"))
+  tab.click("Statement")
+  expect tab.is_visible("No activity was credited this month.")
+}
+
+test "statements follow a preview, and say that it isn't saved" {
+  tab = open_with(small_book())
+  transfer(tab, "Ada", "Sani", 9)
+  tab.click("Statements")
+  expect tab.texts(css(".payees .gain")) == ["₦0.00", "−₦60.00", "₦0.00", "+₦60.00", "₦0.00"]
+
+  tab.click("Statement for Sani")
+  expect tab.texts(css(".statement dd")) == ["₦1,800,000.00", "55%", "₦60.00"]
+  expect tab.has_text(css(".statement .alert"), "the total is ₦0.00, so the change is +₦60.00")
+
+  tab.click("Close")
+  tab.click("Discard")
+  expect tab.count(css(".payees .gain")) == 0
+}
