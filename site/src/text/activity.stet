@@ -1,0 +1,94 @@
+// Reads a month's activity, as it's pasted from a spreadsheet or a CSV file.
+import csv
+import ../rules/network { Network }
+import ../rules/payout { Entry }
+import ../rules/person { Id }
+import ./cells
+
+pub data Problem { key line: Int, message: Text }
+
+pub data Reading { entries: List<Entry> = [], problems: List<Problem> = [] }
+
+data BadRow { message: Text }
+
+// The places of the cells that matter, and how many cells a row has.
+data Columns { date: Size = 0, agent: Size = 1, amount: Size = 2, fee: Size = 3, count: Size = 4 }
+
+// A header can put the columns in any order, and have others among them.
+fn named_columns(row: [Text]) -> Columns? {
+  titles = row.map(cell => cell.cut('(').0.trim().lower_ascii())
+  Columns {
+    date: try place_of(titles, ["date", "day"]),
+    agent: try place_of(titles, ["agent", "agent name", "name"]),
+    amount: try place_of(titles, ["amount", "volume", "value"]),
+    fee: try place_of(titles, ["fee", "fees"]),
+    count: row.size,
+  }
+}
+
+fn place_of(titles: [Text], names: [Str]) -> Size? {
+  for name in names {
+    if titles.find_where(title => title == name) is some(at) { return at }
+  }
+
+  none
+}
+
+fn not_a_sum(column: Str, cell: Str) -> BadRow {
+  BadRow { message: "The {column} “{cell}” isn’t a sum such as 1,250.50, from 0 to ₦100bn." }
+}
+
+fn read_row(row: [Text], columns: Columns, ids: Map<Text, Id>) -> Entry {
+  // An unquoted 1,250 is two cells, and reading on would take its second half for the fee.
+  if row.size != columns.count {
+    hint = if row.size > columns.count { " Put quotes round a sum that has commas." } else { "" }
+    fail BadRow {
+      message: "This has {row.size.with_noun("cell", "cells")}, and needs {columns.count}.{hint}",
+    }
+  }
+
+  (date, name) = (row[columns.date].trim(), row[columns.agent].trim())
+  (amount, fee) = (row[columns.amount].trim(), row[columns.fee].trim())
+  Entry {
+    date: cells.date(date)
+      else fail BadRow { message: "“{date}” isn’t a date such as 2026-12-31 or 31/12/2026." },
+    agent: ids.get(network.name_key(name))
+      else fail BadRow { message: "Nobody in the network is called “{name}”." },
+    amount: cells.kobo(amount) else fail not_a_sum("amount", amount),
+    fee: cells.kobo(fee) else fail not_a_sum("fee", fee),
+  }
+}
+
+// Every row that isn't blank or a header gives either an entry or a problem.
+pub fn read_pasted(text: Str, members: Network) -> Reading {
+  ids = members.ids_by_name()
+  separator = if text.has('\t') { '\t' } else { csv.guess_separator(text) }
+  repaired = csv.repair(text, separator, csv.Leniency { quotes: :allow_bare })
+
+  var reader = csv.reader(repaired, separator)
+  var reading = Reading {}, columns = Columns {}
+  loop {
+    has_row = reader.next() catch error {
+      reading.problems.push(Problem {
+        line: error.line,
+        message: "This can’t be read: {error.kind.message()}.",
+      })
+
+      break
+    }
+
+    if not has_row { break }
+    if reader.row.all(cell => cell.is_blank()) { continue }
+    if named_columns(reader.row) is some(named) {
+      columns = named
+      continue
+    }
+
+    reading.entries.push(read_row(reader.row, columns, ids) catch bad {
+      reading.problems.push(Problem { line: reader.line, message: bad.message })
+      continue
+    })
+  }
+
+  reading
+}

@@ -1,0 +1,52 @@
+import ../rules/helpers { ada, bayo, march, small_network }
+
+const two_rows: List<Entry> = [
+  Entry { date: march(9), agent: ada, amount: 125_000, fee: 1_250 },
+  Entry { date: march(10), agent: bayo, amount: 5_000, fee: 0 },
+]
+
+fn problems(text: Str) -> List<Text> {
+  read_pasted(text, small_network()).problems.map(it => "{it.line}: {it.message}")
+}
+
+test "rows can be split by tabs, commas or semicolons, with or without a header" {
+  text = each(
+    "2027-03-09\tAda\t₦1,250\t12.50\n\t\t\t\n10/3/2027\t bayo \t50\t0\n",
+    "9/3/27, Ada, 1250, 12.5\r\n\r\n10/3/27, Bayo, 50, 0",
+    "Date;Agent;Amount;Fee\n9/3/27;Ada;1250;12.5\n10/3/27;Bayo;50;0",
+    "\u{feff}Fee (₦),Ref,Name,Volume,Date\n12.5,a1,Ada,\"1,250\",9 Mar 2027\n0,a2,Bayo,50,10 Mar 2027",
+  )
+
+  expect read_pasted(text, small_network()) == Reading { entries: two_rows }
+}
+
+test "each bad row is reported by its line" {
+  text = """
+    9/3/27,Ada,100,1
+
+    3/31/27,Ada,100,1
+    9/3/27,Adah,100,1
+    9/3/27,Ada,lots,1
+    9/3/27,Ada,100,-1
+    9/3/27,Ada,1,250,12
+    Total
+    """
+
+  expect problems(text) == [
+    "3: “3/31/27” isn’t a date such as 2026-12-31 or 31/12/2026.",
+    "4: Nobody in the network is called “Adah”.",
+    "5: The amount “lots” isn’t a sum such as 1,250.50, from 0 to ₦100bn.",
+    "6: The fee “-1” isn’t a sum such as 1,250.50, from 0 to ₦100bn.",
+    "7: This has 5 cells, and needs 4. Put quotes round a sum that has commas.",
+    "8: This has 1 cell, and needs 4.",
+  ]
+}
+
+test "a quote that's never closed is a problem, and doesn't swallow the rows after it" {
+  expect problems("9/3/27,\"Ada,100,1\n9/3/27,Ada,100,1").size == 1
+}
+
+test "any text can be read, and its problems are on different lines" (text: Text) {
+  lines = read_pasted(text, small_network()).problems.map(it => it.line)
+  expect Set.of(lines).size == lines.size
+}

@@ -1,0 +1,37 @@
+import ./words
+
+test "a sum can have a naira sign, commas and kobo" {
+  expect kobo(each("1250.5", "1,250.50", " ₦1,250.50 ", "N1250.50", "NGN 1,250.5")) == 125_050
+  expect kobo("0") == 0 and kobo("7.05") == 705
+}
+
+test "a sum that's unclear, negative or too large isn't guessed at" {
+  expect kobo(each("", "12,50", ",500", "1.", "1.005", "1.250,50", "-5", "(5)", "1e3", "1.-5"))
+    is none
+  expect kobo(each("100,000,000,000.01", "99999999999999999", "9999999999999999999999")) is none
+}
+
+test "a sum reads back as the page writes it" (sum: Kobo) { expect kobo(words.naira(sum)) == sum }
+
+test "a rate is a percentage up to 100" {
+  expect rate("57.5") == 5_750 and rate("100 %") == 10_000
+  expect rate(each("100.01", "-1", "")) is none
+}
+
+test "a date has its day first, unless its year is" {
+  typed = each(
+    "2026-12-05",
+    "5/12/2026",
+    "05.12.26",
+    "5 Dec 2026",
+    "5-december-26",
+    "2026-12-05T09:30:00",
+    "5/12/2026 09:30",
+  )
+  expect date(typed) == Date { year: 2026, month: 12, day: 5 }
+}
+
+test "a date that doesn't exist, or is unclear, isn't read" {
+  expect date(each("", "12/25/2026", "2026-02-30", "5 Ju 2026", "5/12", "5/12/202", "Dec 5 2026"))
+    is none
+}
