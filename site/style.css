@@ -33,3 +33,7 @@ body { background: var(--paper); font-variant-numeric: tabular-nums }
 .figures { display: flex; flex-wrap: wrap; justify-content: space-between; gap: 0.5rem 1.5rem; margin: 0 }
 .figures dt { font-size: 0.8rem; color: var(--muted-foreground) }
 .figures dd { margin: 0; font-size: 1.2rem; font-weight: 600 }
+
+dialog .panel { padding: 0; max-width: none }
+.wide-dialog { width: 44rem; max-width: calc(100vw - 1.5rem) }
+.pasted { height: 13rem; font-family: var(--font-mono, monospace); font-size: 0.85rem; tab-size: 4; field-sizing: fixed }

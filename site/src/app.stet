@@ -4,6 +4,8 @@ import widgets/tabs
 import widgets/toasts
 import widgets/tooltips
 import ./state/preview
+import ./views/activity_screen { ActivityScreen }
+import ./views/paste_dialog { PasteDialog }
 import ./views/network_screen { NetworkScreen }
 import ./state/screens { Screen }
 import ./views/preview_panel { PreviewBanner }
@@ -69,10 +71,12 @@ view Page() {
       <tabs.Panel id="screens" class="screen">
         match screens.current {
           :network => <NetworkScreen/>
+          :activity => <ActivityScreen/>
           :statements => <StatementsScreen/>
         }
       </tabs.Panel>
     </main>
+    <PasteDialog/>
     <StatementDialog/>
     <toasts.ToastList/>
     <tooltips.Tooltips/>

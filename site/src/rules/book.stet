@@ -52,6 +52,12 @@ pub fn Book.with_entries(self, added: [Entry]) -> Book {
   Book { ..self, entries: (@entries + added).sorted_by(entry => entry.date) }
 }
 
+// Two transactions can be alike in every way, so this removes only one of them.
+pub fn Book.without_entry(self, entry: Entry) -> Book {
+  at = @entries.find(entry) else return self
+  Book { ..self, entries: @entries[..at] + @entries[at + 1..] }
+}
+
 pub fn Book.without_months(self, months: [YearMonth]) -> Book {
   Book { ..self, entries: @entries.filter(entry => not months.has(entry.date.year_month())) }
 }

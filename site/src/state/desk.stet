@@ -1,12 +1,14 @@
 // The saved book, and the date that the page is looking at.
 import locale
 import storage
-import time { Date }
+import time { Date, YearMonth }
 import extra/undo
+import widgets/toasts
 import ../rules/book { Book }
 import ../rules/network { Refusal }
 import ../rules/person { Id }
 import ../sample
+import ../text/words
 
 var history = undo.History<Book>.new(max_steps: 30)
 
@@ -38,6 +40,17 @@ pub fn change(revise: pure fn(Book) -> Book fails Refusal) {
   if before != @saved.value { @history.record(before) }
 }
 
+// Makes a change, and says either that it's done or why it was refused.
+pub fn attempt(revise: pure fn(Book) -> Book fails Refusal, done: Str) -> ignorable Bool {
+  change(revise) catch reason {
+    toasts.show(words.refusal(reason), kind: :error)
+    return false
+  }
+
+  toasts.show(done, kind: :success)
+  true
+}
+
 pub live can_undo = @history.can_undo()
 pub live can_redo = @history.can_redo()
 
@@ -59,11 +72,11 @@ pub fn go_to(date: Date) { @day = date }
 
 pub fn step_month(count: Int) { @day = @day.plus_months(count) else @day }
 
+pub fn middle_of(it: YearMonth) -> Date { it.first_day().with_day(15) }
+
 // The page opens in the middle of the latest month that has activity, or else today.
 fn opening_day(opened: Book) -> Date {
-  if book.months_of(opened.entries).last() is some(latest) {
-    return latest.first_day().with_day(15)
-  }
+  if book.months_of(opened.entries).last() is some(latest) { return middle_of(latest) }
 
   locale.local_date(Clock.now()) else time.date(Clock.now())
 }

@@ -72,13 +72,8 @@ pub fn redo() {
 
 pub fn confirm() {
   (agreed, from) = (copy @moves, desk.day)
-  desk.change(book => book.with_network(book.network.with_moves(agreed, from))) catch reason {
-    return toasts.show(words.refusal(reason), kind: :error)
+  done = "Saved {agreed.size.with_noun("transfer", "transfers")} from {words.date(from)}."
+  if desk.attempt(book => book.with_network(book.network.with_moves(agreed, from)), done) {
+    discard()
   }
-
-  discard()
-  toasts.show(
-    "Saved {agreed.size.with_noun("transfer", "transfers")} from {words.date(from)}.",
-    kind: :success,
-  )
 }

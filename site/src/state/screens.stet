@@ -1,5 +1,6 @@
 pub table Screen | label: Str {
   network        | "Network"
+  activity       | "Activity"
   statements     | "Statements"
 }
 

@@ -3,9 +3,7 @@ import csv
 import ../rules/network { Network }
 import ../rules/payout { Entry }
 import ../rules/person { Id }
-import ./cells
-
-pub data Problem { key line: Int, message: Text }
+import ./cells { Problem }
 
 pub data Reading { entries: List<Entry> = [], problems: List<Problem> = [] }
 

@@ -2,6 +2,9 @@
 import time { Date }
 import ../rules/money { Kobo, Rate }
 
+// What's wrong with one line of a pasted text.
+pub data Problem { key line: Int, message: Text }
+
 // Commas have to be between thousands, so that "12,50" isn't taken for 1,250.
 fn whole_number(text: Str) -> Int? {
   groups = text.split(',').list()

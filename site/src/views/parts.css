@@ -23,3 +23,6 @@
 .old-rate { color: var(--muted-foreground) }
 .gain { font-weight: 600; white-space: nowrap }
 .unchanged { font-weight: 400; color: var(--muted-foreground) }
+
+.problems { padding: 0.7rem 1rem; border-radius: var(--radius); overflow-wrap: anywhere; background: var(--destructive-soft) }
+.problems strong { color: var(--destructive) }

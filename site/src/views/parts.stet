@@ -3,6 +3,7 @@ import avatar { Avatar }
 import extra/data_table
 import ../rules/money { Rate }
 import ../rules/person { Person }
+import ../text/cells { Problem }
 import ../text/words
 
 // The style sheet colors a face by its role.
@@ -24,6 +25,22 @@ pub view Gain(kobo: Int) {
   <span class="gain" class.unchanged={kobo == 0} class.success={kobo > 0} class.danger={kobo < 0}>
     {words.gain(kobo)}
   </span>
+}
+
+const most_problems = 6
+
+pub view Problems(problems: List<Problem>) {
+  if problems.is_empty() { return }
+
+  <div class="problems" role="alert">
+    <strong>"{problems.size.with_noun("line needs", "lines need")} mending first."</strong>
+    <ul class="bare">
+      for problem in problems[..min(problems.size, most_problems)] {
+        <li>"Line {problem.line}: {problem.message}"</li>
+      }
+      if problems.size > most_problems { <li>"And {problems.size - most_problems} more."</li> }
+    </ul>
+  </div>
 }
 
 // A table's search leaves these out, since it would see kobo where people see naira.

@@ -1,7 +1,6 @@
 // The selected person: their month, how a fee of theirs is divided, and whom they report to.
 import icons { Icon }
 import time { Date }
-import widgets/toasts
 import ../rules/money { kobo_per_naira }
 import ../rules/network { Move, Network }
 import ../rules/person { Id }
@@ -127,9 +126,6 @@ view Supervisors(id: Id) {
 }
 
 fn cancel(id: Id, from: Date) {
-  desk.change(book => book.with_network(book.network.without_transfer(id, from))) catch reason {
-    return toasts.show(words.refusal(reason), kind: :error)
-  }
-
-  toasts.show("Canceled the transfer on {words.date(from)}.")
+  done = "Canceled the transfer on {words.date(from)}."
+  desk.attempt(book => book.with_network(book.network.without_transfer(id, from)), done)
 }

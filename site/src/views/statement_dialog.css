@@ -1,5 +1,4 @@
 .statement { width: 60rem; max-width: calc(100vw - 1.5rem) }
-.panel { padding: 0 }
 .panel h2 { font-size: 1.7rem }
 .figures { justify-content: start; align-items: end; column-gap: 3rem; padding: 0.8rem 1rem; border-radius: var(--radius); background: var(--muted) }
 .due { margin-inline-start: auto; text-align: end }

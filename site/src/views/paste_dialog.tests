@@ -1,0 +1,59 @@
+import test_tabs { BrowserTab, css }
+import ../helpers { open_with, small_book }
+
+with test_tabs
+
+const two_sales = "2/3/2027\tAda\t1,000\t10.01\n4/3/2027\tBayo\t2,000\t20"
+
+fn paste(tab: BrowserTab, text: Str) {
+  tab.click("Activity")
+  tab.click("Paste activity")
+  tab.type("Rows", text)
+}
+
+fn fees(tab: BrowserTab) -> List<Text> { tab.texts(css(".fees strong")) }
+
+test "a paste replaces its month, so pasting it twice doesn't pay twice" {
+  tab = open_with(small_book())
+  paste(tab, two_sales)
+  expect tab.texts(css(".months li")) == [
+    "March 2027: 2 rows for 2–4 Mar, with ₦3,000.00 of volume and ₦30.01 in fees. This replaces the 4 rows already there.",
+  ]
+
+  tab.click("Save activity")
+  paste(tab, two_sales)
+  tab.click("Save activity")
+  expect tab.texts(css(".summary dd")) == ["₦12.00", "₦0.00", "₦0.00", "₦18.01"]
+  tab.click("Undo")
+  expect fees(tab) == ["₦1,700.00"]
+}
+
+test "a paste can add to the month instead" {
+  tab = open_with(small_book())
+  paste(tab, two_sales)
+  tab.click("Keep the rows that are already there")
+  expect not tab.has_text(css(".months"), "replaces")
+  tab.click("Save activity")
+  expect fees(tab) == ["₦1,730.01"]
+}
+
+test "a file for another month opens that month, and leaves this one alone" {
+  tab = open_with(small_book())
+  paste(tab, "")
+  tab.add_file("april.csv", "text/csv", "date,agent,amount,fee\n2027-04-01,Ada,500,5".bytes)
+  tab.type(css("dialog input[type=file]"), "april.csv")
+  tab.click("Save activity")
+  expect tab.texts(css(".summary h2")) == ["April 2027"] and fees(tab) == ["₦5.00"]
+  tab.click("Previous month")
+  expect fees(tab) == ["₦1,700.00"]
+}
+
+test "one bad row holds up the paste, and the text is still there after Cancel" {
+  tab = open_with(small_book())
+  paste(tab, "{two_sales}\n5/3/2027\tChidi\t10\t1")
+  expect tab.texts(css(".problems li")) == ["Line 3: Nobody in the network is called “Chidi”."]
+  expect tab.is_disabled("Save activity")
+  tab.click("Cancel")
+  tab.click("Paste activity")
+  expect tab.value("Rows").starts_with(two_sales) and fees(tab) == ["₦1,700.00"]
+}
