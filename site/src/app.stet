@@ -8,6 +8,7 @@ import ./views/activity_screen { ActivityScreen }
 import ./views/paste_dialog { PasteDialog }
 import ./views/network_screen { NetworkScreen }
 import ./state/screens { Screen }
+import ./views/person_dialog { PersonDialog }
 import ./views/preview_panel { PreviewBanner }
 import ./views/statement_dialog { StatementDialog }
 import ./views/statements_screen { StatementsScreen }
@@ -77,6 +78,7 @@ view Page() {
       </tabs.Panel>
     </main>
     <PasteDialog/>
+    <PersonDialog/>
     <StatementDialog/>
     <toasts.ToastList/>
     <tooltips.Tooltips/>

@@ -83,6 +83,14 @@ pub fn Network.with_person(self, id: Id, take person: Person) -> Network {
   @with_people(changed)
 }
 
+// Adds someone if there's no id. Otherwise it replaces all that's known of them but their
+// transfers.
+pub fn Network.with_details(self, id: Id?, details: Person) -> Network {
+  @check_known(id)
+  known = id else return @with_person(@next_id(), details)
+  @with_person(known, Person { ..details, transfers: @person(known).transfers })
+}
+
 // The moves are made together, so two people can trade places.
 pub fn Network.with_moves(self, moves: [Move], from: Date) -> Network {
   // What happened before that date is credited as it was.

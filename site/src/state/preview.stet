@@ -55,6 +55,9 @@ pub fn propose(move: Move) {
 
 pub fn withdraw(id: Id) { @wanted.retain(move => move.person != id) }
 
+// The id of someone who has been removed may be given to someone new.
+pub fn forget(id: Id) { @wanted.retain(move => move.person != id and move.to != id) }
+
 pub fn discard() { @wanted.clear() }
 
 // While there's a preview, Undo takes back its latest drag and leaves the saved book alone.

@@ -1,6 +1,8 @@
+import icons { Icon }
 import ../state/desk
 import ../state/preview
 import ./outline { Outline }
+import ./person_dialog
 import ./person_panel { PersonPanel }
 import ./picker { Picker }
 import ./preview_panel { PreviewPanel }
@@ -20,6 +22,9 @@ pub view NetworkScreen() {
           options={@everyone}
           on.pick={desk.select(value.id)}
         />
+        <button class="ghost" on.click={person_dialog.open_new()}>
+          <Icon name={icons.user_plus}/>"Add a person"
+        </button>
       </div>
       <Outline/>
     </div>

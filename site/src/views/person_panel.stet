@@ -10,6 +10,7 @@ import ../state/preview
 import ../text/words
 import ./ladder { Ladder }
 import ./parts { Face, percent_of }
+import ./person_dialog
 import ./picker { Choice, Picker }
 import ./statement_dialog
 
@@ -39,6 +40,9 @@ pub view PersonPanel(id: Id) {
     <div class="row">
       <button on.click={statement_dialog.open(:person(id))}>
         <Icon name={icons.receipt_text}/>"Statement"
+      </button>
+      <button class="ghost" on.click={person_dialog.open(id)}>
+        <Icon name={icons.pencil}/>"Edit"
       </button>
     </div>
   </div>

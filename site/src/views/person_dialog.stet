@@ -1,0 +1,120 @@
+// Adds someone, or corrects what's known of them.
+import widgets/dialog
+import ../rules/network
+import ../rules/person { Id, Person, Role }
+import ../state/desk
+import ../state/preview
+import ../text/words
+
+// Someone new has no id yet.
+data Subject { id: Id?, member: Person }
+
+var subject: Subject? = none
+
+// A new agent joins the team of whoever is selected.
+pub fn open_new() {
+  @subject = Subject {
+    id: none,
+    member: Person { name: "", role: :agent, first_supervisor: selected_leader() },
+  }
+}
+
+fn selected_leader() -> Id? {
+  id = try desk.selected
+  member = desk.ledger.network.person(id)
+  if member.role == :agent { member.supervisor_on(desk.day) } else { id }
+}
+
+pub fn open(id: Id) {
+  @subject = Subject { id, member: desk.ledger.network.person(id) }
+}
+
+pub view PersonDialog() {
+  if @subject is some(it) {
+    <dialog.Dialog aria-label="Person" on.close={@subject = none}>
+      <PersonForm id={it.id} member={it.member}/>
+    </dialog.Dialog>
+  }
+}
+
+view PersonForm(id: Id?, member: Person) {
+  var name = member.name
+  var role = member.role
+  var place = member.place
+  var supervisor = member.first_supervisor
+  var problem: Text? = none
+
+  live saved = desk.ledger.network
+  live supervisors = @saved.people.keys()
+    .filter(it => it != id and (@saved.person(it).role != :agent or it == member.first_supervisor))
+
+  fn save() {
+    details = Person {
+      name: @name.trim(),
+      role: @role,
+      place: @place.trim(),
+      first_supervisor: @supervisor,
+    }
+
+    edited = id
+    desk.change(
+      book => book.with_network(book.network.with_details(edited, details))
+    ) catch reason {
+      @problem = words.refusal(reason)
+      return
+    }
+
+    desk.select(desk.ledger.network.ids_by_name().get(network.name_key(details.name)))
+    @subject = none
+  }
+
+  fn remove(leaver: Id) {
+    desk.change(book => book.without_person(leaver)) catch reason {
+      @problem = words.refusal(reason)
+      return
+    }
+
+    preview.forget(leaver)
+    @subject = none
+  }
+
+  <form class="panel" on.submit={save()}>
+    <h2>
+      if id is none { "Add a person" } else { "Edit {member.name}" }
+    </h2>
+    <label>
+      "Name"
+      <input aria-label="Name" autofocus value={edit @name}/>
+      <small>"Write it as it will be in pasted activity."</small>
+    </label>
+    <label>
+      "Role"
+      <select value={edit @role}>
+        for choice in Role.all { <option value={choice.name}>{choice.label}</option> }
+      </select>
+    </label>
+    <label>"Place" <input value={edit @place}/></label>
+    <label>
+      "First supervisor"
+      <select aria-label="First supervisor" value={edit @supervisor}>
+        <option value="">"The company"</option>
+        for choice in @supervisors key choice {
+          <option value="{choice}">{@saved.person(choice).name}</option>
+        }
+      </select>
+      if id is not none {
+        <small>
+          "This corrects past months too. To move someone from a date, drag them instead."
+        </small>
+      }
+    </label>
+    if @problem is some(message) { <p class="alert danger" role="alert">{message}</p> }
+    <footer class="row">
+      if id is some(known) {
+        <button type="button" class="ghost danger" on.click={remove(known)}>"Remove"</button>
+      }
+      <button type="button" class="end" on.click={@subject = none}>"Cancel"</button>
+      <button class="primary" disabled={@name.is_blank()}>"Save"</button>
+    </footer>
+  </form>
+}

@@ -1,0 +1,67 @@
+import test_tabs { BrowserTab, css }
+import ../helpers { book_with_transfer, earnings, open_with, outline, row_of, small_book, transfer }
+
+with test_tabs
+
+fn add(tab: BrowserTab, name: Str) {
+  tab.click("Add a person")
+  tab.type("Name", name)
+  tab.click("Save")
+}
+
+fn open_form(tab: BrowserTab, name: Str) {
+  tab.click(row_of(name))
+  tab.click("Edit")
+}
+
+test "a new agent joins the selected person's team" {
+  tab = open_with(small_book())
+  tab.click(row_of("Ada"))
+  add(tab, " Chidi ")
+  expect outline(tab) == ["Pat", "-Sade", "--Ada", "--Chidi", "-Sani", "--Bayo"]
+  expect tab.texts(css(".person h2")) == ["Chidi"]
+}
+
+test "a name has to be given, and can't be someone else's" {
+  tab = open_with(small_book())
+  add(tab, "ADA")
+  expect tab.has_text(css("dialog .alert"), "Two people would be called ADA.")
+  tab.type("Name", " ")
+  expect tab.is_disabled("Save")
+  tab.click("Cancel")
+  expect outline(tab).size == 5
+}
+
+test "an edit keeps someone's activity and transfers" {
+  tab = open_with(book_with_transfer())
+  open_form(tab, "Bayo")
+  tab.type("Name", "Bayo Ige")
+  tab.type("First supervisor", "The company")
+  tab.click("Save")
+  expect tab.texts(css(".history strong")) == ["the company", "Sade"]
+  expect outline(tab)[3] == "--Bayo Ige" and earnings(tab)[3] == "₦160.00"
+}
+
+test "nobody can be put under their own team, or removed while they're needed" {
+  tab = open_with(small_book())
+  open_form(tab, "Pat")
+  tab.type("First supervisor", "Sade")
+  tab.click("Save")
+  expect tab.is_visible("That would put someone under their own team.")
+  tab.click("Remove")
+  expect tab.is_visible("Pat can’t be removed, since others report to them on some date.")
+  tab.click("Cancel")
+  open_form(tab, "Ada")
+  tab.click("Remove")
+  expect tab.is_visible("Ada can’t be removed while they have activity.")
+}
+
+test "a removed person's previewed transfer doesn't pass to the next one who's added" {
+  tab = open_with(small_book())
+  add(tab, "Chidi")
+  transfer(tab, "Chidi", "Sani", 9)
+  open_form(tab, "Chidi")
+  tab.click("Remove")
+  add(tab, "Dupe")
+  expect outline(tab) == ["Pat", "-Sade", "--Ada", "-Sani", "--Bayo", "Dupe"]
+}
