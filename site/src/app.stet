@@ -10,6 +10,7 @@ import ./views/network_screen { NetworkScreen }
 import ./state/screens { Screen }
 import ./views/person_dialog { PersonDialog }
 import ./views/preview_panel { PreviewBanner }
+import ./views/roster_dialog { RosterDialog }
 import ./views/statement_dialog { StatementDialog }
 import ./views/statements_screen { StatementsScreen }
 import ./views/summary { Summary }
@@ -78,6 +79,7 @@ view Page() {
       </tabs.Panel>
     </main>
     <PasteDialog/>
+    <RosterDialog/>
     <PersonDialog/>
     <StatementDialog/>
     <toasts.ToastList/>

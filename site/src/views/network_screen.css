@@ -5,3 +5,6 @@
 
 aside { position: sticky; top: 1rem; display: grid; gap: 1rem; max-height: calc(100dvh - 2rem); overflow: auto; outline: none }
 .previewing { border: 2px solid var(--gold) }
+
+.first-step { justify-items: center; padding: 5rem 1.5rem; text-align: center }
+.first-step p { max-width: 28rem }

@@ -2,31 +2,25 @@ import icons { Icon }
 import ../state/desk
 import ../state/preview
 import ./outline { Outline }
+import ./paste_dialog
 import ./person_dialog
 import ./person_panel { PersonPanel }
 import ./picker { Picker }
 import ./preview_panel { PreviewPanel }
+import ./roster_dialog
 import ./timeline { Timeline }
 import ./welcome { Welcome }
 
 pub view NetworkScreen() {
-  live everyone = picker.choices(desk.ledger.network, desk.ledger.network.people.keys())
-
   <div class="screen">
     <div class="card">
-      <Timeline/>
-      <div class="tools">
-        <Picker
-          label="Find someone"
-          hint="Find someone…"
-          options={@everyone}
-          on.pick={desk.select(value.id)}
-        />
-        <button class="ghost" on.click={person_dialog.open_new()}>
-          <Icon name={icons.user_plus}/>"Add a person"
-        </button>
-      </div>
-      <Outline/>
+      if desk.ledger.network.people.is_empty() {
+        <FirstStep/>
+      } else {
+        <Timeline/>
+        <Tools/>
+        <Outline/>
+      }
     </div>
     <aside tabindex="-1">
       if preview.is_open { <div class="card previewing"><PreviewPanel/></div> }
@@ -36,5 +30,40 @@ pub view NetworkScreen() {
         <div class="card"><Welcome/></div>
       }
     </aside>
+  </div>
+}
+
+view Tools() {
+  live everyone = picker.choices(desk.ledger.network, desk.ledger.network.people.keys())
+
+  <div class="tools">
+    <Picker
+      label="Find someone"
+      hint="Find someone…"
+      options={@everyone}
+      on.pick={desk.select(value.id)}
+    />
+    <button class="ghost" on.click={person_dialog.open_new()}>
+      <Icon name={icons.user_plus}/>"Add a person"
+    </button>
+    <button class="ghost" on.click={roster_dialog.open()}>
+      <Icon name={icons.list_tree}/>"Paste an outline"
+    </button>
+    <button class="ghost" on.click={paste_dialog.open()}>
+      <Icon name={icons.clipboard_paste}/>"Paste activity"
+    </button>
+  </div>
+}
+
+view FirstStep() {
+  <div class="panel first-step">
+    <h2>"Begin with your network"</h2>
+    <p class="muted">
+      "Nest your regional partners, supervisors and kiosk agents. Then paste a month’s activity to see what each of them earns."
+    </p>
+    <div class="row">
+      <button class="primary" on.click={roster_dialog.open()}>"Paste an outline"</button>
+      <button on.click={person_dialog.open_new()}>"Add a person"</button>
+    </div>
   </div>
 }

@@ -1,0 +1,74 @@
+// Reads an indented list of people, such as "Ada Obi, Ikeja", to nest a whole network at once.
+import ../rules/lines { People }
+import ../rules/network { Network }
+import ../rules/person { Id, Person }
+import ./cells { Problem }
+
+pub data Reading { people: People = Map(), problems: List<Problem> = [] }
+
+data Line { indent: Int, name: Text, place: Text }
+
+// An earlier line that later ones may be indented under.
+data Head { indent: Int, id: Id }
+
+const tab_width = 4
+
+// A place follows a comma, or a tab as it does in a spreadsheet. Bullets are dropped.
+fn read_line(text: Str) -> Line {
+  spaced = text.replace("\t", " ".repeat(tab_width))
+  indent = spaced.bytes.find_where(byte => byte != ' ') else 0
+
+  words = text.trim()
+  bare =
+    words.strip_prefix("- ") else words.strip_prefix("* ") else words.strip_prefix("• ") else words
+  (name, place) = bare.cut(if bare.has('\t') { '\t' } else { ',' })
+  Line { indent, name: name.trim(), place: (place else "").trim() }
+}
+
+// Whoever has a team is a supervisor, or a regional partner if they report to the company.
+fn promote(edit people: People, id: Id?) {
+  if id is some(head) and edit people.get(head) is some(leader) {
+    leader.role = if leader.first_supervisor is none { :partner } else { :supervisor }
+  }
+}
+
+// Someone who is already in the network can head a list of new people, but can't be moved by it.
+pub fn read_pasted(text: Str, members: Network) -> Reading {
+  var ids = members.ids_by_name()
+  var reading = Reading {}, heads = List<Head>(), next_id = members.next_id()
+
+  for index, written in text.lines() {
+    if written.is_blank() { continue }
+
+    line = read_line(written)
+    heads.retain(head => head.indent < line.indent)
+    supervisor = heads.last()?.id
+    name_key = network.name_key(line.name)
+
+    if name_key.is_empty() {
+      reading.problems.push(Problem { line: index + 1, message: "This has no name." })
+    } else if ids.get(name_key) is some(known) {
+      heads.push(Head { indent: line.indent, id: known })
+      if supervisor is not none or not members.knows(known) {
+        reading.problems.push(Problem {
+          line: index + 1,
+          message: "There’s already someone called {line.name}.",
+        })
+      }
+    } else {
+      ids[name_key] = next_id
+      reading.people[next_id] = Person {
+        name: line.name,
+        role: :agent,
+        place: line.place,
+        first_supervisor: supervisor,
+      }
+
+      promote(edit reading.people, supervisor)
+      heads.push(Head { indent: line.indent, id: next_id })
+      next_id += 1
+    }
+  }
+
+  reading
+}

@@ -1,0 +1,48 @@
+import ../rules/helpers { small_network }
+import ./words
+
+fn described(text: Str) -> List<Text> {
+  added = read_pasted(text, small_network()).people
+  joined = small_network().with_people(added)
+  added.map(
+    (_, it) => "{it.name}, {words.title(it)}, under {words.supervisor(joined, it.first_supervisor)}"
+  )
+}
+
+test "indents give the supervisors, and teams give the roles" {
+  text = each(
+    "Uche, North\n  Ify\n    Obi, Kano\n\n  Ada Ebo\nLola",
+    "Uche\tNorth\t\r\n\tIfy\t\r\n\t\tObi\tKano\r\n\tAda Ebo\r\nLola",
+    " - Uche,North\n     * Ify\n      • Obi, Kano\n   - Ada Ebo\n - Lola",
+  )
+
+  expect described(text) == [
+    "Uche, Regional partner, North, under the company",
+    "Ify, Supervisor, under Uche",
+    "Obi, Kiosk agent, Kano, under Ify",
+    "Ada Ebo, Kiosk agent, under Uche",
+    "Lola, Kiosk agent, under the company",
+  ]
+}
+
+test "new people can go under someone who is already there" {
+  expect described("sade\n  Obi") == ["Obi, Kiosk agent, under Sade"]
+}
+
+test "a name that's repeated or missing is a problem" {
+  found = read_pasted("Uche\n  Ada\nUche\n, Kano", small_network()).problems
+  expect found.map(it => "{it.line}: {it.message}") == [
+    "2: There’s already someone called Ada.",
+    "3: There’s already someone called Uche.",
+    "4: This has no name.",
+  ]
+}
+
+type Few = Int where 0 <= it <= 5
+
+test "whatever is read can join the network" (written: List<(Few, Few)>) {
+  names = ["Ada", "Pat", "Uche", "Ify", "Obi", ","]
+  text = written.map(((indent, name)) => "{" ".repeat(indent)}{names[name]}").join("\n")
+  added = read_pasted(text, small_network()).people
+  expect small_network().with_people(added).people.size == 5 + added.size
+}
