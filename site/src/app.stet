@@ -10,6 +10,7 @@ import ./views/network_screen { NetworkScreen }
 import ./state/screens { Screen }
 import ./views/person_dialog { PersonDialog }
 import ./views/preview_panel { PreviewBanner }
+import ./views/rates_screen { RatesScreen }
 import ./views/roster_dialog { RosterDialog }
 import ./views/statement_dialog { StatementDialog }
 import ./views/statements_screen { StatementsScreen }
@@ -74,6 +75,7 @@ view Page() {
         match screens.current {
           :network => <NetworkScreen/>
           :activity => <ActivityScreen/>
+          :rates => <RatesScreen/>
           :statements => <StatementsScreen/>
         }
       </tabs.Panel>

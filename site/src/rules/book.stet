@@ -32,6 +32,10 @@ pub fn Book.plan_for(self, month: YearMonth) -> Plan {
   @plans.get(began) else panic("it's one of the keys")
 }
 
+pub fn Book.next_plan_after(self, month: YearMonth) -> YearMonth? {
+  @plans.keys().filter(from => from > month).min()
+}
+
 pub fn Book.settle(self, month: YearMonth) -> Payout {
   payout.settle(@network, @plan_for(month), @entries_in(month))
 }

@@ -2,6 +2,7 @@ pub table Screen | label: Str {
   network        | "Network"
   activity       | "Activity"
   statements     | "Statements"
+  rates          | "Rates"
 }
 
 pub var current = Screen.network

@@ -16,7 +16,7 @@ pub fn gain(kobo: Int) -> Text {
   if kobo > 0 { "+{naira(kobo)}" } else { naira(kobo) }
 }
 
-fn hundredths(count: Int) -> Text {
+pub fn hundredths(count: Int) -> Text {
   (ones, rest) = (count / 100, count % 100)
   if rest == 0 { return ones.with_commas() }
   if rest % 10 == 0 {
