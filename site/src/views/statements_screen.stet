@@ -1,9 +1,13 @@
 // What everyone earned this month. Each row opens that person's statement.
+import browser
 import fields
+import icons { Icon }
 import extra/data_table { DataTable }
+import widgets/menus
 import ../rules/person { Id, Role }
 import ../state/desk
 import ../state/preview
+import ../text/downloads
 import ../text/words
 import ./parts { Face, Gain, RateChange, figure_column }
 import ./statement_dialog
@@ -61,9 +65,28 @@ pub view StatementsScreen() {
       view cell(row, field) { <Cell row={row} field={field}/> }
       view buttons() {
         <button on.click={statement_dialog.open(:company)}>"The company’s statement"</button>
+        <menus.Menu>
+          view label() { <Icon name={icons.download}/>"Download" }
+          <menus.MenuItem
+            on.click={download("totals", downloads.totals(preview.network, preview.payout))}
+          >
+            "Everyone’s total (CSV)"
+          </menus.MenuItem>
+          <menus.MenuItem
+            on.click={download("statements", downloads.statements(preview.network, preview.payout))}
+          >
+            "Every statement (CSV)"
+          </menus.MenuItem>
+        </menus.Menu>
       }
     </DataTable>
   </div>
+}
+
+// A preview's file is named as one, so that it isn't paid out by mistake.
+fn download(kind: Str, text: Str) {
+  suffix = if preview.can_confirm { "-preview" } else { "" }
+  Files.download(File([text], "{kind}-{desk.month}{suffix}.csv"))
 }
 
 view Cell(row: Row, field: Str) {

@@ -1,0 +1,45 @@
+// A month's pay as CSV, for a spreadsheet or a bank's bulk transfer.
+import csv
+import ../rules/money { Rate, whole }
+import ../rules/network { Network }
+import ../rules/payout { Payout }
+import ../rules/statement { Item }
+
+const company = "The company"
+
+// Kobo and rates are both hundredths, and a spreadsheet wants them with no sign or commas.
+fn number(hundredths: Int) -> Text { "{hundredths / 100}.{(hundredths % 100).zero_pad(2)}" }
+
+// Excel needs the byte-order mark to read names with accents.
+fn finish(take out: csv.Writer) -> Text { "\u{feff}{out.take_text()}" }
+
+// The company has the last row, so the earnings add up to the month's fees.
+pub fn totals(network: Network, paid: Payout) -> Text {
+  var out = csv.Writer.for_people(',')
+  out.write_row(["Name", "Role", "Place", "Branch volume", "Rate (%)", "Earned"])
+  for id, member in network.people {
+    out.write_row([member.name, member.role.label, member.place, number(paid.volume(id)), number(paid.rate(id)), number(paid.earned(id))])
+  }
+
+  out.write_row([company, "", "", "", "", number(paid.company)])
+  finish(out)
+}
+
+pub fn statements(network: Network, paid: Payout) -> Text {
+  var out = csv.Writer.for_people(',')
+  out.write_row(["Paid to", "From", "First date", "Last date", "Volume", "Fees", "Rate (%)", "Paid below (%)", "Earned"])
+  for id, member in network.people {
+    write_items(edit out, network, member.name, paid.rate(id), statement.for_person(paid, id))
+  }
+
+  write_items(edit out, network, company, whole, statement.for_company(paid))
+  finish(out)
+}
+
+fn write_items(edit out: csv.Writer, network: Network, payee: Str, rate: Rate, items: [Item]) {
+  for item in items {
+    figures = [item.volume, item.fees, Int(rate), Int(item.paid_below), item.earned].map(number)
+    names: List<Text> = [payee, network.person(item.agent).name, "{item.first}", "{item.last}"]
+    out.write_row(names + figures)
+  }
+}
