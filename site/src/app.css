@@ -25,3 +25,6 @@ main { display: grid; grid-template-columns: minmax(0, 1fr); gap: 1rem; padding:
 .screens :global([role="tab"]:is(:hover, [aria-selected="true"])) { color: white }
 .screens :global([role="tab"][aria-selected="true"]) { box-shadow: inset 0 -3px var(--gold) }
 .screen { padding: 0 }
+
+.sample { margin-inline-end: 0.5rem; font-size: 0.85rem; color: #fffb }
+.actions > .own { margin-inline-end: 0.6rem; box-shadow: inset 0 0 0 1px #fff6 }

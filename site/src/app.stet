@@ -1,10 +1,13 @@
 import icons { Icon }
+import widgets/dialog
 import widgets/shortcuts
 import widgets/tabs
 import widgets/toasts
 import widgets/tooltips
+import ./state/desk
 import ./state/preview
 import ./views/activity_screen { ActivityScreen }
+import ./views/data_dialog { DataDialog, StorageProblems }
 import ./views/paste_dialog { PasteDialog }
 import ./views/network_screen { NetworkScreen }
 import ./state/screens { Screen }
@@ -48,6 +51,10 @@ view Page() {
         view label(screen) { {screen.label} }
       </tabs.Tabs>
       <div class="actions">
+        if desk.ledger.is_sample {
+          <span class="sample">"This is a sample."</span>
+          <button class="small own" on.click={data_dialog.start_empty()}>"Start your own"</button>
+        }
         <button
           class="ghost icon"
           aria-label="Undo"
@@ -66,9 +73,18 @@ view Page() {
         >
           <Icon name={icons.redo_2}/>
         </button>
+        <button
+          class="ghost icon"
+          aria-label="Your data"
+          data-tip="Your data"
+          on.click={data_dialog.open()}
+        >
+          <Icon name={icons.database}/>
+        </button>
       </div>
     </header>
     <main>
+      <StorageProblems/>
       <Summary/>
       if preview.is_open and screens.current != :network { <PreviewBanner/> }
       <tabs.Panel id="screens" class="screen">
@@ -80,10 +96,12 @@ view Page() {
         }
       </tabs.Panel>
     </main>
+    <DataDialog/>
     <PasteDialog/>
     <RosterDialog/>
     <PersonDialog/>
     <StatementDialog/>
+    <dialog.ConfirmDialog/>
     <toasts.ToastList/>
     <tooltips.Tooltips/>
   </div>

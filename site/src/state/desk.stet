@@ -10,12 +10,18 @@ import ../rules/person { Id }
 import ../sample
 import ../text/words
 
-var history = undo.History<Book>.new(max_steps: 30)
+// A step keeps its date, so that Undo goes to the month where the change can be seen.
+data Step { kept: Book, day: Date }
+
+var history = undo.History<Step>.new(max_steps: 30)
 
 // Undo would erase another tab's work, so a change from there ends the history.
-live saved = storage.slot("book", sample.book(), on.outside_change: @history.clear())
+live saved =
+  storage.slot("book", sample.book(), shows_notice: false, on.outside_change: @history.clear())
 
 pub live ledger = @saved.value
+pub live is_unreadable = @saved.is_unreadable
+pub live has_failed = @saved.has_failed
 
 pub var day = opening_day(@ledger)
 pub live month = @day.year_month()
@@ -37,7 +43,7 @@ pub fn change(revise: pure fn(Book) -> Book fails Refusal) {
     replace(edit it, revised)
   })
 
-  if before != @saved.value { @history.record(before) }
+  if before != @saved.value { @history.record(Step { kept: before, day: @day }) }
 }
 
 // Makes a change, and says either that it's done or why it was refused.
@@ -47,23 +53,36 @@ pub fn attempt(revise: pure fn(Book) -> Book fails Refusal, done: Str) -> ignora
     return false
   }
 
-  toasts.show(done, kind: :success)
+  if not @has_failed { toasts.show(done, kind: :success) }
   true
+}
+
+// Puts another book in this one's place, as a step that can be undone.
+pub fn open(fresh: Book) {
+  @saved.read_again()
+  @history.record(Step { kept: @ledger, day: @day })
+  @saved.set(fresh)
+  (@chosen, @day) = (none, opening_day(fresh))
 }
 
 pub live can_undo = @history.can_undo()
 pub live can_redo = @history.can_redo()
 
+fn restore(step: Step) {
+  @saved.set(step.kept)
+  @day = step.day
+}
+
 pub fn step_back() {
   @saved.read_again()
-  var restored = copy @saved.value
-  if @history.undo(edit restored) { @saved.set(restored) }
+  var step = Step { kept: @ledger, day: @day }
+  if @history.undo(edit step) { restore(step) }
 }
 
 pub fn step_forward() {
   @saved.read_again()
-  var restored = copy @saved.value
-  if @history.redo(edit restored) { @saved.set(restored) }
+  var step = Step { kept: @ledger, day: @day }
+  if @history.redo(edit step) { restore(step) }
 }
 
 pub fn select(id: Id?) { @chosen = id }

@@ -18,7 +18,14 @@ pub fn totals(network: Network, paid: Payout) -> Text {
   var out = csv.Writer.for_people(',')
   out.write_row(["Name", "Role", "Place", "Branch volume", "Rate (%)", "Earned"])
   for id, member in network.people {
-    out.write_row([member.name, member.role.label, member.place, number(paid.volume(id)), number(paid.rate(id)), number(paid.earned(id))])
+    out.write_row([
+      member.name,
+      member.role.label,
+      member.place,
+      number(paid.volume(id)),
+      number(paid.rate(id)),
+      number(paid.earned(id)),
+    ])
   }
 
   out.write_row([company, "", "", "", "", number(paid.company)])
@@ -27,7 +34,10 @@ pub fn totals(network: Network, paid: Payout) -> Text {
 
 pub fn statements(network: Network, paid: Payout) -> Text {
   var out = csv.Writer.for_people(',')
-  out.write_row(["Paid to", "From", "First date", "Last date", "Volume", "Fees", "Rate (%)", "Paid below (%)", "Earned"])
+  out.write_row([
+    "Paid to", "From", "First date", "Last date", "Volume", "Fees", "Rate (%)", "Paid below (%)",
+    "Earned",
+  ])
   for id, member in network.people {
     write_items(edit out, network, member.name, paid.rate(id), statement.for_person(paid, id))
   }

@@ -1,0 +1,74 @@
+import test_tabs { BrowserTab, css, open_blank_tab, open_tab }
+import ../helpers { book_with_transfer, earnings, open_with, outline, small_book, transfer }
+
+with test_tabs
+
+fn open_backup(tab: BrowserTab, contents: [u8]) {
+  tab.add_file("backup.json", "application/json", contents)
+  tab.click("Your data")
+  tab.type(css("dialog input[type=file]"), "backup.json")
+}
+
+test "the untouched sample makes way at once, and stays away" {
+  tab = open_tab("/")
+  tab.click("Try moving Emeka Obi to Ngozi Eze")
+  tab.click("Start your own")
+  expect tab.count(css(".preview")) == 0
+  tab.reload()
+  expect tab.is_visible("Begin with your network") and not tab.is_visible("Start your own")
+}
+
+test "someone's own work is only replaced if they agree, and Undo brings it back" {
+  tab = open_with(small_book())
+  for answer in ["Cancel", "Replace"] {
+    expect outline(tab).size == 5
+    tab.click("Your data")
+    tab.click("Load the sample")
+    tab.click(answer)
+  }
+
+  expect tab.is_visible("Folake Adeyemi")
+  tab.click("Undo")
+  expect earnings(tab) == ["₦315.00", "₦55.00", "₦660.00", "₦0.00", "₦160.00"]
+}
+
+test "a backup opens in another browser" {
+  tab = open_with(book_with_transfer())
+  tab.click("Your data")
+  tab.click("Download a backup")
+
+  other = open_tab("/", browser: "laptop")
+  open_backup(other, tab.downloads()[0].body)
+  expect outline(other) == ["Pat", "-Sade", "--Ada", "--Bayo", "-Sani"]
+  expect earnings(other) == ["₦0.00", "₦370.00", "₦660.00", "₦160.00", "₦0.00"]
+}
+
+test "another file isn't taken for a backup" {
+  tab = open_with(small_book())
+  open_backup(tab, "\{}".bytes)
+  expect tab.is_visible("That file isn’t a backup from this page.") and outline(tab).size == 5
+}
+
+test "the page says if what's saved can't be read" {
+  tab = open_blank_tab()
+  tab.store(:local, "book", "damaged")
+  tab.visit("/")
+  expect tab.has_text(css(".storage"), "can’t be read")
+}
+
+test "a change that can't be stored isn't called saved, and is still in a backup" {
+  tab = open_with(small_book())
+  tab.set_storage_full(true)
+  transfer(tab, "Ada", "Sani", 9)
+  tab.click("Confirm transfer")
+  expect not tab.is_visible("Saved 1 transfer from 9 Mar 2027.")
+  tab.click("Download a backup now")
+  expect tab.downloads()[0].text().contains(`"transfers":[{"from":"2027-03-09","to":3}]`)
+
+  tab.set_storage_full(false)
+  transfer(tab, "Bayo", "Sade", 9)
+  tab.click("Confirm transfer")
+  expect tab.is_visible("Saved 1 transfer from 9 Mar 2027.")
+  tab.reload()
+  expect outline(tab) == ["Pat", "-Sade", "--Bayo", "-Sani", "--Ada"]
+}
