@@ -6,7 +6,7 @@
 :root {
   --radius: 10px;
   --font-heading: "Iowan Old Style", "Palatino Linotype", Palatino, Georgia, "Liberation Serif", serif;
-  --paper: light-dark(#f6f3ea, #121513);
+  --paper: light-dark(#f6f3ea, #12100e);
   --forest: #0b3d2e;
   --gold: #f2b134;
 }
@@ -18,6 +18,10 @@ body { background: var(--paper); font-variant-numeric: tabular-nums }
 [data-role="supervisor"] { --role: light-dark(#1fa37f, #3bbd98) }
 [data-role="partner"] { --role: light-dark(#6f66d8, #958ef0) }
 [data-role="company"] { --role: light-dark(#8a938d, #77817b) }
+
+@media print {
+  body { background: none }
+}
 
 .card { background: var(--card); min-width: 0 }
 

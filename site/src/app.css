@@ -28,3 +28,24 @@ main { display: grid; grid-template-columns: minmax(0, 1fr); gap: 1rem; padding:
 
 .sample { margin-inline-end: 0.5rem; font-size: 0.85rem; color: #fffb }
 .actions > .own { margin-inline-end: 0.6rem; box-shadow: inset 0 0 0 1px #fff6 }
+
+@media (max-width: 50rem) {
+  .masthead { column-gap: 0.25rem; padding-top: 0.4rem }
+  .screens { order: 1; width: 100% }
+  .sample { display: none }
+}
+
+@media (max-width: 28rem) {
+  .app { --gutter: 0.6rem }
+  h1 { font-size: 1.15rem }
+  h1 img { display: none }
+  .actions { gap: 0 }
+  .actions > .own { margin: 0 }
+}
+
+@media print {
+  .masthead { display: none }
+
+  /* One person's statement must not be printed over everyone else's pay. */
+  .app:has(> :global(dialog[open])) main { display: none }
+}

@@ -1,6 +1,6 @@
 import json
-import test_tabs { css, open_tab }
-import ./helpers { book_with_transfer, open_with, outline, small_book, transfer }
+import test_tabs { css, open_tab, role, wait }
+import ./helpers { book_with_transfer, open_with, outline, row_of, small_book, transfer }
 
 with test_tabs
 
@@ -38,4 +38,26 @@ test "Undo never erases another tab's work, even before this one has heard of it
   tab.store(:local, "book", json.encode(book_with_transfer()), is_heard: each(true, false))
   tab.press("ctrl+z")
   expect outline(tab) == ["Pat", "-Sade", "--Ada", "--Bayo", "-Sani"] and tab.is_disabled("Undo")
+}
+
+test "every screen fits a phone, with a preview open" {
+  tab = open_tab("/")
+  tab.resize(360, 740)
+  tab.click("Try moving Emeka Obi to Ngozi Eze")
+  sheet = tab.bounding_box(css("aside"))
+  expect sheet.width <= 360.0 and sheet.y + sheet.height <= 741.0
+
+  for screen in ["Activity", "Statements", "Rates", "Network"] {
+    tab.click(role(:tab, screen))
+    expect not tab.overflows_horizontally(css("html"))
+  }
+}
+
+test "a finger can drag someone" {
+  tab = open_with(small_book())
+  tab.finger_down(row_of("Ada"), 5.0, 8.0)
+  wait(1s)
+  tab.finger_move(row_of("Sani"), 5.0, 8.0)
+  tab.finger_up()
+  expect tab.texts(css(".moves p")) == ["Ada leaves Sade for Sani."]
 }

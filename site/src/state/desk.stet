@@ -89,6 +89,8 @@ pub fn select(id: Id?) { @chosen = id }
 
 pub fn go_to(date: Date) { @day = date }
 
+pub fn step_day(count: Int) { @day = @day.plus_days(count) else @day }
+
 pub fn step_month(count: Int) { @day = @day.plus_months(count) else @day }
 
 pub fn middle_of(it: YearMonth) -> Date { it.first_day().with_day(15) }

@@ -22,7 +22,7 @@ pub view NetworkScreen() {
         <Outline/>
       }
     </div>
-    <aside tabindex="-1">
+    <aside tabindex="-1" class.sheet={preview.is_open or desk.selected is not none}>
       if preview.is_open { <div class="card previewing"><PreviewPanel/></div> }
       if desk.selected is some(id) {
         <div class="card"><PersonPanel key={id} id={id}/></div>
@@ -52,6 +52,7 @@ view Tools() {
     <button class="ghost" on.click={paste_dialog.open()}>
       <Icon name={icons.clipboard_paste}/>"Paste activity"
     </button>
+    <small class="hint muted">"Tap someone for details, or hold and drag to transfer them."</small>
   </div>
 }
 

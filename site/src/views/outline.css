@@ -33,3 +33,16 @@
   background-size: calc(var(--depth) * var(--indent)) 100%;
   background-repeat: no-repeat;
 }
+
+@container (max-width: 44rem) {
+  .line { grid-template-columns: minmax(0, 1fr) 5rem 3.6rem 6.5rem }
+  .rate :global(.old-rate), .who small { display: none }
+}
+
+@container (max-width: 32rem) {
+  .line { grid-template-columns: minmax(0, 1fr) 3.4rem auto; gap: 0.3rem; font-size: 0.85rem }
+  .volume, .who :global(.face), .transfer span { display: none }
+  .pay { min-width: 5.2rem }
+  .heading { padding-inline-end: 0.25rem; font-size: 0.75rem }
+  .outline :global(.tree-row) { --indent: 1rem; padding-inline: 0.25rem }
+}

@@ -42,10 +42,10 @@ pub view Outline() {
 
   <section class="outline" aria-label="Outline">
     <div class="line heading" aria-hidden="true">
-      <span>"The line on {words.day(desk.day)}"</span>
+      <span>"Lines on {words.day(desk.day)}, figures for the month"</span>
       <span class="volume">"Branch volume"</span>
       <span class="rate">"Rate"</span>
-      <span class="pay">"Month’s earnings"</span>
+      <span class="pay">"Earnings"</span>
     </div>
     <movable.Movable tree={@tree} label="Reporting lines" on.move={drop(value)}>
       view text(row) {
@@ -70,8 +70,7 @@ view PersonLine(id: Id) {
           key transfer.from {
         <span class="transfer">
           <Icon name={icons.arrow_right_left}/>
-          <span class="sr-only">"transfer on "</span>
-          {words.day(transfer.from)}
+          <span><span class="sr-only">"transfer on "</span>{words.day(transfer.from)}</span>
         </span>
       }
     </span>

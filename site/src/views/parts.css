@@ -21,7 +21,10 @@
 }
 
 .old-rate { color: var(--muted-foreground) }
-.gain { font-weight: 600; white-space: nowrap }
+.gain { display: inline-block; font-weight: 600; white-space: nowrap }
+
+/* Without a gap, a minus runs into the bars of the naira sign. */
+.gain.danger::first-letter { margin-inline-end: 0.12em }
 .unchanged { font-weight: 400; color: var(--muted-foreground) }
 
 .problems { padding: 0.7rem 1rem; border-radius: var(--radius); overflow-wrap: anywhere; background: var(--destructive-soft) }

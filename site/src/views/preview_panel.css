@@ -4,3 +4,6 @@
 
 .banner { display: flex; flex-wrap: wrap; align-items: center; gap: 0.5rem; padding: 0.5rem 0.75rem 0.5rem 1.25rem; border: 1px solid var(--gold); border-radius: var(--radius); background: var(--warning-soft) }
 .banner .end { margin-inline-start: auto }
+
+.date { display: flex; align-items: center }
+.date h2 { flex: 1 }

@@ -13,10 +13,18 @@ pub view PreviewPanel() {
   live later_months = book.months_of(desk.ledger.entries).filter(month => month > desk.month)
 
   <div class="panel preview">
-    <hgroup>
+    <div>
       <h3>"Preview, not saved"</h3>
-      <h2>"From {words.date(desk.day)}"</h2>
-    </hgroup>
+      <div class="date">
+        <h2>"From {words.date(desk.day)}"</h2>
+        <button class="ghost icon small" aria-label="A day earlier" on.click={desk.step_day(-1)}>
+          <Icon name={icons.chevron_left}/>
+        </button>
+        <button class="ghost icon small" aria-label="A day later" on.click={desk.step_day(1)}>
+          <Icon name={icons.chevron_right}/>
+        </button>
+      </div>
+    </div>
     <ul class="moves bare">
       for move in preview.moves key move.person { <ProposedMove move={move}/> }
     </ul>

@@ -39,6 +39,9 @@ test "sliding the date moves the transfer, and confirming saves it from that dat
   transfer(tab, "Ada", "Sani", 9)
   tab.type("Day of the month", "10")
   expect tab.is_visible("Nobody’s rate or earnings change this month.")
+  tab.click("A day earlier")
+  expect tab.texts(css(".balance")) == ["₦60.00 gained, ₦60.00 lost."]
+  tab.click("A day later")
   tab.click("Confirm transfer")
   expect tab.count(css(".preview")) == 0
 

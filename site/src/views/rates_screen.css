@@ -22,8 +22,15 @@
 }
 
 .step strong { font-size: clamp(1rem, 2.2vw, 1.5rem) }
-.step small { margin-top: auto }
+.step small { margin-top: auto; font-size: 0.9em; white-space: nowrap }
 
 @media (max-width: 60rem) {
   .rates { grid-template-columns: minmax(0, 1fr) }
+}
+
+@media (max-width: 36rem) {
+  .staircase { gap: 0.2rem; font-size: 0.8rem }
+  .staircase li { flex-basis: 3.4rem }
+  .faces { --face-size: 1.55rem; gap: 0.1rem; padding-inline: 0 }
+  .step { min-height: calc(var(--rate) * 0.002rem) }
 }

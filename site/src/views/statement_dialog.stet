@@ -24,7 +24,7 @@ pub view StatementDialog() {
   whose = @payee else return
 
   <dialog.Dialog class="statement" aria-label="Statement" on.close={@payee = none}>
-    <div class="panel">
+    <div class="panel" tabindex="-1" autofocus>
       <h3>"Commission statement, {words.month(desk.month)}"</h3>
       match whose {
         :person(id) => <PersonStatement id={id}/>
@@ -121,11 +121,11 @@ view Items(items: List<Item>, rate: Rate, owner: Id?) {
   })
 
   live columns = [
-    data_table.column("source", "From"),
+    data_table.column("source", "From", width: 165),
     data_table.column("first", "Dates", width: 105),
     data_table.column("volume", "Volume", numeric: true),
     data_table.column("fees", "Fees", numeric: true),
-    data_table.column("paid_below", "Share", sortable: false, width: 250, numeric: true),
+    data_table.column("paid_below", "Share", sortable: false, width: 235, numeric: true),
     data_table.column("earned", "Earned", numeric: true),
   ]
   live table = data_table.table(

@@ -89,3 +89,13 @@ test "the totals and the statements can be downloaded, and a preview's are named
   expect items.sum(item => cells.kobo(item.cut_last(',').1 else "") else panic("it ends in a sum"))
     == 170_000
 }
+
+test "a printed statement has nobody else's pay on it" {
+  tab = open_with(small_book())
+  tab.click("Statements")
+  tab.click("Statement for Bayo")
+  expect tab.is_visible("₦1,700.00") and tab.is_visible("₦660.00")
+  tab.set_printing(true)
+  expect not tab.is_visible("₦1,700.00") and not tab.is_visible("₦660.00")
+  expect tab.texts(css(".due dd")) == ["₦160.00"]
+}

@@ -31,5 +31,5 @@ li:not(.later) .bars { filter: saturate(0.15); opacity: 0.7 }
 .chart input::-moz-range-thumb { width: calc(100cqw / var(--days)); height: 4.5rem; border: 0 }
 
 @container (max-width: 36rem) {
-  li:not(.chosen, :nth-child(5n)) .date { visibility: hidden }
+  li:not(.chosen, :nth-child(5n)) .date, .chosen + li .date, li:has(+ .chosen) .date { visibility: hidden }
 }
