@@ -1,6 +1,7 @@
 import json
 import test_tabs { css, open_tab, role, wait }
 import ./helpers { book_with_transfer, open_with, outline, row_of, small_book, transfer }
+import ./rules/book
 
 with test_tabs
 
@@ -60,4 +61,68 @@ test "a finger can drag someone" {
   tab.finger_move(row_of("Sani"), 5.0, 8.0)
   tab.finger_up()
   expect tab.texts(css(".moves p")) == ["Ada leaves Sade for Sani."]
+}
+
+// Each agent handles ₦310,000 in the month, each team of 20 earns 50%, and each region 72.5%.
+fn large_paste() -> (Text, Text) {
+  var roster = "", activity = ""
+  for agent in 0..1_000 {
+    if agent % 200 == 0 { roster.add("Partner {agent / 200}\n") }
+    if agent % 20 == 0 { roster.add(" Supervisor {agent / 20}\n") }
+    roster.add("  Agent {agent}\n")
+    for day in 1..=31 { activity.add("{day}/3/2027\tAgent {agent}\t10,000\t100\n") }
+  }
+
+  (roster, activity)
+}
+
+test "a thousand agents, with a row for every day" {
+  set_time_limit(5m)
+  (roster, activity) = large_paste()
+  tab = open_with(book.empty)
+  tab.click("Paste an outline")
+  tab.paste("People", roster)
+  tab.click("Add them")
+  tab.click("Paste activity")
+  tab.add_file("march.csv", "text/csv", activity.bytes)
+  tab.type(css("dialog input[type=file]"), "march.csv")
+  tab.click("Save activity")
+  tab.reload()
+  expect tab.texts(css(".summary dd"))
+    == ["₦1,240,000.00", "₦310,000.00", "₦697,500.00", "₦852,500.00"]
+
+  tab.type("Find someone", "Agent 999")
+  tab.press("enter")
+  tab.type("New supervisor", "Supervisor 0")
+  tab.press("enter")
+  tab.type("Day of the month", "1")
+  expect tab.texts(css(".effects .name"))
+    == ["Partner 0", "Supervisor 0", "Supervisor 49", "Partner 4", "The company"]
+  expect tab.texts(css(".effects .gain"))
+    == ["+₦697.50", "+₦310.00", "−₦310.00", "−₦697.50", "₦0.00"]
+
+  tab.click("Confirm transfer")
+  tab.click("Activity")
+  tab.click("Statements")
+  tab.click("Download")
+  tab.click("Every statement (CSV)")
+  expect tab.downloads()[0].text().lines().size == 4_001
+}
+
+test "nothing panics, whatever is clicked" {
+  set_time_limit(5m)
+  tab = open_with(book_with_transfer())
+  transfer(tab, "Ada", "Sani", 9)
+  tab.click(role(:tab, each("Network", "Activity", "Statements", "Rates")))
+  tab.run_random_steps(60)
+}
+
+test "another tab can empty the book while a preview and a statement are open" {
+  tab = open_with(small_book())
+  transfer(tab, "Ada", "Sani", 9)
+  tab.click(row_of("Sani"))
+  tab.click("Statement")
+  tab.store(:local, "book", json.encode(book.empty))
+  tab.click("Close")
+  expect tab.is_visible("Begin with your network") and tab.count(css(".preview")) == 0
 }

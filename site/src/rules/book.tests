@@ -41,3 +41,8 @@ test "a book reads back as it was saved" {
   book = two_months().with_plan(march, small_plan)
   expect json.try_decode<Book>(json.encode(book)) == book
 }
+
+test "removing a row leaves its twin" {
+  twins = two_months().with_entries([april_sale])
+  expect twins.without_entry(april_sale) == two_months()
+}
