@@ -91,6 +91,14 @@ pub fn Network.with_details(self, id: Id?, details: Person) -> Network {
   @with_person(known, Person { ..details, transfers: @person(known).transfers })
 }
 
+spec fn are_made(moves: [Move], people: People, from: Date) -> Bool {
+  every at, move in moves {
+    is_overruled = any later in at + 1..moves.size { moves[later].person == move.person }
+    is_overruled
+      or (people.get(move.person) is some(person) and person.supervisor_on(from) == move.to)
+  }
+}
+
 // The moves are made together, so two people can trade places.
 pub fn Network.with_moves(self, moves: [Move], from: Date) -> Network {
   // What happened before that date is credited as it was.
@@ -102,8 +110,12 @@ pub fn Network.with_moves(self, moves: [Move], from: Date) -> Network {
     }
   }
 
+  // Each move is in force on that date, unless a later one in the list is for the same person.
+  claim if succeeds { are_made(moves, result.people, from) }
+
   var people = @people
-  for move in moves {
+  for done, move in moves {
+    invariant are_made(moves[..done], people, from)
     invariant every id, before in @people {
       people.get(id) is some(after) and every day: Date {
         if day < from { after.supervisor_on(day) == before.supervisor_on(day) }
