@@ -41,6 +41,18 @@ test "Undo never erases another tab's work, even before this one has heard of it
   expect outline(tab) == ["Pat", "-Sade", "--Ada", "--Bayo", "-Sani"] and tab.is_disabled("Undo")
 }
 
+test "a save on top of another tab's work can be undone, but no further" {
+  tab = open_with(small_book())
+  transfer(tab, "Ada", "Pat", 20)
+  tab.click("Confirm transfer")
+  transfer(tab, "Ada", "Sani", 21)
+  tab.store(:local, "book", json.encode(book_with_transfer()), is_heard: false)
+  tab.click("Confirm transfer")
+  tab.press("ctrl+z")
+  tab.press("ctrl+z")
+  expect outline(tab) == ["Pat", "-Sade", "--Ada", "--Bayo", "-Sani"]
+}
+
 test "every screen fits a phone, with a preview open" {
   tab = open_tab("/")
   tab.resize(360, 740)
