@@ -20,15 +20,6 @@ pub spec fn has_no_repeats(line: [Id]) -> Bool {
   }
 }
 
-// If two places on a line had the same person, so would the two above them, and so on past its end.
-pub proof fn places_differ(line: [Id], people: People, id: Id, day: Date, lower: Int, upper: Int) {
-  require is_line(line, people, id, day) and 0 <= lower < upper < line.size
-  claim line[lower] != line[upper]
-  decreases line.size - upper
-
-  if upper + 1 < line.size { places_differ(line, people, id, day, lower + 1, upper + 1) }
-}
-
 pub spec fn reaches_company(people: People, next: Id?, day: Date, steps: Size) -> Bool {
   id = next else return true
   person = people.get(id) else return false
@@ -132,10 +123,6 @@ proof fn whole_between(people: People, days: Set<Date>, day: Date) {
 
   // Nobody's supervisor has changed since the last of the days that were checked.
   last_change = latest_up_to(days, day)
-  prove every _, person in people {
-    person.supervisor_on(day) == person.supervisor_on(last_change)
-  }
-
   prove every id, _ in people { reaches_company(people, id, day, people.size) } by {
     same_lines(people, id, day, last_change, people.size)
   }

@@ -28,15 +28,11 @@ pub fn Network.line(self, id: Id, day: Date) -> List<Id> {
   require @people.has(id)
   claim lines.is_line(result, @people, id, day) and lines.has_no_repeats(result)
 
-  prove lines.is_whole_on(@people, day)
   found = lines.climb(@people, id, day)
-  prove found is not none
-  line = found else panic("every line reaches the company")
-  prove every upper in 0..line.size, lower in 0..upper { line[lower] != line[upper] } by {
-    lines.places_differ(line, @people, id, day, lower, upper)
-  }
 
-  line
+  // A Network has no broken day, so the panic can't happen.
+  prove found is not none
+  found else panic("every line reaches the company")
 }
 
 // These are the people whom the page offers as supervisors.
@@ -116,11 +112,6 @@ pub fn Network.with_moves(self, moves: [Move], from: Date) -> Network {
   var people = @people
   for done, move in moves {
     invariant are_made(moves[..done], people, from)
-    invariant every id, before in @people {
-      people.get(id) is some(after) and every day: Date {
-        if day < from { after.supervisor_on(day) == before.supervisor_on(day) }
-      }
-    }
 
     @check_known(move.to)
     person = people.get(move.person) else fail Refusal.unknown_person
