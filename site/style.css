@@ -29,15 +29,37 @@ body { background: var(--paper); font-variant-numeric: tabular-nums }
 .panel { display: grid; grid-template-columns: minmax(0, 1fr); gap: 1rem; padding: 1.1rem 1.25rem }
 .panel :is(h2, h3, p) { margin: 0 }
 .panel h2 { font-family: var(--font-heading); font-size: 1.35rem }
-.panel h3 { font-size: 0.75rem; font-weight: 600; letter-spacing: 0.05em; text-transform: uppercase; color: var(--muted-foreground) }
+
+.panel h3 {
+  font-size: 0.75rem;
+  font-weight: 600;
+  letter-spacing: 0.05em;
+  text-transform: uppercase;
+  color: var(--muted-foreground);
+}
+
 .panel > section { display: grid; grid-template-columns: minmax(0, 1fr); gap: 0.5rem }
 .bare { margin: 0; padding: 0; list-style: none }
 .bare > li { margin: 0 }
 
-.figures { display: flex; flex-wrap: wrap; justify-content: space-between; gap: 0.5rem 1.5rem; margin: 0 }
+.figures {
+  display: flex;
+  flex-wrap: wrap;
+  justify-content: space-between;
+  gap: 0.5rem 1.5rem;
+  margin: 0;
+}
+
 .figures dt { font-size: 0.8rem; color: var(--muted-foreground) }
 .figures dd { margin: 0; font-size: 1.2rem; font-weight: 600 }
 
 dialog .panel { padding: 0; max-width: none }
 .wide-dialog { width: 44rem; max-width: calc(100vw - 1.5rem) }
-.pasted { height: 13rem; font-family: var(--font-mono, monospace); font-size: 0.85rem; tab-size: 4; field-sizing: fixed }
+
+.pasted {
+  height: 13rem;
+  font-family: var(--font-mono, monospace);
+  font-size: 0.85rem;
+  tab-size: 4;
+  field-sizing: fixed;
+}

@@ -11,9 +11,23 @@
   background: var(--forest);
 }
 
-h1 { margin: 0; display: flex; align-items: center; gap: 0.4rem; font-size: 1.35rem; color: inherit }
+h1 {
+  margin: 0;
+  display: flex;
+  align-items: center;
+  gap: 0.4rem;
+  font-size: 1.35rem;
+  color: inherit;
+}
+
 h1 img { width: 2.1rem }
-main { display: grid; grid-template-columns: minmax(0, 1fr); gap: 1rem; padding: 1rem var(--gutter) 3rem }
+
+main {
+  display: grid;
+  grid-template-columns: minmax(0, 1fr);
+  gap: 1rem;
+  padding: 1rem var(--gutter) 3rem;
+}
 
 .actions { display: flex; align-items: center; gap: 0.15rem; margin-inline-start: auto }
 .actions > :global(button) { color: white; background: none }
@@ -21,7 +35,18 @@ main { display: grid; grid-template-columns: minmax(0, 1fr); gap: 1rem; padding:
 .actions > :global(button:disabled) { opacity: 0.35 }
 
 .screens { align-self: stretch; gap: 1.25rem; margin: 0; border: 0; box-shadow: none }
-.screens :global([role="tab"]) { height: auto; min-height: 2.75rem; padding-inline: 0.15rem; border: 0; border-radius: 0; color: #fffb; background: none; box-shadow: none }
+
+.screens :global([role="tab"]) {
+  height: auto;
+  min-height: 2.75rem;
+  padding-inline: 0.15rem;
+  border: 0;
+  border-radius: 0;
+  color: #fffb;
+  background: none;
+  box-shadow: none;
+}
+
 .screens :global([role="tab"]:is(:hover, [aria-selected="true"])) { color: white }
 .screens :global([role="tab"][aria-selected="true"]) { box-shadow: inset 0 -3px var(--gold) }
 .screen { padding: 0 }

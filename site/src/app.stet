@@ -6,11 +6,11 @@ import widgets/toasts
 import widgets/tooltips
 import ./state/desk
 import ./state/preview
+import ./state/screens { Screen }
 import ./views/activity_screen { ActivityScreen }
 import ./views/data_dialog { DataDialog, StorageProblems }
-import ./views/paste_dialog { PasteDialog }
 import ./views/network_screen { NetworkScreen }
-import ./state/screens { Screen }
+import ./views/paste_dialog { PasteDialog }
 import ./views/person_dialog { PersonDialog }
 import ./views/preview_panel { PreviewBanner }
 import ./views/rates_screen { RatesScreen }
@@ -38,51 +38,7 @@ view Page() {
   }
 
   <div class="app" on.keydown={press(event)}>
-    <header class="masthead">
-      <h1><img src="/icon.svg" alt=""/>"Up the Line"</h1>
-      <tabs.Tabs
-        id="screens"
-        class="screens"
-        aria-label="Screens"
-        items={Screen.all}
-        selected={screens.current}
-        on.select={screens.show(value)}
-      >
-        view label(screen) { {screen.label} }
-      </tabs.Tabs>
-      <div class="actions">
-        if desk.ledger.is_sample {
-          <span class="sample">"This is a sample."</span>
-          <button class="small own" on.click={data_dialog.start_empty()}>"Start your own"</button>
-        }
-        <button
-          class="ghost icon"
-          aria-label="Undo"
-          data-tip="Undo"
-          disabled={not preview.can_undo}
-          on.click={preview.undo()}
-        >
-          <Icon name={icons.undo_2}/>
-        </button>
-        <button
-          class="ghost icon"
-          aria-label="Redo"
-          data-tip="Redo"
-          disabled={not preview.can_redo}
-          on.click={preview.redo()}
-        >
-          <Icon name={icons.redo_2}/>
-        </button>
-        <button
-          class="ghost icon"
-          aria-label="Your data"
-          data-tip="Your data"
-          on.click={data_dialog.open()}
-        >
-          <Icon name={icons.database}/>
-        </button>
-      </div>
-    </header>
+    <Masthead/>
     <main>
       <StorageProblems/>
       <Summary/>
@@ -91,8 +47,8 @@ view Page() {
         match screens.current {
           :network => <NetworkScreen/>
           :activity => <ActivityScreen/>
-          :rates => <RatesScreen/>
           :statements => <StatementsScreen/>
+          :rates => <RatesScreen/>
         }
       </tabs.Panel>
     </main>
@@ -104,5 +60,57 @@ view Page() {
     <dialog.ConfirmDialog/>
     <toasts.ToastList/>
     <tooltips.Tooltips/>
+  </div>
+}
+
+view Masthead() {
+  <header class="masthead">
+    <h1><img src="/icon.svg" alt=""/>"Up the Line"</h1>
+    <tabs.Tabs
+      id="screens"
+      class="screens"
+      aria-label="Screens"
+      items={Screen.all}
+      selected={screens.current}
+      on.select={screens.show(value)}
+    >
+      view label(screen) { {screen.label} }
+    </tabs.Tabs>
+    <Actions/>
+  </header>
+}
+
+view Actions() {
+  <div class="actions">
+    if desk.ledger.is_sample {
+      <span class="sample">"This is a sample."</span>
+      <button class="small own" on.click={data_dialog.start_empty()}>"Start your own"</button>
+    }
+    <button
+      class="ghost icon"
+      aria-label="Undo"
+      data-tip="Undo"
+      disabled={not preview.can_undo}
+      on.click={preview.undo()}
+    >
+      <Icon name={icons.undo_2}/>
+    </button>
+    <button
+      class="ghost icon"
+      aria-label="Redo"
+      data-tip="Redo"
+      disabled={not preview.can_redo}
+      on.click={preview.redo()}
+    >
+      <Icon name={icons.redo_2}/>
+    </button>
+    <button
+      class="ghost icon"
+      aria-label="Your data"
+      data-tip="Your data"
+      on.click={data_dialog.open()}
+    >
+      <Icon name={icons.database}/>
+    </button>
   </div>
 }

@@ -18,10 +18,30 @@
 .pay { display: grid; line-height: 1.15 }
 .pay small { font-size: 0.75rem }
 
-.transfer { display: inline-flex; flex: none; align-items: center; gap: 0.25rem; padding: 0 0.45rem; border-radius: 1rem; font-size: 0.72rem; color: var(--warning); background: var(--warning-soft) }
+.transfer {
+  display: inline-flex;
+  flex: none;
+  align-items: center;
+  gap: 0.25rem;
+  padding: 0 0.45rem;
+  border-radius: 1rem;
+  font-size: 0.72rem;
+  color: var(--warning);
+  background: var(--warning-soft);
+}
 
-.outline :global(.tree-row):has(.moving) { background-color: var(--warning-soft); box-shadow: inset 0 0 0 1px var(--gold) }
-.outline :global(.tree-row) { min-height: 2.35rem; padding-inline-end: 0.75rem; gap: 0; cursor: grab }
+.outline :global(.tree-row):has(.moving) {
+  background-color: var(--warning-soft);
+  box-shadow: inset 0 0 0 1px var(--gold);
+}
+
+.outline :global(.tree-row) {
+  min-height: 2.35rem;
+  padding-inline-end: 0.75rem;
+  gap: 0;
+  cursor: grab;
+}
+
 .outline :global(.tree-text) { flex: 1; min-width: 0 }
 .outline :global(.tree-row[aria-expanded]) .name { font-weight: 600 }
 
@@ -29,7 +49,12 @@
 .outline :global(.tree-row) {
   --indent: 1.5rem;
   padding-inline-start: calc(var(--depth) * 0.5rem + 0.25rem);
-  background-image: repeating-linear-gradient(to right, transparent 0 0.9rem, var(--border) 0.9rem calc(0.9rem + 1px), transparent calc(0.9rem + 1px) var(--indent));
+  background-image: repeating-linear-gradient(
+    to right,
+    transparent 0 0.9rem,
+    var(--border) 0.9rem calc(0.9rem + 1px),
+    transparent calc(0.9rem + 1px) var(--indent)
+  );
   background-size: calc(var(--depth) * var(--indent)) 100%;
   background-repeat: no-repeat;
 }

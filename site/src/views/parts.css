@@ -27,5 +27,11 @@
 .gain.danger::first-letter { margin-inline-end: 0.12em }
 .unchanged { font-weight: 400; color: var(--muted-foreground) }
 
-.problems { padding: 0.7rem 1rem; border-radius: var(--radius); overflow-wrap: anywhere; background: var(--destructive-soft) }
+.problems {
+  padding: 0.7rem 1rem;
+  border-radius: var(--radius);
+  overflow-wrap: anywhere;
+  background: var(--destructive-soft);
+}
+
 .problems strong { color: var(--destructive) }

@@ -6,6 +6,13 @@ header button { align-self: start }
 .progress { height: 0.35rem; overflow: hidden; border-radius: 1rem; background: var(--accent) }
 .progress span { display: block; height: 100%; background: var(--primary); transition: width 0.3s }
 
-.history li { display: grid; grid-template-columns: 8.2rem minmax(0, 1fr) auto; align-items: baseline; gap: 0.5rem; padding-block: 0.15rem }
+.history li {
+  display: grid;
+  grid-template-columns: 8.2rem minmax(0, 1fr) auto;
+  align-items: baseline;
+  gap: 0.5rem;
+  padding-block: 0.15rem;
+}
+
 .history span { color: var(--muted-foreground) }
 .history strong { font-weight: 600 }

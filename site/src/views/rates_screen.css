@@ -1,12 +1,28 @@
 .rates { display: grid; grid-template-columns: minmax(0, 1fr) 26rem; align-items: start; gap: 1rem }
 
 .tiers { display: grid; grid-template-columns: minmax(0, 1fr); gap: 0.5rem }
-.tier { display: grid; grid-template-columns: minmax(0, 1fr) 6.5rem 2rem; align-items: center; gap: 0.5rem }
+
+.tier {
+  display: grid;
+  grid-template-columns: minmax(0, 1fr) 6.5rem 2rem;
+  align-items: center;
+  gap: 0.5rem;
+}
+
 .tier input { min-width: 0; text-align: end }
 
 .staircase { display: flex; align-items: end; gap: 0.4rem; overflow-x: auto }
 .staircase li { flex: 1 0 3.9rem }
-.faces { --face-size: 2.1rem; display: flex; flex-wrap: wrap-reverse; justify-content: center; gap: 0.2rem; padding: 0.4rem 0.2rem }
+
+.faces {
+  --face-size: 2.1rem;
+  display: flex;
+  flex-wrap: wrap-reverse;
+  justify-content: center;
+  gap: 0.2rem;
+  padding: 0.4rem 0.2rem;
+}
+
 .faces > span { display: flex }
 
 /* A step's height follows its rate. */
