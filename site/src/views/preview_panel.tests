@@ -2,7 +2,7 @@ import json
 import test_tabs { css, role }
 import time { Date }
 import ../helpers {
-  book_with_transfer, earnings, open_with, outline, row_of, small_book, styles, transfer,
+  book_with_transfer, earnings, open_with, outline, row_of, rows, small_book, styles, transfer,
 }
 import ../rules/book { Book }
 import ../rules/helpers as people { moved, sade, sani, small_network }
@@ -32,6 +32,27 @@ test "a drag previews the changed rates and earnings, and saves nothing" {
 
   tab.reload()
   expect outline(tab) == as_saved
+}
+
+test "every screen shows the preview's figures" {
+  tab = open_with(small_book())
+  transfer(tab, "Ada", "Sani", 9)
+  expect tab.texts(css("[data-person] .volume")) == ["₦3.3m", "₦1.5m", "₦1.8m", "₦1.2m", "₦600,000"]
+  expect tab.texts(css("[data-person] .rate")) == ["70%", "55%", "40% → 55%", "55%", "40%"]
+  tab.click(row_of("Sani"))
+  expect tab.texts(css(".person dd")) == ["₦60.00", "₦1.8m", "55%"]
+
+  tab.click("Activity")
+  expect rows(tab, ".activity")[0] == "9 Mar | Ada | Sani | ₦900,000.00 | ₦1,000.00 | ₦300.00"
+
+  tab.click("Statements")
+  expect rows(tab, ".payees")[3]
+    .ends_with("Sani | Supervisor | — | ₦1,800,000.00 | 40% → 55% | ₦60.00 | +₦60.00")
+
+  // What new rates would do is counted from the preview, so Sani's gain isn't put down to them.
+  tab.click("Rates")
+  tab.type("Rate for tier 3", "80")
+  expect tab.texts(css(".effects .gain")) == ["+₦170.00", "−₦170.00"]
 }
 
 test "sliding the date moves the transfer, and confirming saves it from that date" {

@@ -101,7 +101,7 @@ view Cell(row: Row, field: Str) {
       <Face member={member}/><span class="name">{row.name}</span>
     </button>
     "role" => "{row.role.label}"
-    "place" => "{row.place}"
+    "place" => if row.place.is_empty() { "—" } else { "{row.place}" }
     "volume" => "{words.naira(row.volume)}"
     "rate" => <span>
       <RateChange before={desk.payout.rate(row.id)} after={preview.payout.rate(row.id)}/>
