@@ -12,6 +12,13 @@ import ./timeline { Timeline }
 import ./welcome { Welcome }
 
 pub view NetworkScreen() {
+  // A transfer that's picked at the foot of the side panel is previewed at its top.
+  task show_top_of_panel {
+    restart on preview.moves, desk.selected
+
+    Window.scroll("side", 0, 0)
+  }
+
   <div class="screen">
     <div class="card">
       if desk.ledger.network.people.is_empty() {
@@ -22,7 +29,7 @@ pub view NetworkScreen() {
         <Outline/>
       }
     </div>
-    <aside tabindex="-1" class.sheet={preview.is_open or desk.selected is not none}>
+    <aside id="side" tabindex="-1" class.sheet={preview.is_open or desk.selected is not none}>
       if preview.is_open { <div class="card previewing"><PreviewPanel/></div> }
       if desk.selected is some(id) {
         <div class="card"><PersonPanel key={id} id={id}/></div>

@@ -46,6 +46,15 @@ test "a transfer can be made without dragging, and the company can be what gains
   expect tab.texts(css(".effects .gain")) == ["−₦315.00", "+₦315.00"]
 }
 
+test "on a phone, a transfer that's picked by name brings its preview into view" {
+  tab = open_with(small_book())
+  tab.resize(360, 640)
+  tab.click(row_of("Ada"))
+  tab.type("New supervisor", "Sani")
+  tab.press("enter")
+  expect tab.bounding_box("Confirm transfer").y > tab.bounding_box(css("aside")).y
+}
+
 test "a saved transfer is listed, and can be canceled" {
   tab = open_with(book_with_transfer())
   tab.click(row_of("Bayo"))
