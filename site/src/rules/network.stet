@@ -87,16 +87,50 @@ pub fn Network.with_details(self, id: Id?, details: Person) -> Network {
   @with_person(known, Person { ..details, transfers: @person(known).transfers })
 }
 
+// A move counts unless a later one in the list is for the same person.
+spec fn is_overruled(moves: [Move], at: Int) -> Bool {
+  any later in at + 1..moves.size { moves[later].person == moves[at].person }
+}
+
 spec fn are_made(moves: [Move], people: People, from: Date) -> Bool {
   every at, move in moves {
-    is_overruled = any later in at + 1..moves.size { moves[later].person == move.person }
-    is_overruled
+    is_overruled(moves, at)
       or (people.get(move.person) is some(person) and person.supervisor_on(from) == move.to)
   }
 }
 
+// Nobody joins or leaves, those who are moved keep their transfers on other dates, and the rest
+// don't change at all.
+pub spec fn keeps_the_rest(moves: [Move], before: People, after: People, from: Date) -> Bool {
+  (every id, _ in after { before.has(id) }) and every id, was in before {
+    after.get(id) is some(now)
+      and person.differ_only_on(from, was, now)
+      and (now == was or any move in moves { move.person == id })
+  }
+}
+
+fn after_moves(before: People, moves: [Move], from: Date) -> People {
+  require every move in moves { before.has(move.person) }
+  claim are_made(moves, result, from) and keeps_the_rest(moves, before, result, from)
+
+  var people = before
+  for done, move in moves {
+    invariant are_made(moves[..done], people, from)
+    invariant keeps_the_rest(moves[..done], before, people, from)
+
+    people[move.person] = people[move.person].with_transfer(Transfer { from, to: move.to })
+  }
+
+  people
+}
+
 // The moves are made together, so two people can trade places.
 pub fn Network.with_moves(self, moves: [Move], from: Date) -> Network {
+  // They're only refused if they name a stranger, or would cut someone off on some day.
+  claim succeeds
+    == ((every move in moves { @knows(move.person) and @knows(move.to) })
+      and every day: Date { lines.is_whole_on(after_moves(@people, moves, from), day) })
+
   // What happened before that date is credited as it was.
   claim if succeeds {
     every id, before in @people {
@@ -106,19 +140,32 @@ pub fn Network.with_moves(self, moves: [Move], from: Date) -> Network {
     }
   }
 
-  // Each move is in force on that date, unless a later one in the list is for the same person.
-  claim if succeeds { are_made(moves, result.people, from) }
-
-  var people = @people
-  for done, move in moves {
-    invariant are_made(moves[..done], people, from)
-
-    @check_known(move.to)
-    person = people.get(move.person) else fail Refusal.unknown_person
-    people[move.person] = person.with_transfer(Transfer { from, to: move.to })
+  // Each move is in force on that date, and nothing else is touched.
+  claim if succeeds {
+    are_made(moves, result.people, from) and keeps_the_rest(moves, @people, result.people, from)
   }
 
-  checked(people)
+  // It lasts until that person's next transfer. Every other day is credited as it was.
+  claim if succeeds {
+    every id, before in @people {
+      result.people.get(id) is some(after)
+        and every day: Date { person.lasts_one_stretch(from, before, after, day) }
+    }
+  }
+
+  for move in moves {
+    @check_known(move.person)
+    @check_known(move.to)
+  }
+
+  moved = after_moves(@people, moves, from)
+  prove every id, before in @people {
+    every day: Date { person.lasts_one_stretch(from, before, moved[id], day) }
+  } by {
+    person.change_lasts_one_stretch(from, before, moved[id], day)
+  }
+
+  checked(moved)
 }
 
 pub fn Network.without_transfer(self, id: Id, from: Date) -> Network {

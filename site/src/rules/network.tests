@@ -46,3 +46,15 @@ test "a saved network with a loop in it isn't read" {
   looped = saved.replace(`"first_supervisor":1`, `"first_supervisor":4`)
   expect json.try_decode<Network>(looped) is none
 }
+
+test "a backdated transfer ends at the next one, and leaves everyone else as they were" {
+  before = moved(moved(small_network(), ada, pat, 20), bayo, sade, 15)
+  after = moved(before, ada, sani, 10)
+  expect [9, 10, 19, 20].map(day => after.line(ada, march(day))[1]) == [sade, sani, sani, pat]
+  expect after.without_transfer(ada, march(10)) == before
+}
+
+test "a transfer that names a stranger is refused" {
+  expect moved(small_network(), 9, sade, 10) fails Refusal.unknown_person
+  expect moved(small_network(), ada, 9, 10) fails Refusal.unknown_person
+}

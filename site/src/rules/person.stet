@@ -42,7 +42,50 @@ pub fn Person.supervisor_on(self, day: Date) -> Id? {
   latest.to
 }
 
+// Nothing about the person has changed, apart from their transfer on that date.
+pub spec fn differ_only_on(from: Date, before: Person, after: Person) -> Bool {
+  (after.name, after.role, after.place) == (before.name, before.role, before.place)
+    and after.first_supervisor == before.first_supervisor
+    and (every kept in before.transfers { kept.from == from or after.transfers.has(kept) })
+    and (every kept in after.transfers { kept.from == from or before.transfers.has(kept) })
+}
+
+// The day is that date or a later one, and comes before the person's next transfer.
+pub spec fn is_in_stretch(day: Date, from: Date, person: Person) -> Bool {
+  from <= day and every next in person.transfers { next.from <= from or day < next.from }
+}
+
+// What was changed on that date lasts until the next transfer, and reaches no other day.
+pub spec fn lasts_one_stretch(from: Date, before: Person, after: Person, day: Date) -> Bool {
+  if is_in_stretch(day, from, before) {
+    after.supervisor_on(day) == after.supervisor_on(from)
+  } else {
+    after.supervisor_on(day) == before.supervisor_on(day)
+  }
+}
+
+pub proof fn change_lasts_one_stretch(from: Date, before: Person, after: Person, day: Date) {
+  require differ_only_on(from, before, after)
+  claim lasts_one_stretch(from, before, after, day)
+
+  if is_in_stretch(day, from, before) { return }
+
+  // The transfer that was in force on that day is still there, and is still the latest.
+  if before.transfers.last_where(transfer => transfer.from <= day) is some(latest) {
+    prove every other in before.transfers { other.from <= latest.from or day < other.from }
+    prove latest.from != from
+    prove after.transfers.has(latest)
+    prove every other in after.transfers { other.from <= latest.from or day < other.from }
+    prove after.supervisor_on(day) == latest.to
+  } else {
+    prove every other in after.transfers { day < other.from }
+  }
+}
+
 pub fn Person.without_transfer(self, from: Date) -> Person {
+  claim differ_only_on(from, self, result)
+  claim every transfer in result.transfers { transfer.from != from }
+
   Person { ..self, transfers: @transfers.filter(transfer => transfer.from != from) }
 }
 
@@ -50,8 +93,11 @@ pub fn Person.without_transfer(self, from: Date) -> Person {
 // they'd report to anyway isn't recorded.
 pub fn Person.with_transfer(self, transfer: Transfer) -> Person {
   claim result.supervisor_on(transfer.from) == transfer.to
+  claim differ_only_on(transfer.from, self, result)
   claim every day: Date {
     if day < transfer.from { result.supervisor_on(day) == @supervisor_on(day) }
+  } by {
+    change_lasts_one_stretch(transfer.from, self, result, day)
   }
 
   others = @without_transfer(transfer.from)
