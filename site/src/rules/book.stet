@@ -1,6 +1,6 @@
 // All that the operations lead keeps: the network, its activity, and the rates for each month.
 import json { Json }
-import time { YearMonth }
+import time { Date, YearMonth }
 import ./network { Network, Refusal }
 import ./payout { Entry, Payout }
 import ./person { Id }
@@ -19,51 +19,154 @@ pub Book is Json
 
 pub const empty = Book { network: network.empty }
 
+pub spec fn is_in(date: Date, month: YearMonth) -> Bool {
+  date.year == month.year and date.month == month.month
+}
+
+pub spec fn rows_in(entries: [Entry], month: YearMonth) -> [Entry] {
+  entries.filter(entry => is_in(entry.date, month))
+}
+
 pub fn Book.entries_in(self, month: YearMonth) -> List<Entry> {
+  claim result == rows_in(@entries, month)
+
   @entries.filter(entry => entry.date.year_month() == month)
 }
 
 pub fn months_of(entries: [Entry]) -> List<YearMonth> {
+  claim every month: YearMonth {
+    result.has(month) == any entry in entries { is_in(entry.date, month) }
+  }
+
   Set.of(entries.map(entry => entry.date.year_month())).into_list().sorted()
 }
 
+// It's the plan that began last, of those that had begun by that month. Before any, it's the
+// standard one.
+pub spec fn is_in_force(found: Plan, plans: Map<YearMonth, Plan>, month: YearMonth) -> Bool {
+  (found == plan.standard or any from, _ in plans { from <= month })
+    and every from, saved in plans {
+      is_latest = every other, _ in plans { other <= from or month < other }
+      if from <= month and is_latest { found == saved }
+    }
+}
+
+fn Book.last_plan_by(self, month: YearMonth) -> YearMonth? {
+  claim if result is some(last) { @plans.has(last) and last <= month }
+  claim every from, _ in @plans { month < from or (result is some(last) and from <= last) }
+
+  @plans.keys().filter(from => from <= month).max()
+}
+
 pub fn Book.plan_for(self, month: YearMonth) -> Plan {
-  began = @plans.keys().filter(from => from <= month).max() else return plan.standard
+  claim is_in_force(result, @plans, month)
+
+  began = @last_plan_by(month) else return plan.standard
   @plans.get(began) else panic("it's one of the keys")
 }
 
 pub fn Book.next_plan_after(self, month: YearMonth) -> YearMonth? {
+  claim if result is some(next) { @plans.has(next) and month < next }
+  claim every from, _ in @plans { from <= month or (result is some(next) and next <= from) }
+
   @plans.keys().filter(from => from > month).min()
 }
 
 pub fn Book.settle(self, month: YearMonth) -> Payout {
+  // A month pays for all of its own rows and no others, by the tiers that are in force for it.
+  claim result.credits.map(credit => credit.entry) == rows_in(@entries, month)
+  claim is_in_force(result.plan, @plans, month)
+  claim payout.is_settled(result, @network)
+
   payout.settle(@network, @plan_for(month), @entries_in(month))
 }
 
 pub fn Book.with_network(self, take network: Network) -> Book {
+  claim succeeds == every entry in @entries { network.people.has(entry.agent) }
+  claim if succeeds { identical(result, Book { ..self, network }) }
+
   if @entries.any(entry => not network.people.has(entry.agent)) { fail Refusal.unknown_person }
   Book { ..self, network }
 }
 
+// The month is that one or a later one, and comes before the next change of rates.
+pub spec fn is_in_stretch(month: YearMonth, from: YearMonth, plans: Map<YearMonth, Plan>) -> Bool {
+  from <= month and every next, _ in plans { next <= from or month < next }
+}
+
 pub fn Book.with_plan(self, from: YearMonth, take plan: Plan) -> Book {
+  claim identical(result, Book { ..self, plans: result.plans })
+
+  // The plan holds from its month until the next change. Every other month keeps its own.
+  claim every month: YearMonth {
+    result.plan_for(month)
+      == if is_in_stretch(month, from, @plans) { plan } else { @plan_for(month) }
+  } by {
+    prove result.plans.has(from)
+    prove if is_in_stretch(month, from, @plans) { result.last_plan_by(month) == from }
+    prove if not is_in_stretch(month, from, @plans) {
+      result.last_plan_by(month) == @last_plan_by(month)
+    }
+
+    prove if not is_in_stretch(month, from, @plans) { result.last_plan_by(month) != from }
+  }
+
   var plans = @plans
   plans[from] = plan
   Book { ..self, plans }
 }
 
 pub fn Book.with_entries(self, added: [Entry]) -> Book {
+  claim succeeds == every entry in added { @network.people.has(entry.agent) }
+  claim if succeeds {
+    is_permutation(result.entries, @entries + added)
+      and identical(result, Book { ..self, entries: result.entries })
+  }
+
   if added.any(entry => not @network.people.has(entry.agent)) { fail Refusal.unknown_person }
   Book { ..self, entries: (@entries + added).sorted_by(entry => entry.date) }
 }
 
 // Two transactions can be alike in every way, so this removes only one of them.
 pub fn Book.without_entry(self, entry: Entry) -> Book {
+  claim identical(result, Book { ..self, entries: result.entries })
+  claim if @entries.has(entry) {
+    is_permutation(result.entries + [entry], @entries)
+  } else {
+    result.entries == @entries
+  }
+
   at = @entries.find(entry) else return self
   Book { ..self, entries: @entries[..at] + @entries[at + 1..] }
 }
 
 pub fn Book.without_months(self, months: [YearMonth]) -> Book {
+  claim identical(result, Book { ..self, entries: result.entries })
+  claim every month: YearMonth {
+    rows_in(result.entries, month) == if months.has(month) { [] } else { rows_in(@entries, month) }
+  }
+
   Book { ..self, entries: @entries.filter(entry => not months.has(entry.date.year_month())) }
+}
+
+// A paste takes the place of each month that it has rows for, unless the old rows are kept.
+pub fn Book.with_paste(self, pasted: [Entry], keeps_old_rows: Bool) -> Book {
+  claim succeeds == every entry in pasted { @network.people.has(entry.agent) }
+  claim if succeeds { identical(result, Book { ..self, entries: result.entries }) }
+
+  // So a month that it has no rows for is left with just the rows that it had.
+  claim if succeeds {
+    every month: YearMonth {
+      (had, added) = (rows_in(@entries, month), rows_in(pasted, month))
+      is_permutation(
+        rows_in(result.entries, month),
+        if keeps_old_rows or added.is_empty() { had + added } else { added },
+      )
+    }
+  }
+
+  replaced = if keeps_old_rows { List<YearMonth>() } else { months_of(pasted) }
+  @without_months(replaced).with_entries(pasted)
 }
 
 pub fn Book.without_person(self, id: Id) -> Book {

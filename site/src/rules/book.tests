@@ -46,3 +46,17 @@ test "removing a row leaves its twin" {
   twins = two_months().with_entries([april_sale])
   expect twins.without_entry(april_sale) == two_months()
 }
+
+test "a month's rows aren't taken for those of the same month in another year" {
+  next_year = Entry { ..april_sale, date: Date { year: 2028, month: 3, day: 9 } }
+  book = two_months().with_paste([next_year], false)
+  expect book.settle(march) == two_months().settle(march)
+  expect book.settle(YearMonth { year: 2028, month: 3 }).fees() == 10
+}
+
+test "a paste replaces each month that it has rows for, unless the old rows are kept" {
+  pasted = [Entry { ..april_sale, fee: 7 }]
+  expect two_months().with_paste(pasted, false).entries == small_month + pasted
+  expect two_months().with_paste(pasted, true).entries == small_month + [april_sale] + pasted
+  expect two_months().with_paste([], false) == two_months()
+}

@@ -92,30 +92,37 @@ fn credit_for(route: Route, plan: Plan, volumes: Totals) -> Credit {
   Credit { entry: route.entry, line: route.line, split: split.divide(route.entry.fee, rates) }
 }
 
-// The entries are those of one month.
-pub fn settle(network: Network, plan: Plan, entries: [Entry]) -> Payout {
-  require every entry in entries { network.people.has(entry.agent) }
-
-  // Each row is credited once, along the line that was in force on its date.
-  claim result.credits.map(credit => credit.entry) == entries
-  claim every credit in result.credits {
+// The payout's rows are paid as the rules say, through this network.
+pub spec fn is_settled(paid: Payout, network: Network) -> Bool {
+  // Each row is credited along the line that was in force on its date.
+  follows_lines = every credit in paid.credits {
     lines.is_line(credit.line, network.people, credit.entry.agent, credit.entry.date)
   }
 
   // Those rows make up each branch's volume, and that sets the rates that divide each fee.
-  claim every id: Id {
-    result.volume(id) == result.credits.sum(credit => counted_toward(id, credit.line, credit.entry))
+  counts_volume = every id: Id {
+    paid.volume(id) == paid.credits.sum(credit => counted_toward(id, credit.line, credit.entry))
   }
 
-  claim result.plan == plan
-  claim every credit in result.credits { is_fairly_split(credit, plan, result.volumes) }
+  splits_fairly = every credit in paid.credits { is_fairly_split(credit, paid.plan, paid.volumes) }
 
-  // People earn just their own shares, nobody owes anything, and no kobo is lost or made up.
-  claim every id: Id {
-    result.earned(id) == result.credits.sum(credit => paid_to(id, credit))
+  // People earn just their own shares, and so does the company.
+  pays_shares = paid.company == paid.credits.sum(credit => credit.split.company) and every id: Id {
+    paid.earned(id) == paid.credits.sum(credit => paid_to(id, credit))
   }
 
-  claim result.company == result.credits.sum(credit => credit.split.company)
+  follows_lines and counts_volume and splits_fairly and pays_shares
+}
+
+// The entries are those of one month.
+pub fn settle(network: Network, plan: Plan, entries: [Entry]) -> Payout {
+  require every entry in entries { network.people.has(entry.agent) }
+
+  // Each row is credited once.
+  claim result.credits.map(credit => credit.entry) == entries and result.plan == plan
+  claim is_settled(result, network)
+
+  // Nobody owes anything, and no kobo is lost or made up.
   claim result.company >= 0 and every id: Id { result.earned(id) >= 0 }
   claim result.earnings.values().sum() + result.company == entries.sum(entry => entry.fee)
 

@@ -105,11 +105,10 @@ view MonthRead(month: YearMonth, entries: List<Entry>, keeps_old_rows: Bool) {
 }
 
 fn save(entries: List<Entry>, keeps_old_rows: Bool) {
-  months = book.months_of(entries)
-  replaced = if keeps_old_rows { List<YearMonth>() } else { copy months }
   done = "Saved {entries.size.with_noun("row", "rows")} of activity."
-  if not desk.attempt(it => it.without_months(replaced).with_entries(entries), done) { return }
+  if not desk.attempt(it => it.with_paste(entries, keeps_old_rows), done) { return }
 
+  months = book.months_of(entries)
   if not months.has(desk.month) and months.last() is some(latest) {
     desk.go_to(desk.middle_of(latest))
   }
