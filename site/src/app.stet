@@ -4,6 +4,9 @@ import widgets/shortcuts
 import widgets/tabs
 import widgets/toasts
 import widgets/tooltips
+import ./rules/book { Book }
+import ./rules/payout
+import ./rules/trial
 import ./state/desk
 import ./state/preview
 import ./state/screens { Screen }
@@ -18,6 +21,9 @@ import ./views/roster_dialog { RosterDialog }
 import ./views/statement_dialog { StatementDialog }
 import ./views/statements_screen { StatementsScreen }
 import ./views/summary { Summary }
+
+// No screen picks a month's rows and tiers for itself. These three are proved to pick them rightly.
+claim never uses payout.settle except [Book.settle, trial.of_moves, trial.of_plan]
 
 type Action = undo | redo
 

@@ -1,7 +1,7 @@
 // All that the operations lead keeps: the network, its activity, and the rates for each month.
 import json { Json }
 import time { Date, YearMonth }
-import ./network { Network, Refusal }
+import ./network { Move, Network, Refusal }
 import ./payout { Entry, Payout }
 import ./person { Id }
 import ./plan { Plan }
@@ -87,6 +87,15 @@ pub fn Book.with_network(self, take network: Network) -> Book {
 
   if @entries.any(entry => not network.people.has(entry.agent)) { fail Refusal.unknown_person }
   Book { ..self, network }
+}
+
+pub fn Book.with_moves(self, moves: [Move], from: Date) -> Book {
+  claim succeeds == @network.with_moves(moves, from) succeeds
+  claim if succeeds {
+    identical(result, Book { ..self, network: @network.with_moves(moves, from) })
+  }
+
+  @with_network(@network.with_moves(moves, from))
 }
 
 // The month is that one or a later one, and comes before the next change of rates.

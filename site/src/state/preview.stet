@@ -4,13 +4,14 @@
 // earlier or a later transfer would do.
 import time { Date }
 import widgets/toasts
-import ../rules/network as networks { Move, Network, Refusal }
-import ../rules/payout as payouts
+import ../rules/book { Book }
+import ../rules/network as networks { Move, Refusal }
 import ../rules/person { Id }
+import ../rules/trial { Trial }
 import ../text/words
 import ./desk
 
-type Trial = allowed(Network) | refused(Refusal)
+type Outcome = allowed(Trial) | refused(Refusal)
 
 var wanted = List<Move>()
 
@@ -20,23 +21,23 @@ pub live moves = @wanted.filter(
 
 pub live is_open = not @moves.is_empty()
 
-live trial = if @is_open { some(try_moves(desk.ledger.network, @moves, desk.day)) } else { none }
+live outcome = if @is_open { some(try_moves(desk.ledger, @moves, desk.day)) } else { none }
 
-pub live refusal: Refusal? = if @trial is some(:refused(reason)) { reason } else { none }
+pub live refusal: Refusal? = if @outcome is some(:refused(reason)) { reason } else { none }
 
 // The views draw these two, which are the saved ones unless there's a preview.
-pub live network = if @trial is some(:allowed(proposed)) { proposed } else { desk.ledger.network }
-
-pub live payout = if @trial is some(:allowed(proposed)) {
-  payouts.settle(proposed, desk.payout.plan, desk.ledger.entries_in(desk.month))
+pub live network = if @outcome is some(:allowed(tried)) {
+  tried.network
 } else {
-  desk.payout
+  desk.ledger.network
 }
+
+pub live payout = if @outcome is some(:allowed(tried)) { tried.paid } else { desk.payout }
 
 pub live can_confirm = @network != desk.ledger.network
 
-fn try_moves(saved: Network, tried: [Move], from: Date) -> Trial {
-  :allowed(saved.with_moves(tried, from) catch reason { return :refused(reason) })
+fn try_moves(saved: Book, tried: [Move], from: Date) -> Outcome {
+  :allowed(trial.of_moves(saved, tried, from) catch reason { return :refused(reason) })
 }
 
 // Dragging someone back to where they were takes them out of the preview.
@@ -76,7 +77,5 @@ pub fn redo() {
 pub fn confirm() {
   (agreed, from) = (copy @moves, desk.day)
   done = "Saved {agreed.size.with_noun("transfer", "transfers")} from {words.date(from)}."
-  if desk.attempt(book => book.with_network(book.network.with_moves(agreed, from)), done) {
-    discard()
-  }
+  if desk.attempt(it => it.with_moves(agreed, from), done) { discard() }
 }

@@ -2,6 +2,7 @@
 import icons { Icon }
 import time { YearMonth }
 import ../rules/payout { Payout }
+import ../rules/trial
 import ../state/desk
 import ../state/preview
 import ../text/tiers { Typed }
@@ -33,8 +34,8 @@ fn save() {
 }
 
 pub view RatesScreen() {
-  live trial: Payout? = if @reading is :valid(typed) and typed != desk.payout.plan {
-    payout.settle(preview.network, typed, desk.ledger.entries_in(desk.month))
+  live tried: Payout? = if @reading is :valid(typed) and typed != desk.payout.plan {
+    trial.of_plan(desk.ledger, preview.network, desk.month, typed)
   } else {
     none
   }
@@ -42,11 +43,11 @@ pub view RatesScreen() {
   <div class="rates">
     <div class="card panel">
       <h2>"Who is in each tier"</h2>
-      <Staircase paid={@trial else preview.payout}/>
+      <Staircase paid={@tried else preview.payout}/>
     </div>
     <div class="card panel">
-      <TierForm is_changed={@trial is not none}/>
-      if @trial is some(after) {
+      <TierForm is_changed={@tried is not none}/>
+      if @tried is some(after) {
         <section>
           <h3>"Who gains and who loses in {words.month(desk.month)}"</h3>
           <Effects network={preview.network} before={preview.payout} after={after}/>
