@@ -27,6 +27,10 @@ pub fn changes(people: [Id], before: Payout, after: Payout) -> List<Change> {
       and change.after == standing(after, change.person)
   }
 
+  // Nobody is counted twice, so the list's gains add up to everyone's.
+  claim result.sum(change => change.after.earned - change.before.earned)
+    == people.sum(id => after.earned(id)) - people.sum(id => before.earned(id))
+
   everyone = people.map(id => Change {
     person: id,
     before: standing(before, id),

@@ -102,7 +102,7 @@ spec fn are_made(moves: [Move], people: People, from: Date) -> Bool {
 // Nobody joins or leaves, those who are moved keep their transfers on other dates, and the rest
 // don't change at all.
 pub spec fn keeps_the_rest(moves: [Move], before: People, after: People, from: Date) -> Bool {
-  (every id, _ in after { before.has(id) }) and every id, was in before {
+  after.keys() == before.keys() and every id, was in before {
     after.get(id) is some(now)
       and person.differ_only_on(from, was, now)
       and (now == was or any move in moves { move.person == id })
