@@ -4,7 +4,7 @@ import ./book { Book }
 import ./comparison
 import ./lines
 import ./network { Move, Network }
-import ./payout { Credit, Payout }
+import ./payout { Credit, Entry, Payout }
 import ./person { Id }
 import ./plan { Plan }
 
@@ -32,6 +32,48 @@ pub proof fn rates_make_no_money(saved: Book, from: YearMonth, plan: Plan) {
 
   nothing_goes_astray(saved, from)
   nothing_goes_astray(saved.with_plan(from, plan), from)
+}
+
+// A month that has been paid out isn't disturbed by a transfer that begins after it.
+pub proof fn moves_spare_earlier_months(saved: Book, moves: [Move], from: Date, month: YearMonth) {
+  require month < from.year_month()
+  claim if saved.with_moves(moves, from) returns moved {
+    moved.settle(month) == saved.settle(month)
+  }
+
+  if saved.with_moves(moves, from) returns moved {
+    rows = saved.entries_in(month)
+    prove every row in rows { row.date < from }
+    same_routes(saved.network, moved.network, rows)
+  }
+}
+
+pub proof fn rates_spare_earlier_months(
+  saved: Book,
+  from: YearMonth,
+  plan: Plan,
+  month: YearMonth,
+) {
+  require month < from
+  claim saved.with_plan(from, plan).settle(month) == saved.settle(month)
+}
+
+proof fn same_routes(before: Network, after: Network, rows: [Entry]) {
+  require every row in rows { before.people.has(row.agent) and after.people.has(row.agent) }
+  require every row in rows { lines.agree_on(row.date, before.people, after.people) }
+  claim identical(payout.routes_of(after, rows), payout.routes_of(before, rows))
+
+  (was, now) = (payout.routes_of(before, rows), payout.routes_of(after, rows))
+  prove every at, row in rows { now[at].line == was[at].line } by {
+    lines.only_one_line(
+      was[at].line,
+      now[at].line,
+      before.people,
+      after.people,
+      row.agent,
+      row.date,
+    )
+  }
 }
 
 // No kobo goes to someone who isn't listed, so the totals on the page add up to the month's fees.

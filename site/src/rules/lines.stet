@@ -14,6 +14,25 @@ pub spec fn is_line(line: [Id], people: People, id: Id, day: Date) -> Bool {
   }
 }
 
+pub spec fn agree_on(day: Date, before: People, after: People) -> Bool {
+  every id, was in before {
+    after.get(id) is some(now) and now.supervisor_on(day) == was.supervisor_on(day)
+  }
+}
+
+// Someone's line is the same in two networks that have the same supervisors on that day.
+pub proof fn only_one_line(was: [Id], now: [Id], before: People, after: People, id: Id, day: Date) {
+  require is_line(was, before, id, day) and is_line(now, after, id, day)
+  require agree_on(day, before, after)
+  claim was == now
+
+  prove was.get(1) == now.get(1)
+
+  if was.size > 1 {
+    only_one_line(was[1..], now[1..], before, after, was[1], day)
+  }
+}
+
 pub spec fn has_no_repeats(line: [Id]) -> Bool {
   every upper in 0..line.size {
     every lower in 0..upper { line[lower] != line[upper] }

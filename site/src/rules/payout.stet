@@ -92,14 +92,8 @@ fn credit_for(route: Route, plan: Plan, volumes: Totals) -> Credit {
   Credit { entry: route.entry, line: route.line, split: split.divide(route.entry.fee, rates) }
 }
 
-// The payout's rows are paid as the rules say, through this network.
-pub spec fn is_settled(paid: Payout, network: Network) -> Bool {
-  // Each row is credited along the line that was in force on its date.
-  follows_lines = every credit in paid.credits {
-    lines.is_line(credit.line, network.people, credit.entry.agent, credit.entry.date)
-  }
-
-  // Those rows make up each branch's volume, and that sets the rates that divide each fee.
+pub spec fn follows_from_lines(paid: Payout) -> Bool {
+  // The rows make up each branch's volume, and that sets the rates that divide each fee.
   counts_volume = every id: Id {
     paid.volume(id) == paid.credits.sum(credit => counted_toward(id, credit.line, credit.entry))
   }
@@ -111,7 +105,51 @@ pub spec fn is_settled(paid: Payout, network: Network) -> Bool {
     paid.earned(id) == paid.credits.sum(credit => paid_to(id, credit))
   }
 
-  follows_lines and counts_volume and splits_fairly and pays_shares
+  counts_volume and splits_fairly and pays_shares
+}
+
+// Each row is credited along the line that was in force on its date, and paid accordingly.
+pub spec fn is_settled(paid: Payout, network: Network) -> Bool {
+  follows_from_lines(paid) and every credit in paid.credits {
+    lines.is_line(credit.line, network.people, credit.entry.agent, credit.entry.date)
+  }
+}
+
+pub fn routes_of(network: Network, entries: [Entry]) -> List<Route> {
+  require every entry in entries { network.people.has(entry.agent) }
+  claim result.size == entries.size and every at, route in result {
+    route.entry == entries[at]
+      and lines.is_line(route.line, network.people, route.entry.agent, route.entry.date)
+      and lines.has_no_repeats(route.line)
+  }
+
+  entries.map(entry => Route { entry, line: network.line(entry.agent, entry.date) })
+}
+
+// The network reaches a payout only through these routes.
+fn settle_routes(plan: Plan, routes: [Route]) -> Payout {
+  proved require every route in routes { lines.has_no_repeats(route.line) }
+  claim result.plan == plan and follows_from_lines(result)
+  claim result.credits.size == routes.size and every at, credit in result.credits {
+    credit.entry == routes[at].entry and credit.line == routes[at].line
+  }
+
+  claim result.company >= 0 and every id: Id { result.earned(id) >= 0 }
+  claim result.earnings.values().sum() + result.company == routes.sum(route => route.entry.fee)
+
+  volumes = branch_volumes(routes)
+  var credits = List<Credit>()
+  for route in routes { credits.push(credit_for(route, plan, volumes)) }
+
+  var earnings = Totals(), company = 0
+  for at, credit in credits {
+    invariant earnings.values().sum() + company == routes[..at].sum(route => route.entry.fee)
+
+    pay(edit earnings, credit)
+    company += credit.split.company
+  }
+
+  Payout { plan, credits, volumes, earnings, company }
 }
 
 // The entries are those of one month.
@@ -126,18 +164,5 @@ pub fn settle(network: Network, plan: Plan, entries: [Entry]) -> Payout {
   claim result.company >= 0 and every id: Id { result.earned(id) >= 0 }
   claim result.earnings.values().sum() + result.company == entries.sum(entry => entry.fee)
 
-  routes = entries.map(entry => Route { entry, line: network.line(entry.agent, entry.date) })
-  volumes = branch_volumes(routes)
-  var credits = List<Credit>()
-  for route in routes { credits.push(credit_for(route, plan, volumes)) }
-
-  var earnings = Totals(), company = 0
-  for at, credit in credits {
-    invariant earnings.values().sum() + company == entries[..at].sum(entry => entry.fee)
-
-    pay(edit earnings, credit)
-    company += credit.split.company
-  }
-
-  Payout { plan, credits, volumes, earnings, company }
+  settle_routes(plan, routes_of(network, entries))
 }
