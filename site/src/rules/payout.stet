@@ -17,8 +17,12 @@ pub Entry is Json
 // A row with the people it's credited to, from its agent upward.
 pub data Route { entry: Entry, line: List<Id> }
 
-pub data Credit { entry: Entry, line: List<Id>, split: Split }
-  where split.shares.size == line.size and split.fee == entry.fee
+pub type Credit {
+  pub readonly entry: Entry,
+  pub readonly line: List<Id>,
+  pub readonly split: Split,
+} where split.shares.size == line.size and split.fee == entry.fee
+  claim lines.has_no_repeats(@line)
 
 // Someone who isn't in it has a total of 0.
 pub type Totals = Map<Id, Int>
@@ -81,10 +85,12 @@ fn pay(edit earnings: Totals, credit: Credit) {
 // Each share is for the gap between its owner's rate and the highest rate below them on the line.
 spec fn is_fairly_split(credit: Credit, plan: Plan, volumes: Totals) -> Bool {
   rates = credit.line.map(id => plan.rate(total_of(volumes, id)))
-  every at, share in credit.split.shares { split.is_fair(share, credit.entry.fee, rates, at) }
+  split.leaves_the_rest(credit.split, rates)
+    and every at, share in credit.split.shares { split.is_fair(share, credit.entry.fee, rates, at) }
 }
 
 fn credit_for(route: Route, plan: Plan, volumes: Totals) -> Credit {
+  proved require lines.has_no_repeats(route.line)
   claim result.entry == route.entry and result.line == route.line
   claim is_fairly_split(result, plan, volumes)
 

@@ -32,10 +32,18 @@ pub spec fn is_fair(share: Share, fee: Kobo, rates: [Rate], at: Int) -> Bool {
     and (share.kobo * whole - fee * max(share.rate - share.paid_below, 0)).abs() < whole
 }
 
+// The company's share is for the gap between the highest rate and the whole fee, to within a kobo.
+pub spec fn leaves_the_rest(divided: Split, rates: [Rate]) -> Bool {
+  highest = divided.highest_rate()
+  is_highest(highest, rates)
+    and 0 <= divided.company * whole - divided.fee * (whole - highest) < whole
+}
+
 // It's the running total that's rounded and not each share, so the roundings can't pile up.
 pub fn divide(fee: Kobo, rates: [Rate]) -> Split {
   claim result.fee == fee and result.shares.size == rates.size
   claim every at, share in result.shares { is_fair(share, fee, rates, at) }
+  claim leaves_the_rest(result, rates)
 
   // Rounding gives nothing to someone who has no gap, and the company never pays out more than the
   // best rate on the line.
