@@ -37,3 +37,21 @@ test "stints cover the month" {
     Stint { supervisor: sani, first: march(10), last: march(31) },
   ]
 }
+
+type Day = Int where 1 <= it <= 31
+type Leader = Int where 1 <= it <= 3
+
+test "stints give each day's supervisor, and a new one begins only with a change" (
+  moves: List<(Day, Leader?)>,
+) {
+  var member = Person { name: "Ada", role: :agent, first_supervisor: sade }
+  for (day, to) in moves {
+    member = member.with_transfer(person.Transfer { from: march(day), to: to.map(it => Int(it)) })
+  }
+
+  found = stints(member, march(1).year_month())
+  expect found.flat_map(
+    stint => stint.first.through(stint.last).map(day => (day, stint.supervisor))
+  ) == march(1).through(march(31)).map(day => (day, member.supervisor_on(day)))
+  for at in 1..found.size { expect found[at].supervisor != found[at - 1].supervisor }
+}
