@@ -42,6 +42,10 @@ pub fn Network.leaders(self) -> List<Id> { @people.keys().filter(id => @person(i
 pub fn name_key(name: Str) -> Text { unicode.name_key(name.words().list().join(" ")) }
 
 pub fn Network.ids_by_name(self) -> Map<Text, Id> {
+  claim every name, id in result {
+    @people.get(id) is some(member) and name_key(member.name) == name
+  }
+
   Map.of(@people.keys(), id => (name_key(@person(id).name), id))
 }
 

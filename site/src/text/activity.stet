@@ -57,36 +57,70 @@ fn read_row(row: [Text], columns: Columns, ids: Map<Text, Id>) -> Entry {
   }
 }
 
-// Every row that isn't blank or a header gives either an entry or a problem.
-pub fn read_pasted(text: Str, members: Network) -> Reading {
+// A row as the separators and quotes divide it, with the line that it begins on.
+data Row { line: Int, cells: List<Text> }
+
+fn is_blank(row: Row) -> Bool { row.cells.all(cell => cell.is_blank()) }
+
+spec fn is_activity(row: Row) -> Bool { not is_blank(row) and named_columns(row.cells) is none }
+
+fn read_rows(rows: [Row], members: Network) -> Reading {
+  // Every row that isn't blank or a header gives either one entry or one problem.
+  claim result.entries.size + result.problems.size == rows.count(is_activity)
+  claim every problem in result.problems {
+    any row in rows { is_activity(row) and row.line == problem.line }
+  }
+
+  claim every entry in result.entries { members.people.has(entry.agent) }
+
   ids = members.ids_by_name()
-  separator = if text.has('\t') { '\t' } else { csv.guess_separator(text) }
-  repaired = csv.repair(text, separator, csv.Leniency { quotes: :allow_bare })
-
-  var reader = csv.reader(repaired, separator)
   var reading = Reading {}, columns = Columns {}
-  loop {
-    has_row = reader.next() catch error {
-      reading.problems.push(Problem {
-        line: error.line,
-        message: "This can’t be read: {error.kind.message()}.",
-      })
-
-      break
-    }
-
-    if not has_row { break }
-    if reader.row.all(cell => cell.is_blank()) { continue }
-    if named_columns(reader.row) is some(named) {
+  for row in rows {
+    if is_blank(row) { continue }
+    if named_columns(row.cells) is some(named) {
       columns = named
       continue
     }
 
-    reading.entries.push(read_row(reader.row, columns, ids) catch bad {
-      reading.problems.push(Problem { line: reader.line, message: bad.message })
+    reading.entries.push(read_row(row.cells, columns, ids) catch bad {
+      reading.problems.push(Problem { line: row.line, message: bad.message })
       continue
     })
   }
 
+  reading
+}
+
+// If the quotes make no sense, it returns the rows before that place, and a problem.
+fn split_rows(text: Str) -> (List<Row>, Problem?) {
+  separator = if text.has('\t') { '\t' } else { csv.guess_separator(text) }
+  repaired = csv.repair(text, separator, csv.Leniency { quotes: :allow_bare })
+
+  var reader = csv.reader(repaired, separator)
+  var rows = List<Row>()
+  loop {
+    has_row = reader.next() catch error {
+      message = "This can’t be read: {error.kind.message()}."
+      return (rows, Problem { line: error.line, message })
+    }
+
+    if not has_row { return (rows, none) }
+    rows.push(Row { line: reader.line, cells: reader.row })
+  }
+}
+
+pub fn read_pasted(text: Str, members: Network) -> Reading {
+  // The page saves a paste only if it has no problems, and then no row has been left out.
+  claim if split_rows(text) returns (rows, unreadable) {
+    if unreadable is none {
+      result.entries.size + result.problems.size == rows.count(is_activity)
+    } else {
+      not result.problems.is_empty()
+    }
+  }
+
+  (rows, unreadable) = split_rows(text)
+  var reading = read_rows(rows, members)
+  if unreadable is some(problem) { reading.problems.push(problem) }
   reading
 }

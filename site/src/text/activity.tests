@@ -1,4 +1,7 @@
+import time { Date }
 import ../rules/helpers { ada, bayo, march, small_network }
+import ../rules/money { Kobo }
+import ./words
 
 const two_rows: List<Entry> = [
   Entry { date: march(9), agent: ada, amount: 125_000, fee: 1_250 },
@@ -49,4 +52,59 @@ test "a quote that's never closed is a problem, and doesn't swallow the rows aft
 test "any text can be read, and its problems are on different lines" (text: Text) {
   lines = read_pasted(text, small_network()).problems.map(it => it.line)
   expect Set.of(lines).size == lines.size
+}
+
+type Member = Int where 1 <= it <= 5
+type Flaw = no_such_day | stranger | negative_fee | unclear_amount | short_row
+type Line = sale(Date, Member, Kobo, Kobo) | flawed(Flaw) | blank | header(is_reversed: Bool)
+
+table Layout | separator: Str | ending: Str {
+  pasted     | "\t"           | "\n"
+  commas     | ","            | "\r\n"
+  semicolons | ";"            | "\n"
+}
+
+fn flawed_cells(flaw: Flaw) -> List<Text> {
+  match flaw {
+    :no_such_day => ["29/2/2027", "Ada", "10", "1"]
+    :stranger => ["9/3/2027", "Ad", "10", "1"]
+    :negative_fee => ["9/3/2027", "Ada", "10", "-1"]
+    :unclear_amount => ["9/3/2027", "Ada", "1.250", "1"]
+    :short_row => ["9/3/2027", "Ada", "10"]
+  }
+}
+
+test "each line of a paste becomes its own entry, or its own problem" (
+  lines: List<Line>,
+  layout: Layout,
+) {
+  names = ["pat", "SADE", " Sani ", "Ada", "\"Bayo\""]
+  var text = ["Date", "Agent", "Amount", "Fee"].join(layout.separator) + layout.ending
+  var entries = List<Entry>(), bad_lines = List<Int>(), is_reversed = false
+  for at, line in lines {
+    var written = List<Text>()
+    match line {
+      :sale(date, agent, amount, fee) => {
+        entries.push(Entry { date, agent, amount, fee })
+        written = [
+          "{date.day}/{date.month}/{date.year.zero_pad(4)}",
+          names[agent - 1],
+          "\"{words.naira(amount)}\"",
+          "{fee / 100}.{(fee % 100).zero_pad(2)}",
+        ]
+      }
+      :flawed(flaw) => {
+        bad_lines.push(at + 2)
+        written = flawed_cells(flaw)
+      }
+      :blank => {}
+      :header(reverses) => (written, is_reversed) = (["Day", "Name", "Value", "Fees"], reverses)
+    }
+
+    if is_reversed { written.reverse() }
+    text.add(written.join(layout.separator) + layout.ending)
+  }
+
+  reading = read_pasted(text, small_network())
+  expect reading.entries == entries and reading.problems.map(it => it.line) == bad_lines
 }
