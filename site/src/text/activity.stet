@@ -14,14 +14,26 @@ data Columns { date: Size = 0, agent: Size = 1, amount: Size = 2, fee: Size = 3,
 
 // A header can put the columns in any order, and have others among them.
 fn named_columns(row: [Text]) -> Columns? {
-  titles = row.map(cell => cell.cut('(').0.trim().lower_ascii())
-  Columns {
+  // A sale is never passed over as a header, whatever its other cells say.
+  claim if has_date(row) { result is none }
+
+  titles = row.map(title_of)
+  found = Columns {
     date: try place_of(titles, ["date", "day"]),
     agent: try place_of(titles, ["agent", "agent name", "name"]),
     amount: try place_of(titles, ["amount", "volume", "value"]),
     fee: try place_of(titles, ["fee", "fees"]),
     count: row.size,
   }
+
+  if has_date(row) { none } else { found }
+}
+
+fn has_date(row: [Text]) -> Bool { row.any(cell => cells.date(cell) is not none) }
+
+// A unit in brackets is dropped, but a column such as "Fee (%)" doesn't hold sums.
+fn title_of(cell: Text) -> Text {
+  if cell.has('%') { "" } else { cell.cut('(').0.trim().lower_ascii() }
 }
 
 fn place_of(titles: [Text], names: [Str]) -> Size? {
@@ -91,6 +103,18 @@ fn read_rows(rows: [Row], members: Network) -> Reading {
   reading
 }
 
+// Two stray quotes, such as ditto marks, make one cell of all that's between them. That cell then
+// has a line break, a date and a row's worth of separators, which a long note hardly would.
+fn hides_a_row(row: [Text], separator: csv.Separator) -> Bool {
+  row.any(cell => {
+    if not cell.has('\n') { return false }
+
+    pieces: List<Text> =
+      cell.lines().flat_map(line => line.split(separator).list().map(it => Text(it)))
+    pieces.size > row.size and has_date(pieces)
+  })
+}
+
 // If the quotes make no sense, it returns the rows before that place, and a problem.
 fn split_rows(text: Str) -> (List<Row>, Problem?) {
   separator = if text.has('\t') { '\t' } else { csv.guess_separator(text) }
@@ -105,6 +129,11 @@ fn split_rows(text: Str) -> (List<Row>, Problem?) {
     }
 
     if not has_row { return (rows, none) }
+    if hides_a_row(reader.row, separator) {
+      message = "A quote here runs on into the rows below. Take it out."
+      return (rows, Problem { line: reader.line, message })
+    }
+
     rows.push(Row { line: reader.line, cells: reader.row })
   }
 }

@@ -49,6 +49,45 @@ test "a quote that's never closed is a problem, and doesn't swallow the rows aft
   expect problems("9/3/27,\"Ada,100,1\n9/3/27,Ada,100,1").size == 1
 }
 
+test "two stray quotes don't hide the row between them" {
+  text = each(
+    "Date\tAgent\tAmount\tFee\tNote\n9/3/27\tAda\t100\t1\t\"\n10/3/27\tBayo\t100\t1\t\"",
+    "Note,Date,Agent,Amount,Fee\r\n\"a,9/3/27,Ada,100,1\r\nb\",10/3/27,Bayo,100,1",
+    "\n\"9/3/27\tAda\t100\t1\n10/3/27\"\tBayo\t100\t1",
+    "\nDate,Agent,Amount,Fee,\"Note\n9/3/27,Ada,100,1,x\"\n10/3/27,Bayo,100,1,y",
+  )
+
+  expect problems(text) == ["2: A quote here runs on into the rows below. Take it out."]
+}
+
+test "a note can have several lines" {
+  text = """
+    Date,Agent,Amount,Fee,Note
+    9/3/27,Ada,1250,12.5,"Checked on
+    11/3/27"
+    10/3/27,Bayo,50,0,"Rice, beans, oil,
+    salt, yams, eggs"
+    """
+
+  expect read_pasted(text, small_network()) == Reading { entries: two_rows }
+}
+
+test "a row isn't taken for a header because of its other cells" {
+  text = """
+    Date,Agent,Amount,Fee,Shift,Role,Basis,Kind
+    9/3/27,Ada,1250,12.5,Day,Agent,Value,Fee
+    10/3/27,Bayo,50,0,Night,Agent,Value,Fee
+    """
+
+  expect read_pasted(text, small_network()) == Reading { entries: two_rows }
+}
+
+test "a percentage isn't taken for the fee" {
+  both = "Date,Agent,Amount,Fee (%),Fee (₦)\n9/3/27,Ada,1250,1,12.5\n10/3/27,Bayo,50,0,0"
+  expect read_pasted(both, small_network()) == Reading { entries: two_rows }
+  expect problems("Date,Agent,Amount,Fee (%)\n9/3/27,Ada,1250,1").size == 1
+}
+
 test "any text can be read, and its problems are on different lines" (text: Text) {
   lines = read_pasted(text, small_network()).problems.map(it => it.line)
   expect Set.of(lines).size == lines.size
