@@ -179,6 +179,11 @@ pub fn Book.with_paste(self, pasted: [Entry], keeps_old_rows: Bool) -> Book {
 }
 
 pub fn Book.without_person(self, id: Id) -> Book {
+  claim if succeeds {
+    identical(result, Book { ..self, network: result.network })
+      and not result.network.people.has(id)
+  }
+
   if @entries.any(entry => entry.agent == id) {
     fail Refusal.has_activity(@network.person(id).name)
   }

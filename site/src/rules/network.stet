@@ -41,6 +41,30 @@ pub fn Network.leaders(self) -> List<Id> { @people.keys().filter(id => @person(i
 // Pasted activity names its agents, so no two people may have the same name.
 pub fn name_key(name: Str) -> Text { unicode.name_key(name.words().list().join(" ")) }
 
+pub spec fn names_differ(people: People) -> Bool {
+  every id, member in people {
+    every other_id, other in people {
+      id == other_id or name_key(member.name) != name_key(other.name)
+    }
+  }
+}
+
+pub fn repeated_name(people: People) -> Text? {
+  claim (result is none) == names_differ(people)
+
+  var owners = Map<Text, Id>()
+  for id, member in people {
+    invariant every seen, it in people { _rest.has(seen) or owners.get(name_key(it.name)) == seen }
+    invariant every name, owner in owners {
+      not _rest.has(owner) and people.get(owner) is some(it) and name_key(it.name) == name
+    }
+
+    if owners.get_or_insert(name_key(member.name), id) != id { return member.name }
+  }
+
+  none
+}
+
 pub fn Network.ids_by_name(self) -> Map<Text, Id> {
   claim every name, id in result {
     @people.get(id) is some(member) and name_key(member.name) == name
@@ -61,16 +85,36 @@ fn Network.check_known(self, id: Id?) {
   if not @knows(id) { fail Refusal.unknown_person }
 }
 
-pub fn Network.next_id(self) -> Id { (@people.keys().max() else 0) + 1 }
+pub fn Network.next_id(self) -> Id {
+  claim every id, _ in @people { id < result }
+
+  (@people.keys().max() else 0) + 1
+}
 
 // Adds these people, or replaces those who have the same ids.
 pub fn Network.with_people(self, changed: People) -> Network {
-  var people = @people
-  for id, person in changed { people[id] = person }
+  claim if succeeds {
+    names_differ(result.people) and every id: Id {
+      result.people.get(id) == if changed.has(id) { changed.get(id) } else { @people.get(id) }
+    }
+  }
 
-  var names = Set<Text>()
+  var people = @people
+  for id, person in changed {
+    invariant every other: Id {
+      people.get(other)
+        == if changed.has(other) and not _rest.has(other) {
+          changed.get(other)
+        } else {
+          @people.get(other)
+        }
+    }
+
+    people[id] = person
+  }
+
+  if repeated_name(people) is some(name) { fail Refusal.name_taken(name) }
   for _, person in people {
-    if not names.add(name_key(person.name)) { fail Refusal.name_taken(person.name) }
     if person.first_supervisor is some(id) and not people.has(id) { fail Refusal.unknown_person }
   }
 
@@ -86,6 +130,15 @@ pub fn Network.with_person(self, id: Id, take person: Person) -> Network {
 // Adds someone if there's no id. Otherwise it replaces all that's known of them but their
 // transfers.
 pub fn Network.with_details(self, id: Id?, details: Person) -> Network {
+  // Nobody's transfers are lost, and nobody else is changed or written over.
+  claim if succeeds {
+    every other, was in @people {
+      result.people.get(other) is some(now)
+        and now.transfers == was.transfers
+        and (id == other or now == was)
+    }
+  }
+
   @check_known(id)
   known = id else return @with_person(@next_id(), details)
   @with_person(known, Person { ..details, transfers: @person(known).transfers })
@@ -173,11 +226,29 @@ pub fn Network.with_moves(self, moves: [Move], from: Date) -> Network {
 }
 
 pub fn Network.without_transfer(self, id: Id, from: Date) -> Network {
+  claim if succeeds {
+    every other, was in @people {
+      result.people.get(other) is some(now)
+        and if other == id {
+          person.differ_only_on(from, was, now)
+            and every kept in now.transfers { kept.from != from }
+        } else {
+          now == was
+        }
+    }
+  }
+
   @check_known(id)
   @with_person(id, @person(id).without_transfer(from))
 }
 
 pub fn Network.without_person(self, id: Id) -> Network {
+  claim if succeeds {
+    every other: Id {
+      result.people.get(other) == if other == id { none } else { @people.get(other) }
+    }
+  }
+
   @check_known(id)
   if @people.any((_, other) => other.has_reported_to(id)) {
     fail Refusal.has_team(@person(id).name)

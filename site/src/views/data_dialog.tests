@@ -1,3 +1,4 @@
+import json
 import test_tabs { BrowserTab, css, open_blank_tab, open_tab }
 import ../helpers { book_with_transfer, earnings, open_with, outline, small_book, transfer }
 
@@ -47,6 +48,15 @@ test "another file isn't taken for a backup" {
   tab = open_with(small_book())
   open_backup(tab, "\{}".bytes)
   expect tab.is_visible("That file isn’t a backup from this page.") and outline(tab).size == 5
+}
+
+test "a backup in which two people have one name isn't opened" {
+  tab = open_tab("/")
+  open_backup(tab, json.encode(small_book()).replace("Bayo", "ADA").bytes)
+  expect tab.is_visible(
+    "Two people would be called ADA. Add a town or a number to tell them apart."
+  )
+  expect tab.is_visible("Folake Adeyemi")
 }
 
 test "the page says if what's saved can't be read" {
