@@ -1,0 +1,262 @@
+// A plain model of the whole book, written from the README and sharing none of its logic. It has a
+// table of everyone's supervisor on every day, and one of every month's tiers.
+import json
+import time { Date, YearMonth }
+import ./book { Book }
+import ./comparison
+import ./figures
+import ./helpers { small_network }
+import ./network { Move, Refusal }
+import ./payout { Entry, Payout }
+import ./plan { Plan, Tier }
+import ./statement { Item }
+import ./trial
+
+// The days are at the ends of months and years, and two of the months are Decembers.
+table Day  | date: Date                              | month: Int {
+  dec_1    | Date { year: 2026, month: 12, day: 1 }  | 0
+  dec_15   | Date { year: 2026, month: 12, day: 15 } | 0
+  dec_31   | Date { year: 2026, month: 12, day: 31 } | 0
+  jan_1    | Date { year: 2027, month: 1, day: 1 }   | 1
+  jan_31   | Date { year: 2027, month: 1, day: 31 }  | 1
+  next_dec | Date { year: 2027, month: 12, day: 1 }  | 2
+}
+
+type Member = pat | sade | sani | ada | bayo
+type Bulk = small | middling | large
+
+fn id_of(member: Member) -> Int { Int(member) + 1 }
+
+// The amounts reach the tiers exactly, and the fees don't divide evenly.
+data Sale { day: Day, agent: Member, amount: Bulk, fee: Bulk }
+
+fn entry_of(sale: Sale) -> Entry {
+  Entry {
+    date: sale.day.date,
+    agent: id_of(sale.agent),
+    amount: [1, 499, 1_000][Int(sale.amount)],
+    fee: [1, 101, 9_999][Int(sale.fee)],
+  }
+}
+
+type Scale = standard | steep | from_nothing
+
+fn tiers_of(scale: Scale) -> List<(Int, Int)> {
+  match scale {
+    :standard => [(0, 4_000), (500_000_000, 5_000)]
+    :steep => [(0, 3_333), (500, 5_550), (1_500, 7_000), (3_000, 9_000)]
+    :from_nothing => [(0, 0), (1_000, 5_000), (2_000, 10_000)]
+  }
+}
+
+type Step =
+  | transfer(Day, Member, Member?)
+  | transfer_two(Day, Member, Member?, Member, Member?)
+  | cancel(Day, Member)
+  | set_rates(Day, Scale)
+  | paste(List<Sale>, keeps_old_rows: Bool)
+  | remove_row(Sale)
+  | clear_month(Day)
+
+// A cell holds until the next one that was set by hand. The first is before any of the days.
+data Cell<T> { value: T, is_set: Bool = false }
+
+fn set_from<T: Copy>(edit cells: List<Cell<T>>, at: Int, value: T, is_set: Bool) {
+  from value
+
+  cells[at] = Cell { value, is_set }
+  for later in at + 1..cells.size {
+    if cells[later].is_set { return }
+    cells[later].value = value
+  }
+}
+
+data Model {
+  supervisors: List<List<Cell<Member?>>>,
+  scales: List<Cell<Scale>>,
+  sales: List<Sale> = [],
+}
+
+fn new_model() -> Model {
+  firsts: List<Member?> = [none, some(:pat), some(:pat), some(:sade), some(:sani)]
+  Model {
+    supervisors: firsts.map(value => List.filled(Day.all.size + 1, Cell { value })),
+    scales: List.filled(3, Cell { value: Scale.standard }),
+  }
+}
+
+// A transfer to whom they reported the day before isn't recorded.
+fn Model.transfer(edit self, day: Day, member: Member, to: Member?) {
+  is_news = to != @supervisors[Int(member)][Int(day)].value
+  set_from(edit @supervisors[Int(member)], Int(day) + 1, to, is_news)
+}
+
+// A line of more than five has gone round a loop.
+fn Model.line(self, member: Member, day: Day) -> List<Member> {
+  var line: List<Member> = [member]
+  while line.size <= 5
+      and @supervisors[Int(line[line.size - 1])][Int(day) + 1].value is some(next) {
+    line.push(next)
+  }
+
+  line
+}
+
+fn Model.has_loop(self) -> Bool {
+  Day.all.any(day => Member.all.any(member => @line(member, day).size > 5))
+}
+
+fn Model.take_step(edit self, step: Step) {
+  match step {
+    :transfer(day, member, to) => @transfer(day, member, to)
+    :transfer_two(day, member, to, other, other_to) => {
+      @transfer(day, member, to)
+      @transfer(day, other, other_to)
+    }
+    :cancel(day, member) => {
+      earlier = @supervisors[Int(member)][Int(day)].value
+      @transfer(day, member, earlier)
+    }
+    :set_rates(day, scale) => set_from(edit @scales, day.month, scale, true)
+    :paste(sales, keeps_old_rows) => {
+      @sales.retain(had => keeps_old_rows or sales.all(it => it.day.month != had.day.month))
+      @sales += sales
+    }
+    :remove_row(sale) => if @sales.find(sale) is some(at) { @sales.remove(at) }
+    :clear_month(day) => @sales.retain(had => had.day.month != day.month)
+  }
+}
+
+fn Model.volume(self, member: Member, month: Int) -> Int {
+  @sales
+    .filter(sale => sale.day.month == month and @line(sale.agent, sale.day).has(member))
+    .sum(sale => Int(entry_of(sale).amount))
+}
+
+fn Model.rate(self, member: Member, month: Int) -> Int {
+  reached = tiers_of(@scales[month].value).filter(tier => tier.0 <= @volume(member, month))
+  reached[reached.size - 1].1
+}
+
+// A payee of none is the company, which stands above every line with a rate of 100%.
+fn Model.statement(self, payee: Member?, month: Int) -> List<Item> {
+  rates = Member.all.map(member => @rate(member, month))
+  own_rate = if payee is some(member) { rates[Int(member)] } else { 10_000 }
+
+  var shares = List<(Entry, Int, Int)>()
+  for sale in @sales.filter(it => it.day.month == month) {
+    line = @line(sale.agent, sale.day)
+    place = if payee is some(member) { line.find(member) else continue } else { line.size }
+    below = line[..place].map(member => rates[Int(member)]).max() else 0
+    entry = entry_of(sale)
+    shares.push((entry, below, max(entry.fee * own_rate / 10_000 - entry.fee * below / 10_000, 0)))
+  }
+
+  Set.of(shares.map(it => (it.0.agent, it.1))).into_list().sorted().map(((agent, paid_below)) => {
+    own = shares.filter(it => it.0.agent == agent and it.1 == paid_below).sorted_by(it => it.0.date)
+    Item {
+      agent,
+      paid_below,
+      first: own[0].0.date,
+      last: own[own.size - 1].0.date,
+      volume: own.sum(it => Int(it.0.amount)),
+      fees: own.sum(it => Int(it.0.fee)),
+      earned: own.sum(it => it.2),
+    }
+  })
+}
+
+fn Model.earned(self, payee: Member?, month: Int) -> Int {
+  @statement(payee, month).sum(item => item.earned)
+}
+
+fn move_of(member: Member, to: Member?) -> Move {
+  Move { person: id_of(member), to: to.map(id_of) }
+}
+
+fn plan_of(scale: Scale) -> Plan {
+  Plan { tiers: tiers_of(scale).map(((from, rate)) => Tier { from, rate }) }
+}
+
+fn after_step(saved: Book, step: Step) -> Book {
+  match step {
+    :transfer(day, member, to) => saved.with_moves([move_of(member, to)], day.date)
+    :transfer_two(day, member, to, other, other_to) =>
+      saved.with_moves([move_of(member, to), move_of(other, other_to)], day.date)
+    :cancel(day, member) =>
+      saved.with_network(saved.network.without_transfer(id_of(member), day.date))
+    :set_rates(day, scale) => saved.with_plan(day.date.year_month(), plan_of(scale))
+    :paste(sales, keeps_old_rows) => saved.with_paste(sales.map(entry_of), keeps_old_rows)
+    :remove_row(sale) => saved.without_entry(entry_of(sale))
+    :clear_month(day) => saved.without_months([day.date.year_month()])
+  }
+}
+
+fn in_order(items: [Item]) -> List<Item> { items.sorted_by(item => (item.agent, item.paid_below)) }
+
+fn expect_to_match(paid: Payout, model: Model, month: Int) {
+  for member in Member.all {
+    id = id_of(member)
+    expect paid.volume(id) == model.volume(member, month)
+    expect paid.rate(id) == model.rate(member, month)
+    expect paid.earned(id) == model.earned(member, month)
+    expect in_order(statement.for_person(paid, id)) == model.statement(member, month)
+  }
+
+  expect paid.company == model.earned(none, month)
+  expect in_order(statement.for_company(paid)) == model.statement(none, month)
+  expect [
+    figures.earned_by(paid, small_network(), :agent),
+    figures.earned_by(paid, small_network(), :supervisor),
+    figures.earned_by(paid, small_network(), :partner),
+  ] == [paid.earned(4) + paid.earned(5), paid.earned(2) + paid.earned(3), paid.earned(1)]
+}
+
+// The preview of a step has to show the model's figures for afterward, and just those who differ.
+fn expect_preview(saved: Book, step: Step, before: Model, after: Model) {
+  (day, shown) = match step {
+    :transfer(day, member, to) => (day, trial.of_moves(saved, [move_of(member, to)], day.date).paid)
+    :set_rates(day, scale) =>
+      (day, trial.of_plan(saved, saved.network, day.date.year_month(), plan_of(scale)))
+    else => return
+  }
+
+  expect_to_match(shown, after, day.month)
+
+  listed =
+    comparison.changes(saved.network.people.keys(), saved.settle(day.date.year_month()), shown)
+  gains = Member.all.filter_map(member => {
+    gain = after.earned(member, day.month) - before.earned(member, day.month)
+    is_same = gain == 0 and after.rate(member, day.month) == before.rate(member, day.month)
+    if is_same { none } else { some((id_of(member), gain)) }
+  })
+
+  expect listed.map(change => (change.person, change.gain())) == gains.sorted_by(it => -it.1)
+}
+
+// Every run begins with activity on each day, tiers that it reaches, and a transfer to backdate.
+fn opening() -> List<Step> {
+  sales = Day.all.flat_map(day => [
+    Sale { day, agent: :ada, amount: :middling, fee: :large },
+    Sale { day, agent: :bayo, amount: :large, fee: :middling },
+  ])
+  [:paste(sales, false), :set_rates(:dec_1, :steep), :transfer(:jan_31, :ada, some(:sani))]
+}
+
+test "every month's pay, statements and previews match a plain model" (steps: List<Step>) {
+  var saved = Book { network: small_network() }, model = new_model()
+  for step in opening() + steps {
+    var next = copy model
+    next.take_step(step)
+    if next.has_loop() {
+      expect after_step(saved, step) fails Refusal.loop_on(_)
+      continue
+    }
+
+    expect_preview(saved, step, model, next)
+    (saved, model) = (json.decode<Book>(json.encode(after_step(saved, step))), next)
+    for day in [Day.dec_1, :jan_1, :next_dec] {
+      expect_to_match(saved.settle(day.date.year_month()), model, day.month)
+    }
+  }
+}
