@@ -37,6 +37,7 @@ test "a name can't be used twice, however it's typed" {
 
 test "someone who has ever had a team stays" {
   expect moved(small_network(), ada, sani, 1).without_person(sade) fails Refusal.has_team("Sade")
+  expect moved(small_network(), bayo, ada, 20).without_person(ada) fails Refusal.has_team("Ada")
   expect small_network().without_person(ada).people.keys() == [pat, sade, sani, bayo]
 }
 

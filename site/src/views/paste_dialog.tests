@@ -57,3 +57,13 @@ test "one bad row holds up the paste, and the text is still there after Cancel" 
   tab.click("Paste activity")
   expect tab.value("Rows").starts_with(two_sales) and fees(tab) == ["₦1,700.00"]
 }
+
+// A fee times a rate is then more than a browser's own numbers hold exactly.
+test "the largest fees are divided to the kobo" {
+  tab = open_with(small_book())
+  paste(tab, "2/3/2027\tAda\t1,000,000\t99,999,999,999.99\n3/3/2027\tBayo\t100,000,000,000\t0")
+  tab.click("Save activity")
+  tab.reload()
+  expect tab.texts(css(".summary dd"))
+    == ["₦54,999,999,999.99", "₦0.00", "₦15,000,000,000.00", "₦30,000,000,000.00"]
+}

@@ -65,3 +65,13 @@ test "a removed person's previewed transfer doesn't pass to the next one who's a
   add(tab, "Dupe")
   expect outline(tab) == ["Pat", "-Sade", "--Ada", "-Sani", "--Bayo", "Dupe"]
 }
+
+test "a role is only a title, so a kiosk agent keeps their team and their pay" {
+  tab = open_with(small_book())
+  open_form(tab, "Sade")
+  tab.type("Role", "Kiosk agent")
+  tab.click("Save")
+  expect outline(tab) == ["Pat", "-Sade", "--Ada", "-Sani", "--Bayo"]
+  expect earnings(tab) == ["₦315.00", "₦55.00", "₦660.00", "₦0.00", "₦160.00"]
+  expect tab.texts(css(".summary dd")) == ["₦875.00", "₦0.00", "₦315.00", "₦510.00"]
+}

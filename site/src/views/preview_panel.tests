@@ -138,3 +138,13 @@ test "confirming keeps what another tab has just saved" {
   tab.type("Day of the month", "20")
   expect outline(tab) == ["Pat", "-Sade", "--Bayo", "-Sani", "--Ada"]
 }
+
+test "a transfer isn't confirmed if it would close a loop with what another tab has just saved" {
+  tab = open_with(small_book())
+  transfer(tab, "Sade", "Sani", 10)
+  theirs = json.encode(Book { ..small_book(), network: moved(small_network(), sani, sade, 20) })
+  tab.store(:local, "book", theirs, is_heard: false)
+  tab.click("Confirm transfer")
+  expect tab.is_visible("That would put someone under their own team on 20 Mar 2027.")
+  expect tab.stored(:local, "book") == theirs
+}
