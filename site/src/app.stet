@@ -23,7 +23,7 @@ import ./views/statements_screen { StatementsScreen }
 import ./views/summary { Summary }
 
 // No screen picks a month's rows and tiers for itself. These three are proved to pick them rightly.
-claim never uses payout.settle except [Book.settle, trial.of_moves, trial.of_plan]
+claim never uses payout.settle except [Book.settle, trial.of_network, trial.of_plan]
 
 type Action = undo | redo
 

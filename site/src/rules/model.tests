@@ -215,7 +215,10 @@ fn expect_to_match(paid: Payout, model: Model, month: Int) {
 // The preview of a step has to show the model's figures for afterward, and just those who differ.
 fn expect_preview(saved: Book, step: Step, before: Model, after: Model) {
   (day, shown) = match step {
-    :transfer(day, member, to) => (day, trial.of_moves(saved, [move_of(member, to)], day.date).paid)
+    :transfer(day, member, to) => {
+      moved = trial.network_after(saved, [move_of(member, to)], day.date)
+      (day, trial.of_network(saved, moved, day.date.year_month()))
+    }
     :set_rates(day, scale) =>
       (day, trial.of_plan(saved, saved.network, day.date.year_month(), plan_of(scale)))
     else => return

@@ -6,23 +6,22 @@ import ./network { Move, Network }
 import ./payout { Payout }
 import ./plan { Plan }
 
-pub data Trial { network: Network, paid: Payout }
-
-// The payout is for the month in which the moves begin.
-pub fn of_moves(saved: Book, moves: [Move], from: Date) -> Trial {
+pub fn network_after(saved: Book, moves: [Move], from: Date) -> Network {
   claim succeeds == saved.with_moves(moves, from) succeeds
   claim if succeeds {
-    confirmed = saved.with_moves(moves, from)
-    result.network == confirmed.network and result.paid == confirmed.settle(from.year_month())
+    identical(saved.with_network(result), saved.with_moves(moves, from))
   }
 
-  proposed = saved.network.with_moves(moves, from)
-  month = from.year_month()
-  paid = payout.settle(proposed, saved.plan_for(month), saved.entries_in(month))
-  Trial { network: proposed, paid }
+  saved.network.with_moves(moves, from)
 }
 
-// `shown` is the saved network, or the one from a trial of moves that's still open.
+pub fn of_network(saved: Book, shown: Network, month: YearMonth) -> Payout {
+  claim if saved.with_network(shown) returns moved { result == moved.settle(month) }
+
+  payout.settle(shown, saved.plan_for(month), saved.entries_in(month))
+}
+
+// `shown` is the saved network, or the one from a preview of transfers that's still open.
 pub fn of_plan(saved: Book, shown: Network, from: YearMonth, plan: Plan) -> Payout {
   claim if saved.with_network(shown) returns moved {
     result == moved.with_plan(from, plan).settle(from)

@@ -13,13 +13,14 @@ fn two_months() -> Book {
 }
 
 test "a trial of moves pays its own month, by that month's tiers" {
-  tried = of_moves(two_months(), [Move { person: ada, to: sani }], march(9))
-  expect tried.network.line(ada, march(9)) == [ada, sani, pat]
-  expect [pat, sani, ada].map(id => tried.paid.earned(id)) == [255, 60, 660]
+  shown = network_after(two_months(), [Move { person: ada, to: sani }], march(9))
+  paid = of_network(two_months(), shown, march(9).year_month())
+  expect shown.line(ada, march(9)) == [ada, sani, pat]
+  expect [pat, sani, ada].map(id => paid.earned(id)) == [255, 60, 660]
 }
 
 test "a trial of rates goes on top of a trial of moves" {
-  shown = of_moves(two_months(), [Move { person: ada, to: none }], march(1)).network
+  shown = network_after(two_months(), [Move { person: ada, to: none }], march(1))
   paid = of_plan(two_months(), shown, march(1).year_month(), plan.standard)
   expect paid.volume(pat) == 2_100 and paid.earned(ada) == 480
 }

@@ -5,13 +5,13 @@
 import time { Date }
 import widgets/toasts
 import ../rules/book { Book }
-import ../rules/network as networks { Move, Refusal }
+import ../rules/network as networks { Move, Network, Refusal }
 import ../rules/person { Id }
-import ../rules/trial { Trial }
+import ../rules/trial
 import ../text/words
 import ./desk
 
-type Outcome = allowed(Trial) | refused(Refusal)
+type Outcome = allowed(Network) | refused(Refusal)
 
 var wanted = List<Move>()
 
@@ -26,18 +26,18 @@ live outcome = if @is_open { some(try_moves(desk.ledger, @moves, desk.day)) } el
 pub live refusal: Refusal? = if @outcome is some(:refused(reason)) { reason } else { none }
 
 // The views draw these two, which are the saved ones unless there's a preview.
-pub live network = if @outcome is some(:allowed(tried)) {
-  tried.network
-} else {
-  desk.ledger.network
-}
+pub live network = if @outcome is some(:allowed(proposed)) { proposed } else { desk.ledger.network }
 
-pub live payout = if @outcome is some(:allowed(tried)) { tried.paid } else { desk.payout }
+pub live payout = if @outcome is some(:allowed(proposed)) {
+  trial.of_network(desk.ledger, proposed, desk.month)
+} else {
+  desk.payout
+}
 
 pub live can_confirm = @network != desk.ledger.network
 
 fn try_moves(saved: Book, tried: [Move], from: Date) -> Outcome {
-  :allowed(trial.of_moves(saved, tried, from) catch reason { return :refused(reason) })
+  :allowed(trial.network_after(saved, tried, from) catch reason { return :refused(reason) })
 }
 
 // Dragging someone back to where they were takes them out of the preview.
