@@ -111,7 +111,6 @@ pub fn Book.with_plan(self, from: YearMonth, take plan: Plan) -> Book {
     result.plan_for(month)
       == if is_in_stretch(month, from, @plans) { plan } else { @plan_for(month) }
   } by {
-    prove result.plans.has(from)
     prove if is_in_stretch(month, from, @plans) { result.last_plan_by(month) == from }
     prove if not is_in_stretch(month, from, @plans) {
       result.last_plan_by(month) == @last_plan_by(month)

@@ -132,17 +132,8 @@ proof fn first_shares_reach(people: [Id], credit: Credit, count: Size) {
   if count == 0 { return }
   first_shares_reach(people, credit, count - 1)
   (owner, kobo) = (credit.line[count - 1], credit.split.shares[count - 1].kobo)
-  listed_once(people, owner, kobo)
   prove every id in people {
     paid_in_first(count, id, credit)
       == paid_in_first(count - 1, id, credit) + (if owner == id { kobo } else { 0 })
   }
-}
-
-proof fn listed_once(people: [Id], owner: Id, kobo: Int) {
-  require lines.has_no_repeats(people)
-  claim people.sum(id => if owner == id { kobo } else { 0 })
-    == if people.has(owner) { kobo } else { 0 }
-
-  if people.size > 0 { listed_once(people[..people.size - 1], owner, kobo) }
 }

@@ -26,8 +26,6 @@ pub proof fn only_one_line(was: [Id], now: [Id], before: People, after: People, 
   require agree_on(day, before, after)
   claim was == now
 
-  prove was.get(1) == now.get(1)
-
   if was.size > 1 {
     only_one_line(was[1..], now[1..], before, after, was[1], day)
   }

@@ -172,7 +172,6 @@ fn after_moves(before: People, moves: [Move], from: Date) -> People {
 
   var people = before
   for done, move in moves {
-    invariant are_made(moves[..done], people, from)
     invariant keeps_the_rest(moves[..done], before, people, from)
 
     people[move.person] = people[move.person].with_transfer(Transfer { from, to: move.to })
