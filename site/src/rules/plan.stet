@@ -35,7 +35,14 @@ pub fn Plan.level(self, volume: Int) -> Size {
   @tiers.find_last_where(tier => tier.from <= volume) else 0
 }
 
-pub fn Plan.rate(self, volume: Int) -> Rate { @tiers[@level(volume)].rate }
+pub fn Plan.rate(self, volume: Int) -> Rate {
+  claim every tier in @tiers {
+    is_highest = every other in @tiers { other.from <= tier.from or volume < other.from }
+    if tier.from <= volume and is_highest { result == tier.rate }
+  }
+
+  @tiers[@level(volume)].rate
+}
 
 pub proof fn more_volume_never_lowers_a_rate(plan: Plan, less: Int, more: Int) {
   require 0 <= less <= more
