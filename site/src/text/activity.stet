@@ -33,7 +33,7 @@ fn has_date(row: [Text]) -> Bool { row.any(cell => cells.date(cell) is not none)
 
 // A unit in brackets is dropped, but a column such as "Fee (%)" doesn't hold sums.
 fn title_of(cell: Text) -> Text {
-  if cell.has('%') { "" } else { cell.cut('(').0.trim().lower_ascii() }
+  if cell.contains("(%") { "" } else { cell.cut('(').0.trim().lower_ascii() }
 }
 
 fn place_of(titles: [Text], names: [Str]) -> Size? {
@@ -109,8 +109,11 @@ fn hides_a_row(row: [Text], separator: csv.Separator) -> Bool {
   row.any(cell => {
     if not cell.has('\n') { return false }
 
-    pieces: List<Text> =
-      cell.lines().flat_map(line => line.split(separator).list().map(it => Text(it)))
+    var pieces = List<Text>()
+    for line in cell.split('\n') {
+      for piece in line.split(separator) { pieces.push(piece) }
+    }
+
     pieces.size > row.size and has_date(pieces)
   })
 }

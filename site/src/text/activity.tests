@@ -60,6 +60,19 @@ test "two stray quotes don't hide the row between them" {
   expect problems(text) == ["2: A quote here runs on into the rows below. Take it out."]
 }
 
+test "ditto marks don't hide a row, whichever column they're in" {
+  column = each(0..=4)
+  var rows: List<List<Text>> = [
+    ["Date", "Agent", "Amount", "Fee"],
+    ["9/3/27", "Ada", "100", "1"],
+    ["10/3/27", "Bayo", "100", "1"],
+  ]
+
+  for at, note in ["Note", "\"", "\""] { rows[at].insert(column, note) }
+  expect problems(rows.map(row => row.join("\t")).join(each("\n", "\r\n")))
+    == ["2: A quote here runs on into the rows below. Take it out."]
+}
+
 test "a note can have several lines" {
   text = """
     Date,Agent,Amount,Fee,Note
@@ -83,7 +96,8 @@ test "a row isn't taken for a header because of its other cells" {
 }
 
 test "a percentage isn't taken for the fee" {
-  both = "Date,Agent,Amount,Fee (%),Fee (₦)\n9/3/27,Ada,1250,1,12.5\n10/3/27,Bayo,50,0,0"
+  both =
+    "Date,Agent,Amount,Fee (%),Fee (with 7.5% VAT)\n9/3/27,Ada,1250,1,12.5\n10/3/27,Bayo,50,0,0"
   expect read_pasted(both, small_network()) == Reading { entries: two_rows }
   expect problems("Date,Agent,Amount,Fee (%)\n9/3/27,Ada,1250,1").size == 1
 }
