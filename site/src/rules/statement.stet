@@ -5,6 +5,8 @@ import ./payout { Credit, Entry, Payout }
 import ./person { Id, Person }
 import ./split
 
+part proofs/statement
+
 // An item adds up the rows of one agent on which the same rate had already been paid.
 pub data Item {
   agent: Id,
@@ -59,12 +61,6 @@ pub spec fn is_itemized(items: [Item], parts: [Part]) -> Bool {
 
 type Items = Map<(Id, Int), Item>
 
-spec fn has_counted(items: Items, parts: [Part]) -> Bool {
-  (every key, item in items {
-    key.0 == item.agent and key.1 == item.paid_below and sums_up(item, parts)
-  }) and every part in parts { items.has((part.entry.agent, part.paid_below)) }
-}
-
 // Returns the item that the part belongs to, with the part added.
 fn with_part(so_far: Item?, part: Part) -> Item {
   entry = part.entry
@@ -83,24 +79,6 @@ fn with_part(so_far: Item?, part: Part) -> Item {
     fees: item.fees + entry.fee,
     earned: item.earned + part.kobo,
   }
-}
-
-proof fn adds_own_part(so_far: Item?, parts: [Part], at: Size) {
-  require at < parts.size
-  require if so_far is some(item) {
-    belongs(parts[at], item) and sums_up(item, parts[..at])
-  } else {
-    every other in parts[..at] {
-      other.entry.agent != parts[at].entry.agent or other.paid_below != parts[at].paid_below
-    }
-  }
-
-  claim if with_part(so_far, parts[at]) returns item { sums_up(item, parts[..at + 1]) }
-}
-
-proof fn skips_other_part(item: Item, parts: [Part], at: Size) {
-  require at < parts.size and not belongs(parts[at], item) and sums_up(item, parts[..at])
-  claim sums_up(item, parts[..at + 1])
 }
 
 fn itemize(parts: [Part]) -> List<Item> {
