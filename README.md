@@ -25,19 +25,45 @@ The Rates screen changes the tiers, with the same view of who gains and loses. U
 
 ## The rules
 
-**Proved** for every input, in site/src/rules:
+### Proved
 
-- The shares of each fee, with the company's, add up to that fee in kobo. A month's earnings, with the company's, add up to its fees.
-- No share is negative. Someone whose rate is no higher than one below them gets exactly nothing from that fee.
-- Each share is within a kobo of the gap between its owner's rate and the highest rate below them.
-- Each row is credited once, along the line in force on its date. A transfer is in force from its own date, and changes nobody's supervisor before it.
-- A person's branch volume is the sum of the rows credited through them. Their rate is that of the highest tier it reaches, and more volume never lowers it.
-- A statement's items add up to what its owner earned.
-- The list of who gains and loses leaves out nobody whose rate or earnings changed.
+These hold for every input. The claims are in site/src/rules, apart from the one on reading a paste, which is in site/src/text/activity.stet.
 
-**Checked on every change,** and when a backup or saved data is read: everyone's line reaches the company, with no loop. It's proved that the check covers every date, past and future, and finds a fault only where there is one.
+- **A fee.** Its shares, with the company's, add up to it in kobo. No share is negative, and someone whose rate is no higher than one below them gets exactly nothing. Each share is within a kobo of the gap between its owner's rate and the highest rate below them, and the company's is within a kobo of what the highest rate leaves.
+- **A month.** It pays for each of its own rows once, and for no others, by the tiers that are in force for it. Each row is credited along the line in force on its date. The earnings of the people in the network, with the company's, add up to its fees.
+- **A rate.** A person's branch volume is the sum of the month's rows that were credited through them. Their rate is that of the highest tier it reaches, and more volume never lowers it.
+- **A transfer.** It's in force from its own date until that person's next one. Their transfers on other dates stay, and nobody who wasn't moved changes at all. It's refused only if it names a stranger, or would cut someone off from the company on some date.
+- **New rates.** They hold from their month until the next change, and every other month keeps its tiers.
+- **Earlier months.** Neither a transfer nor new rates change anything in a month before the one that they begin in.
+- **A preview.** The month that's previewed for transfers or rates is just what the book pays once they're saved. The list of who gains and loses leaves out nobody whose rate or earnings changed, and its gains and losses, with the company's, come to nothing.
+- **A statement.** Each row that was credited through its owner is in exactly one item, with the other rows of that agent that had the same rate paid below. An item's volume, fees and earnings are the sums of just those rows, and its dates are their first and last. The items add up to what the owner earned. The same goes for the company's.
+- **A paste.** Each row that isn't blank or a header gives either one entry or one problem, and a row that has a date is never taken for a header. Saving replaces or adds to just the months that it has rows for, and the others keep their rows.
+- **People.** After someone is added or edited, no two names are alike, everyone has kept their transfers, and nobody else has changed. Canceling a transfer or removing a person changes nobody else either.
 
-**Only tested:** reading pasted text, picking a month's rows and tiers, that a sound change is accepted, how a statement groups its items, the totals by role and by day, the downloads, saving and Undo, and all that the page draws or does. Page tests compare the figures on each screen with ones worked out by hand, and a plain model checks the payout on generated transfers.
+### Where the proofs stop
+
+- They're about the rules, and not the page. That a screen hands them the chosen date and moves, saves the same change that it previewed, and draws the answer rightly is only tested. The compiler does refuse a screen that settles a month from rows and tiers of its own choosing.
+- A preview is of the book that this tab has. If another tab saves just before Confirm, the transfers are made on top of that work, and may pay differently.
+- The claim on a paste begins once its text has been split into rows, and only counts them. The splitting, telling a header by its titles, and reading each date, name and sum are only tested. If the quotes make no sense, that's one problem, and the rows after it aren't read until it's mended.
+- A claim says nothing of a call that panics, as one would if a total passed 64 bits. That takes over 900,000 rows of the largest size.
+
+### Checked as the page runs
+
+These are checked on every change, and when a backup or saved data is read:
+
+- Everyone's line reaches the company, with no loop. It's proved that the check covers every date, past and future, and finds a fault only where there is one.
+- Every row belongs to someone in the network, every sum is in range, a person's transfers are in order, and tiers climb.
+
+A backup is also checked for two people with one name. What's already in the browser's storage isn't.
+
+### Only tested
+
+Reading an outline and the form for tiers, that a sound change other than a transfer or a paste is accepted, the order of who gains and loses, the supervisors that a statement names, the totals by role, the downloads, saving and Undo, and all that the page draws or does.
+
+- A plain model, in site/src/rules/model.tests, follows generated transfers, cancellations, pastes and changes of tiers, in any order of dates over three months. After each, it checks every month's pay and every statement, and the preview of a transfer or of rates.
+- Generated pastes mix sales, bad rows, blank lines and headers, and have to give exactly the right entries and line numbers.
+- Page tests compare the figures on each screen with ones worked out by hand. One reads every screen during a preview, and again once it's confirmed.
+- `slow/plant_saved_figures.py` swaps the saved and the previewed figures at each of 36 places in the views, and checks that the tests notice every one. It takes about four minutes, so run it by hand after changing a view.
 
 ## Smaller rules
 
@@ -45,8 +71,10 @@ The Rates screen changes the tiers, with the same view of who gains and loses. U
 - A role is only a title, and doesn't affect pay. Kiosk agents aren't offered as supervisors.
 - Names have to differ, ignoring case and extra spaces, since pasted rows find people by name.
 - A pasted date has its day first, as in 31/12/2026, unless it begins with the year.
+- A pasted column headed like "Fee (%)" isn't taken for a sum. If two other columns have the same title, the first is used.
+- A pasted cell may have several lines, but one that seems to hold a whole row, as between two ditto marks, is a problem.
 - A paste replaces each month that it has rows for, unless you keep the old rows. Nothing is saved until every row can be read.
-- The transfers in a preview all start on the chosen date, and move with it, even into another month. A transfer lasts until that person's next one.
+- The transfers in a preview all start on the chosen date, and move with it, even into another month. A transfer lasts until that person's next one. One to whom they reported the day before isn't recorded, and takes away any that they had on that date.
 - A team is listed in the order its people were added, wherever they're dropped.
 - New rates hold from the month on screen until the next change of rates.
 - Nobody can be removed who has activity, or a team on any date.
@@ -54,7 +82,7 @@ The Rates screen changes the tiers, with the same view of who gains and loses. U
 
 ## The code
 
-In site/src, rules/ has the arithmetic and its claims, text/ reads and writes what people paste and download, state/ has the saved book and the preview, and views/ draws them. Begin with rules/split.stet and rules/payout.stet.
+In site/src, rules/ has the arithmetic and its claims, text/ reads and writes what people paste and download, state/ has the saved book and the preview, and views/ draws them. Begin with rules/split.stet and rules/payout.stet. rules/trial.stet ties a preview to what's paid, and rules/harms.stet says what must never happen to anyone's pay.
 
 The outline is Stet's movable tree_view, and the tables are its data_table. The dialogs, tabs, menu, toasts, tooltips, shortcuts, comboboxes, file buttons and undo history are Stet's too. These parts were left out:
 
