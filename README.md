@@ -38,7 +38,7 @@ These hold for every input. The claims are in site/src/rules, apart from the one
 - **A preview.** The month that's previewed for transfers or rates is just what the book pays once they're saved. The list of who gains and loses leaves out nobody whose rate or earnings changed, and its gains and losses, with the company's, come to nothing.
 - **A statement.** Each row that was credited through its owner is in exactly one item, with the other rows of that agent that had the same rate paid below. An item's volume, fees and earnings are the sums of just those rows, and its dates are their first and last. The items add up to what the owner earned. The same goes for the company's.
 - **A paste.** Each row that isn't blank or a header gives either one entry or one problem, and a row that has a date is never taken for a header. Saving replaces or adds to just the months that it has rows for, and the others keep their rows.
-- **People.** After someone is added or edited, no two names are alike, everyone has kept their transfers, and nobody else has changed. Canceling a transfer or removing a person changes nobody else either.
+- **People.** After one person is added or edited, no two names are alike, everyone has kept their transfers, and nobody else has changed. Canceling a transfer or removing a person changes nobody else either.
 
 ### Where the proofs stop
 
@@ -58,7 +58,7 @@ A backup is also checked for two people with one name. What's already in the bro
 
 ### Only tested
 
-Reading an outline and the form for tiers, that a sound change other than a transfer or a paste is accepted, the order of who gains and loses, the supervisors that a statement names, the totals by role, the downloads, saving and Undo, and all that the page draws or does.
+Reading an outline and giving its people their ids, reading the form for tiers, that a sound change other than a transfer or a paste is accepted, the order of who gains and loses, the supervisors that a statement names, the totals by role, the downloads, saving and Undo, and all that the page draws or does.
 
 - A plain model, in site/src/rules/model.tests, follows generated transfers, cancellations, pastes and changes of tiers, in any order of dates over three months. After each, it checks every month's pay and every statement, and the preview of a transfer or of rates.
 - Generated pastes mix sales, bad rows, blank lines and headers, and have to give exactly the right entries and line numbers.

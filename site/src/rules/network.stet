@@ -130,6 +130,8 @@ pub fn Network.with_person(self, id: Id, take person: Person) -> Network {
 // Adds someone if there's no id. Otherwise it replaces all that's known of them but their
 // transfers.
 pub fn Network.with_details(self, id: Id?, details: Person) -> Network {
+  claim if succeeds { names_differ(result.people) }
+
   // Nobody's transfers are lost, and nobody else is changed or written over.
   claim if succeeds {
     every other, was in @people {
