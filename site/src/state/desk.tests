@@ -1,6 +1,8 @@
 import json
-import test_tabs { css }
-import ../helpers { book_with_transfer, earnings, open_with, small_book, transfer }
+import test_tabs { BrowserTab, css }
+import ../helpers { book_with_transfer, earnings, open_with, row_of, small_book, transfer }
+import ../rules/helpers as people { ada, march }
+import ../rules/payout { Entry }
 
 with test_tabs
 
@@ -20,4 +22,68 @@ test "a transfer isn't confirmed on figures that another tab has just changed" {
   tab.click("Confirm transfer")
   tab.reload()
   expect earnings(tab) == ["₦255.00", "₦115.00", "₦160.00", "₦0.00", "₦660.00"]
+}
+
+// Each way of changing the book, with the button that saves it.
+table Edit        | button: Str {
+  transfer        | "Confirm transfer"
+  cancel_transfer | "Cancel the transfer on 12 Mar 2027"
+  rates           | "Save rates"
+  paste           | "Save activity"
+  remove_row      | "Remove this row"
+  clear_month     | "Clear the month"
+  add_outline     | "Add them"
+  edit_person     | "Save"
+}
+
+fn prepare(tab: BrowserTab, kind: Edit) {
+  match kind {
+    :transfer => transfer(tab, "Ada", "Sani", 9)
+    :cancel_transfer => tab.click(row_of("Bayo"))
+    :rates => {
+      tab.click("Rates")
+      tab.type("Rate for tier 3", "80")
+    }
+    :paste => {
+      tab.click("Paste activity")
+      tab.type("Rows", "2/3/2027,Ada,1000,10")
+    }
+    :remove_row => {
+      tab.click("Activity")
+      tab.click("Fee of Ada on 9 Mar")
+    }
+    :clear_month => tab.click("Activity")
+    :add_outline => {
+      tab.click("Paste an outline")
+      tab.type("People", "Sani\n  Obi")
+    }
+    :edit_person => {
+      tab.click(row_of("Ada"))
+      tab.click("Edit")
+      tab.type("Place", "Kano")
+    }
+  }
+}
+
+// It has one more sale than `book_with_transfer`, for a fee of ₦1.
+fn another_tabs_work() -> Text {
+  sale = Entry { date: march(30), agent: ada, amount: 10_000, fee: 100 }
+  json.encode(book_with_transfer().with_entries([sale]))
+}
+
+test "a change is only ever made to the book that's on the screen" {
+  set_time_limit(2m)
+  kind = each(Edit.all)
+  tab = open_with(book_with_transfer())
+  prepare(tab, kind)
+  tab.store(:local, "book", another_tabs_work(), is_heard: false)
+
+  tab.click(kind.button)
+  expect tab.stored(:local, "book") == another_tabs_work()
+  expect tab.has_text(css("body"), "Another tab has just changed the data")
+  expect tab.texts(css(".fees strong")) == ["₦1,701.00"]
+
+  // Nothing that was typed or dragged has been lost.
+  tab.click(kind.button)
+  expect tab.stored(:local, "book") != another_tabs_work()
 }
