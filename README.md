@@ -43,7 +43,6 @@ These hold for every input. The claims are in site/src/rules, apart from the one
 ### Where the proofs stop
 
 - They're about the rules, and not the page. That a screen hands them the chosen date and moves, saves the same change that it previewed, and draws the answer rightly is only tested. The compiler does refuse a screen that settles a month from rows and tiers of its own choosing.
-- A preview is of the book that this tab has. If another tab saves just before Confirm, the transfers are made on top of that work, and may pay differently.
 - The claim on a paste begins once its text has been split into rows, and only counts them. The splitting, telling a header by its titles, and reading each date, name and sum are only tested. If the quotes make no sense, that's one problem, and the rows after it aren't read until it's mended.
 - A claim says nothing of a call that panics, as one would if a total passed 64 bits. That takes over 900,000 rows of the largest size.
 
@@ -78,6 +77,7 @@ Reading an outline and giving its people their ids, reading the form for tiers, 
 - A team is listed in the order its people were added, wherever they're dropped.
 - New rates hold from the month on screen until the next change of rates.
 - Nobody can be removed who has activity, or a team on any date.
+- A change is made only to the book that's on the screen. If another tab has just saved, the screen catches up, and the change has to be confirmed again.
 - The data stays in the browser, which has room for about 5 MB, or roughly 70,000 rows. The page says if a save fails, and "Your data" downloads a backup. The largest test has 1,000 agents and 31,000 rows.
 
 ## The code

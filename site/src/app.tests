@@ -48,6 +48,7 @@ test "a save on top of another tab's work can be undone, but no further" {
   transfer(tab, "Ada", "Sani", 21)
   tab.store(:local, "book", json.encode(book_with_transfer()), is_heard: false)
   tab.click("Confirm transfer")
+  tab.click("Confirm transfer")
   tab.press("ctrl+z")
   tab.press("ctrl+z")
   expect outline(tab) == ["Pat", "-Sade", "--Ada", "--Bayo", "-Sani"]

@@ -37,8 +37,14 @@ pub live selected = if @chosen is some(id) and @ledger.network.people.has(id) {
 }
 
 // Saves a change to the book. A change that's refused leaves it as it was.
+//
+// What was previewed or warned of is true only of the book on the screen. So if another tab has
+// just saved, the change is refused, and the screen catches up.
 pub fn change(revise: pure fn(Book) -> Book fails Refusal) {
+  shown = copy @ledger
+  @saved.read_again()
   before = @saved.change(it => {
+    if it != shown { fail Refusal.book_changed }
     revised = revise(it)
     replace(edit it, revised)
   })

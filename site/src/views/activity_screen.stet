@@ -100,13 +100,7 @@ view FeeDialog(entry: Entry, on.close) {
       </hgroup>
       <Ladder network={preview.network} line={credit.line} split={credit.split}/>
       <footer class="row">
-        <button
-          class="ghost danger"
-          on.click={
-            remove(entry)
-            on.close()
-          }
-        >
+        <button class="ghost danger" on.click={if remove(entry) { on.close() }}>
           "Remove this row"
         </button>
         <button class="primary end" autofocus on.click={on.close()}>"Close"</button>
@@ -115,7 +109,7 @@ view FeeDialog(entry: Entry, on.close) {
   </dialog.Dialog>
 }
 
-fn remove(entry: Entry) {
+fn remove(entry: Entry) -> Bool {
   desk.attempt(book => book.without_entry(entry), "Removed the row.")
 }
 

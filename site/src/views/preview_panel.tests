@@ -135,6 +135,7 @@ test "confirming keeps what another tab has just saved" {
   transfer(tab, "Ada", "Sani", 9)
   tab.store(:local, "book", json.encode(book_with_transfer()), is_heard: false)
   tab.click("Confirm transfer")
+  tab.click("Confirm transfer")
   tab.type("Day of the month", "20")
   expect outline(tab) == ["Pat", "-Sade", "--Bayo", "-Sani", "--Ada"]
 }
@@ -145,6 +146,7 @@ test "a transfer isn't confirmed if it would close a loop with what another tab 
   theirs = json.encode(Book { ..small_book(), network: moved(small_network(), sani, sade, 20) })
   tab.store(:local, "book", theirs, is_heard: false)
   tab.click("Confirm transfer")
-  expect tab.is_visible("That would put someone under their own team on 20 Mar 2027.")
+  expect tab.has_text(css(".preview .alert"), "under their own team on 20 Mar 2027.")
+  expect tab.is_disabled("Confirm transfer")
   expect tab.stored(:local, "book") == theirs
 }

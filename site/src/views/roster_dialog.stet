@@ -36,7 +36,7 @@ view RosterForm() {
   live reading = roster.read_pasted(@pasted, desk.ledger.network)
   live is_ready = @reading.problems.is_empty() and not @reading.people.is_empty()
 
-  <form class="panel" on.submit={if @is_ready { save() }}>
+  <form class="panel" on.submit={if @is_ready { save(@reading.people) }}>
     <h2>"Paste an outline"</h2>
     <p class="muted">
       "Put each person on a line, indented under their supervisor, with their place after a comma. To add to a team, begin with its supervisor’s name."
@@ -72,13 +72,9 @@ fn count_by_role(people: People) -> Text {
   }))
 }
 
-// The text is read again for the newest book, since another tab may have taken the next ids.
-fn save() {
-  text = copy @pasted
+fn save(added: People) {
   is_saved = desk.attempt(
-    book => book.with_network(
-      book.network.with_people(roster.read_pasted(text, book.network).people)
-    ),
+    book => book.with_network(book.network.with_people(added)),
     "Added them to the network.",
   )
   if is_saved { (@pasted, @is_open) = ("", false) }
