@@ -1,4 +1,4 @@
-import test_tabs { BrowserTab, css }
+import test_tabs { BrowserTab, css, open_tab }
 import ../helpers { book_with_transfer, earnings, open_with, outline, row_of, small_book, transfer }
 
 with test_tabs
@@ -74,4 +74,18 @@ test "a role is only a title, so a kiosk agent keeps their team and their pay" {
   expect outline(tab) == ["Pat", "-Sade", "--Ada", "-Sani", "--Bayo"]
   expect earnings(tab) == ["₦315.00", "₦55.00", "₦660.00", "₦0.00", "₦160.00"]
   expect tab.texts(css(".summary dd")) == ["₦875.00", "₦0.00", "₦315.00", "₦510.00"]
+}
+
+test "a form that was left open doesn't put back a supervisor whom another tab has corrected" {
+  tab = open_with(small_book())
+  open_form(tab, "Ada")
+
+  other = open_tab("/")
+  open_form(other, "Ada")
+  other.type("First supervisor", "Sani")
+  other.click("Save")
+
+  tab.type("Place", "Kano")
+  tab.click("Save")
+  expect outline(other) == ["Pat", "-Sade", "-Sani", "--Ada", "--Bayo"]
 }
