@@ -1,5 +1,10 @@
+import json
 import test_tabs { BrowserTab, css, open_tab }
 import ../helpers { book_with_transfer, earnings, open_with, outline, row_of, small_book, transfer }
+import ../rules/book { Book }
+import ../rules/helpers as people { moved, sade, sani, small_network }
+import ../rules/network { Network }
+import ../rules/person { Person }
 
 with test_tabs
 
@@ -88,4 +93,43 @@ test "a form that was left open doesn't put back a supervisor whom another tab h
   tab.type("Place", "Kano")
   tab.click("Save")
   expect outline(other) == ["Pat", "-Sade", "-Sani", "--Ada", "--Bayo"]
+}
+
+const chidi = 6
+const as_added = Person { name: "Chidi", role: :agent, first_supervisor: sade }
+
+fn with_chidi(details: Person) -> Network { small_network().with_person(chidi, details) }
+
+fn book_of(network: Network) -> Book { small_book().with_network(network) }
+
+// A new name may also be someone new, who has been given the id of someone who was removed.
+test "a form neither saves nor removes someone whose details have changed since it opened" {
+  tab = open_with(book_of(with_chidi(as_added)))
+  open_form(tab, "Chidi")
+  theirs = json.encode(
+    book_of(
+      with_chidi(
+        each(
+          Person { ..as_added, name: "Dupe" },
+          Person { ..as_added, role: :supervisor },
+          Person { ..as_added, place: "Kano" },
+          Person { ..as_added, first_supervisor: sani },
+        )
+      )
+    )
+  )
+
+  tab.store(:local, "book", theirs)
+  tab.click(each("Save", "Remove"))
+  expect tab.stored(:local, "book") == theirs
+  expect tab.has_text(css("dialog .alert"), "changed in another tab")
+}
+
+test "a form still saves after another tab has transferred that person, and keeps the transfer" {
+  tab = open_with(book_of(with_chidi(as_added)))
+  open_form(tab, "Chidi")
+  tab.store(:local, "book", json.encode(book_of(moved(with_chidi(as_added), chidi, sani, 9))))
+  tab.type("Name", "Chidi Eze")
+  tab.click("Save")
+  expect outline(tab) == ["Pat", "-Sade", "--Ada", "-Sani", "--Bayo", "--Chidi Eze"]
 }
