@@ -48,7 +48,14 @@ view PersonForm(id: Id?, member: Person) {
   live supervisors = @saved.people.keys()
     .filter(it => it != id and (@saved.person(it).role != :agent or it == member.first_supervisor))
 
+  // The fields keep what they opened with, so they'd write over what another tab has done since.
+  live is_stale = id is some(known)
+    and @saved.people.get(known) is some(now)
+    and Person { ..now, transfers: [] } != Person { ..member, transfers: [] }
+
   fn save() {
+    if @is_stale { return }
+
     details = Person {
       name: @name.trim(),
       role: @role,
@@ -69,6 +76,8 @@ view PersonForm(id: Id?, member: Person) {
   }
 
   fn remove(leaver: Id) {
+    if @is_stale { return }
+
     desk.change(book => book.without_person(leaver)) catch reason {
       @problem = words.refusal(reason)
       return
@@ -108,7 +117,13 @@ view PersonForm(id: Id?, member: Person) {
         </small>
       }
     </label>
-    if @problem is some(message) { <p class="alert danger" role="alert">{message}</p> }
+    if @is_stale {
+      <p class="alert danger" role="alert">
+        "These details have been changed in another tab. Cancel, and edit them again."
+      </p>
+    } else if @problem is some(message) {
+      <p class="alert danger" role="alert">{message}</p>
+    }
     <footer class="row">
       if id is some(known) {
         <button type="button" class="ghost danger" on.click={remove(known)}>"Remove"</button>
