@@ -87,3 +87,19 @@ test "a change is only ever made to the book that's on the screen" {
   tab.click(kind.button)
   expect tab.stored(:local, "book") != another_tabs_work()
 }
+
+// After a save has failed, a tab keeps its own book and hears of no other.
+fn fail_to_save(tab: BrowserTab) {
+  tab.set_storage_full(true)
+  transfer(tab, "Ada", "Pat", 20)
+  tab.click("Confirm transfer")
+  tab.set_storage_full(false)
+}
+
+test "Undo after a failed save doesn't erase what another tab has saved since" {
+  tab = open_with(book_with_transfer())
+  fail_to_save(tab)
+  tab.store(:local, "book", another_tabs_work())
+  tab.click("Undo")
+  expect tab.stored(:local, "book") == another_tabs_work()
+}
