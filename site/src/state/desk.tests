@@ -103,3 +103,18 @@ test "Undo after a failed save doesn't erase what another tab has saved since" {
   tab.click("Undo")
   expect tab.stored(:local, "book") == another_tabs_work()
 }
+
+test "after a failed save, no other button erases that work either, and the page says to reload" {
+  set_time_limit(2m)
+  presses: List<Text> =
+    each(["Undo", "Redo"], ["Your data", "Start empty", "Replace"], ["Activity", "Clear the month"])
+  tab = open_with(book_with_transfer())
+  fail_to_save(tab)
+  tab.store(:local, "book", another_tabs_work())
+  for button in presses {
+    tab.click(button)
+    expect tab.stored(:local, "book") == another_tabs_work()
+  }
+
+  expect tab.has_text(css(".storage"), "reload")
+}
