@@ -63,11 +63,14 @@ pub fn attempt(revise: pure fn(Book) -> Book fails Refusal, done: Str) -> ignora
   true
 }
 
+// The slot's `set` would erase what another tab has saved since a save failed in this one.
+fn store(whole: Book) { @saved.change(it => it = copy whole) }
+
 // Puts another book in this one's place, as a step that can be undone.
 pub fn open(fresh: Book) {
   @saved.read_again()
   @history.record(Step { kept: @ledger, day: @day })
-  @saved.set(fresh)
+  store(fresh)
   (@chosen, @day) = (none, opening_day(fresh))
 }
 
@@ -75,7 +78,7 @@ pub live can_undo = @history.can_undo()
 pub live can_redo = @history.can_redo()
 
 fn restore(step: Step) {
-  @saved.set(step.kept)
+  store(step.kept)
   @day = step.day
 }
 

@@ -89,19 +89,22 @@ test "a change is only ever made to the book that's on the screen" {
 }
 
 // After a save has failed, a tab keeps its own book and hears of no other.
-fn fail_to_save(tab: BrowserTab) {
+fn fail_to_save(tab: BrowserTab, day: Int) {
   tab.set_storage_full(true)
-  transfer(tab, "Ada", "Pat", 20)
+  transfer(tab, "Ada", "Pat", day)
   tab.click("Confirm transfer")
   tab.set_storage_full(false)
 }
 
 test "Undo after a failed save doesn't erase what another tab has saved since" {
   tab = open_with(book_with_transfer())
-  fail_to_save(tab)
+  fail_to_save(tab, 20)
   tab.store(:local, "book", another_tabs_work())
   tab.click("Undo")
   expect tab.stored(:local, "book") == another_tabs_work()
+
+  // This tab has nothing left that isn't stored, so it catches up.
+  expect tab.texts(css(".fees strong")) == ["₦1,701.00"] and tab.count(css(".storage")) == 0
 }
 
 test "after a failed save, no other button erases that work either, and the page says to reload" {
@@ -109,7 +112,7 @@ test "after a failed save, no other button erases that work either, and the page
   presses: List<Text> =
     each(["Undo", "Redo"], ["Your data", "Start empty", "Replace"], ["Activity", "Clear the month"])
   tab = open_with(book_with_transfer())
-  fail_to_save(tab)
+  for day in [20, 19] { fail_to_save(tab, day) }
   tab.store(:local, "book", another_tabs_work())
   for button in presses {
     tab.click(button)

@@ -97,7 +97,7 @@ pub view StorageProblems() {
   if desk.has_failed {
     <p class="alert danger storage" role="alert">
       <span>
-        "This browser couldn’t store your last change, and may be full. Download a backup, and then clear an old month. "
+        "This browser couldn’t store your last change, and may be full. Download a backup, and then clear an old month. If another tab has saved since, reload this one, which drops the changes that weren’t stored. "
         <button class="link" on.click={download_backup()}>"Download a backup now"</button>
       </span>
     </p>

@@ -82,3 +82,12 @@ test "a change that can't be stored isn't called saved, and is still in a backup
   tab.reload()
   expect outline(tab) == ["Pat", "-Sade", "--Bayo", "-Sani", "--Ada"]
 }
+
+test "a backup takes the place of what can't be read" {
+  tab = open_blank_tab()
+  tab.store(:local, "book", "damaged")
+  tab.visit("/")
+  open_backup(tab, json.encode(small_book()).bytes)
+  tab.reload()
+  expect outline(tab).size == 5 and tab.stored(:local, "book.unread") == "damaged"
+}
