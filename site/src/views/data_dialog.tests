@@ -91,3 +91,13 @@ test "a backup takes the place of what can't be read" {
   tab.reload()
   expect outline(tab).size == 5 and tab.stored(:local, "book.unread") == "damaged"
 }
+
+test "the browser asks before a change that isn't stored is left behind, and only then" {
+  tab = open_with(small_book())
+  is_full = each(true, false)
+  tab.set_storage_full(is_full)
+  transfer(tab, "Ada", "Sani", 9)
+  tab.click("Confirm transfer")
+  tab.reload()
+  expect tab.browser_messages().has("Leave site?") == is_full
+}
