@@ -78,7 +78,7 @@ Reading an outline and giving its people their ids, reading the form for tiers, 
 - New rates hold from the month on screen until the next change of rates.
 - Nobody can be removed who has activity, or a team on any date.
 - A change is made only to the book that's on the screen. If another tab has just saved, the screen catches up, and the change has to be confirmed again.
-- The data stays in the browser, which has room for about 5 MB, or roughly 70,000 rows. The page says if a save fails, and "Your data" downloads a backup. The largest test has 1,000 agents and 31,000 rows.
+- The data stays in the browser, which has room for about 5 MB, or roughly 70,000 rows. If a save fails, the page says so, and the browser asks before it's left. "Your data" downloads a backup. The largest test has 1,000 agents and 31,000 rows.
 
 ## The code
 

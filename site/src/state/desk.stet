@@ -1,5 +1,6 @@
 // The saved book, and the date that the page is looking at.
 import locale
+import router
 import storage
 import time { Date, YearMonth }
 import extra/undo
@@ -22,6 +23,12 @@ live saved =
 pub live ledger = @saved.value
 pub live is_unreadable = @saved.is_unreadable
 pub live has_failed = @saved.has_failed
+
+task keep_unstored_changes {
+  run while @has_failed
+
+  await router.ask_before_leaving("Your last changes aren’t stored. Leave anyway?")
+}
 
 pub var day = opening_day(@ledger)
 pub live month = @day.year_month()
