@@ -1,3 +1,4 @@
+import json
 import test_tabs { BrowserTab, css }
 import ../helpers { open_with, small_book }
 
@@ -66,4 +67,12 @@ test "the largest fees are divided to the kobo" {
   tab.reload()
   expect tab.texts(css(".summary dd"))
     == ["₦54,999,999,999.99", "₦0.00", "₦15,000,000,000.00", "₦30,000,000,000.00"]
+}
+
+test "a row isn't paid to either of two people who were saved with one name" {
+  tab = open_with(small_book())
+  tab.store(:local, "book", json.encode(small_book()).replace("Bayo", "ADA"))
+  paste(tab, "2/3/2027\tAda\t1,000\t10\n2/3/2027\tSade\t1,000\t10")
+  expect tab.texts(css(".problems li"))
+    == ["Line 1: Two people are called “Ada”. Rename one of them."]
 }
