@@ -71,6 +71,11 @@ pub fn Network.ids_by_name(self) -> Map<Text, Id> {
     @people.get(id) is some(member) and name_key(member.name) == name
   }
 
+  // Nobody is ever found in place of a namesake.
+  claim every id, member in @people {
+    if result.get(name_key(member.name)) is some(found) { found == id }
+  }
+
   Map.of(@people.keys(), id => (name_key(@person(id).name), id))
 }
 
