@@ -66,6 +66,40 @@ pub fn repeated_name(people: People) -> Text? {
   none
 }
 
+pub spec fn has_namesake(people: People, id: Id, member: Person) -> Bool {
+  any other_id, other in people {
+    other_id != id and name_key(other.name) == name_key(member.name)
+  }
+}
+
+// Returns the keys that several people have. A book that was saved or edited elsewhere may have
+// some.
+pub fn shared_names(people: People) -> Set<Text> {
+  claim every id, member in people {
+    result.has(name_key(member.name)) == has_namesake(people, id, member)
+  }
+
+  var owners = Map<Text, Id>(), shared = Set<Text>()
+  for id, member in people {
+    invariant every seen, it in people {
+      _rest.has(seen) or owners.get(name_key(it.name)) == seen or shared.has(name_key(it.name))
+    }
+
+    invariant every name, owner in owners {
+      not _rest.has(owner) and people.get(owner) is some(it) and name_key(it.name) == name
+    }
+
+    invariant every other, it in people {
+      if shared.has(name_key(it.name)) { has_namesake(people, other, it) }
+    }
+
+    name = name_key(member.name)
+    if owners.get_or_insert(name, id) != id { shared.add(name) }
+  }
+
+  shared
+}
+
 pub fn Network.ids_by_name(self) -> Map<Text, Id> {
   claim every name, id in result {
     @people.get(id) is some(member) and name_key(member.name) == name
@@ -76,7 +110,18 @@ pub fn Network.ids_by_name(self) -> Map<Text, Id> {
     if result.get(name_key(member.name)) is some(found) { found == id }
   }
 
-  Map.of(@people.keys(), id => (name_key(@person(id).name), id))
+  shared = shared_names(@people)
+  var ids = Map<Text, Id>()
+  for id, member in @people {
+    invariant every name, owner in ids {
+      not shared.has(name) and @people.get(owner) is some(it) and name_key(it.name) == name
+    }
+
+    name = name_key(member.name)
+    if not shared.has(name) { ids[name] = id }
+  }
+
+  ids
 }
 
 fn checked(take people: People) -> Network {

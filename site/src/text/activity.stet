@@ -48,7 +48,15 @@ fn not_a_sum(column: Str, cell: Str) -> BadRow {
   BadRow { message: "The {column} “{cell}” isn’t a sum such as 1,250.50, from 0 to ₦100bn." }
 }
 
-fn read_row(row: [Text], columns: Columns, ids: Map<Text, Id>) -> Entry {
+fn not_found(name: Str, shared: Set<Text>) -> BadRow {
+  if shared.has(network.name_key(name)) {
+    BadRow { message: "Two people are called “{name}”. Rename one of them." }
+  } else {
+    BadRow { message: "Nobody in the network is called “{name}”." }
+  }
+}
+
+fn read_row(row: [Text], columns: Columns, ids: Map<Text, Id>, shared: Set<Text>) -> Entry {
   // An unquoted 1,250 is two cells, and reading on would take its second half for the fee.
   if row.size != columns.count {
     hint = if row.size > columns.count { " Put quotes round a sum that has commas." } else { "" }
@@ -62,8 +70,7 @@ fn read_row(row: [Text], columns: Columns, ids: Map<Text, Id>) -> Entry {
   Entry {
     date: cells.date(date)
       else fail BadRow { message: "“{date}” isn’t a date such as 2026-12-31 or 31/12/2026." },
-    agent: ids.get(network.name_key(name))
-      else fail BadRow { message: "Nobody in the network is called “{name}”." },
+    agent: ids.get(network.name_key(name)) else fail not_found(name, shared),
     amount: cells.kobo(amount) else fail not_a_sum("amount", amount),
     fee: cells.kobo(fee) else fail not_a_sum("fee", fee),
   }
@@ -85,7 +92,7 @@ fn read_rows(rows: [Row], members: Network) -> Reading {
 
   claim every entry in result.entries { members.people.has(entry.agent) }
 
-  ids = members.ids_by_name()
+  (ids, shared) = (members.ids_by_name(), network.shared_names(members.people))
   var reading = Reading {}, columns = Columns {}
   for row in rows {
     if is_blank(row) { continue }
@@ -94,7 +101,7 @@ fn read_rows(rows: [Row], members: Network) -> Reading {
       continue
     }
 
-    reading.entries.push(read_row(row.cells, columns, ids) catch bad {
+    reading.entries.push(read_row(row.cells, columns, ids, shared) catch bad {
       reading.problems.push(Problem { line: row.line, message: bad.message })
       continue
     })

@@ -34,6 +34,7 @@ fn promote(edit people: People, id: Id?) {
 
 // Someone who is already in the network can head a list of new people, but can't be moved by it.
 pub fn read_pasted(text: Str, members: Network) -> Reading {
+  shared = network.shared_names(members.people)
   var ids = members.ids_by_name()
   var reading = Reading {}, heads = List<Head>(), next_id = members.next_id()
 
@@ -47,6 +48,9 @@ pub fn read_pasted(text: Str, members: Network) -> Reading {
 
     if name_key.is_empty() {
       reading.problems.push(Problem { line: index + 1, message: "This has no name." })
+    } else if shared.has(name_key) {
+      message = "Two people are called {line.name}. Rename one of them."
+      reading.problems.push(Problem { line: index + 1, message })
     } else if ids.get(name_key) is some(known) {
       heads.push(Head { indent: line.indent, id: known })
       if supervisor is not none or not members.knows(known) {

@@ -1,3 +1,4 @@
+import json
 import ../rules/helpers { small_network }
 import ./words
 
@@ -36,6 +37,12 @@ test "a name that's repeated or missing is a problem" {
     "3: There’s already someone called Uche.",
     "4: This has no name.",
   ]
+}
+
+test "a team isn't put under one of two people who share a name" {
+  members = json.decode<Network>(json.encode(small_network()).replace("Sani", "SADE"))
+  expect read_pasted("Sade\n  Obi", members).problems.map(it => "{it.line}: {it.message}")
+    == ["1: Two people are called Sade. Rename one of them."]
 }
 
 type Few = Int where 0 <= it <= 5
