@@ -59,6 +59,17 @@ test "a backup in which two people have one name isn't opened" {
   expect tab.is_visible("Folake Adeyemi")
 }
 
+test "the page opens its own backup of a book that has namesakes" {
+  tab = open_with(small_book())
+  tab.store(:local, "book", json.encode(small_book()).replace("Bayo", "ADA"))
+  tab.click("Your data")
+  tab.click("Download a backup")
+
+  other = open_tab("/", browser: "laptop")
+  open_backup(other, tab.downloads()[0].body)
+  expect other.texts(css(".outline .name")) == ["Pat", "Sade", "Ada", "Sani", "ADA"]
+}
+
 test "the page says if what's saved can't be read" {
   tab = open_blank_tab()
   tab.store(:local, "book", "damaged")

@@ -133,3 +133,16 @@ test "a form still saves after another tab has transferred that person, and keep
   tab.click("Save")
   expect outline(tab) == ["Pat", "-Sade", "--Ada", "-Sani", "--Bayo", "--Chidi Eze"]
 }
+
+test "two pairs of namesakes can be told apart, one at a time" {
+  tab = open_with(small_book())
+  tab.store(
+    :local,
+    "book",
+    json.encode(small_book()).replace("Bayo", "ADA").replace("Sani", "SADE"),
+  )
+  open_form(tab, "ADA")
+  tab.type("Name", "Ada Obi")
+  tab.click("Save")
+  expect tab.texts(css(".outline .name")) == ["Pat", "Sade", "Ada", "SADE", "Ada Obi"]
+}
