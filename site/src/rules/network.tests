@@ -59,3 +59,23 @@ test "a transfer that names a stranger is refused" {
   expect moved(small_network(), 9, sade, 10) fails Refusal.unknown_person
   expect moved(small_network(), ada, 9, 10) fails Refusal.unknown_person
 }
+
+type Name = ade | bisi | chi | dayo
+type Member = Int where 1 <= it <= 5
+
+test "whatever names were saved, one is refused just if someone else has it" (
+  names: (Name, Name, Name, Name, Name),
+  id: Member?,
+  typed: Name,
+) {
+  var people = small_network().people
+  for at, name in [names.0, names.1, names.2, names.3, names.4] { people[at + 1].name = name.name }
+
+  saved = Network { people }
+  details = Person { name: typed.name, role: :agent }
+  if people.any((other, member) => other != id and member.name == typed.name) {
+    expect saved.with_details(id, details) fails Refusal.name_taken(_)
+  } else {
+    expect saved.with_details(id, details).person(id else 6) == details
+  }
+}
