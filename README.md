@@ -38,7 +38,7 @@ These hold for every input. The claims are in site/src/rules, apart from the one
 - **A preview.** The month that's previewed for transfers or rates is just what the book pays once they're saved. The list of who gains and loses leaves out nobody whose rate or earnings changed, and its gains and losses, with the company's, come to nothing.
 - **A statement.** Each row that was credited through its owner is in exactly one item, with the other rows of that agent that had the same rate paid below. An item's volume, fees and earnings are the sums of just those rows, and its dates are their first and last. The items add up to what the owner earned. The same goes for the company's.
 - **A paste.** Each row that isn't blank or a header gives either one entry or one problem, and a row that has a date is never taken for a header. Saving replaces or adds to just the months that it has rows for, and the others keep their rows.
-- **People.** After one person is added or edited, no two names are alike, everyone has kept their transfers, and nobody else has changed. Canceling a transfer or removing a person changes nobody else either.
+- **People.** After one person is added or edited, nobody else has their name, everyone has kept their transfers, and nobody else has changed. Canceling a transfer or removing a person changes nobody else either.
 
 ### Where the proofs stop
 
@@ -53,8 +53,6 @@ These are checked on every change, and when a backup or saved data is read:
 - Everyone's line reaches the company, with no loop. It's proved that the check covers every date, past and future, and finds a fault only where there is one.
 - Every row belongs to someone in the network, every sum is in range, a person's transfers are in order, and tiers climb.
 
-A backup is also checked for two people with one name. What's already in the browser's storage isn't.
-
 ### Only tested
 
 Reading an outline and giving its people their ids, reading the form for tiers, that a sound change other than a transfer or a paste is accepted, the order of who gains and loses, the supervisors that a statement names, the totals by role, the downloads, saving and Undo, and all that the page draws or does.
@@ -68,7 +66,7 @@ Reading an outline and giving its people their ids, reading the form for tiers, 
 
 - The running total of a fee's shares is rounded down, so the company gets any odd kobo at the top.
 - A role is only a title, and doesn't affect pay. Kiosk agents aren't offered as supervisors.
-- Names have to differ, ignoring case and extra spaces, since pasted rows find people by name.
+- Names have to differ, ignoring case and extra spaces, since pasted rows find people by name. If a backup or saved data has two people with one name, a paste that uses it is refused until one of them is renamed.
 - A pasted date has its day first, as in 31/12/2026, unless it begins with the year.
 - A pasted column headed like "Fee (%)" isn't taken for a sum. If two other columns have the same title, the first is used.
 - A pasted cell may have several lines, but one that seems to hold a whole row, as between two ditto marks, is a problem.

@@ -50,22 +50,6 @@ pub spec fn names_differ(people: People) -> Bool {
   }
 }
 
-pub fn repeated_name(people: People) -> Text? {
-  claim (result is none) == names_differ(people)
-
-  var owners = Map<Text, Id>()
-  for id, member in people {
-    invariant every seen, it in people { _rest.has(seen) or owners.get(name_key(it.name)) == seen }
-    invariant every name, owner in owners {
-      not _rest.has(owner) and people.get(owner) is some(it) and name_key(it.name) == name
-    }
-
-    if owners.get_or_insert(name_key(member.name), id) != id { return member.name }
-  }
-
-  none
-}
-
 pub spec fn has_namesake(people: People, id: Id, member: Person) -> Bool {
   any other_id, other in people {
     other_id != id and name_key(other.name) == name_key(member.name)
@@ -145,9 +129,14 @@ pub fn Network.next_id(self) -> Id {
 // Adds these people, or replaces those who have the same ids.
 pub fn Network.with_people(self, changed: People) -> Network {
   claim if succeeds {
-    names_differ(result.people) and every id: Id {
+    every id: Id {
       result.people.get(id) == if changed.has(id) { changed.get(id) } else { @people.get(id) }
     }
+  }
+
+  // Namesakes who were already there don't stand in the way, so they can be renamed one at a time.
+  claim if succeeds {
+    every id, member in changed { not has_namesake(result.people, id, member) }
   }
 
   var people = @people
@@ -164,7 +153,11 @@ pub fn Network.with_people(self, changed: People) -> Network {
     people[id] = person
   }
 
-  if repeated_name(people) is some(name) { fail Refusal.name_taken(name) }
+  shared = shared_names(people)
+  for _, person in changed {
+    if shared.has(name_key(person.name)) { fail Refusal.name_taken(person.name) }
+  }
+
   for _, person in people {
     if person.first_supervisor is some(id) and not people.has(id) { fail Refusal.unknown_person }
   }
@@ -181,7 +174,8 @@ pub fn Network.with_person(self, id: Id, take person: Person) -> Network {
 // Adds someone if there's no id. Otherwise it replaces all that's known of them but their
 // transfers.
 pub fn Network.with_details(self, id: Id?, details: Person) -> Network {
-  claim if succeeds { names_differ(result.people) }
+  claim if succeeds { not has_namesake(result.people, id else @next_id(), details) }
+  claim if succeeds and names_differ(@people) { names_differ(result.people) }
 
   // Nobody's transfers are lost, and nobody else is changed or written over.
   claim if succeeds {

@@ -5,12 +5,10 @@ import uploads
 import widgets/dialog
 import widgets/toasts
 import ../rules/book { Book }
-import ../rules/network
 import ../sample
 import ../state/desk
 import ../state/preview
 import ../state/screens
-import ../text/words
 
 var is_open = false
 
@@ -46,11 +44,6 @@ action restore(file: File) {
   text = await Files.read_text(file) else ""
   backup = json.try_decode<Book>(text)
     else return toasts.show("That file isn’t a backup from this page.", kind: :error)
-
-  // A backup may have been edited by hand, and pasted rows would then go to the wrong namesake.
-  if network.repeated_name(backup.network.people) is some(name) {
-    return toasts.show(words.refusal(:name_taken(name)), kind: :error)
-  }
 
   start_over(backup)
 }

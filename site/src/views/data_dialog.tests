@@ -50,13 +50,13 @@ test "another file isn't taken for a backup" {
   expect tab.is_visible("That file isn’t a backup from this page.") and outline(tab).size == 5
 }
 
-test "a backup in which two people have one name isn't opened" {
+test "a backup in which two people have one name can't pay the wrong one" {
   tab = open_tab("/")
   open_backup(tab, json.encode(small_book()).replace("Bayo", "ADA").bytes)
-  expect tab.is_visible(
-    "Two people would be called ADA. Add a town or a number to tell them apart."
-  )
-  expect tab.is_visible("Folake Adeyemi")
+  tab.click("Paste activity")
+  tab.type("Rows", "2/3/2027,Ada,1000,10")
+  expect tab.texts(css(".problems li"))
+    == ["Line 1: Two people are called “Ada”. Rename one of them."]
 }
 
 test "the page opens its own backup of a book that has namesakes" {
