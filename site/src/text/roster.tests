@@ -26,6 +26,14 @@ test "indents give the supervisors, and teams give the roles" {
   ]
 }
 
+test "an outline from a web page or an e-mail is indented with no-break spaces" {
+  expect described("Uche\n\u{a0}\u{a0}Ify\n\u{a0} \u{a0} Obi") == [
+    "Uche, Regional partner, under the company",
+    "Ify, Supervisor, under Uche",
+    "Obi, Kiosk agent, under Ify",
+  ]
+}
+
 test "new people can go under someone who is already there" {
   expect described("sade\n  Obi") == ["Obi, Kiosk agent, under Sade"]
 }
