@@ -61,3 +61,16 @@ test "whatever is read can join the network" (written: List<(Few, Few)>) {
   added = read_pasted(text, small_network()).people
   expect small_network().with_people(added).people.size == 5 + added.size
 }
+
+const spaces = [" ", "\u{a0}", "\u{2003}", "\u{2007}", "\u{202f}", "\u{3000}"]
+
+test "an outline reads the same with any kind of space" (written: List<(Few, Few)>, kind: Few) {
+  lines = ["Ada", "Uche Obi", "Uche  Obi ", "- Ify, Kano ", "Lola", ""]
+  text = written.map(((indent, line)) => "{" ".repeat(indent)}{lines[line]}").join("\n")
+  expect read_pasted(text.replace(" ", spaces[kind]), small_network())
+    == read_pasted(text, small_network())
+}
+
+test "a name is the same with any kind of space" (words: List<Text>, kind: Few) {
+  expect network.name_key(words.join(spaces[kind])) == network.name_key(words.join(" "))
+}

@@ -31,7 +31,7 @@ test "a name has to be given, and can't be someone else's" {
   tab = open_with(small_book())
   add(tab, "ADA")
   expect tab.has_text(css("dialog .alert"), "Two people would be called ADA.")
-  tab.type("Name", " ")
+  tab.type("Name", each(" ", "\u{a0}"))
   expect tab.is_disabled("Save")
   tab.click("Cancel")
   expect outline(tab).size == 5
