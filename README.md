@@ -66,7 +66,7 @@ Reading an outline and giving its people their ids, reading the form for tiers, 
 
 - The running total of a fee's shares is rounded down, so the company gets any odd kobo at the top.
 - A role is only a title, and doesn't affect pay. Kiosk agents aren't offered as supervisors.
-- Names have to differ, ignoring case and extra spaces, since pasted rows find people by name. If a backup or saved data has two people with one name, a paste that uses it is refused until one of them is renamed.
+- Names have to differ, ignoring case and the number or kind of spaces, since pasted rows find people by name. If a backup or saved data has two people with one name, a paste that uses it is refused until one of them is renamed.
 - A pasted date has its day first, as in 31/12/2026, unless it begins with the year.
 - A pasted column headed like "Fee (%)" isn't taken for a sum. If two other columns have the same title, the first is used.
 - A pasted cell may have several lines, but one that seems to hold a whole row, as between two ditto marks, is a problem.

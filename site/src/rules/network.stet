@@ -39,8 +39,18 @@ pub fn Network.line(self, id: Id, day: Date) -> List<Id> {
 // These are the people whom the page offers as supervisors.
 pub fn Network.leaders(self) -> List<Id> { @people.keys().filter(id => @person(id).role != :agent) }
 
+// Text from a web page or an e-mail has no-break spaces and the like, which look no different.
+pub fn plain_spaces(text: Str) -> Text {
+  var plain = ""
+  for char in text.chars {
+    plain.push_char(if char > '\u{7f}' and char.is_space() { ' ' } else { char })
+  }
+
+  plain
+}
+
 // Pasted activity names its agents, so no two people may have the same name.
-pub fn name_key(name: Str) -> Text { unicode.name_key(name.words().list().join(" ")) }
+pub fn name_key(name: Str) -> Text { unicode.name_key(plain_spaces(name).words().list().join(" ")) }
 
 pub spec fn names_differ(people: People) -> Bool {
   every id, member in people {

@@ -38,7 +38,7 @@ pub fn read_pasted(text: Str, members: Network) -> Reading {
   var ids = members.ids_by_name()
   var reading = Reading {}, heads = List<Head>(), next_id = members.next_id()
 
-  for index, written in text.lines() {
+  for index, written in network.plain_spaces(text).lines() {
     if written.is_blank() { continue }
 
     line = read_line(written)

@@ -1,4 +1,5 @@
 // Adds someone, or corrects what's known of them.
+import unicode
 import widgets/dialog
 import ../rules/network
 import ../rules/person { Id, Person, Role }
@@ -57,7 +58,7 @@ view PersonForm(id: Id?, member: Person) {
     if @is_stale { return }
 
     details = Person {
-      name: @name.trim(),
+      name: unicode.trim(@name),
       role: @role,
       place: @place.trim(),
       first_supervisor: @supervisor,
@@ -129,7 +130,7 @@ view PersonForm(id: Id?, member: Person) {
         <button type="button" class="ghost danger" on.click={remove(known)}>"Remove"</button>
       }
       <button type="button" class="end" on.click={@subject = none}>"Cancel"</button>
-      <button class="primary" disabled={@name.is_blank()}>"Save"</button>
+      <button class="primary" disabled={unicode.trim(@name).is_empty()}>"Save"</button>
     </footer>
   </form>
 }
