@@ -73,6 +73,15 @@ test "ditto marks don't hide a row, whichever column they're in" {
     == ["2: A quote here runs on into the rows below. Take it out."]
 }
 
+test "ditto marks don't hide a row that has a bad date, or one in a file from an old Mac" {
+  text = each(
+    "Date,Agent,Amount,Fee,Note\n9/3/27,Ada,100,1,\"\n3/31/27,Bayo,100,1,\"",
+    "Date,Agent,Amount,Fee,Note\r9/3/27,Ada,100,1,\"\r10/3/27,Bayo,100,1,\"\r",
+  )
+
+  expect problems(text) == ["2: A quote here runs on into the rows below. Take it out."]
+}
+
 test "a note can have several lines" {
   text = """
     Date,Agent,Amount,Fee,Note
@@ -93,6 +102,16 @@ test "a row isn't taken for a header because of its other cells" {
     """
 
   expect read_pasted(text, small_network()) == Reading { entries: two_rows }
+}
+
+test "a row whose date is wrong isn't taken for a header" {
+  text = """
+    Date,Agent,Amount,Fee,Shift,Role,Basis,Kind
+    9/3/27,Ada,1250,12.5,Day,Agent,Value,Fee
+    31/4/27,Bayo,50,1,Day,Agent,Value,Fee
+    """
+
+  expect problems(text) == ["3: “31/4/27” isn’t a date such as 2026-12-31 or 31/12/2026."]
 }
 
 test "a percentage isn't taken for the fee" {
