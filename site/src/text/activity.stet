@@ -15,7 +15,9 @@ data Columns { date: Size = 0, agent: Size = 1, amount: Size = 2, fee: Size = 3,
 // A header can put the columns in any order, and have others among them.
 fn named_columns(row: [Text]) -> Columns? {
   // A sale is never passed over as a header, whatever its other cells say.
-  claim if has_date(row) { result is none }
+  claim every cell in row {
+    if cells.date(cell) is not none or cells.kobo(cell) is not none { result is none }
+  }
 
   titles = row.map(title_of)
   found = Columns {

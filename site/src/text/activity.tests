@@ -180,3 +180,35 @@ test "each line of a paste becomes its own entry, or its own problem" (
   reading = read_pasted(text, small_network())
   expect reading.entries == entries and reading.problems.map(it => it.line) == bad_lines
 }
+
+table Note | cell: Str {
+  titled   | "Day"
+  ditto    | "\""
+  opening  | "\"see below"
+  closing  | "roll of 5\""
+}
+
+type Place = Int where 0 <= it <= 4
+type NotedRows = List<(Flaw?, Note)> where it.size <= 4
+
+test "a paste that can be saved has an entry for every line, whatever is wrong with it" (
+  lines: NotedRows,
+  note_at: Place,
+  layout: Layout,
+) {
+  // The last three columns, with a note of "Day", make a row look like a header.
+  var rows: List<List<Text>> = [["Date", "Agent", "Amount", "Fee", "Role", "Basis", "Kind"]]
+  rows[0].insert(note_at, "Note")
+  for (flaw, note) in lines {
+    var row: List<Text> = flaw.map(flawed_cells) else ["9/3/2027", "Ada", "10", "1"]
+    row += ["Agent", "Value", "Fee"]
+    row.insert(note_at, note.cell)
+    rows.push(row)
+  }
+
+  text = rows.map(row => row.join(layout.separator)).join(each(layout.ending, "\r"))
+  reading = read_pasted(text, small_network())
+  if reading.problems.is_empty() {
+    expect reading.entries.size == lines.size and lines.all(((flaw, _)) => flaw is none)
+  }
+}
