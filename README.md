@@ -37,7 +37,7 @@ These hold for every input. The claims are in site/src/rules, apart from the one
 - **Earlier months.** Neither a transfer nor new rates change anything in a month before the one that they begin in.
 - **A preview.** The month that's previewed for transfers or rates is just what the book pays once they're saved. The list of who gains and loses leaves out nobody whose rate or earnings changed, and its gains and losses, with the company's, come to nothing.
 - **A statement.** Each row that was credited through its owner is in exactly one item, with the other rows of that agent that had the same rate paid below. An item's volume, fees and earnings are the sums of just those rows, and its dates are their first and last. The items add up to what the owner earned. The same goes for the company's.
-- **A paste.** Each row that isn't blank or a header gives either one entry or one problem, and a row that has a date is never taken for a header. Saving replaces or adds to just the months that it has rows for, and the others keep their rows.
+- **A paste.** Each row that isn't blank or a header gives either one entry or one problem, and a row that has a date or a sum is never taken for a header. Saving replaces or adds to just the months that it has rows for, and the others keep their rows.
 - **People.** After one person is added or edited, nobody else has their name, everyone has kept their transfers, and nobody else has changed. Canceling a transfer or removing a person changes nobody else either.
 
 ### Where the proofs stop
@@ -69,7 +69,7 @@ Reading an outline and giving its people their ids, reading the form for tiers, 
 - Names have to differ, ignoring case and the number or kind of spaces, since pasted rows find people by name. If a backup or saved data has two people with one name, a paste that uses it is refused until one of them is renamed.
 - A pasted date has its day first, as in 31/12/2026, unless it begins with the year.
 - A pasted column headed like "Fee (%)" isn't taken for a sum. If two other columns have the same title, the first is used.
-- A pasted cell may have several lines, but one that seems to hold a whole row, as between two ditto marks, is a problem.
+- A pasted cell may have several lines, but one that may hide a row, as between two ditto marks, is a problem. That's one whose lines and separators divide it into four or more pieces, of which one is a date or a sum.
 - A paste replaces each month that it has rows for, unless you keep the old rows. Nothing is saved until every row can be read.
 - The transfers in a preview all start on the chosen date, and move with it, even into another month. A transfer lasts until that person's next one. One to whom they reported the day before isn't recorded, and takes away any that they had on that date.
 - A team is listed in the order its people were added, wherever they're dropped.

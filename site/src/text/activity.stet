@@ -28,10 +28,13 @@ fn named_columns(row: [Text]) -> Columns? {
     count: row.size,
   }
 
-  if has_date(row) { none } else { found }
+  if has_figure(row) { none } else { found }
 }
 
-fn has_date(row: [Text]) -> Bool { row.any(cell => cells.date(cell) is not none) }
+// A sale has a date and two sums, so it's still known for one if some of them are mistyped.
+fn has_figure(row: [Text]) -> Bool {
+  row.any(cell => cells.date(cell) is not none or cells.kobo(cell) is not none)
+}
 
 // A unit in brackets is dropped, but a column such as "Fee (%)" doesn't hold sums.
 fn title_of(cell: Text) -> Text {
@@ -113,17 +116,18 @@ fn read_rows(rows: [Row], members: Network) -> Reading {
 }
 
 // Two stray quotes, such as ditto marks, make one cell of all that's between them. That cell then
-// has a line break, a date and a row's worth of separators, which a long note hardly would.
+// has a line break, and a sale's worth of pieces with a figure among them, which a note hardly
+// would.
 fn hides_a_row(row: [Text], separator: csv.Separator) -> Bool {
   row.any(cell => {
-    if not cell.has('\n') { return false }
+    if not cell.has('\n') and not cell.has('\r') { return false }
 
     var pieces = List<Text>()
-    for line in cell.split('\n') {
+    for line in cell.replace("\r\n", "\n").replace("\r", "\n").split('\n') {
       for piece in line.split(separator) { pieces.push(piece) }
     }
 
-    pieces.size > row.size and has_date(pieces)
+    pieces.size >= Columns {}.count and has_figure(pieces)
   })
 }
 
