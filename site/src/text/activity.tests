@@ -121,6 +121,18 @@ test "a percentage isn't taken for the fee" {
   expect problems("Date,Agent,Amount,Fee (%)\n9/3/27,Ada,1250,1").size == 1
 }
 
+test "a sum in another unit isn't taken for naira" {
+  expect problems("Date,Agent,Amount,Fee (kobo)\n9/3/27,Ada,1250,1250")
+    == ["1: “Fee (kobo)” may not be in naira. If it is, take out what’s in brackets."]
+}
+
+test "it doesn't guess between two columns" {
+  expect problems("Date,Agent,Volume,Value,Fee\n9/3/27,Ada,42,125000,1250").first()
+    == "1: Either “Volume” or “Value” could be the amount. Rename the one that isn’t."
+  expect problems("Date,Name (supervisor),Name (agent),Amount,Fee\n9/3/27,Sade,Ada,10,1").first()
+    == "1: Either “Name (supervisor)” or “Name (agent)” could be the agent. Rename the one that isn’t."
+}
+
 test "any text can be read, and its problems are on different lines" (text: Text) {
   lines = read_pasted(text, small_network()).problems.map(it => it.line)
   expect Set.of(lines).size == lines.size
