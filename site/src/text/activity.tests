@@ -224,3 +224,46 @@ test "a paste that can be saved has an entry for every line, whatever is wrong w
     expect reading.entries.size == lines.size and lines.all(((flaw, _)) => flaw is none)
   }
 }
+
+// The cells are of one sale by Ada, of ₦1,250 for a fee of ₦12.50, as each title would have it.
+table Column     | title: Str             | cell: Str {
+  date           | "Date"                 | "9/3/27"
+  date_settled   | "Date (settled)"       | "10/3/27"
+  agent          | "Name (agent)"         | "Ada"
+  supervisor     | "Name (supervisor)"    | "Sade"
+  amount         | "Value (NGN)"          | "1250"
+  count          | "Volume"               | "3"
+  thousands      | "Amount (₦'000)"       | "1.25"
+  dollars        | "Amount (USD)"         | "0.83"
+  fee            | "Fee (incl. 7.5% VAT)" | "12.50"
+  fee_in_kobo    | "Fees (in kobo)"       | "1250"
+  fee_in_percent | "Fee (in %)"           | "1"
+  fee_in_points  | "Fee (bps)"            | "100"
+  reference      | "Ref (kobo file)"      | "77"
+}
+
+fn read_columns(columns: [Column]) -> Reading {
+  (titles, row) = (columns.map(it => it.title), columns.map(it => it.cell))
+  read_pasted("{titles.join("\t")}\n{row.join("\t")}", small_network())
+}
+
+test "whatever other columns a paste has, it's read rightly or not saved" (
+  before: List<Column>,
+  after: List<Column>,
+) {
+  reading = read_columns(before + [Column.date, :agent, :amount, :fee] + after)
+  if reading.problems.is_empty() { expect reading.entries == two_rows[..1] }
+}
+
+test "a sum in another unit is passed over, and is a problem only if there's none in naira" {
+  (other, in_naira) = each(
+    (Column.thousands, Column.amount),
+    (:dollars, :amount),
+    (:fee_in_kobo, :fee),
+    (:fee_in_percent, :fee),
+    (:fee_in_points, :fee),
+  )
+  columns: List<Column> = [other, :reference, :date, :agent, :amount, :fee]
+  expect read_columns(columns) == Reading { entries: two_rows[..1] }
+  expect read_columns(columns.filter(it => it != in_naira)).problems.first()?.line == 1
+}
