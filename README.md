@@ -27,7 +27,7 @@ The Rates screen changes the tiers, with the same view of who gains and loses. U
 
 ### Proved
 
-These hold for every input. The claims are in site/src/rules, apart from the one on reading a paste, which is in site/src/text/activity.stet.
+These hold for every input. The claims are in site/src/rules, apart from those on reading a paste, which are in site/src/text.
 
 - **A fee.** Its shares, with the company's, add up to it in kobo. No share is negative, and someone whose rate is no higher than one below them gets exactly nothing. Each share is within a kobo of the gap between its owner's rate and the highest rate below them, and the company's is within a kobo of what the highest rate leaves.
 - **A month.** It pays for each of its own rows once, and for no others, by the tiers that are in force for it. Each row is credited along the line in force on its date. The earnings of the people in the network, with the company's, add up to its fees.
@@ -68,7 +68,7 @@ Reading an outline and giving its people their ids, reading the form for tiers, 
 - A role is only a title, and doesn't affect pay. Kiosk agents aren't offered as supervisors.
 - Names have to differ, ignoring case and the number or kind of spaces, since pasted rows find people by name. If a backup or saved data has two people with one name, a paste that uses it is refused until one of them is renamed.
 - A pasted date has its day first, as in 31/12/2026, unless it begins with the year.
-- A pasted column headed like "Fee (%)" isn't taken for a sum. If two other columns have the same title, the first is used.
+- Pasted sums are in naira. A column is passed over if its title has anything in brackets but words for naira or VAT, as "Fee (%)" and "Fee (kobo)" do. If that leaves no column for a sum, or if two columns could be the same thing, as "Volume" and "Value" could, the header is a problem.
 - A pasted cell may have several lines, but one that may hide a row, as between two ditto marks, is a problem. That's one whose lines and separators divide it into four or more pieces, of which one is a date or a sum.
 - A paste replaces each month that it has rows for, unless you keep the old rows. Nothing is saved until every row can be read.
 - The transfers in a preview all start on the chosen date, and move with it, even into another month. A transfer lasts until that person's next one. One to whom they reported the day before isn't recorded, and takes away any that they had on that date.

@@ -50,7 +50,9 @@ pub fn plain_spaces(text: Str) -> Text {
 }
 
 // Pasted activity names its agents, so no two people may have the same name.
-pub fn name_key(name: Str) -> Text { unicode.name_key(plain_spaces(name).words().list().join(" ")) }
+pub fn name_key(name: Str) -> Text {
+  unicode.name_key(plain_spaces(name).words().list().join(" "))
+}
 
 pub spec fn names_differ(people: People) -> Bool {
   every id, member in people {

@@ -4,50 +4,11 @@ import ../rules/network { Network }
 import ../rules/payout { Entry }
 import ../rules/person { Id }
 import ./cells { Problem }
+import ./header { Columns }
 
 pub data Reading { entries: List<Entry> = [], problems: List<Problem> = [] }
 
 data BadRow { message: Text }
-
-// The places of the cells that matter, and how many cells a row has.
-data Columns { date: Size = 0, agent: Size = 1, amount: Size = 2, fee: Size = 3, count: Size = 4 }
-
-// A header can put the columns in any order, and have others among them.
-fn named_columns(row: [Text]) -> Columns? {
-  // A sale is never passed over as a header, whatever its other cells say.
-  claim every cell in row {
-    if cells.date(cell) is not none or cells.kobo(cell) is not none { result is none }
-  }
-
-  titles = row.map(title_of)
-  found = Columns {
-    date: try place_of(titles, ["date", "day"]),
-    agent: try place_of(titles, ["agent", "agent name", "name"]),
-    amount: try place_of(titles, ["amount", "volume", "value"]),
-    fee: try place_of(titles, ["fee", "fees"]),
-    count: row.size,
-  }
-
-  if has_figure(row) { none } else { found }
-}
-
-// A sale has a date and two sums, so it's still known for one if some of them are mistyped.
-fn has_figure(row: [Text]) -> Bool {
-  row.any(cell => cells.date(cell) is not none or cells.kobo(cell) is not none)
-}
-
-// A unit in brackets is dropped, but a column such as "Fee (%)" doesn't hold sums.
-fn title_of(cell: Text) -> Text {
-  if cell.contains("(%") { "" } else { cell.cut('(').0.trim().lower_ascii() }
-}
-
-fn place_of(titles: [Text], names: [Str]) -> Size? {
-  for name in names {
-    if titles.find_where(title => title == name) is some(at) { return at }
-  }
-
-  none
-}
 
 fn not_a_sum(column: Str, cell: Str) -> BadRow {
   BadRow { message: "The {column} “{cell}” isn’t a sum such as 1,250.50, from 0 to ₦100bn." }
@@ -86,13 +47,15 @@ data Row { line: Int, cells: List<Text> }
 
 fn is_blank(row: Row) -> Bool { row.cells.all(cell => cell.is_blank()) }
 
-spec fn is_activity(row: Row) -> Bool { not is_blank(row) and named_columns(row.cells) is none }
+spec fn is_counted(row: Row) -> Bool {
+  not is_blank(row) and header.read_row(row.cells) is not some(:clear(_))
+}
 
 fn read_rows(rows: [Row], members: Network) -> Reading {
-  // Every row that isn't blank or a header gives either one entry or one problem.
-  claim result.entries.size + result.problems.size == rows.count(is_activity)
+  // Every row that isn't blank or a clear header gives either one entry or one problem.
+  claim result.entries.size + result.problems.size == rows.count(is_counted)
   claim every problem in result.problems {
-    any row in rows { is_activity(row) and row.line == problem.line }
+    any row in rows { is_counted(row) and row.line == problem.line }
   }
 
   claim every entry in result.entries { members.people.has(entry.agent) }
@@ -101,15 +64,14 @@ fn read_rows(rows: [Row], members: Network) -> Reading {
   var reading = Reading {}, columns = Columns {}
   for row in rows {
     if is_blank(row) { continue }
-    if named_columns(row.cells) is some(named) {
-      columns = named
-      continue
+    match header.read_row(row.cells) {
+      some(:clear(named)) => columns = named
+      some(:unclear(message)) => reading.problems.push(Problem { line: row.line, message })
+      none => reading.entries.push(read_row(row.cells, columns, ids, shared) catch bad {
+        reading.problems.push(Problem { line: row.line, message: bad.message })
+        continue
+      })
     }
-
-    reading.entries.push(read_row(row.cells, columns, ids, shared) catch bad {
-      reading.problems.push(Problem { line: row.line, message: bad.message })
-      continue
-    })
   }
 
   reading
@@ -127,7 +89,7 @@ fn hides_a_row(row: [Text], separator: csv.Separator) -> Bool {
       for piece in line.split(separator) { pieces.push(piece) }
     }
 
-    pieces.size >= Columns {}.count and has_figure(pieces)
+    pieces.size >= Columns {}.count and header.has_figure(pieces)
   })
 }
 
@@ -158,7 +120,7 @@ pub fn read_pasted(text: Str, members: Network) -> Reading {
   // The page saves a paste only if it has no problems, and then no row has been left out.
   claim if split_rows(text) returns (rows, unreadable) {
     if unreadable is none {
-      result.entries.size + result.problems.size == rows.count(is_activity)
+      result.entries.size + result.problems.size == rows.count(is_counted)
     } else {
       not result.problems.is_empty()
     }
