@@ -35,3 +35,7 @@ test "a date that doesn't exist, or is unclear, isn't read" {
   expect date(each("", "12/25/2026", "2026-02-30", "5 Ju 2026", "5/12", "5/12/202", "Dec 5 2026"))
     is none
 }
+
+test "a run of days isn't taken for one of them, or for some other date" {
+  expect date(each("1/3/2027 - 31/3/2027", "1-7/12/2026")) is none
+}
