@@ -39,3 +39,38 @@ test "a date that doesn't exist, or is unclear, isn't read" {
 test "a run of days isn't taken for one of them, or for some other date" {
   expect date(each("1/3/2027 - 31/3/2027", "1-7/12/2026")) is none
 }
+
+table Style | separator: Str {
+  slashes   | "/"
+  dots      | "."
+  dashes    | "-"
+  worded    | " "
+  iso       | "-"
+}
+
+fn written(day: Date, style: Style) -> Text {
+  month = if style == :worded { time.month_names[day.month - 1] } else { "{day.month}" }
+  if style == :iso { return "{day}" }
+  ["{day.day}", month, day.year.zero_pad(4)].join(style.separator)
+}
+
+const times = [
+  "", " 9:30", " 09:30:15", " 9:30 PM", " 9:30am", " 09:30:15.250", " 23:30 WAT",
+  " 09:30:15 +01:00", "T09:30:15Z", "T09:30:15.250-05:00",
+]
+
+type TimeIndex = Int where 0 <= it < times.size
+
+test "a cell is read if it has one date, with or without a time, and not if it has two" (
+  first: Date,
+  second: Date,
+  style: Style,
+  at: TimeIndex,
+) {
+  one = written(first, style) + times[at]
+  expect date(one) == first
+
+  link = each(" ", "-", " - ", " to ", "–", ", ", "/")
+  expect date("{one}{link}{written(second, style)}") is none
+  expect date("{second.day}{link}{one}") is none
+}
