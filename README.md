@@ -67,7 +67,7 @@ Reading an outline and giving its people their ids, reading the form for tiers, 
 - The running total of a fee's shares is rounded down, so the company gets any odd kobo at the top.
 - A role is only a title, and doesn't affect pay. Kiosk agents aren't offered as supervisors.
 - Names have to differ, ignoring case and the number or kind of spaces, since pasted rows find people by name. If a backup or saved data has two people with one name, a paste that uses it is refused until one of them is renamed.
-- A pasted date has its day first, as in 31/12/2026, unless it begins with the year.
+- A pasted date has its day first, as in 31/12/2026, unless it begins with the year. A time such as 09:30 may follow it, and is ignored along with any time zone. Anything else is a problem, such as a run of days.
 - Pasted sums are in naira. A column is passed over if its title has anything in brackets but words for naira or VAT, as "Fee (%)" and "Fee (kobo)" do. If that leaves no column for a sum, or if two columns could be the same thing, as "Volume" and "Value" could, the header is a problem.
 - A pasted cell may have several lines, but one that may hide a row, as between two ditto marks, is a problem. That's one whose lines and separators divide it into four or more pieces, of which one is a date or a sum.
 - A paste replaces each month that it has rows for, unless you keep the old rows. Nothing is saved until every row can be read.

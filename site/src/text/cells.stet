@@ -44,15 +44,34 @@ fn month_number(word: Str) -> Int? {
   1 + try time.month_names.find_where(name => name.lower_ascii().starts_with(word.lower_ascii()))
 }
 
+// This is what follows the hour and its colon, such as "30:15 PM" or "30:15.250+01:00".
+fn ends_a_time(text: Str) -> Bool {
+  var rest: Text = text.trim_start_chars(ascii_set("0123456789:.")).trim().lower_ascii()
+  for word in ["am", "pm", "wat", "utc", "gmt", "z"] { rest = rest.trim_prefix(word).trim() }
+  if rest.is_empty() { return true }
+
+  offset = (rest.strip_prefix("+") else rest.strip_prefix("-") else return false).replace(":", "")
+  offset.size <= 4 and offset.parse_digits(10) is not none
+}
+
+fn without_time(cell: Str) -> Str? {
+  (to_the_hour, some(rest)) = cell.cut(':') else return cell
+  if not ends_a_time(rest) { return none }
+
+  day = to_the_hour.trim_end_chars(ascii_set("0123456789"))
+  day.strip_suffix(" ") else day.strip_suffix("T")
+}
+
 // The day comes before the month, as it does in Nigeria, unless the year is first. A time of day
-// after the date is ignored.
+// after the date is ignored, but nothing else is, since it might make the cell a run of days.
 pub fn date(cell: Str) -> Date? {
-  words = cell.replace("-", " ").replace("/", " ").replace(".", " ").words().list()
-  [first, middle, last, ..] = words else return none
+  words =
+    (try without_time(cell)).replace("-", " ").replace("/", " ").replace(".", " ").words().list()
+  [first, middle, last] = words else return none
   month = try month_number(middle)
 
   if first.size == 4 {
-    return Date.of(try first.parse_digits(10), month, try last.cut('T').0.parse_digits(10))
+    return Date.of(try first.parse_digits(10), month, try last.parse_digits(10))
   }
 
   year = try last.parse_digits(10)
