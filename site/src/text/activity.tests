@@ -23,6 +23,15 @@ test "rows can be split by tabs, commas or semicolons, with or without a header"
   expect read_pasted(text, small_network()) == Reading { entries: two_rows }
 }
 
+test "a sum in quotes can follow a comma and a space, as the page's example and hint suggest" {
+  text = each(
+    "9/3/27, Ada, \"1,250\", 12.5\n10/3/27, \"Bayo\" , 50, 0",
+    "Date\tAgent\tNote\tAmount\tRef\tFee\n9/3/27\tAda\t\t\"1,250\"\t\t12.5\n10/3/27\tBayo\t\t50\t\t0",
+  )
+
+  expect read_pasted(text, small_network()) == Reading { entries: two_rows }
+}
+
 test "each bad row is reported by its line" {
   text = """
     9/3/27,Ada,100,1
