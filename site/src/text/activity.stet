@@ -96,7 +96,8 @@ fn hides_a_row(row: [Text], separator: csv.Separator) -> Bool {
 // If the quotes make no sense, it returns the rows before that place, and a problem.
 fn split_rows(text: Str) -> (List<Row>, Problem?) {
   separator = if text.has('\t') { '\t' } else { csv.guess_separator(text) }
-  repaired = csv.repair(text, separator, csv.Leniency { quotes: :allow_bare })
+  leniency = csv.Leniency { quotes: :allow_bare, trim_around_quotes: true }
+  repaired = csv.repair(text, separator, leniency)
 
   var reader = csv.reader(repaired, separator)
   var rows = List<Row>()

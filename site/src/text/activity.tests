@@ -205,6 +205,7 @@ test "each line of a paste becomes its own entry, or its own problem" (
 table Note | cell: Str {
   titled   | "Day"
   ditto    | "\""
+  spaced   | " \" "
   opening  | "\"see below"
   closing  | "roll of 5\""
 }
