@@ -150,3 +150,11 @@ test "a transfer isn't confirmed if it would close a loop with what another tab 
   expect tab.is_disabled("Confirm transfer")
   expect tab.stored(:local, "book") == theirs
 }
+
+test "another screen doesn't say that it shows a transfer that's refused" {
+  tab = open_with(Book { ..small_book(), network: moved(small_network(), sani, sade, 20) })
+  transfer(tab, "Sade", "Sani", 10)
+  tab.click("Statements")
+  expect tab.texts(css(".banner span"))
+    == ["These are the saved figures, since the preview from 10 Mar 2027 can’t be made."]
+}
