@@ -158,3 +158,20 @@ test "another screen doesn't say that it shows a transfer that's refused" {
   expect tab.texts(css(".banner span"))
     == ["These are the saved figures, since the preview from 10 Mar 2027 can’t be made."]
 }
+
+test "every screen says that it's previewing just when there's a transfer to confirm" {
+  tab = open_with(Book { ..small_book(), network: moved(small_network(), sani, sade, 20) })
+
+  // These are a sound transfer, one that closes a loop, and one that's already in force by then.
+  (name, to, day) = each(("Ada", "Sani", 10), ("Sade", "Sani", 10), ("Sani", "Sade", 25))
+  transfer(tab, name, to, 10)
+  tab.type("Day of the month", "{day}")
+  can_confirm = tab.is_enabled("Confirm transfer")
+  expect can_confirm == (name == "Ada")
+
+  for screen in ["Activity", "Statements", "Rates"] {
+    tab.click(role(:tab, screen))
+    expect tab.has_text(css(".banner"), "You’re previewing") == can_confirm
+    expect tab.has_text(css(".banner"), "These are the saved figures") != can_confirm
+  }
+}
