@@ -57,7 +57,12 @@ pub view PreviewPanel() {
 pub view PreviewBanner() {
   <div class="banner">
     <span>
-      "You’re previewing {preview.moves.size.with_noun("transfer", "transfers")} from {words.date(desk.day)}. Nothing is saved yet."
+      if preview.can_confirm {
+        "You’re previewing {preview.moves.size.with_noun("transfer", "transfers")} from {words.date(desk.day)}. Nothing is saved yet."
+      } else {
+        why = if preview.refusal is none { "changes nothing" } else { "can’t be made" }
+        "These are the saved figures, since the preview from {words.date(desk.day)} {why}."
+      }
     </span>
     <button class="small end" on.click={screens.show(:network)}>"Review"</button>
     <button class="small ghost" on.click={preview.discard()}>"Discard"</button>
