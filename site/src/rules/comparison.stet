@@ -5,7 +5,15 @@ import ./person { Id }
 
 pub data Standing { volume: Int, rate: Rate, earned: Int }
 
+spec fn is_true_of(shown: Standing, paid: Payout, id: Id) -> Bool {
+  shown.volume == paid.volume(id)
+    and shown.rate == paid.rate(id)
+    and shown.earned == paid.earned(id)
+}
+
 pub fn standing(paid: Payout, id: Id) -> Standing {
+  claim is_true_of(result, paid, id)
+
   Standing { volume: paid.volume(id), rate: paid.rate(id), earned: paid.earned(id) }
 }
 
@@ -23,12 +31,15 @@ pub fn changes(people: [Id], before: Payout, after: Payout) -> List<Change> {
   }
 
   claim every change in result {
-    change.before == standing(before, change.person)
-      and change.after == standing(after, change.person)
+    id = change.person
+    is_true_of(change.before, before, id)
+      and is_true_of(change.after, after, id)
+      and change.gain() == after.earned(id) - before.earned(id)
+      and (after.earned(id) != before.earned(id) or after.rate(id) != before.rate(id))
   }
 
   // Nobody is counted twice, so the list's gains add up to everyone's.
-  claim result.sum(change => change.after.earned - change.before.earned)
+  claim result.sum(change => change.gain())
     == people.sum(id => after.earned(id)) - people.sum(id => before.earned(id))
 
   everyone = people.map(id => Change {

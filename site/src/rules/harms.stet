@@ -13,8 +13,7 @@ part proofs/harms
 // The gains and losses that are listed, with the company's, come to nothing.
 spec fn balances(network: Network, before: Payout, after: Payout) -> Bool {
   if comparison.changes(network.people.keys(), before, after) returns listed {
-    listed.sum(change => change.after.earned - change.before.earned)
-      == before.company - after.company
+    listed.sum(change => change.gain()) == before.company - after.company
   }
 }
 
@@ -65,6 +64,10 @@ pub proof fn nothing_goes_astray(saved: Book, month: YearMonth) {
   claim if saved.settle(month) returns paid {
     saved.network.people.keys().sum(id => paid.earned(id)) + paid.company
       == book.rows_in(saved.entries, month).sum(entry => entry.fee)
+  }
+
+  claim if saved.settle(month) returns paid {
+    paid.fees() == book.rows_in(saved.entries, month).sum(entry => entry.fee)
   }
 
   if saved.settle(month) returns paid { fees_reach(paid, saved.network) }

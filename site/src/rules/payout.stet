@@ -104,6 +104,7 @@ pub spec fn follows_from_lines(paid: Payout) -> Bool {
     paid.volume(id) == paid.credits.sum(credit => counted_toward(id, credit.line, credit.entry))
   }
 
+  sets_rates = every id: Id { paid.rate(id) == paid.plan.rate(paid.volume(id)) }
   splits_fairly = every credit in paid.credits { is_fairly_split(credit, paid.plan, paid.volumes) }
 
   // People earn just their own shares, and so does the company.
@@ -111,7 +112,7 @@ pub spec fn follows_from_lines(paid: Payout) -> Bool {
     paid.earned(id) == paid.credits.sum(credit => paid_to(id, credit))
   }
 
-  counts_volume and splits_fairly and pays_shares
+  counts_volume and sets_rates and splits_fairly and pays_shares
 }
 
 // Each row is credited along the line that was in force on its date, and paid accordingly.
