@@ -178,9 +178,12 @@ pub fn Book.with_paste(self, pasted: [Entry], keeps_old_rows: Bool) -> Book {
 }
 
 pub fn Book.without_person(self, id: Id) -> Book {
+  claim if succeeds { identical(result, Book { ..self, network: result.network }) }
   claim if succeeds {
-    identical(result, Book { ..self, network: result.network })
-      and not result.network.people.has(id)
+    every other: Id {
+      result.network.people.get(other)
+        == if other == id { none } else { @network.people.get(other) }
+    }
   }
 
   if @entries.any(entry => entry.agent == id) {

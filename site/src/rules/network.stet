@@ -189,6 +189,15 @@ pub fn Network.with_details(self, id: Id?, details: Person) -> Network {
   claim if succeeds { not has_namesake(result.people, id else @next_id(), details) }
   claim if succeeds and names_differ(@people) { names_differ(result.people) }
 
+  // They get just the details that were given, and nobody else joins.
+  claim if succeeds {
+    subject = id else @next_id()
+    (result.people.get(subject) is some(now)
+        and (now.name, now.role, now.place, now.first_supervisor)
+          == (details.name, details.role, details.place, details.first_supervisor))
+      and every other, _ in result.people { other == subject or @people.has(other) }
+  }
+
   // Nobody's transfers are lost, and nobody else is changed or written over.
   claim if succeeds {
     every other, was in @people {
