@@ -21,7 +21,10 @@ The Rates screen changes the tiers, with the same view of who gains and loses. U
 - **Is a rate marginal?** No. The tier that a branch reaches sets its rate for the whole month, so a transfer late in a month can change what was earned early in it. The tiers that the page starts with are made up.
 - **Does volume follow a transfer?** Only from its date. The agent keeps their whole month's volume, which is how they can come to outrank their new supervisor.
 - **What about reversals?** Negative sums are refused, since they would make negative shares. Remove the row that was reversed.
-- **Is a month ever closed?** No. A backdated transfer changes past statements, and the preview names any later months with activity that it reaches.
+- **Is a month ever closed?** No. A backdated transfer changes past statements, and so do new rates, until the next change of rates. The preview has figures for one month. That of a transfer also names every later month that has activity, and that of rates says only how long they'll hold. Canceling a transfer, or correcting a first supervisor, has no preview.
+- **Should one stray row replace a month?** It does. If January's paste has a row from 31 December, that row replaces all of December, after a warning that counts the rows. The paste could instead replace only the days that it covers.
+- **Can a fee be more than its amount?** It can, so it isn't noticed if the two are swapped in a paste with no header.
+- **Whose day is a time in?** The date is taken as it's written. So 23:30 UTC on 31 March counts in March, though it's April in Lagos.
 
 ## The rules
 
@@ -35,15 +38,17 @@ These hold for every input. The claims are in site/src/rules, apart from those o
 - **A transfer.** It's in force from its own date until that person's next one. Their transfers on other dates stay, and nobody who wasn't moved changes at all. It's refused only if it names a stranger, or would cut someone off from the company on some date.
 - **New rates.** They hold from their month until the next change, and every other month keeps its tiers.
 - **Earlier months.** Neither a transfer nor new rates change anything in a month before the one that they begin in.
-- **A preview.** The month that's previewed for transfers or rates is just what the book pays once they're saved. The list of who gains and loses leaves out nobody whose rate or earnings changed, and its gains and losses, with the company's, come to nothing.
+- **A preview.** The month that's previewed for transfers or rates is just what the book pays once they're saved. The list of who gains and loses has just those whose rate or earnings changed, with their true figures, and its gains and losses, with the company's, come to nothing.
 - **A statement.** Each row that was credited through its owner is in exactly one item, with the other rows of that agent that had the same rate paid below. An item's volume, fees and earnings are the sums of just those rows, and its dates are their first and last. The items add up to what the owner earned. The same goes for the company's.
-- **A paste.** Each row that isn't blank or a header gives either one entry or one problem, and a row that has a date or a sum is never taken for a header. Saving replaces or adds to just the months that it has rows for, and the others keep their rows.
-- **People.** After one person is added or edited, nobody else has their name, everyone has kept their transfers, and nobody else has changed. Canceling a transfer or removing a person changes nobody else either.
+- **A paste.** It gives as many entries and problems as it has rows, apart from blank ones and headers that are clear. A row that has a date or a sum is never taken for a header, and a name that two people share finds neither. Saving replaces or adds to just the months that it has rows for, and the others keep their rows.
+- **People.** Someone who is added or edited gets just the details that were given, and a name that nobody else has. Everyone keeps their transfers, and nobody else changes. Canceling a transfer or removing a person changes nobody else either.
 
 ### Where the proofs stop
 
-- They're about the rules, and not the page. That a screen hands them the chosen date and moves, saves the same change that it previewed, and draws the answer rightly is only tested. The compiler does refuse a screen that settles a month from rows and tiers of its own choosing.
-- The claim on a paste begins once its text has been split into rows, and only counts them. The splitting, telling a header by its titles, and reading each date, name and sum are only tested. If the quotes make no sense, that's one problem, and the rows after it aren't read until it's mended.
+- They're about the rules, and not the page. That a screen hands them the chosen date and moves, saves the same change that it previewed, and draws the answer rightly is only tested. The compiler refuses a screen that calls `payout.settle` itself, but not one that makes up a book and settles that.
+- Rates that are tried while transfers are being previewed are shown with those transfers. Saving the rates doesn't save the transfers.
+- Which names count as alike is only tested.
+- The claim on a paste begins once its text has been split into rows, and only counts them. The splitting, choosing the columns by their titles, noticing stray quotes, and reading each date, name and sum are only tested. If the quotes make no sense, that's one problem, and the rows after it aren't read until it's mended.
 - A claim says nothing of a call that panics, as one would if a total passed 64 bits. That takes over 900,000 rows of the largest size.
 
 ### Checked as the page runs
@@ -58,7 +63,8 @@ These are checked on every change, and when a backup or saved data is read:
 Reading an outline and giving its people their ids, reading the form for tiers, that a sound change other than a transfer or a paste is accepted, the order of who gains and loses, the supervisors that a statement names, the totals by role, the downloads, saving and Undo, and all that the page draws or does.
 
 - A plain model, in site/src/rules/model.tests, follows generated transfers, cancellations, pastes and changes of tiers, in any order of dates over three months. After each, it checks every month's pay and every statement, and the preview of a transfer or of rates.
-- Generated pastes mix sales, bad rows, blank lines and headers, and have to give exactly the right entries and line numbers.
+- Generated pastes mix sales, bad rows, blank lines and headers, and have to give exactly the right entries and line numbers. Others have stray quotes or spare columns, and have to be read rightly or refused.
+- Each way of saving is tried just after another tab has saved. Undo, Redo and starting again are also tried after a save has failed.
 - Page tests compare the figures on each screen with ones worked out by hand. One reads every screen during a preview, and again once it's confirmed.
 - `slow/plant_saved_figures.py` swaps the saved and the previewed figures at each of 36 places in the views, and checks that the tests notice every one. It takes about four minutes, so run it by hand after changing a view.
 
@@ -67,7 +73,7 @@ Reading an outline and giving its people their ids, reading the form for tiers, 
 - The running total of a fee's shares is rounded down, so the company gets any odd kobo at the top.
 - A role is only a title, and doesn't affect pay. Kiosk agents aren't offered as supervisors.
 - Names have to differ, ignoring case and the number or kind of spaces, since pasted rows find people by name. If a backup or saved data has two people with one name, a paste that uses it is refused until one of them is renamed.
-- A pasted date has its day first, as in 31/12/2026, unless it begins with the year. A time such as 09:30 may follow it, and is ignored along with any time zone. Anything else is a problem, such as a run of days.
+- A pasted date has its day first, as in 31/12/2026, unless it begins with the year. A time such as 09:30 may follow it, and is ignored. Anything else is a problem, such as a run of days.
 - Pasted sums are in naira. A column is passed over if its title has anything in brackets but words for naira or VAT, as "Fee (%)" and "Fee (kobo)" do. If that leaves no column for a sum, or if two columns could be the same thing, as "Volume" and "Value" could, the header is a problem.
 - A pasted cell may have several lines, but one that may hide a row, as between two ditto marks, is a problem. That's one whose lines and separators divide it into four or more pieces, of which one is a date or a sum.
 - A paste replaces each month that it has rows for, unless you keep the old rows. Nothing is saved until every row can be read.
@@ -75,7 +81,7 @@ Reading an outline and giving its people their ids, reading the form for tiers, 
 - A team is listed in the order its people were added, wherever they're dropped.
 - New rates hold from the month on screen until the next change of rates.
 - Nobody can be removed who has activity, or a team on any date.
-- A change is made only to the book that's on the screen. If another tab has just saved, the screen catches up, and the change has to be confirmed again.
+- A change is made only to the book that's on the screen. If another tab has just saved, the screen catches up, and the change has to be confirmed again. A person's form has to be opened again if another tab has edited them.
 - The data stays in the browser, which has room for about 5 MB, or roughly 70,000 rows. If a save fails, the page says so, and the browser asks before it's left. "Your data" downloads a backup. The largest test has 1,000 agents and 31,000 rows.
 
 ## The code

@@ -22,7 +22,7 @@ import ./views/statement_dialog { StatementDialog }
 import ./views/statements_screen { StatementsScreen }
 import ./views/summary { Summary }
 
-// No screen picks a month's rows and tiers for itself. These three are proved to pick them rightly.
+// A screen settles a book through these three, which are proved to pick a month's rows and tiers.
 claim never uses payout.settle except [Book.settle, trial.of_network, trial.of_plan]
 
 type Action = undo | redo
