@@ -64,7 +64,7 @@ Reading an outline and giving its people their ids, reading the form for tiers, 
 
 - A plain model, in site/src/rules/model.tests, follows generated transfers, cancellations, pastes and changes of tiers, in any order of dates over three months. After each, it checks every month's pay and every statement, and the preview of a transfer or of rates.
 - Generated pastes mix sales, bad rows, blank lines and headers, and have to give exactly the right entries and line numbers. Others have stray quotes or spare columns, and have to be read rightly or refused.
-- Each way of saving is tried just after another tab has saved. Undo, Redo and starting again are also tried after a save has failed.
+- Eight kinds of change are each tried just after another tab has saved. Undo, Redo and starting again are also tried after a save has failed.
 - Page tests compare the figures on each screen with ones worked out by hand. One reads every screen during a preview, and again once it's confirmed.
 - `slow/plant_saved_figures.py` swaps the saved and the previewed figures at each of 36 places in the views, and checks that the tests notice every one. It takes about four minutes, so run it by hand after changing a view.
 
