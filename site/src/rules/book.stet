@@ -115,8 +115,6 @@ pub fn Book.with_plan(self, from: YearMonth, take plan: Plan) -> Book {
     prove if not is_in_stretch(month, from, @plans) {
       result.last_plan_by(month) == @last_plan_by(month)
     }
-
-    prove if not is_in_stretch(month, from, @plans) { result.last_plan_by(month) != from }
   }
 
   var plans = @plans

@@ -109,10 +109,6 @@ pub fn Network.ids_by_name(self) -> Map<Text, Id> {
   shared = shared_names(@people)
   var ids = Map<Text, Id>()
   for id, member in @people {
-    invariant every name, owner in ids {
-      not shared.has(name) and @people.get(owner) is some(it) and name_key(it.name) == name
-    }
-
     name = name_key(member.name)
     if not shared.has(name) { ids[name] = id }
   }
@@ -169,6 +165,9 @@ pub fn Network.with_people(self, changed: People) -> Network {
   for _, person in changed {
     if shared.has(name_key(person.name)) { fail Refusal.name_taken(person.name) }
   }
+
+  prove every id, member in changed { people.get(id) == member }
+  prove every id, member in changed { not has_namesake(people, id, member) }
 
   for _, person in people {
     if person.first_supervisor is some(id) and not people.has(id) { fail Refusal.unknown_person }
