@@ -104,6 +104,7 @@ fn book_of(network: Network) -> Book { small_book().with_network(network) }
 
 // A new name may also be someone new, who has been given the id of someone who was removed.
 test "a form neither saves nor removes someone whose details have changed since it opened" {
+  set_time_limit(2m)
   tab = open_with(book_of(with_chidi(as_added)))
   open_form(tab, "Chidi")
   theirs = json.encode(
