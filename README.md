@@ -15,13 +15,18 @@ A page for dividing payment fees among kiosk agents, their supervisors and regio
 
 The Rates screen changes the tiers, with the same view of who gains and loses. Undo goes back 30 changes.
 
+## What the owner has settled
+
+- **Volume is the amount transacted,** and not the fees or the number of rows. A branch's volume is its head's own, and all that was credited through them in the calendar month.
+- **One tier holds for the whole month.** The tier that a branch reaches sets its rate for all of it, so a transfer late in a month can change what was earned early in it. The tiers that the page starts with are made up.
+- **Volume follows a transfer only from its date.** The agent keeps their whole month's volume, which is how they can come to outrank their new supervisor.
+- **Negative sums are refused,** since they would make negative shares. For a reversal, remove the row that was reversed.
+- **Months aren't closed, for now.** A backdated transfer changes past statements, and so do new rates, until the next change of rates. The preview has figures for one month. That of a transfer also names every later month that has activity, and that of rates says only how long they'll hold. Canceling a transfer, or correcting a first supervisor, has no preview.
+- **The browser's room is enough, for now.** The data stays there, in about 5 MB, or roughly 70,000 rows. If a save fails, the page says so, and the browser asks before it's left. "Your data" downloads a backup. The largest test has 1,000 agents and 31,000 rows.
+- **A backup with namesakes opens,** and so does saved data. A paste that uses their name is refused until one of them is renamed.
+
 ## Questions that the brief leaves open
 
-- **What is volume?** Here it's the amount transacted, and not the fees or the number of rows. A branch's volume is its head's own, and all that was credited through them in the calendar month.
-- **Is a rate marginal?** No. The tier that a branch reaches sets its rate for the whole month, so a transfer late in a month can change what was earned early in it. The tiers that the page starts with are made up.
-- **Does volume follow a transfer?** Only from its date. The agent keeps their whole month's volume, which is how they can come to outrank their new supervisor.
-- **What about reversals?** Negative sums are refused, since they would make negative shares. Remove the row that was reversed.
-- **Is a month ever closed?** No. A backdated transfer changes past statements, and so do new rates, until the next change of rates. The preview has figures for one month. That of a transfer also names every later month that has activity, and that of rates says only how long they'll hold. Canceling a transfer, or correcting a first supervisor, has no preview.
 - **Should one stray row replace a month?** It does. If January's paste has a row from 31 December, that row replaces all of December, after a warning that counts the rows. The paste could instead replace only the days that it covers.
 - **Can a fee be more than its amount?** It can, so it isn't noticed if the two are swapped in a paste with no header.
 - **Whose day is a time in?** The date is taken as it's written. So 23:30 UTC on 31 March counts in March, though it's April in Lagos.
@@ -72,7 +77,7 @@ Reading an outline and giving its people their ids, reading the form for tiers, 
 
 - The running total of a fee's shares is rounded down, so the company gets any odd kobo at the top.
 - A role is only a title, and doesn't affect pay. Kiosk agents aren't offered as supervisors.
-- Names have to differ, ignoring case and the number or kind of spaces, since pasted rows find people by name. If a backup or saved data has two people with one name, a paste that uses it is refused until one of them is renamed.
+- Names have to differ, ignoring case and the number or kind of spaces, since pasted rows find people by name.
 - A pasted date has its day first, as in 31/12/2026, unless it begins with the year. A time such as 09:30 may follow it, and is ignored. Anything else is a problem, such as a run of days.
 - Pasted sums are in naira. A column is passed over if its title has anything in brackets but words for naira or VAT, as "Fee (%)" and "Fee (kobo)" do. If that leaves no column for a sum, or if two columns could be the same thing, as "Volume" and "Value" could, the header is a problem.
 - A pasted cell may have several lines, but one that may hide a row, as between two ditto marks, is a problem. That's one whose lines and separators divide it into four or more pieces, of which one is a date or a sum.
@@ -82,7 +87,6 @@ Reading an outline and giving its people their ids, reading the form for tiers, 
 - New rates hold from the month on screen until the next change of rates.
 - Nobody can be removed who has activity, or a team on any date.
 - A change is made only to the book that's on the screen. If another tab has just saved, the screen catches up, and the change has to be confirmed again. A person's form has to be opened again if another tab has edited them.
-- The data stays in the browser, which has room for about 5 MB, or roughly 70,000 rows. If a save fails, the page says so, and the browser asks before it's left. "Your data" downloads a backup. The largest test has 1,000 agents and 31,000 rows.
 
 ## The code
 
