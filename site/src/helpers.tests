@@ -13,11 +13,21 @@ import ./rules/book { Book }
 import ./rules/helpers { bayo, march, moved, sade, small_month, small_network, small_plan }
 import ./rules/payout { Entry }
 import ./rules/plan { Plan, Tier }
+import ./text/activity
+import ./text/roster
 
 pub fn small_book() -> Book {
   tiers = small_plan.tiers.map(tier => Tier { ..tier, from: tier.from * 100_000 })
   entries = small_month.map(it => Entry { ..it, amount: it.amount * 100_000, fee: it.fee * 100 })
   Book { network: small_network(), entries }.with_plan(march(1).year_month(), Plan { tiers })
+}
+
+// Another book, at the standard rates. Its outline is Chidi, -Bayo, --Ada, -Dayo and --Emeka.
+pub fn chidis_book(sales: Str) -> Book {
+  nobody = book.empty.network
+  people = roster.read_pasted("Chidi\n Bayo\n  Ada\n Dayo\n  Emeka", nobody).people
+  network = nobody.with_people(people)
+  Book { network, entries: activity.read_pasted(sales, network).entries }
 }
 
 pub fn open_with(saved: Book) -> BrowserTab {

@@ -1,6 +1,6 @@
 import json
 import test_tabs { BrowserTab, css }
-import ../helpers { open_with, small_book }
+import ../helpers { chidis_book, open_with, small_book }
 
 with test_tabs
 
@@ -75,4 +75,14 @@ test "a row isn't paid to either of two people who were saved with one name" {
   paste(tab, "2/3/2027\tAda\t1,000\t10\n2/3/2027\tSade\t1,000\t10")
   expect tab.texts(css(".problems li"))
     == ["Line 1: Two people are called “Ada”. Rename one of them."]
+}
+
+const december = "5/12/2026,Ada,100000,1000\n31/12/2026,Emeka,200000,2000"
+const january_with_stray = "31/12/2026,Ada,50000,500\n4/1/2027,Ada,100000,1000"
+
+test "a stray row from December doesn't wipe out December" {
+  tab = open_with(chidis_book(december))
+  paste(tab, january_with_stray)
+  if tab.is_enabled("Save activity") { tab.click("Save activity") }
+  expect tab.texts(css(".summary h2")) == ["December 2026"] and fees(tab) == ["₦3,000.00"]
 }
