@@ -27,7 +27,7 @@ pub fn chidis_book(sales: Str) -> Book {
   nobody = book.empty.network
   people = roster.read_pasted("Chidi\n Bayo\n  Ada\n Dayo\n  Emeka", nobody).people
   network = nobody.with_people(people)
-  Book { network, entries: activity.read_pasted(sales, network).entries }
+  Book { network }.with_entries(activity.read_pasted(sales, network).entries)
 }
 
 pub fn open_with(saved: Book) -> BrowserTab {

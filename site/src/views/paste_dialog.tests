@@ -1,6 +1,7 @@
 import json
 import test_tabs { BrowserTab, css }
 import ../helpers { chidis_book, open_with, small_book }
+import ../rules/book { Book }
 
 with test_tabs
 
@@ -85,4 +86,31 @@ test "a stray row from December doesn't wipe out December" {
   paste(tab, january_with_stray)
   if tab.is_enabled("Save activity") { tab.click("Save activity") }
   expect tab.texts(css(".summary h2")) == ["December 2026"] and fees(tab) == ["₦3,000.00"]
+}
+
+table Month     | written: Str {
+  december      | "12/2026"
+  january       | "1/2027"
+  next_december | "12/2027"
+}
+
+type FewMonths = List<Month> where 1 <= it.size <= 3
+
+fn sales_in(months: [Month], day: Int) -> Text {
+  months.map(month => "{day}/{month.written},Ada,100,{day}\n").join("")
+}
+
+test "with nothing chosen, a paste is saved whole if its months are empty, and else not at all" (
+  had: FewMonths,
+  added: FewMonths,
+) {
+  set_time_limit(2m)
+  tab = open_with(chidis_book(sales_in(had, 1)))
+  tab.click("Paste activity")
+  tab.paste("Rows", sales_in(added, 2))
+  if tab.is_enabled("Save activity") { tab.click("Save activity") }
+
+  is_held_up = added.any(month => had.has(month))
+  expect json.decode<Book>(tab.stored(:local, "book") else "")
+    == chidis_book(sales_in(had, 1) + if is_held_up { "" } else { sales_in(added, 2) })
 }
