@@ -27,7 +27,6 @@ The Rates screen changes the tiers, with the same view of who gains and loses. U
 
 ## Questions that the brief leaves open
 
-- **Should one stray row replace a month?** It does. If January's paste has a row from 31 December, that row replaces all of December, after a warning that counts the rows. The paste could instead replace only the days that it covers.
 - **Can a fee be more than its amount?** It can, so it isn't noticed if the two are swapped in a paste with no header.
 - **Whose day is a time in?** The date is taken as it's written. So 23:30 UTC on 31 March counts in March, though it's April in Lagos.
 
@@ -45,12 +44,13 @@ These hold for every input. The claims are in site/src/rules, apart from those o
 - **Earlier months.** Neither a transfer nor new rates change anything in a month before the one that they begin in.
 - **A preview.** The month that's previewed for transfers or rates is just what the book pays once they're saved. The list of who gains and loses has just those whose rate or earnings changed, with their true figures, and its gains and losses, with the company's, come to nothing.
 - **A statement.** Each row that was credited through its owner is in exactly one item, with the other rows of that agent that had the same rate paid below. An item's volume, fees and earnings are the sums of just those rows, and its dates are their first and last. The items add up to what the owner earned. The same goes for the company's.
-- **A paste.** It gives as many entries and problems as it has rows, apart from blank ones and headers that are clear. A row that has a date or a sum is never taken for a header, and a name that two people share finds neither. Saving replaces or adds to just the months that it has rows for, and the others keep their rows.
+- **A paste.** It gives as many entries and problems as it has rows, apart from blank ones and headers that are clear. A row that has a date or a sum is never taken for a header, and a name that two people share finds neither.
+- **Saving a paste.** It's refused while a month that it shares with the saved rows has no choice. Each of its months then gets just what was chosen, and the others keep their rows. No saved row is removed unless you chose to replace its month, and no pasted row is dropped unless you chose to leave its month alone.
 - **People.** Someone who is added or edited gets just the details that were given, and a name that nobody else has. Everyone keeps their transfers, and nobody else changes. Canceling a transfer or removing a person changes nobody else either.
 
 ### Where the proofs stop
 
-- They're about the rules, and not the page. That a screen hands them the chosen date and moves, saves the same change that it previewed, and draws the answer rightly is only tested. The compiler refuses a screen that calls `payout.settle` itself, but not one that makes up a book and settles that.
+- They're about the rules, and not the page. That a screen hands them the chosen date, moves and choices, saves the same change that it previewed, and draws the answer rightly is only tested. The compiler refuses a screen that calls `payout.settle` itself, but not one that makes up a book and settles that.
 - Rates that are tried while transfers are being previewed are shown with those transfers. Saving the rates doesn't save the transfers.
 - Which names count as alike is only tested.
 - The claim on a paste begins once its text has been split into rows, and only counts them. The splitting, choosing the columns by their titles, noticing stray quotes, and reading each date, name and sum are only tested. If the quotes make no sense, that's one problem, and the rows after it aren't read until it's mended.
@@ -81,7 +81,8 @@ Reading an outline and giving its people their ids, reading the form for tiers, 
 - A pasted date has its day first, as in 31/12/2026, unless it begins with the year. A time such as 09:30 may follow it, and is ignored. Anything else is a problem, such as a run of days.
 - Pasted sums are in naira. A column is passed over if its title has anything in brackets but words for naira or VAT, as "Fee (%)" and "Fee (kobo)" do. If that leaves no column for a sum, or if two columns could be the same thing, as "Volume" and "Value" could, the header is a problem.
 - A pasted cell may have several lines, but one that may hide a row, as between two ditto marks, is a problem. That's one whose lines and separators divide it into four or more pieces, of which one is a date or a sum.
-- A paste replaces each month that it has rows for, unless you keep the old rows. Nothing is saved until every row can be read.
+- For each month of a paste that already has rows, you choose to replace them, add to them, or leave the month alone and drop its pasted rows. Nothing is saved until every row can be read and every such month has a choice. The message counts the rows that were saved, and one Undo takes back the whole paste.
+- Nothing is chosen at first. Changing the text, opening a file or closing the dialog clears the choices. If another tab changes a month, its figures catch up and its choice stays, unless it's now empty and needs none.
 - The transfers in a preview all start on the chosen date, and move with it, even into another month. A transfer lasts until that person's next one. One to whom they reported the day before isn't recorded, and takes away any that they had on that date.
 - A team is listed in the order its people were added, wherever they're dropped.
 - New rates hold from the month on screen until the next change of rates.

@@ -1,6 +1,6 @@
 // What must never happen to anyone's pay. These claims compare whole months, as people see them.
 import time { Date, YearMonth }
-import ./book { Book }
+import ./book { Book, Choices }
 import ./comparison
 import ./lines
 import ./network { Move, Network }
@@ -71,4 +71,19 @@ pub proof fn nothing_goes_astray(saved: Book, month: YearMonth) {
   }
 
   if saved.settle(month) returns paid { fees_reach(paid, saved.network) }
+}
+
+// Rows are counted, since two transactions can be alike in every way.
+pub proof fn a_paste_loses_only_what_was_chosen(
+  saved: Book,
+  pasted: [Entry],
+  choices: Choices,
+  row: Entry,
+) {
+  claim if saved.with_paste(pasted, choices) returns after {
+    chosen = choices.get(row.date.year_month())
+    kept = if chosen == some(:replace) { 0 } else { saved.entries.count_of(row) }
+    taken = if chosen == some(:leave_alone) { 0 } else { pasted.count_of(row) }
+    after.entries.count_of(row) >= kept + taken
+  }
 }

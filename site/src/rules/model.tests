@@ -2,7 +2,7 @@
 // table of everyone's supervisor on every day, and one of every month's tiers.
 import json
 import time { Date, YearMonth }
-import ./book { Book }
+import ./book { Book, Choice, Choices }
 import ./comparison
 import ./figures
 import ./helpers { small_network }
@@ -49,12 +49,17 @@ fn tiers_of(scale: Scale) -> List<(Int, Int)> {
   }
 }
 
+// What a paste is to do with each month, if that has rows.
+data Wishes { december: Choice = :add, january: Choice = :add, next_december: Choice = :add }
+
+fn Wishes.on(self, day: Day) -> Choice { [@december, @january, @next_december][day.month] }
+
 type Step =
   | transfer(Day, Member, Member?)
   | transfer_two(Day, Member, Member?, Member, Member?)
   | cancel(Day, Member)
   | set_rates(Day, Scale)
-  | paste(List<Sale>, keeps_old_rows: Bool)
+  | paste(List<Sale>, Wishes)
   | remove_row(Sale)
   | clear_month(Day)
 
@@ -118,9 +123,14 @@ fn Model.take_step(edit self, step: Step) {
       @transfer(day, member, earlier)
     }
     :set_rates(day, scale) => set_from(edit @scales, day.month, scale, true)
-    :paste(sales, keeps_old_rows) => {
-      @sales.retain(had => keeps_old_rows or sales.all(it => it.day.month != had.day.month))
-      @sales += sales
+    :paste(sales, wishes) => {
+      taken = sales.filter(
+        it => wishes.on(it.day) != :leave_alone or @sales.all(had => had.day.month != it.day.month)
+      )
+      @sales.retain(
+        had => wishes.on(had.day) != :replace or sales.all(it => it.day.month != had.day.month)
+      )
+      @sales += taken
     }
     :remove_row(sale) => if @sales.find(sale) is some(at) { @sales.remove(at) }
     :clear_month(day) => @sales.retain(had => had.day.month != day.month)
@@ -178,6 +188,10 @@ fn plan_of(scale: Scale) -> Plan {
   Plan { tiers: tiers_of(scale).map(((from, rate)) => Tier { from, rate }) }
 }
 
+fn choices_of(wishes: Wishes) -> Choices {
+  Map.of(Day.all, day => (day.date.year_month(), wishes.on(day)))
+}
+
 fn after_step(saved: Book, step: Step) -> Book {
   match step {
     :transfer(day, member, to) => saved.with_moves([move_of(member, to)], day.date)
@@ -186,7 +200,7 @@ fn after_step(saved: Book, step: Step) -> Book {
     :cancel(day, member) =>
       saved.with_network(saved.network.without_transfer(id_of(member), day.date))
     :set_rates(day, scale) => saved.with_plan(day.date.year_month(), plan_of(scale))
-    :paste(sales, keeps_old_rows) => saved.with_paste(sales.map(entry_of), keeps_old_rows)
+    :paste(sales, wishes) => saved.with_paste(sales.map(entry_of), choices_of(wishes))
     :remove_row(sale) => saved.without_entry(entry_of(sale))
     :clear_month(day) => saved.without_months([day.date.year_month()])
   }
@@ -243,7 +257,7 @@ fn opening() -> List<Step> {
     Sale { day, agent: :ada, amount: :middling, fee: :large },
     Sale { day, agent: :bayo, amount: :large, fee: :middling },
   ])
-  [:paste(sales, false), :set_rates(:dec_1, :steep), :transfer(:jan_31, :ada, some(:sani))]
+  [:paste(sales, Wishes {}), :set_rates(:dec_1, :steep), :transfer(:jan_31, :ada, some(:sani))]
 }
 
 test "every month's pay, statements and previews match a plain model" (steps: List<Step>) {

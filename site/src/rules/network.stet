@@ -11,6 +11,7 @@ pub type Refusal =
   | loop_on(Date)
   | has_team(Text)
   | has_activity(Text)
+  | no_choice
   | book_changed
 
 pub data Move { person: Id, to: Id? }

@@ -47,6 +47,7 @@ fn prepare(tab: BrowserTab, kind: Edit) {
     :paste => {
       tab.click("Paste activity")
       tab.type("Rows", "2/3/2027,Ada,1000,10")
+      tab.click("Replace its saved rows")
     }
     :remove_row => {
       tab.click("Activity")

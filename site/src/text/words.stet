@@ -74,6 +74,7 @@ pub fn refusal(reason: Refusal) -> Text {
     :loop_on(from) => "That would put someone under their own team on {date(from)}."
     :has_team(name) => "{name} can’t be removed, since others report to them on some date."
     :has_activity(name) => "{name} can’t be removed while they have activity."
+    :no_choice => "Choose what to do with each month that already has rows."
     :book_changed => "Another tab has just changed the data. Look this over, and try again."
   }
 }

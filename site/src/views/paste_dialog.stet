@@ -1,10 +1,10 @@
-// Takes a month's activity. Nothing is added until every row can be read, so that nobody's pay is
-// left out unnoticed.
+// Takes a month's activity. Nothing is added until every row can be read, and each month that
+// already has rows has a choice, so that nobody's pay is left out or wiped out unnoticed.
 import time { YearMonth }
 import uploads
 import widgets/dialog
 import widgets/toasts
-import ../rules/book
+import ../rules/book { Choice, Choices }
 import ../rules/payout { Entry }
 import ../state/desk
 import ../text/activity
@@ -16,13 +16,19 @@ var is_open = false
 // The text outlasts the dialog, so that a missing agent can be added without losing it.
 var pasted = ""
 
-pub fn open() { @is_open = true }
+var choices = Choices()
+
+pub fn open() { (@is_open, @choices) = (true, Choices()) }
+
+// The choices were made for the old text, so they go with it.
+fn set_text(text: Str) { (@pasted, @choices) = (text, Choices()) }
 
 action read_file(file: File) {
   restart if running
 
-  @pasted = await Files.read_text(file)
+  text = await Files.read_text(file)
     else return toasts.show("That file isn’t text. Save it as CSV UTF-8.", kind: :error)
+  set_text(text)
 }
 
 pub view PasteDialog() {
@@ -38,12 +44,13 @@ pub view PasteDialog() {
 }
 
 view PasteForm() {
-  var keeps_old_rows = false
   live reading = activity.read_pasted(@pasted, desk.ledger.network)
   live months = book.months_of(@reading.entries)
-  live is_ready = @reading.problems.is_empty() and not @reading.entries.is_empty()
+  live is_read = @reading.problems.is_empty() and not @reading.entries.is_empty()
+  live is_ready =
+    @is_read and @months.all(month => desk.ledger.choice_for(month, @choices) is not none)
 
-  <form class="panel" on.submit={if @is_ready { save(@reading.entries, @keeps_old_rows) }}>
+  <form class="panel" on.submit={if @is_ready { save(@reading.entries) }}>
     <h2>"Paste a month’s activity"</h2>
     <p class="muted">
       "Copy four columns from a spreadsheet: date, agent, amount and fee. A row can be one transaction or a day’s total. With a header row, the columns can be in any order."
@@ -55,20 +62,14 @@ view PasteForm() {
       spellcheck="false"
       wrap="off"
       placeholder="05/12/2026, Emeka Obi, 250000, 1875.50"
-      value={edit @pasted}
+      value={@pasted}
+      on.input={set_text(value)}
     ></textarea>
-    if @is_ready {
+    if @is_read {
       <ul class="months bare">
-        for month in @months key month {
-          <MonthRead month={month} entries={@reading.entries} keeps_old_rows={@keeps_old_rows}/>
-        }
+        for month in @months key month { <MonthRead month={month} entries={@reading.entries}/> }
       </ul>
-      if @months.any(month => not desk.ledger.entries_in(month).is_empty()) {
-        <label>
-          <input type="checkbox" checked={edit @keeps_old_rows}/>
-          "Keep the rows that are already there"
-        </label>
-      }
+      if not @is_ready { <p class="warning">{words.refusal(:no_choice)}</p> }
     }
     <Problems problems={@reading.problems}/>
     <footer class="row">
@@ -87,28 +88,54 @@ view PasteForm() {
   </form>
 }
 
-view MonthRead(month: YearMonth, entries: List<Entry>, keeps_old_rows: Bool) {
+view MonthRead(month: YearMonth, entries: List<Entry>) {
   rows = entries.filter(entry => entry.date.year_month() == month)
   dates = rows.map(entry => entry.date)
   days = words.days(dates.min() else return, dates.max() else return)
-  old_count = desk.ledger.entries_in(month).size
+  had = desk.ledger.entries_in(month)
 
   <li>
-    <strong>"{words.month(month)}: "</strong>
-    "{rows.size.with_noun("row", "rows")} for {days}, with {words.naira(rows.sum(it => Int(it.amount)))} of volume and {words.naira(rows.sum(it => Int(it.fee)))} in fees."
-    if old_count > 0 and not keeps_old_rows {
-      <strong class="warning">
-        " This replaces the {old_count.with_noun("row", "rows")} already there."
-      </strong>
+    <p>
+      <strong>"{words.month(month)}: "</strong>
+      "{rows.size.with_noun("pasted row", "pasted rows")} for {days}, with {words.naira(rows.sum(it => Int(it.amount)))} of volume and {fees_of(rows)} in fees."
+    </p>
+    if not had.is_empty() {
+      <p>
+        "It already has {had.size.with_noun("saved row", "saved rows")}, with {fees_of(had)} in fees."
+      </p>
+      <fieldset aria-label={words.month(month)}>
+        for choice in Choice.all {
+          <label>
+            <input
+              type="radio"
+              name="month-{month.year}-{month.month}"
+              value={choice.name}
+              checked={@choices.get(month) == choice}
+              on.change={@choices[month] = choice}
+            />
+            {label_for(choice)}
+          </label>
+        }
+      </fieldset>
     }
   </li>
 }
 
-fn save(entries: List<Entry>, keeps_old_rows: Bool) {
-  done = "Saved {entries.size.with_noun("row", "rows")} of activity."
-  if not desk.attempt(it => it.with_paste(entries, keeps_old_rows), done) { return }
+fn fees_of(rows: [Entry]) -> Text { words.naira(rows.sum(it => Int(it.fee))) }
 
-  months = book.months_of(entries)
+table label_for(choice: Choice) -> Str {
+  :replace     => "Replace its saved rows"
+  :add         => "Add to its saved rows"
+  :leave_alone => "Leave it alone, and drop its pasted rows"
+}
+
+fn save(entries: List<Entry>) {
+  chosen = copy @choices
+  saving = desk.ledger.rows_to_save(entries, chosen)
+  done = "Saved {saving.size.with_noun("row", "rows")} of activity."
+  if not desk.attempt(it => it.with_paste(entries, chosen), done) { return }
+
+  months = book.months_of(saving)
   if not months.has(desk.month) and months.last() is some(latest) {
     desk.go_to(desk.middle_of(latest))
   }

@@ -1,7 +1,7 @@
 import json
 import test_tabs { BrowserTab, css }
-import ../helpers { chidis_book, open_with, small_book }
-import ../rules/book { Book }
+import ../helpers { chidis_book, earnings, open_with, small_book }
+import ../rules/book { Book, Choice }
 
 with test_tabs
 
@@ -15,16 +15,27 @@ fn paste(tab: BrowserTab, text: Str) {
 
 fn fees(tab: BrowserTab) -> List<Text> { tab.texts(css(".fees strong")) }
 
-test "a paste replaces its month, so pasting it twice doesn't pay twice" {
+// The months are counted from 1, in the order that they're listed.
+fn option(month: Int, choice: Choice) -> Text {
+  css(".months li:nth-child({month}) input[value={choice.name}]")
+}
+
+fn replace_month(tab: BrowserTab) {
+  tab.click("Replace its saved rows")
+  tab.click("Save activity")
+}
+
+test "a paste can replace its month, so pasting it twice doesn't pay twice" {
   tab = open_with(small_book())
   paste(tab, two_sales)
-  expect tab.texts(css(".months li")) == [
-    "March 2027: 2 rows for 2–4 Mar, with ₦3,000.00 of volume and ₦30.01 in fees. This replaces the 4 rows already there.",
+  expect tab.texts(css(".months p")) == [
+    "March 2027: 2 pasted rows for 2–4 Mar, with ₦3,000.00 of volume and ₦30.01 in fees.",
+    "It already has 4 saved rows, with ₦1,700.00 in fees.",
   ]
 
-  tab.click("Save activity")
+  replace_month(tab)
   paste(tab, two_sales)
-  tab.click("Save activity")
+  replace_month(tab)
   expect tab.texts(css(".summary dd")) == ["₦12.00", "₦0.00", "₦0.00", "₦18.01"]
   tab.click("Undo")
   expect fees(tab) == ["₦1,700.00"]
@@ -33,8 +44,9 @@ test "a paste replaces its month, so pasting it twice doesn't pay twice" {
 test "a paste can add to the month instead" {
   tab = open_with(small_book())
   paste(tab, two_sales)
-  tab.click("Keep the rows that are already there")
-  expect not tab.has_text(css(".months"), "replaces")
+  tab.click("Replace its saved rows")
+  tab.click("Add to its saved rows")
+  expect not tab.is_checked("Replace its saved rows")
   tab.click("Save activity")
   expect fees(tab) == ["₦1,730.01"]
 }
@@ -64,7 +76,7 @@ test "one bad row holds up the paste, and the text is still there after Cancel" 
 test "the largest fees are divided to the kobo" {
   tab = open_with(small_book())
   paste(tab, "2/3/2027\tAda\t1,000,000\t99,999,999,999.99\n3/3/2027\tBayo\t100,000,000,000\t0")
-  tab.click("Save activity")
+  replace_month(tab)
   tab.reload()
   expect tab.texts(css(".summary dd"))
     == ["₦54,999,999,999.99", "₦0.00", "₦15,000,000,000.00", "₦30,000,000,000.00"]
@@ -88,23 +100,122 @@ test "a stray row from December doesn't wipe out December" {
   expect tab.texts(css(".summary h2")) == ["December 2026"] and fees(tab) == ["₦3,000.00"]
 }
 
-table Month     | written: Str {
-  december      | "12/2026"
-  january       | "1/2027"
-  next_december | "12/2027"
+// Returns what Ada, Emeka and the company get, in a month of Chidi's book that pays nobody else.
+fn pay(tab: BrowserTab) -> List<Text> {
+  [chidi, bayo, ada, dayo, emeka] = earnings(tab) else panic("there are five people")
+  expect [chidi, bayo, dayo] == ["₦0.00", "₦0.00", "₦0.00"]
+  [ada, emeka, tab.texts(css(".summary dd"))[3]]
 }
 
-type FewMonths = List<Month> where 1 <= it.size <= 3
-
-fn sales_in(months: [Month], day: Int) -> Text {
-  months.map(month => "{day}/{month.written},Ada,100,{day}\n").join("")
-}
-
-test "with nothing chosen, a paste is saved whole if its months are empty, and else not at all" (
-  had: FewMonths,
-  added: FewMonths,
-) {
+test "December is added to, left alone or replaced, and January is saved either way" {
   set_time_limit(2m)
+  (choice, count, ada, emeka, company) = each(
+    (Choice.add, "2 rows", "₦600.00", "₦800.00", "₦2,100.00"),
+    (:leave_alone, "1 row", "₦400.00", "₦800.00", "₦1,800.00"),
+    (:replace, "2 rows", "₦200.00", "₦0.00", "₦300.00"),
+  )
+  tab = open_with(chidis_book(december))
+  paste(tab, january_with_stray)
+  expect tab.texts(css(".months p")) == [
+    "December 2026: 1 pasted row for 31 Dec, with ₦50,000.00 of volume and ₦500.00 in fees.",
+    "It already has 2 saved rows, with ₦3,000.00 in fees.",
+    "January 2027: 1 pasted row for 4 Jan, with ₦100,000.00 of volume and ₦1,000.00 in fees.",
+  ]
+  expect tab.is_disabled("Save activity") and tab.count(css(".months fieldset")) == 1
+
+  tab.click(option(1, choice))
+  tab.click("Save activity")
+  expect tab.is_visible("Saved {count} of activity.")
+
+  // The page moves to January only if nothing was saved for December.
+  tab.click("Network")
+  if choice == :leave_alone { tab.click("Previous month") }
+  expect pay(tab) == [ada, emeka, company]
+  tab.click("Next month")
+  expect pay(tab) == ["₦400.00", "₦0.00", "₦600.00"]
+}
+
+test "each month has its own choice, and one Undo takes back the whole paste" {
+  tab = open_with(chidis_book(december))
+  paste(tab, january_with_stray)
+  tab.click("Leave it alone, and drop its pasted rows")
+  tab.click("Save activity")
+
+  paste(tab, "31/12/2026,Ada,50000,500\n4/1/2027,Ada,100000,900")
+  expect tab.count(css(".months input:checked")) == 0
+  tab.click(option(1, :add))
+  expect tab.is_disabled("Save activity")
+  tab.click(option(2, :replace))
+  expect tab.count(css(".months input:checked")) == 2
+  tab.click("Save activity")
+  expect fees(tab) == ["₦900.00"]
+  tab.click("Previous month")
+  expect fees(tab) == ["₦3,500.00"]
+
+  tab.click("Undo")
+  expect fees(tab) == ["₦1,000.00"]
+  tab.click("Previous month")
+  expect fees(tab) == ["₦3,000.00"]
+}
+
+type Interruption = typing | file | cancel
+
+test "the choices are cleared by new text, whether it's typed or from a file, and by Cancel" {
+  set_time_limit(2m)
+  tab = open_with(small_book())
+  paste(tab, two_sales)
+  tab.click("Replace its saved rows")
+  expect tab.is_enabled("Save activity")
+
+  match each(Interruption.all) {
+    :typing => tab.press_in("Rows", "0")
+    :file => {
+      tab.add_file("march.csv", "text/csv", "2027-03-01,Ada,500,5".bytes)
+      tab.type(css("dialog input[type=file]"), "march.csv")
+    }
+    :cancel => {
+      tab.click("Cancel")
+      tab.click("Paste activity")
+    }
+  }
+
+  expect tab.is_disabled("Save activity") and not tab.is_checked("Replace its saved rows")
+}
+
+test "a month needs a choice once another tab has filled it" {
+  tab = open_with(chidis_book(""))
+  paste(tab, january_with_stray)
+  theirs = json.encode(chidis_book(december))
+  tab.store(:local, "book", theirs, is_heard: false)
+  tab.click("Save activity")
+  expect tab.stored(:local, "book") == theirs and tab.is_disabled("Save activity")
+  expect tab.is_visible("It already has 2 saved rows, with ₦3,000.00 in fees.")
+}
+
+test "a choice that's no longer on the screen drops no rows" {
+  tab = open_with(chidis_book(december))
+  paste(tab, january_with_stray)
+  tab.click(option(1, :leave_alone))
+  tab.store(:local, "book", json.encode(chidis_book("")))
+  expect tab.count(css(".months fieldset")) == 0
+  tab.click("Save activity")
+  expect tab.is_visible("Saved 2 rows of activity.") and fees(tab) == ["₦500.00"]
+}
+
+fn sales_in(months: [Text], day: Int) -> Text {
+  months.map(month => "{day}/{month},Ada,100,{day}\n").join("")
+}
+
+const some_months: List<List<Text>> = [
+  ["12/2026"],
+  ["12/2027"],
+  ["12/2026", "1/2027"],
+  ["12/2027", "1/2027"],
+]
+
+test "with nothing chosen, a paste is saved whole if its months are empty, and else not at all" {
+  set_time_limit(2m)
+  (had, added) = (each(some_months), each(some_months))
   tab = open_with(chidis_book(sales_in(had, 1)))
   tab.click("Paste activity")
   tab.paste("Rows", sales_in(added, 2))
