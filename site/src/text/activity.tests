@@ -54,6 +54,16 @@ test "each bad row is reported by its line" {
   ]
 }
 
+test "a fee above its amount is a problem, with or without a header" {
+  (sums, fee, amount) = each(
+    ("30000,6000000", "₦6,000,000.00", "₦30,000.00"),
+    ("1,250.50", "₦250.50", "₦1.00"),
+    ("100,100.01", "₦100.01", "₦100.00"),
+  )
+  expect problems("{each("", "Date,Agent,Amount,Fee")}\n1/3/2027,Ada,{sums}")
+    == ["2: The fee, {fee}, is more than the amount, {amount}. Are they swapped?"]
+}
+
 test "a quote that's never closed is a problem, and doesn't swallow the rows after it" {
   expect problems("9/3/27,\"Ada,100,1\n9/3/27,Ada,100,1").size == 1
 }
