@@ -127,6 +127,9 @@ pub fn read_pasted(text: Str, members: Network) -> Reading {
     }
   }
 
+  // Only a service with no amount, such as a balance enquiry, can cost more than its amount.
+  claim every entry in result.entries { entry.fee <= entry.amount or entry.amount == 0 }
+
   (rows, unreadable) = split_rows(text)
   var reading = read_rows(rows, members)
   if unreadable is some(problem) { reading.problems.push(problem) }
