@@ -27,7 +27,6 @@ The Rates screen changes the tiers, with the same view of who gains and loses. U
 
 ## Questions that the brief leaves open
 
-- **Can a fee be more than its amount?** It can, so it isn't noticed if the two are swapped in a paste with no header.
 - **Whose day is a time in?** The date is taken as it's written. So 23:30 UTC on 31 March counts in March, though it's April in Lagos.
 
 ## The rules
@@ -44,7 +43,7 @@ These hold for every input. The claims are in site/src/rules, apart from those o
 - **Earlier months.** Neither a transfer nor new rates change anything in a month before the one that they begin in.
 - **A preview.** The month that's previewed for transfers or rates is just what the book pays once they're saved. The list of who gains and loses has just those whose rate or earnings changed, with their true figures, and its gains and losses, with the company's, come to nothing.
 - **A statement.** Each row that was credited through its owner is in exactly one item, with the other rows of that agent that had the same rate paid below. An item's volume, fees and earnings are the sums of just those rows, and its dates are their first and last. The items add up to what the owner earned. The same goes for the company's.
-- **A paste.** It gives as many entries and problems as it has rows, apart from blank ones and headers that are clear. A row that has a date or a sum is never taken for a header, and a name that two people share finds neither.
+- **A paste.** It gives as many entries and problems as it has rows, apart from blank ones and headers that are clear. A row that has a date or a sum is never taken for a header, and a name that two people share finds neither. No entry has a fee above its amount, unless the amount is 0.
 - **Saving a paste.** It's refused while a month that it shares with the saved rows has no choice. Each of its months then gets just what was chosen, and the others keep their rows. No saved row is removed unless you chose to replace its month, and no pasted row is dropped unless you chose to leave its month alone.
 - **People.** Someone who is added or edited gets just the details that were given, and a name that nobody else has. Everyone keeps their transfers, and nobody else changes. Canceling a transfer or removing a person changes nobody else either.
 
@@ -80,6 +79,7 @@ Reading an outline and giving its people their ids, reading the form for tiers, 
 - Names have to differ, ignoring case and the number or kind of spaces, since pasted rows find people by name.
 - A pasted date has its day first, as in 31/12/2026, unless it begins with the year. A time such as 09:30 may follow it, and is ignored. Anything else is a problem, such as a run of days.
 - Pasted sums are in naira. A column is passed over if its title has anything in brackets but words for naira or VAT, as "Fee (%)" and "Fee (kobo)" do. If that leaves no column for a sum, or if two columns could be the same thing, as "Volume" and "Value" could, the header is a problem.
+- A pasted fee above its amount is a problem, unless the amount is 0, as for a balance enquiry. Saved data and backups with such a fee still open, and pay it. There's a limit to what this notices: a short row such as `1/3/2027,Ada,250,000` can't be told from a sound one, and is read as ₦250 with no fee.
 - A pasted cell may have several lines, but one that may hide a row, as between two ditto marks, is a problem. That's one whose lines and separators divide it into four or more pieces, of which one is a date or a sum.
 - For each month of a paste that already has rows, you choose to replace them, add to them, or leave the month alone and drop its pasted rows. Nothing is saved until every row can be read and every such month has a choice. The message counts the rows that were saved, and one Undo takes back the whole paste.
 - Nothing is chosen at first. Changing the text, opening a file or closing the dialog clears the choices. If another tab changes a month, its figures catch up and its choice stays, unless it's now empty and needs none.

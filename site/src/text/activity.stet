@@ -5,6 +5,7 @@ import ../rules/payout { Entry }
 import ../rules/person { Id }
 import ./cells { Problem }
 import ./header { Columns }
+import ./words
 
 pub data Reading { entries: List<Entry> = [], problems: List<Problem> = [] }
 
@@ -33,13 +34,21 @@ fn read_row(row: [Text], columns: Columns, ids: Map<Text, Id>, shared: Set<Text>
 
   (date, name) = (row[columns.date].trim(), row[columns.agent].trim())
   (amount, fee) = (row[columns.amount].trim(), row[columns.fee].trim())
-  Entry {
+  entry = Entry {
     date: cells.date(date)
       else fail BadRow { message: "“{date}” isn’t a date such as 2026-12-31 or 31/12/2026." },
     agent: ids.get(network.name_key(name)) else fail not_found(name, shared),
     amount: cells.kobo(amount) else fail not_a_sum("amount", amount),
     fee: cells.kobo(fee) else fail not_a_sum("fee", fee),
   }
+
+  if 0 < entry.amount < entry.fee {
+    fail BadRow {
+      message: "The fee, {words.naira(entry.fee)}, is more than the amount, {words.naira(entry.amount)}. Are they swapped?",
+    }
+  }
+
+  entry
 }
 
 // A row as the separators and quotes divide it, with the line that it begins on.

@@ -1,7 +1,6 @@
 import time { Date }
 import ../rules/helpers { ada, bayo, march, small_network }
 import ../rules/money { Kobo }
-import ./words
 
 const two_rows: List<Entry> = [
   Entry { date: march(9), agent: ada, amount: 125_000, fee: 1_250 },
@@ -188,7 +187,12 @@ test "each line of a paste becomes its own entry, or its own problem" (
     var written = List<Text>()
     match line {
       :sale(date, agent, amount, fee) => {
-        entries.push(Entry { date, agent, amount, fee })
+        if fee <= amount or amount == 0 {
+          entries.push(Entry { date, agent, amount, fee })
+        } else {
+          bad_lines.push(at + 2)
+        }
+
         written = [
           "{date.day}/{date.month}/{date.year.zero_pad(4)}",
           names[agent - 1],

@@ -70,6 +70,20 @@ test "the page opens its own backup of a book that has namesakes" {
   expect other.texts(css(".outline .name")) == ["Pat", "Sade", "Ada", "Sani", "ADA"]
 }
 
+const fee_above_amount = `{"network":{"people":[[1,{"name":"Ada","role":"agent","place":"","transfers":[]}]]},"entries":[{"date":"2027-03-01","agent":1,"amount":100,"fee":25050}],"plans":{},"is_sample":false}`
+
+test "a saved fee that's above its amount still opens and pays, and so does its backup" {
+  tab = open_tab("/")
+  if each(true, false) {
+    open_backup(tab, fee_above_amount.bytes)
+  } else {
+    tab.store(:local, "book", fee_above_amount)
+  }
+
+  tab.reload()
+  expect tab.texts(css(".summary dd")) == ["₦100.20", "₦0.00", "₦0.00", "₦150.30"]
+}
+
 test "the page says if what's saved can't be read" {
   tab = open_blank_tab()
   tab.store(:local, "book", "damaged")

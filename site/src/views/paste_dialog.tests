@@ -75,7 +75,7 @@ test "one bad row holds up the paste, and the text is still there after Cancel" 
 // A fee times a rate is then more than a browser's own numbers hold exactly.
 test "the largest fees are divided to the kobo" {
   tab = open_with(small_book())
-  paste(tab, "2/3/2027\tAda\t1,000,000\t99,999,999,999.99\n3/3/2027\tBayo\t100,000,000,000\t0")
+  paste(tab, "2/3/2027\tAda\t1,000,000\t0\n2/3/2027\tAda\t0\t99,999,999,999.99\n3/3/2027\tBayo\t100,000,000,000\t0")
   replace_month(tab)
   tab.reload()
   expect tab.texts(css(".summary dd"))
@@ -224,4 +224,16 @@ test "with nothing chosen, a paste is saved whole if its months are empty, and e
   is_held_up = added.any(month => had.has(month))
   expect json.decode<Book>(tab.stored(:local, "book") else "")
     == chidis_book(sales_in(had, 1) + if is_held_up { "" } else { sales_in(added, 2) })
+}
+
+test "a fee may equal its amount, and any fee may be charged on an amount of 0" {
+  tab = open_with(chidis_book(""))
+  paste(tab, "1/3/2027,Ada,100,100.01\n2/3/2027,Ada,0,50")
+  expect tab.texts(css(".problems li")) == ["Line 1: The fee, ₦100.01, is more than the amount, ₦100.00. Are they swapped?"]
+  expect tab.is_disabled("Save activity")
+
+  tab.type("Rows", "1/3/2027,Ada,100,100\n2/3/2027,Ada,0,50")
+  tab.click("Save activity")
+  tab.click("Network")
+  expect pay(tab) == ["₦60.00", "₦0.00", "₦90.00"]
 }
