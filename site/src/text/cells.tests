@@ -40,6 +40,50 @@ test "a run of days isn't taken for one of them, or for some other date" {
   expect date(each("1/3/2027 - 31/3/2027", "1-7/12/2026")) is none
 }
 
+test "a time in another zone has the date that it then is in Lagos" {
+  expect date(each("2027-03-31T23:30:00Z", "31/03/2027 11:30 PM GMT", "2027-03-31T18:00:00-05:00"))
+    == Date { year: 2027, month: 4, day: 1 }
+  expect date("2027-04-01T04:29:00+05:30") == Date { year: 2027, month: 3, day: 31 }
+  expect date("2027-12-31T23:00:00Z") == Date { year: 2028, month: 1, day: 1 }
+}
+
+test "a date stays if it's the same in Lagos, or its time has no zone" {
+  expect date("31/03/2027 " + each("23:30", "23:30 WAT", "23:30 GMT+1", "12:30 PM UTC", "25:70"))
+    == Date { year: 2027, month: 3, day: 31 }
+}
+
+test "a time with a zone has to be possible" {
+  typed = each(
+    "25:70 UTC",
+    "24:00Z",
+    "23:60 WAT",
+    "23:30:61Z",
+    "13:30 PM GMT",
+    "0:30 AM UTC",
+    "23: UTC",
+    "23:3 UTC",
+    "23:30.5Z",
+    "23:30:00.Z",
+    "23:30:00:00Z",
+    "023:30Z",
+    ":30Z",
+  )
+  expect date("31/03/2027 {typed}") is none
+}
+
+test "an offset has to be one that some place could have, so working hours aren't taken for one" {
+  expect date(
+    "31/03/2027 09:00" + each("-17:00", "-12:01", "+14:01", "+01:60", "+1:0", "+", "+00100")
+  ) is none
+}
+
+test "a time's zones have to agree" {
+  expect date(
+    "31/03/2027 23:30"
+      + each(" WAT UTC", " UTC WAT", "Z+01:00", " WAT+2", " WAT GMT-1", "+01:00 UTC")
+  ) is none
+}
+
 table Style | separator: Str {
   slashes   | "/"
   dots      | "."
