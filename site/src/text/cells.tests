@@ -118,3 +118,59 @@ test "a cell is read if it has one date, with or without a time, and not if it h
   expect date("{one}{link}{written(second, style)}") is none
   expect date("{second.day}{link}{one}") is none
 }
+
+type RecentDay = Int where 0 <= it <= 40_000
+type MinutesAhead = Int where -12 * 60 <= it <= 14 * 60
+
+// Returns every way to write the zone whose clocks are that far ahead of UTC.
+fn zone_names(ahead: Int) -> List<Text> {
+  (sign, hours, minutes) = (if ahead < 0 { "-" } else { "+" }, ahead.abs() / 60, ahead.abs() % 60)
+  var offsets = List<Text>()
+  for hour in [hours.zero_pad(1), hours.zero_pad(2)] {
+    offsets += ["{sign}{hour}:{minutes.zero_pad(2)}", "{sign}{hour}{minutes.zero_pad(2)}"]
+    if minutes == 0 { offsets.push("{sign}{hour}") }
+  }
+
+  var names = offsets.flat_map(it => ["{it}", " {it}", " GMT{it}", " UTC {it}"])
+  if ahead == 0 {
+    names += ["Z", " UTC", " gmt", " UTC GMT", "Z+00:00", " +0000 UTC"]
+  }
+
+  if ahead == 60 { names += ["", " WAT", " WAT+1", " WAT GMT+1", " +0100 WAT"] }
+  names
+}
+
+fn clock_faces(at: time.TimeOfDay) -> List<Text> {
+  minute = at.minute.zero_pad(2)
+  (hour, half) = ((at.hour + 11) % 12 + 1, if at.hour < 12 { "AM" } else { "PM" })
+  [
+    " {at.hour}:{minute}",
+    "T{at.hour.zero_pad(2)}:{minute}:59.999",
+    " {hour}:{minute} {half}",
+    " {hour}:{minute}:00{half.lower_ascii()}",
+  ]
+}
+
+test "one moment has one Lagos day, in whichever zone it's written" (
+  day: RecentDay,
+  drawn: time.TimeOfDay,
+  elsewhere: MinutesAhead,
+  style: Style,
+) {
+  in_lagos = Date.from_day_number(day)
+  for lagos_clock in [
+    in_lagos.start_of_day(),
+    in_lagos.at(drawn),
+    in_lagos.start_of_day() + 24h - 1m,
+  ] {
+    for ahead in [0, 60, elsewhere] {
+      there = lagos_clock + 1m * (ahead - 60)
+      for face in clock_faces(time.time_of_day(there)) {
+        for zone in zone_names(ahead) {
+          cell = written(time.date(there), style) + face + zone
+          expect date(cell) == in_lagos
+        }
+      }
+    }
+  }
+}
