@@ -25,10 +25,6 @@ The Rates screen changes the tiers, with the same view of who gains and loses. U
 - **The browser's room is enough, for now.** The data stays there, in about 5 MB, or roughly 70,000 rows. If a save fails, the page says so, and the browser asks before it's left. "Your data" downloads a backup. The largest test has 1,000 agents and 31,000 rows.
 - **A backup with namesakes opens,** and so does saved data. A paste that uses their name is refused until one of them is renamed.
 
-## Questions that the brief leaves open
-
-- **Whose day is a time in?** The date is taken as it's written. So 23:30 UTC on 31 March counts in March, though it's April in Lagos.
-
 ## The rules
 
 ### Proved
@@ -44,6 +40,7 @@ These hold for every input. The claims are in site/src/rules, apart from those o
 - **A preview.** The month that's previewed for transfers or rates is just what the book pays once they're saved. The list of who gains and loses has just those whose rate or earnings changed, with their true figures, and its gains and losses, with the company's, come to nothing.
 - **A statement.** Each row that was credited through its owner is in exactly one item, with the other rows of that agent that had the same rate paid below. An item's volume, fees and earnings are the sums of just those rows, and its dates are their first and last. The items add up to what the owner earned. The same goes for the company's.
 - **A paste.** It gives as many entries and problems as it has rows, apart from blank ones and headers that are clear. A row that has a date or a sum is never taken for a header, and a name that two people share finds neither. No entry has a fee above its amount, unless the amount is 0.
+- **A Lagos day.** Once a date, a time and a zone have been read, the day that they give is the one that holds that moment at UTC+1, and so is the same in whichever zone it's written. Reading them, and giving the row that day, are only tested.
 - **Saving a paste.** It's refused while a month that it shares with the saved rows has no choice. Each of its months then gets just what was chosen, and the others keep their rows. No saved row is removed unless you chose to replace its month, and no pasted row is dropped unless you chose to leave its month alone.
 - **People.** Someone who is added or edited gets just the details that were given, and a name that nobody else has. Everyone keeps their transfers, and nobody else changes. Canceling a transfer or removing a person changes nobody else either.
 
@@ -68,6 +65,7 @@ Reading an outline and giving its people their ids, reading the form for tiers, 
 
 - A plain model, in site/src/rules/model.tests, follows generated transfers, cancellations, pastes and changes of tiers, in any order of dates over three months. After each, it checks every month's pay and every statement, and the preview of a transfer or of rates.
 - Generated pastes mix sales, bad rows, blank lines and headers, and have to give exactly the right entries and line numbers. Others have stray quotes or spare columns, and have to be read rightly or refused.
+- Generated moments are written in every spelling of a zone, on 12-hour and 24-hour clocks, and have to give their Lagos day.
 - Eight kinds of change are each tried just after another tab has saved. Undo, Redo and starting again are also tried after a save has failed.
 - Page tests compare the figures on each screen with ones worked out by hand. One reads every screen during a preview, and again once it's confirmed.
 - `slow/plant_saved_figures.py` swaps the saved and the previewed figures at each of 36 places in the views, and checks that the tests notice every one. It takes about four minutes, so run it by hand after changing a view.
@@ -77,7 +75,9 @@ Reading an outline and giving its people their ids, reading the form for tiers, 
 - The running total of a fee's shares is rounded down, so the company gets any odd kobo at the top.
 - A role is only a title, and doesn't affect pay. Kiosk agents aren't offered as supervisors.
 - Names have to differ, ignoring case and the number or kind of spaces, since pasted rows find people by name.
-- A pasted date has its day first, as in 31/12/2026, unless it begins with the year. A time such as 09:30 may follow it, and is ignored. Anything else is a problem, such as a run of days.
+- A pasted date has its day first, as in 31/12/2026, unless it begins with the year. A time such as 09:30 may follow it. Anything else is a problem, such as a run of days.
+- Days are Lagos days, at UTC+1 all year. If a time has Z, UTC, GMT or an offset, its row gets the date in Lagos at that moment, for its month and its reporting line alike. "GMT+1" and "UTC +01:00" are offsets. A time with WAT or with no zone keeps its written date. Rows that are already saved have no times, and keep their dates.
+- A time that has a zone is a problem if it's impossible, or if its zones disagree. 24:00, a 60th second and "13:30 PM" count as impossible, and so does an offset outside −12:00 to +14:00, as in "09:00-17:00". A time with no zone isn't checked.
 - Pasted sums are in naira. A column is passed over if its title has anything in brackets but words for naira or VAT, as "Fee (%)" and "Fee (kobo)" do. If that leaves no column for a sum, or if two columns could be the same thing, as "Volume" and "Value" could, the header is a problem.
 - A pasted fee above its amount is a problem, unless the amount is 0, as for a balance enquiry. Saved data and backups with such a fee still open, and pay it. There's a limit to what this notices: a short row such as `1/3/2027,Ada,250,000` can't be told from a sound one, and is read as ₦250 with no fee.
 - A pasted cell may have several lines, but one that may hide a row, as between two ditto marks, is a problem. That's one whose lines and separators divide it into four or more pieces, of which one is a date or a sum.

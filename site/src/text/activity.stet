@@ -11,6 +11,16 @@ pub data Reading { entries: List<Entry> = [], problems: List<Problem> = [] }
 
 data BadRow { message: Text }
 
+fn not_a_date(cell: Str) -> BadRow {
+  if cell.has(':') {
+    BadRow {
+      message: "“{cell}” isn’t a date with a possible time in one zone, such as 31/12/2026 23:30 UTC.",
+    }
+  } else {
+    BadRow { message: "“{cell}” isn’t a date such as 2026-12-31 or 31/12/2026." }
+  }
+}
+
 fn not_a_sum(column: Str, cell: Str) -> BadRow {
   BadRow { message: "The {column} “{cell}” isn’t a sum such as 1,250.50, from 0 to ₦100bn." }
 }
@@ -35,8 +45,7 @@ fn read_row(row: [Text], columns: Columns, ids: Map<Text, Id>, shared: Set<Text>
   (date, name) = (row[columns.date].trim(), row[columns.agent].trim())
   (amount, fee) = (row[columns.amount].trim(), row[columns.fee].trim())
   entry = Entry {
-    date: cells.date(date)
-      else fail BadRow { message: "“{date}” isn’t a date such as 2026-12-31 or 31/12/2026." },
+    date: cells.date(date) else fail not_a_date(date),
     agent: ids.get(network.name_key(name)) else fail not_found(name, shared),
     amount: cells.kobo(amount) else fail not_a_sum("amount", amount),
     fee: cells.kobo(fee) else fail not_a_sum("fee", fee),

@@ -63,6 +63,12 @@ test "a fee above its amount is a problem, with or without a header" {
     == ["2: The fee, {fee}, is more than the amount, {amount}. Are they swapped?"]
 }
 
+test "an impossible time is a problem, and so are zones that disagree" {
+  cell = each("31/03/2027 25:70 UTC", "31/03/2027 23:30 WAT UTC", "9999-12-31T23:30Z")
+  expect problems("{cell},Ada,100,1")
+    == ["1: “{cell}” isn’t a date with a possible time in one zone, such as 31/12/2026 23:30 UTC."]
+}
+
 test "a quote that's never closed is a problem, and doesn't swallow the rows after it" {
   expect problems("9/3/27,\"Ada,100,1\n9/3/27,Ada,100,1").size == 1
 }

@@ -1,6 +1,7 @@
 // Reads sums and dates as they're typed, or as a spreadsheet writes them.
 import time { Date }
 import ../rules/money { Kobo, Rate }
+import ./lagos
 
 // What's wrong with one line of a pasted text.
 pub data Problem { key line: Int, message: Text }
@@ -44,29 +45,9 @@ fn month_number(word: Str) -> Int? {
   1 + try time.month_names.find_where(name => name.lower_ascii().starts_with(word.lower_ascii()))
 }
 
-// This is what follows the hour and its colon, such as "30:15 PM" or "30:15.250+01:00".
-fn ends_a_time(text: Str) -> Bool {
-  var rest: Text = text.trim_start_chars(ascii_set("0123456789:.")).trim().lower_ascii()
-  for word in ["am", "pm", "wat", "utc", "gmt", "z"] { rest = rest.trim_prefix(word).trim() }
-  if rest.is_empty() { return true }
-
-  offset = (rest.strip_prefix("+") else rest.strip_prefix("-") else return false).replace(":", "")
-  offset.size <= 4 and offset.parse_digits(10) is not none
-}
-
-fn without_time(cell: Str) -> Str? {
-  (to_the_hour, some(rest)) = cell.cut(':') else return cell
-  if not ends_a_time(rest) { return none }
-
-  day = to_the_hour.trim_end_chars(ascii_set("0123456789"))
-  day.strip_suffix(" ") else day.strip_suffix("T")
-}
-
-// The day comes before the month, as it does in Nigeria, unless the year is first. A time of day
-// after the date is ignored, but nothing else is, since it might make the cell a run of days.
-pub fn date(cell: Str) -> Date? {
-  words =
-    (try without_time(cell)).replace("-", " ").replace("/", " ").replace(".", " ").words().list()
+// The day comes before the month, as it does in Nigeria, unless the year is first.
+fn bare_date(text: Str) -> Date? {
+  words = text.replace("-", " ").replace("/", " ").replace(".", " ").words().list()
   [first, middle, last] = words else return none
   month = try month_number(middle)
 
@@ -81,3 +62,18 @@ pub fn date(cell: Str) -> Date? {
     else => none
   }
 }
+
+pub data Dates { written: Date, in_lagos: Date }
+
+// A time of day may follow the date, but nothing else may, since it might make the cell a run of
+// days.
+pub fn dates(cell: Str) -> Dates? {
+  (to_the_hour, some(_)) =
+    cell.cut(':') else return bare_date(cell).map(it => Dates { written: it, in_lagos: it })
+
+  day = to_the_hour.trim_end_chars(ascii_set("0123456789"))
+  written = try bare_date(try (day.strip_suffix(" ") else day.strip_suffix("T")))
+  Dates { written, in_lagos: try lagos.date(written, cell[day.size..]) }
+}
+
+pub fn date(cell: Str) -> Date? { dates(cell)?.in_lagos }

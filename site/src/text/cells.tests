@@ -44,6 +44,7 @@ test "a time in another zone has the date that it then is in Lagos" {
   expect date(each("2027-03-31T23:30:00Z", "31/03/2027 11:30 PM GMT", "2027-03-31T18:00:00-05:00"))
     == Date { year: 2027, month: 4, day: 1 }
   expect date("2027-04-01T04:29:00+05:30") == Date { year: 2027, month: 3, day: 31 }
+  expect date("2027-03-31 22:59:59.999999999+00") == Date { year: 2027, month: 3, day: 31 }
   expect date("2027-12-31T23:00:00Z") == Date { year: 2028, month: 1, day: 1 }
 }
 
@@ -73,7 +74,8 @@ test "a time with a zone has to be possible" {
 
 test "an offset has to be one that some place could have, so working hours aren't taken for one" {
   expect date(
-    "31/03/2027 09:00" + each("-17:00", "-12:01", "+14:01", "+01:60", "+1:0", "+", "+00100")
+    "31/03/2027 09:00"
+      + each("-17:00", "-12:01", "+14:01", "+01:60", "+1:0", "+", "+00100", "+01:00:30")
   ) is none
 }
 

@@ -75,7 +75,10 @@ test "one bad row holds up the paste, and the text is still there after Cancel" 
 // A fee times a rate is then more than a browser's own numbers hold exactly.
 test "the largest fees are divided to the kobo" {
   tab = open_with(small_book())
-  paste(tab, "2/3/2027\tAda\t1,000,000\t0\n2/3/2027\tAda\t0\t99,999,999,999.99\n3/3/2027\tBayo\t100,000,000,000\t0")
+  paste(
+    tab,
+    "2/3/2027\tAda\t1,000,000\t0\n2/3/2027\tAda\t0\t99,999,999,999.99\n3/3/2027\tBayo\t100,000,000,000\t0",
+  )
   replace_month(tab)
   tab.reload()
   expect tab.texts(css(".summary dd"))
@@ -229,7 +232,8 @@ test "with nothing chosen, a paste is saved whole if its months are empty, and e
 test "a fee may equal its amount, and any fee may be charged on an amount of 0" {
   tab = open_with(chidis_book(""))
   paste(tab, "1/3/2027,Ada,100,100.01\n2/3/2027,Ada,0,50")
-  expect tab.texts(css(".problems li")) == ["Line 1: The fee, ₦100.01, is more than the amount, ₦100.00. Are they swapped?"]
+  expect tab.texts(css(".problems li"))
+    == ["Line 1: The fee, ₦100.01, is more than the amount, ₦100.00. Are they swapped?"]
   expect tab.is_disabled("Save activity")
 
   tab.type("Rows", "1/3/2027,Ada,100,100\n2/3/2027,Ada,0,50")
