@@ -76,7 +76,7 @@ Reading an outline and giving its people their ids, reading the form for tiers, 
 - A role is only a title, and doesn't affect pay. Kiosk agents aren't offered as supervisors.
 - Names have to differ, ignoring case and the number or kind of spaces, since pasted rows find people by name.
 - A pasted date has its day first, as in 31/12/2026, unless it begins with the year. A time such as 09:30 may follow it. Anything else is a problem, such as a run of days.
-- Days are Lagos days, at UTC+1 all year. If a time has Z, UTC, GMT or an offset, its row gets the date in Lagos at that moment, for its month and its reporting line alike. "GMT+1" and "UTC +01:00" are offsets. A time with WAT or with no zone keeps its written date. Rows that are already saved have no times, and keep their dates.
+- Days are Lagos days, at UTC+1 all year. If a time has Z, UTC, GMT or an offset, its row gets the date in Lagos at that moment, for its month and its reporting line alike. "GMT+1" and "UTC +01:00" are offsets. A time with WAT or with no zone keeps its written date. Before saving, the page says how many of the pasted rows changed day, if any did. Rows that are already saved have no times, and keep their dates.
 - A time that has a zone is a problem if it's impossible, or if its zones disagree. 24:00, a 60th second and "13:30 PM" count as impossible, and so does an offset outside −12:00 to +14:00, as in "09:00-17:00". A time with no zone isn't checked.
 - Pasted sums are in naira. A column is passed over if its title has anything in brackets but words for naira or VAT, as "Fee (%)" and "Fee (kobo)" do. If that leaves no column for a sum, or if two columns could be the same thing, as "Volume" and "Value" could, the header is a problem.
 - A pasted fee above its amount is a problem, unless the amount is 0, as for a balance enquiry. Saved data and backups with such a fee still open, and pay it. There's a limit to what this notices: a short row such as `1/3/2027,Ada,250,000` can't be told from a sound one, and is read as ₦250 with no fee.

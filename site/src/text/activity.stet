@@ -1,5 +1,6 @@
 // Reads a month's activity, as it's pasted from a spreadsheet or a CSV file.
 import csv
+import time { Date }
 import ../rules/network { Network }
 import ../rules/payout { Entry }
 import ../rules/person { Id }
@@ -7,7 +8,10 @@ import ./cells { Problem }
 import ./header { Columns }
 import ./words
 
-pub data Reading { entries: List<Entry> = [], problems: List<Problem> = [] }
+// `changed_day` counts the entries whose date in Lagos isn't the one that was written.
+pub data Reading { entries: List<Entry> = [], problems: List<Problem> = [], changed_day: Int = 0 }
+
+data Sale { entry: Entry, written_date: Date }
 
 data BadRow { message: Text }
 
@@ -33,7 +37,7 @@ fn not_found(name: Str, shared: Set<Text>) -> BadRow {
   }
 }
 
-fn read_row(row: [Text], columns: Columns, ids: Map<Text, Id>, shared: Set<Text>) -> Entry {
+fn read_row(row: [Text], columns: Columns, ids: Map<Text, Id>, shared: Set<Text>) -> Sale {
   // An unquoted 1,250 is two cells, and reading on would take its second half for the fee.
   if row.size != columns.count {
     hint = if row.size > columns.count { " Put quotes round a sum that has commas." } else { "" }
@@ -44,8 +48,9 @@ fn read_row(row: [Text], columns: Columns, ids: Map<Text, Id>, shared: Set<Text>
 
   (date, name) = (row[columns.date].trim(), row[columns.agent].trim())
   (amount, fee) = (row[columns.amount].trim(), row[columns.fee].trim())
+  dates = cells.dates(date) else fail not_a_date(date)
   entry = Entry {
-    date: cells.date(date) else fail not_a_date(date),
+    date: dates.in_lagos,
     agent: ids.get(network.name_key(name)) else fail not_found(name, shared),
     amount: cells.kobo(amount) else fail not_a_sum("amount", amount),
     fee: cells.kobo(fee) else fail not_a_sum("fee", fee),
@@ -57,7 +62,7 @@ fn read_row(row: [Text], columns: Columns, ids: Map<Text, Id>, shared: Set<Text>
     }
   }
 
-  entry
+  Sale { entry, written_date: dates.written }
 }
 
 // A row as the separators and quotes divide it, with the line that it begins on.
@@ -85,10 +90,15 @@ fn read_rows(rows: [Row], members: Network) -> Reading {
     match header.read_row(row.cells) {
       some(:clear(named)) => columns = named
       some(:unclear(message)) => reading.problems.push(Problem { line: row.line, message })
-      none => reading.entries.push(read_row(row.cells, columns, ids, shared) catch bad {
-        reading.problems.push(Problem { line: row.line, message: bad.message })
-        continue
-      })
+      none => {
+        sale = read_row(row.cells, columns, ids, shared) catch bad {
+          reading.problems.push(Problem { line: row.line, message: bad.message })
+          continue
+        }
+
+        reading.entries.push(sale.entry)
+        if sale.entry.date != sale.written_date { reading.changed_day += 1 }
+      }
     }
   }
 

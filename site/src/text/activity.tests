@@ -63,6 +63,12 @@ test "a fee above its amount is a problem, with or without a header" {
     == ["2: The fee, {fee}, is more than the amount, {amount}. Are they swapped?"]
 }
 
+test "the rows that changed day are counted, whichever way they went" {
+  dates = ["2027-03-09T23:00Z", "2027-03-09T22:59Z", "2027-03-09T00:30+02:00", "9/3/27 23:30"]
+  reading = read_pasted(dates.map(it => "{it},Ada,100,1").join("\n"), small_network())
+  expect reading.entries.map(it => it.date) == [10, 9, 8, 9].map(march) and reading.changed_day == 2
+}
+
 test "an impossible time is a problem, and so are zones that disagree" {
   cell = each("31/03/2027 25:70 UTC", "31/03/2027 23:30 WAT UTC", "9999-12-31T23:30Z")
   expect problems("{cell},Ada,100,1")

@@ -66,6 +66,11 @@ view PasteForm() {
       on.input={set_text(value)}
     ></textarea>
     if @is_read {
+      if @reading.changed_day > 0 {
+        <p class="changed-day warning">
+          "{@reading.changed_day.with_noun("row", "rows")} changed day, to the date in Lagos."
+        </p>
+      }
       <ul class="months bare">
         for month in @months key month { <MonthRead month={month} entries={@reading.entries}/> }
       </ul>

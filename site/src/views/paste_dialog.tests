@@ -1,6 +1,6 @@
 import json
 import test_tabs { BrowserTab, css }
-import ../helpers { chidis_book, earnings, open_with, small_book }
+import ../helpers { chidis_book, earnings, open_with, small_book, transfer }
 import ../rules/book { Book, Choice }
 
 with test_tabs
@@ -240,4 +240,23 @@ test "a fee may equal its amount, and any fee may be charged on an amount of 0" 
   tab.click("Save activity")
   tab.click("Network")
   expect pay(tab) == ["₦60.00", "₦0.00", "₦90.00"]
+}
+
+test "a row is credited along the line of its Lagos day" {
+  set_time_limit(2m)
+  (clock, notices, chidi, dayo) =
+    each(("23:00:00Z", 1, "₦0.00", "₦100.00"), ("22:59:59Z", 0, "₦100.00", "₦0.00"))
+  tab = open_with(chidis_book(""))
+  transfer(tab, "Ada", "Dayo", 16)
+  tab.click("Confirm transfer")
+  expect tab.is_visible("Saved 1 transfer from 16 Mar 2027.")
+
+  paste(tab, "1/3/2027,Emeka,5000000,10000\n2027-03-15T{clock},Ada,100000,1000")
+  expect tab.texts(css(".changed-day"))
+    == List.filled(notices, "1 row changed day, to the date in Lagos.")
+  tab.click("Save activity")
+  tab.click("Network")
+  expect tab.texts(css(".outline .name")) == ["Chidi", "Bayo", "Dayo", "Ada", "Emeka"]
+  expect earnings(tab) == [chidi, "₦0.00", dayo, "₦400.00", "₦5,000.00"]
+  expect tab.texts(css(".summary dd")).last() == "₦5,500.00"
 }
