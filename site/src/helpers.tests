@@ -30,6 +30,18 @@ pub fn chidis_book(sales: Str) -> Book {
   Book { network }.with_entries(activity.read_pasted(sales, network).entries)
 }
 
+pub const ikeja = "Chukwuemeka Nwachukwu Global Enterprises Ikeja"
+pub const yaba = "Chukwuemeka Nwachukwu Global Enterprises Yaba"
+
+pub fn renamed(saved: Book, name: Str, to: Str) -> Book {
+  json.decode<Book>(json.encode(saved).replace("\"{name}\"", "\"{to}\""))
+}
+
+pub fn book_with_long_names() -> Book {
+  sales = "1/3/2027,Ada,1234567890.12,6172839.45\n1/3/2027,Emeka,100000,1000"
+  renamed(renamed(chidis_book(sales), "Ada", ikeja), "Emeka", yaba)
+}
+
 pub fn open_with(saved: Book) -> BrowserTab {
   tab = open_blank_tab()
   tab.store(:local, "book", json.encode(saved))

@@ -1,5 +1,8 @@
 import test_tabs { css }
-import ../helpers { book_with_transfer, open_with, row_of, rows, small_book, transfer }
+import ../helpers {
+  book_with_long_names, ikeja, yaba, book_with_transfer, open_with, row_of, rows, small_book,
+  transfer,
+}
 import ../text/cells
 
 with test_tabs
@@ -98,4 +101,17 @@ test "a printed statement has nobody else's pay on it" {
   tab.set_printing(true)
   expect not tab.is_visible("₦1,700.00") and not tab.is_visible("₦660.00")
   expect tab.texts(css(".due dd")) == ["₦160.00"]
+}
+
+test "a statement shows two long names and a volume of over ₦1bn whole" {
+  (width, height) = each((1366, 850), (390, 800))
+  tab = open_with(book_with_long_names())
+  tab.resize(width, height)
+  tab.click("Statements")
+  tab.click("Statement for Chidi")
+  expect rows(tab, ".items") == [
+    "{yaba} | 1 Mar | ₦100,000.00 | ₦1,000.00 | 72.5% − 40% = 32.5% | ₦325.00",
+    "{ikeja} | 1 Mar | ₦1,234,567,890.12 | ₦6,172,839.45 | 72.5%, with 72.5% already paid | ₦0.00",
+  ]
+  expect not tab.overflows_horizontally(css(".statement, .items, .items td"))
 }
