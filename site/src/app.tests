@@ -1,7 +1,9 @@
 import json
 import test_tabs { css, open_tab, role, wait }
-import ./helpers { book_with_transfer, open_with, outline, row_of, small_book, transfer }
-import ./rules/book
+import ./helpers {
+  book_with_transfer, chidis_book, ikeja, renamed, open_with, outline, row_of, small_book, transfer,
+}
+import ./rules/book { Book }
 
 with test_tabs
 
@@ -64,6 +66,43 @@ test "every screen fits a phone, with a preview open" {
   for screen in ["Activity", "Statements", "Rates", "Network"] {
     tab.click(role(:tab, screen))
     expect not tab.overflows_horizontally(css("html"))
+  }
+}
+
+const one_long_word = "Oluwadamilola".repeat(6)
+
+// Its sums pass ₦1 trillion, and one of its two long names has nowhere to wrap.
+fn outsize_book() -> Book {
+  sales = "1/3/2027,Ada,100000000000,99999999999.99\n".repeat(11)
+    + "31/3/2027,Ada,1,1\n2/3/2027,Emeka,100,1"
+  renamed(renamed(chidis_book(sales), "Ada", one_long_word), "Emeka", ikeja)
+}
+
+const window_widths = [320, 390, 700, 900, 1366]
+
+test "no statement cuts off a name or a sum, at any width" {
+  set_time_limit(2m)
+  tab = open_with(outsize_book())
+  tab.click("Statements")
+  tab.click(each("Statement for Chidi", "Statement for {one_long_word}", "The company’s statement"))
+  for width in window_widths {
+    tab.resize(width, 850)
+    expect not tab.overflows_horizontally(
+      css(".statement, .statement :is(h2, p, dl, dd, td), .items")
+    )
+  }
+}
+
+test "no screen cuts off a name, at any width" {
+  set_time_limit(2m)
+  screen = each("Network", "Activity", "Statements", "Rates")
+  tab = open_with(outsize_book())
+  tab.click(role(:tab, screen))
+  if screen == "Rates" { tab.type("Rate for tier 1", "41") }
+  expect tab.is_visible(ikeja)
+  for width in window_widths {
+    tab.resize(width, 850)
+    expect not tab.overflows_horizontally(css(".name, td"))
   }
 }
 
