@@ -68,6 +68,7 @@ Reading an outline and giving its people their ids, reading the form for tiers, 
 - Generated moments are written in every spelling of a zone, on 12-hour and 24-hour clocks, and have to give their Lagos day.
 - Eight kinds of change are each tried just after another tab has saved. Undo, Redo and starting again are also tried after a save has failed.
 - Page tests compare the figures on each screen with ones worked out by hand. One reads every screen during a preview, and again once it's confirmed.
+- Statements with long names and sums of over ₦1 trillion are measured at seven widths from 320 to 1366 pixels, and nothing may be cut off.
 - `slow/plant_saved_figures.py` swaps the saved and the previewed figures at each of 36 places in the views, and checks that the tests notice every one. It takes about four minutes, so run it by hand after changing a view.
 
 ## Smaller rules
@@ -84,6 +85,7 @@ Reading an outline and giving its people their ids, reading the form for tiers, 
 - For each month of a paste that already has rows, you choose to replace them, add to them, or leave the month alone and drop its pasted rows. Nothing is saved until every row can be read and every such month has a choice. The message counts the rows that were saved, and one Undo takes back the whole paste.
 - Nothing is chosen at first. Changing the text, opening a file or closing the dialog clears the choices. If another tab changes a month, its figures catch up and its choice stays, unless it's now empty and needs none.
 - The transfers in a preview all start on the chosen date, and move with it, even into another month. A transfer lasts until that person's next one. One to whom they reported the day before isn't recorded, and takes away any that they had on that date.
+- A statement shows every name and sum whole. A long name wraps there, in the outline, and in the list of who gains and loses.
 - A team is listed in the order its people were added, wherever they're dropped.
 - New rates hold from the month on screen until the next change of rates.
 - Nobody can be removed who has activity, or a team on any date.

@@ -23,7 +23,7 @@ body { background: var(--paper); font-variant-numeric: tabular-nums }
   body { background: none }
 }
 
-.card { background: var(--card); min-width: 0 }
+.card { background: var(--card); min-width: 0; overflow-wrap: break-word }
 
 /* A panel is a column of short sections, each under a small heading. */
 .panel { display: grid; grid-template-columns: minmax(0, 1fr); gap: 1rem; padding: 1.1rem 1.25rem }

@@ -78,7 +78,7 @@ fn outsize_book() -> Book {
   renamed(renamed(chidis_book(sales), "Ada", one_long_word), "Emeka", ikeja)
 }
 
-const window_widths = [320, 390, 700, 900, 1366]
+const window_widths = [320, 390, 700, 767, 768, 820, 960, 1366]
 
 test "no statement cuts off a name or a sum, at any width" {
   set_time_limit(2m)
@@ -104,6 +104,14 @@ test "no screen cuts off a name, at any width" {
     tab.resize(width, 850)
     expect not tab.overflows_horizontally(css(".name, td"))
   }
+}
+
+test "a row of the outline grows to hold a name that wraps" {
+  tab = open_with(outsize_book())
+  tab.resize(390, 800)
+  name = tab.bounding_box(row_of(ikeja))
+  row = tab.bounding_box(css("[role=treeitem]", showing: ikeja))
+  expect row.y <= name.y and name.y + name.height <= row.y + row.height
 }
 
 test "a finger can drag someone" {

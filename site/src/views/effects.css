@@ -9,7 +9,7 @@ li {
 
 li > :global(:first-child) { grid-row: span 2 }
 li > :global(.gain) { justify-self: end }
-.name { overflow: hidden; font-weight: 600; text-overflow: ellipsis; white-space: nowrap }
+.name { font-weight: 600; overflow-wrap: anywhere }
 .volumes { grid-column: 2 / -1 }
 .why small, .volumes { color: var(--muted-foreground) }
 

@@ -9,9 +9,19 @@
 }
 
 .heading { padding: 0.7rem 0.75rem 0.5rem; font-size: 0.78rem; color: var(--muted-foreground) }
-.who { display: flex; align-items: center; gap: 0.5rem; min-width: 0 }
-.who .name, .who small { overflow: hidden; text-overflow: ellipsis; white-space: nowrap }
-.who small { flex: 0 1000 auto; color: var(--muted-foreground) }
+.who { display: flex; flex-wrap: wrap; align-items: center; gap: 0 0.5rem; min-width: 0 }
+
+/* A name has first call on the room. If there's little, its transfers go on the line below. */
+.who .name {
+  flex: 1000 1 4rem;
+  max-width: max-content;
+  padding-block: 0.2rem;
+  white-space: normal;
+  overflow-wrap: anywhere;
+}
+
+.who small { overflow: hidden; text-overflow: ellipsis; white-space: nowrap }
+.who small { flex: 1; max-width: max-content; color: var(--muted-foreground) }
 .volume, .rate, .pay { text-align: end; white-space: nowrap }
 .volume { color: var(--muted-foreground) }
 
@@ -36,6 +46,7 @@
 }
 
 .outline :global(.tree-row) {
+  height: auto;
   min-height: 2.35rem;
   padding-inline-end: 0.75rem;
   gap: 0;

@@ -121,11 +121,11 @@ view Items(items: List<Item>, rate: Rate, owner: Id?) {
   })
 
   live columns = [
-    data_table.column("source", "From", width: 165),
+    data_table.column("source", "From", width: 240, cell_class: "wraps"),
     data_table.column("first", "Dates", width: 105),
     data_table.column("volume", "Volume", numeric: true),
     data_table.column("fees", "Fees", numeric: true),
-    data_table.column("paid_below", "Share", sortable: false, width: 235, numeric: true),
+    data_table.column("paid_below", "Share", sortable: false, width: 235, numeric: true, cell_class: "wraps"),
     data_table.column("earned", "Earned", numeric: true),
   ]
   live table = data_table.table(
