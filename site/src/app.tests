@@ -114,6 +114,17 @@ test "a row of the outline grows to hold a name that wraps" {
   expect row.y <= name.y and name.y + name.height <= row.y + row.height
 }
 
+test "the background fills the window on every screen, however short that is" {
+  set_time_limit(2m)
+  tab = open_with(each(small_book(), book.empty))
+  tab.resize(1366, 850)
+  for screen in ["Rates", "Activity", "Statements", "Network"] {
+    tab.click(role(:tab, screen))
+    paper = tab.bounding_box(css("body"))
+    expect paper.y <= 0.0 and paper.y + paper.height >= 850.0
+  }
+}
+
 test "a finger can drag someone" {
   tab = open_with(small_book())
   tab.finger_down(row_of("Ada"), 5.0, 8.0)
