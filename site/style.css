@@ -11,7 +11,7 @@
   --gold: #f2b134;
 }
 
-body { background: var(--paper); font-variant-numeric: tabular-nums }
+body { min-height: 100dvh; background: var(--paper); font-variant-numeric: tabular-nums }
 
 /* Each role has one color wherever it's drawn. */
 [data-role="agent"] { --role: light-dark(#e9a521, #e6ac3c) }
@@ -20,7 +20,7 @@ body { background: var(--paper); font-variant-numeric: tabular-nums }
 [data-role="company"] { --role: light-dark(#8a938d, #77817b) }
 
 @media print {
-  body { background: none }
+  body { min-height: 0; background: none }
 }
 
 .card { background: var(--card); min-width: 0; overflow-wrap: break-word }
