@@ -28,3 +28,20 @@ test "an outline can't move someone who is already there" {
   expect tab.texts(css(".problems li")) == ["Line 2: There’s already someone called Ada."]
   expect tab.is_disabled("Add them")
 }
+
+test "a list from Word is refused, and adds nobody" {
+  tab = open_with(book.empty)
+  tab.click("Paste an outline")
+  tab.paste("People", each("•\tChidi\no\tBayo", "1.\tChidi\na.\tBayo"))
+  advice = "This begins with a list marker. Take the markers out, and indent the names."
+  expect tab.texts(css(".problems li")) == ["Line 1: {advice}", "Line 2: {advice}"]
+  expect tab.is_disabled("Add them")
+}
+
+test "a bullet can still be followed by a space, and a name by a tab" {
+  tab = open_with(book.empty)
+  tab.click("Paste an outline")
+  tab.paste("People", "• Chidi\n  Bayo\tIkeja")
+  tab.click("Add them")
+  expect outline(tab) == ["Chidi", "-Bayo"] and tab.texts(css(".who small")).last() == "Ikeja"
+}
