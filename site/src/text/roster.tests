@@ -74,3 +74,41 @@ test "an outline reads the same with any kind of space" (written: List<(Few, Few
 test "a name is the same with any kind of space" (words: List<Text>, kind: Few) {
   expect network.name_key(words.join(spaces[kind])) == network.name_key(words.join(" "))
 }
+
+type Marker =
+  | single(Char)
+  | numbered(u32, has_bracket: Bool)
+  | lettered(Few, has_bracket: Bool)
+  | from_word(Few)
+
+fn marker_text(marker: Marker) -> Text {
+  match marker {
+    :single(char) => "{char}"
+    :numbered(number, has_bracket) => "{number}{if has_bracket { ")" } else { "." }}"
+    :lettered(at, has_bracket) => ["a", "Z", "i", "ọ", "e\u{323}\u{301}", "α"][at]
+      + if has_bracket { ")" } else { "." }
+    :from_word(at) => ["•", "o", "§", "-", "\u{f0b7}", "▪\u{fe0f}"][at]
+  }
+}
+
+test "a line with any marker and then a tab is a problem, and no other line is" (
+  written: List<(Few, Marker?)>,
+) {
+  indents = ["", " ", "    ", "\t", "\t\t ", "\u{a0}"]
+  var text = "Bo\tKano\nJo.\tKano\n", marked = List<Int>()
+  for at, (indent, marker) in written {
+    start = marker.map(marker_text) else ""
+    if not start.chars.all(char => char.is_space()) { marked.push(at + 3) }
+
+    // A line break would begin another line, and any other space is part of the indent.
+    text.add("{indents[indent]}{start.trim()}\tAgent {at}\tKano\n")
+  }
+
+  reading = read_pasted(text, small_network())
+  expect reading.problems.map(it => it.line) == marked
+  expect reading.people.size == 2 + written.size - marked.size
+}
+
+test "a marker is a problem even if nothing follows its tab" {
+  expect read_pasted("Uche\n•\t", small_network()).problems.map(it => it.line) == [2]
+}
