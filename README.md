@@ -76,6 +76,7 @@ Reading an outline and giving its people their ids, reading the form for tiers, 
 - The running total of a fee's shares is rounded down, so the company gets any odd kobo at the top.
 - A role is only a title, and doesn't affect pay. Kiosk agents aren't offered as supervisors.
 - Names have to differ, ignoring case and the number or kind of spaces, since pasted rows find people by name.
+- A list from Word can't be pasted as an outline, since its nesting can't be known. A line is a problem if, after any indent, it has a list marker and then a tab. A marker is any single character, or a number or one letter followed by "." or ")". So a one-letter name needs a comma before its place, and other markers, such as "ii.", "1.1" and "(a)", are taken for names. "-", "*" or "•" followed by a space is dropped.
 - A pasted date has its day first, as in 31/12/2026, unless it begins with the year. A time such as 09:30 may follow it. Anything else is a problem, such as a run of days.
 - Days are Lagos days, at UTC+1 all year. If a time has Z, UTC, GMT or an offset, its row gets the date in Lagos at that moment, for its month and its reporting line alike. "GMT+1" and "UTC +01:00" are offsets. A time with WAT or with no zone keeps its written date. Before saving, the page says how many of the pasted rows changed day, if any did. Rows that are already saved have no times, and keep their dates.
 - A time that has a zone is a problem if it's impossible, or if its zones disagree. 24:00, a 60th second and "13:30 PM" count as impossible, and so does an offset outside −12:00 to +14:00, as in "09:00-17:00". A time with no zone isn't checked.

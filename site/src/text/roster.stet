@@ -1,4 +1,5 @@
 // Reads an indented list of people, such as "Ada Obi, Ikeja", to nest a whole network at once.
+import unicode
 import ../rules/lines { People }
 import ../rules/network { Network }
 import ../rules/person { Id, Person }
@@ -25,6 +26,16 @@ fn read_line(text: Str) -> Line {
   Line { indent, name: name.trim(), place: (place else "").trim() }
 }
 
+// Word writes a list as a marker, a tab and a name, with nothing to show how deeply it's nested.
+fn has_list_marker(text: Str) -> Bool {
+  (marker, some(_)) = text.trim_start().cut('\t') else return false
+  if unicode.grapheme_count(marker) == 1 { return true }
+
+  label = marker.strip_suffix(".") else marker.strip_suffix(")") else return false
+  label.bytes.all(byte => byte.is_digit())
+    or (unicode.grapheme_count(label) == 1 and label.chars.any(unicode.is_letter))
+}
+
 // Whoever has a team is a supervisor, or a regional partner if they report to the company.
 fn promote(edit people: People, id: Id?) {
   if id is some(head) and edit people.get(head) is some(leader) {
@@ -46,7 +57,10 @@ pub fn read_pasted(text: Str, members: Network) -> Reading {
     supervisor = heads.last()?.id
     name_key = network.name_key(line.name)
 
-    if name_key.is_empty() {
+    if has_list_marker(written) {
+      message = "This begins with a list marker. Take the markers out, and indent the names."
+      reading.problems.push(Problem { line: index + 1, message })
+    } else if name_key.is_empty() {
       reading.problems.push(Problem { line: index + 1, message: "This has no name." })
     } else if shared.has(name_key) {
       message = "Two people are called {line.name}. Rename one of them."

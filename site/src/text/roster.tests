@@ -98,7 +98,7 @@ test "a line with any marker and then a tab is a problem, and no other line is" 
   var text = "Bo\tKano\nJo.\tKano\n", marked = List<Int>()
   for at, (indent, marker) in written {
     start = marker.map(marker_text) else ""
-    if not start.chars.all(char => char.is_space()) { marked.push(at + 3) }
+    if start.chars.any(char => char == '\u{b}' or not char.is_space()) { marked.push(at + 3) }
 
     // A line break would begin another line, and any other space is part of the indent.
     text.add("{indents[indent]}{start.trim()}\tAgent {at}\tKano\n")
@@ -111,4 +111,8 @@ test "a line with any marker and then a tab is a problem, and no other line is" 
 
 test "a marker is a problem even if nothing follows its tab" {
   expect read_pasted("Uche\n•\t", small_network()).problems.map(it => it.line) == [2]
+}
+
+test "a vertical tab is no indent, so it's a marker like any other character" {
+  expect read_pasted("\u{b}\tUche", small_network()).problems.map(it => it.line) == [1]
 }
