@@ -125,7 +125,14 @@ view Items(items: List<Item>, rate: Rate, owner: Id?) {
     data_table.column("first", "Dates", width: 105),
     data_table.column("volume", "Volume", numeric: true),
     data_table.column("fees", "Fees", numeric: true),
-    data_table.column("paid_below", "Share", sortable: false, width: 235, numeric: true, cell_class: "wraps"),
+    data_table.column(
+      "paid_below",
+      "Share",
+      sortable: false,
+      width: 235,
+      numeric: true,
+      cell_class: "wraps",
+    ),
     data_table.column("earned", "Earned", numeric: true),
   ]
   live table = data_table.table(
