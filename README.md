@@ -12,6 +12,7 @@ A page for dividing payment fees among kiosk agents, their supervisors and regio
 2. **Paste a month's activity** as date, agent, amount and fee. Open any row to see its fee climb the line.
 3. **Choose a date and drag someone** to a new supervisor, or select them and type the supervisor's name. Every screen now shows the preview. Slide the date to try another, drag more people, and then confirm or discard.
 4. **Hand out statements.** Everyone has one, and so does the company. Print one, or download them all as CSV.
+5. **Close the month** from Statements, and download its pay run. Whatever you correct afterwards goes through a later one.
 
 The Rates screen changes the tiers, with the same view of who gains and loses. Undo goes back 30 changes.
 
@@ -21,7 +22,11 @@ The Rates screen changes the tiers, with the same view of who gains and loses. U
 - **One tier holds for the whole month.** The tier that a branch reaches sets its rate for all of it, so a transfer late in a month can change what was earned early in it. The tiers that the page starts with are made up.
 - **Volume follows a transfer only from its date.** The agent keeps their whole month's volume, which is how they can come to outrank their new supervisor.
 - **Negative sums are refused,** since they would make negative shares. For a reversal, remove the row that was reversed.
-- **Months aren't closed, for now.** A backdated transfer changes past statements, and so do new rates, until the next change of rates. The preview has figures for one month. That of a transfer also names every later month that has activity, and that of rates says only how long they'll hold. Canceling a transfer, or correcting a first supervisor, has no preview.
+- **A preview has figures for one month.** That of a transfer also names every later month that has activity, and that of rates says only how long they'll hold. Canceling a transfer, or correcting a first supervisor, has no preview.
+- **Months close in turn.** The earliest with rows goes first, and then each calendar month, even an empty one. Months before the first then count as closed, with nothing paid. Nothing closes while transfers are being previewed, and only Undo reopens a month.
+- **Closing records a pay run, which never changes.** A person's payment is what they earned, plus corrections, less the debt that they brought forward. It's never below zero, and any shortfall is carried forward as their own debt. A correction is what they now earn in a month that was already closed, less what earlier pay runs counted for it. The company has only earnings and corrections.
+- **Closed months still take changes.** One that would alter anyone's earnings in a closed month, or the company's, asks first. It names the months, and lists who gains and loses over all of them. Outside the pay run, the screens and downloads show earnings as they now stand.
+- **Clearing a closed month takes no money back.** Its rows go, and its earnings stay for good as they stand then. Corrections that haven't been counted still come, and rows that are pasted for it can only be dropped.
 - **The browser's room is enough, for now.** The data stays there, in about 5 MB, or roughly 70,000 rows. If a save fails, the page says so, and the browser asks before it's left. "Your data" downloads a backup. The largest test has 1,000 agents and 31,000 rows.
 - **A backup with namesakes opens,** and so does saved data. A paste that uses their name is refused until one of them is renamed.
 
@@ -89,7 +94,7 @@ Reading an outline and giving its people their ids, reading the form for tiers, 
 - A statement shows every name and sum whole. A long name wraps there, in the outline, and in the list of who gains and loses.
 - A team is listed in the order its people were added, wherever they're dropped.
 - New rates hold from the month on screen until the next change of rates.
-- Nobody can be removed who has activity, or a team on any date.
+- Nobody can be removed who has activity, a team on any date, or a nonzero sum in a recorded pay run or a cleared month. Renaming someone renames them in old pay runs too.
 - A change is made only to the book that's on the screen. If another tab has just saved, the screen catches up, and the change has to be confirmed again. A person's form has to be opened again if another tab has edited them.
 
 ## The code
