@@ -30,6 +30,16 @@ pub fn chidis_book(sales: Str) -> Book {
   Book { network }.with_entries(activity.read_pasted(sales, network).entries)
 }
 
+// In March these pay Ada ₦5,600, Emeka ₦3,200 and Chidi ₦2,200. In April they pay Ada ₦800 and
+// Emeka ₦400.
+pub const march_and_april = """
+  5/3/2027,Ada,3000000,10000
+  10/3/2027,Emeka,4000000,8000
+  20/3/2027,Ada,1000000,4000
+  6/4/2027,Ada,1000000,2000
+  7/4/2027,Emeka,500000,1000
+  """
+
 pub const ikeja = "Chukwuemeka Nwachukwu Global Enterprises Ikeja"
 pub const yaba = "Chukwuemeka Nwachukwu Global Enterprises Yaba"
 

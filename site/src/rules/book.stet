@@ -1,7 +1,9 @@
-// All that the operations lead keeps: the network, its activity, and the rates for each month.
+// All that the operations lead keeps: the network, its activity, the rates for each month, and what
+// has been paid.
 import json { Json }
 import time { Date, YearMonth }
 import ./network { Move, Network, Refusal }
+import ./pay_run { Payroll }
 import ./payout { Entry, Payout }
 import ./person { Id }
 import ./plan { Plan }
@@ -13,9 +15,15 @@ pub data Book {
   entries: List<Entry> = [],
   plans: Map<YearMonth, Plan> = Map(),
   is_sample: Bool = false,
-} where entries.all(entry => network.people.has(entry.agent))
+  payroll: Payroll = Payroll {},
+} where entries.all(entry => network.people.has(entry.agent)) and knows_payees(network, payroll)
 
 pub Book is Json
+
+// An id that's free is given to someone new, who must not come into another's pay or debt.
+fn knows_payees(network: Network, payroll: Payroll) -> Bool {
+  payroll.runs.all(run => run.payees().all(payee => network.knows(payee)))
+}
 
 pub const empty = Book { network: network.empty }
 
@@ -82,10 +90,13 @@ pub fn Book.settle(self, month: YearMonth) -> Payout {
 }
 
 pub fn Book.with_network(self, take network: Network) -> Book {
-  claim succeeds == every entry in @entries { network.people.has(entry.agent) }
+  claim succeeds
+    == (knows_payees(network, @payroll)
+      and every entry in @entries { network.people.has(entry.agent) })
   claim if succeeds { identical(result, Book { ..self, network }) }
 
   if @entries.any(entry => not network.people.has(entry.agent)) { fail Refusal.unknown_person }
+  if not knows_payees(network, @payroll) { fail Refusal.unknown_person }
   Book { ..self, network }
 }
 
@@ -234,6 +245,8 @@ pub fn Book.without_person(self, id: Id) -> Book {
   if @entries.any(entry => entry.agent == id) {
     fail Refusal.has_activity(@network.person(id).name)
   }
+
+  if @payroll.has_sum_for(id) { fail Refusal.has_pay(@network.person(id).name) }
 
   @with_network(@network.without_person(id))
 }

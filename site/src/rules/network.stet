@@ -1,6 +1,6 @@
 // Everyone in the network. No change is accepted that would cut someone off from the company.
 import json { Json }
-import time { Date }
+import time { Date, YearMonth }
 import unicode
 import ./lines { People }
 import ./person { Id, Person, Transfer }
@@ -11,7 +11,9 @@ pub type Refusal =
   | loop_on(Date)
   | has_team(Text)
   | has_activity(Text)
+  | has_pay(Text)
   | no_choice
+  | out_of_turn(YearMonth)
   | book_changed
 
 pub data Move { person: Id, to: Id? }

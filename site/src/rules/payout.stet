@@ -42,6 +42,9 @@ pub fn Payout.rate(self, id: Id) -> Rate { @plan.rate(@volume(id)) }
 pub fn Payout.earned(self, id: Id) -> Int { total_of(@earnings, id) }
 pub fn Payout.fees(self) -> Int { @credits.sum(credit => Int(credit.entry.fee)) }
 
+// A payee of none is the company.
+pub fn Payout.share_of(self, payee: Id?) -> Int { @earned(payee else return @company) }
+
 spec fn counted_toward(id: Id, line: [Id], entry: Entry) -> Int {
   if line.has(id) { entry.amount } else { 0 }
 }

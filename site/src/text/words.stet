@@ -74,6 +74,8 @@ pub fn refusal(reason: Refusal) -> Text {
     :loop_on(from) => "That would put someone under their own team on {date(from)}."
     :has_team(name) => "{name} can’t be removed, since others report to them on some date."
     :has_activity(name) => "{name} can’t be removed while they have activity."
+    :has_pay(name) => "{name} can’t be removed, since they have figures in a closed month."
+    :out_of_turn(it) => "{month(it)} isn’t the next month to close."
     :no_choice => "Choose what to do with each month that already has rows."
     :book_changed => "Another tab has just changed the data. Look this over, and try again."
   }
