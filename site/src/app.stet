@@ -36,6 +36,8 @@ view Page() {
   var listener = shortcuts.Listener()
 
   fn press(key: KeyEvent) {
+    if desk.is_asking { return }
+
     chosen = @listener.press(key, commands) else return
     match chosen {
       :undo => preview.undo()

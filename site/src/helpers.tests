@@ -92,3 +92,36 @@ pub fn rows(tab: BrowserTab, table: Str) -> List<Text> {
   cells = tab.texts(css("{table} tbody td")).filter(cell => not cell.is_empty())
   cells.chunks(tab.count(css("{table} thead th"))).map(row => row.join(" | "))
 }
+
+// Opens Chidi's book at the statements for March 2027.
+pub fn open_at_march(sales: Str) -> BrowserTab {
+  tab = open_with(chidis_book(sales))
+  tab.type("Transfers start on", "2027-03-15")
+  tab.press("enter")
+  tab.click("Statements")
+  tab
+}
+
+// Closes the month that's on screen, and returns what was asked.
+pub fn close_month(tab: BrowserTab) -> ignorable Text {
+  tab.click("Statements")
+  tab.click(css(".pay-run header button"))
+  asked = tab.texts(css("dialog[open]")).join("")
+  tab.click("Close the month")
+  asked
+}
+
+pub fn pay_run_summary(tab: BrowserTab) -> Text { tab.texts(css(".pay-run hgroup p")).join("") }
+
+// Returns the rows of the pay run that have any sum but 0.
+pub fn payments(tab: BrowserTab) -> List<Text> {
+  tab.click("Statements")
+  rows(tab, ".payments").filter(row => not row.ends_with(" | ₦0.00".repeat(5)))
+}
+
+pub fn download_pay_run(tab: BrowserTab) -> List<Text> {
+  tab.click("Statements")
+  tab.click("Download")
+  tab.click("Pay run (CSV)")
+  (tab.downloads().last()?.text() else "").lines().map(line => copy line)
+}

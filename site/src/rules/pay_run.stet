@@ -49,6 +49,11 @@ pub fn PayRun.carried(self, id: Id) -> Int {
   max(-@balance(id), 0)
 }
 
+// Returns the payments of those who are paid anything.
+pub fn PayRun.payments(self, people: [Id]) -> List<Int> {
+  people.map(id => @payment(id)).filter(kobo => kobo > 0)
+}
+
 // Returns what it counted for that month, as earnings or as a correction.
 pub fn PayRun.counted(self, month: YearMonth, payee: Id?) -> Int {
   (if @month == month { @earned(payee) } else { 0 })

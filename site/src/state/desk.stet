@@ -4,6 +4,7 @@ import router
 import storage
 import time { Date, YearMonth }
 import extra/undo
+import widgets/dialog
 import widgets/toasts
 import ../rules/book { Book }
 import ../rules/network { Refusal }
@@ -34,6 +35,7 @@ pub var day = opening_day(@ledger)
 pub live month = @day.year_month()
 
 pub live payout = @ledger.settle(@month)
+pub live is_closed = @ledger.payroll.is_closed(@month)
 
 var chosen: Id? = none
 
@@ -68,6 +70,19 @@ pub fn attempt(revise: pure fn(Book) -> Book fails Refusal, done: Str) -> ignora
 
   if not @has_failed { toasts.show(done, kind: :success) }
   true
+}
+
+pub var is_asking = false
+
+// A yes counts only for the book that was asked about.
+pub fn confirm(title: Str, detail: Str, accept: Str) -> Bool {
+  shown = copy @ledger
+  @is_asking = true
+  on_exit(() => @is_asking = false)
+  if not await dialog.confirm(title, detail: detail, accept: accept) { return false }
+
+  if @ledger != shown { toasts.show(words.refusal(:book_changed), kind: :error) }
+  @ledger == shown
 }
 
 // The slot's `set` would erase what another tab has saved since a save failed in this one.

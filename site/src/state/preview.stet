@@ -5,7 +5,9 @@
 import time { Date }
 import widgets/toasts
 import ../rules/book { Book }
+import ../rules/closing
 import ../rules/network as networks { Move, Network, Refusal }
+import ../rules/pay_run as pay_runs { PayRun }
 import ../rules/person { Id }
 import ../rules/trial
 import ../text/words
@@ -33,6 +35,15 @@ pub live payout = if @outcome is some(:allowed(proposed)) {
 } else {
   desk.payout
 }
+
+// A draft follows the preview, but a recorded pay run doesn't. Later months have neither.
+pub live pay_run: PayRun? = if desk.is_closed {
+  desk.ledger.payroll.run_for(desk.month)
+} else {
+  closing.draft(Book { ..desk.ledger, network: @network }, desk.month)
+}
+
+pub live is_draft = @pay_run is not none and not desk.is_closed
 
 pub live can_confirm = @network != desk.ledger.network
 

@@ -2,13 +2,18 @@
 import csv
 import ../rules/money { Rate, whole }
 import ../rules/network { Network }
+import ../rules/pay_run { PayRun }
 import ../rules/payout { Payout }
 import ../rules/statement { Item }
 
 const company = "The company"
 
-// Kobo and rates are both hundredths, and a spreadsheet wants them with no sign or commas.
-fn number(hundredths: Int) -> Text { "{hundredths / 100}.{(hundredths % 100).zero_pad(2)}" }
+// Kobo and rates are both hundredths, and a spreadsheet wants them with no symbol or commas.
+fn number(hundredths: Int) -> Text {
+  sign = if hundredths < 0 { "-" } else { "" }
+  size = hundredths.abs()
+  "{sign}{size / 100}.{(size % 100).zero_pad(2)}"
+}
 
 // Excel needs the byte-order mark to read names with accents.
 fn finish(take out: csv.Writer) -> Text { "\u{feff}{out.take_text()}" }
@@ -29,6 +34,25 @@ pub fn totals(network: Network, paid: Payout) -> Text {
   }
 
   out.write_row([company, "", "", "", "", number(paid.company)])
+  finish(out)
+}
+
+pub fn payments(network: Network, run: PayRun) -> Text {
+  var out = csv.Writer.for_people(',')
+  out.write_row([
+    "Name",
+    "Earned",
+    "Corrections",
+    "Debt brought forward",
+    "Payment",
+    "Debt carried forward",
+  ])
+  for id, member in network.people {
+    figures = [run.earned(id), run.corrected(id), run.brought(id), run.payment(id), run.carried(id)]
+    out.write_row([member.name] + figures.map(number))
+  }
+
+  out.write_row([company, number(run.earned(none)), number(run.corrected(none)), "", "", ""])
   finish(out)
 }
 

@@ -25,4 +25,5 @@ test "the statements have every item of every payee" {
 
 test "a sum keeps every kobo" {
   expect [0, 5, 50, 123_456_701].map(number) == ["0.00", "0.05", "0.50", "1234567.01"]
+  expect [-2, -100, -120_050].map(number) == ["-0.02", "-1.00", "-1200.50"]
 }

@@ -65,6 +65,15 @@ pub fn supervisor(network: Network, id: Id?) -> Text {
   if id is some(known) { network.person(known).name } else { "the company" }
 }
 
+pub fn pay_run_title(is_draft: Bool) -> Str {
+  if is_draft { "Draft pay run" } else { "Pay run" }
+}
+
+// Says why an open month has no draft.
+pub fn not_next(next: YearMonth?) -> Text {
+  "{month(next else return "There’s no month to close yet.")} has to close first."
+}
+
 pub fn refusal(reason: Refusal) -> Text {
   match reason {
     :name_taken(name) =>

@@ -1,4 +1,5 @@
-// What everyone earned this month. Each row opens that person's statement.
+// The month's pay run, and what everyone earns in it as things stand. Each row opens that person's
+// statement.
 import browser
 import fields
 import icons { Icon }
@@ -10,6 +11,7 @@ import ../state/preview
 import ../text/downloads
 import ../text/words
 import ./parts { Face, Gain, RateChange, figure_column }
+import ./pay_run_card { PayRunCard }
 import ./statement_dialog
 
 data Row {
@@ -55,7 +57,9 @@ pub view StatementsScreen() {
   live columns = columns_for(preview.can_confirm)
   live table = data_table.table(@rows, row => "{row.id}", @columns, default_sort: "-earned")
 
+  <PayRunCard/>
   <div class="card panel">
+    <h2>"Earnings as they now stand"</h2>
     <DataTable
       table={@table}
       label="Statements"
@@ -77,16 +81,27 @@ pub view StatementsScreen() {
           >
             "Every statement (CSV)"
           </menus.MenuItem>
+          <menus.MenuItem disabled={preview.pay_run is none} on.click={download_pay_run()}>
+            "Pay run (CSV)"
+          </menus.MenuItem>
         </menus.Menu>
       }
     </DataTable>
   </div>
 }
 
-// A preview's file is named as one, so that it isn't paid out by mistake.
+// The file of a preview or a draft is named as one, so that it isn't paid out by mistake.
+live preview_suffix = if preview.can_confirm { "-preview" } else { "" }
+
 fn download(kind: Str, text: Str) {
-  suffix = if preview.can_confirm { "-preview" } else { "" }
-  Files.download(File([text], "{kind}-{desk.month}{suffix}.csv"))
+  Files.download(File([text], "{kind}-{desk.month}{@preview_suffix}.csv"))
+}
+
+fn download_pay_run() {
+  run = preview.pay_run else return
+  suffix = if preview.is_draft { "-draft{@preview_suffix}" } else { "" }
+  text = downloads.payments(desk.ledger.network, run)
+  Files.download(File([text], "pay-run-{run.month}{suffix}.csv"))
 }
 
 view Cell(row: Row, field: Str) {

@@ -10,6 +10,8 @@ h2 { min-width: 12.2rem; margin: 0; font-family: var(--font-heading); font-size:
 .fees { margin: 0.15rem 0 0; color: var(--muted-foreground) }
 .fees strong { font-size: 1.1rem; color: var(--foreground) }
 
+.closed { margin-inline-start: 0.6rem }
+
 .slices { display: flex; gap: 2px; height: 0.8rem; overflow: hidden; border-radius: 0.4rem }
 .slices:empty { background: var(--accent) }
 .slices span { background: var(--role); transition: width 0.3s }

@@ -28,7 +28,12 @@ pub view Summary() {
           <Icon name={icons.chevron_right}/>
         </button>
       </div>
-      <p class="fees"><strong>{words.naira(@fees)}</strong>" in fees"</p>
+      <p class="fees">
+        <strong>{words.naira(@fees)}</strong>" in fees"
+        if desk.is_closed {
+          <span class="badge closed"><Icon name={icons.lock}/>"Closed"</span>
+        }
+      </p>
     </div>
     <div>
       <div class="slices" aria-hidden="true">
