@@ -38,22 +38,20 @@ pub fn totals(network: Network, paid: Payout) -> Text {
 }
 
 pub fn payments(network: Network, run: PayRun) -> Text {
-  var out = csv.Writer.for_people(',')
-  out.write_row([
-    "Name",
-    "Earned",
-    "Corrections",
-    "Debt brought forward",
-    "Payment",
-    "Debt carried forward",
-  ])
+  var text = "\u{feff}Name,Earned,Corrections,Debt brought forward,Payment,Debt carried forward\r\n"
   for id, member in network.people {
     figures = [run.earned(id), run.corrected(id), run.brought(id), run.payment(id), run.carried(id)]
-    out.write_row([member.name] + figures.map(number))
+    text.add("{name_cell(member.name)},{figures.map(number).join(",")}\r\n")
   }
 
-  out.write_row([company, number(run.earned(none)), number(run.corrected(none)), "", "", ""])
-  finish(out)
+  "{text}{company},{number(run.earned(none))},{number(run.corrected(none))},,,\r\n"
+}
+
+// A Writer puts quotes around every cell of a row that has a minus, so it's given just the name.
+fn name_cell(name: Str) -> Text {
+  var out = csv.Writer.for_people(',')
+  out.write_row([name])
+  out.take_text().strip_suffix("\r\n") else panic("a row has a line ending")
 }
 
 pub fn statements(network: Network, paid: Payout) -> Text {

@@ -1,5 +1,6 @@
-import ../rules/helpers { ada, moved, sani, small_month, small_network, small_plan }
+import ../rules/helpers { ada, march, moved, sani, small_month, small_network, small_plan }
 import ../rules/payout
+import ../rules/person { Person }
 
 // Ada joins Sani on the 10th, and outranks him. So he has an item that earns nothing.
 test "the statements have every item of every payee" {
@@ -26,4 +27,13 @@ test "the statements have every item of every payee" {
 test "a sum keeps every kobo" {
   expect [0, 5, 50, 123_456_701].map(number) == ["0.00", "0.05", "0.50", "1234567.01"]
   expect [-2, -100, -120_050].map(number) == ["-0.02", "-1.00", "-1200.50"]
+}
+
+test "a name in a pay run can't run as a formula, or move its sums to other columns" {
+  (name, cell) = each(("Obi, Ada", "Obi, Ada"), (`Ada "Two"`, `Ada "Two"`), ("=1+1", "'=1+1"))
+  members = network.empty.with_details(none, Person { name, role: :agent })
+  run = PayRun { month: march(1).year_month(), earnings: Map(), corrections: [], debts: Map() }
+  text = payments(members, run)
+  expect text.starts_with("\u{feff}")
+  expect csv.rows(text.lines()[1], ',') == [[cell, "0.00", "0.00", "0.00", "0.00", "0.00"]]
 }
