@@ -11,6 +11,7 @@ import ./state/desk
 import ./state/preview
 import ./state/screens { Screen }
 import ./views/activity_screen { ActivityScreen }
+import ./views/correction_dialog { CorrectionDialog }
 import ./views/data_dialog { DataDialog, StorageProblems }
 import ./views/network_screen { NetworkScreen }
 import ./views/paste_dialog { PasteDialog }
@@ -65,6 +66,7 @@ view Page() {
     <RosterDialog/>
     <PersonDialog/>
     <StatementDialog/>
+    <CorrectionDialog/>
     <dialog.ConfirmDialog/>
     <toasts.ToastList/>
     <tooltips.Tooltips/>

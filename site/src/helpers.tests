@@ -10,6 +10,7 @@
 import json
 import test_tabs { BrowserTab, css, open_blank_tab }
 import ./rules/book { Book }
+import ./rules/closing
 import ./rules/helpers { bayo, march, moved, sade, small_month, small_network, small_plan }
 import ./rules/payout { Entry }
 import ./rules/plan { Plan, Tier }
@@ -125,3 +126,35 @@ pub fn download_pay_run(tab: BrowserTab) -> List<Text> {
   tab.click("Pay run (CSV)")
   (tab.downloads().last()?.text() else "").lines().map(line => copy line)
 }
+
+pub fn with_march_closed() -> BrowserTab {
+  tab = open_with(closing.close(chidis_book(march_and_april), march(1).year_month()))
+  tab.click("Previous month")
+  tab
+}
+
+pub fn move_ada_to_dayo(tab: BrowserTab) {
+  tab.click("Network")
+  transfer(tab, "Ada", "Dayo", 16)
+  tab.click("Confirm transfer")
+}
+
+// It's April's, if that move was made once March had closed.
+pub const run_after_adas_move: List<Text> = [
+  "Name,Earned,Corrections,Debt brought forward,Payment,Debt carried forward",
+  "Chidi,0.00,-1200.00,0.00,0.00,1200.00",
+  "Bayo,0.00,0.00,0.00,0.00,0.00",
+  "Ada,800.00,0.00,0.00,800.00,0.00",
+  "Dayo,0.00,1200.00,0.00,1200.00,0.00",
+  "Emeka,400.00,0.00,0.00,400.00,0.00",
+  "The company,1800.00,0.00,,,",
+]
+
+pub fn paste_rows(tab: BrowserTab, text: Str) {
+  tab.click("Activity")
+  tab.click("Paste activity")
+  tab.type("Rows", text)
+}
+
+// Returns the question about closed months, and then who gains and loses.
+pub fn asked(tab: BrowserTab) -> List<Text> { tab.texts(css(".correction :is(h2, li)")) }

@@ -7,7 +7,8 @@ import extra/undo
 import widgets/dialog
 import widgets/toasts
 import ../rules/book { Book }
-import ../rules/network { Refusal }
+import ../rules/closing { NetGain }
+import ../rules/network { Network, Refusal }
 import ../rules/person { Id }
 import ../sample
 import ../text/words
@@ -45,40 +46,70 @@ pub live selected = if @chosen is some(id) and @ledger.network.people.has(id) {
   none
 }
 
-// Saves a change to the book. A change that's refused leaves it as it was.
+// Saves a change to the book, after asking if it alters a closed month. It returns false if that's
+// declined. A change that's declined or refused leaves the book as it was.
 //
 // What was previewed or warned of is true only of the book on the screen. So if another tab has
 // just saved, the change is refused, and the screen catches up.
-pub fn change(revise: pure fn(Book) -> Book fails Refusal) {
+pub fn change(revise: pure fn(Book) -> Book fails Refusal) -> Bool {
   shown = copy @ledger
   @saved.read_again()
-  before = @saved.change(it => {
+  if @ledger != shown { fail Refusal.book_changed }
+
+  revised = revise(shown)
+  if not await allows_corrections(shown, revised) { return false }
+
+  @saved.read_again()
+  @saved.change(it => {
     if it != shown { fail Refusal.book_changed }
-    revised = revise(it)
-    replace(edit it, revised)
+    it = copy revised
   })
 
-  if before != @saved.value { @history.record(Step { kept: before, day: @day }) }
+  if shown != revised { @history.record(Step { kept: shown, day: @day }) }
+  true
 }
 
 // Makes a change, and says either that it's done or why it was refused.
 pub fn attempt(revise: pure fn(Book) -> Book fails Refusal, done: Str) -> ignorable Bool {
-  change(revise) catch reason {
+  is_saved = await change(revise) catch reason {
     toasts.show(words.refusal(reason), kind: :error)
     return false
   }
 
-  if not @has_failed { toasts.show(done, kind: :success) }
-  true
+  if is_saved and not @has_failed { toasts.show(done, kind: :success) }
+  is_saved
 }
 
-pub var is_asking = false
+pub data Question { months: List<YearMonth>, gains: List<NetGain>, network: Network }
+
+pub var question: Question? = none
+var is_allowed = false
+var is_confirming = false
+
+pub live is_asking = @question is not none or @is_confirming
+
+pub fn answer(is_yes: Bool) { (@question, @is_allowed) = (none, is_yes) }
+
+fn allows_corrections(before: Book, after: Book) -> Bool {
+  corrections = closing.differences(before, after)
+  if corrections.is_empty() { return true }
+
+  @question = Question {
+    months: corrections.map(it => it.month),
+    gains: closing.net_gains(closing.payees(after), corrections),
+    network: after.network,
+  }
+
+  on_exit(() => @question = none)
+  await until @question is none
+  @is_allowed
+}
 
 // A yes counts only for the book that was asked about.
 pub fn confirm(title: Str, detail: Str, accept: Str) -> Bool {
   shown = copy @ledger
-  @is_asking = true
-  on_exit(() => @is_asking = false)
+  @is_confirming = true
+  on_exit(() => @is_confirming = false)
   if not await dialog.confirm(title, detail: detail, accept: accept) { return false }
 
   if @ledger != shown { toasts.show(words.refusal(:book_changed), kind: :error) }

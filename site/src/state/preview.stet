@@ -88,5 +88,5 @@ pub fn redo() {
 pub fn confirm() {
   (agreed, from) = (copy @moves, desk.day)
   done = "Saved {agreed.size.with_noun("transfer", "transfers")} from {words.date(from)}."
-  if desk.attempt(it => it.with_moves(agreed, from), done) { discard() }
+  if await desk.attempt(it => it.with_moves(agreed, from), done) { discard() }
 }

@@ -77,7 +77,9 @@ pub view ActivityScreen() {
         }
       }
       view buttons() {
-        <button disabled={@rows.is_empty()} on.click={clear_month()}>"Clear the month"</button>
+        <button disabled={@rows.is_empty()} on.click={await clear_month()}>
+          "Clear the month"
+        </button>
         <button class="primary" on.click={paste_dialog.open()}>
           <Icon name={icons.clipboard_paste}/>"Paste activity"
         </button>
@@ -100,7 +102,7 @@ view FeeDialog(entry: Entry, on.close) {
       </hgroup>
       <Ladder network={preview.network} line={credit.line} split={credit.split}/>
       <footer class="row">
-        <button class="ghost danger" on.click={if remove(entry) { on.close() }}>
+        <button class="ghost danger" on.click={if await remove(entry) { on.close() }}>
           "Remove this row"
         </button>
         <button class="primary end" autofocus on.click={on.close()}>"Close"</button>
@@ -110,12 +112,12 @@ view FeeDialog(entry: Entry, on.close) {
 }
 
 fn remove(entry: Entry) -> Bool {
-  desk.attempt(book => book.without_entry(entry), "Removed the row.")
+  await desk.attempt(book => book.without_entry(entry), "Removed the row.")
 }
 
 fn clear_month() {
   month = desk.month
-  desk.attempt(
+  await desk.attempt(
     book => book.without_months([month]),
     "Cleared {words.month(month)}. Undo brings it back.",
   )

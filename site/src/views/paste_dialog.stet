@@ -50,7 +50,7 @@ view PasteForm() {
   live is_ready =
     @is_read and @months.all(month => desk.ledger.choice_for(month, @choices) is not none)
 
-  <form class="panel" on.submit={if @is_ready { save(@reading.entries) }}>
+  <form class="panel" on.submit={if @is_ready { await save(@reading.entries) }}>
     <h2>"Paste a month’s activity"</h2>
     <p class="muted">
       "Copy four columns from a spreadsheet: date, agent, amount and fee. A row can be one transaction or a day’s total. With a header row, the columns can be in any order."
@@ -138,7 +138,7 @@ fn save(entries: List<Entry>) {
   chosen = copy @choices
   saving = desk.ledger.rows_to_save(entries, chosen)
   done = "Saved {saving.size.with_noun("row", "rows")} of activity."
-  if not desk.attempt(it => it.with_paste(entries, chosen), done) { return }
+  if not await desk.attempt(it => it.with_paste(entries, chosen), done) { return }
 
   months = book.months_of(saving)
   if not months.has(desk.month) and months.last() is some(latest) {

@@ -63,7 +63,7 @@ fn ask_to_close() {
     "{who_is_paid(run)} Its pay run won’t change after this, and corrections will go through later ones.",
     "Close the month",
   ) {
-    desk.attempt(book => closing.close(book, month), "Closed {words.month(month)}.")
+    await desk.attempt(book => closing.close(book, month), "Closed {words.month(month)}.")
   }
 }
 

@@ -65,12 +65,14 @@ view PersonForm(id: Id?, member: Person) {
     }
 
     edited = id
-    desk.change(
+    is_saved = await desk.change(
       book => book.with_network(book.network.with_details(edited, details))
     ) catch reason {
       @problem = words.refusal(reason)
       return
     }
+
+    if not is_saved { return }
 
     desk.select(desk.ledger.network.ids_by_name().get(network.name_key(details.name)))
     @subject = none
@@ -79,16 +81,18 @@ view PersonForm(id: Id?, member: Person) {
   fn remove(leaver: Id) {
     if @is_stale { return }
 
-    desk.change(book => book.without_person(leaver)) catch reason {
+    is_removed = await desk.change(book => book.without_person(leaver)) catch reason {
       @problem = words.refusal(reason)
       return
     }
+
+    if not is_removed { return }
 
     preview.forget(leaver)
     @subject = none
   }
 
-  <form class="panel" on.submit={save()}>
+  <form class="panel" on.submit={await save()}>
     <h2>
       if id is none { "Add a person" } else { "Edit {member.name}" }
     </h2>
@@ -127,7 +131,7 @@ view PersonForm(id: Id?, member: Person) {
     }
     <footer class="row">
       if id is some(known) {
-        <button type="button" class="ghost danger" on.click={remove(known)}>"Remove"</button>
+        <button type="button" class="ghost danger" on.click={await remove(known)}>"Remove"</button>
       }
       <button type="button" class="end" on.click={@subject = none}>"Cancel"</button>
       <button class="primary" disabled={unicode.trim(@name).is_empty()}>"Save"</button>

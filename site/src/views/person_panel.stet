@@ -113,7 +113,7 @@ view Supervisors(id: Id) {
           <button
             class="link"
             aria-label="Cancel the transfer on {words.date(transfer.from)}"
-            on.click={cancel(id, transfer.from)}
+            on.click={await cancel(id, transfer.from)}
           >
             "Cancel"
           </button>
@@ -131,5 +131,5 @@ view Supervisors(id: Id) {
 
 fn cancel(id: Id, from: Date) {
   done = "Canceled the transfer on {words.date(from)}."
-  desk.attempt(book => book.with_network(book.network.without_transfer(id, from)), done)
+  await desk.attempt(book => book.with_network(book.network.without_transfer(id, from)), done)
 }

@@ -29,7 +29,7 @@ pub view PreviewPanel() {
       for move in preview.moves key move.person { <ProposedMove move={move}/> }
     </ul>
     <div class="row">
-      <button class="primary" disabled={not preview.can_confirm} on.click={preview.confirm()}>
+      <button class="primary" disabled={not preview.can_confirm} on.click={await preview.confirm()}>
         if preview.moves.size == 1 { "Confirm transfer" } else { "Confirm transfers" }
       </button>
       <button on.click={preview.discard()}>"Discard"</button>

@@ -25,7 +25,7 @@ fn change_rows(revise: fn(edit List<Typed>)) {
 fn save() {
   :valid(new_plan) = copy @reading else return
   from = desk.month
-  if desk.attempt(
+  if await desk.attempt(
     book => book.with_plan(from, new_plan),
     "Saved the rates from {words.month(from)}.",
   ) {
@@ -58,7 +58,7 @@ pub view RatesScreen() {
 }
 
 view TierForm(is_changed: Bool) {
-  <form class="tiers" on.submit={if is_changed { save() }}>
+  <form class="tiers" on.submit={if is_changed { await save() }}>
     <h2>"Rates"</h2>
     <p class="muted">
       "{reach(desk.ledger.next_plan_after(desk.month))} A rate is a share of the fee, and applies to the whole month."

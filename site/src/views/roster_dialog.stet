@@ -36,7 +36,7 @@ view RosterForm() {
   live reading = roster.read_pasted(@pasted, desk.ledger.network)
   live is_ready = @reading.problems.is_empty() and not @reading.people.is_empty()
 
-  <form class="panel" on.submit={if @is_ready { save(@reading.people) }}>
+  <form class="panel" on.submit={if @is_ready { await save(@reading.people) }}>
     <h2>"Paste an outline"</h2>
     <p class="muted">
       "Put each person on a line, indented under their supervisor, with their place after a comma. To add to a team, begin with its supervisor’s name."
@@ -73,7 +73,7 @@ fn count_by_role(people: People) -> Text {
 }
 
 fn save(added: People) {
-  is_saved = desk.attempt(
+  is_saved = await desk.attempt(
     book => book.with_network(book.network.with_people(added)),
     "Added them to the network.",
   )
