@@ -51,14 +51,20 @@ fn read_activity(tab: BrowserTab) -> List<Reading> {
 
 fn read_statements(tab: BrowserTab) -> List<Reading> {
   tab.click(role(:tab, "Statements"))
-  var found = texts_of(tab, [".payees td:nth-child(4)", ".payees .rate-badge", ".payees td strong"])
+  var found = texts_of(tab, [
+    ".payees td:nth-child(4)",
+    ".payees .rate-badge",
+    ".payees td strong",
+    ".pay-run hgroup",
+    ".payments td",
+  ])
   for button in ["Statement for Sade", "The company’s statement"] {
     tab.click(button)
-    found += texts_of(tab, [".statement :is(hgroup, dd)", ".items td"])
+    found += texts_of(tab, [".statement :is(hgroup, dd, .payslip)", ".items td"])
     tab.click("Close")
   }
 
-  for file in ["Everyone’s total (CSV)", "Every statement (CSV)"] {
+  for file in ["Everyone’s total (CSV)", "Every statement (CSV)", "Pay run (CSV)"] {
     tab.click("Download")
     tab.click(file)
     found.push(Reading { place: file, figures: [tab.downloads().last()?.text() else ""] })

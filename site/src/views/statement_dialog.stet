@@ -13,6 +13,8 @@ import ../state/desk
 import ../state/preview
 import ../text/words
 import ./parts { Gain }
+import ./payslip { Payslip }
+import ./summary { ClosedMark }
 
 pub type Payee = person(Id) | company
 
@@ -25,7 +27,7 @@ pub view StatementDialog() {
 
   <dialog.Dialog class="statement" aria-label="Statement" on.close={@payee = none}>
     <div class="panel" tabindex="-1" autofocus>
-      <h3>"Commission statement, {words.month(desk.month)}"</h3>
+      <h3>"Commission statement, {words.month(desk.month)}"<ClosedMark/></h3>
       match whose {
         :person(id) => <PersonStatement id={id}/>
         :company => <CompanyStatement/>
@@ -55,6 +57,7 @@ view PersonStatement(id: Id) {
     <div><dt>"Rate"</dt><dd>{words.percent(paid.rate(id))}</dd></div>
     <div class="due"><dt>"Earned"</dt><dd>{words.naira(paid.earned(id))}</dd></div>
   </dl>
+  <Payslip payee={id}/>
   <Items items={statement.for_person(paid, id)} rate={paid.rate(id)} owner={id}/>
 }
 
@@ -68,6 +71,7 @@ view CompanyStatement() {
     <div><dt>"Paid to the network"</dt><dd>{words.naira(paid.earnings.values().sum())}</dd></div>
     <div class="due"><dt>"Kept"</dt><dd>{words.naira(paid.company)}</dd></div>
   </dl>
+  <Payslip payee={none}/>
   <Items items={statement.for_company(paid)} rate={whole} owner={none}/>
 }
 

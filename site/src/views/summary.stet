@@ -30,9 +30,7 @@ pub view Summary() {
       </div>
       <p class="fees">
         <strong>{words.naira(@fees)}</strong>" in fees"
-        if desk.is_closed {
-          <span class="badge closed"><Icon name={icons.lock}/>"Closed"</span>
-        }
+        <ClosedMark/>
       </p>
     </div>
     <div>
@@ -48,4 +46,10 @@ pub view Summary() {
       </dl>
     </div>
   </section>
+}
+
+pub view ClosedMark() {
+  if desk.is_closed {
+    <span class="badge closed"><Icon name={icons.lock}/>"Closed"</span>
+  }
 }
