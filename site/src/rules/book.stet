@@ -2,6 +2,7 @@
 // has been paid.
 import json { Json }
 import time { Date, YearMonth }
+import ./cleared { Cleared }
 import ./network { Move, Network, Refusal }
 import ./pay_run { Payroll }
 import ./payout { Entry, Payout }
@@ -16,13 +17,19 @@ pub data Book {
   plans: Map<YearMonth, Plan> = Map(),
   is_sample: Bool = false,
   payroll: Payroll = Payroll {},
-} where entries.all(entry => network.people.has(entry.agent)) and knows_payees(network, payroll)
+  cleared: Map<YearMonth, Cleared> = Map(),
+}
+  where entries.all(entry => network.people.has(entry.agent))
+    and knows_payees(network, payroll, cleared)
+    and cleared.all((month, _) => payroll.is_closed(month))
+    and (cleared.is_empty() or entries.all(entry => not cleared.has(entry.date.year_month())))
 
 pub Book is Json
 
 // An id that's free is given to someone new, who must not come into another's pay or debt.
-fn knows_payees(network: Network, payroll: Payroll) -> Bool {
+fn knows_payees(network: Network, payroll: Payroll, cleared: Map<YearMonth, Cleared>) -> Bool {
   payroll.runs.all(run => run.payees().all(payee => network.knows(payee)))
+    and cleared.all((_, kept) => kept.people().all(id => network.people.has(id)))
 }
 
 pub const empty = Book { network: network.empty }
@@ -83,20 +90,26 @@ pub fn Book.next_plan_after(self, month: YearMonth) -> YearMonth? {
 pub fn Book.settle(self, month: YearMonth) -> Payout {
   // A month pays for all of its own rows and no others, by the tiers that are in force for it.
   claim result.credits.map(credit => credit.entry) == rows_in(@entries, month)
-  claim is_in_force(result.plan, @plans, month)
-  claim payout.is_settled(result, @network)
 
+  // One that was cleared has no rows, and pays just what it did then.
+  claim if @cleared.get(month) is some(kept) {
+    result == kept.payout()
+  } else {
+    is_in_force(result.plan, @plans, month) and payout.is_settled(result, @network)
+  }
+
+  if @cleared.get(month) is some(kept) { return kept.payout() }
   payout.settle(@network, @plan_for(month), @entries_in(month))
 }
 
 pub fn Book.with_network(self, take network: Network) -> Book {
   claim succeeds
-    == (knows_payees(network, @payroll)
+    == (knows_payees(network, @payroll, @cleared)
       and every entry in @entries { network.people.has(entry.agent) })
   claim if succeeds { identical(result, Book { ..self, network }) }
 
   if @entries.any(entry => not network.people.has(entry.agent)) { fail Refusal.unknown_person }
-  if not knows_payees(network, @payroll) { fail Refusal.unknown_person }
+  if not knows_payees(network, @payroll, @cleared) { fail Refusal.unknown_person }
   Book { ..self, network }
 }
 
@@ -134,13 +147,17 @@ pub fn Book.with_plan(self, from: YearMonth, take plan: Plan) -> Book {
 }
 
 pub fn Book.with_entries(self, added: [Entry]) -> Book {
-  claim succeeds == every entry in added { @network.people.has(entry.agent) }
+  claim succeeds == every entry in added {
+    @network.people.has(entry.agent) and not @cleared.has(entry.date.year_month())
+  }
+
   claim if succeeds {
     is_permutation(result.entries, @entries + added)
       and identical(result, Book { ..self, entries: result.entries })
   }
 
   if added.any(entry => not @network.people.has(entry.agent)) { fail Refusal.unknown_person }
+  if added.any(entry => @cleared.has(entry.date.year_month())) { fail Refusal.month_cleared }
   Book { ..self, entries: (@entries + added).sorted_by(entry => entry.date) }
 }
 
@@ -166,16 +183,38 @@ pub fn Book.without_months(self, months: [YearMonth]) -> Book {
   Book { ..self, entries: @entries.filter(entry => not months.has(entry.date.year_month())) }
 }
 
+// A closed month keeps its earnings as they stand, so clearing it takes no money back.
+pub fn Book.with_month_cleared(self, month: YearMonth) -> Book {
+  emptied = @without_months([month])
+  if not @payroll.is_closed(month) { return emptied }
+
+  var months = @cleared
+  months[month] = cleared.keep(@settle(month))
+  Book { ..emptied, cleared: months }
+}
+
 // What a paste does to a month that already has rows.
 pub type Choice = replace | add | leave_alone
 pub type Choices = Map<YearMonth, Choice>
 
 // A month with no rows needs no choice. One that was made before it was emptied no longer counts.
+// But a cleared month can only be left alone, and that has to be chosen.
 pub fn Book.choice_for(self, month: YearMonth, choices: Choices) -> Choice? {
   claim result
-    == if rows_in(@entries, month).is_empty() { some(Choice.add) } else { choices.get(month) }
+    == if @cleared.has(month) {
+      if choices.get(month) == some(:leave_alone) { some(Choice.leave_alone) } else { none }
+    } else if rows_in(@entries, month).is_empty() {
+      some(Choice.add)
+    } else {
+      choices.get(month)
+    }
 
-  if @entries_in(month).is_empty() { some(:add) } else { choices.get(month) }
+  chosen = choices.get(month)
+  if @cleared.has(month) {
+    return if chosen == some(:leave_alone) { chosen } else { none }
+  }
+
+  if @entries_in(month).is_empty() { some(:add) } else { chosen }
 }
 
 pub fn Book.rows_to_save(self, pasted: [Entry], choices: Choices) -> List<Entry> {
@@ -246,7 +285,9 @@ pub fn Book.without_person(self, id: Id) -> Book {
     fail Refusal.has_activity(@network.person(id).name)
   }
 
-  if @payroll.has_sum_for(id) { fail Refusal.has_pay(@network.person(id).name) }
+  if @payroll.has_sum_for(id) or @cleared.any((_, kept) => kept.people().has(id)) {
+    fail Refusal.has_pay(@network.person(id).name)
+  }
 
   @with_network(@network.without_person(id))
 }

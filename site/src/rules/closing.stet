@@ -21,7 +21,9 @@ fn closed_among(saved: Book, months: [YearMonth]) -> List<YearMonth> {
 pub fn closed_months(saved: Book) -> List<YearMonth> {
   closed_among(
     saved,
-    book.months_of(saved.entries) + saved.payroll.runs.flat_map(run => run.months()),
+    book.months_of(saved.entries)
+      + saved.cleared.keys()
+      + saved.payroll.runs.flat_map(run => run.months()),
   )
 }
 

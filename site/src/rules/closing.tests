@@ -1,5 +1,7 @@
 import json
 import ../helpers { chidis_book, march_and_april }
+import ./book { Choice }
+import ./comparison
 import ./helpers as people { march }
 import ./network { Move }
 import ./payout
@@ -61,6 +63,54 @@ fn paid_and_reversed() -> Book {
 test "someone who has been paid can't be removed, even with no rows left" {
   expect paid_and_reversed().without_person(ada) fails Refusal.has_pay("Ada")
   expect paid_and_reversed().without_person(emeka) succeeds
+}
+
+test "clearing a closed month keeps its figures through later transfers and rates" {
+  kept = march_closed().with_month_cleared(in_march)
+  later = kept.with_moves([Move { person: ada, to: dayo }], march(1))
+    .with_plan(february, people.small_plan)
+  expect later.entries_in(in_march).is_empty()
+  expect (later.settle(in_march).fees(), later.settle(in_march).company) == (2_200_000, 1_100_000)
+  expect comparison.standing(later.settle(in_march), chidi)
+    == comparison.Standing { volume: 800_000_000, rate: 5_000, earned: 220_000 }
+  expect differences(march_closed(), later).is_empty()
+  expect draft(later, april)?.corrections == []
+  expect later.with_month_cleared(in_march) == later
+}
+
+test "clearing an open month keeps nothing, and it can be filled again" {
+  emptied = march_closed().with_month_cleared(april)
+  expect emptied.settle(april).fees() == 0
+  expect emptied.with_entries(march_closed().entries_in(april)) == march_closed()
+}
+
+test "a cleared month's pasted rows can only be dropped" {
+  kept = march_closed().with_month_cleared(in_march)
+  pasted = march_closed().entries_in(in_march)
+  expect kept.with_paste(pasted, Map.of([in_march], it => (it, Choice.leave_alone))) == kept
+  expect kept.with_paste(
+    pasted,
+    Map.of([in_march], it => (it, each(Choice.add, :replace))),
+  ) fails Refusal.no_choice
+  expect kept.with_entries(pasted) fails Refusal.month_cleared
+}
+
+test "someone can't be removed if a cleared month has their earnings or volume, though no pay run does" {
+  (amount, fee, is_removed) = each((0, 100, false), (100, 0, false), (0, 0, true))
+  late = payout.Entry { date: march(9), agent: emeka, amount, fee }
+  kept = paid_and_reversed().with_entries([late]).with_month_cleared(in_march)
+  if is_removed {
+    expect kept.without_person(emeka) succeeds
+  } else {
+    expect kept.without_person(emeka) fails Refusal.has_pay("Emeka")
+  }
+}
+
+test "a backup doesn't open if a month that's cleared in it is open, or has rows" {
+  text = json.encode(march_closed().with_month_cleared(in_march))
+  (sound, damaged) = each((`"2027-03":`, `"2027-05":`), ("2027-04-06", "2027-03-06"))
+  expect json.try_decode<Book>(text) is not none
+  expect json.try_decode<Book>(text.replace(sound, damaged)) is none
 }
 
 test "a backup doesn't open if its pay runs skip a month, drop a debt or pay a stranger" {

@@ -13,6 +13,7 @@ pub type Refusal =
   | has_activity(Text)
   | has_pay(Text)
   | no_choice
+  | month_cleared
   | out_of_turn(YearMonth)
   | book_changed
 

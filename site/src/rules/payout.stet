@@ -40,7 +40,9 @@ pub data Payout {
 pub fn Payout.volume(self, id: Id) -> Int { total_of(@volumes, id) }
 pub fn Payout.rate(self, id: Id) -> Rate { @plan.rate(@volume(id)) }
 pub fn Payout.earned(self, id: Id) -> Int { total_of(@earnings, id) }
-pub fn Payout.fees(self) -> Int { @credits.sum(credit => Int(credit.entry.fee)) }
+
+// A cleared month has no rows to add up, but the shares of any month come to its fees.
+pub fn Payout.fees(self) -> Int { @earnings.values().sum() + @company }
 
 // A payee of none is the company.
 pub fn Payout.share_of(self, payee: Id?) -> Int { @earned(payee else return @company) }

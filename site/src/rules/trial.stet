@@ -18,6 +18,7 @@ pub fn network_after(saved: Book, moves: [Move], from: Date) -> Network {
 pub fn of_network(saved: Book, shown: Network, month: YearMonth) -> Payout {
   claim if saved.with_network(shown) returns moved { result == moved.settle(month) }
 
+  if saved.cleared.has(month) { return saved.settle(month) }
   payout.settle(shown, saved.plan_for(month), saved.entries_in(month))
 }
 
@@ -27,5 +28,6 @@ pub fn of_plan(saved: Book, shown: Network, from: YearMonth, plan: Plan) -> Payo
     result == moved.with_plan(from, plan).settle(from)
   }
 
+  if saved.cleared.has(from) { return saved.settle(from) }
   payout.settle(shown, plan, saved.entries_in(from))
 }

@@ -86,6 +86,7 @@ pub fn refusal(reason: Refusal) -> Text {
     :has_pay(name) => "{name} can’t be removed, since they have figures in a closed month."
     :out_of_turn(it) => "{month(it)} isn’t the next month to close."
     :no_choice => "Choose what to do with each month that already has rows."
+    :month_cleared => "A closed month that was cleared takes no more rows."
     :book_changed => "Another tab has just changed the data. Look this over, and try again."
   }
 }
