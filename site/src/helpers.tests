@@ -158,3 +158,9 @@ pub fn paste_rows(tab: BrowserTab, text: Str) {
 
 // Returns the question about closed months, and then who gains and loses.
 pub fn asked(tab: BrowserTab) -> List<Text> { tab.texts(css(".correction :is(h2, li)")) }
+
+pub fn open_backup(tab: BrowserTab, contents: [u8]) {
+  tab.add_file("backup.json", "application/json", contents)
+  tab.click("Your data")
+  tab.type(css("dialog input[type=file]"), "backup.json")
+}

@@ -37,6 +37,7 @@ pub live month = @day.year_month()
 
 pub live payout = @ledger.settle(@month)
 pub live is_closed = @ledger.payroll.is_closed(@month)
+pub live is_cleared = @ledger.cleared.has(@month)
 
 var chosen: Id? = none
 
@@ -157,9 +158,11 @@ pub fn step_month(count: Int) { @day = @day.plus_months(count) else @day }
 
 pub fn middle_of(it: YearMonth) -> Date { it.first_day().with_day(15) }
 
-// The page opens in the middle of the latest month that has activity, or else today.
+// The page opens in the middle of the latest month that has activity or was cleared of it, or else
+// today.
 fn opening_day(opened: Book) -> Date {
-  if book.months_of(opened.entries).last() is some(latest) { return middle_of(latest) }
+  months = book.months_of(opened.entries) + opened.cleared.keys()
+  if months.max() is some(latest) { return middle_of(latest) }
 
   locale.local_date(Clock.now()) else time.date(Clock.now())
 }

@@ -54,12 +54,17 @@ fn name_cell(name: Str) -> Text {
   out.take_text().strip_suffix("\r\n") else panic("a row has a line ending")
 }
 
-pub fn statements(network: Network, paid: Payout) -> Text {
+pub fn statements(network: Network, paid: Payout, is_cleared: Bool = false) -> Text {
   var out = csv.Writer.for_people(',')
   out.write_row([
     "Paid to", "From", "First date", "Last date", "Volume", "Fees", "Rate (%)", "Paid below (%)",
     "Earned",
   ])
+  if is_cleared {
+    write_cleared(edit out, network, paid)
+    return finish(out)
+  }
+
   for id, member in network.people {
     write_items(edit out, network, member.name, paid.rate(id), statement.for_person(paid, id))
   }
@@ -74,4 +79,27 @@ fn write_items(edit out: csv.Writer, network: Network, payee: Str, rate: Rate, i
     names: List<Text> = [payee, network.person(item.agent).name, "{item.first}", "{item.last}"]
     out.write_row(names + figures)
   }
+}
+
+// One row takes the place of each payee's items, so the earnings still add up to the month's fees.
+fn write_cleared(edit out: csv.Writer, network: Network, paid: Payout) {
+  source = "Items cleared"
+  for id, member in network.people {
+    if paid.volume(id) == 0 and paid.earned(id) == 0 { continue }
+    (volume, rate, earned) =
+      (number(paid.volume(id)), number(paid.rate(id)), number(paid.earned(id)))
+    out.write_row([member.name, source, "", "", volume, "", rate, "", earned])
+  }
+
+  out.write_row([
+    company,
+    source,
+    "",
+    "",
+    "",
+    number(paid.fees()),
+    number(whole),
+    "",
+    number(paid.company),
+  ])
 }

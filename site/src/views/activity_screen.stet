@@ -54,12 +54,7 @@ pub view ActivityScreen() {
   live table = data_table.table(@rows, row => "{row.position}", @columns, default_sort: "date")
 
   <div class="card panel">
-    <DataTable
-      table={@table}
-      label="Activity"
-      class="activity"
-      empty="There’s no activity for {words.month(desk.month)} yet. Paste it from a spreadsheet."
-    >
+    <DataTable table={@table} label="Activity" class="activity" empty={why_empty()}>
       view cell(row, field) {
         match field {
           "date" => "{words.day(row.date)}"
@@ -87,6 +82,15 @@ pub view ActivityScreen() {
     </DataTable>
   </div>
   if @opened is some(entry) { <FeeDialog entry={entry} on.close={@opened = none}/> }
+}
+
+fn why_empty() -> Text {
+  month = words.month(desk.month)
+  if desk.is_cleared {
+    return "The rows of {month} were cleared. Its earnings stay as they were."
+  }
+
+  "There’s no activity for {month} yet. Paste it from a spreadsheet."
 }
 
 view FeeDialog(entry: Entry, on.close) {
@@ -117,8 +121,19 @@ fn remove(entry: Entry) -> Bool {
 
 fn clear_month() {
   month = desk.month
+  if desk.is_closed and not await confirm_clearing() { return }
+
   await desk.attempt(
-    book => book.without_months([month]),
+    book => book.with_month_cleared(month),
     "Cleared {words.month(month)}. Undo brings it back.",
+  )
+}
+
+fn confirm_clearing() -> Bool {
+  unsaved = if preview.can_confirm { ", without the preview" } else { "" }
+  await desk.confirm(
+    "Clear {words.month(desk.month)}, which is closed?",
+    "Its rows will go, and everyone’s earnings in it will stay for good as they stand now{unsaved}. No money is taken back, and corrections that are due will still come.",
+    "Clear its rows",
   )
 }

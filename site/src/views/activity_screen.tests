@@ -1,5 +1,8 @@
-import test_tabs { css }
-import ../helpers { open_with, rows, small_book }
+import test_tabs { BrowserTab, css, open_tab, role, wait }
+import ../helpers {
+  asked, close_month, download_pay_run, earnings, move_ada_to_dayo, open_at_march, open_backup,
+  open_with, paste_rows, row_of, rows, run_after_adas_move, small_book, transfer, with_march_closed,
+}
 import ../rules/helpers as people { ada, moved, small_network }
 
 with test_tabs
@@ -30,4 +33,117 @@ test "a month can be cleared" {
   tab.click("Activity")
   tab.click("Clear the month")
   expect tab.is_visible("There’s no activity for March 2027 yet. Paste it from a spreadsheet.")
+}
+
+fn clear_closed_month(tab: BrowserTab) {
+  tab.click("Activity")
+  tab.click("Clear the month")
+  tab.click("Clear its rows")
+}
+
+test "a closed month is cleared only after a yes, and Undo brings its rows back" {
+  tab = with_march_closed()
+  before = tab.stored(:local, "book")
+  tab.click("Activity")
+  tab.click("Clear the month")
+  tab.click("Cancel")
+  expect tab.stored(:local, "book") == before
+
+  clear_closed_month(tab)
+  expect tab.is_visible("The rows of March 2027 were cleared. Its earnings stay as they were.")
+  expect tab.texts(css(".fees strong, .closed")) == ["₦22,000.00", "Closed and cleared"]
+  tab.click("Undo")
+  expect tab.stored(:local, "book") == before
+}
+
+test "clearing takes no money back, and a correction that's due still comes" {
+  set_time_limit(2m)
+  tab = with_march_closed()
+  march = download_pay_run(tab)
+  move_ada_to_dayo(tab)
+  tab.click("Save the change")
+  clear_closed_month(tab)
+  expect download_pay_run(tab) == march
+
+  tab.click("Statement for Dayo")
+  expect tab.texts(css(".statement dd")) == ["₦5,000,000.00", "50%", "₦1,200.00"]
+  expect tab.has_text(css(".difference"), "₦1,200.00 is now earned")
+  expect tab.is_visible("This month’s items were cleared.")
+  tab.press("escape")
+
+  tab.click("Network")
+  tab.click(row_of("Ada"))
+  tab.click("Cancel the transfer on 16 Mar 2027")
+  expect asked(tab).is_empty() and tab.is_visible("Canceled the transfer on 16 Mar 2027.")
+
+  tab.click("Next month")
+  close_month(tab)
+  expect download_pay_run(tab) == run_after_adas_move
+
+  tab.click("Your data")
+  tab.click("Download a backup")
+  other = open_tab("/", browser: "laptop")
+  other.click("Start your own")
+  open_backup(other, tab.downloads().last()?.body else [])
+  expect download_pay_run(other) == run_after_adas_move
+  other.click("Previous month")
+  expect download_pay_run(other) == march
+}
+
+test "rows that are pasted for a cleared month can only be dropped" {
+  tab = with_march_closed()
+  clear_closed_month(tab)
+  paste_rows(tab, "9/3/2027,Ada,1000,10\n9/5/2027,Ada,1000,10")
+  expect tab.texts(css(".months label")) == ["Leave it alone, and drop its pasted rows"]
+  expect tab.is_disabled("Save activity")
+  tab.click("Leave it alone, and drop its pasted rows")
+  tab.click("Save activity")
+  expect tab.is_visible("Saved 1 row of activity.")
+  for _ in 0..2 { tab.click("Previous month") }
+  expect tab.texts(css(".fees strong")) == ["₦22,000.00"]
+}
+
+test "no preview or change of rates alters a cleared month, though new rates reach later ones" {
+  set_time_limit(2m)
+  tab = with_march_closed()
+  tab.click("Network")
+  transfer(tab, "Ada", "Dayo", 16)
+  tab.click("Activity")
+  tab.click("Clear the month")
+  expect tab.has_text(css("dialog[open]"), "as they stand now, without the preview")
+  tab.click("Clear its rows")
+  tab.click("Review")
+  expect tab.is_visible("Nobody’s rate or earnings change this month.")
+  tab.click("Discard")
+
+  tab.click(role(:tab, "Rates"))
+  tab.type("Rate for tier 1", "45")
+  expect tab.is_visible("Nobody’s rate or earnings change this month.")
+  tab.click("Save rates")
+  expect tab.value("Rate for tier 1") == "45"
+  tab.click("Network")
+  expect earnings(tab) == ["₦2,200.00", "₦0.00", "₦5,600.00", "₦0.00", "₦3,200.00"]
+  tab.click("Next month")
+  expect earnings(tab) == ["₦0.00", "₦0.00", "₦900.00", "₦0.00", "₦450.00"]
+}
+
+test "a cleared month's downloads keep its earnings, and the page still opens on it" {
+  tab = open_at_march("5/3/2027,Ada,100000,1000")
+  close_month(tab)
+  clear_closed_month(tab)
+  wait(24h * 90)
+  tab.reload()
+  tab.click("Statements")
+  for file in ["Everyone’s total (CSV)", "Every statement (CSV)"] {
+    tab.click("Download")
+    tab.click(file)
+  }
+
+  expect tab.downloads()[0].text().lines().has("Ada,Kiosk agent,,100000.00,40.00,400.00")
+  expect tab.downloads()[1].text().lines()[1..] == [
+    "Chidi,Items cleared,,,100000.00,,40.00,,0.00",
+    "Bayo,Items cleared,,,100000.00,,40.00,,0.00",
+    "Ada,Items cleared,,,100000.00,,40.00,,400.00",
+    "The company,Items cleared,,,,1000.00,100.00,,600.00",
+  ]
 }

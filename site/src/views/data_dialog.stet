@@ -20,7 +20,7 @@ action start_over(fresh: Book) {
 
   @is_open = false
   if desk.ledger != book.empty and desk.ledger != sample.book() {
-    detail = "Its network, activity and rates will all go. Undo can bring them back until you leave the page."
+    detail = "Its network, activity, rates and pay runs will all go. Undo can bring them back until you leave the page."
     if not await dialog.confirm(
       "Replace what’s here?",
       detail: detail,

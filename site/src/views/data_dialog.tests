@@ -1,14 +1,10 @@
 import json
-import test_tabs { BrowserTab, css, open_blank_tab, open_tab }
-import ../helpers { book_with_transfer, earnings, open_with, outline, small_book, transfer }
+import test_tabs { css, open_blank_tab, open_tab }
+import ../helpers {
+  book_with_transfer, earnings, open_backup, open_with, outline, small_book, transfer,
+}
 
 with test_tabs
-
-fn open_backup(tab: BrowserTab, contents: [u8]) {
-  tab.add_file("backup.json", "application/json", contents)
-  tab.click("Your data")
-  tab.type(css("dialog input[type=file]"), "backup.json")
-}
 
 test "the untouched sample makes way at once, and stays away" {
   tab = open_tab("/")

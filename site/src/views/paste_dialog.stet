@@ -47,8 +47,8 @@ view PasteForm() {
   live reading = activity.read_pasted(@pasted, desk.ledger.network)
   live months = book.months_of(@reading.entries)
   live is_read = @reading.problems.is_empty() and not @reading.entries.is_empty()
-  live is_ready =
-    @is_read and @months.all(month => desk.ledger.choice_for(month, @choices) is not none)
+  live undecided = @months.filter(month => desk.ledger.choice_for(month, @choices) is none)
+  live is_ready = @is_read and @undecided.is_empty()
 
   <form class="panel" on.submit={if @is_ready { await save(@reading.entries) }}>
     <h2>"Paste a month’s activity"</h2>
@@ -74,7 +74,9 @@ view PasteForm() {
       <ul class="months bare">
         for month in @months key month { <MonthRead month={month} entries={@reading.entries}/> }
       </ul>
-      if not @is_ready { <p class="warning">{words.refusal(:no_choice)}</p> }
+      if @undecided.any(month => not desk.ledger.cleared.has(month)) {
+        <p class="warning">{words.refusal(:no_choice)}</p>
+      }
     }
     <Problems problems={@reading.problems}/>
     <footer class="row">
@@ -98,18 +100,23 @@ view MonthRead(month: YearMonth, entries: List<Entry>) {
   dates = rows.map(entry => entry.date)
   days = words.days(dates.min() else return, dates.max() else return)
   had = desk.ledger.entries_in(month)
+  is_cleared = desk.ledger.cleared.has(month)
 
   <li>
     <p>
       <strong>"{words.month(month)}: "</strong>
       "{rows.size.with_noun("pasted row", "pasted rows")} for {days}, with {words.naira(rows.sum(it => Int(it.amount)))} of volume and {fees_of(rows)} in fees."
     </p>
-    if not had.is_empty() {
+    if is_cleared {
+      <p class="warning">"It was closed and cleared, so its pasted rows can only be dropped."</p>
+    } else if not had.is_empty() {
       <p>
         "It already has {had.size.with_noun("saved row", "saved rows")}, with {fees_of(had)} in fees."
       </p>
+    }
+    if is_cleared or not had.is_empty() {
       <fieldset aria-label={words.month(month)}>
-        for choice in Choice.all {
+        for choice in Choice.all if not is_cleared or choice == :leave_alone {
           <label>
             <input
               type="radio"

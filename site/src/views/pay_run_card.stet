@@ -12,7 +12,7 @@ import ./parts { Gain, figure_column }
 import ./statement_dialog
 
 pub view PayRunCard() {
-  <section class="card panel pay-run" aria-label="Pay run">
+  <div class="card panel pay-run">
     <header class="row">
       <hgroup>
         <h2>{words.pay_run_title(is_draft: preview.is_draft)}</h2>
@@ -34,7 +34,7 @@ pub view PayRunCard() {
       <p class="warning">"Confirm or discard the preview before you close the month."</p>
     }
     if preview.pay_run is some(run) { <Payments run={run}/> }
-  </section>
+  </div>
 }
 
 fn who_is_paid(run: PayRun) -> Text {

@@ -13,7 +13,10 @@ import ./parts { Face }
 // This is none until something is typed. It lasts while other screens and months are looked at.
 var draft: List<Typed>? = none
 
-live rows = @draft else tiers.as_typed(desk.payout.plan)
+// A cleared month keeps the tiers that it had, but these still hold for the months after it.
+live in_force = desk.ledger.plan_for(desk.month)
+
+live rows = @draft else tiers.as_typed(@in_force)
 live reading = tiers.read_typed(@rows)
 
 fn change_rows(revise: fn(edit List<Typed>)) {
@@ -34,7 +37,7 @@ fn save() {
 }
 
 pub view RatesScreen() {
-  live tried: Payout? = if @reading is :valid(typed) and typed != desk.payout.plan {
+  live tried: Payout? = if @reading is :valid(typed) and typed != @in_force {
     trial.of_plan(desk.ledger, preview.network, desk.month, typed)
   } else {
     none
@@ -62,6 +65,9 @@ view TierForm(is_changed: Bool) {
     <h2>"Rates"</h2>
     <p class="muted">
       "{reach(desk.ledger.next_plan_after(desk.month))} A rate is a share of the fee, and applies to the whole month."
+      if desk.is_cleared {
+        " This month was cleared, so its own figures stay as they are."
+      }
     </p>
     <div class="tier muted" aria-hidden="true">
       <small>"Branch volume from"</small><small>"Rate"</small>

@@ -151,7 +151,13 @@ view Items(items: List<Item>, rate: Rate, owner: Id?) {
     table={@table}
     label="Items"
     class="items"
-    empty="No activity was credited this month."
+    empty={
+      if desk.is_cleared {
+        "This month’s items were cleared."
+      } else {
+        "No activity was credited this month."
+      }
+    }
   >
     view cell(row, field) {
       match field {

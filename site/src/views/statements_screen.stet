@@ -77,7 +77,10 @@ pub view StatementsScreen() {
             "Everyone’s total (CSV)"
           </menus.MenuItem>
           <menus.MenuItem
-            on.click={download("statements", downloads.statements(preview.network, preview.payout))}
+            on.click={download(
+              "statements",
+              downloads.statements(preview.network, preview.payout, is_cleared: desk.is_cleared),
+            )}
           >
             "Every statement (CSV)"
           </menus.MenuItem>

@@ -50,6 +50,8 @@ pub view Summary() {
 
 pub view ClosedMark() {
   if desk.is_closed {
-    <span class="badge closed"><Icon name={icons.lock}/>"Closed"</span>
+    <span class="badge primary closed">
+      <Icon name={icons.lock}/>if desk.is_cleared { "Closed and cleared" } else { "Closed" }
+    </span>
   }
 }
