@@ -1,13 +1,17 @@
 // A plain model of the whole book, written from the README and sharing none of its logic. It has a
-// table of everyone's supervisor on every day, and one of every month's tiers.
+// table of everyone's supervisor on every day, and one of every month's tiers. It keeps
+// pay runs as a running total of what each month has been paid for.
 import json
 import time { Date, YearMonth }
 import ./book { Book, Choice, Choices }
+import ./closing
 import ./comparison
 import ./figures
 import ./helpers { small_network }
 import ./network { Move, Refusal }
+import ./pay_run { PayRun }
 import ./payout { Entry, Payout }
+import ./person { Id }
 import ./plan { Plan, Tier }
 import ./statement { Item }
 import ./trial
@@ -62,6 +66,8 @@ type Step =
   | paste(List<Sale>, Wishes)
   | remove_row(Sale)
   | clear_month(Day)
+  | close_next
+  | close_through(Day)
 
 // A cell holds until the next one that was set by hand. The first is before any of the days.
 data Cell<T> { value: T, is_set: Bool = false }
@@ -76,10 +82,30 @@ fn set_from<T: Copy>(edit cells: List<Cell<T>>, at: Int, value: T, is_set: Bool)
   }
 }
 
+// Payees are numbered as members are, with the company last. Months are counted from December 2026.
+const payees: List<Member?> = Member.all.map(member => some(member)) + [none]
+const calendar_months = [0, 1, 12]
+
+fn number_of(payee: Member?) -> Int { Int(payee else return Member.all.size) }
+
+// Each correction has its month. The company has no debts or payment.
+data Slip {
+  earned: Int,
+  corrections: List<(Int, Int)>,
+  brought: Int = 0,
+  payment: Int = 0,
+  carried: Int = 0,
+}
+
+data Standing { volume: Int, rate: Int, earned: Int }
+
 data Model {
   supervisors: List<List<Cell<Member?>>>,
   scales: List<Cell<Scale>>,
   sales: List<Sale> = [],
+  runs: List<(Int, List<Slip>)> = [],
+  counted: List<List<Int>> = List.filled(3, List.filled(payees.size, 0)),
+  cleared: List<List<Standing>?> = [none, none, none],
 }
 
 fn new_model() -> Model {
@@ -124,17 +150,70 @@ fn Model.take_step(edit self, step: Step) {
     }
     :set_rates(day, scale) => set_from(edit @scales, day.month, scale, true)
     :paste(sales, wishes) => {
-      taken = sales.filter(
-        it => wishes.on(it.day) != :leave_alone or @sales.all(had => had.day.month != it.day.month)
-      )
+      taken = sales
+        .filter(it => @cleared[it.day.month] is none)
+        .filter(
+          it => wishes.on(it.day) != :leave_alone
+            or @sales.all(had => had.day.month != it.day.month)
+        )
       @sales.retain(
         had => wishes.on(had.day) != :replace or sales.all(it => it.day.month != had.day.month)
       )
       @sales += taken
     }
     :remove_row(sale) => if @sales.find(sale) is some(at) { @sales.remove(at) }
-    :clear_month(day) => @sales.retain(had => had.day.month != day.month)
+    :clear_month(day) => {
+      if @is_closed(day.month) {
+        @cleared[day.month] = payees.map(it => @standing(it, day.month))
+      }
+
+      @sales.retain(had => had.day.month != day.month)
+    }
+    :close_next => if @next_to_close() is some(month) { @close(month) }
+    :close_through(_) => panic("it's taken a month at a time")
   }
+}
+
+fn Model.is_closed(self, month: Int) -> Bool { @runs.any(run => calendar_months[month] <= run.0) }
+
+fn Model.next_to_close(self) -> Int? {
+  last = @runs.last() else return @sales.map(sale => calendar_months[sale.day.month]).min()
+  last.0 + 1
+}
+
+fn Model.close(edit self, calendar_month: Int) {
+  var slips = List<Slip>()
+  for at, payee in payees {
+    var slip = Slip { earned: 0, corrections: [] }
+    for month, place in calendar_months {
+      now = @earned(payee, month)
+      if place == calendar_month {
+        slip.earned = now
+        @counted[month][at] = now
+      } else if @is_closed(month) and now != @counted[month][at] {
+        slip.corrections.push((place, now - @counted[month][at]))
+        @counted[month][at] = now
+      }
+    }
+
+    if payee is not none {
+      slip.brought = if @runs.last() is some(last) { last.1[at].carried } else { 0 }
+      due = slip.earned + slip.corrections.sum(it => it.1) - slip.brought
+      if due < 0 { slip.carried = -due } else { slip.payment = due }
+    }
+
+    slips.push(slip)
+  }
+
+  @runs.push((calendar_month, slips))
+}
+
+fn Model.standing(self, payee: Member?, month: Int) -> Standing {
+  if @cleared[month] is some(kept) { return kept[number_of(payee)] }
+
+  earned = @statement(payee, month).sum(item => item.earned)
+  member = payee else return Standing { volume: 0, rate: 10_000, earned }
+  Standing { volume: @volume(member, month), rate: @rate(member, month), earned }
 }
 
 fn Model.volume(self, member: Member, month: Int) -> Int {
@@ -176,9 +255,7 @@ fn Model.statement(self, payee: Member?, month: Int) -> List<Item> {
   })
 }
 
-fn Model.earned(self, payee: Member?, month: Int) -> Int {
-  @statement(payee, month).sum(item => item.earned)
-}
+fn Model.earned(self, payee: Member?, month: Int) -> Int { @standing(payee, month).earned }
 
 fn move_of(member: Member, to: Member?) -> Move {
   Move { person: id_of(member), to: to.map(id_of) }
@@ -188,8 +265,11 @@ fn plan_of(scale: Scale) -> Plan {
   Plan { tiers: tiers_of(scale).map(((from, rate)) => Tier { from, rate }) }
 }
 
-fn choices_of(wishes: Wishes) -> Choices {
-  Map.of(Day.all, day => (day.date.year_month(), wishes.on(day)))
+fn choices_of(wishes: Wishes, saved: Book) -> Choices {
+  Map.of(Day.all, day => {
+    month = day.date.year_month()
+    (month, if saved.cleared.has(month) { Choice.leave_alone } else { wishes.on(day) })
+  })
 }
 
 fn after_step(saved: Book, step: Step) -> Book {
@@ -200,9 +280,11 @@ fn after_step(saved: Book, step: Step) -> Book {
     :cancel(day, member) =>
       saved.with_network(saved.network.without_transfer(id_of(member), day.date))
     :set_rates(day, scale) => saved.with_plan(day.date.year_month(), plan_of(scale))
-    :paste(sales, wishes) => saved.with_paste(sales.map(entry_of), choices_of(wishes))
+    :paste(sales, wishes) => saved.with_paste(sales.map(entry_of), choices_of(wishes, saved))
     :remove_row(sale) => saved.without_entry(entry_of(sale))
-    :clear_month(day) => saved.without_months([day.date.year_month()])
+    :clear_month(day) => saved.with_month_cleared(day.date.year_month())
+    :close_next => closing.close(saved, closing.next_month(saved) else return saved)
+    :close_through(_) => panic("it's taken a month at a time")
   }
 }
 
@@ -211,8 +293,8 @@ fn in_order(items: [Item]) -> List<Item> { items.sorted_by(item => (item.agent, 
 fn expect_to_match(paid: Payout, model: Model, month: Int) {
   for member in Member.all {
     id = id_of(member)
-    expect paid.volume(id) == model.volume(member, month)
-    expect paid.rate(id) == model.rate(member, month)
+    expect paid.volume(id) == model.standing(member, month).volume
+    expect paid.rate(id) == model.standing(member, month).rate
     expect paid.earned(id) == model.earned(member, month)
     expect in_order(statement.for_person(paid, id)) == model.statement(member, month)
   }
@@ -244,11 +326,45 @@ fn expect_preview(saved: Book, step: Step, before: Model, after: Model) {
     comparison.changes(saved.network.people.keys(), saved.settle(day.date.year_month()), shown)
   gains = Member.all.filter_map(member => {
     gain = after.earned(member, day.month) - before.earned(member, day.month)
-    is_same = gain == 0 and after.rate(member, day.month) == before.rate(member, day.month)
+    is_same = gain == 0
+      and after.standing(member, day.month).rate == before.standing(member, day.month).rate
     if is_same { none } else { some((id_of(member), gain)) }
   })
 
   expect listed.map(change => (change.person, change.gain())) == gains.sorted_by(it => -it.1)
+}
+
+fn place_of(month: YearMonth) -> Int { Day.dec_1.date.year_month().months_until(month) }
+
+fn slip_of(run: PayRun, payee: Id?) -> Slip {
+  corrections = run.corrections.map(it => (place_of(it.month), pay_run.sum_for(it.gains, payee)))
+  slip = Slip { earned: run.earned(payee), corrections: corrections.filter(it => it.1 != 0) }
+  id = payee else return slip
+  Slip { ..slip, brought: run.brought(id), payment: run.payment(id), carried: run.carried(id) }
+}
+
+// The model never goes back to a pay run, so this also finds one that has changed since.
+fn expect_pay_runs(saved: Book, model: Model) {
+  expect saved.payroll.runs.map(
+    run => (place_of(run.month), payees.map(it => slip_of(run, it.map(id_of))))
+  ) == model.runs
+}
+
+// It has to name just the closed months that differ, and list what's gained over them together.
+fn expect_question(was: Book, now: Book, before: Model, after: Model) {
+  gains = List.filled_by(3, month => payees.map(it => if before.is_closed(month) {
+    after.earned(it, month) - before.earned(it, month)
+  } else {
+    0
+  }))
+
+  months = [0, 1, 2].filter(month => gains[month].any(kobo => kobo != 0))
+  totals = payees.map(it => (it.map(id_of), gains.sum(month => month[number_of(it)])))
+
+  asked = closing.differences(was, now)
+  expect asked.map(it => place_of(it.month)) == months.map(month => calendar_months[month])
+  expect closing.net_gains(closing.payees(now), asked).map(it => (it.payee, it.kobo))
+    == totals.filter(it => it.1 != 0).sorted_by(it => -it.1)
 }
 
 // Every run begins with activity on each day, tiers that it reaches, and a transfer to backdate.
@@ -260,20 +376,46 @@ fn opening() -> List<Step> {
   [:paste(sales, Wishes {}), :set_rates(:dec_1, :steep), :transfer(:jan_31, :ada, some(:sani))]
 }
 
-test "every month's pay, statements and previews match a plain model" (steps: List<Step>) {
-  var saved = Book { network: small_network() }, model = new_model()
-  for step in opening() + steps {
-    var next = copy model
-    next.take_step(step)
-    if next.has_loop() {
-      expect after_step(saved, step) fails Refusal.loop_on(_)
-      continue
+fn follow(edit saved: Book, edit model: Model, step: Step) {
+  if step is :close_through(day) {
+    while model.next_to_close() is some(next) and next <= calendar_months[day.month] {
+      follow(edit saved, edit model, :close_next)
     }
 
-    expect_preview(saved, step, model, next)
-    (saved, model) = (json.decode<Book>(json.encode(after_step(saved, step))), next)
-    for day in [Day.dec_1, :jan_1, :next_dec] {
-      expect_to_match(saved.settle(day.date.year_month()), model, day.month)
-    }
+    return
+  }
+
+  var next = copy model
+  next.take_step(step)
+  if next.has_loop() {
+    expect after_step(saved, step) fails Refusal.loop_on(_)
+    return
+  }
+
+  changed = json.decode<Book>(json.encode(after_step(saved, step)))
+  expect_preview(saved, step, model, next)
+  expect_question(saved, changed, model, next)
+  (saved, model) = (changed, next)
+  expect_pay_runs(saved, model)
+  for day in [Day.dec_1, :jan_1, :next_dec] {
+    expect_to_match(saved.settle(day.date.year_month()), model, day.month)
+  }
+}
+
+test "every month's pay, statements and previews match a plain model" (steps: List<Step>) {
+  var saved = Book { network: small_network() }, model = new_model()
+  for step in opening() + steps { follow(edit saved, edit model, step) }
+}
+
+// January is the first to close, so December has been paid nothing. Each step is then paid for.
+test "every correction and debt matches a plain model" (steps: List<Step>) {
+  var saved = Book { network: small_network() }, model = new_model()
+  for step in opening() + [:clear_month(:dec_1), :close_next] {
+    follow(edit saved, edit model, step)
+  }
+
+  for step in steps {
+    follow(edit saved, edit model, step)
+    follow(edit saved, edit model, :close_next)
   }
 }
