@@ -4,7 +4,7 @@ import json { Json }
 import time { Date, YearMonth }
 import ./cleared { Cleared }
 import ./network { Move, Network, Refusal }
-import ./pay_run { Payroll }
+import ./pay_run { PayRun, Payroll, Sums }
 import ./payout { Entry, Payout }
 import ./person { Id }
 import ./plan { Plan }
@@ -28,8 +28,37 @@ pub Book is Json
 
 // An id that's free is given to someone new, who must not come into another's pay or debt.
 fn knows_payees(network: Network, payroll: Payroll, cleared: Map<YearMonth, Cleared>) -> Bool {
-  payroll.runs.all(run => run.payees().all(payee => network.knows(payee)))
-    and cleared.all((_, kept) => kept.people().all(id => network.people.has(id)))
+  payroll.runs.all(run => knows_run(network, run)) and every _, kept in cleared {
+    (every id, _ in kept.volumes { network.people.has(id) })
+      and every id, _ in kept.earnings { network.people.has(id) }
+  }
+}
+
+fn knows_run(network: Network, run: PayRun) -> Bool {
+  knows_all(network, run.earnings)
+    and knows_all(network, run.debts)
+    and run.corrections.all(it => knows_all(network, it.gains))
+}
+
+fn knows_all(network: Network, sums: Sums) -> Bool {
+  every payee, _ in sums { network.knows(payee) }
+}
+
+proof fn still_knows_payees(
+  before: Network,
+  after: Network,
+  payroll: Payroll,
+  cleared: Map<YearMonth, Cleared>,
+) {
+  require knows_payees(before, payroll, cleared)
+    and every id, _ in before.people { after.people.has(id) }
+  claim knows_payees(after, payroll, cleared)
+
+  prove every sums: Sums {
+    if knows_all(before, sums) { knows_all(after, sums) }
+  }
+
+  prove every run in payroll.runs { knows_run(after, run) }
 }
 
 pub const empty = Book { network: network.empty }
@@ -92,11 +121,9 @@ pub fn Book.settle(self, month: YearMonth) -> Payout {
   claim result.credits.map(credit => credit.entry) == rows_in(@entries, month)
 
   // One that was cleared has no rows, and pays just what it did then.
-  claim if @cleared.get(month) is some(kept) {
-    result == kept.payout()
-  } else {
-    is_in_force(result.plan, @plans, month) and payout.is_settled(result, @network)
-  }
+  claim if @cleared.get(month) is some(kept) { identical(result, kept.payout()) }
+  claim @cleared.has(month) or is_in_force(result.plan, @plans, month)
+  claim @cleared.has(month) or payout.is_settled(result, @network)
 
   if @cleared.get(month) is some(kept) { return kept.payout() }
   payout.settle(@network, @plan_for(month), @entries_in(month))
@@ -119,7 +146,9 @@ pub fn Book.with_moves(self, moves: [Move], from: Date) -> Book {
     identical(result, Book { ..self, network: @network.with_moves(moves, from) })
   }
 
-  @with_network(@network.with_moves(moves, from))
+  moved = @network.with_moves(moves, from)
+  proof still_knows_payees(@network, moved, @payroll, @cleared)
+  @with_network(moved)
 }
 
 // The month is that one or a later one, and comes before the next change of rates.
@@ -185,6 +214,20 @@ pub fn Book.without_months(self, months: [YearMonth]) -> Book {
 
 // A closed month keeps its earnings as they stand, so clearing it takes no money back.
 pub fn Book.with_month_cleared(self, month: YearMonth) -> Book {
+  claim identical(result, Book { ..self, entries: result.entries, cleared: result.cleared })
+  claim every other: YearMonth {
+    rows_in(result.entries, other) == if other == month { [] } else { rows_in(@entries, other) }
+  }
+
+  claim every other: YearMonth {
+    result.cleared.get(other)
+      == if other == month and @payroll.is_closed(month) {
+        some(cleared.keep(@settle(month)))
+      } else {
+        @cleared.get(other)
+      }
+  }
+
   emptied = @without_months([month])
   if not @payroll.is_closed(month) { return emptied }
 
@@ -281,11 +324,23 @@ pub fn Book.without_person(self, id: Id) -> Book {
     }
   }
 
+  // Nobody leaves who has a sum in a pay run or a cleared month.
+  claim if succeeds {
+    (every run in @payroll.runs {
+      run.earned(id) == 0
+        and run.brought(id) == 0
+        and every it in run.corrections { pay_run.sum_for(it.gains, id) == 0 }
+    })
+      and every _, kept in @cleared {
+        kept.payout().earned(id) == 0 and kept.payout().volume(id) == 0
+      }
+  }
+
   if @entries.any(entry => entry.agent == id) {
     fail Refusal.has_activity(@network.person(id).name)
   }
 
-  if @payroll.has_sum_for(id) or @cleared.any((_, kept) => kept.people().has(id)) {
+  if @payroll.has_sum_for(id) or @cleared.any((_, kept) => kept.has_sum_for(id)) {
     fail Refusal.has_pay(@network.person(id).name)
   }
 

@@ -8,6 +8,13 @@ pub data Cleared { plan: Plan, volumes: Totals, earnings: Totals, company: Int }
   where company >= 0 and (volumes.values() + earnings.values()).all(kobo => kobo > 0)
 
 pub fn keep(paid: Payout) -> Cleared {
+  claim result.plan == paid.plan and result.company == paid.company
+  claim every id: Id {
+    result.payout().volume(id) == paid.volume(id) and result.payout().earned(id) == paid.earned(id)
+  }
+
+  claim result.payout().fees() == paid.fees()
+
   Cleared {
     plan: paid.plan,
     volumes: paid.volumes.filter((_, kobo) => kobo != 0),
@@ -20,4 +27,4 @@ pub fn Cleared.payout(self) -> Payout {
   Payout { plan: @plan, credits: [], volumes: @volumes, earnings: @earnings, company: @company }
 }
 
-pub fn Cleared.people(self) -> List<Id> { @volumes.keys() + @earnings.keys() }
+pub fn Cleared.has_sum_for(self, id: Id) -> Bool { @volumes.has(id) or @earnings.has(id) }

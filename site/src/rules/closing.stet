@@ -2,80 +2,213 @@
 import time { YearMonth }
 import ./book { Book }
 import ./network { Refusal }
-import ./pay_run { Correction, PayRun, Payroll, Sums, nonzero }
+import ./pay_run { Correction, PayRun, Payroll, counted_in, gain_in, nonempty, nonzero, sum_for }
 import ./person { Id }
+
+// That's what they earn in the month, as things now stand.
+pub spec fn earns(saved: Book, month: YearMonth, payee: Id?, kobo: Int) -> Bool {
+  opaque
+  if saved.settle(month) returns paid { paid.share_of(payee) == kobo }
+}
+
+// That's how much more they earn in the month once the book has changed.
+spec fn would_gain(before: Book, after: Book, month: YearMonth, payee: Id?, kobo: Int) -> Bool {
+  opaque
+  if before.settle(month) returns was { earns(after, month, payee, was.share_of(payee) + kobo) }
+}
 
 // Returns none until there's a row.
 pub fn next_month(saved: Book) -> YearMonth? {
+  claim if saved.payroll.runs.last() is some(last) {
+    if result is some(next) {
+      last.month.months_until(next) == 1
+    } else {
+      last.month == YearMonth { year: 9999, month: 12 }
+    }
+  } else if result is some(first) {
+    not book.rows_in(saved.entries, first).is_empty()
+      and every entry in saved.entries { first <= entry.date.year_month() }
+  } else {
+    saved.entries.is_empty()
+  }
+
   last = saved.payroll.runs.last() else return book.months_of(saved.entries).min()
   last.month.plus_months(1)
 }
 
-pub fn payees(saved: Book) -> List<Id?> { saved.network.people.keys().map(id => some(id)) + [none] }
+pub fn payees(saved: Book) -> List<Id?> {
+  claim every payee: Id? { result.has(payee) == saved.network.knows(payee) }
+
+  saved.network.people.keys().map(id => some(id)) + [none]
+}
 
 fn closed_among(saved: Book, months: [YearMonth]) -> List<YearMonth> {
+  claim every month: YearMonth {
+    result.has(month) == (months.has(month) and saved.payroll.is_closed(month))
+  }
+
+  claim pay_run.are_distinct(result)
+
   Set.of(months).into_list().filter(month => saved.payroll.is_closed(month)).sorted()
 }
 
-// Nobody earns anything in any other closed month, and nothing was ever counted for one.
-pub fn closed_months(saved: Book) -> List<YearMonth> {
-  closed_among(
-    saved,
-    book.months_of(saved.entries)
-      + saved.cleared.keys()
-      + saved.payroll.runs.flat_map(run => run.months()),
-  )
+pub proof fn earns_nothing(saved: Book, month: YearMonth, payee: Id?) {
+  require not saved.cleared.has(month) and book.rows_in(saved.entries, month).is_empty()
+  claim earns(saved, month, payee, 0)
+
+  if saved.settle(month) returns paid { prove paid.credits.is_empty() }
+}
+
+fn months_with_pay(saved: Book) -> List<YearMonth> {
+  claim every month: YearMonth {
+    every payee: Id? {
+      if not result.has(month) { earns(saved, month, payee, 0) }
+    }
+  } by {
+    earns_nothing(saved, month, payee)
+  }
+
+  book.months_of(saved.entries) + saved.cleared.keys()
+}
+
+// With that correction, all that has been counted for a closed month is what's now earned in it.
+pub spec fn makes_up(saved: Book, month: YearMonth, payee: Id?, kobo: Int) -> Bool {
+  if saved.payroll.is_closed(month) and saved.network.knows(payee) {
+    earns(saved, month, payee, counted_in(saved.payroll.runs, month, payee) + kobo)
+  } else {
+    kobo == 0
+  }
 }
 
 fn uncounted(saved: Book, month: YearMonth) -> Correction {
+  proved require saved.payroll.is_closed(month)
+  claim result.month == month
+  claim every payee: Id? { makes_up(saved, month, payee, sum_for(result.gains, payee)) }
+
   paid = saved.settle(month)
   gains =
-    nonzero(payees(saved), payee => paid.share_of(payee) - saved.payroll.counted(month, payee))
-  Correction { month, gains }
+    payees(saved).map(payee => (payee, paid.share_of(payee) - saved.payroll.counted(month, payee)))
+  prove every it in gains { makes_up(saved, month, it.0, it.1) }
+  Correction { month, gains: nonzero(gains) }
+}
+
+fn corrections_due(saved: Book) -> List<Correction> {
+  claim every month: YearMonth {
+    every payee: Id? { makes_up(saved, month, payee, gain_in(result, month, payee)) }
+  }
+
+  months = closed_among(saved, months_with_pay(saved) + saved.payroll.counted_months())
+  nonempty(months.map(month => uncounted(saved, month)))
 }
 
 // Returns the pay run that closing that month would record, if it's the next to close.
 pub fn draft(saved: Book, month: YearMonth) -> PayRun? {
+  claim (result is not none) == (next_month(saved) == month)
+  claim if result is some(run) {
+    run.month == month and every payee: Id? {
+      if saved.network.knows(payee) { earns(saved, month, payee, run.earned(payee)) }
+    }
+  }
+
+  claim if result is some(run) {
+    every other: YearMonth {
+      every payee: Id? {
+        makes_up(saved, other, payee, gain_in(run.corrections, other, payee))
+      }
+    }
+  }
+
+  claim if result is some(run) {
+    every id, _ in saved.network.people {
+      run.brought(id) == pay_run.owing_after(saved.payroll.runs, id)
+    }
+  }
+
   if next_month(saved) != month { return none }
 
   paid = saved.settle(month)
+  earnings = payees(saved).map(payee => (payee, paid.share_of(payee)))
+  debts =
+    saved.network.people.keys().map(id => (some(id), pay_run.debt_after(saved.payroll.runs, id)))
   PayRun {
     month,
-    earnings: nonzero(payees(saved), payee => paid.share_of(payee)),
-    corrections: closed_months(saved)
-      .map(closed => uncounted(saved, closed))
-      .filter(it => not it.gains.is_empty()),
-    debts: nonzero(
-      payees(saved),
-      payee => pay_run.debt_after(saved.payroll.runs, payee else return 0),
-    ),
+    earnings: nonzero(earnings),
+    corrections: corrections_due(saved),
+    debts: nonzero(debts),
   }
 }
 
 pub fn close(saved: Book, month: YearMonth) -> Book {
+  claim succeeds == (next_month(saved) == month)
+
+  // It records just the draft, and changes nothing else.
+  claim if succeeds {
+    identical(result, Book { ..saved, payroll: result.payroll })
+      and draft(saved, month) is some(run)
+      and identical(result.payroll.runs, saved.payroll.runs + [run])
+  }
+
   run = draft(saved, month) else fail Refusal.out_of_turn(month)
   Book { ..saved, payroll: Payroll { runs: saved.payroll.runs + [run] } }
 }
 
 fn difference(before: Book, after: Book, month: YearMonth) -> Correction {
-  (was, now) = (before.settle(month), after.settle(month))
-  Correction {
-    month,
-    gains: nonzero(payees(after), payee => now.share_of(payee) - was.share_of(payee)),
+  claim result.month == month
+    and every payee, kobo in result.gains { kobo != 0 and after.network.knows(payee) }
+  claim every payee: Id? {
+    if after.network.knows(payee) {
+      would_gain(before, after, month, payee, sum_for(result.gains, payee))
+    }
   }
+
+  (was, now) = (before.settle(month), after.settle(month))
+  gains = payees(after).map(payee => (payee, now.share_of(payee) - was.share_of(payee)))
+  prove every it in gains { would_gain(before, after, month, it.0, it.1) }
+  Correction { month, gains: nonzero(gains) }
 }
 
 // Returns what a change does to each closed month in which it alters anyone's earnings.
 pub fn differences(before: Book, after: Book) -> List<Correction> {
-  closed_among(before, book.months_of(before.entries) + book.months_of(after.entries))
-    .map(month => difference(before, after, month))
-    .filter(it => not it.gains.is_empty())
+  claim every month: YearMonth {
+    every payee: Id? {
+      if before.payroll.is_closed(month) and after.network.knows(payee) {
+        would_gain(before, after, month, payee, gain_in(result, month, payee))
+      }
+    }
+  }
+
+  // No month is named unless it's closed, and someone gains or loses in it.
+  claim every it in result {
+    before.payroll.is_closed(it.month)
+      and not it.gains.is_empty()
+      and every payee, kobo in it.gains {
+        kobo != 0 and would_gain(before, after, it.month, payee, kobo)
+      }
+  }
+
+  months = closed_among(before, months_with_pay(before) + months_with_pay(after))
+  all = months.map(month => difference(before, after, month))
+  prove every it in all {
+    every payee, kobo in it.gains {
+      kobo != 0 and would_gain(before, after, it.month, payee, kobo)
+    }
+  }
+
+  nonempty(all)
 }
 
 pub data NetGain { payee: Id?, kobo: Int }
 
 // Lists those who gain or lose over all of the months together, with the greatest gain first.
 pub fn net_gains(everyone: [Id?], corrections: [Correction]) -> List<NetGain> {
+  claim every it in result {
+    it.kobo != 0 and it.kobo == pay_run.total_gain(corrections, it.payee)
+  }
+
+  claim every payee in everyone {
+    pay_run.total_gain(corrections, payee) == 0 or any it in result { it.payee == payee }
+  }
+
   everyone
     .map(payee => NetGain { payee, kobo: pay_run.total_gain(corrections, payee) })
     .filter(it => it.kobo != 0)

@@ -59,18 +59,30 @@ pub proof fn rates_spare_earlier_months(
   claim saved.with_plan(from, plan).settle(month) == saved.settle(month)
 }
 
+// They're the fees of its rows, or what was kept of them when it was cleared.
+pub spec fn fees_in(saved: Book, month: YearMonth) -> Int {
+  if saved.cleared.get(month) is some(kept) {
+    kept.earnings.values().sum() + kept.company
+  } else {
+    book.rows_in(saved.entries, month).sum(entry => entry.fee)
+  }
+}
+
 // No kobo goes to someone who isn't listed, so the totals on the page add up to the month's fees.
 pub proof fn nothing_goes_astray(saved: Book, month: YearMonth) {
   claim if saved.settle(month) returns paid {
-    saved.network.people.keys().sum(id => paid.earned(id)) + paid.company
-      == book.rows_in(saved.entries, month).sum(entry => entry.fee)
+    saved.network.people.keys().sum(id => paid.earned(id)) + paid.company == fees_in(saved, month)
   }
 
-  claim if saved.settle(month) returns paid {
-    paid.fees() == book.rows_in(saved.entries, month).sum(entry => entry.fee)
-  }
+  claim if saved.settle(month) returns paid { paid.fees() == fees_in(saved, month) }
 
-  if saved.settle(month) returns paid { fees_reach(paid, saved.network) }
+  if saved.settle(month) returns paid {
+    if saved.cleared.has(month) {
+      totals_reach(saved.network.people.keys(), paid.earnings)
+    } else {
+      fees_reach(paid, saved.network)
+    }
+  }
 }
 
 // Rows are counted, since two transactions can be alike in every way.

@@ -71,3 +71,16 @@ proof fn first_shares_reach(people: [Id], credit: Credit, count: Size) {
       == paid_in_first(count - 1, id, credit) + (if owner == id { kobo } else { 0 })
   }
 }
+
+proof fn totals_reach(people: [Id], totals: payout.Totals) {
+  require lines.has_no_repeats(people) and every id, _ in totals { people.has(id) }
+  claim people.sum(id => payout.total_of(totals, id)) == totals.values().sum()
+
+  sum_by_rows_or_columns(
+    people,
+    totals.keys(),
+    (id, key) => if id == key { payout.total_of(totals, key) } else { 0 },
+    id => payout.total_of(totals, id),
+    key => payout.total_of(totals, key),
+  )
+}
