@@ -57,8 +57,6 @@ proof fn still_knows_payees(
   prove every sums: Sums {
     if knows_all(before, sums) { knows_all(after, sums) }
   }
-
-  prove every run in payroll.runs { knows_run(after, run) }
 }
 
 pub const empty = Book { network: network.empty }

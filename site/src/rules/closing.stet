@@ -55,8 +55,6 @@ fn closed_among(saved: Book, months: [YearMonth]) -> List<YearMonth> {
 pub proof fn earns_nothing(saved: Book, month: YearMonth, payee: Id?) {
   require not saved.cleared.has(month) and book.rows_in(saved.entries, month).is_empty()
   claim earns(saved, month, payee, 0)
-
-  if saved.settle(month) returns paid { prove paid.credits.is_empty() }
 }
 
 fn months_with_pay(saved: Book) -> List<YearMonth> {

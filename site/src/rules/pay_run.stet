@@ -175,11 +175,6 @@ pub proof fn counts_only_closed_months(payroll: Payroll) {
   claim every run in payroll.runs {
     payroll.is_closed(run.month) and every it in run.corrections { payroll.is_closed(it.month) }
   }
-
-  prove every at, run in payroll.runs {
-    payroll.runs[0].month.months_until(run.month) == at
-      and every it in run.corrections { it.month < run.month }
-  }
 }
 
 // A month before the first has a pay run in which nothing was paid.

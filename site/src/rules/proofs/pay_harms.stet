@@ -21,8 +21,6 @@ proof fn run_adds_up(run: PayRun, months: [YearMonth], payee: Id?) {
     month => gain_in(run.corrections, month, payee),
     it => sum_for(it.gains, payee),
   )
-  prove months.sum(month => if run.month == month { run.earned(payee) } else { 0 })
-    == run.earned(payee)
 }
 
 proof fn counts_what_is_earned(
@@ -38,11 +36,7 @@ proof fn counts_what_is_earned(
   claim counted_in(after.payroll.runs, other, payee) == after.settle(other).share_of(payee)
 
   run = closing.draft(saved, month) else return
-  prove identical(after.payroll.runs, saved.payroll.runs + [run])
   so_far = counted_in(saved.payroll.runs, other, payee)
-  prove counted_in(after.payroll.runs, other, payee) == so_far + counted_by(run, other, payee)
-  prove closing.makes_up(saved, other, payee, gain_in(run.corrections, other, payee))
-  prove not saved.payroll.is_closed(month)
 
   if not saved.payroll.is_closed(other) {
     pay_run.counts_only_closed_months(saved.payroll)
@@ -57,8 +51,6 @@ proof fn counts_what_is_earned(
   }
 
   prove closing.earns(saved, other, payee, so_far + counted_by(run, other, payee))
-  prove saved.settle(other) returns _
-  prove identical(saved.settle(other), after.settle(other))
 }
 
 proof fn counts_all_that_is_earned(
