@@ -23,7 +23,6 @@ SWAPS = {
 # begin at the ^, give the same either way.
 HARMLESS = [
     "^preview.payout.plan",
-    "^desk.payout.plan",
     "^preview.payout.fees()",
     "^preview.payout.credits.get(row.position)?.entry",
     "^preview.network.person(",

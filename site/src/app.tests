@@ -1,9 +1,12 @@
 import json
 import test_tabs { css, open_tab, role, wait }
 import ./helpers {
-  book_with_transfer, chidis_book, ikeja, renamed, open_with, outline, row_of, small_book, transfer,
+  book_with_transfer, chidis_book, close_month, download_pay_run, paste_rows, ikeja, renamed,
+  open_with, outline, row_of, small_book, transfer,
 }
 import ./rules/book { Book }
+import ./rules/closing
+import ./rules/helpers as people { march }
 
 with test_tabs
 
@@ -106,6 +109,26 @@ test "no screen cuts off a name, at any width" {
   }
 }
 
+test "no question, pay run or statement cuts off a correction or a debt, at any width" {
+  set_time_limit(2m)
+  tab = open_with(closing.close(outsize_book(), march(1).year_month()))
+  paste_rows(tab, "1/3/2027,Chidi,1,1")
+  tab.click("Replace its saved rows")
+  tab.click("Save activity")
+  presses: List<Text> =
+    each([], ["Save the change", "Next month", "Statements", "Statement for {one_long_word}"])
+  for button in presses { tab.click(button) }
+  expect tab.has_text(css("dialog:is(.correction, .statement)"), "−₦797,500,000,000.61")
+  for width in window_widths {
+    tab.resize(width, 850)
+    expect not tab.overflows_horizontally(
+      css(
+        "dialog:is(.correction, .statement), :is(.correction, .payslip) li, .pay-run, .payments td"
+      )
+    )
+  }
+}
+
 test "a row of the outline grows to hold a name that wraps" {
   tab = open_with(outsize_book())
   tab.resize(390, 800)
@@ -178,6 +201,12 @@ test "a thousand agents, with a row for every day" {
   tab.click("Download")
   tab.click("Every statement (CSV)")
   expect tab.downloads()[0].text().lines().size == 4_001
+
+  expect close_month(tab).contains("It pays 1,055 people a total of ₦2,247,500.00.")
+  tab.click("Activity")
+  tab.click("Clear the month")
+  tab.click("Clear its rows")
+  expect download_pay_run(tab).size == 1_057
 }
 
 test "nothing panics, whatever is clicked" {
@@ -186,6 +215,15 @@ test "nothing panics, whatever is clicked" {
   transfer(tab, "Ada", "Sani", 9)
   tab.click(role(:tab, each("Network", "Activity", "Statements", "Rates")))
   tab.run_random_steps(60)
+}
+
+test "nothing panics, whatever is clicked in a closed month or a cleared one" {
+  set_time_limit(5m)
+  month = march(1).year_month()
+  closed = closing.close(book_with_transfer(), month)
+  tab = open_with(each(closed, closed.with_month_cleared(month)))
+  tab.click(role(:tab, each("Network", "Statements")))
+  tab.run_random_steps(40)
 }
 
 test "another tab can empty the book while a preview and a statement are open" {

@@ -2,7 +2,8 @@
 import test_tabs { BrowserTab, css, role }
 import time { Date }
 import ../helpers { open_with, row_of, rows, small_book, styles, transfer }
-import ../rules/helpers as people { ada }
+import ../rules/closing
+import ../rules/helpers as people { ada, march }
 import ../rules/payout { Entry }
 import ../rules/plan
 
@@ -122,6 +123,14 @@ test "a preview's changes are counted from the saved figures" {
   tab.click("Close")
   tab.click("The company’s statement")
   expect tab.has_text(css(".statement .alert"), "the total is ₦510.00, so the change is +₦255.00")
+}
+
+test "a closed month's statement compares the pay run with the preview" {
+  tab = open_with(closing.close(small_book(), march(1).year_month()))
+  preview_two_moves(tab)
+  tab.click(role(:tab, "Statements"))
+  tab.click("Statement for Pat")
+  expect tab.has_text(css(".difference"), "recorded ₦315.00 as earned, and ₦0.00 is now earned")
 }
 
 test "rates that are tried during a preview pay what they showed, once both are saved" {

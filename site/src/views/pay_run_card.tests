@@ -2,7 +2,7 @@ import json
 import test_tabs { css, open_tab, role }
 import ../helpers {
   chidis_book, close_month, download_pay_run, march_and_april, open_at_march, payments,
-  pay_run_summary, transfer,
+  pay_run_summary, transfer, with_march_closed,
 }
 
 with test_tabs
@@ -83,6 +83,14 @@ test "a draft follows a preview, and nothing closes until that's over" {
   expect tab.is_disabled("Close March 2027")
   tab.click("Discard")
   expect tab.is_enabled("Close March 2027")
+}
+
+test "a preview in a closed month leaves its pay run as it was" {
+  tab = with_march_closed()
+  recorded = payments(tab)
+  tab.click("Network")
+  transfer(tab, "Ada", "Dayo", 16)
+  expect payments(tab) == recorded
 }
 
 test "a draft's download is named as one, and so is a preview's" {
