@@ -27,7 +27,7 @@ The Rates screen changes the tiers, with the same view of who gains and loses. U
 - **Closing records a pay run, which never changes.** A person's payment is what they earned, plus corrections, less the debt that they brought forward. It's never below zero, and any shortfall is carried forward as their own debt. A correction is what they now earn in a month that was already closed, less what earlier pay runs counted for it. The company has only earnings and corrections.
 - **Closed months still take changes.** One that would alter anyone's earnings in a closed month, or the company's, asks first. It names the months, and lists who gains and loses over all of them. Outside the pay run, the screens and downloads show earnings as they now stand.
 - **Clearing a closed month takes no money back.** Its rows go, and its earnings stay for good as they stand then. Corrections that haven't been counted still come, and rows that are pasted for it can only be dropped.
-- **The browser's room is enough, for now.** The data stays there, in about 5 MB, or roughly 70,000 rows. If a save fails, the page says so, and the browser asks before it's left. "Your data" downloads a backup. The largest test has 1,000 agents and 31,000 rows.
+- **The browser's room is enough, for now.** The data stays there, in about 5 MB, or roughly 70,000 rows. If a save fails, the page says so, and the browser asks before it's left. "Your data" downloads a backup. A cleared month still takes about 40 KB for each 1,000 people, for its figures and its pay run. The largest test has 1,000 agents and 31,000 rows.
 - **A backup with namesakes opens,** and so does saved data. A paste that uses their name is refused until one of them is renamed.
 
 ## The rules
@@ -37,7 +37,7 @@ The Rates screen changes the tiers, with the same view of who gains and loses. U
 These hold for every input. The claims are in site/src/rules, apart from those on reading a paste, which are in site/src/text.
 
 - **A fee.** Its shares, with the company's, add up to it in kobo. No share is negative, and someone whose rate is no higher than one below them gets exactly nothing. Each share is within a kobo of the gap between its owner's rate and the highest rate below them, and the company's is within a kobo of what the highest rate leaves.
-- **A month.** It pays for each of its own rows once, and for no others, by the tiers that are in force for it. Each row is credited along the line in force on its date. The earnings of the people in the network, with the company's, add up to its fees.
+- **A month.** It pays for each of its own rows once, and for no others, by the tiers that are in force for it. Each row is credited along the line in force on its date. The earnings of the people in the network, with the company's, add up to its fees. A month that was cleared once it had closed has no rows, and pays just what it did then.
 - **A rate.** A person's branch volume is the sum of the month's rows that were credited through them. Their rate is that of the highest tier it reaches, and more volume never lowers it.
 - **A transfer.** It's in force from its own date until that person's next one. Their transfers on other dates stay, and nobody who wasn't moved changes at all. It's refused only if it names a stranger, or would cut someone off from the company on some date.
 - **New rates.** They hold from their month until the next change, and every other month keeps its tiers.
@@ -46,13 +46,20 @@ These hold for every input. The claims are in site/src/rules, apart from those o
 - **A statement.** Each row that was credited through its owner is in exactly one item, with the other rows of that agent that had the same rate paid below. An item's volume, fees and earnings are the sums of just those rows, and its dates are their first and last. The items add up to what the owner earned. The same goes for the company's.
 - **A paste.** It gives as many entries and problems as it has rows, apart from blank ones and headers that are clear. A row that has a date or a sum is never taken for a header, and a name that two people share finds neither. No entry has a fee above its amount, unless the amount is 0.
 - **A Lagos day.** Once a date, a time and a zone have been read, the day that they give is the one that holds that moment at UTC+1, and so is the same in whichever zone it's written. Reading them, and giving the row that day, are only tested.
-- **Saving a paste.** It's refused while a month that it shares with the saved rows has no choice. Each of its months then gets just what was chosen, and the others keep their rows. No saved row is removed unless you chose to replace its month, and no pasted row is dropped unless you chose to leave its month alone.
-- **People.** Someone who is added or edited gets just the details that were given, and a name that nobody else has. Everyone keeps their transfers, and nobody else changes. Canceling a transfer or removing a person changes nobody else either.
+- **Saving a paste.** It's refused while a month that it shares with the saved rows has no choice, or a cleared month isn't being left alone. Each of its months then gets just what was chosen, and the others keep their rows. No saved row is removed unless you chose to replace its month, and no pasted row is dropped unless you chose to leave its month alone.
+- **People.** Someone who is added or edited gets just the details that were given, and a name that nobody else has. Everyone keeps their transfers, and nobody else changes. Canceling a transfer or removing a person changes nobody else either. Nobody is removed who has a sum in a pay run or a cleared month.
+- **Closing.** Only the next month in turn closes, and it's never refused. It records just the draft, with the month's earnings, the debts that were left, and each closed month's correction. No payment or debt is negative.
+- **A recorded pay run** stays as it is through any paste, removal, transfer, edit of people, change of rates, clearing or later closing.
+- **Everyone is paid up.** Just after any closing, all of a person's payments, less the debt that they carry forward, equal all that they now earn in the closed months. The earnings and corrections in all pay runs, with the company's, add up to those months' fees, cleared ones included.
+- **Clearing a closed month** removes just its rows. It changes nobody's earnings in any month, and keeps its fees, volumes and tiers.
+- **A correction.** The closed months that are found for a change are just those in which it alters the earnings of the company or of someone in the network. Each gain is the true one. The list for all of them together has just those whose gains don't come to nothing.
 
 ### Where the proofs stop
 
 - They're about the rules, and not the page. That a screen hands them the chosen date, moves and choices, saves the same change that it previewed, and draws the answer rightly is only tested. The compiler refuses a screen that calls `payout.settle` itself, but not one that makes up a book and settles that.
+- That the page asks before a correction, a closing or a clearing, saves nothing on a no, and closes nothing during a preview is only tested. Undo, opening a backup and starting again replace the whole book, pay runs and all.
 - Rates that are tried while transfers are being previewed are shown with those transfers. Saving the rates doesn't save the transfers.
+- What's proved of a rate and of a statement's items is about a month that has its rows. A cleared month has no items, and keeps the rates that it had.
 - Which names count as alike is only tested.
 - The claim on a paste begins once its text has been split into rows, and only counts them. The splitting, choosing the columns by their titles, noticing stray quotes, and reading each date, name and sum are only tested. If the quotes make no sense, that's one problem, and the rows after it aren't read until it's mended.
 - A claim says nothing of a call that panics, as one would if a total passed 64 bits. That takes over 900,000 rows of the largest size.
@@ -63,18 +70,20 @@ These are checked on every change, and when a backup or saved data is read:
 
 - Everyone's line reaches the company, with no loop. It's proved that the check covers every date, past and future, and finds a fault only where there is one.
 - Every row belongs to someone in the network, every sum is in range, a person's transfers are in order, and tiers climb.
+- Pay runs are for one month after another, and each brings just the debts that the last one left. Everyone with a sum in a pay run or a cleared month is in the network, and a month whose figures were kept is closed and has no rows.
 
 ### Only tested
 
-Reading an outline and giving its people their ids, reading the form for tiers, that a sound change other than a transfer or a paste is accepted, the order of who gains and loses, the supervisors that a statement names, the totals by role, the downloads, saving and Undo, and all that the page draws or does.
+Reading an outline and giving its people their ids, reading the form for tiers, that a sound change other than a transfer, a paste or a closing is accepted, the order of who gains and loses, the supervisors that a statement names, the totals by role, the downloads, saving and Undo, and all that the page draws or does.
 
-- A plain model, in site/src/rules/model.tests, follows generated transfers, cancellations, pastes and changes of tiers, in any order of dates over three months. After each, it checks every month's pay and every statement, and the preview of a transfer or of rates.
+- A plain model, in site/src/rules/model.tests, follows generated transfers, cancellations, pastes, changes of tiers, closings and clearings, in any order of dates over three months. After each, it checks every month's pay, every statement, every pay run, what would be asked about closed months, and the preview of a transfer or of rates.
 - Generated pastes mix sales, bad rows, blank lines and headers, and have to give exactly the right entries and line numbers. Others have stray quotes or spare columns, and have to be read rightly or refused.
 - Generated moments are written in every spelling of a zone, on 12-hour and 24-hour clocks, and have to give their Lagos day.
 - Eight kinds of change are each tried just after another tab has saved. Undo, Redo and starting again are also tried after a save has failed.
+- Six ways of correcting a closed month are each declined, accepted, undone and redone. A closing and a correction are also accepted just after another tab has saved.
 - Page tests compare the figures on each screen with ones worked out by hand. One reads every screen during a preview, and again once it's confirmed.
-- Statements with long names and sums of over ₦1 trillion are measured at seven widths from 320 to 1366 pixels, and nothing may be cut off.
-- `slow/plant_saved_figures.py` swaps the saved and the previewed figures at each of 36 places in the views, and checks that the tests notice every one. It takes about four minutes, so run it by hand after changing a view.
+- Statements, pay runs and questions with long names and sums of over ₦1 trillion are measured at eight widths from 320 to 1366 pixels, and nothing may be cut off.
+- `slow/plant_saved_figures.py` swaps the saved and the previewed figures at each of 37 places in the views, and checks that the tests notice every one. It takes some minutes, so run it by hand after changing a view.
 
 ## Smaller rules
 
@@ -94,16 +103,22 @@ Reading an outline and giving its people their ids, reading the form for tiers, 
 - A statement shows every name and sum whole. A long name wraps there, in the outline, and in the list of who gains and loses.
 - A team is listed in the order its people were added, wherever they're dropped.
 - New rates hold from the month on screen until the next change of rates.
-- Nobody can be removed who has activity, a team on any date, or a nonzero sum in a recorded pay run or a cleared month. Renaming someone renames them in old pay runs too.
-- A change is made only to the book that's on the screen. If another tab has just saved, the screen catches up, and the change has to be confirmed again. A person's form has to be opened again if another tab has edited them.
+- Nobody can be removed who has activity, a team on any date, or a nonzero sum in a recorded pay run or a cleared month. A branch volume counts as a sum. Renaming someone renames them in old pay runs too, and someone who is added later is listed in them with zeros.
+- Closing counts as paid only those whose payment is above zero. A draft follows a preview, and its file is then named "draft-preview". A recorded pay run never does.
+- A change asks even if what it does to two closed months cancels out. Declining keeps whatever was typed, chosen or dragged.
+- Clearing an open month asks nothing and keeps nothing. Clearing a closed one keeps its saved figures, and not a preview's. Its statements still name supervisors by the transfers as they now stand.
+- In "Every statement (CSV)", a cleared month has one row, marked "Items cleared", for each payee who had volume or earnings. New rates can be saved from a cleared month, and reach only the later ones.
+- Dropping the pasted rows of a cleared month has to be chosen, like any other choice in a paste.
+- A change is made only to the book that's on the screen. If another tab has just saved, or saves while a question is open, the screen catches up, and the change has to be confirmed again. The keys for Undo and Redo do nothing behind a question about closing, correcting or clearing. A person's form has to be opened again if another tab has edited them.
 
 ## The code
 
-In site/src, rules/ has the arithmetic and its claims, text/ reads and writes what people paste and download, state/ has the saved book and the preview, and views/ draws them. Begin with rules/split.stet and rules/payout.stet. rules/trial.stet ties a preview to what's paid, and rules/harms.stet says what must never happen to anyone's pay.
+In site/src, rules/ has the arithmetic and its claims, text/ reads and writes what people paste and download, state/ has the saved book and the preview, and views/ draws them. Begin with rules/split.stet and rules/payout.stet. rules/trial.stet ties a preview to what's paid, and rules/closing.stet makes a pay run. rules/harms.stet and rules/pay_harms.stet say what must never happen to anyone's pay.
 
 The outline is Stet's movable tree_view, and the tables are its data_table. The dialogs, tabs, menu, toasts, tooltips, shortcuts, comboboxes, file buttons and undo history are Stet's too. These parts were left out:
 
 - sortable, since the tree has its own dragging and nothing else is put in order.
 - panes, since the page scrolls as a whole, and the side panel becomes a sheet on a phone.
 - data_table's grid for the tiers, which are a few fields that are previewed at each key and saved together.
-- data_table for who gains and loses, which is a bar chart in a fixed order.
+- data_table for who gains and loses, which is a bar chart in a preview and a short list in a question, each in a fixed order.
+- data_table for a statement's figures from the pay run, which are one person's and have nothing to sort.
