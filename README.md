@@ -13,6 +13,7 @@ A page for dividing payment fees among kiosk agents, their supervisors and regio
 3. **Choose a date and drag someone** to a new supervisor, or select them and type the supervisor's name. Every screen now shows the preview. Slide the date to try another, drag more people, and then confirm or discard.
 4. **Hand out statements.** Everyone has one, and so does the company. Print one, or download them all as CSV.
 5. **Close the month** from Statements, and download its pay run. Whatever you correct afterwards goes through a later one.
+6. **When someone leaves,** edit them and give their last month. Later months stop listing them.
 
 The Rates screen changes the tiers, with the same view of who gains and loses. Undo goes back 30 changes.
 
@@ -27,6 +28,7 @@ The Rates screen changes the tiers, with the same view of who gains and loses. U
 - **Closing records a pay run, which never changes.** A person's payment is what they earned, plus corrections, less the debt that they brought forward. It's never below zero, and any shortfall is carried forward as their own debt. A correction is what they now earn in a month that was already closed, less what earlier pay runs counted for it. The company has only earnings and corrections.
 - **Closed months still take changes.** One that would alter anyone's earnings in a closed month, or the company's, asks first. It names the months, and lists who gains and loses over all of them. Outside the pay run, the screens and downloads show earnings as they now stand.
 - **Clearing a closed month takes no money back.** Its rows go, and its earnings stay for good as they stand then. Corrections that haven't been counted still come, and rows that are pasted for it can only be dropped.
+- **A leaver's empty rows go.** A person may have a last month, which changes nobody's rate or earnings. Up to and including it, they're listed like anyone else. After it, their empty rows are left out of the outline, Rates, both tables on Statements, "Everyone’s total (CSV)" and "Pay run (CSV)", and they aren't offered as a new supervisor. "Find someone" still finds them, their panel and statement give their last month, their name stays taken, and the rules on removing them are the same.
 - **The browser's room is enough, for now.** The data stays there, in about 5 MB, or roughly 70,000 rows. If a save fails, the page says so, and the browser asks before it's left. "Your data" downloads a backup. A cleared month still takes about 40 KB for each 1,000 people, for its figures and its pay run. The largest test has 1,000 agents and 31,000 rows.
 - **A backup with namesakes opens,** and so does saved data. A paste that uses their name is refused until one of them is renamed.
 
@@ -104,11 +106,15 @@ Reading an outline and giving its people their ids, reading the form for tiers, 
 - A team is listed in the order its people were added, wherever they're dropped.
 - New rates hold from the month on screen until the next change of rates.
 - Nobody can be removed who has activity, a team on any date, or a nonzero sum in a recorded pay run or a cleared month. A branch volume counts as a sum. Renaming someone renames them in old pay runs too, and someone who is added later is listed in them with zeros.
-- Closing counts as paid only those whose payment is above zero. A draft follows a preview, and its file is then named "draft-preview". A recorded pay run never does.
+- Closing counts as paid only those whose payment is above zero. A draft follows a preview, and its file is then named "draft-preview". A recorded pay run never does. "Download the pay run" and "Pay run (CSV)" give the same file.
 - A change asks even if what it does to two closed months cancels out. Declining keeps whatever was typed, chosen or dragged.
 - Clearing an open month asks nothing and keeps nothing. Clearing a closed one keeps its saved figures, and not a preview's. Its statements still name supervisors by the transfers as they now stand.
 - In "Every statement (CSV)", a cleared month has one row, marked "Items cleared", for each payee who had volume or earnings. New rates can be saved from a cleared month, and reach only the later ones.
 - Dropping the pasted rows of a cleared month has to be chosen, like any other choice in a paste.
+- A leaver's row stays wherever it isn't empty, so no list hides money. In a pay run, that's while they have earnings, corrections or a debt in it, and a debt that's never made up keeps them in every one. In the other lists, it's in a month when they have branch volume or earnings. Rows that are pasted for them are still taken, and a team that's left under them still earns them their share.
+- The outline also keeps a leaver on any day when someone in it is under them. During a preview, the outline and "Earnings as they now stand" keep one who has figures either with it or without it, so that their loss shows.
+- On Rates, who gains and loses leaves out a leaver with no volume or earnings, though their rate follows the first tier's.
+- After their last month, a leaver isn't offered for a transfer, or as the supervisor of someone who is being added, even while they have figures or a team. Nor are they the example beside the outline. They can still be chosen to correct a first supervisor, since that reaches past months. A drag onto their row, or an outline that's pasted under their name, isn't refused.
 - A change is made only to the book that's on the screen. If another tab has just saved, or saves while a question is open, the screen catches up, and the change has to be confirmed again. The keys for Undo and Redo do nothing behind a question about closing, correcting or clearing. A person's form has to be opened again if another tab has edited them.
 
 ## The code
