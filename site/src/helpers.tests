@@ -106,7 +106,7 @@ pub fn open_at_march(sales: Str) -> BrowserTab {
 // Closes the month that's on screen, and returns what was asked.
 pub fn close_month(tab: BrowserTab) -> ignorable Text {
   tab.click("Statements")
-  tab.click(css(".pay-run header button"))
+  tab.click(css(".pay-run header .primary"))
   asked = tab.texts(css("dialog[open]")).join("")
   tab.click("Close the month")
   asked

@@ -47,6 +47,9 @@ pub live is_draft = @pay_run is not none and not desk.is_closed
 
 pub live can_confirm = @network != desk.ledger.network
 
+// The file of a preview is named as one, so that it isn't paid out by mistake.
+pub live file_suffix = if @can_confirm { "-preview" } else { "" }
+
 fn try_moves(saved: Book, tried: [Move], from: Date) -> Outcome {
   :allowed(trial.network_after(saved, tried, from) catch reason { return :refused(reason) })
 }

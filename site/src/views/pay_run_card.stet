@@ -1,4 +1,5 @@
 // The pay run of a closed month, or a draft of it with the button that closes the month.
+import browser
 import fields
 import icons { Icon }
 import extra/data_table
@@ -7,6 +8,7 @@ import ../rules/pay_run { PayRun }
 import ../rules/person { Id }
 import ../state/desk
 import ../state/preview
+import ../text/downloads
 import ../text/words
 import ./parts { Gain, figure_column }
 import ./statement_dialog
@@ -24,8 +26,13 @@ pub view PayRunCard() {
           }
         </p>
       </hgroup>
+      if preview.pay_run is not none {
+        <button on.click={download_payments()}>
+          <Icon name={icons.download}/>"Download the pay run"
+        </button>
+      }
       if preview.is_draft {
-        <button class="primary end" disabled={preview.is_open} on.click={await ask_to_close()}>
+        <button class="primary" disabled={preview.is_open} on.click={await ask_to_close()}>
           <Icon name={icons.lock}/>"Close {words.month(desk.month)}"
         </button>
       }
@@ -35,6 +42,14 @@ pub view PayRunCard() {
     }
     if preview.pay_run is some(run) { <Payments run={run}/> }
   </div>
+}
+
+// A draft's file is named as one, so that it isn't paid out by mistake.
+pub fn download_payments() {
+  run = preview.pay_run else return
+  suffix = if preview.is_draft { "-draft{preview.file_suffix}" } else { "" }
+  text = downloads.payments(desk.ledger.network, run)
+  Files.download(File([text], "pay-run-{run.month}{suffix}.csv"))
 }
 
 fn who_is_paid(run: PayRun) -> Text {

@@ -110,6 +110,21 @@ test "a draft's download is named as one, and so is a preview's" {
     == ["pay-run-2027-03-draft.csv", "pay-run-2027-03-draft-preview.csv", "pay-run-2027-03.csv"]
 }
 
+test "a pay run's own button gives the menu's file, for a draft and in a preview too" {
+  set_time_limit(2m)
+  tab = open_at_march(march_and_april)
+  if each(false, true) { close_month(tab) }
+  if each(false, true) {
+    tab.click("Network")
+    transfer(tab, "Ada", "Dayo", 16)
+  }
+
+  expect download_pay_run(tab).size == 7
+  tab.click("Download the pay run")
+  [from_menu, from_button] = tab.downloads() else panic("each gives one file")
+  expect from_button.name == from_menu.name and from_button.text() == from_menu.text()
+}
+
 test "a month isn't closed on figures that another tab has changed since the question" {
   tab = open_at_march(march_and_april)
   tab.click("Close March 2027")

@@ -11,7 +11,7 @@ import ../state/preview
 import ../text/downloads
 import ../text/words
 import ./parts { Face, Gain, RateChange, figure_column }
-import ./pay_run_card { PayRunCard }
+import ./pay_run_card { PayRunCard, download_payments }
 import ./statement_dialog
 
 data Row {
@@ -84,7 +84,7 @@ pub view StatementsScreen() {
           >
             "Every statement (CSV)"
           </menus.MenuItem>
-          <menus.MenuItem disabled={preview.pay_run is none} on.click={download_pay_run()}>
+          <menus.MenuItem disabled={preview.pay_run is none} on.click={download_payments()}>
             "Pay run (CSV)"
           </menus.MenuItem>
         </menus.Menu>
@@ -93,18 +93,8 @@ pub view StatementsScreen() {
   </div>
 }
 
-// The file of a preview or a draft is named as one, so that it isn't paid out by mistake.
-live preview_suffix = if preview.can_confirm { "-preview" } else { "" }
-
 fn download(kind: Str, text: Str) {
-  Files.download(File([text], "{kind}-{desk.month}{@preview_suffix}.csv"))
-}
-
-fn download_pay_run() {
-  run = preview.pay_run else return
-  suffix = if preview.is_draft { "-draft{@preview_suffix}" } else { "" }
-  text = downloads.payments(desk.ledger.network, run)
-  Files.download(File([text], "pay-run-{run.month}{suffix}.csv"))
+  Files.download(File([text], "{kind}-{desk.month}{preview.file_suffix}.csv"))
 }
 
 view Cell(row: Row, field: Str) {
