@@ -8,7 +8,7 @@
 //       Sani (₦600,000, 40%)
 //         Bayo (₦600,000, 40%) handled ₦600,000 on the 12th, for ₦400
 import json
-import test_tabs { BrowserTab, css, open_blank_tab }
+import test_tabs { BrowserTab, css, open_blank_tab, role }
 import ./rules/book { Book }
 import ./rules/closing
 import ./rules/helpers { bayo, march, moved, sade, small_month, small_network, small_plan }
@@ -158,6 +158,20 @@ pub fn paste_rows(tab: BrowserTab, text: Str) {
 
 // Returns the question about closed months, and then who gains and loses.
 pub fn asked(tab: BrowserTab) -> List<Text> { tab.texts(css(".correction :is(h2, li)")) }
+
+pub fn find(tab: BrowserTab, name: Str) {
+  tab.click(role(:tab, "Network"))
+  tab.type("Find someone", name)
+  tab.press("enter")
+}
+
+// The month is written as 2027-03, or is empty.
+pub fn set_last_month(tab: BrowserTab, name: Str, month: Str) {
+  find(tab, name)
+  tab.click("Edit")
+  tab.type("Last month", month)
+  tab.click("Save")
+}
 
 pub fn open_backup(tab: BrowserTab, contents: [u8]) {
   tab.add_file("backup.json", "application/json", contents)

@@ -196,8 +196,8 @@ pub fn Network.with_details(self, id: Id?, details: Person) -> Network {
   claim if succeeds {
     subject = id else @next_id()
     (result.people.get(subject) is some(now)
-        and (now.name, now.role, now.place, now.first_supervisor)
-          == (details.name, details.role, details.place, details.first_supervisor))
+        and (now.name, now.role, now.place, now.first_supervisor, now.last_month)
+          == (details.name, details.role, details.place, details.first_supervisor, details.last_month))
       and every other, _ in result.people { other == subject or @people.has(other) }
   }
 

@@ -1,6 +1,6 @@
 // One member of the network, with everyone they have reported to.
 import json { Json }
-import time { Date }
+import time { Date, YearMonth }
 
 pub type Id = Int
 
@@ -20,12 +20,14 @@ pub fn are_in_order(transfers: [Transfer]) -> Bool {
   }
 }
 
+// `last_month` is the month in which they last worked. It has no bearing on pay either.
 pub data Person {
   name: Text,
   role: Role,
   place: Text = "",
   first_supervisor: Id? = none,
   transfers: List<Transfer> = [],
+  last_month: YearMonth? = none,
 } where are_in_order(transfers)
 
 pub Person is Json
@@ -45,7 +47,7 @@ pub fn Person.supervisor_on(self, day: Date) -> Id? {
 // Nothing about the person has changed, apart from their transfer on that date.
 pub spec fn differ_only_on(from: Date, before: Person, after: Person) -> Bool {
   (after.name, after.role, after.place) == (before.name, before.role, before.place)
-    and after.first_supervisor == before.first_supervisor
+    and (after.first_supervisor, after.last_month) == (before.first_supervisor, before.last_month)
     and (every kept in before.transfers { kept.from == from or after.transfers.has(kept) })
     and (every kept in after.transfers { kept.from == from or before.transfers.has(kept) })
 }

@@ -11,6 +11,12 @@ pub view Face(member: Person) {
   <Avatar name={member.name} class="face" data-role={member.role} aria-hidden="true"/>
 }
 
+pub view LastMonth(member: Person) {
+  if member.last_month is some(month) {
+    <p class="muted last-month">"Last month: {words.month(month)}"</p>
+  }
+}
+
 // A higher rate has a deeper color.
 pub view RateBadge(rate: Rate) {
   <span class="rate-badge" style.--rate={rate}>{words.percent(rate)}</span>

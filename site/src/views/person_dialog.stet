@@ -43,6 +43,7 @@ view PersonForm(id: Id?, member: Person) {
   var role = member.role
   var place = member.place
   var supervisor = member.first_supervisor
+  var last_month = member.last_month
   var problem: Text? = none
 
   live saved = desk.ledger.network
@@ -62,6 +63,7 @@ view PersonForm(id: Id?, member: Person) {
       role: @role,
       place: @place.trim(),
       first_supervisor: @supervisor,
+      last_month: @last_month,
     }
 
     edited = id
@@ -121,6 +123,13 @@ view PersonForm(id: Id?, member: Person) {
           "This corrects past months too. To move someone from a date, drag them instead."
         </small>
       }
+    </label>
+    <label>
+      "Last month"
+      <input type="month" aria-label="Last month" max="9999-12" value={edit @last_month}/>
+      <small>
+        "If they’ve left, give the month they last worked. Later ones leave out their empty rows."
+      </small>
     </label>
     if @is_stale {
       <p class="alert danger" role="alert">

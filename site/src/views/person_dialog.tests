@@ -1,8 +1,11 @@
 import json
 import test_tabs { BrowserTab, css, open_tab }
-import ../helpers { book_with_transfer, earnings, open_with, outline, row_of, small_book, transfer }
+import ../helpers {
+  book_with_transfer, earnings, open_backup, open_with, outline, row_of, set_last_month, small_book,
+  transfer,
+}
 import ../rules/book { Book }
-import ../rules/helpers as people { moved, sade, sani, small_network }
+import ../rules/helpers as people { march, moved, sade, sani, small_network }
 import ../rules/network { Network }
 import ../rules/person { Person }
 
@@ -115,6 +118,7 @@ test "a form neither saves nor removes someone whose details have changed since 
           Person { ..as_added, role: :supervisor },
           Person { ..as_added, place: "Kano" },
           Person { ..as_added, first_supervisor: sani },
+          Person { ..as_added, last_month: march(1).year_month() },
         )
       )
     )
@@ -146,4 +150,56 @@ test "two pairs of namesakes can be told apart, one at a time" {
   tab.type("Name", "Ada Obi")
   tab.click("Save")
   expect tab.texts(css(".outline .name")) == ["Pat", "Sade", "Ada", "SADE", "Ada Obi"]
+}
+
+fn last_months(tab: BrowserTab) -> List<Text> { tab.texts(css(".last-month")) }
+
+test "a last month is set, changed and emptied, and one Undo takes back each" {
+  tab = open_with(small_book())
+  open_form(tab, "Ada")
+  expect tab.value("Last month") == "" and last_months(tab).is_empty()
+  tab.click("Cancel")
+
+  for month in ["2027-03", "2028-12", ""] { set_last_month(tab, "Ada", month) }
+  expect last_months(tab).is_empty()
+  tab.click("Undo")
+  expect last_months(tab) == ["Last month: December 2028"]
+  tab.click("Undo")
+  expect last_months(tab) == ["Last month: March 2027"]
+  tab.click("Undo")
+  expect last_months(tab).is_empty() and tab.is_disabled("Undo")
+}
+
+test "a panel and a statement give the last month, before it and after it too" {
+  tab = open_with(small_book())
+  set_last_month(tab, "Ada", "2027-03")
+  tab.click(each("Previous month", "Next month"))
+  expect tab.texts(css(".person .last-month")) == ["Last month: March 2027"]
+  tab.click("Statement")
+  tab.set_printing(true)
+  expect tab.texts(css(".statement .last-month")) == ["Last month: March 2027"]
+}
+
+test "a last month outlasts an edit, a transfer, a reload and a backup" {
+  tab = open_with(small_book())
+  set_last_month(tab, "Ada", "2027-12")
+  tab.click("Edit")
+  tab.type("Place", "Yaba")
+  tab.click("Save")
+  transfer(tab, "Ada", "Sani", 9)
+  tab.click("Confirm transfer")
+  tab.reload()
+  tab.click("Your data")
+  tab.click("Download a backup")
+
+  other = open_tab("/", browser: "other")
+  open_backup(other, tab.downloads()[0].text())
+  open_form(other, "Ada")
+  expect other.value("Last month") == "2027-12" and other.value("Place") == "Yaba"
+}
+
+test "older data opens with no last months" {
+  older = json.encode(small_book()).replace(`,"last_month":null`, "")
+  expect not older.contains("last_month")
+  expect json.decode<Book>(older) == small_book()
 }

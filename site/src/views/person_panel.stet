@@ -9,7 +9,7 @@ import ../state/desk
 import ../state/preview
 import ../text/words
 import ./ladder { Ladder }
-import ./parts { Face, percent_of }
+import ./parts { Face, LastMonth, percent_of }
 import ./person_dialog
 import ./picker { Choice, Picker }
 import ./statement_dialog
@@ -20,7 +20,11 @@ pub view PersonPanel(id: Id) {
   <div class="panel person">
     <header>
       <Face member={member}/>
-      <hgroup><h2>{member.name}</h2><p class="muted">{words.title(member)}</p></hgroup>
+      <hgroup>
+        <h2>{member.name}</h2>
+        <p class="muted">{words.title(member)}</p>
+        <LastMonth member={member}/>
+      </hgroup>
       <button
         class="ghost icon small"
         aria-label="Close {member.name}"

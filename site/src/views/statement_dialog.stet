@@ -12,7 +12,7 @@ import ../rules/statement { Item }
 import ../state/desk
 import ../state/preview
 import ../text/words
-import ./parts { Gain }
+import ./parts { Gain, LastMonth }
 import ./payslip { Payslip }
 import ./summary { ClosedMark }
 
@@ -50,6 +50,7 @@ view PersonStatement(id: Id) {
   <hgroup>
     <h2>{member.name}</h2>
     <p class="muted">"{words.title(member)}. {reporting(preview.network, member, desk.month)}"</p>
+    <LastMonth member={member}/>
   </hgroup>
   <PreviewNotice saved={desk.payout.earned(id)} shown={paid.earned(id)}/>
   <dl class="figures">
