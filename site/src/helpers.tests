@@ -120,12 +120,14 @@ pub fn payments(tab: BrowserTab) -> List<Text> {
   rows(tab, ".payments").filter(row => not row.ends_with(" | ₦0.00".repeat(5)))
 }
 
-pub fn download_pay_run(tab: BrowserTab) -> List<Text> {
+pub fn download_lines(tab: BrowserTab, file: Str) -> List<Text> {
   tab.click("Statements")
   tab.click("Download")
-  tab.click("Pay run (CSV)")
+  tab.click(file)
   (tab.downloads().last()?.text() else "").lines().map(line => copy line)
 }
+
+pub fn download_pay_run(tab: BrowserTab) -> List<Text> { download_lines(tab, "Pay run (CSV)") }
 
 pub fn with_march_closed() -> BrowserTab {
   tab = open_with(closing.close(chidis_book(march_and_april), march(1).year_month()))

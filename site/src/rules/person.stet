@@ -32,6 +32,10 @@ pub data Person {
 
 pub Person is Json
 
+pub fn Person.has_left_before(self, month: YearMonth) -> Bool {
+  @last_month is some(last) and last < month
+}
+
 // A transfer is in force from its own date until the day before the next one.
 pub fn Person.supervisor_on(self, day: Date) -> Id? {
   claim if every transfer in @transfers { day < transfer.from } { result == @first_supervisor }

@@ -6,6 +6,7 @@ import time { Date }
 import widgets/toasts
 import ../rules/book { Book }
 import ../rules/closing
+import ../rules/listing
 import ../rules/network as networks { Move, Network, Refusal }
 import ../rules/pay_run as pay_runs { PayRun }
 import ../rules/person { Id }
@@ -35,6 +36,8 @@ pub live payout = if @outcome is some(:allowed(proposed)) {
 } else {
   desk.payout
 }
+
+pub live listed = listing.in_comparison(@network, desk.month, desk.payout, @payout)
 
 // A draft follows the preview, but a recorded pay run doesn't. Later months have neither.
 pub live pay_run: PayRun? = if desk.is_closed {

@@ -1,5 +1,7 @@
 // A month's pay as CSV, for a spreadsheet or a bank's bulk transfer.
 import csv
+import time { YearMonth }
+import ../rules/listing
 import ../rules/money { Rate, whole }
 import ../rules/network { Network }
 import ../rules/pay_run { PayRun }
@@ -19,10 +21,11 @@ fn number(hundredths: Int) -> Text {
 fn finish(take out: csv.Writer) -> Text { "\u{feff}{out.take_text()}" }
 
 // The company has the last row, so the earnings add up to the month's fees.
-pub fn totals(network: Network, paid: Payout) -> Text {
+pub fn totals(network: Network, month: YearMonth, paid: Payout) -> Text {
   var out = csv.Writer.for_people(',')
   out.write_row(["Name", "Role", "Place", "Branch volume", "Rate (%)", "Earned"])
-  for id, member in network.people {
+  for id in listing.in_totals(network, month, paid) {
+    member = network.person(id)
     out.write_row([
       member.name,
       member.role.label,
@@ -39,9 +42,9 @@ pub fn totals(network: Network, paid: Payout) -> Text {
 
 pub fn payments(network: Network, run: PayRun) -> Text {
   var text = "\u{feff}Name,Earned,Corrections,Debt brought forward,Payment,Debt carried forward\r\n"
-  for id, member in network.people {
+  for id in listing.in_pay_run(network, run) {
     figures = [run.earned(id), run.corrected(id), run.brought(id), run.payment(id), run.carried(id)]
-    text.add("{name_cell(member.name)},{figures.map(number).join(",")}\r\n")
+    text.add("{name_cell(network.person(id).name)},{figures.map(number).join(",")}\r\n")
   }
 
   "{text}{company},{number(run.earned(none))},{number(run.corrected(none))},,,\r\n"

@@ -1,13 +1,16 @@
 // Who gains and who loses between two payouts of one month.
 import icons { Icon }
+import time { YearMonth }
 import ../rules/comparison
+import ../rules/listing
 import ../rules/network { Network }
 import ../rules/payout { Payout }
 import ../text/words
 import ./parts { Face, Gain, RateChange, percent_of }
 
-pub view Effects(network: Network, before: Payout, after: Payout) {
-  live changes = comparison.changes(network.people.keys(), before, after)
+pub view Effects(network: Network, month: YearMonth, before: Payout, after: Payout) {
+  live listed = listing.in_comparison(network, month, before, after)
+  live changes = comparison.changes(@listed, before, after)
   live company = after.company - before.company
   live gains = @changes.map(change => change.gain()) + [@company]
   live largest = @gains.map(gain => gain.abs()).max() else 0

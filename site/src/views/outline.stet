@@ -5,6 +5,7 @@ import extra/tree_view
 import extra/tree_view/movable
 import extra/viewers/trees
 import ../rules/comparison
+import ../rules/listing
 import ../rules/network { Move, Network }
 import ../rules/person { Id }
 import ../state/desk
@@ -12,9 +13,9 @@ import ../state/preview
 import ../text/words
 import ./parts { Face, Gain, RateChange }
 
-fn outline_of(network: Network, day: Date) -> trees.Tree {
+fn outline_of(network: Network, day: Date, listed: [Id]) -> trees.Tree {
   trees.from_records(
-    network.people.keys(),
+    listing.in_outline(network, day, listed),
     id => trees.Item {
       id: "{id}",
       label: network.person(id).name,
@@ -31,7 +32,7 @@ fn drop(move: movable.Move) {
 }
 
 pub view Outline() {
-  live outline = outline_of(preview.network, desk.day)
+  live outline = outline_of(preview.network, desk.day, preview.listed)
   live selected = desk.selected.map(id => "{id}")
   live tree = tree_view.tree(
     @outline,
@@ -52,6 +53,7 @@ pub view Outline() {
         if row.id.to_int() is some(id) { <PersonLine id={id}/> }
       }
     </movable.Movable>
+    if preview.listed.is_empty() { <p class="empty">{words.nobody_listed(desk.ledger.network)}</p> }
   </section>
 }
 

@@ -4,6 +4,7 @@ import fields
 import icons { Icon }
 import extra/data_table
 import ../rules/closing
+import ../rules/listing
 import ../rules/pay_run { PayRun }
 import ../rules/person { Id }
 import ../state/desk
@@ -95,9 +96,9 @@ data Row {
 Row is fields.Fields
 
 view Payments(run: PayRun) {
-  live rows = desk.ledger.network.people.map((id, member) => Row {
+  live rows = listing.in_pay_run(desk.ledger.network, run).map(id => Row {
     id,
-    name: member.name,
+    name: desk.ledger.network.person(id).name,
     earned: run.earned(id),
     corrections: run.corrected(id),
     brought: run.brought(id),
@@ -116,7 +117,7 @@ view Payments(run: PayRun) {
   live table =
     data_table.table(@rows, row => "{row.id}", @columns, default_sort: "-payment", is_paged: false)
 
-  <data_table.Table table={@table} label="Payments" class="payments">
+  <data_table.Table table={@table} label="Payments" class="payments" empty={words.nobody_listed(desk.ledger.network)}>
     view cell(row, field) {
       match field {
         "name" => <button

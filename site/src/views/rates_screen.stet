@@ -1,6 +1,7 @@
 // The tiers, who is in each, and what changing them would do to this month.
 import icons { Icon }
 import time { YearMonth }
+import ../rules/listing
 import ../rules/payout { Payout }
 import ../rules/trial
 import ../state/desk
@@ -53,7 +54,12 @@ pub view RatesScreen() {
       if @tried is some(after) {
         <section>
           <h3>"Who gains and who loses in {words.month(desk.month)}"</h3>
-          <Effects network={preview.network} before={preview.payout} after={after}/>
+          <Effects
+            network={preview.network}
+            month={desk.month}
+            before={preview.payout}
+            after={after}
+          />
         </section>
       }
     </div>
@@ -128,10 +134,11 @@ view TierFields(at: Int, row: Typed) {
 const most_faces = 24
 
 view Staircase(paid: Payout) {
+  live listed = listing.in_totals(preview.network, desk.month, paid)
+
   <ol class="staircase bare">
     for level, tier in paid.plan.tiers key level {
-      members =
-        preview.network.people.keys().filter(id => paid.plan.level(paid.volume(id)) == level)
+      members = @listed.filter(id => paid.plan.level(paid.volume(id)) == level)
       <li style.--rate={tier.rate}>
         <div class="faces">
           for id in members[..min(members.size, most_faces)] key id {

@@ -27,15 +27,18 @@ data Row {
 
 Row is fields.Fields
 
-live rows = preview.network.people.map((id, member) => Row {
-  id,
-  name: member.name,
-  role: member.role,
-  place: member.place,
-  volume: preview.payout.volume(id),
-  rate: preview.payout.rate(id),
-  earned: preview.payout.earned(id),
-  gain: preview.payout.earned(id) - desk.payout.earned(id),
+live rows = preview.listed.map(id => {
+  member = preview.network.person(id)
+  Row {
+    id,
+    name: member.name,
+    role: member.role,
+    place: member.place,
+    volume: preview.payout.volume(id),
+    rate: preview.payout.rate(id),
+    earned: preview.payout.earned(id),
+    gain: preview.payout.earned(id) - desk.payout.earned(id),
+  }
 })
 
 fn columns_for(is_preview: Bool) -> List<data_table.Column> {
@@ -64,7 +67,7 @@ pub view StatementsScreen() {
       table={@table}
       label="Statements"
       class="payees"
-      empty="There’s nobody in the network yet."
+      empty={words.nobody_listed(desk.ledger.network)}
     >
       view cell(row, field) { <Cell row={row} field={field}/> }
       view buttons() {
@@ -72,7 +75,7 @@ pub view StatementsScreen() {
         <menus.Menu>
           view label() { <Icon name={icons.download}/>"Download" }
           <menus.MenuItem
-            on.click={download("totals", downloads.totals(preview.network, preview.payout))}
+            on.click={download("totals", downloads.totals(preview.network, desk.month, preview.payout))}
           >
             "Everyone’s total (CSV)"
           </menus.MenuItem>
