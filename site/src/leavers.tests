@@ -262,3 +262,66 @@ test "a month that everyone has left says so, and they can still be found" {
   expect tab.has_text(css(".outline"), "Everyone left before this month.")
   expect outline(tab).is_empty() and tab.texts(css(".person h2")) == ["Ada"]
 }
+
+fn new_supervisors(tab: BrowserTab, name: Str) -> List<Text> {
+  find(tab, name)
+  tab.click("New supervisor")
+  offered = tab.texts(css("[role=option]"))
+  tab.press("escape")
+  offered
+}
+
+test "a leaver is offered as a new supervisor until the end of their last month" {
+  set_time_limit(2m)
+  tab = open_at_april()
+  transfer(tab, "Emeka", "Bayo", 1)
+  tab.click("Confirm transfer")
+  set_last_month(tab, "Dayo", "2027-03")
+  expect outline(tab) == ["Chidi", "-Bayo", "--Ada", "--Emeka"]
+  expect new_supervisors(tab, "Ada") == ["Chidi", "The company"]
+  go_to(tab, "2027-03-31")
+  expect new_supervisors(tab, "Ada") == ["Chidi", "Dayo", "The company"]
+}
+
+test "a leaver who still has a team is offered for a correction, but for nobody new" {
+  set_time_limit(2m)
+  tab = open_at_april()
+  set_last_month(tab, "Bayo", "2027-03")
+  expect new_supervisors(tab, "Emeka") == ["Chidi", "The company"]
+  tab.click("Edit")
+  expect tab.texts(css("[aria-label='First supervisor'] option"))
+    == ["The company", "Chidi", "Bayo", "Dayo"]
+  tab.click("Cancel")
+
+  find(tab, each("Ada", "Bayo"))
+  tab.click("Add a person")
+  expect tab.texts(css("[aria-label='First supervisor'] option"))
+    == ["The company", "Chidi", "Dayo"]
+  tab.type("Name", "Femi")
+  tab.click("Save")
+  expect outline(tab) == whole_outline + ["-Femi"]
+}
+
+test "editing someone keeps a first supervisor who has left" {
+  tab = open_at_april()
+  set_last_month(tab, "Dayo", "2027-03")
+  set_last_month(tab, "Emeka", "2027-12")
+  expect asked(tab).is_empty() and tab.texts(css(".history strong")) == ["Dayo"]
+}
+
+test "the welcome neither takes a leaver as its example nor suggests a transfer with one" {
+  set_time_limit(2m)
+  tab = open_at_april()
+  set_last_month(tab, "Ada", "2027-03")
+  tab.click("Close Ada")
+  expect tab.has_text(css(".welcome"), "If Emeka takes")
+  tab.click("Previous month")
+  expect tab.has_text(css(".welcome"), "If Ada takes")
+
+  sample = open_tab("/", browser: "other")
+  set_last_month(sample, each("Emeka Obi", "Ngozi Eze"), "2026-12")
+  sample.reload()
+  expect sample.is_visible("Try moving Emeka Obi to Ngozi Eze")
+  sample.click("Next month")
+  expect not sample.is_visible("Try moving Emeka Obi to Ngozi Eze")
+}

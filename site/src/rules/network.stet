@@ -40,8 +40,15 @@ pub fn Network.line(self, id: Id, day: Date) -> List<Id> {
   found else panic("every line reaches the company")
 }
 
-// These are the people whom the page offers as supervisors.
-pub fn Network.leaders(self) -> List<Id> { @people.keys().filter(id => @person(id).role != :agent) }
+// Returns those who haven't left before that month.
+pub fn Network.working(self, month: YearMonth) -> List<Id> {
+  @people.keys().filter(id => not @person(id).has_left_before(month))
+}
+
+// These are the people whom the page offers as new supervisors.
+pub fn Network.leaders(self, month: YearMonth) -> List<Id> {
+  @working(month).filter(id => @person(id).role != :agent)
+}
 
 // Text from a web page or an e-mail has no-break spaces and the like, which look no different.
 pub fn plain_spaces(text: Str) -> Text {

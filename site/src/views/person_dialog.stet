@@ -12,7 +12,7 @@ data Subject { id: Id?, member: Person }
 
 var subject: Subject? = none
 
-// A new agent joins the team of whoever is selected.
+// A new agent joins the team of whoever is selected, or the next one up if its head has left.
 pub fn open_new() {
   @subject = Subject {
     id: none,
@@ -22,8 +22,10 @@ pub fn open_new() {
 
 fn selected_leader() -> Id? {
   id = try desk.selected
-  member = desk.ledger.network.person(id)
-  if member.role == :agent { member.supervisor_on(desk.day) } else { id }
+  saved = desk.ledger.network
+  line = saved.line(id, desk.day)
+  heads = if saved.person(id).role == :agent { line[1..] } else { line[..] }
+  heads.first_where(head => not saved.person(head).has_left_before(desk.month))
 }
 
 pub fn open(id: Id) {
@@ -47,8 +49,12 @@ view PersonForm(id: Id?, member: Person) {
   var problem: Text? = none
 
   live saved = desk.ledger.network
-  live supervisors = @saved.people.keys()
-    .filter(it => it != id and (@saved.person(it).role != :agent or it == member.first_supervisor))
+
+  // A correction reaches past months, so it may name someone who has left since.
+  live candidates = if id is none { @saved.working(desk.month) } else { @saved.people.keys() }
+  live supervisors = @candidates.filter(
+    it => it != id and (@saved.person(it).role != :agent or it == member.first_supervisor)
+  )
 
   // The fields keep what they opened with, so they'd write over what another tab has done since.
   live is_stale = id is some(known)

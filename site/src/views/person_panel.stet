@@ -83,10 +83,11 @@ pub view ExampleFee(id: Id) {
   </section>
 }
 
-// Nobody is offered their present supervisor, a kiosk agent, or anyone in their own team.
+// Nobody is offered their present supervisor, a kiosk agent, a leaver, or anyone in their own team.
 fn new_supervisors(network: Network, id: Id, day: Date) -> List<Choice> {
   current = (network.people.get(id) else return []).supervisor_on(day)
-  leaders = network.leaders().filter(it => it != current and not network.line(it, day).has(id))
+  leaders = network.leaders(day.year_month())
+    .filter(it => it != current and not network.line(it, day).has(id))
   company: List<Choice> = if current is none {
     []
   } else {

@@ -6,8 +6,8 @@ import ../state/preview
 import ./person_panel { ExampleFee }
 
 pub view Welcome() {
-  live people = desk.ledger.network.people
-  live example = @people.keys().max_by(id => desk.ledger.network.line(id, desk.day).size)
+  live working = desk.ledger.network.working(desk.month)
+  live example = @working.max_by(id => desk.ledger.network.line(id, desk.day).size)
 
   <div class="panel welcome">
     <h2>"Who gains from a transfer?"</h2>
@@ -28,6 +28,7 @@ view Suggestion() {
   leader = desk.ledger.network.people.get(move.to else return) else return
 
   if member.supervisor_on(desk.day) == move.to { return }
+  if member.has_left_before(desk.month) or leader.has_left_before(desk.month) { return }
 
   <button class="primary" on.click={preview.propose(move)}>
     <Icon name={icons.arrow_right_left}/>"Try moving {member.name} to {leader.name}"
