@@ -8,10 +8,11 @@ import ./closing
 import ./comparison
 import ./figures
 import ./helpers { small_network }
+import ./listing
 import ./network { Move, Refusal }
 import ./pay_run { PayRun }
 import ./payout { Entry, Payout }
-import ./person { Id }
+import ./person { Id, Person }
 import ./plan { Plan, Tier }
 import ./statement { Item }
 import ./trial
@@ -63,6 +64,7 @@ type Step =
   | transfer_two(Day, Member, Member?, Member, Member?)
   | cancel(Day, Member)
   | set_rates(Day, Scale)
+  | set_last_month(Member, Day?)
   | paste(List<Sale>, Wishes)
   | remove_row(Sale)
   | clear_month(Day)
@@ -106,6 +108,7 @@ data Model {
   runs: List<(Int, List<Slip>)> = [],
   counted: List<List<Int>> = List.filled(3, List.filled(payees.size, 0)),
   cleared: List<List<Standing>?> = [none, none, none],
+  last_months: List<Int?> = [none, none, none, none, none],
 }
 
 fn new_model() -> Model {
@@ -149,6 +152,8 @@ fn Model.take_step(edit self, step: Step) {
       @transfer(day, member, earlier)
     }
     :set_rates(day, scale) => set_from(edit @scales, day.month, scale, true)
+    :set_last_month(member, day) =>
+      @last_months[Int(member)] = day.map(it => calendar_months[it.month])
     :paste(sales, wishes) => {
       taken = sales
         .filter(it => @cleared[it.day.month] is none)
@@ -175,6 +180,10 @@ fn Model.take_step(edit self, step: Step) {
 }
 
 fn Model.is_closed(self, month: Int) -> Bool { @runs.any(run => calendar_months[month] <= run.0) }
+
+fn Model.has_left(self, member: Member, calendar_month: Int) -> Bool {
+  calendar_month > (@last_months[Int(member)] else return false)
+}
 
 fn Model.next_to_close(self) -> Int? {
   last = @runs.last() else return @sales.map(sale => calendar_months[sale.day.month]).min()
@@ -280,6 +289,11 @@ fn after_step(saved: Book, step: Step) -> Book {
     :cancel(day, member) =>
       saved.with_network(saved.network.without_transfer(id_of(member), day.date))
     :set_rates(day, scale) => saved.with_plan(day.date.year_month(), plan_of(scale))
+    :set_last_month(member, day) => {
+      id = id_of(member)
+      details = Person { ..saved.network.person(id), last_month: day?.date.year_month() }
+      saved.with_network(saved.network.with_details(id, details))
+    }
     :paste(sales, wishes) => saved.with_paste(sales.map(entry_of), choices_of(wishes, saved))
     :remove_row(sale) => saved.without_entry(entry_of(sale))
     :clear_month(day) => saved.with_month_cleared(day.date.year_month())
@@ -350,6 +364,46 @@ fn expect_pay_runs(saved: Book, model: Model) {
   ) == model.runs
 }
 
+fn ids_without(dropped: [Member]) -> List<Id> {
+  Member.all.filter(member => not dropped.has(member)).map(id_of)
+}
+
+// Each list is everyone, in order, less the leavers whose rows in it would be empty.
+fn expect_lists(saved: Book, model: Model) {
+  for at, run in saved.payroll.runs {
+    (month, slips) = model.runs[at]
+    expect listing.in_pay_run(saved.network, run) == ids_without(Member.all.filter(member => {
+      slip = slips[Int(member)]
+      sums = [
+        slip.earned,
+        slip.corrections.sum(it => it.1),
+        slip.brought,
+        slip.payment,
+        slip.carried,
+      ]
+      model.has_left(member, month) and sums.all(kobo => kobo == 0)
+    }))
+  }
+
+  for day in Day.all {
+    month = day.date.year_month()
+    leavers = Member.all.filter(member => model.has_left(member, calendar_months[day.month]))
+    expect saved.network.leaders(month) == ids_without(leavers + [:ada, :bayo])
+
+    idle = leavers.filter(member => {
+      standing = model.standing(member, day.month)
+      standing.volume == 0 and standing.earned == 0
+    })
+
+    listed = listing.in_totals(saved.network, month, saved.settle(month))
+    expect listed == ids_without(idle)
+
+    alone =
+      idle.filter(head => Member.all.all(it => idle.has(it) or not model.line(it, day).has(head)))
+    expect listing.in_outline(saved.network, day.date, listed) == ids_without(alone)
+  }
+}
+
 // It has to name just the closed months that differ, and list what's gained over them together.
 fn expect_question(was: Book, now: Book, before: Model, after: Model) {
   gains = List.filled_by(3, month => payees.map(it => if before.is_closed(month) {
@@ -397,6 +451,7 @@ fn follow(edit saved: Book, edit model: Model, step: Step) {
   expect_question(saved, changed, model, next)
   (saved, model) = (changed, next)
   expect_pay_runs(saved, model)
+  expect_lists(saved, model)
   for day in [Day.dec_1, :jan_1, :next_dec] {
     expect_to_match(saved.settle(day.date.year_month()), model, day.month)
   }
@@ -418,4 +473,16 @@ test "every correction and debt matches a plain model" (steps: List<Step>) {
     follow(edit saved, edit model, step)
     follow(edit saved, edit model, :close_next)
   }
+}
+
+// Everyone leaves in December, and the next December has no rows, so most rows could be empty.
+test "every list of leavers matches a plain model" (steps: List<Step>) {
+  var saved = Book { network: small_network() }, model = new_model()
+  leavings = Member.all.map(member => Step.set_last_month(member, some(:dec_1)))
+  for step in opening() + leavings + [:clear_month(:next_dec), :close_through(:jan_1)] + steps {
+    follow(edit saved, edit model, step)
+  }
+
+  follow(edit saved, edit model, :close_next)
+  follow(edit saved, edit model, :close_next)
 }
