@@ -67,7 +67,11 @@ pub fn supervisor(network: Network, id: Id?) -> Text {
 
 // Says why a list of people has no rows.
 pub fn nobody_listed(network: Network) -> Str {
-  if network.people.is_empty() { "There’s nobody in the network yet." } else { "Everyone left before this month." }
+  if network.people.is_empty() {
+    "There’s nobody in the network yet."
+  } else {
+    "Everyone left before this month."
+  }
 }
 
 pub fn pay_run_title(is_draft: Bool) -> Str {

@@ -53,7 +53,9 @@ pub view Outline() {
         if row.id.to_int() is some(id) { <PersonLine id={id}/> }
       }
     </movable.Movable>
-    if preview.listed.is_empty() { <p class="empty">{words.nobody_listed(desk.ledger.network)}</p> }
+    if preview.listed.is_empty() {
+      <p class="empty">{words.nobody_listed(desk.ledger.network)}</p>
+    }
   </section>
 }
 

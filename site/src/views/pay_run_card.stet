@@ -27,21 +27,25 @@ pub view PayRunCard() {
           }
         </p>
       </hgroup>
-      if preview.pay_run is not none {
-        <button on.click={download_payments()}>
-          <Icon name={icons.download}/>"Download the pay run"
-        </button>
-      }
-      if preview.is_draft {
-        <button class="primary" disabled={preview.is_open} on.click={await ask_to_close()}>
-          <Icon name={icons.lock}/>"Close {words.month(desk.month)}"
-        </button>
-      }
+      if preview.pay_run is not none { <Buttons/> }
     </header>
     if preview.is_draft and preview.is_open {
       <p class="warning">"Confirm or discard the preview before you close the month."</p>
     }
     if preview.pay_run is some(run) { <Payments run={run}/> }
+  </div>
+}
+
+view Buttons() {
+  <div class="row">
+    <button on.click={download_payments()}>
+      <Icon name={icons.download}/>"Download the pay run"
+    </button>
+    if preview.is_draft {
+      <button class="primary" disabled={preview.is_open} on.click={await ask_to_close()}>
+        <Icon name={icons.lock}/>"Close {words.month(desk.month)}"
+      </button>
+    }
   </div>
 }
 
@@ -117,7 +121,12 @@ view Payments(run: PayRun) {
   live table =
     data_table.table(@rows, row => "{row.id}", @columns, default_sort: "-payment", is_paged: false)
 
-  <data_table.Table table={@table} label="Payments" class="payments" empty={words.nobody_listed(desk.ledger.network)}>
+  <data_table.Table
+    table={@table}
+    label="Payments"
+    class="payments"
+    empty={words.nobody_listed(desk.ledger.network)}
+  >
     view cell(row, field) {
       match field {
         "name" => <button

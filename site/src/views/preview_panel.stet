@@ -41,7 +41,12 @@ pub view PreviewPanel() {
     } else {
       <section>
         <h3>"Who gains and who loses in {words.month(desk.month)}"</h3>
-        <Effects network={preview.network} month={desk.month} before={desk.payout} after={preview.payout}/>
+        <Effects
+          network={preview.network}
+          month={desk.month}
+          before={desk.payout}
+          after={preview.payout}
+        />
       </section>
       if not @later_months.is_empty() {
         <p class="alert warning">

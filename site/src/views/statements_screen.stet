@@ -75,7 +75,10 @@ pub view StatementsScreen() {
         <menus.Menu>
           view label() { <Icon name={icons.download}/>"Download" }
           <menus.MenuItem
-            on.click={download("totals", downloads.totals(preview.network, desk.month, preview.payout))}
+            on.click={download(
+              "totals",
+              downloads.totals(preview.network, desk.month, preview.payout),
+            )}
           >
             "Everyone’s total (CSV)"
           </menus.MenuItem>
