@@ -3,33 +3,47 @@ import time { Date, YearMonth }
 import ./book { Book, Choices }
 import ./comparison
 import ./lines
+import ./listing
 import ./network { Move, Network }
 import ./payout { Credit, Entry, Payout }
-import ./person { Id }
+import ./pay_run { PayRun }
+import ./person { Id, Person }
 import ./plan { Plan }
 
 part proofs/harms
 
 // The gains and losses that are listed, with the company's, come to nothing.
-spec fn balances(network: Network, before: Payout, after: Payout) -> Bool {
-  if comparison.changes(network.people.keys(), before, after) returns listed {
+spec fn balances(network: Network, month: YearMonth, before: Payout, after: Payout) -> Bool {
+  people = listing.in_comparison(network, month, before, after)
+  if comparison.changes(people, before, after) returns listed {
     listed.sum(change => change.gain()) == before.company - after.company
   }
 }
 
 pub proof fn moves_make_no_money(saved: Book, moves: [Move], from: Date) {
   claim if saved.with_moves(moves, from) returns moved {
-    balances(moved.network, saved.settle(from.year_month()), moved.settle(from.year_month()))
+    balances(
+      moved.network,
+      from.year_month(),
+      saved.settle(from.year_month()),
+      moved.settle(from.year_month()),
+    )
   }
 
   if saved.with_moves(moves, from) returns moved {
     nothing_goes_astray(saved, from.year_month())
     nothing_goes_astray(moved, from.year_month())
+    listed_gains_balance(
+      moved.network,
+      from.year_month(),
+      saved.settle(from.year_month()),
+      moved.settle(from.year_month()),
+    )
   }
 }
 
 pub proof fn rates_make_no_money(saved: Book, from: YearMonth, plan: Plan) {
-  claim balances(saved.network, saved.settle(from), saved.with_plan(from, plan).settle(from))
+  claim balances(saved.network, from, saved.settle(from), saved.with_plan(from, plan).settle(from))
 
   nothing_goes_astray(saved, from)
   nothing_goes_astray(saved.with_plan(from, plan), from)
@@ -83,6 +97,43 @@ pub proof fn nothing_goes_astray(saved: Book, month: YearMonth) {
       fees_reach(paid, saved.network)
     }
   }
+}
+
+// Whoever is left out, the totals that are listed still add up to the month's fees.
+pub proof fn no_list_hides_earnings(saved: Book, month: YearMonth) {
+  claim if saved.settle(month) returns paid {
+    listing.in_totals(saved.network, month, paid).sum(id => paid.earned(id)) + paid.company
+      == fees_in(saved, month)
+  }
+
+  nothing_goes_astray(saved, month)
+}
+
+pub proof fn no_list_hides_a_payment_or_a_debt(network: Network, run: PayRun) {
+  claim if listing.in_pay_run(network, run) returns listed {
+    everyone = network.people.keys()
+    listed.sum(id => pay_run.paid(run, id)) == everyone.sum(id => pay_run.paid(run, id))
+      and listed.sum(id => pay_run.owing(run, id)) == everyone.sum(id => pay_run.owing(run, id))
+  }
+}
+
+// The month pays just as it did, so every rate, statement and sum earned is the same.
+pub proof fn a_last_month_changes_no_pay(
+  saved: Book,
+  id: Id,
+  last_month: YearMonth?,
+  edited: Network,
+  month: YearMonth,
+) {
+  require saved.network.people.has(id)
+  require saved.network.with_details(id, Person {
+    ..saved.network.person(id),
+    last_month,
+  }) returns made and identical(made, edited)
+
+  claim if saved.with_network(edited) returns after { after.settle(month) == saved.settle(month) }
+
+  same_routes(saved.network, edited, saved.entries_in(month))
 }
 
 // Rows are counted, since two transactions can be alike in every way.

@@ -40,14 +40,21 @@ pub fn Network.line(self, id: Id, day: Date) -> List<Id> {
   found else panic("every line reaches the company")
 }
 
-// Returns those who haven't left before that month.
+pub fn Network.has_left_before(self, id: Id, month: YearMonth) -> Bool {
+  @people.get(id) is some(member) and member.has_left_before(month)
+}
+
 pub fn Network.working(self, month: YearMonth) -> List<Id> {
-  @people.keys().filter(id => not @person(id).has_left_before(month))
+  @people.keys().filter(id => not @has_left_before(id, month))
 }
 
 // These are the people whom the page offers as new supervisors.
 pub fn Network.leaders(self, month: YearMonth) -> List<Id> {
-  @working(month).filter(id => @person(id).role != :agent)
+  claim every id, member in @people {
+    result.has(id) == (member.role != :agent and not member.has_left_before(month))
+  }
+
+  @working(month).filter(id => @people.get(id)?.role != some(:agent))
 }
 
 // Text from a web page or an e-mail has no-break spaces and the like, which look no different.
@@ -204,7 +211,13 @@ pub fn Network.with_details(self, id: Id?, details: Person) -> Network {
     subject = id else @next_id()
     (result.people.get(subject) is some(now)
         and (now.name, now.role, now.place, now.first_supervisor, now.last_month)
-          == (details.name, details.role, details.place, details.first_supervisor, details.last_month))
+          == (
+            details.name,
+            details.role,
+            details.place,
+            details.first_supervisor,
+            details.last_month,
+          ))
       and every other, _ in result.people { other == subject or @people.has(other) }
   }
 

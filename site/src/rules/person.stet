@@ -33,6 +33,8 @@ pub data Person {
 pub Person is Json
 
 pub fn Person.has_left_before(self, month: YearMonth) -> Bool {
+  claim result == (@last_month is some(last) and last.months_until(month) >= 1)
+
   @last_month is some(last) and last < month
 }
 

@@ -25,7 +25,7 @@ fn selected_leader() -> Id? {
   saved = desk.ledger.network
   line = saved.line(id, desk.day)
   heads = if saved.person(id).role == :agent { line[1..] } else { line[..] }
-  heads.first_where(head => not saved.person(head).has_left_before(desk.month))
+  heads.first_where(head => not saved.has_left_before(head, desk.month))
 }
 
 pub fn open(id: Id) {

@@ -84,3 +84,15 @@ proof fn totals_reach(people: [Id], totals: payout.Totals) {
     key => payout.total_of(totals, key),
   )
 }
+
+// Those who are left out earn nothing on either side.
+proof fn listed_gains_balance(network: Network, month: YearMonth, before: Payout, after: Payout) {
+  claim if network.people.keys().sum(id => before.earned(id)) + before.company
+      == network.people.keys().sum(id => after.earned(id)) + after.company {
+    balances(network, month, before, after)
+  }
+
+  (everyone, listed) = (network.people.keys(), listing.in_comparison(network, month, before, after))
+  prove listed.sum(id => before.earned(id)) == everyone.sum(id => before.earned(id))
+  prove listed.sum(id => after.earned(id)) == everyone.sum(id => after.earned(id))
+}
