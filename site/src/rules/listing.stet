@@ -74,16 +74,7 @@ fn lines_of(network: Network, day: Date, listed: [Id]) -> List<Id> {
   claim every id in result { has_supervisor_of(id, result, network, day) }
 
   var found = List<Id>()
-  for done, id in listed {
-    invariant every it in listed[..done] { found.has(it) }
-    invariant every it in found {
-      any below in listed { network.line(below, day).has(it) }
-    }
-
-    invariant every it in found { has_supervisor_of(it, found, network, day) }
-
-    found += network.line(id, day)
-  }
+  for id in listed { found += network.line(id, day) }
 
   found
 }

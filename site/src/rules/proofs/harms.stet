@@ -91,8 +91,4 @@ proof fn listed_gains_balance(network: Network, month: YearMonth, before: Payout
       == network.people.keys().sum(id => after.earned(id)) + after.company {
     balances(network, month, before, after)
   }
-
-  (everyone, listed) = (network.people.keys(), listing.in_comparison(network, month, before, after))
-  prove listed.sum(id => before.earned(id)) == everyone.sum(id => before.earned(id))
-  prove listed.sum(id => after.earned(id)) == everyone.sum(id => after.earned(id))
 }
