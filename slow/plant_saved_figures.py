@@ -19,15 +19,14 @@ SWAPS = {
     "desk.payout": "preview.payout",
 }
 
-# A transfer changes nobody's name or role, and no month's rows or tiers. So these reads, which
-# begin at the ^, give the same either way.
+# A transfer changes nobody's name, role or last month, and no month's rows or tiers. So these
+# reads, which begin at the ^, give the same either way.
 HARMLESS = [
     "^preview.payout.plan",
     "^preview.payout.fees()",
     "^preview.payout.credits.get(row.position)?.entry",
     "^preview.network.person(",
-    "^preview.network.people.keys()",
-    "^preview.network.people.map(",
+    "listing.in_totals(^preview.network",
     "^preview.network.people.get(row.id)",
     "PersonPanel(id: Id) { member = ^preview.network",
     "ExampleFee(id: Id) { member = ^preview.network",

@@ -2,7 +2,7 @@ import json
 import test_tabs { css, open_tab, role, wait }
 import ./helpers {
   book_with_transfer, chidis_book, close_month, download_pay_run, paste_rows, ikeja, renamed,
-  open_with, outline, row_of, small_book, transfer,
+  open_with, outline, row_of, set_last_month, small_book, transfer,
 }
 import ./rules/book { Book }
 import ./rules/closing
@@ -207,6 +207,11 @@ test "a thousand agents, with a row for every day" {
   tab.click("Clear the month")
   tab.click("Clear its rows")
   expect download_pay_run(tab).size == 1_057
+
+  set_last_month(tab, "Agent 0", "2027-03")
+  expect download_pay_run(tab).size == 1_057
+  tab.click("Next month")
+  expect download_pay_run(tab).size == 1_056
 }
 
 test "nothing panics, whatever is clicked" {

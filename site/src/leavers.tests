@@ -325,3 +325,11 @@ test "the welcome neither takes a leaver as its example nor suggests a transfer 
   sample.click("Next month")
   expect not sample.is_visible("Try moving Emeka Obi to Ngozi Eze")
 }
+
+test "nothing panics, whatever is clicked once people have left" {
+  set_time_limit(5m)
+  tab = after_emeka_left()
+  for name in ["Bayo", "Dayo"] { set_last_month(tab, name, "2027-03") }
+  tab.click(role(:tab, each("Network", "Statements")))
+  tab.run_random_steps(40)
+}

@@ -198,6 +198,20 @@ test "a last month outlasts an edit, a transfer, a reload and a backup" {
   expect other.value("Last month") == "2027-12" and other.value("Place") == "Yaba"
 }
 
+test "a last month with only its year left isn't saved, and one with neither part is emptied" {
+  tab = open_with(small_book())
+  set_last_month(tab, "Ada", "2027-03")
+  tab.click("Edit")
+  tab.press_in("Last month", "backspace")
+  tab.click("Save")
+  expect last_months(tab) == ["Last month: March 2027"] and tab.is_visible("Edit Ada")
+
+  tab.press_in("Last month", "tab")
+  tab.press("backspace")
+  tab.click("Save")
+  expect last_months(tab).is_empty()
+}
+
 test "older data opens with no last months" {
   older = json.encode(small_book()).replace(`,"last_month":null`, "")
   expect not older.contains("last_month")
