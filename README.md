@@ -44,12 +44,14 @@ These hold for every input. The claims are in site/src/rules, apart from those o
 - **A transfer.** It's in force from its own date until that person's next one. Their transfers on other dates stay, and nobody who wasn't moved changes at all. It's refused only if it names a stranger, or would cut someone off from the company on some date.
 - **New rates.** They hold from their month until the next change, and every other month keeps its tiers.
 - **Earlier months.** Neither a transfer nor new rates change anything in a month before the one that they begin in.
-- **A preview.** The month that's previewed for transfers or rates is just what the book pays once they're saved. The list of who gains and loses has just those whose rate or earnings changed, with their true figures, and its gains and losses, with the company's, come to nothing.
+- **A preview.** The month that's previewed for transfers or rates is just what the book pays once they're saved. The list of who gains and loses has just those whose rate or earnings changed, apart from leavers with no volume or earnings either way. It gives their true figures, and its gains and losses, with the company's, come to nothing.
 - **A statement.** Each row that was credited through its owner is in exactly one item, with the other rows of that agent that had the same rate paid below. An item's volume, fees and earnings are the sums of just those rows, and its dates are their first and last. The items add up to what the owner earned. The same goes for the company's.
 - **A paste.** It gives as many entries and problems as it has rows, apart from blank ones and headers that are clear. A row that has a date or a sum is never taken for a header, and a name that two people share finds neither. No entry has a fee above its amount, unless the amount is 0.
 - **A Lagos day.** Once a date, a time and a zone have been read, the day that they give is the one that holds that moment at UTC+1, and so is the same in whichever zone it's written. Reading them, and giving the row that day, are only tested.
 - **Saving a paste.** It's refused while a month that it shares with the saved rows has no choice, or a cleared month isn't being left alone. Each of its months then gets just what was chosen, and the others keep their rows. No saved row is removed unless you chose to replace its month, and no pasted row is dropped unless you chose to leave its month alone.
 - **People.** Someone who is added or edited gets just the details that were given, and a name that nobody else has. Everyone keeps their transfers, and nobody else changes. Canceling a transfer or removing a person changes nobody else either. Nobody is removed who has a sum in a pay run or a cleared month.
+- **A last month.** Setting, changing or emptying it leaves every month paying just as it did, with the same rates and earnings. A transfer keeps it.
+- **Who is listed.** A month's totals, its tiers and its pay run list everyone, in the network's order, apart from those whose last month is earlier and who have no sum there. So the earnings that are listed, with the company's, still add up to the fees, and a pay run's rows still have all of its payments and debts. A day's outline has those who are in the totals, everyone above them that day, and nobody else. Those who can be offered for a transfer are just the supervisors and partners whose last month isn't earlier.
 - **Closing.** Only the next month in turn closes, and it's never refused. It records just the draft, with the month's earnings, the debts that were left, and each closed month's correction. No payment or debt is negative.
 - **A recorded pay run** stays as it is through any paste, removal, transfer, edit of people, change of rates, clearing or later closing.
 - **Everyone is paid up.** Just after any closing, all of a person's payments, less the debt that they carry forward, equal all that they now earn in the closed months. The earnings and corrections in all pay runs, with the company's, add up to those months' fees, cleared ones included.
@@ -62,6 +64,7 @@ These hold for every input. The claims are in site/src/rules, apart from those o
 - That the page asks before a correction, a closing or a clearing, saves nothing on a no, and closes nothing during a preview is only tested. Undo, opening a backup and starting again replace the whole book, pay runs and all.
 - Rates that are tried while transfers are being previewed are shown with those transfers. Saving the rates doesn't save the transfers.
 - What's proved of a rate and of a statement's items is about a month that has its rows. A cleared month has no items, and keeps the rates that it had.
+- That each screen and download draws the right list of people for its month is only tested. So are the order of the outline, and whom a person's form offers as a first supervisor.
 - Which names count as alike is only tested.
 - The claim on a paste begins once its text has been split into rows, and only counts them. The splitting, choosing the columns by their titles, noticing stray quotes, and reading each date, name and sum are only tested. If the quotes make no sense, that's one problem, and the rows after it aren't read until it's mended.
 - A claim says nothing of a call that panics, as one would if a total passed 64 bits. That takes over 900,000 rows of the largest size.
@@ -78,11 +81,12 @@ These are checked on every change, and when a backup or saved data is read:
 
 Reading an outline and giving its people their ids, reading the form for tiers, that a sound change other than a transfer, a paste or a closing is accepted, the order of who gains and loses, the supervisors that a statement names, the totals by role, the downloads, saving and Undo, and all that the page draws or does.
 
-- A plain model, in site/src/rules/model.tests, follows generated transfers, cancellations, pastes, changes of tiers, closings and clearings, in any order of dates over three months. After each, it checks every month's pay, every statement, every pay run, what would be asked about closed months, and the preview of a transfer or of rates.
+- A plain model, in site/src/rules/model.tests, follows generated transfers, cancellations, pastes, changes of tiers, last months, closings and clearings, in any order of dates over three months. After each, it checks every month's pay, every statement, every pay run, who is in each list, what would be asked about closed months, and the preview of a transfer or of rates.
 - Generated pastes mix sales, bad rows, blank lines and headers, and have to give exactly the right entries and line numbers. Others have stray quotes or spare columns, and have to be read rightly or refused.
 - Generated moments are written in every spelling of a zone, on 12-hour and 24-hour clocks, and have to give their Lagos day.
 - Eight kinds of change are each tried just after another tab has saved. Undo, Redo and starting again are also tried after a save has failed.
 - Six ways of correcting a closed month are each declined, accepted, undone and redone. A closing and a correction are also accepted just after another tab has saved.
+- Leavers with a late row, a correction, a debt, branch volume or a team are each looked for in the page's lists and downloads.
 - Page tests compare the figures on each screen with ones worked out by hand. One reads every screen during a preview, and again once it's confirmed.
 - Statements, pay runs and questions with long names and sums of over ₦1 trillion are measured at eight widths from 320 to 1366 pixels, and nothing may be cut off.
 - `slow/plant_saved_figures.py` swaps the saved and the previewed figures at each of 37 places in the views, and checks that the tests notice every one. It takes some minutes, so run it by hand after changing a view.
@@ -119,7 +123,7 @@ Reading an outline and giving its people their ids, reading the form for tiers, 
 
 ## The code
 
-In site/src, rules/ has the arithmetic and its claims, text/ reads and writes what people paste and download, state/ has the saved book and the preview, and views/ draws them. Begin with rules/split.stet and rules/payout.stet. rules/trial.stet ties a preview to what's paid, and rules/closing.stet makes a pay run. rules/harms.stet and rules/pay_harms.stet say what must never happen to anyone's pay.
+In site/src, rules/ has the arithmetic and its claims, text/ reads and writes what people paste and download, state/ has the saved book and the preview, and views/ draws them. Begin with rules/split.stet and rules/payout.stet. rules/trial.stet ties a preview to what's paid, and rules/closing.stet makes a pay run. rules/listing.stet says who has a row in each list. rules/harms.stet and rules/pay_harms.stet say what must never happen to anyone's pay.
 
 The outline is Stet's movable tree_view, and the tables are its data_table. The dialogs, tabs, menu, toasts, tooltips, shortcuts, comboboxes, file buttons and undo history are Stet's too. These parts were left out:
 
