@@ -36,37 +36,38 @@ The Rates screen changes the tiers, with the same view of who gains and loses. U
 
 ### Proved
 
-These hold for every input. The claims are in site/src/rules, apart from those on reading a paste, which are in site/src/text.
+These hold for every input to the code that works out the figures. The screens, the downloads and saving are only tested, as "Where the proofs stop" explains. The claims are in site/src/rules, apart from those on reading a paste, which are in site/src/text.
 
 - **A fee.** Its shares, with the company's, add up to it in kobo. No share is negative, and someone whose rate is no higher than one below them gets exactly nothing. Each share is within a kobo of the gap between its owner's rate and the highest rate below them, and the company's is within a kobo of what the highest rate leaves.
 - **A month.** It pays for each of its own rows once, and for no others, by the tiers that are in force for it. Each row is credited along the line in force on its date. The earnings of the people in the network, with the company's, add up to its fees. A month that was cleared once it had closed has no rows, and pays just what it did then.
 - **A rate.** A person's branch volume is the sum of the month's rows that were credited through them. Their rate is that of the highest tier it reaches, and more volume never lowers it.
-- **A transfer.** It's in force from its own date until that person's next one. Their transfers on other dates stay, and nobody who wasn't moved changes at all. It's refused only if it names a stranger, or would cut someone off from the company on some date.
+- **A transfer.** It's in force from its own date until that person's next one. Their transfers on other dates stay, and nobody else's details or supervisors change, though their pay may. It's refused only if it names a stranger, or would cut someone off from the company on some date.
 - **New rates.** They hold from their month until the next change, and every other month keeps its tiers.
 - **Earlier months.** Neither a transfer nor new rates change anything in a month before the one that they begin in.
-- **A preview.** The month that's previewed for transfers or rates is just what the book pays once they're saved. The list of who gains and loses has just those whose rate or earnings changed, apart from leavers with no volume or earnings either way. It gives their true figures, and its gains and losses, with the company's, come to nothing.
-- **A statement.** Each row that was credited through its owner is in exactly one item, with the other rows of that agent that had the same rate paid below. An item's volume, fees and earnings are the sums of just those rows, and its dates are their first and last. The items add up to what the owner earned. The same goes for the company's.
-- **A paste.** It gives as many entries and problems as it has rows, apart from blank ones and headers that are clear. A row that has a date or a sum is never taken for a header, and a name that two people share finds neither. No entry has a fee above its amount, unless the amount is 0.
+- **A preview.** A preview of transfers or rates gives just what that month pays once they're saved. The list of who gains and loses has just those whose rate or earnings changed, apart from leavers with no volume or earnings either way. It gives their true figures, and its gains and losses, with the company's, come to nothing.
+- **A statement.** Each row that was credited through its owner is in exactly one item. An item gathers one agent's rows on which the same rate was already paid below. An item's volume, fees and earnings are the sums of just those rows, and its dates are their first and last. The items add up to what the owner earned. The same goes for the company's.
+- **Pasted activity.** Every row is counted, either as a sale or as a problem, unless it's blank or a header. A row that has a date or a sum is never taken for a header, and a name that two people share finds neither. No sale has a fee above its amount, unless the amount is 0.
 - **A Lagos day.** Once a date, a time and a zone have been read, the day that they give is the one that holds that moment at UTC+1, and so is the same in whichever zone it's written. Reading them, and giving the row that day, are only tested.
 - **Saving a paste.** It's refused while a month that it shares with the saved rows has no choice, or a cleared month isn't being left alone. Each of its months then gets just what was chosen, and the others keep their rows. No saved row is removed unless you chose to replace its month, and no pasted row is dropped unless you chose to leave its month alone.
-- **People.** Someone who is added or edited gets just the details that were given, and a name that nobody else has. Everyone keeps their transfers, and nobody else changes. Canceling a transfer or removing a person changes nobody else either. Nobody is removed who has a sum in a pay run or a cleared month.
+- **People.** Someone who is added or edited in the form gets just the details that were given, and a name that nobody else has. Everyone keeps their transfers, and nobody else's details change. Canceling a transfer or removing a person also leaves everyone else's details and transfers alone. Nobody is removed who has a sum in a pay run or a cleared month.
 - **A last month.** Setting, changing or emptying it leaves every month paying just as it did, with the same rates and earnings. A transfer keeps it.
-- **Who is listed.** A month's totals, its tiers and its pay run list everyone, in the network's order, apart from those whose last month is earlier and who have no sum there. So the earnings that are listed, with the company's, still add up to the fees, and a pay run's rows still have all of its payments and debts. A day's outline has those who are in the totals, everyone above them that day, and nobody else. Those who can be offered for a transfer are just the supervisors and partners whose last month isn't earlier.
-- **Closing.** Only the next month in turn closes, and it's never refused. It records just the draft, with the month's earnings, the debts that were left, and each closed month's correction. No payment or debt is negative.
-- **A recorded pay run** stays as it is through any paste, removal, transfer, edit of people, change of rates, clearing or later closing.
+- **Who is listed.** A month's totals, its tiers and its pay run list everyone, in the network's order. They leave out just those whose last month is past and who have no sum in that list. So the earnings that are listed, with the company's, still add up to the fees, and a pay run's rows still have all of its payments and debts. A day's outline has those who are in the totals, everyone above them that day, and nobody else. The new supervisors for a transfer are drawn from the supervisors and partners whose last month isn't past.
+- **Closing.** The next month in turn can be closed, and no other. Its pay run is just the draft: the month's earnings, the debts that were left, and the corrections for closed months. No payment or debt is negative.
+- **A recorded pay run** keeps its figures through any paste, removal, transfer, edit of people, change of rates, clearing or later closing.
 - **Everyone is paid up.** Just after any closing, all of a person's payments, less the debt that they carry forward, equal all that they now earn in the closed months. The earnings and corrections in all pay runs, with the company's, add up to those months' fees, cleared ones included.
 - **Clearing a closed month** removes just its rows. It changes nobody's earnings in any month, and keeps its fees, volumes and tiers.
-- **A correction.** The closed months that are found for a change are just those in which it alters the earnings of the company or of someone in the network. Each gain is the true one. The list for all of them together has just those whose gains don't come to nothing.
+- **A correction.** The question before a change names just the closed months in which it would alter anyone's earnings, or the company's. It lists just those who gain or lose over those months together, each with the true sum.
 
 ### Where the proofs stop
 
-- They're about the rules, and not the page. That a screen hands them the chosen date, moves and choices, saves the same change that it previewed, and draws the answer rightly is only tested. The compiler refuses a screen that calls `payout.settle` itself, but not one that makes up a book and settles that.
+- They're about the rules, and not the page. That a screen hands them the chosen date, moves and choices, saves the same change that it previewed, and draws the answer rightly is only tested. So is every download, including the pay run that you pay from. The compiler refuses a screen that calls `payout.settle` itself, but not one that makes up a book and settles that.
 - That the page asks before a correction, a closing or a clearing, saves nothing on a no, and closes nothing during a preview is only tested. Undo, opening a backup and starting again replace the whole book, pay runs and all.
 - Rates that are tried while transfers are being previewed are shown with those transfers. Saving the rates doesn't save the transfers.
 - What's proved of a rate and of a statement's items is about a month that has its rows. A cleared month has no items, and keeps the rates that it had.
-- That each screen and download draws the right list of people for its month is only tested. So are the order of the outline, and whom a person's form offers as a first supervisor.
+- That each screen and download draws the right list of people for its month is only tested. So are the order of the outline, "Find someone", and just whom the page offers as a supervisor.
 - Which names count as alike is only tested.
-- The claim on a paste begins once its text has been split into rows, and only counts them. The splitting, choosing the columns by their titles, noticing stray quotes, and reading each date, name and sum are only tested. If the quotes make no sense, that's one problem, and the rows after it aren't read until it's mended.
+- It isn't proved that a pasted outline adds everyone in it, or puts them under the right person. A line with no indent and a name that's taken is read as that person, even a leaver, and adds nobody.
+- What's proved of pasted activity begins once its text has been split into rows, and doesn't say that a row is read rightly. The splitting, choosing the columns by their titles, noticing stray quotes, and reading each date, name and sum are only tested. If the quotes make no sense, that's one problem, and the rows after it aren't read until it's mended.
 - A claim says nothing of a call that panics, as one would if a total passed 64 bits. That takes over 900,000 rows of the largest size.
 
 ### Checked as the page runs
