@@ -45,3 +45,60 @@ Each was seen, and may be as intended.
 5. **Should a short row with an unquoted comma be questioned?** As README.md warns, `8/4/2027,Ada,250,000` is read as ₦250 with no fee. So is the amount in `8/4/2027,Ada,100,250,000` under `Date,Agent,Fee,Amount,Note`.
 6. **Should hours that end by noon be refused?** `30/4/2027 11:00-12:00` is read as a time at UTC−12, and lands on 1 May. The page does say that a row changed day.
 7. **Should reopening a month ask first?** One Ctrl+Z after a closing reopens it with no question or message, though its pay run may have gone to the bank. Opening an older backup also drops the later pay runs, after a general warning. Either way, the month can be closed and paid again.
+
+## 9 January 2027, second review, of e8f268d
+
+### What was tried
+
+All of it was on the built page, in Chromium, and looked where the review above didn't. The code hasn't changed since, so that review's three bugs stand. Apart from what's below, the answers were right.
+
+- Dragging by mouse, finger and keys, and dragging, finding and scrolling among 300 people with long names at three widths. A transfer that makes a loop only on a later date.
+- Typing the date key by key, rows in the years 0 and 9999, filtering and sorting before removing a row, and backdating into a cleared month and then restoring its backup.
+- Printed statements with long names, names that look like formulas in a download, and saved data that's cut short.
+- 20,000 agents with a row each, and 9,000 with four, through a transfer, two closings, new rates and every download. The slowest step took about 5 seconds.
+- Outlines laid out as spreadsheets and lists, and headers with remarks in brackets.
+
+Each case begins as those above do. Where April already has rows, a paste adds to them.
+
+### Bugs, worst first
+
+**1. A team that's pasted under a name with a comma goes to someone else.** Add a second Bayo in the form. It's refused with "Add a town or a number to tell them apart", so call him `Bayo, Kano`, a supervisor under the company. Then paste this outline, and the rows `8/4/2027,Hauwa,3000000,10000` and `8/4/2027,Sani,3000000,10000`.
+
+    Bayo, Kano
+      Hauwa
+      Sani
+
+- *Right:* they join `Bayo, Kano`, who earns ₦2,000.00, or else the line is a problem. The dialog says "To add to a team, begin with its supervisor’s name", and that's his name exactly.
+- *Seen:* only "This adds 2 kiosk agents." They join the other Bayo. April's draft pay run pays him ₦2,200.00, and `Bayo, Kano` nothing.
+- It needs no namesake. With a supervisor called `Okafor, Ngozi`, a team under that name goes to a new regional partner called Okafor.
+
+**2. An outline that's headed "The company" makes the company a person, whom the pay run pays.** Paste this outline, and the rows `8/4/2027,Femi,3000000,10000` and `8/4/2027,Gozie,3000000,10000`.
+
+    The company
+      Femi
+      Gozie
+
+- *Right:* they report to the company, or else line 1 is a problem. "The company" is the page's own name for that supervisor, in the form and on a panel. April pays 3 people ₦8,800.00, and the company earns ₦13,200.00.
+- *Seen:* "This adds 1 regional partner and 2 kiosk agents." April's draft pays 4 people ₦10,800.00, and the company earns ₦11,200.00. The download has two rows called "The company", and the first has a payment of ₦2,000.00.
+
+**3. "Find someone" misses a name that was saved with two spaces in it.** Paste an outline that puts `Ngozi  Eze`, with two spaces, under Dayo. Give her the last month March 2027, and type `Ngozi Eze`, with one, in April.
+
+- *Right:* she's offered. That's how the page shows her name, README.md says that the number of spaces doesn't tell names apart, and the ticket says that a leaver is found in any month.
+- *Seen:* "Nobody matches", though adding `Ngozi Eze` is refused as taken. Typing `Ngozi` alone does find her.
+
+**4. A preview comes back for someone who was never dragged.** Add Femi by an outline, and drag him to Dayo without confirming. In a second tab, remove Femi. The first tab's preview closes. There, paste the outline `Gozie`.
+
+- *Right:* Gozie is under the company, and there's no preview.
+- *Seen:* he's drawn under Dayo, with the preview "Gozie leaves the company for Dayo." Confirming saves it. It's marked as a preview, so nothing is paid wrongly unless it's confirmed.
+
+### For the owner to decide
+
+Each was seen, and may be as intended.
+
+1. **Should a zone count if it's in the header, or in a column of its own?** Under `Date (UTC),Agent,Amount,Fee`, the row `30/4/2027 23:30,Ada,4000000,10000` stays in April with no warning, though it's 1 May in Lagos. So does one with `23:30 UTC` in a Time column. Ada then earns ₦6,000.00 in April, where the same moment in one cell leaves her ₦800.00. `Date (MM/DD/YYYY)` is ignored too, so `04/05/2027` is 4 May.
+2. **Should "Fee (VAT)" be taken for the fee?** Under `Date,Agent,Amount,Total Fee,Fee (VAT)`, the row `8/4/2027,Emeka,100000,1075,75` pays Emeka ₦30.00, which is 40% of the tax. The page doesn't say which column it read.
+3. **Should an outline refuse a line of three cells?** A spreadsheet with columns for partner, supervisor and agent gives `Femi`, `Gozie` and `Hauwa` on one line, with tabs between. That adds only Femi, whose place is "Gozie Hauwa". An agent in the third column of the next line goes straight under Femi, so Gozie has no share.
+4. **Should a preview keep its date?** Drag Ada to Dayo from 1 April, and then paste May's rows. The preview is now from 15 May. One from 31 March is from 30 March after "Next month" and "Previous month". The panel shows the new date, but nothing says that it moved.
+5. **Can a change of rates be canceled?** Save 45% for the first tier from May, and then put it back to 40%. A later 42% from April ends with April, and May pays 40%. The form does say "until the rates for May 2027", but only Undo removes them.
+6. **Should closing warn of unsaved rates, or of a month that isn't over?** Type 45% for the first tier on Rates without saving, and close April. It closes at 40%, and the question doesn't mention them, though previewed transfers do stop a closing. June 2027 also closed on 9 January 2027 with the usual question.
+7. **Should "Clear the month" ask while a filter is on?** With an open month's Activity filtered to one supervisor, one click removes every supervisor's rows. Undo brings them back, but not after a reload.
