@@ -103,6 +103,18 @@ pub fn open_at_march(sales: Str) -> BrowserTab {
   tab
 }
 
+// March is closed, and paid Ada ₦5,600, Emeka ₦3,200 and Chidi ₦2,200. April pays Ada ₦800.
+pub fn open_at_april() -> BrowserTab {
+  sales = """
+    5/3/2027,Ada,3000000,10000
+    10/3/2027,Emeka,4000000,8000
+    20/3/2027,Ada,1000000,4000
+    6/4/2027,Ada,1000000,2000
+    """
+
+  open_with(closing.close(chidis_book(sales), march(1).year_month()))
+}
+
 // Closes the month that's on screen, and returns what was asked.
 pub fn close_month(tab: BrowserTab) -> ignorable Text {
   tab.click("Statements")
@@ -157,6 +169,20 @@ pub fn paste_rows(tab: BrowserTab, text: Str) {
   tab.click("Paste activity")
   tab.type("Rows", text)
 }
+
+pub fn add_rows(tab: BrowserTab, text: Str) {
+  paste_rows(tab, text)
+  tab.click("Add to its saved rows")
+  tab.click("Save activity")
+}
+
+pub fn paste_outline(tab: BrowserTab, text: Str) {
+  tab.click(role(:tab, "Network"))
+  tab.click("Paste an outline")
+  tab.type("People", text)
+}
+
+pub fn problems(tab: BrowserTab) -> List<Text> { tab.texts(css(".problems li")) }
 
 // Returns the question about closed months, and then who gains and loses.
 pub fn asked(tab: BrowserTab) -> List<Text> { tab.texts(css(".correction :is(h2, li)")) }

@@ -2,29 +2,15 @@
 // Bayo, and Emeka is under Dayo.
 import test_tabs { BrowserTab, css, open_tab, role }
 import ./helpers {
-  asked, chidis_book, close_month, download_lines, download_pay_run, earnings, find, open_backup,
-  open_with, outline, paste_rows, payments, set_last_month, transfer,
+  asked, close_month, download_lines, download_pay_run, earnings, find, open_at_april, open_backup,
+  outline, paste_rows, payments, set_last_month, transfer,
 }
-import ./rules/closing
-import ./rules/helpers as people { march }
 
 with test_tabs
-
-const sales = """
-  5/3/2027,Ada,3000000,10000
-  10/3/2027,Emeka,4000000,8000
-  20/3/2027,Ada,1000000,4000
-  6/4/2027,Ada,1000000,2000
-  """
 
 const whole_outline: List<Text> = ["Chidi", "-Bayo", "--Ada", "-Dayo", "--Emeka"]
 const everyone: List<Text> = ["Chidi", "Bayo", "Ada", "Dayo", "Emeka"]
 const all_but_emeka: List<Text> = ["Chidi", "Bayo", "Ada", "Dayo"]
-
-// March is closed, and paid Ada ₦5,600, Emeka ₦3,200 and Chidi ₦2,200.
-fn open_at_april() -> BrowserTab {
-  open_with(closing.close(chidis_book(sales), march(1).year_month()))
-}
 
 fn after_emeka_left() -> BrowserTab {
   tab = open_at_april()

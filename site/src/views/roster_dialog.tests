@@ -1,5 +1,8 @@
 import test_tabs { css }
-import ../helpers { earnings, open_with, outline, small_book }
+import ../helpers {
+  add_rows, download_pay_run, earnings, find, open_at_april, open_with, outline, paste_outline,
+  problems, set_last_month, small_book,
+}
 import ../rules/book
 
 with test_tabs
@@ -44,4 +47,58 @@ test "a bullet can still be followed by a space, and a name by a tab" {
   tab.paste("People", "• Chidi\n  Bayo\tIkeja")
   tab.click("Add them")
   expect outline(tab) == ["Chidi", "-Bayo"] and tab.texts(css(".who small")).last() == "Ikeja"
+}
+
+test "a newcomer with a name that's taken is a problem, and isn't dropped" {
+  set_time_limit(2m)
+  tab = open_at_april()
+  set_last_month(tab, "Emeka", "2027-03")
+  (line, name) = each(("Emeka, Kaduna", "Emeka"), ("Emeka", "Emeka"), ("Ada", "Ada"))
+  paste_outline(tab, "Femi, Kano\n{line}\nGozie, Jos")
+  expect problems(tab) == ["Line 2: There’s already someone called {name}."]
+  expect tab.is_disabled("Add them")
+}
+
+test "a team doesn't join someone whose place is another" {
+  set_time_limit(2m)
+  tab = open_at_april()
+  paste_outline(tab, "Ada, Kaduna\n  Hauwa, Zaria")
+  expect problems(tab)
+    == ["Line 1: There’s already someone called Ada, and their place isn’t Kaduna."]
+  expect tab.is_disabled("Add them")
+  tab.click("Cancel")
+
+  find(tab, "Ada")
+  tab.click("Edit")
+  tab.type("Place", "kaduna")
+  tab.click("Save")
+  paste_outline(tab, "{each("Ada, Kaduna", "Ada")}\n  Hauwa, Zaria")
+  tab.click("Add them")
+  expect outline(tab) == ["Chidi", "-Bayo", "--Ada", "---Hauwa", "-Dayo", "--Emeka"]
+}
+
+test "a team joins the supervisor whose name has a comma, and not his namesake" {
+  set_time_limit(2m)
+  tab = open_at_april()
+  tab.click("Add a person")
+  tab.type("Name", "Bayo, Kano")
+  tab.type("Role", "Supervisor")
+  tab.type("Place", "Sabon Gari")
+  tab.click("Save")
+
+  paste_outline(tab, "{each("Bayo, Kano", "Bayo, Kano, Sabon Gari")}\n  Hauwa\n  Sani")
+  expect tab.texts(css(".adds")) == ["This adds 2 kiosk agents."]
+  tab.click("Add them")
+  add_rows(tab, "8/4/2027,Hauwa,3000000,10000\n8/4/2027,Sani,3000000,10000")
+  expect download_pay_run(tab)[1..] == [
+    "Chidi,0.00,0.00,0.00,0.00,0.00",
+    "Bayo,0.00,0.00,0.00,0.00,0.00",
+    "Ada,800.00,0.00,0.00,800.00,0.00",
+    "Dayo,0.00,0.00,0.00,0.00,0.00",
+    "Emeka,0.00,0.00,0.00,0.00,0.00",
+    `"Bayo, Kano",2000.00,0.00,0.00,2000.00,0.00`,
+    "Hauwa,4000.00,0.00,0.00,4000.00,0.00",
+    "Sani,4000.00,0.00,0.00,4000.00,0.00",
+    "The company,11200.00,0.00,,,",
+  ]
 }
