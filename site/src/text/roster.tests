@@ -116,3 +116,121 @@ test "a marker is a problem even if nothing follows its tab" {
 test "a vertical tab is no indent, so it's a marker like any other character" {
   expect read_pasted("\u{b}\tUche", small_network()).problems.map(it => it.line) == [1]
 }
+
+// These names begin alike, and two people share one of them.
+fn tangled_network() -> Network {
+  var people = People()
+  for at, (name, place) in [
+    ("Bayo", ""),
+    ("Bayo, Kano", "Sabon Gari"),
+    ("Bayo, Kano, East", ""),
+    ("Okafor, Ngozi", "Ikeja, Lagos"),
+    ("Sade", "Jos"),
+    ("Sade, Jos", ""),
+    ("Twin", ""),
+  ] {
+    people[at + 1] = Person { name, role: :supervisor, place }
+  }
+
+  json.decode<Network>(json.encode(network.empty.with_people(people)).replace("Twin", "SADE, Jos"))
+}
+
+type Meaning = newcomer(name: Text, place: Text) | head(Id?) | mistake
+
+// Each line is given with what it means in that network. A newcomer's # is the line's number.
+const meanings: List<(Text, Meaning)> = [
+  ("Femi #", :newcomer("Femi #", "")),
+  ("- Femi #, Kano, East", :newcomer("Femi #", "Kano, East")),
+  ("Bayo #,Kano\t", :newcomer("Bayo #", "Kano")),
+  ("Bayo, Kano, #\tJos", :newcomer("Bayo, Kano, #", "Jos")),
+  ("Bayo", :head(1)),
+  ("BAYO ,", :head(1)),
+  ("Bayo, Kano", :head(2)),
+  ("• bayo,  kano ,SABON\u{a0}gari", :head(2)),
+  ("Bayo, Kano\tSabon Gari", :head(2)),
+  ("Bayo, Kano, East", :head(3)),
+  ("Okafor, Ngozi", :head(4)),
+  ("Okafor, Ngozi, Ikeja, Lagos", :head(4)),
+  ("Sade\tjos", :head(5)),
+  ("Bayo, Jos", :mistake),
+  ("Bayo\tKano", :mistake),
+  ("Bayo, Kano, West", :mistake),
+  ("Bayo, Kano, East, Sabon Gari", :mistake),
+  ("Okafor, Ngozi, Ikeja", :mistake),
+  ("Sade, Jos", :mistake),
+  (", Kano", :mistake),
+  ("1.\tFemi #", :mistake),
+]
+
+data Drawn { indent: Int, text: Text, meaning: Meaning }
+
+fn numbered(text: Str, at: Int) -> Text { text.replace("#", "{at + 1}") }
+
+fn drawn_above(drawn: [Drawn], at: Int) -> Int? {
+  drawn[..at].find_last_where(it => it.indent < drawn[at].indent)
+}
+
+fn is_sound(drawn: [Drawn], at: Int) -> Bool {
+  match drawn[at].meaning {
+    :newcomer(_, _) => true
+    :head(_) => drawn_above(drawn, at) is none
+      and any later in 0..drawn.size { drawn_above(drawn, later) == at }
+    :mistake => false
+  }
+}
+
+// Reads the outline, and returns the lines that aren't problems.
+fn check_reading(drawn: [Drawn]) -> List<Drawn> {
+  members = tangled_network()
+  var text = "", sound = List<Drawn>(), bad_lines = List<Int>()
+  for at, line in drawn {
+    text.add("{" ".repeat(line.indent)}{numbered(line.text, at)}\n\n")
+    if is_sound(drawn, at) { sound.push(line) } else { bad_lines.push(2 * at + 1) }
+  }
+
+  reading = read_pasted(text, members)
+  expect reading.problems.map(it => it.line) == bad_lines
+  if not bad_lines.is_empty() { return sound }
+
+  var ids = List<Id?>(), added = List<(Id, Text, Text, Id?)>()
+  for at, line in drawn {
+    match line.meaning {
+      :newcomer(name, place) => {
+        id = members.people.size + added.size + 1
+        supervisor = if drawn_above(drawn, at) is some(above) { ids[above] } else { none }
+        added.push((id, numbered(name, at), place, supervisor))
+        ids.push(id)
+      }
+      :head(id) => ids.push(id)
+      :mistake => panic("it's a problem")
+    }
+  }
+
+  expect reading.people.map((id, it) => (id, copy it.name, copy it.place, it.first_supervisor))
+    == added
+  sound
+}
+
+test "each line adds its own person, heads a team that's added, or is a problem" (
+  written: List<(Few, u8)>,
+) {
+  var drawn = written.map(((indent, choice)) => {
+    (text, meaning) = meanings[Int(choice) % meanings.size]
+    Drawn { indent, text, meaning }
+  })
+
+  // The problems are taken out until the outline can be saved.
+  loop {
+    sound = check_reading(drawn)
+    if sound.size == drawn.size { return }
+    drawn = sound
+  }
+}
+
+test "any two lines are read rightly, side by side or one under the other" {
+  ((first, first_means), (second, second_means)) = (each(meanings), each(meanings))
+  _ = check_reading([
+    Drawn { indent: 1, text: first, meaning: first_means },
+    Drawn { indent: each(0, 1, 2), text: second, meaning: second_means },
+  ])
+}
