@@ -66,7 +66,7 @@ These hold for every input to the code that works out the figures. The screens, 
 - What's proved of a rate and of a statement's items is about a month that has its rows. A cleared month has no items, and keeps the rates that it had.
 - That each screen and download draws the right list of people for its month is only tested. So are the order of the outline, "Find someone", and just whom the page offers as a supervisor.
 - Which names count as alike is only tested.
-- It isn't proved that a pasted outline adds everyone in it, or puts them under the right person. A line with no indent and a name that's taken is read as that person, even a leaver, and adds nobody.
+- It isn't proved that a pasted outline adds everyone in it, or puts them under the right person.
 - What's proved of pasted activity begins once its text has been split into rows, and doesn't say that a row is read rightly. The splitting, choosing the columns by their titles, noticing stray quotes, and reading each date, name and sum are only tested. If the quotes make no sense, that's one problem, and the rows after it aren't read until it's mended.
 - A claim says nothing of a call that panics, as one would if a total passed 64 bits. That takes over 900,000 rows of the largest size.
 
@@ -97,6 +97,8 @@ Reading an outline and giving its people their ids, reading the form for tiers, 
 - The running total of a fee's shares is rounded down, so the company gets any odd kobo at the top.
 - A role is only a title, and doesn't affect pay. Kiosk agents aren't offered as supervisors.
 - Names have to differ, ignoring case and the number or kind of spaces, since pasted rows find people by name.
+- If a line of an outline, or its start up to a comma, is the name of someone in the network, it names that person, even a leaver. The longest such name wins, and the rest is a place. Where a tab and a place follow a name, commas don't divide it. A tab that ends a line counts for nothing.
+- A line that names someone is a problem if it's under another line, if no line is under it, or if it gives a place that isn't theirs, even when they have none. Places are compared as names are.
 - A list from Word can't be pasted as an outline, since its nesting can't be known. A line is a problem if, after any indent, it has a list marker and then a tab. A marker is any single character, or a number or one letter followed by "." or ")". So a one-letter name needs a comma before its place, and other markers, such as "ii.", "1.1" and "(a)", are taken for names. "-", "*" or "•" followed by a space is dropped.
 - A pasted date has its day first, as in 31/12/2026, unless it begins with the year. A time such as 09:30 may follow it. Anything else is a problem, such as a run of days.
 - Days are Lagos days, at UTC+1 all year. If a time has Z, UTC, GMT or an offset, its row gets the date in Lagos at that moment, for its month and its reporting line alike. "GMT+1" and "UTC +01:00" are offsets. A time with WAT or with no zone keeps its written date. Before saving, the page says how many of the pasted rows changed day, if any did. Rows that are already saved have no times, and keep their dates.

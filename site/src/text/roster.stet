@@ -2,28 +2,41 @@
 import unicode
 import ../rules/lines { People }
 import ../rules/network { Network }
-import ../rules/person { Id, Person }
+import ../rules/person { Id, Person, Role }
 import ./cells { Problem }
 
 pub data Reading { people: People = Map(), problems: List<Problem> = [] }
 
-data Line { indent: Int, name: Text, place: Text }
+data Line { number: Int, indent: Int, name: Text, place: Text, has_marker: Bool }
 
-// An earlier line that later ones may be indented under.
-data Head { indent: Int, id: Id }
+// The keys of the network's names, and the most parts that commas divide one into.
+data Names { keys: Set<Text>, most_parts: Int }
+
+data BadLine { message: Text }
 
 const tab_width = 4
 
-// A place follows a comma, or a tab as it does in a spreadsheet. Bullets are dropped.
-fn read_line(text: Str) -> Line {
+// A place follows a tab, as it does in a spreadsheet, or else a comma. A name in the network may
+// have commas of its own, so the longest one that fits is kept whole.
+fn name_and_place(text: Str, names: Names) -> (Text, Text) {
+  if text.cut('\t') is (name, some(place)) { return (name, place) }
+
+  parts = text.split(',').list()
+  var count = min(parts.size, names.most_parts)
+  while count > 1 and not names.keys.has(network.name_key(parts[..count].join(","))) { count -= 1 }
+  (parts[..count].join(","), parts[count..].join(","))
+}
+
+// Bullets are dropped.
+fn read_line(text: Str, number: Int, names: Names) -> Line {
   spaced = text.replace("\t", " ".repeat(tab_width))
   indent = spaced.bytes.find_where(byte => byte != ' ') else 0
 
   words = text.trim()
   bare =
     words.strip_prefix("- ") else words.strip_prefix("* ") else words.strip_prefix("• ") else words
-  (name, place) = bare.cut(if bare.has('\t') { '\t' } else { ',' })
-  Line { indent, name: name.trim(), place: (place else "").trim() }
+  (name, place) = name_and_place(bare, names)
+  Line { number, indent, name: name.trim(), place: place.trim(), has_marker: has_list_marker(text) }
 }
 
 // Word writes a list as a marker, a tab and a name, with nothing to show how deeply it's nested.
@@ -36,57 +49,100 @@ fn has_list_marker(text: Str) -> Bool {
     or (unicode.grapheme_count(label) == 1 and label.chars.any(unicode.is_letter))
 }
 
-// Whoever has a team is a supervisor, or a regional partner if they report to the company.
-fn promote(edit people: People, id: Id?) {
-  if id is some(head) and edit people.get(head) is some(leader) {
-    leader.role = if leader.first_supervisor is none { :partner } else { :supervisor }
+fn read_lines(text: Str, members: Network) -> List<Line> {
+  keys = members.people.map((_, member) => network.name_key(member.name))
+  most_parts = keys.map(name => name.split(',').list().size).max() else 1
+  names = Names { keys: Set.of(keys), most_parts }
+
+  var outline = List<Line>()
+  for index, written in network.plain_spaces(text).lines() {
+    if not written.is_blank() { outline.push(read_line(written, index + 1, names)) }
   }
+
+  outline
 }
 
-// Someone who is already in the network can head a list of new people, but can't be moved by it.
-pub fn read_pasted(text: Str, members: Network) -> Reading {
-  shared = network.shared_names(members.people)
-  var ids = members.ids_by_name()
-  var reading = Reading {}, heads = List<Head>(), next_id = members.next_id()
+// Returns, for each line, the one that it's indented beneath.
+fn lines_above(outline: [Line]) -> List<Size?> {
+  var above = List<Size?>()
+  for at, line in outline {
+    var head: Size? = if at == 0 { none } else { at - 1 }
+    while head is some(earlier) and outline[earlier].indent >= line.indent { head = above[earlier] }
+    above.push(head)
+  }
 
-  for index, written in network.plain_spaces(text).lines() {
-    if written.is_blank() { continue }
+  above
+}
 
-    line = read_line(written)
-    heads.retain(head => head.indent < line.indent)
-    supervisor = heads.last()?.id
-    name_key = network.name_key(line.name)
+// Whoever has a team is a supervisor, or a regional partner if they report to the company.
+table role_of(has_team: Bool, supervisor: Id?) -> Role {
+  false | _    => :agent
+  true  | none => :partner
+  true  | _    => :supervisor
+}
 
-    if has_list_marker(written) {
-      message = "This begins with a list marker. Take the markers out, and indent the names."
-      reading.problems.push(Problem { line: index + 1, message })
-    } else if name_key.is_empty() {
-      reading.problems.push(Problem { line: index + 1, message: "This has no name." })
-    } else if shared.has(name_key) {
-      message = "Two people are called {line.name}. Rename one of them."
-      reading.problems.push(Problem { line: index + 1, message })
-    } else if ids.get(name_key) is some(known) {
-      heads.push(Head { indent: line.indent, id: known })
-      if supervisor is not none or not members.knows(known) {
-        reading.problems.push(Problem {
-          line: index + 1,
-          message: "There’s already someone called {line.name}.",
-        })
-      }
-    } else {
-      ids[name_key] = next_id
-      reading.people[next_id] = Person {
-        name: line.name,
-        role: :agent,
-        place: line.place,
-        first_supervisor: supervisor,
-      }
-
-      promote(edit reading.people, supervisor)
-      heads.push(Head { indent: line.indent, id: next_id })
-      next_id += 1
+// Returns whom the line names, or none if it's someone new. Someone who is already in the network
+// can head a list of new people, but can't be moved by it.
+fn member_named(
+  line: Line,
+  is_head: Bool,
+  members: Network,
+  ids: Map<Text, Id>,
+  shared: Set<Text>,
+) -> Id? {
+  if line.has_marker {
+    fail BadLine {
+      message: "This begins with a list marker. Take the markers out, and indent the names.",
     }
   }
 
+  (name, place) = (network.name_key(line.name), network.name_key(line.place))
+  if name.is_empty() { fail BadLine { message: "This has no name." } }
+  if shared.has(name) {
+    fail BadLine { message: "Two people are called {line.name}. Rename one of them." }
+  }
+
+  id = try ids.get(name)
+  taken = "There’s already someone called {line.name}"
+  if not is_head or not members.knows(id) { fail BadLine { message: "{taken}." } }
+  if not place.is_empty() and place != network.name_key(members.person(id).place) {
+    fail BadLine { message: "{taken}, and their place isn’t {line.place}." }
+  }
+
+  id
+}
+
+fn nest(outline: [Line], members: Network) -> Reading {
+  (above, shared) = (lines_above(outline), network.shared_names(members.people))
+  var ids = members.ids_by_name(), next_id = members.next_id()
+  var reading = Reading {}, line_ids = List<Id?>()
+
+  for at, line in outline {
+    has_team = at + 1 < outline.size and above[at + 1] == at
+    named = member_named(line, above[at] is none and has_team, members, ids, shared) catch bad {
+      reading.problems.push(Problem { line: line.number, message: bad.message })
+      line_ids.push(none)
+      continue
+    }
+
+    line_ids.push(named else next_id)
+    if named is not none { continue }
+
+    supervisor = if above[at] is some(head) { line_ids[head] } else { none }
+    ids[network.name_key(line.name)] = next_id
+    reading.people[next_id] = Person {
+      name: line.name,
+      role: role_of(has_team, supervisor),
+      place: line.place,
+      first_supervisor: supervisor,
+    }
+
+    next_id += 1
+  }
+
   reading
+}
+
+pub fn read_pasted(text: Str, members: Network) -> Reading {
+  nest(read_lines(text, members), members)
 }
