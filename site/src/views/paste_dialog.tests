@@ -1,6 +1,9 @@
 import json
 import test_tabs { BrowserTab, css }
-import ../helpers { chidis_book, earnings, open_with, small_book, transfer }
+import ../helpers {
+  add_rows, chidis_book, download_pay_run, earnings, open_at_april, open_with, problems, small_book,
+  transfer,
+}
 import ../rules/book { Book, Choice }
 
 with test_tabs
@@ -259,4 +262,28 @@ test "a row is credited along the line of its Lagos day" {
   expect tab.texts(css(".outline .name")) == ["Chidi", "Bayo", "Dayo", "Ada", "Emeka"]
   expect earnings(tab) == [chidi, "₦0.00", dayo, "₦400.00", "₦5,000.00"]
   expect tab.texts(css(".summary dd")).last() == "₦5,500.00"
+}
+
+test "a row that didn't succeed is a problem, and the rest save once it's taken out" {
+  set_time_limit(2m)
+  tab = open_at_april()
+  sound = "Date,Agent,Amount,Fee,{each("Status", "TRANSACTION STATUS")}\n8/4/2027,Emeka,100000,1000,SUCCESSFUL"
+  others = """
+    8/4/2027,Emeka,5000000,10000,FAILED
+    9/4/2027,Emeka,100000,1000,Reversed
+    9/4/2027,Emeka,100000,1000,
+    """
+
+  paste(tab, "{sound}\n{others}")
+  expect problems(tab) == [
+    "Line 3: The status is “FAILED”, so this isn’t a sale. Take the row out.",
+    "Line 4: The status is “Reversed”, so this isn’t a sale. Take the row out.",
+    "Line 5: The status is blank, so this isn’t a sale. Take the row out.",
+  ]
+  expect tab.is_disabled("Save activity") and not tab.is_visible("Add to its saved rows")
+
+  tab.click("Cancel")
+  add_rows(tab, sound)
+  expect download_pay_run(tab)[5..]
+    == ["Emeka,400.00,0.00,0.00,400.00,0.00", "The company,1800.00,0.00,,,"]
 }
