@@ -37,6 +37,10 @@ fn not_found(name: Str, shared: Set<Text>) -> BadRow {
   }
 }
 
+fn is_success(status: Str) -> Bool {
+  network.name_key(status) is "success" | "successful" | "approved" | "completed"
+}
+
 fn read_row(row: [Text], columns: Columns, ids: Map<Text, Id>, shared: Set<Text>) -> Sale {
   // An unquoted 1,250 is two cells, and reading on would take its second half for the fee.
   if row.size != columns.count {
@@ -70,8 +74,23 @@ data Row { line: Int, cells: List<Text> }
 
 fn is_blank(row: Row) -> Bool { row.cells.all(cell => cell.is_blank()) }
 
-spec fn is_counted(row: Row) -> Bool {
-  not is_blank(row) and header.read_row(row.cells) is not some(:clear(_))
+spec fn is_header(row: Row) -> Bool { header.read_row(row.cells) is some(:clear(_)) }
+
+spec fn is_counted(row: Row) -> Bool { not is_blank(row) and not is_header(row) }
+
+spec fn succeeded(row: [Text], titles: [Text]) -> Bool {
+  every at, title in titles {
+    if header.is_status(title) { row.get(at) is some(status) and is_success(status) }
+  }
+}
+
+// Each row is judged by the last header above it.
+spec fn all_succeeded(rows: [Row]) -> Bool {
+  every at, row in rows {
+    if is_counted(row) and rows[..at].last_where(is_header) is some(titles) {
+      succeeded(row.cells, titles.cells)
+    }
+  }
 }
 
 fn read_rows(rows: [Row], members: Network) -> Reading {
@@ -82,6 +101,7 @@ fn read_rows(rows: [Row], members: Network) -> Reading {
   }
 
   claim every entry in result.entries { members.people.has(entry.agent) }
+  claim if result.problems.is_empty() { all_succeeded(rows) }
 
   (ids, shared) = (members.ids_by_name(), network.shared_names(members.people))
   var reading = Reading {}, columns = Columns {}
@@ -154,6 +174,9 @@ pub fn read_pasted(text: Str, members: Network) -> Reading {
       not result.problems.is_empty()
     }
   }
+
+  // No row is saved whose status isn't a success.
+  claim if result.problems.is_empty() and split_rows(text) returns (rows, _) { all_succeeded(rows) }
 
   // Only a service with no amount, such as a balance enquiry, can cost more than its amount.
   claim every entry in result.entries { entry.fee <= entry.amount or entry.amount == 0 }

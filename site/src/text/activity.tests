@@ -303,3 +303,55 @@ test "a sum in another unit is passed over, and is a problem only if there's non
   expect read_columns(columns) == Reading { entries: two_rows[..1] }
   expect read_columns(columns.filter(it => it != in_naira)).problems.first()?.line == 1
 }
+
+table Spare    | title: Str                       | is_status: Bool {
+  status       | "Status"                         | true
+  shouted      | " TRANSACTION STATUS "           | true
+  oddly_spaced | "transaction \u{a0}Status\u{a0}" | true
+  remarked     | "Status (final)"                 | true
+  of_the_agent | "Agent status"                   | false
+  unknown      | "Result"                         | false
+}
+
+table Status | cell: Str             | is_sale: Bool {
+  success    | "Success"             | true
+  successful | " SUCCESSFUL "        | true
+  approved   | "approved\u{a0}"      | true
+  completed  | "\"Completed\""       | true
+  failed     | "FAILED"              | false
+  negated    | "Unsuccessful"        | false
+  qualified  | "Approved (reversed)" | false
+  cut_short  | "Complete"            | false
+  blank      | ""                    | false
+  spaces     | "  "                  | false
+}
+
+type Spares = List<(Spare, Place)> where it.size <= 2
+
+test "a row is a sale just if each status under its own header is a success" (
+  sheets: List<(Spares, List<(Status, Status)>)>,
+  layout: Layout,
+) {
+  var lines = List<Text>(), bad_lines = List<Int>(), sales = 0
+  for (spares, statuses) in sheets {
+    var titles: List<Text> = ["Date", "Agent", "Amount", "Fee"]
+    for (spare, place) in spares { titles.insert(place, spare.title) }
+    lines.push(titles.join(layout.separator))
+
+    for (first, second) in statuses {
+      var row: List<Text> = ["9/3/27", "Ada", "1250", "12.5"], is_sale = true
+      for at, (spare, place) in spares {
+        status = [first, second][at]
+        row.insert(place, status.cell)
+        if spare.is_status and not status.is_sale { is_sale = false }
+      }
+
+      lines.push(row.join(layout.separator))
+      if is_sale { sales += 1 } else { bad_lines.push(lines.size) }
+    }
+  }
+
+  reading = read_pasted(lines.join(layout.ending), small_network())
+  expect reading.problems.map(it => it.line) == bad_lines
+  expect reading.entries == List.filled(sales, two_rows[0])
+}

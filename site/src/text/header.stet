@@ -1,5 +1,6 @@
 // Finds the columns of pasted activity by their titles. It asks, and doesn't guess, if it's in
 // doubt.
+import ../rules/network
 import ./cells
 
 // The places of the cells that matter, and how many cells a row has.
@@ -59,6 +60,11 @@ fn places_of(row: [Text], titles: [Str]) -> Places? {
   }
 
   Places.of(places)
+}
+
+// A status column that's missed would let failed rows through, so any kind of space will do.
+pub fn is_status(title: Str) -> Bool {
+  network.name_key(title.cut('(').0) is "status" | "transaction status"
 }
 
 fn only_one(row: [Text], places: Places, what: Str) -> Size {
