@@ -104,6 +104,7 @@ Reading an outline and giving its people their ids, reading the form for tiers, 
 - Days are Lagos days, at UTC+1 all year. If a time has Z, UTC, GMT or an offset, its row gets the date in Lagos at that moment, for its month and its reporting line alike. "GMT+1" and "UTC +01:00" are offsets. A time with WAT or with no zone keeps its written date. Before saving, the page says how many of the pasted rows changed day, if any did. Rows that are already saved have no times, and keep their dates.
 - A time that has a zone is a problem if it's impossible, or if its zones disagree. 24:00, a 60th second and "13:30 PM" count as impossible, and so does an offset outside −12:00 to +14:00, as in "09:00-17:00". A time with no zone isn't checked.
 - Pasted sums are in naira. A column is passed over if its title has anything in brackets but words for naira or VAT, as "Fee (%)" and "Fee (kobo)" do. If that leaves no column for a sum, or if two columns could be the same thing, as "Volume" and "Value" could, the header is a problem.
+- Under a column titled "Status" or "Transaction status", a row is a sale only if that cell is Success, Successful, Approved or Completed, ignoring case and surrounding spaces. Any other status, even a blank one, is a problem, and the row has to be taken out. No other titles or words are known, so failed rows under "Result" are taken for sales. As in any title, what's in brackets is ignored. If there are two such columns, both have to be a success.
 - A pasted fee above its amount is a problem, unless the amount is 0, as for a balance enquiry. Saved data and backups with such a fee still open, and pay it. There's a limit to what this notices: a short row such as `1/3/2027,Ada,250,000` can't be told from a sound one, and is read as ₦250 with no fee.
 - A pasted cell may have several lines, but one that may hide a row, as between two ditto marks, is a problem. That's one whose lines and separators divide it into four or more pieces, of which one is a date or a sum.
 - For each month of a paste that already has rows, you choose to replace them, add to them, or leave the month alone and drop its pasted rows. Nothing is saved until every row can be read and every such month has a choice. The message counts the rows that were saved, and one Undo takes back the whole paste.

@@ -1,6 +1,7 @@
 // Reads a month's activity, as it's pasted from a spreadsheet or a CSV file.
 import csv
 import time { Date }
+import unicode
 import ../rules/network { Network }
 import ../rules/payout { Entry }
 import ../rules/person { Id }
@@ -37,17 +38,36 @@ fn not_found(name: Str, shared: Set<Text>) -> BadRow {
   }
 }
 
+fn not_a_sale(status: Str) -> BadRow {
+  given = if status.is_empty() { "blank" } else { "“{status}”" }
+  BadRow { message: "The status is {given}, so this isn’t a sale. Take the row out." }
+}
+
 fn is_success(status: Str) -> Bool {
   network.name_key(status) is "success" | "successful" | "approved" | "completed"
 }
 
 fn read_row(row: [Text], columns: Columns, ids: Map<Text, Id>, shared: Set<Text>) -> Sale {
+  claim if succeeds {
+    every at in columns.statuses { row.get(at) is some(status) and is_success(status) }
+  }
+
+  claim if succeeds {
+    (result.entry.fee <= result.entry.amount or result.entry.amount == 0)
+      and any _, id in ids { id == result.entry.agent }
+  }
+
   // An unquoted 1,250 is two cells, and reading on would take its second half for the fee.
   if row.size != columns.count {
     hint = if row.size > columns.count { " Put quotes round a sum that has commas." } else { "" }
     fail BadRow {
       message: "This has {row.size.with_noun("cell", "cells")}, and needs {columns.count}.{hint}",
     }
+  }
+
+  // This comes first, since a row that has to go needn't be mended.
+  for at in columns.statuses {
+    if not is_success(row[at]) { fail not_a_sale(unicode.trim(row[at])) }
   }
 
   (date, name) = (row[columns.date].trim(), row[columns.agent].trim())
@@ -74,7 +94,9 @@ data Row { line: Int, cells: List<Text> }
 
 fn is_blank(row: Row) -> Bool { row.cells.all(cell => cell.is_blank()) }
 
-spec fn is_header(row: Row) -> Bool { header.read_row(row.cells) is some(:clear(_)) }
+spec fn is_header(row: Row) -> Bool {
+  not is_blank(row) and header.read_row(row.cells) is some(:clear(_))
+}
 
 spec fn is_counted(row: Row) -> Bool { not is_blank(row) and not is_header(row) }
 
@@ -84,12 +106,16 @@ spec fn succeeded(row: [Text], titles: [Text]) -> Bool {
   }
 }
 
-// Each row is judged by the last header above it.
-spec fn all_succeeded(rows: [Row]) -> Bool {
+// Returns the cells of the last header before that position, if there is one.
+spec fn titles_above(rows: [Row], at: Size) -> [Text] {
+  if at == 0 or at > rows.size { return [] }
+  if is_header(rows[at - 1]) { rows[at - 1].cells } else { titles_above(rows, at - 1) }
+}
+
+// It's about the first `count` rows.
+spec fn all_succeeded(rows: [Row], count: Size) -> Bool {
   every at, row in rows {
-    if is_counted(row) and rows[..at].last_where(is_header) is some(titles) {
-      succeeded(row.cells, titles.cells)
-    }
+    if at < count and is_counted(row) { succeeded(row.cells, titles_above(rows, at)) }
   }
 }
 
@@ -101,11 +127,22 @@ fn read_rows(rows: [Row], members: Network) -> Reading {
   }
 
   claim every entry in result.entries { members.people.has(entry.agent) }
-  claim if result.problems.is_empty() { all_succeeded(rows) }
+  claim every entry in result.entries { entry.fee <= entry.amount or entry.amount == 0 }
+  claim if result.problems.is_empty() { all_succeeded(rows, rows.size) }
 
   (ids, shared) = (members.ids_by_name(), network.shared_names(members.people))
   var reading = Reading {}, columns = Columns {}
-  for row in rows {
+  for done, row in rows {
+    invariant reading.entries.size + reading.problems.size == rows[..done].count(is_counted)
+    invariant every entry in reading.entries {
+      members.people.has(entry.agent) and (entry.fee <= entry.amount or entry.amount == 0)
+    }
+
+    invariant if reading.problems.is_empty() { all_succeeded(rows, done) }
+    invariant every at, title in titles_above(rows, done) {
+      if header.is_status(title) { columns.statuses.has(at) }
+    }
+
     if is_blank(row) { continue }
     match header.read_row(row.cells) {
       some(:clear(named)) => columns = named
@@ -176,7 +213,9 @@ pub fn read_pasted(text: Str, members: Network) -> Reading {
   }
 
   // No row is saved whose status isn't a success.
-  claim if result.problems.is_empty() and split_rows(text) returns (rows, _) { all_succeeded(rows) }
+  claim if result.problems.is_empty() and split_rows(text) returns (rows, _) {
+    all_succeeded(rows, rows.size)
+  }
 
   // Only a service with no amount, such as a balance enquiry, can cost more than its amount.
   claim every entry in result.entries { entry.fee <= entry.amount or entry.amount == 0 }

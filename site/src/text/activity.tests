@@ -304,6 +304,11 @@ test "a sum in another unit is passed over, and is a problem only if there's non
   expect read_columns(columns.filter(it => it != in_naira)).problems.first()?.line == 1
 }
 
+test "a row that failed is to be taken out, whatever else is wrong with it" {
+  expect problems("Status,Date,Agent,Amount,Fee\n Reversed ,31/4/27,Adah,-100,")
+    == ["2: The status is “Reversed”, so this isn’t a sale. Take the row out."]
+}
+
 table Spare    | title: Str                       | is_status: Bool {
   status       | "Status"                         | true
   shouted      | " TRANSACTION STATUS "           | true

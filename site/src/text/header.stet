@@ -9,6 +9,7 @@ pub data Columns {
   agent: Size = 1,
   amount: Size = 2,
   fee: Size = 3,
+  statuses: List<Size> = [],
   count: Size = 4,
 }
 
@@ -21,6 +22,10 @@ pub fn read_row(row: [Text]) -> Header? {
   // A sale is never passed over as a header, whatever its other cells say.
   claim every cell in row {
     if cells.date(cell) is not none or cells.kobo(cell) is not none { result is none }
+  }
+
+  claim if result is some(:clear(columns)) {
+    every at, title in row { columns.statuses.has(at) == is_status(title) }
   }
 
   if has_figure(row) { return none }
@@ -38,6 +43,7 @@ pub fn read_row(row: [Text]) -> Header? {
       agent: only_one(row, agents, "agent"),
       amount: only_one(row, in_naira(row, amounts), "amount"),
       fee: only_one(row, in_naira(row, fees), "fee"),
+      statuses: status_places(row),
       count: row.size,
     } catch doubt {
       return :unclear(doubt.message)
@@ -65,6 +71,17 @@ fn places_of(row: [Text], titles: [Str]) -> Places? {
 // A status column that's missed would let failed rows through, so any kind of space will do.
 pub fn is_status(title: Str) -> Bool {
   network.name_key(title.cut('(').0) is "status" | "transaction status"
+}
+
+fn status_places(row: [Text]) -> List<Size> {
+  claim every at, title in row { result.has(at) == is_status(title) }
+
+  var places = List<Size>()
+  for at, title in row {
+    if is_status(title) { places.push(at) }
+  }
+
+  places
 }
 
 fn only_one(row: [Text], places: Places, what: Str) -> Size {
