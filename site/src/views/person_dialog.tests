@@ -1,8 +1,8 @@
 import json
 import test_tabs { BrowserTab, css, open_tab }
 import ../helpers {
-  book_with_transfer, earnings, open_backup, open_with, outline, row_of, set_last_month, small_book,
-  transfer,
+  book_with_transfer, earnings, open_at_april, open_backup, open_with, outline, row_of,
+  set_last_month, small_book, transfer,
 }
 import ../rules/book { Book }
 import ../rules/helpers as people { march, moved, sade, sani, small_network }
@@ -216,4 +216,15 @@ test "older data opens with no last months" {
   older = json.encode(small_book()).replace(`,"last_month":null`, "")
   expect not older.contains("last_month")
   expect json.decode<Book>(older) == small_book()
+}
+
+test "nobody is given the company's name" {
+  tab = open_at_april()
+  before = tab.stored(:local, "book")
+  if each(true, false) { open_form(tab, "Dayo") } else { tab.click("Add a person") }
+  tab.type("Name", "the  COMPANY")
+  tab.click("Save")
+  expect tab.texts(css("dialog .alert"))
+    == ["“The company” means the company itself. Give them another name."]
+  expect tab.stored(:local, "book") == before
 }

@@ -1,7 +1,7 @@
-import test_tabs { css }
+import test_tabs { css, open_tab }
 import ../helpers {
-  add_rows, download_pay_run, earnings, find, open_at_april, open_with, outline, paste_outline,
-  problems, set_last_month, small_book,
+  add_rows, close_month, download_pay_run, earnings, find, older_backup, open_at_april, open_backup,
+  pay_run_summary, open_with, outline, paste_outline, problems, set_last_month, small_book,
 }
 import ../rules/book
 
@@ -101,4 +101,50 @@ test "a team joins the supervisor whose name has a comma, and not his namesake" 
     "Sani,4000.00,0.00,0.00,4000.00,0.00",
     "The company,11200.00,0.00,,,",
   ]
+}
+
+test "a team under the company reports to the company, which stays one row of the pay run" {
+  set_time_limit(2m)
+  tab = open_at_april()
+  paste_outline(tab, "The company\n  Femi\n  Gozie")
+  expect tab.texts(css(".adds")) == ["This adds 2 kiosk agents."]
+  tab.click("Add them")
+  expect outline(tab) == ["Chidi", "-Bayo", "--Ada", "-Dayo", "--Emeka", "Femi", "Gozie"]
+
+  add_rows(tab, "8/4/2027,Femi,3000000,10000\n8/4/2027,Gozie,3000000,10000")
+  expect close_month(tab).contains("It pays 3 people a total of ₦8,800.00.")
+  expect download_pay_run(tab).filter(row => row.starts_with("The company"))
+    == ["The company,13200.00,0.00,,,"]
+}
+
+test "the company isn't put under anyone" {
+  tab = open_at_april()
+  paste_outline(tab, "Chidi\n  the  COMPANY")
+  expect problems(tab) == ["Line 2: The company can’t be under anyone."]
+  expect tab.is_disabled("Add them")
+}
+
+test "an older partner called The company is still paid, and has to be renamed for an outline" {
+  set_time_limit(2m)
+  tab = open_tab("/")
+  if each(true, false) {
+    open_backup(tab, older_backup.bytes)
+  } else {
+    tab.store(:local, "book", older_backup)
+  }
+
+  tab.reload()
+  tab.click("Statements")
+  expect pay_run_summary(tab).contains("It pays 4 people a total of ₦10,800.00.")
+  paste_outline(tab, "The company\n  Hauwa")
+  expect problems(tab) == ["Line 1: Someone in the network is called The company. Rename them."]
+  tab.click("Cancel")
+
+  find(tab, "The company")
+  tab.click("Edit")
+  tab.type("Name", "Head office")
+  tab.click("Save")
+  paste_outline(tab, "The company\n  Hauwa")
+  tab.click("Add them")
+  expect outline(tab)[4..] == ["Head office", "-Femi", "-Gozie", "Hauwa"]
 }
