@@ -72,6 +72,8 @@ pub fn name_key(name: Str) -> Text {
   unicode.name_key(plain_spaces(name).words().list().join(" "))
 }
 
+pub fn is_company(name: Str) -> Bool { name_key(name) == "the company" }
+
 pub spec fn names_differ(people: People) -> Bool {
   every id, member in people {
     every other_id, other in people {
@@ -165,6 +167,13 @@ pub fn Network.with_people(self, changed: People) -> Network {
     every id, member in changed { not has_namesake(result.people, id, member) }
   }
 
+  // Nobody comes to have the company's name. Older data may have someone who has it already.
+  claim if succeeds {
+    every id, member in result.people {
+      if is_company(member.name) { @people.get(id) is some(was) and was.name == member.name }
+    }
+  }
+
   var people = @people
   for id, person in changed {
     invariant every other: Id {
@@ -205,6 +214,7 @@ pub fn Network.with_person(self, id: Id, take person: Person) -> Network {
 pub fn Network.with_details(self, id: Id?, details: Person) -> Network {
   claim if succeeds { not has_namesake(result.people, id else @next_id(), details) }
   claim if succeeds and names_differ(@people) { names_differ(result.people) }
+  claim if succeeds { not is_company(details.name) }
 
   // They get just the details that were given, and nobody else joins.
   claim if succeeds {

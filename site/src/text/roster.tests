@@ -128,6 +128,7 @@ fn tangled_network() -> Network {
     ("Sade", "Jos"),
     ("Sade, Jos", ""),
     ("Twin", ""),
+    ("The company, Ltd", ""),
   ] {
     people[at + 1] = Person { name, role: :supervisor, place }
   }
@@ -152,6 +153,12 @@ const meanings: List<(Text, Meaning)> = [
   ("Okafor, Ngozi", :head(4)),
   ("Okafor, Ngozi, Ikeja, Lagos", :head(4)),
   ("Sade\tjos", :head(5)),
+  ("The company", :head(none)),
+  ("- the \u{a0}COMPANY,", :head(none)),
+  ("The company, Ltd", :head(8)),
+  ("The company #", :newcomer("The company #", "")),
+  ("The company, Lagos", :mistake),
+  ("The company\tLtd", :mistake),
   ("Bayo, Jos", :mistake),
   ("Bayo\tKano", :mistake),
   ("Bayo, Kano, West", :mistake),
