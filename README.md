@@ -99,6 +99,7 @@ Reading an outline and giving its people their ids, reading the form for tiers, 
 - Names have to differ, ignoring case and the number or kind of spaces, since pasted rows find people by name.
 - If a line of an outline, or its start up to a comma, is the name of someone in the network, it names that person, even a leaver. The longest such name wins, and the rest is a place. Where a tab and a place follow a name, commas don't divide it. A tab that ends a line counts for nothing.
 - A line that names someone is a problem if it's under another line, if no line is under it, or if it gives a place that isn't theirs, even when they have none. Places are compared as names are.
+- "The company", compared as names are, means the company itself in an outline. Its line follows the same rules, and has no place. The form saves nobody under that name. Older data with such a person still opens and pays them, and that line is a problem until they're renamed.
 - A list from Word can't be pasted as an outline, since its nesting can't be known. A line is a problem if, after any indent, it has a list marker and then a tab. A marker is any single character, or a number or one letter followed by "." or ")". So a one-letter name needs a comma before its place, and other markers, such as "ii.", "1.1" and "(a)", are taken for names. "-", "*" or "•" followed by a space is dropped.
 - A pasted date has its day first, as in 31/12/2026, unless it begins with the year. A time such as 09:30 may follow it. Anything else is a problem, such as a run of days.
 - Days are Lagos days, at UTC+1 all year. If a time has Z, UTC, GMT or an offset, its row gets the date in Lagos at that moment, for its month and its reporting line alike. "GMT+1" and "UTC +01:00" are offsets. A time with WAT or with no zone keeps its written date. Before saving, the page says how many of the pasted rows changed day, if any did. Rows that are already saved have no times, and keep their dates.

@@ -7,6 +7,7 @@ import ./person { Id, Person, Transfer }
 
 pub type Refusal =
   | name_taken(Text)
+  | company_name
   | unknown_person
   | loop_on(Date)
   | has_team(Text)
@@ -189,12 +190,26 @@ pub fn Network.with_people(self, changed: People) -> Network {
   }
 
   shared = shared_names(people)
-  for _, person in changed {
+  for id, person in changed {
     if shared.has(name_key(person.name)) { fail Refusal.name_taken(person.name) }
+    if is_company(person.name) and @people.get(id)?.name != person.name {
+      fail Refusal.company_name
+    }
   }
 
   prove every id, member in changed { people.get(id) == member }
   prove every id, member in changed { not has_namesake(people, id, member) }
+  prove every id, member in changed {
+    if is_company(member.name) { @people.get(id) is some(was) and was.name == member.name }
+  }
+
+  prove every id, member in people {
+    if changed.has(id) { changed.get(id) == member } else { @people.get(id) == member }
+  }
+
+  prove every id, member in people {
+    if is_company(member.name) { @people.get(id) is some(was) and was.name == member.name }
+  }
 
   for _, person in people {
     if person.first_supervisor is some(id) and not people.has(id) { fail Refusal.unknown_person }
@@ -241,6 +256,8 @@ pub fn Network.with_details(self, id: Id?, details: Person) -> Network {
   }
 
   @check_known(id)
+  if is_company(details.name) { fail Refusal.company_name }
+
   known = id else return @with_person(@next_id(), details)
   @with_person(known, Person { ..details, transfers: @person(known).transfers })
 }

@@ -35,6 +35,17 @@ test "a name can't be used twice, however it's typed" {
   )
 }
 
+test "nobody takes the company's name, and someone who has it can still be moved and moved back" {
+  named = Person { name: each("The company", "the\u{a0} COMPANY"), role: :agent }
+  expect small_network().with_person(each(ada, 6), named) fails Refusal.company_name
+
+  var people = small_network().people
+  people[ada] = named
+  older = Network { people }
+  expect older.with_details(ada, named) fails Refusal.company_name
+  expect moved(older, ada, sani, 10).without_transfer(ada, march(10)) == older
+}
+
 test "someone who has ever had a team stays" {
   expect moved(small_network(), ada, sani, 1).without_person(sade) fails Refusal.has_team("Sade")
   expect moved(small_network(), bayo, ada, 20).without_person(ada) fails Refusal.has_team("Ada")

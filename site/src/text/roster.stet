@@ -81,15 +81,19 @@ table role_of(has_team: Bool, supervisor: Id?) -> Role {
   true  | _    => :supervisor
 }
 
-// Returns whom the line names, or none if it's someone new. Someone who is already in the network
-// can head a list of new people, but can't be moved by it.
-fn member_named(
+// A head of none is the company.
+type Subject = newcomer | head(Id?)
+
+// Someone who is already in the network can head a list of new people, but can't be moved by it.
+// So can the company.
+fn subject_of(
   line: Line,
-  is_head: Bool,
+  is_under: Bool,
+  has_team: Bool,
   members: Network,
   ids: Map<Text, Id>,
   shared: Set<Text>,
-) -> Id? {
+) -> Subject {
   if line.has_marker {
     fail BadLine {
       message: "This begins with a list marker. Take the markers out, and indent the names.",
@@ -102,14 +106,31 @@ fn member_named(
     fail BadLine { message: "Two people are called {line.name}. Rename one of them." }
   }
 
-  id = try ids.get(name)
+  if network.is_company(line.name) {
+    if ids.has(name) {
+      fail BadLine { message: "Someone in the network is called {line.name}. Rename them." }
+    }
+
+    if is_under {
+      fail BadLine { message: "The company can’t be under anyone." }
+    }
+
+    if not has_team {
+      fail BadLine { message: "Nobody is indented under the company." }
+    }
+
+    if not place.is_empty() { fail BadLine { message: "The company has no place." } }
+    return :head(none)
+  }
+
+  id = ids.get(name) else return :newcomer
   taken = "There’s already someone called {line.name}"
-  if not is_head or not members.knows(id) { fail BadLine { message: "{taken}." } }
+  if is_under or not has_team or not members.knows(id) { fail BadLine { message: "{taken}." } }
   if not place.is_empty() and place != network.name_key(members.person(id).place) {
     fail BadLine { message: "{taken}, and their place isn’t {line.place}." }
   }
 
-  id
+  :head(id)
 }
 
 fn nest(outline: [Line], members: Network) -> Reading {
@@ -118,18 +139,19 @@ fn nest(outline: [Line], members: Network) -> Reading {
   var reading = Reading {}, line_ids = List<Id?>()
 
   for at, line in outline {
-    has_team = at + 1 < outline.size and above[at + 1] == at
-    named = member_named(line, above[at] is none and has_team, members, ids, shared) catch bad {
+    (is_under, has_team) = (above[at] is not none, at + 1 < outline.size and above[at + 1] == at)
+    subject = subject_of(line, is_under, has_team, members, ids, shared) catch bad {
       reading.problems.push(Problem { line: line.number, message: bad.message })
       line_ids.push(none)
       continue
     }
 
-    line_ids.push(named else next_id)
-    if named is not none { continue }
+    if subject is :head(id) {
+      line_ids.push(id)
+      continue
+    }
 
     supervisor = if above[at] is some(head) { line_ids[head] } else { none }
-    ids[network.name_key(line.name)] = next_id
     reading.people[next_id] = Person {
       name: line.name,
       role: role_of(has_team, supervisor),
@@ -137,6 +159,8 @@ fn nest(outline: [Line], members: Network) -> Reading {
       first_supervisor: supervisor,
     }
 
+    ids[network.name_key(line.name)] = next_id
+    line_ids.push(next_id)
     next_id += 1
   }
 

@@ -53,6 +53,17 @@ test "a team isn't put under one of two people who share a name" {
     == ["1: Two people are called Sade. Rename one of them."]
 }
 
+test "the company has to head a team, and has no place" {
+  found = read_pasted("The company\nThe company, Lagos\n  Obi", small_network()).problems
+  expect found.map(it => "{it.line}: {it.message}")
+    == ["1: Nobody is indented under the company.", "2: The company has no place."]
+}
+
+test "whoever has a team just under the company is a regional partner" {
+  expect described("The company\n  Uche\n    Obi")
+    == ["Uche, Regional partner, under the company", "Obi, Kiosk agent, under Uche"]
+}
+
 type Few = Int where 0 <= it <= 5
 
 test "whatever is read can join the network" (written: List<(Few, Few)>) {
