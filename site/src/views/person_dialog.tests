@@ -1,8 +1,8 @@
 import json
 import test_tabs { BrowserTab, css, open_tab }
 import ../helpers {
-  book_with_transfer, earnings, open_at_april, open_backup, open_with, outline, row_of,
-  set_last_month, small_book, transfer,
+  book_with_transfer, earnings, find, older_backup, open_at_april, open_backup, open_with, outline,
+  row_of, set_last_month, small_book, transfer,
 }
 import ../rules/book { Book }
 import ../rules/helpers as people { march, moved, sade, sani, small_network }
@@ -227,4 +227,43 @@ test "nobody is given the company's name" {
   expect tab.texts(css("dialog .alert"))
     == ["“The company” means the company itself. Give them another name."]
   expect tab.stored(:local, "book") == before
+}
+
+const too_early = "A last month can’t be before January 2000. Write its year in four digits."
+
+test "a last month before 2000 is refused, as one with a two-digit year is" {
+  set_time_limit(2m)
+  tab = open_at_april()
+  before = tab.stored(:local, "book")
+  open_form(tab, "Emeka")
+  if each(true, false) {
+    tab.focus("Last month")
+    for key in ["1", "2", "tab", "2", "7"] { tab.press(key) }
+  } else {
+    tab.type("Last month", "1999-12")
+  }
+
+  tab.click("Save")
+  expect tab.texts(css("dialog .alert")) == [too_early] and tab.stored(:local, "book") == before
+  tab.click("Cancel")
+  expect outline(tab).last() == "--Emeka"
+
+  for month in ["2000-01", "2027-12"] { set_last_month(tab, "Emeka", month) }
+  expect last_months(tab) == ["Last month: December 2027"]
+  tab.click("Undo")
+  expect last_months(tab) == ["Last month: January 2000"]
+}
+
+test "an older last month in the year 27 opens, and has to be mended when that person is edited" {
+  set_time_limit(2m)
+  tab = open_tab("/")
+  open_backup(tab, older_backup.bytes)
+  find(tab, "Emeka")
+  tab.click("Edit")
+  expect tab.value("Last month") == "0027-12"
+  tab.click("Save")
+  expect tab.texts(css("dialog .alert")) == [too_early]
+  tab.type("Last month", "2027-12")
+  tab.click("Save")
+  expect outline(tab).has("--Emeka")
 }
