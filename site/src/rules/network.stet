@@ -230,6 +230,7 @@ pub fn Network.with_details(self, id: Id?, details: Person) -> Network {
   claim if succeeds { not has_namesake(result.people, id else @next_id(), details) }
   claim if succeeds and names_differ(@people) { names_differ(result.people) }
   claim if succeeds { not is_company(details.name) }
+  claim if succeeds and details.last_month is some(last) { last.year >= 2000 }
 
   // They get just the details that were given, and nobody else joins.
   claim if succeeds {

@@ -90,3 +90,14 @@ test "whatever names were saved, one is refused just if someone else has it" (
     expect saved.with_details(id, details).person(id else 6) == details
   }
 }
+
+test "a last month is refused just if it's before January 2000" (drawn: YearMonth, id: Member?) {
+  last_month = each(drawn, YearMonth { year: 1999, month: 12 }, YearMonth { year: 2000, month: 1 })
+  details = Person { name: "Femi", role: :agent, last_month }
+  saved = small_network().with_details(id, details) catch _ {
+    expect last_month.year < 2000
+    return
+  }
+
+  expect last_month.year >= 2000 and saved.person(id else 6) == details
+}
