@@ -120,6 +120,7 @@ Reading an outline and giving its people their ids, reading the form for tiers, 
 - Clearing an open month asks nothing and keeps nothing. Clearing a closed one keeps its saved figures, and not a preview's. Its statements still name supervisors by the transfers as they now stand.
 - In "Every statement (CSV)", a cleared month has one row, marked "Items cleared", for each payee who had volume or earnings. New rates can be saved from a cleared month, and reach only the later ones.
 - Dropping the pasted rows of a cleared month has to be chosen, like any other choice in a paste.
+- The form refuses a last month before January 2000, and asks for the year in four digits. Older data with one still opens, and it has to be mended or emptied when that person is next edited.
 - A leaver's row stays wherever it isn't empty, so no list hides money. In a pay run, that's while they have earnings, corrections or a debt in it, and a debt that's never made up keeps them in every one. In the other lists, it's in a month when they have branch volume or earnings. Rows that are pasted for them are still taken, and a team that's left under them still earns them their share.
 - The outline also keeps a leaver on any day when someone in it is under them. During a preview, the outline and "Earnings as they now stand" keep one who has figures either with it or without it, so that their loss shows.
 - On Rates, who gains and loses leaves out a leaver with no volume or earnings, though their rate follows the first tier's.

@@ -8,6 +8,7 @@ import ./person { Id, Person, Transfer }
 pub type Refusal =
   | name_taken(Text)
   | company_name
+  | early_last_month
   | unknown_person
   | loop_on(Date)
   | has_team(Text)
@@ -258,6 +259,9 @@ pub fn Network.with_details(self, id: Id?, details: Person) -> Network {
 
   @check_known(id)
   if is_company(details.name) { fail Refusal.company_name }
+
+  // A browser's field takes a year of 27 for the first century.
+  if details.last_month is some(last) and last.year < 2000 { fail Refusal.early_last_month }
 
   known = id else return @with_person(@next_id(), details)
   @with_person(known, Person { ..details, transfers: @person(known).transfers })

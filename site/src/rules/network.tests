@@ -94,8 +94,8 @@ test "whatever names were saved, one is refused just if someone else has it" (
 test "a last month is refused just if it's before January 2000" (drawn: YearMonth, id: Member?) {
   last_month = each(drawn, YearMonth { year: 1999, month: 12 }, YearMonth { year: 2000, month: 1 })
   details = Person { name: "Femi", role: :agent, last_month }
-  saved = small_network().with_details(id, details) catch _ {
-    expect last_month.year < 2000
+  saved = small_network().with_details(id, details) catch reason {
+    expect reason == :early_last_month and last_month.year < 2000
     return
   }
 

@@ -88,6 +88,7 @@ pub fn refusal(reason: Refusal) -> Text {
     :name_taken(name) =>
       "Two people would be called {name}. Add a town or a number to tell them apart."
     :company_name => "“The company” means the company itself. Give them another name."
+    :early_last_month => "A last month can’t be before January 2000. Write its year in four digits."
     :unknown_person => "Someone in this change is no longer in the network."
     :loop_on(from) if from == lines.first_day => "That would put someone under their own team."
     :loop_on(from) => "That would put someone under their own team on {date(from)}."
