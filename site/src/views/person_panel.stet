@@ -7,11 +7,12 @@ import ../rules/person { Id }
 import ../rules/split
 import ../state/desk
 import ../state/preview
+import ../text/search { Choice }
 import ../text/words
 import ./ladder { Ladder }
 import ./parts { Face, LastMonth, percent_of }
 import ./person_dialog
-import ./picker { Choice, Picker }
+import ./picker { Picker }
 import ./statement_dialog
 
 pub view PersonPanel(id: Id) {

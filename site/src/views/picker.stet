@@ -1,22 +1,16 @@
 // A field that finds someone by a part of their name or place.
-import text_search
 import widgets/combobox
 import ../rules/network { Network }
 import ../rules/person { Id }
-
-// An id of none is the company.
-pub data Choice { id: Id?, name: Text, detail: Text = "" }
+import ../text/search { Choice }
 
 pub fn choices(network: Network, ids: [Id]) -> List<Choice> {
   ids.map(id => Choice { id, name: network.person(id).name, detail: network.person(id).place })
 }
 
-const most_shown = 50
-
 pub view Picker(label: Str, hint: Str, options: List<Choice>, on.pick: Choice) {
   var typed = ""
-  live found = options.filter(it => text_search.contains("{it.name} {it.detail}", @typed))
-  live shown: List<Choice> = @found[..min(@found.size, most_shown)]
+  live shown = search.offered(options, @typed)
 
   fn pick(choice: Choice) {
     @typed = ""
