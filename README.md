@@ -97,6 +97,7 @@ Reading an outline and giving its people their ids, reading the form for tiers, 
 - The running total of a fee's shares is rounded down, so the company gets any odd kobo at the top.
 - A role is only a title, and doesn't affect pay. Kiosk agents aren't offered as supervisors.
 - Names have to differ, ignoring case and the number or kind of spaces, since pasted rows find people by name.
+- Case and the number or kind of spaces never matter to a search. In "Find someone", and among the new supervisors on offer, whoever's whole name is typed comes first, and Enter picks them. Next come names that differ only in accents, and then the other matches, up to 50 in all.
 - If a line of an outline, or its start up to a comma, is the name of someone in the network, it names that person, even a leaver. The longest such name wins, and the rest is a place. Where a tab and a place follow a name, commas don't divide it. A tab that ends a line counts for nothing.
 - A line that names someone is a problem if it's under another line, if no line is under it, or if it gives a place that isn't theirs, even when they have none. Places are compared as names are.
 - "The company", compared as names are, means the company itself in an outline. Its line follows the same rules, and has no place. The form saves nobody under that name. Older data with such a person still opens and pays them, and that line is a problem until they're renamed.

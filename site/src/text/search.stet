@@ -1,4 +1,4 @@
-// Finds people by a part of their name or place.
+// Finds people by a part of their name or place, whatever its case, spaces and accents.
 import text_search
 import ../rules/network
 import ../rules/person { Id }
@@ -20,6 +20,27 @@ pub fn offered(options: [Choice], typed: Str) -> List<Choice> {
 
   claim every choice in result { options.has(choice) }
 
-  found = options.filter(it => text_search.contains("{it.name} {it.detail}", typed))
+  wanted = network.name_key(typed)
+  bare = text_search.fold(wanted)
+  var whole = List<Choice>(), but_for_accents = List<Choice>(), partial = List<Choice>()
+  for done, option in options {
+    invariant every it in whole { options.has(it) and is_called(it, typed) }
+    invariant every it in but_for_accents { options.has(it) }
+    invariant every it in partial { options.has(it) }
+    invariant every it in options[..done] { not is_called(it, typed) or not whole.is_empty() }
+
+    name = network.name_key(option.name)
+    bare_name = text_search.fold(name)
+    if name == wanted {
+      whole.push(option)
+    } else if bare_name == bare {
+      but_for_accents.push(option)
+    } else if partial.size < most_shown
+        and "{bare_name} {text_search.fold(network.name_key(option.detail))}".contains(bare) {
+      partial.push(option)
+    }
+  }
+
+  found = whole + but_for_accents + partial
   found[..min(found.size, most_shown)]
 }

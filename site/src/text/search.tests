@@ -40,3 +40,16 @@ test "a search offers whole names and then the rest in order, whatever the case 
   expect offered(options, spelled(typed, spelling)).map(it => it.id)
     == expected[..min(expected.size, 50)]
 }
+
+fn names_offered(typed: Str) -> List<Text> {
+  options = ["Adeyemi", "Adé", "Ade", "Bọ́lá"].map(name => Choice { id: none, name, detail: "Ọ̀yọ́" })
+  offered(options, typed).map(it => copy it.name)
+}
+
+test "accents needn't be typed, and tell two whole names apart if they are" {
+  expect names_offered("ade") == ["Ade", "Adé", "Adeyemi"]
+  expect names_offered(each("ADÉ", "ade\u{301}")) == ["Adé", "Ade", "Adeyemi"]
+  expect names_offered("bola oyo") == ["Bọ́lá"]
+}
+
+expect names_offered(each("", " \u{a0}")) == ["Adeyemi", "Adé", "Ade", "Bọ́lá"]

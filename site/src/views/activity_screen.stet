@@ -10,7 +10,7 @@ import ../state/desk
 import ../state/preview
 import ../text/words
 import ./ladder { Ladder }
-import ./parts { figure_column }
+import ./parts { figure_column, with_plain_spaces }
 import ./paste_dialog
 
 data Row {
@@ -42,6 +42,7 @@ fn rows_of(paid: Payout, network: Network) -> List<Row> {
 
 pub view ActivityScreen() {
   var opened: Entry? = none
+  var query = data_table.Query {}
   live rows = rows_of(preview.payout, preview.network)
   live columns = [
     data_table.column("date", "Date"),
@@ -51,7 +52,14 @@ pub view ActivityScreen() {
     figure_column("fee", "Fee"),
     figure_column("company", "Company’s share"),
   ]
-  live table = data_table.table(@rows, row => "{row.position}", @columns, default_sort: "date")
+  live table = data_table.table(
+    @rows,
+    row => "{row.position}",
+    @columns,
+    query: @query,
+    default_sort: "date",
+    on.query: @query = with_plain_spaces(value),
+  )
 
   <div class="card panel">
     <DataTable table={@table} label="Activity" class="activity" empty={why_empty()}>

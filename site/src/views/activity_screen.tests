@@ -1,7 +1,8 @@
 import test_tabs { BrowserTab, css, open_tab, role, wait }
 import ../helpers {
-  asked, close_month, download_pay_run, earnings, move_ada_to_dayo, open_at_march, open_backup,
-  open_with, paste_rows, row_of, rows, run_after_adas_move, small_book, transfer, with_march_closed,
+  asked, chidis_book, close_month, download_pay_run, earnings, move_ada_to_dayo, open_at_march,
+  open_backup, open_with, paste_rows, row_of, rows, run_after_adas_move, small_book, transfer,
+  with_march_closed,
 }
 import ../rules/helpers as people { ada, moved, small_network }
 
@@ -146,4 +147,18 @@ test "a cleared month's downloads keep its earnings, and the page still opens on
     "Ada,Items cleared,,,100000.00,,40.00,,400.00",
     "The company,Items cleared,,,,1000.00,100.00,,600.00",
   ]
+}
+
+test "the rows can be paged, sorted and searched, one after another" {
+  sales = List.filled_by(30, at => "{at + 1}/3/2027,{["Ada", "Emeka"][at % 2]},1000,10")
+  tab = open_with(chidis_book(sales.join("\n")))
+  tab.click("Activity")
+  tab.click("Next page")
+  expect rows(tab, ".activity").map(row => copy row.cut(' ').0) == ["26", "27", "28", "29", "30"]
+
+  tab.click(css(".activity th button", text: "Date"))
+  tab.type(css("input[type=search]"), "ada")
+  wait(1s)
+  expect rows(tab, ".activity").map(row => copy row.cut(' ').0)
+    == List.filled_by(15, at => "{29 - 2 * at}")
 }

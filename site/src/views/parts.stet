@@ -2,6 +2,7 @@
 import avatar { Avatar }
 import extra/data_table
 import ../rules/money { Rate }
+import ../rules/network
 import ../rules/person { Person }
 import ../text/cells { Problem }
 import ../text/words
@@ -52,6 +53,11 @@ pub view Problems(problems: List<Problem>) {
 // A table's search leaves these out, since it would see kobo where people see naira.
 pub fn figure_column(field: Str, label: Str) -> data_table.Column {
   data_table.column(field, label, numeric: true, searchable: false)
+}
+
+// A table's search divides words at only some kinds of space.
+pub fn with_plain_spaces(query: data_table.Query) -> data_table.Query {
+  data_table.Query { ..query, search: network.plain_spaces(query.search) }
 }
 
 // Returns a length for a chart, as a percentage of its room.

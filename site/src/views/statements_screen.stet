@@ -10,7 +10,7 @@ import ../state/desk
 import ../state/preview
 import ../text/downloads
 import ../text/words
-import ./parts { Face, Gain, RateChange, figure_column }
+import ./parts { Face, Gain, RateChange, figure_column, with_plain_spaces }
 import ./pay_run_card { PayRunCard, download_payments }
 import ./statement_dialog
 
@@ -57,8 +57,16 @@ fn columns_for(is_preview: Bool) -> List<data_table.Column> {
 }
 
 pub view StatementsScreen() {
+  var query = data_table.Query {}
   live columns = columns_for(preview.can_confirm)
-  live table = data_table.table(@rows, row => "{row.id}", @columns, default_sort: "-earned")
+  live table = data_table.table(
+    @rows,
+    row => "{row.id}",
+    @columns,
+    query: @query,
+    default_sort: "-earned",
+    on.query: @query = with_plain_spaces(value),
+  )
 
   <PayRunCard/>
   <div class="card panel">
