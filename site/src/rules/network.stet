@@ -128,6 +128,10 @@ pub fn Network.ids_by_name(self) -> Map<Text, Id> {
     if result.get(name_key(member.name)) is some(found) { found == id }
   }
 
+  claim every id, member in @people {
+    has_namesake(@people, id, member) or result.has(name_key(member.name))
+  }
+
   shared = shared_names(@people)
   var ids = Map<Text, Id>()
   for id, member in @people {

@@ -62,12 +62,32 @@ fn read_lines(text: Str, members: Network) -> List<Line> {
   outline
 }
 
-// Returns, for each line, the one that it's indented beneath.
+// A line is beneath the nearest one before it that has less indent, if there is one.
+spec fn is_beneath(outline: [Line], at: Size, head: Size?) -> Bool {
+  at < outline.size
+    and (if head is some(above) { above < at and outline[above].indent < outline[at].indent })
+    and every earlier in 0..at {
+      (head is some(above) and earlier <= above) or outline[earlier].indent >= outline[at].indent
+    }
+}
+
 fn lines_above(outline: [Line]) -> List<Size?> {
+  claim result.size == outline.size and every at, head in result { is_beneath(outline, at, head) }
+
   var above = List<Size?>()
   for at, line in outline {
+    invariant above.size == at and every done, found in above { is_beneath(outline, done, found) }
+
     var head: Size? = if at == 0 { none } else { at - 1 }
-    while head is some(earlier) and outline[earlier].indent >= line.indent { head = above[earlier] }
+    while head is some(earlier) and outline[earlier].indent >= line.indent {
+      invariant if head is some(next) { next < at }
+      invariant every passed in 0..at {
+        (head is some(next) and passed <= next) or outline[passed].indent >= line.indent
+      }
+
+      head = above[earlier]
+    }
+
     above.push(head)
   }
 
@@ -94,6 +114,23 @@ fn subject_of(
   ids: Map<Text, Id>,
   shared: Set<Text>,
 ) -> Subject {
+  claim if succeeds and result is :newcomer {
+    not network.is_company(line.name)
+      and not shared.has(network.name_key(line.name))
+      and not ids.has(network.name_key(line.name))
+  }
+
+  claim if succeeds and result is :head(id) {
+    has_team
+      and not is_under
+      and members.knows(id)
+      and if id is none {
+        network.is_company(line.name)
+      } else {
+        ids.get(network.name_key(line.name)) == id
+      }
+  }
+
   if line.has_marker {
     fail BadLine {
       message: "This begins with a list marker. Take the markers out, and indent the names.",
@@ -133,12 +170,101 @@ fn subject_of(
   :head(id)
 }
 
+spec fn is_new(line: Line, members: Network) -> Bool {
+  not network.is_company(line.name) and every _, member in members.people {
+    network.name_key(member.name) != network.name_key(line.name)
+  }
+}
+
+// The line has the name of that person, or of the company if there's no id.
+spec fn has_name_of(line: Line, id: Id?, people: People) -> Bool {
+  known = id else return network.is_company(line.name)
+  people.get(known) is some(member) and network.name_key(member.name) == network.name_key(line.name)
+}
+
+spec fn is_added(
+  outline: [Line],
+  at: Size,
+  head: Size?,
+  id: Id?,
+  members: Network,
+  added: People,
+) -> Bool {
+  id is some(new)
+    and added.get(new) is some(member)
+    and outline.get(at) is some(line)
+    and (member.name, member.place) == (line.name, line.place)
+    and if head is some(above) {
+      outline.get(above) is some(leader)
+        and (has_name_of(leader, member.first_supervisor, members.people)
+          or has_name_of(leader, member.first_supervisor, added))
+    } else {
+      member.first_supervisor is none
+    }
+}
+
+spec fn heads_a_team(above: [Size?], at: Size) -> Bool {
+  at + 1 < above.size and above[at] is none and above[at + 1] == at
+}
+
 fn nest(outline: [Line], members: Network) -> Reading {
+  // A line with a new name adds that person, under the line that it's beneath. Any other heads a
+  // team, and is beneath nobody. So the lines of its team all add someone.
+  claim if result.problems.is_empty() {
+    heads = lines_above(outline)
+    every at, line in outline {
+      if is_new(line, members) {
+        any id, _ in result.people { is_added(outline, at, heads[at], id, members, result.people) }
+      } else {
+        heads_a_team(heads, at)
+      }
+    }
+  }
+
+  // Nobody else is added, and nobody who's there already is written over.
+  claim if result.problems.is_empty() {
+    result.people.size == outline.count(line => is_new(line, members))
+  }
+
+  claim every id, _ in result.people { not members.people.has(id) }
+
   (above, shared) = (lines_above(outline), network.shared_names(members.people))
   var ids = members.ids_by_name(), next_id = members.next_id()
   var reading = Reading {}, line_ids = List<Id?>()
 
   for at, line in outline {
+    invariant line_ids.size == at
+    invariant every id, _ in members.people { id < next_id }
+    invariant every id, _ in reading.people { id < next_id and not members.people.has(id) }
+    invariant every _, member in members.people {
+      shared.has(network.name_key(member.name)) or ids.has(network.name_key(member.name))
+    }
+
+    invariant every name, id in ids {
+      if members.people.get(id) is some(member) { network.name_key(member.name) == name }
+    }
+
+    invariant if reading.problems.is_empty() {
+      reading.people.size == outline[..at].count(it => is_new(it, members))
+    }
+
+    invariant if reading.problems.is_empty() {
+      every done in 0..at {
+        has_name_of(outline[done], line_ids[done], members.people)
+          or has_name_of(outline[done], line_ids[done], reading.people)
+      }
+    }
+
+    invariant if reading.problems.is_empty() {
+      every done in 0..at {
+        if is_new(outline[done], members) {
+          is_added(outline, done, above[done], line_ids[done], members, reading.people)
+        } else {
+          heads_a_team(above, done)
+        }
+      }
+    }
+
     (is_under, has_team) = (above[at] is not none, at + 1 < outline.size and above[at + 1] == at)
     subject = subject_of(line, is_under, has_team, members, ids, shared) catch bad {
       reading.problems.push(Problem { line: line.number, message: bad.message })
