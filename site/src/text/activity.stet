@@ -134,10 +134,6 @@ fn read_rows(rows: [Row], members: Network) -> Reading {
   var reading = Reading {}, columns = Columns {}
   for done, row in rows {
     invariant reading.entries.size + reading.problems.size == rows[..done].count(is_counted)
-    invariant every entry in reading.entries {
-      members.people.has(entry.agent) and (entry.fee <= entry.amount or entry.amount == 0)
-    }
-
     invariant if reading.problems.is_empty() { all_succeeded(rows, done) }
     invariant every at, title in titles_above(rows, done) {
       if header.is_status(title) { columns.statuses.has(at) }

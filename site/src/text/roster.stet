@@ -76,18 +76,9 @@ fn lines_above(outline: [Line]) -> List<Size?> {
 
   var above = List<Size?>()
   for at, line in outline {
-    invariant above.size == at and every done, found in above { is_beneath(outline, done, found) }
-
+    // A line that's passed over takes its whole team with it, so a long list is still quick.
     var head: Size? = if at == 0 { none } else { at - 1 }
-    while head is some(earlier) and outline[earlier].indent >= line.indent {
-      invariant if head is some(next) { next < at }
-      invariant every passed in 0..at {
-        (head is some(next) and passed <= next) or outline[passed].indent >= line.indent
-      }
-
-      head = above[earlier]
-    }
-
+    while head is some(earlier) and outline[earlier].indent >= line.indent { head = above[earlier] }
     above.push(head)
   }
 

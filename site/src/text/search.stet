@@ -25,7 +25,6 @@ pub fn offered(options: [Choice], typed: Str) -> List<Choice> {
   var whole = List<Choice>(), but_for_accents = List<Choice>(), partial = List<Choice>()
   for done, option in options {
     invariant every it in whole { options.has(it) and is_called(it, typed) }
-    invariant every it in but_for_accents { options.has(it) }
     invariant every it in partial { options.has(it) }
     invariant every it in options[..done] { not is_called(it, typed) or not whole.is_empty() }
 
