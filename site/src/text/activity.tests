@@ -309,11 +309,17 @@ test "a row that failed is to be taken out, whatever else is wrong with it" {
     == ["2: The status is “Reversed”, so this isn’t a sale. Take the row out."]
 }
 
+test "a status column is found in each of two files that were joined" {
+  file = "\u{feff}\"Status\",\"Date\",\"Agent\",\"Amount\",\"Fee\"\nFAILED,9/3/27,Ada,100,1\n"
+  expect read_pasted(file + file, small_network()).problems.map(it => it.line) == [2, 4]
+}
+
 table Spare    | title: Str                       | is_status: Bool {
   status       | "Status"                         | true
   shouted      | " TRANSACTION STATUS "           | true
   oddly_spaced | "transaction \u{a0}Status\u{a0}" | true
   remarked     | "Status (final)"                 | true
+  after_a_join | "\u{feff}\"Status\""             | true
   of_the_agent | "Agent status"                   | false
   unknown      | "Result"                         | false
 }
