@@ -36,7 +36,7 @@ The Rates screen changes the tiers, with the same view of who gains and loses. U
 
 ### Proved
 
-These hold for every input to the code that works out the figures. The screens, the downloads and saving are only tested, as "Where the proofs stop" explains. The claims are in site/src/rules, apart from those on reading a paste, which are in site/src/text.
+These hold for every input to the code that works out the figures. The screens, the downloads and saving are only tested, as "Where the proofs stop" explains. The claims are in site/src/rules, apart from those on reading a paste and on searching, which are in site/src/text.
 
 - **A fee.** Its shares, with the company's, add up to it in kobo. No share is negative, and someone whose rate is no higher than one below them gets exactly nothing. Each share is within a kobo of the gap between its owner's rate and the highest rate below them, and the company's is within a kobo of what the highest rate leaves.
 - **A month.** It pays for each of its own rows once, and for no others, by the tiers that are in force for it. Each row is credited along the line in force on its date. The earnings of the people in the network, with the company's, add up to its fees. A month that was cleared once it had closed has no rows, and pays just what it did then.
@@ -46,11 +46,13 @@ These hold for every input to the code that works out the figures. The screens, 
 - **Earlier months.** Neither a transfer nor new rates change anything in a month before the one that they begin in.
 - **A preview.** A preview of transfers or rates gives just what that month pays once they're saved. The list of who gains and loses has just those whose rate or earnings changed, apart from leavers with no volume or earnings either way. It gives their true figures, and its gains and losses, with the company's, come to nothing.
 - **A statement.** Each row that was credited through its owner is in exactly one item. An item gathers one agent's rows on which the same rate was already paid below. An item's volume, fees and earnings are the sums of just those rows, and its dates are their first and last. The items add up to what the owner earned. The same goes for the company's.
-- **Pasted activity.** Every row is counted, either as a sale or as a problem, unless it's blank or a header. A row that has a date or a sum is never taken for a header, and a name that two people share finds neither. No sale has a fee above its amount, unless the amount is 0.
+- **Pasted activity.** Every row is counted, either as a sale or as a problem, unless it's blank or a header. A row that has a date or a sum is never taken for a header, and a name that two people share finds neither. No sale has a fee above its amount, unless the amount is 0. In a paste with no problems, every row has a success in each status column of the last header above it.
+- **A pasted outline.** If it has no problems, each line with a new name adds one person, with that name and place, under the line that it's indented beneath. Each other line is beneath none, and heads a team that's added. Nobody else is added, and nobody is written over.
 - **A Lagos day.** Once a date, a time and a zone have been read, the day that they give is the one that holds that moment at UTC+1, and so is the same in whichever zone it's written. Reading them, and giving the row that day, are only tested.
 - **Saving a paste.** It's refused while a month that it shares with the saved rows has no choice, or a cleared month isn't being left alone. Each of its months then gets just what was chosen, and the others keep their rows. No saved row is removed unless you chose to replace its month, and no pasted row is dropped unless you chose to leave its month alone.
-- **People.** Someone who is added or edited in the form gets just the details that were given, and a name that nobody else has. Everyone keeps their transfers, and nobody else's details change. Canceling a transfer or removing a person also leaves everyone else's details and transfers alone. Nobody is removed who has a sum in a pay run or a cleared month.
-- **A last month.** Setting, changing or emptying it leaves every month paying just as it did, with the same rates and earnings. A transfer keeps it.
+- **People.** Someone who is added or edited in the form gets just the details that were given, and a name that nobody else has. The form saves nobody under the company's name, and no outline gives it to anyone. Everyone keeps their transfers, and nobody else's details change. Canceling a transfer or removing a person also leaves everyone else's details and transfers alone. Nobody is removed who has a sum in a pay run or a cleared month.
+- **A last month.** Setting, changing or emptying it leaves every month paying just as it did, with the same rates and earnings. A transfer keeps it. The form saves none before January 2000.
+- **A search.** In "Find someone" or for a new supervisor, if the whole name of anyone on offer is typed, someone with that name comes first.
 - **Who is listed.** A month's totals, its tiers and its pay run list everyone, in the network's order. They leave out just those whose last month is past and who have no sum in that list. So the earnings that are listed, with the company's, still add up to the fees, and a pay run's rows still have all of its payments and debts. A day's outline has those who are in the totals, everyone above them that day, and nobody else. The new supervisors for a transfer are drawn from the supervisors and partners whose last month isn't past.
 - **Closing.** The next month in turn can be closed, and no other. Its pay run is just the draft: the month's earnings, the debts that were left, and the corrections for closed months. No payment or debt is negative.
 - **A recorded pay run** keeps its figures through any paste, removal, transfer, edit of people, change of rates, clearing or later closing.
@@ -64,9 +66,9 @@ These hold for every input to the code that works out the figures. The screens, 
 - That the page asks before a correction, a closing or a clearing, saves nothing on a no, and closes nothing during a preview is only tested. Undo, opening a backup and starting again replace the whole book, pay runs and all.
 - Rates that are tried while transfers are being previewed are shown with those transfers. Saving the rates doesn't save the transfers.
 - What's proved of a rate and of a statement's items is about a month that has its rows. A cleared month has no items, and keeps the rates that it had.
-- That each screen and download draws the right list of people for its month is only tested. So are the order of the outline, "Find someone", and just whom the page offers as a supervisor.
-- Which names count as alike is only tested.
-- It isn't proved that a pasted outline adds everyone in it, or puts them under the right person.
+- That each screen and download draws the right list of people for its month is only tested. So are the order of the outline, the rest of what a search finds, and just whom the page offers as a supervisor.
+- Which names count as alike, or as the company's, is only tested. So is which titles mark a status column, and which words are a success.
+- What's proved of an outline begins once each line has been read as an indent, a name and a place. That reading, with its choice of the longest name, is only tested. So are the check of a head's place, the roles, and that a sound outline has no problems.
 - What's proved of pasted activity begins once its text has been split into rows, and doesn't say that a row is read rightly. The splitting, choosing the columns by their titles, noticing stray quotes, and reading each date, name and sum are only tested. If the quotes make no sense, that's one problem, and the rows after it aren't read until it's mended.
 - A claim says nothing of a call that panics, as one would if a total passed 64 bits. That takes over 900,000 rows of the largest size.
 
@@ -80,10 +82,12 @@ These are checked on every change, and when a backup or saved data is read:
 
 ### Only tested
 
-Reading an outline and giving its people their ids, reading the form for tiers, that a sound change other than a transfer, a paste or a closing is accepted, the order of who gains and loses, the supervisors that a statement names, the totals by role, the downloads, saving and Undo, and all that the page draws or does.
+Reading an outline's lines, reading the form for tiers, that a sound change other than a transfer, a paste or a closing is accepted, the order of who gains and loses, the supervisors that a statement names, the totals by role, the downloads, saving and Undo, and all that the page draws or does.
 
 - A plain model, in site/src/rules/model.tests, follows generated transfers, cancellations, pastes, changes of tiers, last months, closings and clearings, in any order of dates over three months. After each, it checks every month's pay, every statement, every pay run, who is in each list, what would be asked about closed months, and the preview of a transfer or of rates.
-- Generated pastes mix sales, bad rows, blank lines and headers, and have to give exactly the right entries and line numbers. Others have stray quotes or spare columns, and have to be read rightly or refused.
+- Generated pastes mix sales, bad rows, blank lines and headers, and have to give exactly the right entries and line numbers. Others have stray quotes or spare columns, and have to be read rightly or refused. Others have status columns in any place, under several headers, and have to give exactly the right sales.
+- Generated outlines mix newcomers, the company and people whose names begin alike, and have to give exactly the right people or problems. Generated searches vary the case and the spaces, and have to offer exactly the right people in order.
+- A backup with a partner called "The company" and a last month in the year 27 has to open, and pay what it did.
 - Generated moments are written in every spelling of a zone, on 12-hour and 24-hour clocks, and have to give their Lagos day.
 - Eight kinds of change are each tried just after another tab has saved. Undo, Redo and starting again are also tried after a save has failed.
 - Six ways of correcting a closed month are each declined, accepted, undone and redone. A closing and a correction are also accepted just after another tab has saved.
@@ -127,6 +131,18 @@ Reading an outline and giving its people their ids, reading the form for tiers, 
 - On Rates, who gains and loses leaves out a leaver with no volume or earnings, though their rate follows the first tier's.
 - After their last month, a leaver isn't offered for a transfer, or as the supervisor of someone who is being added, even while they have figures or a team. Nor are they the example beside the outline. They can still be chosen to correct a first supervisor, since that reaches past months. A drag onto their row, or an outline that's pasted under their name, isn't refused.
 - A change is made only to the book that's on the screen. If another tab has just saved, or saves while a question is open, the screen catches up, and the change has to be confirmed again. The keys for Undo and Redo do nothing behind a question about closing, correcting or clearing. A person's form has to be opened again if another tab has edited them.
+
+## Limits
+
+- Leavers who are paid aren't marked, and no debt is written off.
+- A zone or a date order in a header is ignored, as is a Time column.
+- "Fee (VAT)" can be taken for the fee, and "11:00-12:00" for a zone.
+- An outline's third cell is part of the place.
+- Undo reopens a month without asking.
+- Closing warns of neither unsaved rates nor an unfinished month.
+- Only Undo removes a change of rates.
+- "Clear the month" ignores filters.
+- Removing a previewed person in another tab can pass their preview to the next person added.
 
 ## The code
 
