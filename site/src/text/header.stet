@@ -68,8 +68,8 @@ fn places_of(row: [Text], titles: [Str]) -> Places? {
   Places.of(places)
 }
 
-// A status column that's missed would let failed rows through, so any kind of space will do. So will
-// quotes, which stay in the cell after the byte order mark between two joined files.
+// A status column that's missed would let failed rows through, so any kind of space will do. So
+// will quotes, which stay in the cell after the byte order mark between two joined files.
 pub fn is_status(title: Str) -> Bool {
   network.name_key(title.cut('(').0.replace("\"", "")) is "status" | "transaction status"
 }
