@@ -142,6 +142,8 @@ Reading an outline's lines, reading the form for tiers, that a sound change othe
 - Closing warns of neither unsaved rates nor an unfinished month.
 - Only Undo removes a change of rates.
 - "Clear the month" ignores filters.
+- "Transfers start on" takes an unlikely year, such as 1027.
+- A paste lists only six problems at a time.
 - Removing a previewed person in another tab can pass their preview to the next person added.
 
 ## The code
