@@ -134,6 +134,22 @@ test "a leaver can be found, keeps their name, and can be brought back" {
   expect outline(tab) == whole_outline[..4]
 }
 
+test "someone who is added as a leaver is listed only up to their last month" {
+  set_time_limit(2m)
+  tab = open_at_april()
+  tab.click("Add a person")
+  tab.type("Name", "Femi")
+  tab.type("Last month", "2027-03")
+  tab.click("Save")
+  expect tab.texts(css(".person :is(h2, .last-month)")) == ["Femi", "Last month: March 2027"]
+  expect outline(tab) == whole_outline and pay_run_names(tab) == everyone
+
+  go_to(tab, "2027-03-15")
+  expect outline(tab) == whole_outline + ["Femi"]
+  expect download_pay_run(tab)[6..]
+    == ["Femi,0.00,0.00,0.00,0.00,0.00", "The company,11000.00,0.00,,,"]
+}
+
 test "a last month of December ends with the year" {
   tab = open_at_april()
   set_last_month(tab, "Emeka", "2027-12")

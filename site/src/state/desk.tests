@@ -1,6 +1,8 @@
 import json
 import test_tabs { BrowserTab, css }
-import ../helpers { book_with_transfer, earnings, open_with, row_of, small_book, transfer }
+import ../helpers {
+  book_with_transfer, earnings, open_at_april, open_with, outline, row_of, small_book, transfer,
+}
 import ../rules/helpers as people { ada, march }
 import ../rules/payout { Entry }
 
@@ -121,4 +123,18 @@ test "after a failed save, no other button erases that work either, and the page
   }
 
   expect tab.has_text(css(".storage"), "reload")
+}
+
+test "Undo goes back 30 changes, and no further" {
+  set_time_limit(3m)
+  tab = open_at_april()
+  tab.reload()
+  for number in 1..=31 {
+    tab.click("Add a person")
+    tab.type("Name", "Kiosk {number}")
+    tab.click("Save")
+  }
+
+  for _ in 0..30 { tab.click("Undo") }
+  expect tab.is_disabled("Undo") and outline(tab)[5..] == ["Kiosk 1"]
 }

@@ -1,8 +1,8 @@
 import test_tabs { BrowserTab, css, open_tab, role, wait }
 import ../helpers {
-  asked, chidis_book, close_month, download_pay_run, earnings, move_ada_to_dayo, open_at_march,
-  open_backup, open_with, paste_rows, row_of, rows, run_after_adas_move, small_book, transfer,
-  with_march_closed,
+  asked, chidis_book, close_month, download_pay_run, earnings, move_ada_to_dayo, open_at_april,
+  open_at_march, open_backup, open_with, paste_rows, row_of, rows, run_after_adas_move, small_book,
+  transfer, with_march_closed,
 }
 import ../rules/helpers as people { ada, moved, small_network }
 
@@ -89,6 +89,17 @@ test "clearing takes no money back, and a correction that's due still comes" {
   expect download_pay_run(other) == run_after_adas_move
   other.click("Previous month")
   expect download_pay_run(other) == march
+}
+
+test "the company's statement for a cleared month keeps its figures" {
+  tab = open_at_april()
+  tab.click("Previous month")
+  clear_closed_month(tab)
+  tab.click("Statements")
+  tab.click("The company’s statement")
+  expect tab.texts(css(".statement :is(dt, dd)"))
+    == ["Fees", "₦22,000.00", "Paid to the network", "₦11,000.00", "Kept", "₦11,000.00"]
+  expect tab.is_visible("This month’s items were cleared.")
 }
 
 test "rows that are pasted for a cleared month can only be dropped" {

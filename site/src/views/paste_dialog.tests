@@ -75,6 +75,19 @@ test "one bad row holds up the paste, and the text is still there after Cancel" 
   expect tab.value("Rows").starts_with(two_sales) and fees(tab) == ["₦1,700.00"]
 }
 
+test "a paste counts all of its problems, and lists the first six" {
+  (count, heading, listed) =
+    each((8, "8 lines need", 6), (6, "6 lines need", 6), (1, "1 line needs", 1))
+  tab = open_at_april()
+  paste(tab, "8/4/2027,Zed,1000,10\n".repeat(count))
+  expect tab.texts(css(".problems strong")) == ["{heading} mending first."]
+
+  var expected =
+    List.filled_by(listed, at => "Line {at + 1}: Nobody in the network is called “Zed”.")
+  if count == 8 { expected.push("And 2 more.") }
+  expect problems(tab) == expected
+}
+
 // A fee times a rate is then more than a browser's own numbers hold exactly.
 test "the largest fees are divided to the kobo" {
   tab = open_with(small_book())

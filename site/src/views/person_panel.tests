@@ -1,5 +1,7 @@
 import test_tabs { css, open_tab }
-import ../helpers { book_with_transfer, open_with, outline, row_of, small_book, styles }
+import ../helpers {
+  book_with_transfer, download_lines, open_at_april, open_with, outline, row_of, small_book, styles,
+}
 import ../rules/book { Book }
 import ../rules/helpers as people { ada, moved, sani, small_network }
 
@@ -44,6 +46,28 @@ test "a transfer can be made without dragging, and the company can be what gains
   tab.click(css("[role=option]", text: "The company"))
   expect tab.texts(css(".effects .name")) == ["Pat", "The company"]
   expect tab.texts(css(".effects .gain")) == ["−₦315.00", "+₦315.00"]
+}
+
+test "a transfer to the company says so in the preview and the statement" {
+  set_time_limit(2m)
+  tab = open_at_april()
+  tab.type("Day of the month", "6")
+  tab.click(row_of("Ada"))
+  tab.type("New supervisor", "the company")
+  tab.press("enter")
+  expect tab.texts(css(".moves p")) == ["Ada leaves Bayo for the company."]
+  tab.click("Confirm transfer")
+  tab.click("Statement")
+  expect tab.is_visible("Kiosk agent. Reports to Bayo (1–5 Apr) and the company (6–30 Apr).")
+  tab.click("Close")
+  expect download_lines(tab, "Everyone’s total (CSV)")[1..] == [
+    "Chidi,Regional partner,,0.00,40.00,0.00",
+    "Bayo,Supervisor,,0.00,40.00,0.00",
+    "Ada,Kiosk agent,,1000000.00,40.00,800.00",
+    "Dayo,Supervisor,,0.00,40.00,0.00",
+    "Emeka,Kiosk agent,,0.00,40.00,0.00",
+    "The company,,,,,1200.00",
+  ]
 }
 
 test "on a phone, a transfer that's picked by name brings its preview into view" {

@@ -1,5 +1,5 @@
 import test_tabs { css }
-import ../helpers { open_with, small_book }
+import ../helpers { open_at_april, open_with, paste_outline, small_book }
 
 with test_tabs
 
@@ -43,4 +43,13 @@ test "a half-filled form can't be saved, outlasts another screen, and can be res
   expect tab.is_visible("Tier 4 needs a rate from 0 to 100.") and tab.is_disabled("Save rates")
   tab.click("Reset")
   expect tab.count(css(".tier input")) == 6
+}
+
+test "a tier counts all of its people, and shows the first 24" {
+  tab = open_at_april()
+  paste_outline(tab, "Dayo\n" + List.filled_by(30, at => "  Kiosk {at + 1}\n").join(""))
+  tab.click("Add them")
+  tab.click("Rates")
+  expect tab.texts(css(".staircase li:first-child .step small")) == ["35 people"]
+  expect tab.count(css(".staircase li:first-child .face")) == 24
 }

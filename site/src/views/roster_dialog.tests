@@ -59,6 +59,17 @@ test "a newcomer with a name that's taken is a problem, and isn't dropped" {
   expect tab.is_disabled("Add them")
 }
 
+test "a newcomer can't be named twice, though someone in the network can head two lists" {
+  tab = open_at_april()
+  paste_outline(tab, "Femi\n  Gozie\nFEMI\n  Hauwa")
+  expect problems(tab) == ["Line 3: There’s already someone called FEMI."]
+
+  tab.type("People", "Dayo\n  Gozie\nDayo\n  Hauwa")
+  expect problems(tab).is_empty() and tab.texts(css(".adds")) == ["This adds 2 kiosk agents."]
+  tab.click("Add them")
+  expect outline(tab)[3..] == ["-Dayo", "--Emeka", "--Gozie", "--Hauwa"]
+}
+
 test "a team doesn't join someone whose place is another" {
   set_time_limit(2m)
   tab = open_at_april()

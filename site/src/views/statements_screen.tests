@@ -1,7 +1,7 @@
 import test_tabs { css }
 import ../helpers {
-  book_with_long_names, ikeja, yaba, book_with_transfer, open_with, row_of, rows, small_book,
-  transfer,
+  book_with_long_names, book_with_transfer, download_lines, download_pay_run, find, ikeja,
+  open_at_april, open_with, row_of, rows, small_book, transfer, yaba,
 }
 import ../text/cells
 
@@ -114,4 +114,37 @@ test "a statement shows two long names and a volume of over ₦1bn whole" {
     "{ikeja} | 1 Mar | ₦1,234,567,890.12 | ₦6,172,839.45 | 72.5%, with 72.5% already paid | ₦0.00",
   ]
   expect not tab.overflows_horizontally(css(".statement, .items, .items td"))
+}
+
+test "a pay run's file quotes only the names that need it, and none of its sums" {
+  set_time_limit(2m)
+  tab = open_at_april()
+  tab.click("Previous month")
+  tab.click("Activity")
+  tab.click("Fee of Ada on 20 Mar")
+  tab.click("Remove this row")
+  tab.click("Save the change")
+  tab.click("Next month")
+  for (name, to) in [("Ada", "Obi, Ada"), ("Chidi", "=Chidi")] {
+    find(tab, name)
+    tab.click("Edit")
+    tab.type("Name", to)
+    tab.click("Save")
+  }
+
+  lines: List<Text> = [
+    "Name,Earned,Corrections,Debt brought forward,Payment,Debt carried forward",
+    `"'=Chidi",0.00,-400.00,0.00,0.00,400.00`,
+    "Bayo,0.00,0.00,0.00,0.00,0.00",
+    `"Obi, Ada",800.00,-1600.00,0.00,0.00,800.00`,
+    "Dayo,0.00,0.00,0.00,0.00,0.00",
+    "Emeka,0.00,0.00,0.00,0.00,0.00",
+    "The company,1200.00,-2000.00,,,",
+  ]
+  expect download_pay_run(tab) == lines
+  expect tab.downloads()[0].body == "\u{feff}{lines.join("\r\n")}\r\n".bytes
+
+  totals = download_lines(tab, "Everyone’s total (CSV)")
+  expect totals.has(`"'=Chidi","Regional partner","","1000000.00","40.00","0.00"`)
+  expect totals.has(`"Obi, Ada",Kiosk agent,,1000000.00,40.00,800.00`)
 }

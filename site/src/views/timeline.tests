@@ -21,6 +21,13 @@ test "a typed date can be in another month" {
   expect tab.count(css(".chart li")) == 29 and tab.texts(css(".chart .chosen")) == ["29"]
 }
 
+test "a typed date can be in an unlikely year" {
+  tab = open_with(small_book())
+  tab.type("Transfers start on", "1027-03-15")
+  tab.press("enter")
+  expect tab.texts(css(".summary h2")) == ["March 1027"]
+}
+
 test "the bars show each day's volume, and the selected branch's part of it" {
   tab = open_with(small_book())
   tab.click(css(".name", text: "Sade"))
