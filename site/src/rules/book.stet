@@ -3,11 +3,12 @@
 import json { Json }
 import time { Date, YearMonth }
 import ./cleared { Cleared }
-import ./network { Move, Network, Refusal }
+import ./network { Move, Network }
 import ./pay_run { PayRun, Payroll, Sums }
 import ./payout { Entry, Payout }
 import ./person { Id }
 import ./plan { Plan }
+import ./refusal { Refusal }
 
 // A plan is in force from its month until the month of the next, so new rates leave earlier
 // statements alone.

@@ -1,9 +1,9 @@
 // Closes a month with a pay run, which also makes up for what has changed in the closed ones.
 import time { YearMonth }
 import ./book { Book }
-import ./network { Refusal }
 import ./pay_run { Correction, PayRun, Payroll, counted_in, gain_in, nonempty, nonzero, sum_for }
 import ./person { Id }
+import ./refusal { Refusal }
 
 // That's what they earn in the month, as things now stand.
 pub spec fn earns(saved: Book, month: YearMonth, payee: Id?, kobo: Int) -> Bool {

@@ -9,11 +9,12 @@ import ./comparison
 import ./figures
 import ./helpers { small_network }
 import ./listing
-import ./network { Move, Refusal }
+import ./network { Move }
 import ./pay_run { PayRun }
 import ./payout { Entry, Payout }
 import ./person { Id, Person }
 import ./plan { Plan, Tier }
+import ./refusal { Refusal }
 import ./statement { Item }
 import ./trial
 

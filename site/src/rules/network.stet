@@ -4,20 +4,7 @@ import time { Date, YearMonth }
 import unicode
 import ./lines { People }
 import ./person { Id, Person, Transfer }
-
-pub type Refusal =
-  | name_taken(Text)
-  | company_name
-  | early_last_month
-  | unknown_person
-  | loop_on(Date)
-  | has_team(Text)
-  | has_activity(Text)
-  | has_pay(Text)
-  | no_choice
-  | month_cleared
-  | out_of_turn(YearMonth)
-  | book_changed
+import ./refusal { Refusal }
 
 pub data Move { person: Id, to: Id? }
 

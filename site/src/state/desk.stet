@@ -8,8 +8,9 @@ import widgets/dialog
 import widgets/toasts
 import ../rules/book { Book }
 import ../rules/closing { NetGain }
-import ../rules/network { Network, Refusal }
+import ../rules/network { Network }
 import ../rules/person { Id }
+import ../rules/refusal { Refusal }
 import ../sample
 import ../text/words
 

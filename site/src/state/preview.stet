@@ -7,9 +7,10 @@ import widgets/toasts
 import ../rules/book { Book }
 import ../rules/closing
 import ../rules/listing
-import ../rules/network as networks { Move, Network, Refusal }
+import ../rules/network as networks { Move, Network }
 import ../rules/pay_run as pay_runs { PayRun }
 import ../rules/person { Id }
+import ../rules/refusal as refusals { Refusal }
 import ../rules/trial
 import ../text/words
 import ./desk

@@ -3,8 +3,9 @@
 import time { Date, YearMonth }
 import ../rules/lines
 import ../rules/money { kobo_per_naira }
-import ../rules/network { Network, Refusal }
+import ../rules/network { Network }
 import ../rules/person { Id, Person }
+import ../rules/refusal as refusals { Refusal }
 
 pub fn naira(kobo: Int) -> Text {
   sign = if kobo < 0 { "−" } else { "" }
