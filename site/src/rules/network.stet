@@ -1,10 +1,10 @@
 // Everyone in the network. No change is accepted that would cut someone off from the company.
 import json { Json }
 import time { Date, YearMonth }
-import unicode
 import ./lines { People }
 import ./person { Id, Person, Transfer }
 import ./refusal { Refusal }
+import ./spelling
 
 pub data Move { person: Id, to: Id? }
 
@@ -46,34 +46,19 @@ pub fn Network.leaders(self, month: YearMonth) -> List<Id> {
   @working(month).filter(id => @people.get(id)?.role != some(:agent))
 }
 
-// Text from a web page or an e-mail has no-break spaces and the like, which look no different.
-pub fn plain_spaces(text: Str) -> Text {
-  var plain = ""
-  for char in text.chars {
-    plain.push_char(if char > '\u{7f}' and char.is_space() { ' ' } else { char })
-  }
-
-  plain
-}
-
-// Pasted activity names its agents, so no two people may have the same name.
-pub fn name_key(name: Str) -> Text {
-  unicode.name_key(plain_spaces(name).words().list().join(" "))
-}
-
-pub fn is_company(name: Str) -> Bool { name_key(name) == "the company" }
+pub fn is_company(name: Str) -> Bool { spelling.key(name) == "the company" }
 
 pub spec fn names_differ(people: People) -> Bool {
   every id, member in people {
     every other_id, other in people {
-      id == other_id or name_key(member.name) != name_key(other.name)
+      id == other_id or spelling.key(member.name) != spelling.key(other.name)
     }
   }
 }
 
 pub spec fn has_namesake(people: People, id: Id, member: Person) -> Bool {
   any other_id, other in people {
-    other_id != id and name_key(other.name) == name_key(member.name)
+    other_id != id and spelling.key(other.name) == spelling.key(member.name)
   }
 }
 
@@ -81,24 +66,26 @@ pub spec fn has_namesake(people: People, id: Id, member: Person) -> Bool {
 // some.
 pub fn shared_names(people: People) -> Set<Text> {
   claim every id, member in people {
-    result.has(name_key(member.name)) == has_namesake(people, id, member)
+    result.has(spelling.key(member.name)) == has_namesake(people, id, member)
   }
 
   var owners = Map<Text, Id>(), shared = Set<Text>()
   for id, member in people {
     invariant every seen, it in people {
-      _rest.has(seen) or owners.get(name_key(it.name)) == seen or shared.has(name_key(it.name))
+      _rest.has(seen)
+        or owners.get(spelling.key(it.name)) == seen
+        or shared.has(spelling.key(it.name))
     }
 
     invariant every name, owner in owners {
-      not _rest.has(owner) and people.get(owner) is some(it) and name_key(it.name) == name
+      not _rest.has(owner) and people.get(owner) is some(it) and spelling.key(it.name) == name
     }
 
     invariant every other, it in people {
-      if shared.has(name_key(it.name)) { has_namesake(people, other, it) }
+      if shared.has(spelling.key(it.name)) { has_namesake(people, other, it) }
     }
 
-    name = name_key(member.name)
+    name = spelling.key(member.name)
     if owners.get_or_insert(name, id) != id { shared.add(name) }
   }
 
@@ -107,22 +94,22 @@ pub fn shared_names(people: People) -> Set<Text> {
 
 pub fn Network.ids_by_name(self) -> Map<Text, Id> {
   claim every name, id in result {
-    @people.get(id) is some(member) and name_key(member.name) == name
+    @people.get(id) is some(member) and spelling.key(member.name) == name
   }
 
   // Nobody is ever found in place of a namesake.
   claim every id, member in @people {
-    if result.get(name_key(member.name)) is some(found) { found == id }
+    if result.get(spelling.key(member.name)) is some(found) { found == id }
   }
 
   claim every id, member in @people {
-    has_namesake(@people, id, member) or result.has(name_key(member.name))
+    has_namesake(@people, id, member) or result.has(spelling.key(member.name))
   }
 
   shared = shared_names(@people)
   var ids = Map<Text, Id>()
   for id, member in @people {
-    name = name_key(member.name)
+    name = spelling.key(member.name)
     if not shared.has(name) { ids[name] = id }
   }
 
@@ -183,7 +170,7 @@ pub fn Network.with_people(self, changed: People) -> Network {
 
   shared = shared_names(people)
   for id, person in changed {
-    if shared.has(name_key(person.name)) { fail Refusal.name_taken(person.name) }
+    if shared.has(spelling.key(person.name)) { fail Refusal.name_taken(person.name) }
     if is_company(person.name) and @people.get(id)?.name != person.name {
       fail Refusal.company_name
     }

@@ -5,6 +5,7 @@ import unicode
 import ../rules/network { Network }
 import ../rules/payout { Entry }
 import ../rules/person { Id }
+import ../rules/spelling
 import ./cells { Problem }
 import ./header { Columns }
 import ./words
@@ -31,7 +32,7 @@ fn not_a_sum(column: Str, cell: Str) -> BadRow {
 }
 
 fn not_found(name: Str, shared: Set<Text>) -> BadRow {
-  if shared.has(network.name_key(name)) {
+  if shared.has(spelling.key(name)) {
     BadRow { message: "Two people are called “{name}”. Rename one of them." }
   } else {
     BadRow { message: "Nobody in the network is called “{name}”." }
@@ -44,7 +45,7 @@ fn not_a_sale(status: Str) -> BadRow {
 }
 
 fn is_success(status: Str) -> Bool {
-  network.name_key(status) is "success" | "successful" | "approved" | "completed"
+  spelling.key(status) is "success" | "successful" | "approved" | "completed"
 }
 
 fn read_row(row: [Text], columns: Columns, ids: Map<Text, Id>, shared: Set<Text>) -> Sale {
@@ -75,7 +76,7 @@ fn read_row(row: [Text], columns: Columns, ids: Map<Text, Id>, shared: Set<Text>
   dates = cells.dates(date) else fail not_a_date(date)
   entry = Entry {
     date: dates.in_lagos,
-    agent: ids.get(network.name_key(name)) else fail not_found(name, shared),
+    agent: ids.get(spelling.key(name)) else fail not_found(name, shared),
     amount: cells.kobo(amount) else fail not_a_sum("amount", amount),
     fee: cells.kobo(fee) else fail not_a_sum("fee", fee),
   }

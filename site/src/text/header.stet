@@ -1,6 +1,6 @@
 // Finds the columns of pasted activity by their titles. It asks, and doesn't guess, if it's in
 // doubt.
-import ../rules/network
+import ../rules/spelling
 import ./cells
 
 // The places of the cells that matter, and how many cells a row has.
@@ -71,7 +71,7 @@ fn places_of(row: [Text], titles: [Str]) -> Places? {
 // A status column that's missed would let failed rows through, so any kind of space will do. So
 // will quotes, which stay in the cell after the byte order mark between two joined files.
 pub fn is_status(title: Str) -> Bool {
-  network.name_key(title.cut('(').0.replace("\"", "")) is "status" | "transaction status"
+  spelling.key(title.cut('(').0.replace("\"", "")) is "status" | "transaction status"
 }
 
 fn status_places(row: [Text]) -> List<Size> {

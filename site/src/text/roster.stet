@@ -3,6 +3,7 @@ import unicode
 import ../rules/lines { People }
 import ../rules/network { Network }
 import ../rules/person { Id, Person, Role }
+import ../rules/spelling
 import ./cells { Problem }
 
 pub data Reading { people: People = Map(), problems: List<Problem> = [] }
@@ -23,7 +24,7 @@ fn name_and_place(text: Str, names: Names) -> (Text, Text) {
 
   parts = text.split(',').list()
   var count = min(parts.size, names.most_parts)
-  while count > 1 and not names.keys.has(network.name_key(parts[..count].join(","))) { count -= 1 }
+  while count > 1 and not names.keys.has(spelling.key(parts[..count].join(","))) { count -= 1 }
   (parts[..count].join(","), parts[count..].join(","))
 }
 
@@ -50,12 +51,12 @@ fn has_list_marker(text: Str) -> Bool {
 }
 
 fn read_lines(text: Str, members: Network) -> List<Line> {
-  keys = members.people.map((_, member) => network.name_key(member.name))
+  keys = members.people.map((_, member) => spelling.key(member.name))
   most_parts = keys.map(name => name.split(',').list().size).max() else 1
   names = Names { keys: Set.of(keys), most_parts }
 
   var outline = List<Line>()
-  for index, written in network.plain_spaces(text).lines() {
+  for index, written in spelling.plain_spaces(text).lines() {
     if not written.is_blank() { outline.push(read_line(written, index + 1, names)) }
   }
 
@@ -107,8 +108,8 @@ fn subject_of(
 ) -> Subject {
   claim if succeeds and result is :newcomer {
     not network.is_company(line.name)
-      and not shared.has(network.name_key(line.name))
-      and not ids.has(network.name_key(line.name))
+      and not shared.has(spelling.key(line.name))
+      and not ids.has(spelling.key(line.name))
   }
 
   claim if succeeds and result is :head(id) {
@@ -118,7 +119,7 @@ fn subject_of(
       and if id is none {
         network.is_company(line.name)
       } else {
-        ids.get(network.name_key(line.name)) == id
+        ids.get(spelling.key(line.name)) == id
       }
   }
 
@@ -128,7 +129,7 @@ fn subject_of(
     }
   }
 
-  (name, place) = (network.name_key(line.name), network.name_key(line.place))
+  (name, place) = (spelling.key(line.name), spelling.key(line.place))
   if name.is_empty() { fail BadLine { message: "This has no name." } }
   if shared.has(name) {
     fail BadLine { message: "Two people are called {line.name}. Rename one of them." }
@@ -154,7 +155,7 @@ fn subject_of(
   id = ids.get(name) else return :newcomer
   taken = "There’s already someone called {line.name}"
   if is_under or not has_team or not members.knows(id) { fail BadLine { message: "{taken}." } }
-  if not place.is_empty() and place != network.name_key(members.person(id).place) {
+  if not place.is_empty() and place != spelling.key(members.person(id).place) {
     fail BadLine { message: "{taken}, and their place isn’t {line.place}." }
   }
 
@@ -162,15 +163,14 @@ fn subject_of(
 }
 
 spec fn is_new(line: Line, members: Network) -> Bool {
-  not network.is_company(line.name) and every _, member in members.people {
-    network.name_key(member.name) != network.name_key(line.name)
-  }
+  not network.is_company(line.name)
+    and every _, member in members.people { spelling.key(member.name) != spelling.key(line.name) }
 }
 
 // The line has the name of that person, or of the company if there's no id.
 spec fn has_name_of(line: Line, id: Id?, people: People) -> Bool {
   known = id else return network.is_company(line.name)
-  people.get(known) is some(member) and network.name_key(member.name) == network.name_key(line.name)
+  people.get(known) is some(member) and spelling.key(member.name) == spelling.key(line.name)
 }
 
 spec fn is_added(
@@ -228,11 +228,11 @@ fn nest(outline: [Line], members: Network) -> Reading {
     invariant every id, _ in members.people { id < next_id }
     invariant every id, _ in reading.people { id < next_id and not members.people.has(id) }
     invariant every _, member in members.people {
-      shared.has(network.name_key(member.name)) or ids.has(network.name_key(member.name))
+      shared.has(spelling.key(member.name)) or ids.has(spelling.key(member.name))
     }
 
     invariant every name, id in ids {
-      if members.people.get(id) is some(member) { network.name_key(member.name) == name }
+      if members.people.get(id) is some(member) { spelling.key(member.name) == name }
     }
 
     invariant if reading.problems.is_empty() {
@@ -276,7 +276,7 @@ fn nest(outline: [Line], members: Network) -> Reading {
       first_supervisor: supervisor,
     }
 
-    ids[network.name_key(line.name)] = next_id
+    ids[spelling.key(line.name)] = next_id
     line_ids.push(next_id)
     next_id += 1
   }

@@ -82,10 +82,6 @@ test "an outline reads the same with any kind of space" (written: List<(Few, Few
     == read_pasted(text, small_network())
 }
 
-test "a name is the same with any kind of space" (words: List<Text>, kind: Few) {
-  expect network.name_key(words.join(spaces[kind])) == network.name_key(words.join(" "))
-}
-
 type Marker =
   | single(Char)
   | numbered(u32, has_bracket: Bool)

@@ -1,7 +1,7 @@
 // Finds people by a part of their name or place, whatever its case, spaces and accents.
 import text_search
-import ../rules/network
 import ../rules/person { Id }
+import ../rules/spelling
 
 // An id of none is the company.
 pub data Choice { id: Id?, name: Text, detail: Text = "" }
@@ -9,7 +9,7 @@ pub data Choice { id: Id?, name: Text, detail: Text = "" }
 const most_shown = 50
 
 spec fn is_called(choice: Choice, typed: Str) -> Bool {
-  network.name_key(choice.name) == network.name_key(typed)
+  spelling.key(choice.name) == spelling.key(typed)
 }
 
 pub fn offered(options: [Choice], typed: Str) -> List<Choice> {
@@ -20,7 +20,7 @@ pub fn offered(options: [Choice], typed: Str) -> List<Choice> {
 
   claim every choice in result { options.has(choice) }
 
-  wanted = network.name_key(typed)
+  wanted = spelling.key(typed)
   bare = text_search.fold(wanted)
   var whole = List<Choice>(), but_for_accents = List<Choice>(), partial = List<Choice>()
   for done, option in options {
@@ -28,14 +28,14 @@ pub fn offered(options: [Choice], typed: Str) -> List<Choice> {
     invariant every it in partial { options.has(it) }
     invariant every it in options[..done] { not is_called(it, typed) or not whole.is_empty() }
 
-    name = network.name_key(option.name)
+    name = spelling.key(option.name)
     bare_name = text_search.fold(name)
     if name == wanted {
       whole.push(option)
     } else if bare_name == bare {
       but_for_accents.push(option)
     } else if partial.size < most_shown
-        and "{bare_name} {text_search.fold(network.name_key(option.detail))}".contains(bare) {
+        and "{bare_name} {text_search.fold(spelling.key(option.detail))}".contains(bare) {
       partial.push(option)
     }
   }

@@ -2,8 +2,8 @@
 import avatar { Avatar }
 import extra/data_table
 import ../rules/money { Rate }
-import ../rules/network
 import ../rules/person { Person }
+import ../rules/spelling
 import ../text/cells { Problem }
 import ../text/words
 
@@ -57,7 +57,7 @@ pub fn figure_column(field: Str, label: Str) -> data_table.Column {
 
 // A table's search divides words at only some kinds of space.
 pub fn with_plain_spaces(query: data_table.Query) -> data_table.Query {
-  data_table.Query { ..query, search: network.plain_spaces(query.search) }
+  data_table.Query { ..query, search: spelling.plain_spaces(query.search) }
 }
 
 // Returns a length for a chart, as a percentage of its room.

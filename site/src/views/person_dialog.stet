@@ -1,8 +1,8 @@
 // Adds someone, or corrects what's known of them.
 import unicode
 import widgets/dialog
-import ../rules/network
 import ../rules/person { Id, Person, Role }
+import ../rules/spelling
 import ../state/desk
 import ../state/preview
 import ../text/words
@@ -82,7 +82,7 @@ view PersonForm(id: Id?, member: Person) {
 
     if not is_saved { return }
 
-    desk.select(desk.ledger.network.ids_by_name().get(network.name_key(details.name)))
+    desk.select(desk.ledger.network.ids_by_name().get(spelling.key(details.name)))
     @subject = none
   }
 
