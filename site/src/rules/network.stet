@@ -1,6 +1,7 @@
 // Everyone in the network. No change is accepted that would cut someone off from the company.
 import json { Json }
 import time { Date, YearMonth }
+import ./company
 import ./lines { People }
 import ./person { Id, Person, Transfer }
 import ./refusal { Refusal }
@@ -45,8 +46,6 @@ pub fn Network.leaders(self, month: YearMonth) -> List<Id> {
 
   @working(month).filter(id => @people.get(id)?.role != some(:agent))
 }
-
-pub fn is_company(name: Str) -> Bool { spelling.key(name) == "the company" }
 
 pub spec fn names_differ(people: People) -> Bool {
   every id, member in people {
@@ -150,7 +149,7 @@ pub fn Network.with_people(self, changed: People) -> Network {
   // Nobody comes to have the company's name. Older data may have someone who has it already.
   claim if succeeds {
     every id, member in result.people {
-      if is_company(member.name) { @people.get(id) is some(was) and was.name == member.name }
+      if company.is_called(member.name) { @people.get(id) is some(was) and was.name == member.name }
     }
   }
 
@@ -171,7 +170,7 @@ pub fn Network.with_people(self, changed: People) -> Network {
   shared = shared_names(people)
   for id, person in changed {
     if shared.has(spelling.key(person.name)) { fail Refusal.name_taken(person.name) }
-    if is_company(person.name) and @people.get(id)?.name != person.name {
+    if company.is_called(person.name) and @people.get(id)?.name != person.name {
       fail Refusal.company_name
     }
   }
@@ -179,7 +178,7 @@ pub fn Network.with_people(self, changed: People) -> Network {
   prove every id, member in changed { people.get(id) == member }
   prove every id, member in changed { not has_namesake(people, id, member) }
   prove every id, member in changed {
-    if is_company(member.name) { @people.get(id) is some(was) and was.name == member.name }
+    if company.is_called(member.name) { @people.get(id) is some(was) and was.name == member.name }
   }
 
   prove every id, member in people {
@@ -187,7 +186,7 @@ pub fn Network.with_people(self, changed: People) -> Network {
   }
 
   prove every id, member in people {
-    if is_company(member.name) { @people.get(id) is some(was) and was.name == member.name }
+    if company.is_called(member.name) { @people.get(id) is some(was) and was.name == member.name }
   }
 
   for _, person in people {
@@ -208,7 +207,7 @@ pub fn Network.with_person(self, id: Id, take person: Person) -> Network {
 pub fn Network.with_details(self, id: Id?, details: Person) -> Network {
   claim if succeeds { not has_namesake(result.people, id else @next_id(), details) }
   claim if succeeds and names_differ(@people) { names_differ(result.people) }
-  claim if succeeds { not is_company(details.name) }
+  claim if succeeds { not company.is_called(details.name) }
   claim if succeeds and details.last_month is some(last) { last.year >= 2000 }
 
   // They get just the details that were given, and nobody else joins.
@@ -236,7 +235,7 @@ pub fn Network.with_details(self, id: Id?, details: Person) -> Network {
   }
 
   @check_known(id)
-  if is_company(details.name) { fail Refusal.company_name }
+  if company.is_called(details.name) { fail Refusal.company_name }
 
   // A browser's field takes a year of 27 for the first century.
   if details.last_month is some(last) and last.year < 2000 { fail Refusal.early_last_month }

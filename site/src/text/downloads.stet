@@ -1,14 +1,13 @@
 // A month's pay as CSV, for a spreadsheet or a bank's bulk transfer.
 import csv
 import time { YearMonth }
+import ../rules/company
 import ../rules/listing
 import ../rules/money { Rate, whole }
 import ../rules/network { Network }
 import ../rules/pay_run { PayRun }
 import ../rules/payout { Payout }
 import ../rules/statement { Item }
-
-const company = "The company"
 
 // Kobo and rates are both hundredths, and a spreadsheet wants them with no symbol or commas.
 fn number(hundredths: Int) -> Text {
@@ -36,7 +35,7 @@ pub fn totals(network: Network, month: YearMonth, paid: Payout) -> Text {
     ])
   }
 
-  out.write_row([company, "", "", "", "", number(paid.company)])
+  out.write_row([company.name, "", "", "", "", number(paid.company)])
   finish(out)
 }
 
@@ -47,7 +46,7 @@ pub fn payments(network: Network, run: PayRun) -> Text {
     text.add("{name_cell(network.person(id).name)},{figures.map(number).join(",")}\r\n")
   }
 
-  "{text}{company},{number(run.earned(none))},{number(run.corrected(none))},,,\r\n"
+  "{text}{company.name},{number(run.earned(none))},{number(run.corrected(none))},,,\r\n"
 }
 
 // A Writer puts quotes around every cell of a row that has a minus, so it's given just the name.
@@ -72,7 +71,7 @@ pub fn statements(network: Network, paid: Payout, is_cleared: Bool = false) -> T
     write_items(edit out, network, member.name, paid.rate(id), statement.for_person(paid, id))
   }
 
-  write_items(edit out, network, company, whole, statement.for_company(paid))
+  write_items(edit out, network, company.name, whole, statement.for_company(paid))
   finish(out)
 }
 
@@ -95,7 +94,7 @@ fn write_cleared(edit out: csv.Writer, network: Network, paid: Payout) {
   }
 
   out.write_row([
-    company,
+    company.name,
     source,
     "",
     "",

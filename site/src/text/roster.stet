@@ -1,5 +1,6 @@
 // Reads an indented list of people, such as "Ada Obi, Ikeja", to nest a whole network at once.
 import unicode
+import ../rules/company
 import ../rules/lines { People }
 import ../rules/network { Network }
 import ../rules/person { Id, Person, Role }
@@ -107,7 +108,7 @@ fn subject_of(
   shared: Set<Text>,
 ) -> Subject {
   claim if succeeds and result is :newcomer {
-    not network.is_company(line.name)
+    not company.is_called(line.name)
       and not shared.has(spelling.key(line.name))
       and not ids.has(spelling.key(line.name))
   }
@@ -117,7 +118,7 @@ fn subject_of(
       and not is_under
       and members.knows(id)
       and if id is none {
-        network.is_company(line.name)
+        company.is_called(line.name)
       } else {
         ids.get(spelling.key(line.name)) == id
       }
@@ -135,20 +136,20 @@ fn subject_of(
     fail BadLine { message: "Two people are called {line.name}. Rename one of them." }
   }
 
-  if network.is_company(line.name) {
+  if company.is_called(line.name) {
     if ids.has(name) {
       fail BadLine { message: "Someone in the network is called {line.name}. Rename them." }
     }
 
     if is_under {
-      fail BadLine { message: "The company can’t be under anyone." }
+      fail BadLine { message: "{company.name} can’t be under anyone." }
     }
 
     if not has_team {
-      fail BadLine { message: "Nobody is indented under the company." }
+      fail BadLine { message: "Nobody is indented under {company.name_in_sentence}." }
     }
 
-    if not place.is_empty() { fail BadLine { message: "The company has no place." } }
+    if not place.is_empty() { fail BadLine { message: "{company.name} has no place." } }
     return :head(none)
   }
 
@@ -163,13 +164,13 @@ fn subject_of(
 }
 
 spec fn is_new(line: Line, members: Network) -> Bool {
-  not network.is_company(line.name)
+  not company.is_called(line.name)
     and every _, member in members.people { spelling.key(member.name) != spelling.key(line.name) }
 }
 
 // The line has the name of that person, or of the company if there's no id.
 spec fn has_name_of(line: Line, id: Id?, people: People) -> Bool {
-  known = id else return network.is_company(line.name)
+  known = id else return company.is_called(line.name)
   people.get(known) is some(member) and spelling.key(member.name) == spelling.key(line.name)
 }
 

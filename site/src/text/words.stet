@@ -1,6 +1,7 @@
 // How sums, rates and dates are written. They're the same on every device, so that a statement
 // reads alike for the person who prints it and the person who is paid.
 import time { Date, YearMonth }
+import ../rules/company
 import ../rules/lines
 import ../rules/money { kobo_per_naira }
 import ../rules/network { Network }
@@ -62,8 +63,13 @@ pub fn title(member: Person) -> Text {
   if member.place.is_empty() { member.role.label } else { "{member.role.label}, {member.place}" }
 }
 
+pub fn payee(network: Network, id: Id?) -> Text {
+  if id is some(known) { network.person(known).name } else { company.name }
+}
+
+// A supervisor is named inside a sentence, where the company has no capital letter.
 pub fn supervisor(network: Network, id: Id?) -> Text {
-  if id is some(known) { network.person(known).name } else { "the company" }
+  if id is none { company.name_in_sentence } else { payee(network, id) }
 }
 
 // Says why a list of people has no rows.
@@ -88,7 +94,7 @@ pub fn refusal(reason: Refusal) -> Text {
   match reason {
     :name_taken(name) =>
       "Two people would be called {name}. Add a town or a number to tell them apart."
-    :company_name => "“The company” means the company itself. Give them another name."
+    :company_name => "“{company.name}” means the company itself. Give them another name."
     :early_last_month => "A last month can’t be before January 2000. Write its year in four digits."
     :unknown_person => "Someone in this change is no longer in the network."
     :loop_on(from) if from == lines.first_day => "That would put someone under their own team."

@@ -21,13 +21,7 @@ pub view CorrectionDialog() {
         <ul class="gains bare" tabindex="0" aria-label="Who gains and who loses">
           for gain in question.gains key gain.payee {
             <li>
-              <span class="name">
-                if gain.payee is some(id) {
-                  {question.network.person(id).name}
-                } else {
-                  "The company"
-                }
-              </span>
+              <span class="name">{words.payee(question.network, gain.payee)}</span>
               <Gain kobo={gain.kobo}/>
             </li>
           }

@@ -1,6 +1,7 @@
 // Who gains and who loses between two payouts of one month.
 import icons { Icon }
 import time { YearMonth }
+import ../rules/company
 import ../rules/comparison
 import ../rules/listing
 import ../rules/network { Network }
@@ -11,8 +12,8 @@ import ./parts { Face, Gain, RateChange, percent_of }
 pub view Effects(network: Network, month: YearMonth, before: Payout, after: Payout) {
   live listed = listing.in_comparison(network, month, before, after)
   live changes = comparison.changes(@listed, before, after)
-  live company = after.company - before.company
-  live gains = @changes.map(change => change.gain()) + [@company]
+  live company_gain = after.company - before.company
+  live gains = @changes.map(change => change.gain()) + [@company_gain]
   live largest = @gains.map(gain => gain.abs()).max() else 0
   live gained = @gains.sum(gain => max(gain, 0))
   live lost = @gains.sum(gain => max(-gain, 0))
@@ -40,10 +41,10 @@ pub view Effects(network: Network, month: YearMonth, before: Payout, after: Payo
     }
     <li>
       <span class="company" aria-hidden="true"><Icon name={icons.landmark}/></span>
-      <span class="name">"The company"</span>
-      <Gain kobo={@company}/>
+      <span class="name">{company.name}</span>
+      <Gain kobo={@company_gain}/>
       <span class="why"><small>"keeps {words.naira(after.company)}"</small></span>
-      <Swing kobo={@company} largest={@largest}/>
+      <Swing kobo={@company_gain} largest={@largest}/>
     </li>
   </ul>
   <p class="balance">"{words.naira(@gained)} gained, {words.naira(@lost)} lost."</p>

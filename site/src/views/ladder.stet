@@ -1,4 +1,5 @@
 // One fee, drawn as steps up the line. Each step begins where the highest one below it ended.
+import ../rules/company
 import ../rules/money { whole }
 import ../rules/network { Network }
 import ../rules/person { Id }
@@ -12,7 +13,7 @@ pub view Ladder(network: Network, line: List<Id>, split: Split) {
   <ol class="ladder bare">
     <li data-role="company">
       <Step
-        name="The company"
+        name={company.name}
         why="keeps the other {words.percent(whole - highest)}"
         kobo={split.company}
         from={highest}

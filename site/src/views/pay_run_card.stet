@@ -4,6 +4,7 @@ import fields
 import icons { Icon }
 import extra/data_table
 import ../rules/closing
+import ../rules/company
 import ../rules/listing
 import ../rules/pay_run { PayRun }
 import ../rules/person { Id }
@@ -72,7 +73,7 @@ fn what_the_company_gets(run: PayRun) -> Text {
     "corrections of {words.gain(corrected)}"
   }
 
-  "The company earns {words.naira(run.earned(none))}, with {corrections}."
+  "{company.name} earns {words.naira(run.earned(none))}, with {corrections}."
 }
 
 fn ask_to_close() {
@@ -132,7 +133,7 @@ view Payments(run: PayRun) {
         "name" => <button
           class="plain row-link"
           aria-label="Pay of {row.name}"
-          on.click={statement_dialog.open(:person(row.id))}
+          on.click={statement_dialog.open(payee: row.id)}
         >
           {row.name}
         </button>

@@ -1,6 +1,7 @@
 // Adds someone, or corrects what's known of them.
 import unicode
 import widgets/dialog
+import ../rules/company
 import ../rules/person { Id, Person, Role }
 import ../rules/spelling
 import ../state/desk
@@ -119,7 +120,7 @@ view PersonForm(id: Id?, member: Person) {
     <label>
       "First supervisor"
       <select aria-label="First supervisor" value={edit @supervisor}>
-        <option value="">"The company"</option>
+        <option value="">{company.name}</option>
         for choice in @supervisors key choice {
           <option value="{choice}">{@saved.person(choice).name}</option>
         }

@@ -1,6 +1,7 @@
 // The selected person: their month, how a fee of theirs is divided, and whom they report to.
 import icons { Icon }
 import time { Date }
+import ../rules/company
 import ../rules/money { kobo_per_naira }
 import ../rules/network { Move, Network }
 import ../rules/person { Id }
@@ -43,7 +44,7 @@ pub view PersonPanel(id: Id) {
     <ExampleFee id={id}/>
     <Supervisors id={id}/>
     <div class="row">
-      <button on.click={statement_dialog.open(:person(id))}>
+      <button on.click={statement_dialog.open(payee: id)}>
         <Icon name={icons.receipt_text}/>"Statement"
       </button>
       <button class="ghost" on.click={person_dialog.open(id)}>
@@ -89,13 +90,10 @@ fn new_supervisors(network: Network, id: Id, day: Date) -> List<Choice> {
   current = (network.people.get(id) else return []).supervisor_on(day)
   leaders = network.leaders(day.year_month())
     .filter(it => it != current and not network.line(it, day).has(id))
-  company: List<Choice> = if current is none {
-    []
-  } else {
-    [Choice { id: none, name: "The company" }]
-  }
 
-  picker.choices(network, leaders) + company
+  var offered = picker.choices(network, leaders)
+  if current is not none { offered.push(Choice { id: none, name: company.name }) }
+  offered
 }
 
 // This lists what's saved, since a transfer in the preview has its own place.

@@ -5,6 +5,7 @@ import locale
 import time { Date, YearMonth }
 import extra/data_table
 import widgets/dialog
+import ../rules/company
 import ../rules/money { Rate, whole }
 import ../rules/network { Network }
 import ../rules/person { Id, Person }
@@ -16,28 +17,25 @@ import ./parts { Gain, LastMonth }
 import ./payslip { Payslip }
 import ./summary { ClosedMark }
 
-pub type Payee = person(Id) | company
+var is_open = false
+var shown_payee: Id? = none
 
-var payee: Payee? = none
-
-pub fn open(whose: Payee) { @payee = whose }
+// A payee of none is the company.
+pub fn open(payee: Id?) { (@is_open, @shown_payee) = (true, payee) }
 
 pub view StatementDialog() {
-  whose = @payee else return
+  if not @is_open { return }
 
-  <dialog.Dialog class="statement" aria-label="Statement" on.close={@payee = none}>
+  <dialog.Dialog class="statement" aria-label="Statement" on.close={@is_open = false}>
     <div class="panel" tabindex="-1" autofocus>
       <h3>"Commission statement, {words.month(desk.month)}"<ClosedMark/></h3>
-      match whose {
-        :person(id) => <PersonStatement id={id}/>
-        :company => <CompanyStatement/>
-      }
+      if @shown_payee is some(id) { <PersonStatement id={id}/> } else { <CompanyStatement/> }
       <p class="muted">
         "Each fee is divided in whole kobo, so what’s earned can be a little off the exact percentage."
       </p>
       <footer class="row">
         <button class="end" on.click={Window.print()}><Icon name={icons.printer}/>"Print"</button>
-        <button class="primary" on.click={@payee = none}>"Close"</button>
+        <button class="primary" on.click={@is_open = false}>"Close"</button>
       </footer>
     </div>
   </dialog.Dialog>
@@ -65,7 +63,7 @@ view PersonStatement(id: Id) {
 view CompanyStatement() {
   paid = preview.payout
 
-  <h2>"The company"</h2>
+  <h2>{company.name}</h2>
   <PreviewNotice saved={desk.payout.company} shown={paid.company}/>
   <dl class="figures">
     <div><dt>"Fees"</dt><dd>{words.naira(paid.fees())}</dd></div>

@@ -5,6 +5,7 @@ import fields
 import icons { Icon }
 import extra/data_table { DataTable }
 import widgets/menus
+import ../rules/company
 import ../rules/person { Id, Role }
 import ../state/desk
 import ../state/preview
@@ -79,7 +80,7 @@ pub view StatementsScreen() {
     >
       view cell(row, field) { <Cell row={row} field={field}/> }
       view buttons() {
-        <button on.click={statement_dialog.open(:company)}>"The company’s statement"</button>
+        <button on.click={statement_dialog.open(payee: none)}>"{company.name}’s statement"</button>
         <menus.Menu>
           view label() { <Icon name={icons.download}/>"Download" }
           <menus.MenuItem
@@ -118,7 +119,7 @@ view Cell(row: Row, field: Str) {
     "name" => <button
       class="plain row-link payee"
       aria-label="Statement for {row.name}"
-      on.click={statement_dialog.open(:person(row.id))}
+      on.click={statement_dialog.open(payee: row.id)}
     >
       <Face member={member}/><span class="name">{row.name}</span>
     </button>

@@ -1,5 +1,6 @@
 // The month, its fees, and where they went.
 import icons { Icon }
+import ../rules/company
 import ../rules/figures
 import ../rules/person { Role }
 import ../state/desk
@@ -15,7 +16,7 @@ pub view Summary() {
     role: role.name,
     label: role.plural,
     kobo: figures.earned_by(preview.payout, preview.network, role),
-  }) + [Slice { role: "company", label: "The company", kobo: preview.payout.company }]
+  }) + [Slice { role: "company", label: company.name, kobo: preview.payout.company }]
 
   <section class="summary" aria-label="The month’s fees">
     <div>

@@ -1,5 +1,6 @@
 // What the side panel says while nobody is selected.
 import icons { Icon }
+import ../rules/company
 import ../sample
 import ../state/desk
 import ../state/preview
@@ -17,7 +18,7 @@ pub view Welcome() {
     if desk.ledger.is_sample { <Suggestion/> }
     if @example is some(id) { <ExampleFee id={id}/> }
     <p class="muted">
-      "A branch’s volume for the month sets its head’s rate. Each supervisor earns the gap between that and the highest rate below them, and the company keeps the rest."
+      "A branch’s volume for the month sets its head’s rate. Each supervisor earns the gap between that and the highest rate below them, and {company.name_in_sentence} keeps the rest."
     </p>
   </div>
 }
