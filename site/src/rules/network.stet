@@ -2,6 +2,7 @@
 import json { Json }
 import time { Date, YearMonth }
 import ./company
+import ./directory { Directory, has_namesake, names_differ }
 import ./lines { People }
 import ./person { Id, Person, Transfer }
 import ./refusal { Refusal }
@@ -45,20 +46,6 @@ pub fn Network.leaders(self, month: YearMonth) -> List<Id> {
   }
 
   @working(month).filter(id => @people.get(id)?.role != some(:agent))
-}
-
-pub spec fn names_differ(people: People) -> Bool {
-  every id, member in people {
-    every other_id, other in people {
-      id == other_id or spelling.key(member.name) != spelling.key(other.name)
-    }
-  }
-}
-
-pub spec fn has_namesake(people: People, id: Id, member: Person) -> Bool {
-  any other_id, other in people {
-    other_id != id and spelling.key(other.name) == spelling.key(member.name)
-  }
 }
 
 // Returns the keys that several people have. A book that was saved or edited elsewhere may have
@@ -167,9 +154,9 @@ pub fn Network.with_people(self, changed: People) -> Network {
     people[id] = person
   }
 
-  shared = shared_names(people)
+  by_name = Directory(people)
   for id, person in changed {
-    if shared.has(spelling.key(person.name)) { fail Refusal.name_taken(person.name) }
+    if by_name.find(person.name) == :several { fail Refusal.name_taken(person.name) }
     if company.is_called(person.name) and @people.get(id)?.name != person.name {
       fail Refusal.company_name
     }

@@ -2,6 +2,7 @@
 import csv
 import time { Date }
 import unicode
+import ../rules/directory { Directory }
 import ../rules/network { Network }
 import ../rules/payout { Entry }
 import ../rules/person { Id }
@@ -31,11 +32,11 @@ fn not_a_sum(column: Str, cell: Str) -> BadRow {
   BadRow { message: "The {column} “{cell}” isn’t a sum such as 1,250.50, from 0 to ₦100bn." }
 }
 
-fn not_found(name: Str, shared: Set<Text>) -> BadRow {
-  if shared.has(spelling.key(name)) {
-    BadRow { message: "Two people are called “{name}”. Rename one of them." }
-  } else {
-    BadRow { message: "Nobody in the network is called “{name}”." }
+fn agent_called(name: Str, by_name: Directory) -> Id {
+  match by_name.find(name) {
+    :one(id) => id
+    :several => fail BadRow { message: "Two people are called “{name}”. Rename one of them." }
+    :nobody => fail BadRow { message: "Nobody in the network is called “{name}”." }
   }
 }
 
@@ -48,14 +49,14 @@ fn is_success(status: Str) -> Bool {
   spelling.key(status) is "success" | "successful" | "approved" | "completed"
 }
 
-fn read_row(row: [Text], columns: Columns, ids: Map<Text, Id>, shared: Set<Text>) -> Sale {
+fn read_row(row: [Text], columns: Columns, by_name: Directory) -> Sale {
   claim if succeeds {
     every at in columns.statuses { row.get(at) is some(status) and is_success(status) }
   }
 
   claim if succeeds {
     (result.entry.fee <= result.entry.amount or result.entry.amount == 0)
-      and any _, id in ids { id == result.entry.agent }
+      and any _, found in by_name.matches { found == :one(result.entry.agent) }
   }
 
   // An unquoted 1,250 is two cells, and reading on would take its second half for the fee.
@@ -76,7 +77,7 @@ fn read_row(row: [Text], columns: Columns, ids: Map<Text, Id>, shared: Set<Text>
   dates = cells.dates(date) else fail not_a_date(date)
   entry = Entry {
     date: dates.in_lagos,
-    agent: ids.get(spelling.key(name)) else fail not_found(name, shared),
+    agent: agent_called(name, by_name),
     amount: cells.kobo(amount) else fail not_a_sum("amount", amount),
     fee: cells.kobo(fee) else fail not_a_sum("fee", fee),
   }
@@ -131,7 +132,7 @@ fn read_rows(rows: [Row], members: Network) -> Reading {
   claim every entry in result.entries { entry.fee <= entry.amount or entry.amount == 0 }
   claim if result.problems.is_empty() { all_succeeded(rows, rows.size) }
 
-  (ids, shared) = (members.ids_by_name(), network.shared_names(members.people))
+  by_name = Directory(members.people)
   var reading = Reading {}, columns = Columns {}
   for done, row in rows {
     invariant reading.entries.size + reading.problems.size == rows[..done].count(is_counted)
@@ -145,7 +146,7 @@ fn read_rows(rows: [Row], members: Network) -> Reading {
       some(:clear(named)) => columns = named
       some(:unclear(message)) => reading.problems.push(Problem { line: row.line, message })
       none => {
-        sale = read_row(row.cells, columns, ids, shared) catch bad {
+        sale = read_row(row.cells, columns, by_name) catch bad {
           reading.problems.push(Problem { line: row.line, message: bad.message })
           continue
         }

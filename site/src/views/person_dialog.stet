@@ -2,8 +2,8 @@
 import unicode
 import widgets/dialog
 import ../rules/company
+import ../rules/directory { Directory }
 import ../rules/person { Id, Person, Role }
-import ../rules/spelling
 import ../state/desk
 import ../state/preview
 import ../text/words
@@ -83,7 +83,8 @@ view PersonForm(id: Id?, member: Person) {
 
     if not is_saved { return }
 
-    desk.select(desk.ledger.network.ids_by_name().get(spelling.key(details.name)))
+    found = Directory(desk.ledger.network.people).find(details.name)
+    desk.select(if found is :one(owner) { some(owner) } else { none })
     @subject = none
   }
 
