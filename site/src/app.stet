@@ -15,10 +15,10 @@ import ./views/correction_dialog { CorrectionDialog }
 import ./views/data_dialog { DataDialog, StorageProblems }
 import ./views/network_screen { NetworkScreen }
 import ./views/paste_dialog { PasteDialog }
+import ./views/paste_outline_dialog { PasteOutlineDialog }
 import ./views/person_dialog { PersonDialog }
 import ./views/preview_panel { PreviewBanner }
 import ./views/rates_screen { RatesScreen }
-import ./views/roster_dialog { RosterDialog }
 import ./views/statement_dialog { StatementDialog }
 import ./views/statements_screen { StatementsScreen }
 import ./views/summary { Summary }
@@ -63,7 +63,7 @@ view Page() {
     </main>
     <DataDialog/>
     <PasteDialog/>
-    <RosterDialog/>
+    <PasteOutlineDialog/>
     <PersonDialog/>
     <StatementDialog/>
     <CorrectionDialog/>

@@ -159,23 +159,23 @@ test "a finger can drag someone" {
 
 // Each agent handles ₦310,000 in the month, each team of 20 earns 50%, and each region 72.5%.
 fn large_paste() -> (Text, Text) {
-  var roster = "", activity = ""
+  var names = "", activity = ""
   for agent in 0..1_000 {
-    if agent % 200 == 0 { roster.add("Partner {agent / 200}\n") }
-    if agent % 20 == 0 { roster.add(" Supervisor {agent / 20}\n") }
-    roster.add("  Agent {agent}\n")
+    if agent % 200 == 0 { names.add("Partner {agent / 200}\n") }
+    if agent % 20 == 0 { names.add(" Supervisor {agent / 20}\n") }
+    names.add("  Agent {agent}\n")
     for day in 1..=31 { activity.add("{day}/3/2027\tAgent {agent}\t10,000\t100\n") }
   }
 
-  (roster, activity)
+  (names, activity)
 }
 
 test "a thousand agents, with a row for every day" {
   set_time_limit(5m)
-  (roster, activity) = large_paste()
+  (names, activity) = large_paste()
   tab = open_with(book.empty)
   tab.click("Paste an outline")
-  tab.paste("People", roster)
+  tab.paste("People", names)
   tab.click("Add them")
   tab.click("Paste activity")
   tab.add_file("march.csv", "text/csv", activity.bytes)

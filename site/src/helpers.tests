@@ -15,7 +15,7 @@ import ./rules/helpers { bayo, march, moved, sade, small_month, small_network, s
 import ./rules/payout { Entry }
 import ./rules/plan { Plan, Tier }
 import ./text/activity
-import ./text/roster
+import ./text/pasted_outline
 
 pub fn small_book() -> Book {
   tiers = small_plan.tiers.map(tier => Tier { ..tier, from: tier.from * 100_000 })
@@ -26,7 +26,7 @@ pub fn small_book() -> Book {
 // Another book, at the standard rates. Its outline is Chidi, -Bayo, --Ada, -Dayo and --Emeka.
 pub fn chidis_book(sales: Str) -> Book {
   nobody = book.empty.network
-  people = roster.read_pasted("Chidi\n Bayo\n  Ada\n Dayo\n  Emeka", nobody).people
+  people = pasted_outline.read_pasted("Chidi\n Bayo\n  Ada\n Dayo\n  Emeka", nobody).people
   network = nobody.with_people(people)
   Book { network }.with_entries(activity.read_pasted(sales, network).entries)
 }

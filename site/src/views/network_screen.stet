@@ -1,13 +1,13 @@
 import icons { Icon }
 import ../state/desk
 import ../state/preview
-import ./outline { Outline }
+import ./network_outline { NetworkOutline }
 import ./paste_dialog
+import ./paste_outline_dialog
 import ./person_dialog
 import ./person_panel { PersonPanel }
 import ./picker { Picker }
 import ./preview_panel { PreviewPanel }
-import ./roster_dialog
 import ./timeline { Timeline }
 import ./welcome { Welcome }
 
@@ -26,7 +26,7 @@ pub view NetworkScreen() {
       } else {
         <Timeline/>
         <Tools/>
-        <Outline/>
+        <NetworkOutline/>
       }
     </div>
     <aside id="side" tabindex="-1" class.sheet={preview.is_open or desk.selected is not none}>
@@ -53,7 +53,7 @@ view Tools() {
     <button class="ghost" on.click={person_dialog.open_new()}>
       <Icon name={icons.user_plus}/>"Add a person"
     </button>
-    <button class="ghost" on.click={roster_dialog.open()}>
+    <button class="ghost" on.click={paste_outline_dialog.open()}>
       <Icon name={icons.list_tree}/>"Paste an outline"
     </button>
     <button class="ghost" on.click={paste_dialog.open()}>
@@ -70,7 +70,7 @@ view FirstStep() {
       "Nest your regional partners, supervisors and kiosk agents. Then paste a month’s activity to see what each of them earns."
     </p>
     <div class="row">
-      <button class="primary" on.click={roster_dialog.open()}>"Paste an outline"</button>
+      <button class="primary" on.click={paste_outline_dialog.open()}>"Paste an outline"</button>
       <button on.click={person_dialog.open_new()}>"Add a person"</button>
     </div>
   </div>

@@ -31,7 +31,7 @@ fn drop(move: movable.Move) {
   preview.propose(Move { person: id, to: move.parent?.to_int() })
 }
 
-pub view Outline() {
+pub view NetworkOutline() {
   live outline = outline_of(preview.network, desk.day, preview.listed)
   live selected = desk.selected.map(id => "{id}")
   live tree = tree_view.tree(

@@ -5,7 +5,7 @@ import widgets/dialog
 import ../rules/lines { People }
 import ../rules/person { Role }
 import ../state/desk
-import ../text/roster
+import ../text/pasted_outline
 import ./parts { Problems }
 
 var is_open = false
@@ -20,20 +20,20 @@ const example = """
       Bisi Ojo, Agege
   """
 
-pub view RosterDialog() {
+pub view PasteOutlineDialog() {
   if @is_open {
     <dialog.Dialog
       class="wide-dialog"
       aria-label="Add people from an outline"
       on.close={@is_open = false}
     >
-      <RosterForm/>
+      <OutlineForm/>
     </dialog.Dialog>
   }
 }
 
-view RosterForm() {
-  live reading = roster.read_pasted(@pasted, desk.ledger.network)
+view OutlineForm() {
+  live reading = pasted_outline.read_pasted(@pasted, desk.ledger.network)
   live is_ready = @reading.problems.is_empty() and not @reading.people.is_empty()
 
   <form class="panel" on.submit={if @is_ready { await save(@reading.people) }}>
