@@ -1,77 +1,17 @@
-// Reads an indented list of people, such as "Ada Obi, Ikeja", to nest a whole network at once.
-import unicode
+// Turns an indented list of people into newcomers, to nest a whole network at once.
 import ../rules/company
 import ../rules/lines { People }
 import ../rules/network { Network }
 import ../rules/person { Id, Person, Role }
 import ../rules/spelling
 import ./cells { Problem }
+import ./outline_lines { Line, read_lines }
+
+part pasted_outline_spec
 
 pub data Reading { people: People = Map(), problems: List<Problem> = [] }
 
-data Line { number: Int, indent: Int, name: Text, place: Text, has_marker: Bool }
-
-// The keys of the network's names, and the most parts that commas divide one into.
-data Names { keys: Set<Text>, most_parts: Int }
-
 data BadLine { message: Text }
-
-const tab_width = 4
-
-// A place follows a tab, as it does in a spreadsheet, or else a comma. A name in the network may
-// have commas of its own, so the longest one that fits is kept whole.
-fn name_and_place(text: Str, names: Names) -> (Text, Text) {
-  if text.cut('\t') is (name, some(place)) { return (name, place) }
-
-  parts = text.split(',').list()
-  var count = min(parts.size, names.most_parts)
-  while count > 1 and not names.keys.has(spelling.key(parts[..count].join(","))) { count -= 1 }
-  (parts[..count].join(","), parts[count..].join(","))
-}
-
-// Bullets are dropped.
-fn read_line(text: Str, number: Int, names: Names) -> Line {
-  spaced = text.replace("\t", " ".repeat(tab_width))
-  indent = spaced.bytes.find_where(byte => byte != ' ') else 0
-
-  words = text.trim()
-  bare =
-    words.strip_prefix("- ") else words.strip_prefix("* ") else words.strip_prefix("• ") else words
-  (name, place) = name_and_place(bare, names)
-  Line { number, indent, name: name.trim(), place: place.trim(), has_marker: has_list_marker(text) }
-}
-
-// Word writes a list as a marker, a tab and a name, with nothing to show how deeply it's nested.
-fn has_list_marker(text: Str) -> Bool {
-  (marker, some(_)) = text.trim_start().cut('\t') else return false
-  if unicode.grapheme_count(marker) == 1 { return true }
-
-  label = marker.strip_suffix(".") else marker.strip_suffix(")") else return false
-  label.bytes.all(byte => byte.is_digit())
-    or (unicode.grapheme_count(label) == 1 and label.chars.any(unicode.is_letter))
-}
-
-fn read_lines(text: Str, members: Network) -> List<Line> {
-  keys = members.people.map((_, member) => spelling.key(member.name))
-  most_parts = keys.map(name => name.split(',').list().size).max() else 1
-  names = Names { keys: Set.of(keys), most_parts }
-
-  var outline = List<Line>()
-  for index, written in spelling.plain_spaces(text).lines() {
-    if not written.is_blank() { outline.push(read_line(written, index + 1, names)) }
-  }
-
-  outline
-}
-
-// A line is beneath the nearest one before it that has less indent, if there is one.
-spec fn is_beneath(outline: [Line], at: Size, head: Size?) -> Bool {
-  at < outline.size
-    and (if head is some(above) { above < at and outline[above].indent < outline[at].indent })
-    and every earlier in 0..at {
-      (head is some(above) and earlier <= above) or outline[earlier].indent >= outline[at].indent
-    }
-}
 
 fn lines_above(outline: [Line]) -> List<Size?> {
   claim result.size == outline.size and every at, head in result { is_beneath(outline, at, head) }
@@ -161,42 +101,6 @@ fn subject_of(
   }
 
   :head(id)
-}
-
-spec fn is_new(line: Line, members: Network) -> Bool {
-  not company.is_called(line.name)
-    and every _, member in members.people { spelling.key(member.name) != spelling.key(line.name) }
-}
-
-// The line has the name of that person, or of the company if there's no id.
-spec fn has_name_of(line: Line, id: Id?, people: People) -> Bool {
-  known = id else return company.is_called(line.name)
-  people.get(known) is some(member) and spelling.key(member.name) == spelling.key(line.name)
-}
-
-spec fn is_added(
-  outline: [Line],
-  at: Size,
-  head: Size?,
-  id: Id?,
-  members: Network,
-  added: People,
-) -> Bool {
-  id is some(new)
-    and added.get(new) is some(member)
-    and outline.get(at) is some(line)
-    and (member.name, member.place) == (line.name, line.place)
-    and if head is some(above) {
-      outline.get(above) is some(leader)
-        and (has_name_of(leader, member.first_supervisor, members.people)
-          or has_name_of(leader, member.first_supervisor, added))
-    } else {
-      member.first_supervisor is none
-    }
-}
-
-spec fn heads_a_team(above: [Size?], at: Size) -> Bool {
-  at + 1 < above.size and above[at] is none and above[at + 1] == at
 }
 
 fn nest(outline: [Line], members: Network) -> Reading {
