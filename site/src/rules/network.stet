@@ -6,7 +6,6 @@ import ./directory { Directory, has_namesake, names_differ }
 import ./lines { People }
 import ./person { Id, Person, Transfer }
 import ./refusal { Refusal }
-import ./spelling
 
 pub data Move { person: Id, to: Id? }
 
@@ -46,60 +45,6 @@ pub fn Network.leaders(self, month: YearMonth) -> List<Id> {
   }
 
   @working(month).filter(id => @people.get(id)?.role != some(:agent))
-}
-
-// Returns the keys that several people have. A book that was saved or edited elsewhere may have
-// some.
-pub fn shared_names(people: People) -> Set<Text> {
-  claim every id, member in people {
-    result.has(spelling.key(member.name)) == has_namesake(people, id, member)
-  }
-
-  var owners = Map<Text, Id>(), shared = Set<Text>()
-  for id, member in people {
-    invariant every seen, it in people {
-      _rest.has(seen)
-        or owners.get(spelling.key(it.name)) == seen
-        or shared.has(spelling.key(it.name))
-    }
-
-    invariant every name, owner in owners {
-      not _rest.has(owner) and people.get(owner) is some(it) and spelling.key(it.name) == name
-    }
-
-    invariant every other, it in people {
-      if shared.has(spelling.key(it.name)) { has_namesake(people, other, it) }
-    }
-
-    name = spelling.key(member.name)
-    if owners.get_or_insert(name, id) != id { shared.add(name) }
-  }
-
-  shared
-}
-
-pub fn Network.ids_by_name(self) -> Map<Text, Id> {
-  claim every name, id in result {
-    @people.get(id) is some(member) and spelling.key(member.name) == name
-  }
-
-  // Nobody is ever found in place of a namesake.
-  claim every id, member in @people {
-    if result.get(spelling.key(member.name)) is some(found) { found == id }
-  }
-
-  claim every id, member in @people {
-    has_namesake(@people, id, member) or result.has(spelling.key(member.name))
-  }
-
-  shared = shared_names(@people)
-  var ids = Map<Text, Id>()
-  for id, member in @people {
-    name = spelling.key(member.name)
-    if not shared.has(name) { ids[name] = id }
-  }
-
-  ids
 }
 
 fn checked(take people: People) -> Network {

@@ -1,13 +1,14 @@
 // Turns an indented list of people into newcomers, to nest a whole network at once.
 import ../rules/company
+import ../rules/directory { Directory, Match }
 import ../rules/lines { People }
-import ../rules/network { Network }
+import ../rules/network as networks { Network }
 import ../rules/person { Id, Person, Role }
 import ../rules/spelling
 import ./cells { Problem }
 import ./outline_lines { Line, read_lines }
 
-part pasted_outline_spec
+part pasted_outline_spec, proofs/pasted_outline
 
 pub data Reading { people: People = Map(), problems: List<Problem> = [] }
 
@@ -34,34 +35,61 @@ table role_of(has_team: Bool, supervisor: Id?) -> Role {
   true  | _    => :supervisor
 }
 
+fn person_on(line: Line, has_team: Bool, supervisor: Id?) -> Person {
+  Person {
+    name: line.name,
+    role: role_of(has_team, supervisor),
+    place: line.place,
+    first_supervisor: supervisor,
+  }
+}
+
+data Position { is_under: Bool, has_team: Bool }
+
+fn position_of(above: [Size?], at: Size) -> Position {
+  Position {
+    is_under: above[at] is not none,
+    has_team: at + 1 < above.size and above[at + 1] == at,
+  }
+}
+
+fn taken(line: Line) -> Text { "There’s already someone called {line.name}" }
+
+type Flaw = is_under | no_team | other_place
+
+// A line can name someone who is already in the network, or the company, only to give them a team.
+// It can't move them, or change their place.
+fn flaw_of_head(line: Line, position: Position, own_place: Str) -> Flaw? {
+  if position.is_under { return :is_under }
+  if not position.has_team { return :no_team }
+
+  place = spelling.key(line.place)
+  if place.is_empty() or place == spelling.key(own_place) { none } else { :other_place }
+}
+
+fn why_not_head(line: Line, head: Id?, flaw: Flaw) -> Text {
+  match (head, flaw) {
+    (none, :is_under) => "{company.name} can’t be under anyone."
+    (none, :no_team) => "Nobody is indented under {company.name_in_sentence}."
+    (none, :other_place) => "{company.name} has no place."
+    (some(_), :is_under | :no_team) => "{taken(line)}."
+    (some(_), :other_place) => "{taken(line)}, and their place isn’t {line.place}."
+  }
+}
+
 // A head of none is the company.
 type Subject = newcomer | head(Id?)
 
-// Someone who is already in the network can head a list of new people, but can't be moved by it.
-// So can the company.
-fn subject_of(
-  line: Line,
-  is_under: Bool,
-  has_team: Bool,
-  members: Network,
-  ids: Map<Text, Id>,
-  shared: Set<Text>,
-) -> Subject {
+// `found` is whoever has the line's name in the network.
+fn subject_of(line: Line, position: Position, found: Match, network: Network) -> Subject {
   claim if succeeds and result is :newcomer {
-    not company.is_called(line.name)
-      and not shared.has(spelling.key(line.name))
-      and not ids.has(spelling.key(line.name))
+    found == :nobody and not company.is_called(line.name)
   }
 
-  claim if succeeds and result is :head(id) {
-    has_team
-      and not is_under
-      and members.knows(id)
-      and if id is none {
-        company.is_called(line.name)
-      } else {
-        ids.get(spelling.key(line.name)) == id
-      }
+  claim if succeeds and result is :head(head) {
+    position.has_team
+      and not position.is_under
+      and if head is some(id) { found == :one(id) } else { company.is_called(line.name) }
   }
 
   if line.has_marker {
@@ -70,47 +98,49 @@ fn subject_of(
     }
   }
 
-  (name, place) = (spelling.key(line.name), spelling.key(line.place))
-  if name.is_empty() { fail BadLine { message: "This has no name." } }
-  if shared.has(name) {
-    fail BadLine { message: "Two people are called {line.name}. Rename one of them." }
+  if spelling.key(line.name).is_empty() { fail BadLine { message: "This has no name." } }
+
+  is_company = company.is_called(line.name)
+  (head, own_place) = match found {
+    :several => fail BadLine { message: "Two people are called {line.name}. Rename one of them." }
+    :one(_) if is_company => fail BadLine {
+      message: "Someone in the network is called {line.name}. Rename them.",
+    }
+    :one(id) => (some(id), network.person(id).place[..])
+    :nobody if is_company => (none, "")
+    :nobody => return :newcomer
   }
 
-  if company.is_called(line.name) {
-    if ids.has(name) {
-      fail BadLine { message: "Someone in the network is called {line.name}. Rename them." }
-    }
-
-    if is_under {
-      fail BadLine { message: "{company.name} can’t be under anyone." }
-    }
-
-    if not has_team {
-      fail BadLine { message: "Nobody is indented under {company.name_in_sentence}." }
-    }
-
-    if not place.is_empty() { fail BadLine { message: "{company.name} has no place." } }
-    return :head(none)
+  if flaw_of_head(line, position, own_place) is some(flaw) {
+    fail BadLine { message: why_not_head(line, head, flaw) }
   }
 
-  id = ids.get(name) else return :newcomer
-  taken = "There’s already someone called {line.name}"
-  if is_under or not has_team or not members.knows(id) { fail BadLine { message: "{taken}." } }
-  if not place.is_empty() and place != spelling.key(members.person(id).place) {
-    fail BadLine { message: "{taken}, and their place isn’t {line.place}." }
-  }
-
-  :head(id)
+  :head(head)
 }
 
-fn nest(outline: [Line], members: Network) -> Reading {
+// The people whom the paste has added so far. `names` has their keys, to find a name that's
+// repeated.
+data Newcomers { next_id: Id, people: People = Map(), names: Set<Text> = Set() }
+
+fn Newcomers.add(edit self, line: Line, has_team: Bool, supervisor: Id?) -> Id {
+  key = spelling.key(line.name)
+  if @names.has(key) { fail BadLine { message: "{taken(line)}." } }
+
+  id = @next_id
+  @people[id] = person_on(line, has_team, supervisor)
+  @names.add(key)
+  @next_id += 1
+  id
+}
+
+fn nest(outline: [Line], network: Network) -> Reading {
   // A line with a new name adds that person, under the line that it's beneath. Any other heads a
   // team, and is beneath nobody. So the lines of its team all add someone.
   claim if result.problems.is_empty() {
     heads = lines_above(outline)
     every at, line in outline {
-      if is_new(line, members) {
-        any id, _ in result.people { is_added(outline, at, heads[at], id, members, result.people) }
+      if is_new(line, network) {
+        any id, _ in result.people { is_added(outline, at, heads[at], id, network, result.people) }
       } else {
         heads_a_team(heads, at)
       }
@@ -119,76 +149,44 @@ fn nest(outline: [Line], members: Network) -> Reading {
 
   // Nobody else is added, and nobody who's there already is written over.
   claim if result.problems.is_empty() {
-    result.people.size == outline.count(line => is_new(line, members))
+    result.people.size == outline.count(line => is_new(line, network))
   }
 
-  claim every id, _ in result.people { not members.people.has(id) }
+  claim every id, _ in result.people { not network.people.has(id) }
 
-  (above, shared) = (lines_above(outline), network.shared_names(members.people))
-  var ids = members.ids_by_name(), next_id = members.next_id()
-  var reading = Reading {}, line_ids = List<Id?>()
+  (above, by_name) = (lines_above(outline), Directory(network.people))
+  var newcomers = Newcomers { next_id: network.next_id() }, problems = List<Problem>()
 
+  // Each line's id is the supervisor of the lines under it.
+  var line_ids = List<Id?>()
   for at, line in outline {
-    invariant line_ids.size == at
-    invariant every id, _ in members.people { id < next_id }
-    invariant every id, _ in reading.people { id < next_id and not members.people.has(id) }
-    invariant every _, member in members.people {
-      shared.has(spelling.key(member.name)) or ids.has(spelling.key(member.name))
+    invariant line_ids.size == at and has_fresh_ids(newcomers, network)
+    invariant if problems.is_empty() {
+      is_nested(outline, above, line_ids, network, newcomers.people)
     }
 
-    invariant every name, id in ids {
-      if members.people.get(id) is some(member) { spelling.key(member.name) == name }
+    invariant if problems.is_empty() {
+      newcomers.people.size == outline[..at].count(it => is_new(it, network))
     }
 
-    invariant if reading.problems.is_empty() {
-      reading.people.size == outline[..at].count(it => is_new(it, members))
-    }
-
-    invariant if reading.problems.is_empty() {
-      every done in 0..at {
-        has_name_of(outline[done], line_ids[done], members.people)
-          or has_name_of(outline[done], line_ids[done], reading.people)
-      }
-    }
-
-    invariant if reading.problems.is_empty() {
-      every done in 0..at {
-        if is_new(outline[done], members) {
-          is_added(outline, done, above[done], line_ids[done], members, reading.people)
-        } else {
-          heads_a_team(above, done)
-        }
-      }
-    }
-
-    (is_under, has_team) = (above[at] is not none, at + 1 < outline.size and above[at + 1] == at)
-    subject = subject_of(line, is_under, has_team, members, ids, shared) catch bad {
-      reading.problems.push(Problem { line: line.number, message: bad.message })
-      line_ids.push(none)
-      continue
-    }
-
-    if subject is :head(id) {
-      line_ids.push(id)
-      continue
-    }
-
+    position = position_of(above, at)
     supervisor = if above[at] is some(head) { line_ids[head] } else { none }
-    reading.people[next_id] = Person {
-      name: line.name,
-      role: role_of(has_team, supervisor),
-      place: line.place,
-      first_supervisor: supervisor,
+    id = {
+      match subject_of(line, position, by_name.find(line.name), network) {
+        :head(head) => head
+        :newcomer => some(newcomers.add(line, position.has_team, supervisor))
+      }
+    } catch bad {
+      problems.push(Problem { line: line.number, message: bad.message })
+      none
     }
 
-    ids[spelling.key(line.name)] = next_id
-    line_ids.push(next_id)
-    next_id += 1
+    line_ids.push(id)
   }
 
-  reading
+  Reading { people: newcomers.people, problems }
 }
 
-pub fn read_pasted(text: Str, members: Network) -> Reading {
-  nest(read_lines(text, members), members)
+pub fn read_pasted(text: Str, network: Network) -> Reading {
+  nest(read_lines(text, network), network)
 }

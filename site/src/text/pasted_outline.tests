@@ -140,7 +140,7 @@ fn tangled_network() -> Network {
     people[at + 1] = Person { name, role: :supervisor, place }
   }
 
-  json.decode<Network>(json.encode(network.empty.with_people(people)).replace("Twin", "SADE, Jos"))
+  json.decode<Network>(json.encode(networks.empty.with_people(people)).replace("Twin", "SADE, Jos"))
 }
 
 type Meaning = newcomer(name: Text, place: Text) | head(Id?) | mistake

@@ -10,9 +10,9 @@ spec fn is_beneath(outline: [Line], at: Size, head: Size?) -> Bool {
     }
 }
 
-spec fn is_new(line: Line, members: Network) -> Bool {
+spec fn is_new(line: Line, network: Network) -> Bool {
   not company.is_called(line.name)
-    and every _, member in members.people { spelling.key(member.name) != spelling.key(line.name) }
+    and every _, member in network.people { spelling.key(member.name) != spelling.key(line.name) }
 }
 
 // The line has the name of that person, or of the company if there's no id.
@@ -26,7 +26,7 @@ spec fn is_added(
   at: Size,
   head: Size?,
   id: Id?,
-  members: Network,
+  network: Network,
   added: People,
 ) -> Bool {
   id is some(new)
@@ -35,7 +35,7 @@ spec fn is_added(
     and (member.name, member.place) == (line.name, line.place)
     and if head is some(above) {
       outline.get(above) is some(leader)
-        and (has_name_of(leader, member.first_supervisor, members.people)
+        and (has_name_of(leader, member.first_supervisor, network.people)
           or has_name_of(leader, member.first_supervisor, added))
     } else {
       member.first_supervisor is none
