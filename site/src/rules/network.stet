@@ -65,7 +65,14 @@ pub fn Network.next_id(self) -> Id {
   (@people.keys().max() else 0) + 1
 }
 
-// Adds these people, or replaces those who have the same ids.
+// Older data may have someone with the company's name. Keeping it isn't taking it, so their
+// transfers can still be canceled.
+fn Network.takes_company_name(self, id: Id, person: Person) -> Bool {
+  company.is_called(person.name) and @people.get(id)?.name != person.name
+}
+
+// Adds these people, or replaces those who have the same ids. The form, a pasted outline and a
+// canceled transfer all come through here.
 pub fn Network.with_people(self, changed: People) -> Network {
   claim if succeeds {
     every id: Id {
@@ -102,9 +109,7 @@ pub fn Network.with_people(self, changed: People) -> Network {
   by_name = Directory(people)
   for id, person in changed {
     if by_name.find(person.name) == :several { fail Refusal.name_taken(person.name) }
-    if company.is_called(person.name) and @people.get(id)?.name != person.name {
-      fail Refusal.company_name
-    }
+    if @takes_company_name(id, person) { fail Refusal.company_name }
   }
 
   prove every id, member in changed { people.get(id) == member }
@@ -134,8 +139,8 @@ pub fn Network.with_person(self, id: Id, take person: Person) -> Network {
   @with_people(changed)
 }
 
-// Adds someone if there's no id. Otherwise it replaces all that's known of them but their
-// transfers.
+// Saves the form. It adds someone if there's no id, and otherwise replaces all that's known of them
+// but their transfers.
 pub fn Network.with_details(self, id: Id?, details: Person) -> Network {
   claim if succeeds { not has_namesake(result.people, id else @next_id(), details) }
   claim if succeeds and names_differ(@people) { names_differ(result.people) }
@@ -167,6 +172,9 @@ pub fn Network.with_details(self, id: Id?, details: Person) -> Network {
   }
 
   @check_known(id)
+
+  // This is stricter than `with_people`, which lets someone keep the name. The form is where they
+  // can be renamed, so it doesn't.
   if company.is_called(details.name) { fail Refusal.company_name }
 
   // A browser's field takes a year of 27 for the first century.

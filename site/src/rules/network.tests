@@ -42,7 +42,7 @@ test "nobody takes the company's name, and someone who has it can still be moved
   var people = small_network().people
   people[ada] = named
   older = Network { people }
-  expect older.with_details(ada, named) fails Refusal.company_name
+  expect older.with_details(each(some(ada), none), named) fails Refusal.company_name
   expect moved(older, ada, sani, 10).without_transfer(ada, march(10)) == older
 }
 
