@@ -120,6 +120,7 @@ pub fn Book.settle(self, month: YearMonth) -> Payout {
   claim result.credits.map(credit => credit.entry) == rows_in(@entries, month)
 
   // One that was cleared has no rows, and pays just what it did then.
+  claim result.is_cleared == @cleared.has(month)
   claim if @cleared.get(month) is some(kept) { identical(result, kept.payout()) }
   claim @cleared.has(month) or is_in_force(result.plan, @plans, month)
   claim @cleared.has(month) or payout.is_settled(result, @network)

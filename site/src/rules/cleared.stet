@@ -24,7 +24,14 @@ pub fn keep(paid: Payout) -> Cleared {
 }
 
 pub fn Cleared.payout(self) -> Payout {
-  Payout { plan: @plan, credits: [], volumes: @volumes, earnings: @earnings, company: @company }
+  Payout {
+    plan: @plan,
+    credits: [],
+    volumes: @volumes,
+    earnings: @earnings,
+    company: @company,
+    is_cleared: true,
+  }
 }
 
 pub fn Cleared.has_sum_for(self, id: Id) -> Bool { @volumes.has(id) or @earnings.has(id) }

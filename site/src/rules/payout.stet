@@ -29,12 +29,14 @@ pub type Totals = Map<Id, Int>
 
 pub fn total_of(totals: Totals, id: Id) -> Int { totals.get(id) else 0 }
 
+// A month that was cleared has its totals, but no credits.
 pub data Payout {
   plan: Plan,
   credits: List<Credit>,
   volumes: Totals,
   earnings: Totals,
   company: Int,
+  is_cleared: Bool,
 }
 
 pub fn Payout.volume(self, id: Id) -> Int { total_of(@volumes, id) }
@@ -161,7 +163,7 @@ fn settle_routes(plan: Plan, routes: [Route]) -> Payout {
     company += credit.split.company
   }
 
-  Payout { plan, credits, volumes, earnings, company }
+  Payout { plan, credits, volumes, earnings, company, is_cleared: false }
 }
 
 // The entries are those of one month.

@@ -17,7 +17,7 @@ fn number(hundredths: Int) -> Text {
 }
 
 // Excel needs the byte-order mark to read names with accents.
-fn finish(take out: csv.Writer) -> Text { "\u{feff}{out.take_text()}" }
+fn as_file(rows: Str) -> Text { "\u{feff}{rows}" }
 
 // The company has the last row, so the earnings add up to the month's fees.
 pub fn totals(network: Network, month: YearMonth, paid: Payout) -> Text {
@@ -36,43 +36,60 @@ pub fn totals(network: Network, month: YearMonth, paid: Payout) -> Text {
   }
 
   out.write_row([company.name, "", "", "", "", number(paid.company)])
-  finish(out)
+  as_file(out.take_text())
 }
 
 pub fn payments(network: Network, run: PayRun) -> Text {
-  var text = "\u{feff}Name,Earned,Corrections,Debt brought forward,Payment,Debt carried forward\r\n"
+  var rows = ""
+  add_payment_row(edit rows, "Name", [
+    "Earned",
+    "Corrections",
+    "Debt brought forward",
+    "Payment",
+    "Debt carried forward",
+  ])
   for id in listing.in_pay_run(network, run) {
     figures = [run.earned(id), run.corrected(id), run.brought(id), run.payment(id), run.carried(id)]
-    text.add("{name_cell(network.person(id).name)},{figures.map(number).join(",")}\r\n")
+    add_payment_row(edit rows, network.person(id).name, figures.map(number))
   }
 
-  "{text}{company.name},{number(run.earned(none))},{number(run.corrected(none))},,,\r\n"
+  add_payment_row(edit rows, company.name, [
+    number(run.earned(none)), number(run.corrected(none)), "", "", "",
+  ])
+  as_file(rows)
 }
 
-// A Writer puts quotes around every cell of a row that has a minus, so it's given just the name.
-fn name_cell(name: Str) -> Text {
+// A Writer for people stops a name from running as a formula, but it quotes the sums in a row that
+// has a minus. So it's given just the name, and the other cells are written exactly.
+fn add_payment_row(edit rows: Text, name: Str, cells: [Text]) {
   var out = csv.Writer.for_people(',')
   out.write_row([name])
-  out.take_text().strip_suffix("\r\n") else panic("a row has a line ending")
+  rows.add(out.take_text().strip_suffix("\r\n") else panic("a row has a line ending"))
+  rows.push(',')
+  csv.add_exact_row(edit rows, cells, ',')
 }
 
-pub fn statements(network: Network, paid: Payout, is_cleared: Bool = false) -> Text {
+pub fn statements(network: Network, paid: Payout) -> Text {
   var out = csv.Writer.for_people(',')
   out.write_row([
     "Paid to", "From", "First date", "Last date", "Volume", "Fees", "Rate (%)", "Paid below (%)",
     "Earned",
   ])
-  if is_cleared {
+  if paid.is_cleared {
     write_cleared(edit out, network, paid)
-    return finish(out)
+  } else {
+    write_itemized(edit out, network, paid)
   }
 
+  as_file(out.take_text())
+}
+
+fn write_itemized(edit out: csv.Writer, network: Network, paid: Payout) {
   for id, member in network.people {
     write_items(edit out, network, member.name, paid.rate(id), statement.for_person(paid, id))
   }
 
   write_items(edit out, network, company.name, whole, statement.for_company(paid))
-  finish(out)
 }
 
 fn write_items(edit out: csv.Writer, network: Network, payee: Str, rate: Rate, items: [Item]) {

@@ -1,3 +1,4 @@
+import ../rules/cleared
 import ../rules/helpers { ada, march, moved, sani, small_month, small_network, small_plan }
 import ../rules/payout
 import ../rules/person { Person }
@@ -21,6 +22,16 @@ test "the statements have every item of every payee" {
     "The company,Ada,2027-03-09,2027-03-10,12.00,12.00,100.00,70.00,3.60",
     "The company,Bayo,2027-03-12,2027-03-12,6.00,4.00,100.00,70.00,1.20",
     "The company,Sade,2027-03-15,2027-03-15,15.00,1.00,100.00,70.00,0.30",
+  ]
+}
+
+test "a cleared month's statements have one row for each payee" {
+  paid = cleared.keep(payout.settle(small_network(), small_plan, small_month[..2])).payout()
+  expect statements(small_network(), paid).lines()[1..] == [
+    "Pat,Items cleared,,,12.00,,55.00,,0.00",
+    "Sade,Items cleared,,,12.00,,55.00,,0.00",
+    "Ada,Items cleared,,,12.00,,55.00,,6.60",
+    "The company,Items cleared,,,,12.00,100.00,,5.40",
   ]
 }
 

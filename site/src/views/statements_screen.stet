@@ -92,10 +92,7 @@ pub view StatementsScreen() {
             "Everyone’s total (CSV)"
           </menus.MenuItem>
           <menus.MenuItem
-            on.click={download(
-              "statements",
-              downloads.statements(preview.network, preview.payout, is_cleared: desk.is_cleared),
-            )}
+            on.click={download("statements", downloads.statements(preview.network, preview.payout))}
           >
             "Every statement (CSV)"
           </menus.MenuItem>
