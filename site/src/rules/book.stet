@@ -236,85 +236,6 @@ pub fn Book.with_month_cleared(self, month: YearMonth) -> Book {
   Book { ..emptied, cleared: months }
 }
 
-// What a paste does to a month that already has rows.
-pub type Choice = replace | add | leave_alone
-pub type Choices = Map<YearMonth, Choice>
-
-// A month with no rows needs no choice. One that was made before it was emptied no longer counts.
-// But a cleared month can only be left alone, and that has to be chosen.
-pub fn Book.choice_for(self, month: YearMonth, choices: Choices) -> Choice? {
-  claim result
-    == if @cleared.has(month) {
-      if choices.get(month) == some(:leave_alone) { some(Choice.leave_alone) } else { none }
-    } else if rows_in(@entries, month).is_empty() {
-      some(Choice.add)
-    } else {
-      choices.get(month)
-    }
-
-  chosen = choices.get(month)
-  if @cleared.has(month) {
-    return if chosen == some(:leave_alone) { chosen } else { none }
-  }
-
-  if @entries_in(month).is_empty() { some(:add) } else { chosen }
-}
-
-pub fn Book.rows_to_save(self, pasted: [Entry], choices: Choices) -> List<Entry> {
-  claim result
-    == pasted.filter(entry => @choice_for(entry.date.year_month(), choices) != some(:leave_alone))
-  claim every month: YearMonth {
-    rows_in(result, month)
-      == if @choice_for(month, choices) == some(:leave_alone) { [] } else { rows_in(pasted, month) }
-  }
-
-  left = months_of(pasted).filter(month => @choice_for(month, choices) == some(:leave_alone))
-  prove every entry in pasted {
-    month = entry.date.year_month()
-    left.has(month) == (@choice_for(month, choices) == some(:leave_alone))
-  } by {
-    prove months_of(pasted).has(entry.date.year_month())
-  }
-
-  pasted.filter(entry => not left.has(entry.date.year_month()))
-}
-
-pub fn Book.with_paste(self, pasted: [Entry], choices: Choices) -> Book {
-  spec is_decided = every entry in pasted {
-    @choice_for(entry.date.year_month(), choices) is not none
-  }
-
-  spec are_known = every entry in @rows_to_save(pasted, choices) {
-    @network.people.has(entry.agent)
-  }
-
-  claim succeeds == (is_decided and are_known)
-  claim if succeeds { identical(result, Book { ..self, entries: result.entries }) }
-
-  // A month that it has no rows for is left with just the rows that it had, whatever was chosen.
-  claim if succeeds {
-    every month: YearMonth {
-      (had, added) = (rows_in(@entries, month), rows_in(pasted, month))
-      is_permutation(rows_in(result.entries, month), match @choice_for(month, choices) {
-        some(:replace) if not added.is_empty() => added
-        some(:add) => had + added
-        else => had
-      })
-    }
-  }
-
-  months = months_of(pasted)
-  if months.any(month => @choice_for(month, choices) is none) { fail Refusal.no_choice }
-
-  replaced = months.filter(month => @choice_for(month, choices) == some(:replace))
-  prove every month: YearMonth {
-    replaced.has(month)
-      == (@choice_for(month, choices) == some(:replace) and not rows_in(pasted, month).is_empty())
-  }
-
-  @without_months(replaced).with_entries(@rows_to_save(pasted, choices))
-}
-
 pub fn Book.without_person(self, id: Id) -> Book {
   claim if succeeds { identical(result, Book { ..self, network: result.network }) }
   claim if succeeds {

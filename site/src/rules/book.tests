@@ -1,6 +1,7 @@
 import json
 import time { Date }
 import ./helpers { ada, bayo, small_month, small_network, small_plan }
+import ./paste { Choice, Choices }
 
 const february = YearMonth { year: 2027, month: 2 }
 const march = YearMonth { year: 2027, month: 3 }
@@ -49,7 +50,7 @@ test "removing a row leaves its twin" {
 
 test "a month's rows aren't taken for those of the same month in another year" {
   next_year = Entry { ..april_sale, date: Date { year: 2028, month: 3, day: 9 } }
-  book = two_months().with_paste([next_year], Choices())
+  book = paste.apply(two_months(), [next_year], Choices())
   expect book.settle(march) == two_months().settle(march)
   expect book.settle(YearMonth { year: 2028, month: 3 }).fees() == 10
 }
@@ -58,10 +59,11 @@ fn for_both_months(choice: Choice) -> Choices { Map.of([march, april], month => 
 
 test "a paste does what was chosen, to just the months that it has rows for" {
   pasted = [Entry { ..april_sale, fee: 7 }]
-  expect two_months().with_paste(pasted, for_both_months(:replace)).entries == small_month + pasted
-  expect two_months().with_paste(pasted, for_both_months(:add)).entries
+  expect paste.apply(two_months(), pasted, for_both_months(:replace)).entries
+    == small_month + pasted
+  expect paste.apply(two_months(), pasted, for_both_months(:add)).entries
     == small_month + [april_sale] + pasted
-  expect two_months().with_paste(pasted, for_both_months(:leave_alone)) == two_months()
-  expect two_months().with_paste(pasted, Choices()) fails Refusal.no_choice
-  expect two_months().with_paste([], for_both_months(:replace)) == two_months()
+  expect paste.apply(two_months(), pasted, for_both_months(:leave_alone)) == two_months()
+  expect paste.apply(two_months(), pasted, Choices()) fails Refusal.no_choice
+  expect paste.apply(two_months(), [], for_both_months(:replace)) == two_months()
 }

@@ -1,9 +1,9 @@
 import json
 import ../helpers { chidis_book, march_and_april }
-import ./book { Choice }
 import ./comparison
 import ./helpers as people { march }
 import ./network { Move }
+import ./paste { Choice }
 import ./payout
 
 const february = YearMonth { year: 2027, month: 2 }
@@ -87,8 +87,9 @@ test "clearing an open month keeps nothing, and it can be filled again" {
 test "a cleared month's pasted rows can only be dropped" {
   kept = march_closed().with_month_cleared(in_march)
   pasted = march_closed().entries_in(in_march)
-  expect kept.with_paste(pasted, Map.of([in_march], it => (it, Choice.leave_alone))) == kept
-  expect kept.with_paste(
+  expect paste.apply(kept, pasted, Map.of([in_march], it => (it, Choice.leave_alone))) == kept
+  expect paste.apply(
+    kept,
     pasted,
     Map.of([in_march], it => (it, each(Choice.add, :replace))),
   ) fails Refusal.no_choice

@@ -1,10 +1,11 @@
 // What must never happen to anyone's pay. These claims compare whole months, as people see them.
 import time { Date, YearMonth }
-import ./book { Book, Choices }
+import ./book { Book }
 import ./comparison
 import ./lines
 import ./listing
 import ./network { Move, Network }
+import ./paste { Choices }
 import ./payout { Credit, Entry, Payout }
 import ./pay_run { PayRun }
 import ./person { Id, Person }
@@ -143,7 +144,7 @@ pub proof fn a_paste_loses_only_what_was_chosen(
   choices: Choices,
   row: Entry,
 ) {
-  claim if saved.with_paste(pasted, choices) returns after {
+  claim if paste.apply(saved, pasted, choices) returns after {
     chosen = choices.get(row.date.year_month())
     kept = if chosen == some(:replace) { 0 } else { saved.entries.count_of(row) }
     taken = if chosen == some(:leave_alone) { 0 } else { pasted.count_of(row) }

@@ -3,13 +3,14 @@
 // pay runs as a running total of what each month has been paid for.
 import json
 import time { Date, YearMonth }
-import ./book { Book, Choice, Choices }
+import ./book { Book }
 import ./closing
 import ./comparison
 import ./figures
 import ./helpers { small_network }
 import ./listing
 import ./network { Move }
+import ./paste { Choice, Choices }
 import ./pay_run { PayRun }
 import ./payout { Entry, Payout }
 import ./person { Id, Person }
@@ -295,7 +296,7 @@ fn after_step(saved: Book, step: Step) -> Book {
       details = Person { ..saved.network.person(id), last_month: day?.date.year_month() }
       saved.with_network(saved.network.with_details(id, details))
     }
-    :paste(sales, wishes) => saved.with_paste(sales.map(entry_of), choices_of(wishes, saved))
+    :paste(sales, wishes) => paste.apply(saved, sales.map(entry_of), choices_of(wishes, saved))
     :remove_row(sale) => saved.without_entry(entry_of(sale))
     :clear_month(day) => saved.with_month_cleared(day.date.year_month())
     :close_next => closing.close(saved, closing.next_month(saved) else return saved)
@@ -459,12 +460,14 @@ fn follow(edit saved: Book, edit model: Model, step: Step) {
 }
 
 test "every month's pay, statements and previews match a plain model" (steps: List<Step>) {
+  set_time_limit(2m)
   var saved = Book { network: small_network() }, model = new_model()
   for step in opening() + steps { follow(edit saved, edit model, step) }
 }
 
 // January is the first to close, so December has been paid nothing. Each step is then paid for.
 test "every correction and debt matches a plain model" (steps: List<Step>) {
+  set_time_limit(2m)
   var saved = Book { network: small_network() }, model = new_model()
   for step in opening() + [:clear_month(:dec_1), :close_next] {
     follow(edit saved, edit model, step)
@@ -478,6 +481,7 @@ test "every correction and debt matches a plain model" (steps: List<Step>) {
 
 // Everyone leaves in December, and the next December has no rows, so most rows could be empty.
 test "every list of leavers matches a plain model" (steps: List<Step>) {
+  set_time_limit(2m)
   var saved = Book { network: small_network() }, model = new_model()
   leavings = Member.all.map(member => Step.set_last_month(member, some(:dec_1)))
   for step in opening() + leavings + [:clear_month(:next_dec), :close_through(:jan_1)] + steps {

@@ -1,9 +1,10 @@
 // What must never happen once months are closed, however they've been corrected or cleared since.
 import time { Date, YearMonth }
-import ./book { Book, Choices }
+import ./book { Book }
 import ./closing
 import ./harms { fees_in }
 import ./network { Move, Network }
+import ./paste { Choices }
 import ./pay_run { PayRun, counted_by, counted_in, credited, gain_in, owing_after, paid, sum_for }
 import ./payout { Entry }
 import ./person { Id }
@@ -32,7 +33,7 @@ pub proof fn no_change_alters_a_pay_run(
   claim if saved.with_network(network) returns after { keeps_runs(saved, after) }
   claim if saved.with_moves(moves, day) returns after { keeps_runs(saved, after) }
   claim if saved.with_plan(month, plan) returns after { keeps_runs(saved, after) }
-  claim if saved.with_paste(rows, choices) returns after { keeps_runs(saved, after) }
+  claim if paste.apply(saved, rows, choices) returns after { keeps_runs(saved, after) }
   claim if saved.without_entry(row) returns after { keeps_runs(saved, after) }
   claim if saved.without_person(id) returns after { keeps_runs(saved, after) }
   claim if saved.with_month_cleared(month) returns after { keeps_runs(saved, after) }

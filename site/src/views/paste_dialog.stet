@@ -4,7 +4,8 @@ import time { YearMonth }
 import uploads
 import widgets/dialog
 import widgets/toasts
-import ../rules/book { Choice, Choices }
+import ../rules/book
+import ../rules/paste { Choice, Choices }
 import ../rules/payout { Entry }
 import ../state/desk
 import ../text/activity
@@ -47,7 +48,7 @@ view PasteForm() {
   live reading = activity.read_pasted(@pasted, desk.ledger.network)
   live months = book.months_of(@reading.entries)
   live is_read = @reading.problems.is_empty() and not @reading.entries.is_empty()
-  live undecided = @months.filter(month => desk.ledger.choice_for(month, @choices) is none)
+  live undecided = @months.filter(month => paste.choice_for(desk.ledger, month, @choices) is none)
   live is_ready = @is_read and @undecided.is_empty()
 
   <form class="panel" on.submit={if @is_ready { await save(@reading.entries) }}>
@@ -74,7 +75,7 @@ view PasteForm() {
       <ul class="months bare">
         for month in @months key month { <MonthRead month={month} entries={@reading.entries}/> }
       </ul>
-      if @undecided.any(month => not desk.ledger.cleared.has(month)) {
+      if @undecided.any(month => paste.state_of(desk.ledger, month) == :has_rows) {
         <p class="warning">{words.refusal(:no_choice)}</p>
       }
     }
@@ -99,24 +100,28 @@ view MonthRead(month: YearMonth, entries: List<Entry>) {
   rows = entries.filter(entry => entry.date.year_month() == month)
   dates = rows.map(entry => entry.date)
   days = words.days(dates.min() else return, dates.max() else return)
-  had = desk.ledger.entries_in(month)
-  is_cleared = desk.ledger.cleared.has(month)
+  state = paste.state_of(desk.ledger, month)
 
   <li>
     <p>
       <strong>"{words.month(month)}: "</strong>
       "{rows.size.with_noun("pasted row", "pasted rows")} for {days}, with {words.naira(rows.sum(it => Int(it.amount)))} of volume and {fees_of(rows)} in fees."
     </p>
-    if is_cleared {
-      <p class="warning">"It was closed and cleared, so its pasted rows can only be dropped."</p>
-    } else if not had.is_empty() {
-      <p>
-        "It already has {had.size.with_noun("saved row", "saved rows")}, with {fees_of(had)} in fees."
+    match state {
+      :empty => {}
+      :has_rows => {
+        had = desk.ledger.entries_in(month)
+        <p>
+          "It already has {had.size.with_noun("saved row", "saved rows")}, with {fees_of(had)} in fees."
+        </p>
+      }
+      :cleared => <p class="warning">
+        "It was closed and cleared, so its pasted rows can only be dropped."
       </p>
     }
-    if is_cleared or not had.is_empty() {
+    if not state.options.is_empty() {
       <fieldset aria-label={words.month(month)}>
-        for choice in Choice.all if not is_cleared or choice == :leave_alone {
+        for choice in state.options {
           <label>
             <input
               type="radio"
@@ -143,9 +148,9 @@ table label_for(choice: Choice) -> Str {
 
 fn save(entries: List<Entry>) {
   chosen = copy @choices
-  saving = desk.ledger.rows_to_save(entries, chosen)
+  saving = paste.rows_to_save(desk.ledger, entries, chosen)
   done = "Saved {saving.size.with_noun("row", "rows")} of activity."
-  if not await desk.attempt(it => it.with_paste(entries, chosen), done) { return }
+  if not await desk.attempt(it => paste.apply(it, entries, chosen), done) { return }
 
   months = book.months_of(saving)
   if not months.has(desk.month) and months.last() is some(latest) {

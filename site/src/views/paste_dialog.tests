@@ -1,20 +1,15 @@
 import json
 import test_tabs { BrowserTab, css }
 import ../helpers {
-  add_rows, chidis_book, download_pay_run, earnings, open_at_april, open_with, problems, small_book,
-  transfer,
+  add_rows, chidis_book, download_pay_run, earnings, open_at_april, open_with, paste_rows, problems,
+  small_book, transfer,
 }
-import ../rules/book { Book, Choice }
+import ../rules/book { Book }
+import ../rules/paste { Choice }
 
 with test_tabs
 
 const two_sales = "2/3/2027\tAda\t1,000\t10.01\n4/3/2027\tBayo\t2,000\t20"
-
-fn paste(tab: BrowserTab, text: Str) {
-  tab.click("Activity")
-  tab.click("Paste activity")
-  tab.type("Rows", text)
-}
 
 fn fees(tab: BrowserTab) -> List<Text> { tab.texts(css(".fees strong")) }
 
@@ -30,14 +25,14 @@ fn replace_month(tab: BrowserTab) {
 
 test "a paste can replace its month, so pasting it twice doesn't pay twice" {
   tab = open_with(small_book())
-  paste(tab, two_sales)
+  paste_rows(tab, two_sales)
   expect tab.texts(css(".months p")) == [
     "March 2027: 2 pasted rows for 2–4 Mar, with ₦3,000.00 of volume and ₦30.01 in fees.",
     "It already has 4 saved rows, with ₦1,700.00 in fees.",
   ]
 
   replace_month(tab)
-  paste(tab, two_sales)
+  paste_rows(tab, two_sales)
   replace_month(tab)
   expect tab.texts(css(".summary dd")) == ["₦12.00", "₦0.00", "₦0.00", "₦18.01"]
   tab.click("Undo")
@@ -46,7 +41,7 @@ test "a paste can replace its month, so pasting it twice doesn't pay twice" {
 
 test "a paste can add to the month instead" {
   tab = open_with(small_book())
-  paste(tab, two_sales)
+  paste_rows(tab, two_sales)
   tab.click("Replace its saved rows")
   tab.click("Add to its saved rows")
   expect not tab.is_checked("Replace its saved rows")
@@ -56,7 +51,7 @@ test "a paste can add to the month instead" {
 
 test "a file for another month opens that month, and leaves this one alone" {
   tab = open_with(small_book())
-  paste(tab, "")
+  paste_rows(tab, "")
   tab.add_file("april.csv", "text/csv", "date,agent,amount,fee\n2027-04-01,Ada,500,5".bytes)
   tab.type(css("dialog input[type=file]"), "april.csv")
   tab.click("Save activity")
@@ -67,7 +62,7 @@ test "a file for another month opens that month, and leaves this one alone" {
 
 test "one bad row holds up the paste, and the text is still there after Cancel" {
   tab = open_with(small_book())
-  paste(tab, "{two_sales}\n5/3/2027\tChidi\t10\t1")
+  paste_rows(tab, "{two_sales}\n5/3/2027\tChidi\t10\t1")
   expect tab.texts(css(".problems li")) == ["Line 3: Nobody in the network is called “Chidi”."]
   expect tab.is_disabled("Save activity")
   tab.click("Cancel")
@@ -79,7 +74,7 @@ test "a paste counts all of its problems, and lists the first six" {
   (count, heading, listed) =
     each((8, "8 lines need", 6), (6, "6 lines need", 6), (1, "1 line needs", 1))
   tab = open_at_april()
-  paste(tab, "8/4/2027,Zed,1000,10\n".repeat(count))
+  paste_rows(tab, "8/4/2027,Zed,1000,10\n".repeat(count))
   expect tab.texts(css(".problems strong")) == ["{heading} mending first."]
 
   var expected =
@@ -91,7 +86,7 @@ test "a paste counts all of its problems, and lists the first six" {
 // A fee times a rate is then more than a browser's own numbers hold exactly.
 test "the largest fees are divided to the kobo" {
   tab = open_with(small_book())
-  paste(
+  paste_rows(
     tab,
     "2/3/2027\tAda\t1,000,000\t0\n2/3/2027\tAda\t0\t99,999,999,999.99\n3/3/2027\tBayo\t100,000,000,000\t0",
   )
@@ -104,7 +99,7 @@ test "the largest fees are divided to the kobo" {
 test "a row isn't paid to either of two people who were saved with one name" {
   tab = open_with(small_book())
   tab.store(:local, "book", json.encode(small_book()).replace("Bayo", "ADA"))
-  paste(tab, "2/3/2027\tAda\t1,000\t10\n2/3/2027\tSade\t1,000\t10")
+  paste_rows(tab, "2/3/2027\tAda\t1,000\t10\n2/3/2027\tSade\t1,000\t10")
   expect tab.texts(css(".problems li"))
     == ["Line 1: Two people are called “Ada”. Rename one of them."]
 }
@@ -114,7 +109,7 @@ const january_with_stray = "31/12/2026,Ada,50000,500\n4/1/2027,Ada,100000,1000"
 
 test "a stray row from December doesn't wipe out December" {
   tab = open_with(chidis_book(december))
-  paste(tab, january_with_stray)
+  paste_rows(tab, january_with_stray)
   if tab.is_enabled("Save activity") { tab.click("Save activity") }
   expect tab.texts(css(".summary h2")) == ["December 2026"] and fees(tab) == ["₦3,000.00"]
 }
@@ -134,7 +129,7 @@ test "December is added to, left alone or replaced, and January is saved either 
     (:replace, "2 rows", "₦200.00", "₦0.00", "₦300.00"),
   )
   tab = open_with(chidis_book(december))
-  paste(tab, january_with_stray)
+  paste_rows(tab, january_with_stray)
   expect tab.texts(css(".months p")) == [
     "December 2026: 1 pasted row for 31 Dec, with ₦50,000.00 of volume and ₦500.00 in fees.",
     "It already has 2 saved rows, with ₦3,000.00 in fees.",
@@ -156,11 +151,11 @@ test "December is added to, left alone or replaced, and January is saved either 
 
 test "each month has its own choice, and one Undo takes back the whole paste" {
   tab = open_with(chidis_book(december))
-  paste(tab, january_with_stray)
+  paste_rows(tab, january_with_stray)
   tab.click("Leave it alone, and drop its pasted rows")
   tab.click("Save activity")
 
-  paste(tab, "31/12/2026,Ada,50000,500\n4/1/2027,Ada,100000,900")
+  paste_rows(tab, "31/12/2026,Ada,50000,500\n4/1/2027,Ada,100000,900")
   expect tab.count(css(".months input:checked")) == 0
   tab.click(option(1, :add))
   expect tab.is_disabled("Save activity")
@@ -182,7 +177,7 @@ type Interruption = typing | file | cancel
 test "the choices are cleared by new text, whether it's typed or from a file, and by Cancel" {
   set_time_limit(2m)
   tab = open_with(small_book())
-  paste(tab, two_sales)
+  paste_rows(tab, two_sales)
   tab.click("Replace its saved rows")
   expect tab.is_enabled("Save activity")
 
@@ -203,7 +198,7 @@ test "the choices are cleared by new text, whether it's typed or from a file, an
 
 test "a month needs a choice once another tab has filled it" {
   tab = open_with(chidis_book(""))
-  paste(tab, january_with_stray)
+  paste_rows(tab, january_with_stray)
   theirs = json.encode(chidis_book(december))
   tab.store(:local, "book", theirs, is_heard: false)
   tab.click("Save activity")
@@ -213,7 +208,7 @@ test "a month needs a choice once another tab has filled it" {
 
 test "a choice that's no longer on the screen drops no rows" {
   tab = open_with(chidis_book(december))
-  paste(tab, january_with_stray)
+  paste_rows(tab, january_with_stray)
   tab.click(option(1, :leave_alone))
   tab.store(:local, "book", json.encode(chidis_book("")))
   expect tab.count(css(".months fieldset")) == 0
@@ -247,7 +242,7 @@ test "with nothing chosen, a paste is saved whole if its months are empty, and e
 
 test "a fee may equal its amount, and any fee may be charged on an amount of 0" {
   tab = open_with(chidis_book(""))
-  paste(tab, "1/3/2027,Ada,100,100.01\n2/3/2027,Ada,0,50")
+  paste_rows(tab, "1/3/2027,Ada,100,100.01\n2/3/2027,Ada,0,50")
   expect tab.texts(css(".problems li"))
     == ["Line 1: The fee, ₦100.01, is more than the amount, ₦100.00. Are they swapped?"]
   expect tab.is_disabled("Save activity")
@@ -267,7 +262,7 @@ test "a row is credited along the line of its Lagos day" {
   tab.click("Confirm transfer")
   expect tab.is_visible("Saved 1 transfer from 16 Mar 2027.")
 
-  paste(tab, "1/3/2027,Emeka,5000000,10000\n2027-03-15T{clock},Ada,100000,1000")
+  paste_rows(tab, "1/3/2027,Emeka,5000000,10000\n2027-03-15T{clock},Ada,100000,1000")
   expect tab.texts(css(".changed-day"))
     == List.filled(notices, "1 row changed day, to the date in Lagos.")
   tab.click("Save activity")
@@ -287,7 +282,7 @@ test "a row that didn't succeed is a problem, and the rest save once it's taken 
     9/4/2027,Emeka,100000,1000,
     """
 
-  paste(tab, "{sound}\n{others}")
+  paste_rows(tab, "{sound}\n{others}")
   expect problems(tab) == [
     "Line 3: The status is “FAILED”, so this isn’t a sale. Take the row out.",
     "Line 4: The status is “Reversed”, so this isn’t a sale. Take the row out.",
