@@ -113,7 +113,7 @@ pub proof fn no_list_hides_earnings(saved: Book, month: YearMonth) {
 pub proof fn no_list_hides_a_payment_or_a_debt(network: Network, run: PayRun) {
   claim if listing.in_pay_run(network, run) returns listed {
     everyone = network.people.keys()
-    listed.sum(id => pay_run.paid(run, id)) == everyone.sum(id => pay_run.paid(run, id))
+    listed.sum(id => pay_run.payment_to(run, id)) == everyone.sum(id => pay_run.payment_to(run, id))
       and listed.sum(id => pay_run.owing(run, id)) == everyone.sum(id => pay_run.owing(run, id))
   }
 }

@@ -2,7 +2,7 @@
 // empty. Each list is in the network's order.
 import time { Date, YearMonth }
 import ./network { Network }
-import ./pay_run { PayRun, credited, owing, paid }
+import ./pay_run { PayRun, credited, owing, payment_to }
 import ./payout { Payout }
 import ./person { Id }
 
@@ -42,7 +42,7 @@ spec fn is_all_zeros(id: Id, run: PayRun) -> Bool {
   run.earned(id) == 0
     and credited(run, id) == 0
     and run.brought(id) == 0
-    and paid(run, id) == 0
+    and payment_to(run, id) == 0
     and owing(run, id) == 0
 }
 

@@ -5,7 +5,9 @@ import ./closing
 import ./harms { fees_in }
 import ./network { Move, Network }
 import ./paste { Choices }
-import ./pay_run { PayRun, counted_by, counted_in, credited, gain_in, owing_after, paid, sum_for }
+import ./pay_run {
+  PayRun, counted_by, counted_in, credited, gain_in, owing_after, payment_to, sum_for,
+}
 import ./payout { Entry }
 import ./person { Id }
 import ./plan { Plan }
@@ -72,7 +74,7 @@ pub proof fn everyone_is_paid_up(
 ) {
   require closing.close(saved, month) returns made and identical(made, after)
   require are_all_closed(closed, after) and after.network.people.has(id)
-  claim after.payroll.runs.sum(run => paid(run, id)) - owing_after(after.payroll.runs, id)
+  claim after.payroll.runs.sum(run => payment_to(run, id)) - owing_after(after.payroll.runs, id)
     == closed.sum(it => after.settle(it).share_of(id))
 
   debts_cancel(after.payroll.runs, id)

@@ -71,7 +71,7 @@ pub spec fn credited(run: PayRun, payee: Id?) -> Int {
   run.earned(payee) + run.corrections.sum(it => sum_for(it.gains, payee))
 }
 
-pub spec fn paid(run: PayRun, id: Id) -> Int { max(credited(run, id) - run.brought(id), 0) }
+pub spec fn payment_to(run: PayRun, id: Id) -> Int { max(credited(run, id) - run.brought(id), 0) }
 pub spec fn owing(run: PayRun, id: Id) -> Int { max(run.brought(id) - credited(run, id), 0) }
 
 pub spec fn owing_after(runs: [PayRun], id: Id) -> Int {
@@ -81,7 +81,7 @@ pub spec fn owing_after(runs: [PayRun], id: Id) -> Int {
 fn PayRun.balance(self, id: Id) -> Int { @earned(id) + @corrected(id) - @brought(id) }
 
 pub fn PayRun.payment(self, id: Id) -> Int {
-  claim result == paid(self, id) and result >= 0
+  claim result == payment_to(self, id) and result >= 0
 
   max(@balance(id), 0)
 }

@@ -49,10 +49,11 @@ pub live pay_run: PayRun? = if desk.is_closed {
 
 pub live is_draft = @pay_run is not none and not desk.is_closed
 
-pub live can_confirm = @network != desk.ledger.network
+// A preview that's refused or changes nothing is open, but shows the saved figures.
+pub live differs_from_saved = @network != desk.ledger.network
 
 // The file of a preview is named as one, so that it isn't paid out by mistake.
-pub live file_suffix = if @can_confirm { "-preview" } else { "" }
+pub live file_suffix = if @differs_from_saved { "-preview" } else { "" }
 
 fn try_moves(saved: Book, tried: [Move], from: Date) -> Outcome {
   :allowed(trial.network_after(saved, tried, from) catch reason { return :refused(reason) })

@@ -4,25 +4,25 @@ import ../rules/person { Id }
 import ../rules/spelling
 
 // An id of none is the company.
-pub data Choice { id: Id?, name: Text, detail: Text = "" }
+pub data Candidate { id: Id?, name: Text, detail: Text = "" }
 
 const most_shown = 50
 
-spec fn is_called(choice: Choice, typed: Str) -> Bool {
-  spelling.key(choice.name) == spelling.key(typed)
+spec fn is_called(candidate: Candidate, typed: Str) -> Bool {
+  spelling.key(candidate.name) == spelling.key(typed)
 }
 
-pub fn offered(options: [Choice], typed: Str) -> List<Choice> {
+pub fn offered(options: [Candidate], typed: Str) -> List<Candidate> {
   // Whoever's whole name is typed comes first, however many others match.
   claim if any option in options { is_called(option, typed) } {
     result.first() is some(first) and is_called(first, typed)
   }
 
-  claim every choice in result { options.has(choice) }
+  claim every candidate in result { options.has(candidate) }
 
   wanted = spelling.key(typed)
   bare = text_search.fold(wanted)
-  var whole = List<Choice>(), but_for_accents = List<Choice>(), partial = List<Choice>()
+  var whole = List<Candidate>(), but_for_accents = List<Candidate>(), partial = List<Candidate>()
   for done, option in options {
     invariant every it in whole { options.has(it) and is_called(it, typed) }
     invariant every it in partial { options.has(it) }

@@ -25,10 +25,10 @@ test "a search offers whole names and then the rest in order, whatever the case 
   for _ in 0..each(0, 50) { everyone.push((typed[..] + [Word.kano], Word.eze, spelling)) }
   for (name, place, written) in people { everyone.push((name, place, written)) }
 
-  var options = List<Choice>(), whole = List<Id?>(), partial = List<Id?>()
+  var options = List<Candidate>(), whole = List<Id?>(), partial = List<Id?>()
   for id, (name, place, written) in everyone {
     detail = place?.name else ""
-    options.push(Choice { id, name: spelled(name, written), detail })
+    options.push(Candidate { id, name: spelled(name, written), detail })
     if name == typed {
       whole.push(id)
     } else if "{plain(name)} {detail}".contains(plain(typed)) {
@@ -42,7 +42,8 @@ test "a search offers whole names and then the rest in order, whatever the case 
 }
 
 fn names_offered(typed: Str) -> List<Text> {
-  options = ["Adeyemi", "Adé", "Ade", "Bọ́lá"].map(name => Choice { id: none, name, detail: "Ọ̀yọ́" })
+  options =
+    ["Adeyemi", "Adé", "Ade", "Bọ́lá"].map(name => Candidate { id: none, name, detail: "Ọ̀yọ́" })
   offered(options, typed).map(it => copy it.name)
 }
 

@@ -138,7 +138,7 @@ fn clear_month() {
 }
 
 fn confirm_clearing() -> Bool {
-  unsaved = if preview.can_confirm { ", without the preview" } else { "" }
+  unsaved = if preview.differs_from_saved { ", without the preview" } else { "" }
   await desk.confirm(
     "Clear {words.month(desk.month)}, which is closed?",
     "Its rows will go, and everyone’s earnings in it will stay for good as they stand now{unsaved}. No money is taken back, and corrections that are due will still come.",

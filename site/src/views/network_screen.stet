@@ -41,7 +41,7 @@ pub view NetworkScreen() {
 }
 
 view Tools() {
-  live everyone = picker.choices(desk.ledger.network, desk.ledger.network.people.keys())
+  live everyone = picker.candidates(desk.ledger.network, desk.ledger.network.people.keys())
 
   <div class="tools">
     <Picker

@@ -88,17 +88,17 @@ view PersonForm(id: Id?, member: Person) {
     @subject = none
   }
 
-  fn remove(leaver: Id) {
+  fn remove(known: Id) {
     if @is_stale { return }
 
-    is_removed = await desk.change(book => book.without_person(leaver)) catch reason {
+    is_removed = await desk.change(book => book.without_person(known)) catch reason {
       @problem = words.refusal(reason)
       return
     }
 
     if not is_removed { return }
 
-    preview.forget(leaver)
+    preview.forget(known)
     @subject = none
   }
 

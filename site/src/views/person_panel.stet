@@ -8,7 +8,7 @@ import ../rules/person { Id }
 import ../rules/split
 import ../state/desk
 import ../state/preview
-import ../text/search { Choice }
+import ../text/search { Candidate }
 import ../text/words
 import ./ladder { Ladder }
 import ./parts { Face, LastMonth, percent_of }
@@ -86,13 +86,13 @@ pub view ExampleFee(id: Id) {
 }
 
 // Nobody is offered their present supervisor, a kiosk agent, a leaver, or anyone in their own team.
-fn new_supervisors(network: Network, id: Id, day: Date) -> List<Choice> {
+fn new_supervisors(network: Network, id: Id, day: Date) -> List<Candidate> {
   current = (network.people.get(id) else return []).supervisor_on(day)
   leaders = network.leaders(day.year_month())
     .filter(it => it != current and not network.line(it, day).has(id))
 
-  var offered = picker.choices(network, leaders)
-  if current is not none { offered.push(Choice { id: none, name: company.name }) }
+  var offered = picker.candidates(network, leaders)
+  if current is not none { offered.push(Candidate { id: none, name: company.name }) }
   offered
 }
 

@@ -2,19 +2,19 @@
 import widgets/combobox
 import ../rules/network { Network }
 import ../rules/person { Id }
-import ../text/search { Choice }
+import ../text/search { Candidate }
 
-pub fn choices(network: Network, ids: [Id]) -> List<Choice> {
-  ids.map(id => Choice { id, name: network.person(id).name, detail: network.person(id).place })
+pub fn candidates(network: Network, ids: [Id]) -> List<Candidate> {
+  ids.map(id => Candidate { id, name: network.person(id).name, detail: network.person(id).place })
 }
 
-pub view Picker(label: Str, hint: Str, options: List<Choice>, on.pick: Choice) {
+pub view Picker(label: Str, hint: Str, options: List<Candidate>, on.pick: Candidate) {
   var typed = ""
   live shown = search.offered(options, @typed)
 
-  fn pick(choice: Choice) {
+  fn pick(candidate: Candidate) {
     @typed = ""
-    on.pick(choice)
+    on.pick(candidate)
   }
 
   <combobox.Combobox
@@ -27,8 +27,8 @@ pub view Picker(label: Str, hint: Str, options: List<Choice>, on.pick: Choice) {
     on.input={@typed = value}
     on.pick={pick(value)}
   >
-    view row(choice) {
-      {choice.name} " " <small class="muted">{choice.detail}</small>
+    view row(candidate) {
+      {candidate.name} " " <small class="muted">{candidate.detail}</small>
     }
   </combobox.Combobox>
 }

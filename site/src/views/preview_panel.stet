@@ -29,7 +29,11 @@ pub view PreviewPanel() {
       for move in preview.moves key move.person { <ProposedMove move={move}/> }
     </ul>
     <div class="row">
-      <button class="primary" disabled={not preview.can_confirm} on.click={await preview.confirm()}>
+      <button
+        class="primary"
+        disabled={not preview.differs_from_saved}
+        on.click={await preview.confirm()}
+      >
         if preview.moves.size == 1 { "Confirm transfer" } else { "Confirm transfers" }
       </button>
       <button on.click={preview.discard()}>"Discard"</button>
@@ -62,7 +66,7 @@ pub view PreviewPanel() {
 pub view PreviewBanner() {
   <div class="banner">
     <span>
-      if preview.can_confirm {
+      if preview.differs_from_saved {
         "You’re previewing {preview.moves.size.with_noun("transfer", "transfers")} from {words.date(desk.day)}. Nothing is saved yet."
       } else {
         why = if preview.refusal is none { "changes nothing" } else { "can’t be made" }

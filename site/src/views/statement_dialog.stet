@@ -75,7 +75,7 @@ view CompanyStatement() {
 }
 
 view PreviewNotice(saved: Int, shown: Int) {
-  if not preview.can_confirm { return }
+  if not preview.differs_from_saved { return }
 
   <p class="alert warning">
     <span>

@@ -59,7 +59,7 @@ fn columns_for(is_preview: Bool) -> List<data_table.Column> {
 
 pub view StatementsScreen() {
   var query = data_table.Query {}
-  live columns = columns_for(preview.can_confirm)
+  live columns = columns_for(preview.differs_from_saved)
   live table = data_table.table(
     @rows,
     row => "{row.id}",

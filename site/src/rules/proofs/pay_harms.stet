@@ -4,7 +4,8 @@ part of pay_harms
 // Each debt that's carried forward is brought into the next pay run, so only the last is left.
 proof fn debts_cancel(runs: [PayRun], id: Id) {
   require every at, run in runs { run.brought(id) == owing_after(runs[..at], id) }
-  claim runs.sum(run => paid(run, id)) - owing_after(runs, id) == runs.sum(run => credited(run, id))
+  claim runs.sum(run => payment_to(run, id)) - owing_after(runs, id)
+    == runs.sum(run => credited(run, id))
 
   if not runs.is_empty() { debts_cancel(runs[..runs.size - 1], id) }
 }
