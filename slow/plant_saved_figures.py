@@ -15,7 +15,7 @@ TESTS = "site/src/state/preview.tests"
 
 SWAPS = {
     "preview.payout": "desk.payout",
-    "preview.network": "desk.ledger.network",
+    "preview.network": "desk.book.network",
     "desk.payout": "preview.payout",
 }
 

@@ -92,7 +92,7 @@ view Masthead() {
 
 view Actions() {
   <div class="actions">
-    if desk.ledger.is_sample {
+    if desk.book.is_sample {
       <span class="sample">"This is a sample."</span>
       <button class="small own" on.click={data_dialog.start_empty()}>"Start your own"</button>
     }

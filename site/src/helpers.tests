@@ -44,8 +44,8 @@ pub const march_and_april = """
 pub const ikeja = "Chukwuemeka Nwachukwu Global Enterprises Ikeja"
 pub const yaba = "Chukwuemeka Nwachukwu Global Enterprises Yaba"
 
-pub fn renamed(saved: Book, name: Str, to: Str) -> Book {
-  json.decode<Book>(json.encode(saved).replace("\"{name}\"", "\"{to}\""))
+pub fn renamed(book: Book, name: Str, to: Str) -> Book {
+  json.decode<Book>(json.encode(book).replace("\"{name}\"", "\"{to}\""))
 }
 
 pub fn book_with_long_names() -> Book {
@@ -53,9 +53,9 @@ pub fn book_with_long_names() -> Book {
   renamed(renamed(chidis_book(sales), "Ada", ikeja), "Emeka", yaba)
 }
 
-pub fn open_with(saved: Book) -> BrowserTab {
+pub fn open_with(book: Book) -> BrowserTab {
   tab = open_blank_tab()
-  tab.store(:local, "book", json.encode(saved))
+  tab.store(:local, "book", json.encode(book))
   tab.visit("/")
   tab
 }

@@ -88,9 +88,9 @@ pub fn months_of(entries: [Entry]) -> List<YearMonth> {
 // standard one.
 pub spec fn is_in_force(found: Plan, plans: Map<YearMonth, Plan>, month: YearMonth) -> Bool {
   (found == plan.standard or any from, _ in plans { from <= month })
-    and every from, saved in plans {
+    and every from, begun in plans {
       is_latest = every other, _ in plans { other <= from or month < other }
-      if from <= month and is_latest { found == saved }
+      if from <= month and is_latest { found == begun }
     }
 }
 

@@ -1,14 +1,14 @@
 // Closes a month with a pay run, which also makes up for what has changed in the closed ones.
 import time { YearMonth }
-import ./book { Book }
+import ./book { Book, months_of, rows_in }
 import ./pay_run { Correction, PayRun, Payroll, counted_in, gain_in, nonempty, nonzero, sum_for }
 import ./person { Id }
 import ./refusal { Refusal }
 
 // That's what they earn in the month, as things now stand.
-pub spec fn earns(saved: Book, month: YearMonth, payee: Id?, kobo: Int) -> Bool {
+pub spec fn earns(book: Book, month: YearMonth, payee: Id?, kobo: Int) -> Bool {
   opaque
-  if saved.settle(month) returns paid { paid.share_of(payee) == kobo }
+  if book.settle(month) returns paid { paid.share_of(payee) == kobo }
 }
 
 // That's how much more they earn in the month once the book has changed.
@@ -18,136 +18,136 @@ spec fn would_gain(before: Book, after: Book, month: YearMonth, payee: Id?, kobo
 }
 
 // Returns none until there's a row.
-pub fn next_month(saved: Book) -> YearMonth? {
-  claim if saved.payroll.runs.last() is some(last) {
+pub fn next_month(book: Book) -> YearMonth? {
+  claim if book.payroll.runs.last() is some(last) {
     if result is some(next) {
       last.month.months_until(next) == 1
     } else {
       last.month == YearMonth { year: 9999, month: 12 }
     }
   } else if result is some(first) {
-    not book.rows_in(saved.entries, first).is_empty()
-      and every entry in saved.entries { first <= entry.date.year_month() }
+    not rows_in(book.entries, first).is_empty()
+      and every entry in book.entries { first <= entry.date.year_month() }
   } else {
-    saved.entries.is_empty()
+    book.entries.is_empty()
   }
 
-  last = saved.payroll.runs.last() else return book.months_of(saved.entries).min()
+  last = book.payroll.runs.last() else return months_of(book.entries).min()
   last.month.plus_months(1)
 }
 
-pub fn payees(saved: Book) -> List<Id?> {
-  claim every payee: Id? { result.has(payee) == saved.network.knows(payee) }
+pub fn payees(book: Book) -> List<Id?> {
+  claim every payee: Id? { result.has(payee) == book.network.knows(payee) }
 
-  saved.network.people.keys().map(id => some(id)) + [none]
+  book.network.people.keys().map(id => some(id)) + [none]
 }
 
-fn closed_among(saved: Book, months: [YearMonth]) -> List<YearMonth> {
+fn closed_among(book: Book, months: [YearMonth]) -> List<YearMonth> {
   claim every month: YearMonth {
-    result.has(month) == (months.has(month) and saved.payroll.is_closed(month))
+    result.has(month) == (months.has(month) and book.payroll.is_closed(month))
   }
 
   claim pay_run.are_distinct(result)
 
-  Set.of(months).into_list().filter(month => saved.payroll.is_closed(month)).sorted()
+  Set.of(months).into_list().filter(month => book.payroll.is_closed(month)).sorted()
 }
 
-pub proof fn earns_nothing(saved: Book, month: YearMonth, payee: Id?) {
-  require not saved.cleared.has(month) and book.rows_in(saved.entries, month).is_empty()
-  claim earns(saved, month, payee, 0)
+pub proof fn earns_nothing(book: Book, month: YearMonth, payee: Id?) {
+  require not book.cleared.has(month) and rows_in(book.entries, month).is_empty()
+  claim earns(book, month, payee, 0)
 }
 
-fn months_with_pay(saved: Book) -> List<YearMonth> {
+fn months_with_pay(book: Book) -> List<YearMonth> {
   claim every month: YearMonth {
     every payee: Id? {
-      if not result.has(month) { earns(saved, month, payee, 0) }
+      if not result.has(month) { earns(book, month, payee, 0) }
     }
   } by {
-    earns_nothing(saved, month, payee)
+    earns_nothing(book, month, payee)
   }
 
-  book.months_of(saved.entries) + saved.cleared.keys()
+  months_of(book.entries) + book.cleared.keys()
 }
 
 // With that correction, all that has been counted for a closed month is what's now earned in it.
-pub spec fn makes_up(saved: Book, month: YearMonth, payee: Id?, kobo: Int) -> Bool {
-  if saved.payroll.is_closed(month) and saved.network.knows(payee) {
-    earns(saved, month, payee, counted_in(saved.payroll.runs, month, payee) + kobo)
+pub spec fn makes_up(book: Book, month: YearMonth, payee: Id?, kobo: Int) -> Bool {
+  if book.payroll.is_closed(month) and book.network.knows(payee) {
+    earns(book, month, payee, counted_in(book.payroll.runs, month, payee) + kobo)
   } else {
     kobo == 0
   }
 }
 
-fn uncounted(saved: Book, month: YearMonth) -> Correction {
-  proved require saved.payroll.is_closed(month)
+fn uncounted(book: Book, month: YearMonth) -> Correction {
+  proved require book.payroll.is_closed(month)
   claim result.month == month
-  claim every payee: Id? { makes_up(saved, month, payee, sum_for(result.gains, payee)) }
+  claim every payee: Id? { makes_up(book, month, payee, sum_for(result.gains, payee)) }
 
-  paid = saved.settle(month)
+  paid = book.settle(month)
   gains =
-    payees(saved).map(payee => (payee, paid.share_of(payee) - saved.payroll.counted(month, payee)))
-  prove every it in gains { makes_up(saved, month, it.0, it.1) }
+    payees(book).map(payee => (payee, paid.share_of(payee) - book.payroll.counted(month, payee)))
+  prove every it in gains { makes_up(book, month, it.0, it.1) }
   Correction { month, gains: nonzero(gains) }
 }
 
-fn corrections_due(saved: Book) -> List<Correction> {
+fn corrections_due(book: Book) -> List<Correction> {
   claim every month: YearMonth {
-    every payee: Id? { makes_up(saved, month, payee, gain_in(result, month, payee)) }
+    every payee: Id? { makes_up(book, month, payee, gain_in(result, month, payee)) }
   }
 
-  months = closed_among(saved, months_with_pay(saved) + saved.payroll.counted_months())
-  nonempty(months.map(month => uncounted(saved, month)))
+  months = closed_among(book, months_with_pay(book) + book.payroll.counted_months())
+  nonempty(months.map(month => uncounted(book, month)))
 }
 
 // Returns the pay run that closing that month would record, if it's the next to close.
-pub fn draft(saved: Book, month: YearMonth) -> PayRun? {
-  claim (result is not none) == (next_month(saved) == month)
+pub fn draft(book: Book, month: YearMonth) -> PayRun? {
+  claim (result is not none) == (next_month(book) == month)
   claim if result is some(run) {
     run.month == month and every payee: Id? {
-      if saved.network.knows(payee) { earns(saved, month, payee, run.earned(payee)) }
+      if book.network.knows(payee) { earns(book, month, payee, run.earned(payee)) }
     }
   }
 
   claim if result is some(run) {
     every other: YearMonth {
       every payee: Id? {
-        makes_up(saved, other, payee, gain_in(run.corrections, other, payee))
+        makes_up(book, other, payee, gain_in(run.corrections, other, payee))
       }
     }
   }
 
   claim if result is some(run) {
-    every id, _ in saved.network.people {
-      run.brought(id) == pay_run.owing_after(saved.payroll.runs, id)
+    every id, _ in book.network.people {
+      run.brought(id) == pay_run.owing_after(book.payroll.runs, id)
     }
   }
 
-  if next_month(saved) != month { return none }
+  if next_month(book) != month { return none }
 
-  paid = saved.settle(month)
-  earnings = payees(saved).map(payee => (payee, paid.share_of(payee)))
+  paid = book.settle(month)
+  earnings = payees(book).map(payee => (payee, paid.share_of(payee)))
   debts =
-    saved.network.people.keys().map(id => (some(id), pay_run.debt_after(saved.payroll.runs, id)))
+    book.network.people.keys().map(id => (some(id), pay_run.debt_after(book.payroll.runs, id)))
   PayRun {
     month,
     earnings: nonzero(earnings),
-    corrections: corrections_due(saved),
+    corrections: corrections_due(book),
     debts: nonzero(debts),
   }
 }
 
-pub fn close(saved: Book, month: YearMonth) -> Book {
-  claim succeeds == (next_month(saved) == month)
+pub fn close(book: Book, month: YearMonth) -> Book {
+  claim succeeds == (next_month(book) == month)
 
   // It records just the draft, and changes nothing else.
   claim if succeeds {
-    identical(result, Book { ..saved, payroll: result.payroll })
-      and draft(saved, month) is some(run)
-      and identical(result.payroll.runs, saved.payroll.runs + [run])
+    identical(result, Book { ..book, payroll: result.payroll })
+      and draft(book, month) is some(run)
+      and identical(result.payroll.runs, book.payroll.runs + [run])
   }
 
-  run = draft(saved, month) else fail Refusal.out_of_turn(month)
-  Book { ..saved, payroll: Payroll { runs: saved.payroll.runs + [run] } }
+  run = draft(book, month) else fail Refusal.out_of_turn(month)
+  Book { ..book, payroll: Payroll { runs: book.payroll.runs + [run] } }
 }
 
 fn difference(before: Book, after: Book, month: YearMonth) -> Correction {

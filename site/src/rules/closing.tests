@@ -18,8 +18,8 @@ const emeka = 5
 fn march_closed() -> Book { close(chidis_book(march_and_april), in_march) }
 
 // Returns the five figures, in naira.
-fn figures(saved: Book, month: YearMonth, id: Id) -> List<Int> {
-  run = saved.payroll.run_for(month) else panic("the month is closed")
+fn figures(book: Book, month: YearMonth, id: Id) -> List<Int> {
+  run = book.payroll.run_for(month) else panic("the month is closed")
   [run.earned(id), run.corrected(id), run.brought(id), run.payment(id), run.carried(id)].map(
     kobo => kobo / 100
   )

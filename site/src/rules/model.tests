@@ -276,30 +276,30 @@ fn plan_of(scale: Scale) -> Plan {
   Plan { tiers: tiers_of(scale).map(((from, rate)) => Tier { from, rate }) }
 }
 
-fn choices_of(wishes: Wishes, saved: Book) -> Choices {
+fn choices_of(wishes: Wishes, book: Book) -> Choices {
   Map.of(Day.all, day => {
     month = day.date.year_month()
-    (month, if saved.cleared.has(month) { Choice.leave_alone } else { wishes.on(day) })
+    (month, if book.cleared.has(month) { Choice.leave_alone } else { wishes.on(day) })
   })
 }
 
-fn after_step(saved: Book, step: Step) -> Book {
+fn after_step(book: Book, step: Step) -> Book {
   match step {
-    :transfer(day, member, to) => saved.with_moves([move_of(member, to)], day.date)
+    :transfer(day, member, to) => book.with_moves([move_of(member, to)], day.date)
     :transfer_two(day, member, to, other, other_to) =>
-      saved.with_moves([move_of(member, to), move_of(other, other_to)], day.date)
+      book.with_moves([move_of(member, to), move_of(other, other_to)], day.date)
     :cancel(day, member) =>
-      saved.with_network(saved.network.without_transfer(id_of(member), day.date))
-    :set_rates(day, scale) => saved.with_plan(day.date.year_month(), plan_of(scale))
+      book.with_network(book.network.without_transfer(id_of(member), day.date))
+    :set_rates(day, scale) => book.with_plan(day.date.year_month(), plan_of(scale))
     :set_last_month(member, day) => {
       id = id_of(member)
-      details = Person { ..saved.network.person(id), last_month: day?.date.year_month() }
-      saved.with_network(saved.network.with_details(id, details))
+      details = Person { ..book.network.person(id), last_month: day?.date.year_month() }
+      book.with_network(book.network.with_details(id, details))
     }
-    :paste(sales, wishes) => paste.apply(saved, sales.map(entry_of), choices_of(wishes, saved))
-    :remove_row(sale) => saved.without_entry(entry_of(sale))
-    :clear_month(day) => saved.with_month_cleared(day.date.year_month())
-    :close_next => closing.close(saved, closing.next_month(saved) else return saved)
+    :paste(sales, wishes) => paste.apply(book, sales.map(entry_of), choices_of(wishes, book))
+    :remove_row(sale) => book.without_entry(entry_of(sale))
+    :clear_month(day) => book.with_month_cleared(day.date.year_month())
+    :close_next => closing.close(book, closing.next_month(book) else return book)
     :close_through(_) => panic("it's taken a month at a time")
   }
 }
@@ -325,21 +325,20 @@ fn expect_to_match(paid: Payout, model: Model, month: Int) {
 }
 
 // The preview of a step has to show the model's figures for afterward, and just those who differ.
-fn expect_preview(saved: Book, step: Step, before: Model, after: Model) {
+fn expect_preview(book: Book, step: Step, before: Model, after: Model) {
   (day, shown) = match step {
     :transfer(day, member, to) => {
-      moved = trial.network_after(saved, [move_of(member, to)], day.date)
-      (day, trial.of_network(saved, moved, day.date.year_month()))
+      moved = trial.network_after(book, [move_of(member, to)], day.date)
+      (day, trial.of_network(book, moved, day.date.year_month()))
     }
     :set_rates(day, scale) =>
-      (day, trial.of_plan(saved, saved.network, day.date.year_month(), plan_of(scale)))
+      (day, trial.of_plan(book, book.network, day.date.year_month(), plan_of(scale)))
     else => return
   }
 
   expect_to_match(shown, after, day.month)
 
-  listed =
-    comparison.changes(saved.network.people.keys(), saved.settle(day.date.year_month()), shown)
+  listed = comparison.changes(book.network.people.keys(), book.settle(day.date.year_month()), shown)
   gains = Member.all.filter_map(member => {
     gain = after.earned(member, day.month) - before.earned(member, day.month)
     is_same = gain == 0
@@ -360,8 +359,8 @@ fn slip_of(run: PayRun, payee: Id?) -> Slip {
 }
 
 // The model never goes back to a pay run, so this also finds one that has changed since.
-fn expect_pay_runs(saved: Book, model: Model) {
-  expect saved.payroll.runs.map(
+fn expect_pay_runs(book: Book, model: Model) {
+  expect book.payroll.runs.map(
     run => (place_of(run.month), payees.map(it => slip_of(run, it.map(id_of))))
   ) == model.runs
 }
@@ -371,10 +370,10 @@ fn ids_without(dropped: [Member]) -> List<Id> {
 }
 
 // Each list is everyone, in order, less the leavers whose rows in it would be empty.
-fn expect_lists(saved: Book, model: Model) {
-  for at, run in saved.payroll.runs {
+fn expect_lists(book: Book, model: Model) {
+  for at, run in book.payroll.runs {
     (month, slips) = model.runs[at]
-    expect listing.in_pay_run(saved.network, run) == ids_without(Member.all.filter(member => {
+    expect listing.in_pay_run(book.network, run) == ids_without(Member.all.filter(member => {
       slip = slips[Int(member)]
       sums = [
         slip.earned,
@@ -390,19 +389,19 @@ fn expect_lists(saved: Book, model: Model) {
   for day in Day.all {
     month = day.date.year_month()
     leavers = Member.all.filter(member => model.has_left(member, calendar_months[day.month]))
-    expect saved.network.leaders(month) == ids_without(leavers + [:ada, :bayo])
+    expect book.network.leaders(month) == ids_without(leavers + [:ada, :bayo])
 
     idle = leavers.filter(member => {
       standing = model.standing(member, day.month)
       standing.volume == 0 and standing.earned == 0
     })
 
-    listed = listing.in_totals(saved.network, month, saved.settle(month))
+    listed = listing.in_totals(book.network, month, book.settle(month))
     expect listed == ids_without(idle)
 
     alone =
       idle.filter(head => Member.all.all(it => idle.has(it) or not model.line(it, day).has(head)))
-    expect listing.in_outline(saved.network, day.date, listed) == ids_without(alone)
+    expect listing.in_outline(book.network, day.date, listed) == ids_without(alone)
   }
 }
 
@@ -432,10 +431,10 @@ fn opening() -> List<Step> {
   [:paste(sales, Wishes {}), :set_rates(:dec_1, :steep), :transfer(:jan_31, :ada, some(:sani))]
 }
 
-fn follow(edit saved: Book, edit model: Model, step: Step) {
+fn follow(edit book: Book, edit model: Model, step: Step) {
   if step is :close_through(day) {
     while model.next_to_close() is some(next) and next <= calendar_months[day.month] {
-      follow(edit saved, edit model, :close_next)
+      follow(edit book, edit model, :close_next)
     }
 
     return
@@ -444,50 +443,50 @@ fn follow(edit saved: Book, edit model: Model, step: Step) {
   var next = copy model
   next.take_step(step)
   if next.has_loop() {
-    expect after_step(saved, step) fails Refusal.loop_on(_)
+    expect after_step(book, step) fails Refusal.loop_on(_)
     return
   }
 
-  changed = json.decode<Book>(json.encode(after_step(saved, step)))
-  expect_preview(saved, step, model, next)
-  expect_question(saved, changed, model, next)
-  (saved, model) = (changed, next)
-  expect_pay_runs(saved, model)
-  expect_lists(saved, model)
+  changed = json.decode<Book>(json.encode(after_step(book, step)))
+  expect_preview(book, step, model, next)
+  expect_question(book, changed, model, next)
+  (book, model) = (changed, next)
+  expect_pay_runs(book, model)
+  expect_lists(book, model)
   for day in [Day.dec_1, :jan_1, :next_dec] {
-    expect_to_match(saved.settle(day.date.year_month()), model, day.month)
+    expect_to_match(book.settle(day.date.year_month()), model, day.month)
   }
 }
 
 test "every month's pay, statements and previews match a plain model" (steps: List<Step>) {
   set_time_limit(2m)
-  var saved = Book { network: small_network() }, model = new_model()
-  for step in opening() + steps { follow(edit saved, edit model, step) }
+  var book = Book { network: small_network() }, model = new_model()
+  for step in opening() + steps { follow(edit book, edit model, step) }
 }
 
 // January is the first to close, so December has been paid nothing. Each step is then paid for.
 test "every correction and debt matches a plain model" (steps: List<Step>) {
   set_time_limit(2m)
-  var saved = Book { network: small_network() }, model = new_model()
+  var book = Book { network: small_network() }, model = new_model()
   for step in opening() + [:clear_month(:dec_1), :close_next] {
-    follow(edit saved, edit model, step)
+    follow(edit book, edit model, step)
   }
 
   for step in steps {
-    follow(edit saved, edit model, step)
-    follow(edit saved, edit model, :close_next)
+    follow(edit book, edit model, step)
+    follow(edit book, edit model, :close_next)
   }
 }
 
 // Everyone leaves in December, and the next December has no rows, so most rows could be empty.
 test "every list of leavers matches a plain model" (steps: List<Step>) {
   set_time_limit(2m)
-  var saved = Book { network: small_network() }, model = new_model()
+  var book = Book { network: small_network() }, model = new_model()
   leavings = Member.all.map(member => Step.set_last_month(member, some(:dec_1)))
   for step in opening() + leavings + [:clear_month(:next_dec), :close_through(:jan_1)] + steps {
-    follow(edit saved, edit model, step)
+    follow(edit book, edit model, step)
   }
 
-  follow(edit saved, edit model, :close_next)
-  follow(edit saved, edit model, :close_next)
+  follow(edit book, edit model, :close_next)
+  follow(edit book, edit model, :close_next)
 }

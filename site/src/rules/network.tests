@@ -53,9 +53,9 @@ test "someone who has ever had a team stays" {
 }
 
 test "a saved network with a loop in it isn't read" {
-  saved = json.encode(small_network())
-  expect json.try_decode<Network>(saved) == small_network()
-  looped = saved.replace(`"first_supervisor":1`, `"first_supervisor":4`)
+  text = json.encode(small_network())
+  expect json.try_decode<Network>(text) == small_network()
+  looped = text.replace(`"first_supervisor":1`, `"first_supervisor":4`)
   expect json.try_decode<Network>(looped) is none
 }
 
@@ -82,22 +82,22 @@ test "whatever names were saved, one is refused just if someone else has it" (
   var people = small_network().people
   for at, name in [names.0, names.1, names.2, names.3, names.4] { people[at + 1].name = name.name }
 
-  saved = Network { people }
+  older = Network { people }
   details = Person { name: typed.name, role: :agent }
   if people.any((other, member) => other != id and member.name == typed.name) {
-    expect saved.with_details(id, details) fails Refusal.name_taken(_)
+    expect older.with_details(id, details) fails Refusal.name_taken(_)
   } else {
-    expect saved.with_details(id, details).person(id else 6) == details
+    expect older.with_details(id, details).person(id else 6) == details
   }
 }
 
 test "a last month is refused just if it's before January 2000" (drawn: YearMonth, id: Member?) {
   last_month = each(drawn, YearMonth { year: 1999, month: 12 }, YearMonth { year: 2000, month: 1 })
   details = Person { name: "Femi", role: :agent, last_month }
-  saved = small_network().with_details(id, details) catch reason {
+  edited = small_network().with_details(id, details) catch reason {
     expect reason == :early_last_month and last_month.year < 2000
     return
   }
 
-  expect last_month.year >= 2000 and saved.person(id else 6) == details
+  expect last_month.year >= 2000 and edited.person(id else 6) == details
 }

@@ -21,7 +21,7 @@ spec fn keeps_runs(before: Book, after: Book) -> Bool {
 }
 
 pub proof fn no_change_alters_a_pay_run(
-  saved: Book,
+  book: Book,
   network: Network,
   moves: [Move],
   day: Date,
@@ -32,63 +32,63 @@ pub proof fn no_change_alters_a_pay_run(
   id: Id,
 ) {
   month = day.year_month()
-  claim if saved.with_network(network) returns after { keeps_runs(saved, after) }
-  claim if saved.with_moves(moves, day) returns after { keeps_runs(saved, after) }
-  claim if saved.with_plan(month, plan) returns after { keeps_runs(saved, after) }
-  claim if paste.apply(saved, rows, choices) returns after { keeps_runs(saved, after) }
-  claim if saved.without_entry(row) returns after { keeps_runs(saved, after) }
-  claim if saved.without_person(id) returns after { keeps_runs(saved, after) }
-  claim if saved.with_month_cleared(month) returns after { keeps_runs(saved, after) }
-  claim if closing.close(saved, month) returns after { keeps_runs(saved, after) }
+  claim if book.with_network(network) returns after { keeps_runs(book, after) }
+  claim if book.with_moves(moves, day) returns after { keeps_runs(book, after) }
+  claim if book.with_plan(month, plan) returns after { keeps_runs(book, after) }
+  claim if paste.apply(book, rows, choices) returns after { keeps_runs(book, after) }
+  claim if book.without_entry(row) returns after { keeps_runs(book, after) }
+  claim if book.without_person(id) returns after { keeps_runs(book, after) }
+  claim if book.with_month_cleared(month) returns after { keeps_runs(book, after) }
+  claim if closing.close(book, month) returns after { keeps_runs(book, after) }
 }
 
 pub proof fn clearing_takes_nothing_back(
-  saved: Book,
+  book: Book,
   month: YearMonth,
   other: YearMonth,
   payee: Id?,
 ) {
-  require saved.payroll.is_closed(month)
-  claim if saved.with_month_cleared(month) returns after {
-    after.settle(other).share_of(payee) == saved.settle(other).share_of(payee)
+  require book.payroll.is_closed(month)
+  claim if book.with_month_cleared(month) returns after {
+    after.settle(other).share_of(payee) == book.settle(other).share_of(payee)
   }
 
-  claim if saved.with_month_cleared(month) returns after {
-    fees_in(after, month) == fees_in(saved, month)
+  claim if book.with_month_cleared(month) returns after {
+    fees_in(after, month) == fees_in(book, month)
   }
 }
 
 // The list has each closed month once, and none of them has a total that passes 64 bits.
-spec fn are_all_closed(months: [YearMonth], saved: Book) -> Bool {
+spec fn are_all_closed(months: [YearMonth], book: Book) -> Bool {
   pay_run.are_distinct(months)
-    and (every month: YearMonth { months.has(month) == saved.payroll.is_closed(month) })
-    and every month in months { saved.settle(month) returns _ }
+    and (every month: YearMonth { months.has(month) == book.payroll.is_closed(month) })
+    and every month in months { book.settle(month) returns _ }
 }
 
 pub proof fn everyone_is_paid_up(
-  saved: Book,
+  book: Book,
   month: YearMonth,
   after: Book,
   closed: [YearMonth],
   id: Id,
 ) {
-  require closing.close(saved, month) returns made and identical(made, after)
+  require closing.close(book, month) returns made and identical(made, after)
   require are_all_closed(closed, after) and after.network.people.has(id)
   claim after.payroll.runs.sum(run => payment_to(run, id)) - owing_after(after.payroll.runs, id)
     == closed.sum(it => after.settle(it).share_of(id))
 
   debts_cancel(after.payroll.runs, id)
   runs_add_up(after, closed, id)
-  counts_all_that_is_earned(saved, month, after, closed, id)
+  counts_all_that_is_earned(book, month, after, closed, id)
 }
 
 pub proof fn pay_runs_add_up_to_the_fees(
-  saved: Book,
+  book: Book,
   month: YearMonth,
   after: Book,
   closed: [YearMonth],
 ) {
-  require closing.close(saved, month) returns made and identical(made, after)
+  require closing.close(book, month) returns made and identical(made, after)
   require are_all_closed(closed, after)
   claim after.network.people.keys().sum(id => all_credited(after, id)) + all_credited(after, none)
     == closed.sum(it => fees_in(after, it))
@@ -103,7 +103,7 @@ pub proof fn pay_runs_add_up_to_the_fees(
   prove every it in closed {
     people.sum(id => counted_in(runs, it, id)) == fees_in(after, it) - counted_in(runs, it, none)
   } by {
-    month_adds_up(saved, month, after, it)
+    month_adds_up(book, month, after, it)
   }
 
   sum_by_rows_or_columns(
@@ -116,6 +116,6 @@ pub proof fn pay_runs_add_up_to_the_fees(
 }
 
 // It's all of their earnings and corrections, in every pay run.
-spec fn all_credited(saved: Book, payee: Id?) -> Int {
-  saved.payroll.runs.sum(run => credited(run, payee))
+spec fn all_credited(book: Book, payee: Id?) -> Int {
+  book.payroll.runs.sum(run => credited(run, payee))
 }

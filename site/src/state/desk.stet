@@ -6,7 +6,7 @@ import time { Date, YearMonth }
 import extra/undo
 import widgets/dialog
 import widgets/toasts
-import ../rules/book { Book }
+import ../rules/book as books { Book, months_of }
 import ../rules/closing { NetGain }
 import ../rules/network { Network }
 import ../rules/person { Id }
@@ -15,17 +15,17 @@ import ../sample
 import ../text/words
 
 // A step keeps its date, so that Undo goes to the month where the change can be seen.
-data Step { kept: Book, day: Date }
+data Step { book: Book, day: Date }
 
 var history = undo.History<Step>.new(max_steps: 30)
 
 // Undo would erase another tab's work, so a change from there ends the history.
-live saved =
+live slot =
   storage.slot("book", sample.book(), shows_notice: false, on.outside_change: @history.clear())
 
-pub live ledger = @saved.value
-pub live is_unreadable = @saved.is_unreadable
-pub live has_failed = @saved.has_failed
+pub live book = @slot.value
+pub live is_unreadable = @slot.is_unreadable
+pub live has_failed = @slot.has_failed
 
 task keep_unstored_changes {
   run while @has_failed
@@ -33,16 +33,16 @@ task keep_unstored_changes {
   await router.ask_before_leaving("Your last changes aren’t stored. Leave anyway?")
 }
 
-pub var day = opening_day(@ledger)
+pub var day = opening_day(@book)
 pub live month = @day.year_month()
 
-pub live payout = @ledger.settle(@month)
-pub live is_closed = @ledger.payroll.is_closed(@month)
-pub live is_cleared = @ledger.cleared.has(@month)
+pub live payout = @book.settle(@month)
+pub live is_closed = @book.payroll.is_closed(@month)
+pub live is_cleared = @book.cleared.has(@month)
 
 var chosen: Id? = none
 
-pub live selected = if @chosen is some(id) and @ledger.network.people.has(id) {
+pub live selected = if @chosen is some(id) and @book.network.people.has(id) {
   some(id)
 } else {
   none
@@ -54,20 +54,20 @@ pub live selected = if @chosen is some(id) and @ledger.network.people.has(id) {
 // What was previewed or warned of is true only of the book on the screen. So if another tab has
 // just saved, the change is refused, and the screen catches up.
 pub fn change(revise: pure fn(Book) -> Book fails Refusal) -> Bool {
-  shown = copy @ledger
-  @saved.read_again()
-  if @ledger != shown { fail Refusal.book_changed }
+  shown = copy @book
+  @slot.read_again()
+  if @book != shown { fail Refusal.book_changed }
 
   revised = revise(shown)
   if not await allows_corrections(shown, revised) { return false }
 
-  @saved.read_again()
-  @saved.change(it => {
+  @slot.read_again()
+  @slot.change(it => {
     if it != shown { fail Refusal.book_changed }
     it = copy revised
   })
 
-  if shown != revised { @history.record(Step { kept: shown, day: @day }) }
+  if shown != revised { @history.record(Step { book: shown, day: @day }) }
   true
 }
 
@@ -109,22 +109,22 @@ fn allows_corrections(before: Book, after: Book) -> Bool {
 
 // A yes counts only for the book that was asked about.
 pub fn confirm(title: Str, detail: Str, accept: Str) -> Bool {
-  shown = copy @ledger
+  shown = copy @book
   @is_confirming = true
   on_exit(() => @is_confirming = false)
   if not await dialog.confirm(title, detail: detail, accept: accept) { return false }
 
-  if @ledger != shown { toasts.show(words.refusal(:book_changed), kind: :error) }
-  @ledger == shown
+  if @book != shown { toasts.show(words.refusal(:book_changed), kind: :error) }
+  @book == shown
 }
 
 // The slot's `set` would erase what another tab has saved since a save failed in this one.
-fn store(whole: Book) { @saved.change(it => it = copy whole) }
+fn store(whole: Book) { @slot.change(it => it = copy whole) }
 
 // Puts another book in this one's place, as a step that can be undone.
 pub fn open(fresh: Book) {
-  @saved.read_again()
-  @history.record(Step { kept: @ledger, day: @day })
+  @slot.read_again()
+  @history.record(Step { book: @book, day: @day })
   store(fresh)
   (@chosen, @day) = (none, opening_day(fresh))
 }
@@ -133,19 +133,19 @@ pub live can_undo = @history.can_undo()
 pub live can_redo = @history.can_redo()
 
 fn restore(step: Step) {
-  store(step.kept)
+  store(step.book)
   @day = step.day
 }
 
 pub fn step_back() {
-  @saved.read_again()
-  var step = Step { kept: @ledger, day: @day }
+  @slot.read_again()
+  var step = Step { book: @book, day: @day }
   if @history.undo(edit step) { restore(step) }
 }
 
 pub fn step_forward() {
-  @saved.read_again()
-  var step = Step { kept: @ledger, day: @day }
+  @slot.read_again()
+  var step = Step { book: @book, day: @day }
   if @history.redo(edit step) { restore(step) }
 }
 
@@ -162,7 +162,7 @@ pub fn middle_of(it: YearMonth) -> Date { it.first_day().with_day(15) }
 // The page opens in the middle of the latest month that has activity or was cleared of it, or else
 // today.
 fn opening_day(opened: Book) -> Date {
-  months = book.months_of(opened.entries) + opened.cleared.keys()
+  months = months_of(opened.entries) + opened.cleared.keys()
   if months.max() is some(latest) { return middle_of(latest) }
 
   locale.local_date(Clock.now()) else time.date(Clock.now())

@@ -19,21 +19,20 @@ type Outcome = allowed(Network) | refused(Refusal)
 
 var wanted = List<Move>()
 
-pub live moves = @wanted.filter(
-  move => desk.ledger.network.knows(move.person) and desk.ledger.network.knows(move.to)
-)
+pub live moves =
+  @wanted.filter(move => desk.book.network.knows(move.person) and desk.book.network.knows(move.to))
 
 pub live is_open = not @moves.is_empty()
 
-live outcome = if @is_open { some(try_moves(desk.ledger, @moves, desk.day)) } else { none }
+live outcome = if @is_open { some(try_moves(desk.book, @moves, desk.day)) } else { none }
 
 pub live refusal: Refusal? = if @outcome is some(:refused(reason)) { reason } else { none }
 
 // The views draw these two, which are the saved ones unless there's a preview.
-pub live network = if @outcome is some(:allowed(proposed)) { proposed } else { desk.ledger.network }
+pub live network = if @outcome is some(:allowed(proposed)) { proposed } else { desk.book.network }
 
 pub live payout = if @outcome is some(:allowed(proposed)) {
-  trial.of_network(desk.ledger, proposed, desk.month)
+  trial.of_network(desk.book, proposed, desk.month)
 } else {
   desk.payout
 }
@@ -42,21 +41,21 @@ pub live listed = listing.in_comparison(@network, desk.month, desk.payout, @payo
 
 // A draft follows the preview, but a recorded pay run doesn't. Later months have neither.
 pub live pay_run: PayRun? = if desk.is_closed {
-  desk.ledger.payroll.run_for(desk.month)
+  desk.book.payroll.run_for(desk.month)
 } else {
-  closing.draft(Book { ..desk.ledger, network: @network }, desk.month)
+  closing.draft(Book { ..desk.book, network: @network }, desk.month)
 }
 
 pub live is_draft = @pay_run is not none and not desk.is_closed
 
 // A preview that's refused or changes nothing is open, but shows the saved figures.
-pub live differs_from_saved = @network != desk.ledger.network
+pub live differs_from_saved = @network != desk.book.network
 
 // The file of a preview is named as one, so that it isn't paid out by mistake.
 pub live file_suffix = if @differs_from_saved { "-preview" } else { "" }
 
-fn try_moves(saved: Book, tried: [Move], from: Date) -> Outcome {
-  :allowed(trial.network_after(saved, tried, from) catch reason { return :refused(reason) })
+fn try_moves(book: Book, tried: [Move], from: Date) -> Outcome {
+  :allowed(trial.network_after(book, tried, from) catch reason { return :refused(reason) })
 }
 
 // Dragging someone back to where they were takes them out of the preview.
@@ -64,11 +63,11 @@ pub fn propose(move: Move) {
   was_moving = @moves.any(other => other.person == move.person)
   withdraw(move.person)
 
-  member = desk.ledger.network.person(move.person)
+  member = desk.book.network.person(move.person)
   if member.supervisor_on(desk.day) != move.to {
     @wanted.push(move)
   } else if not was_moving {
-    supervisor = words.supervisor(desk.ledger.network, move.to)
+    supervisor = words.supervisor(desk.book.network, move.to)
     toasts.show("{member.name} already reports to {supervisor} on {words.day(desk.day)}.")
   }
 }
@@ -96,5 +95,5 @@ pub fn redo() {
 pub fn confirm() {
   (agreed, from) = (copy @moves, desk.day)
   done = "Saved {agreed.size.with_noun("transfer", "transfers")} from {words.date(from)}."
-  if await desk.attempt(it => it.with_moves(agreed, from), done) { discard() }
+  if await desk.attempt(book => book.with_moves(agreed, from), done) { discard() }
 }

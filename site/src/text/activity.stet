@@ -121,18 +121,18 @@ spec fn all_succeeded(rows: [Row], count: Size) -> Bool {
   }
 }
 
-fn read_rows(rows: [Row], members: Network) -> Reading {
+fn read_rows(rows: [Row], network: Network) -> Reading {
   // Every row that isn't blank or a clear header gives either one entry or one problem.
   claim result.entries.size + result.problems.size == rows.count(is_counted)
   claim every problem in result.problems {
     any row in rows { is_counted(row) and row.line == problem.line }
   }
 
-  claim every entry in result.entries { members.people.has(entry.agent) }
+  claim every entry in result.entries { network.people.has(entry.agent) }
   claim every entry in result.entries { entry.fee <= entry.amount or entry.amount == 0 }
   claim if result.problems.is_empty() { all_succeeded(rows, rows.size) }
 
-  by_name = Directory(members.people)
+  by_name = Directory(network.people)
   var reading = Reading {}, columns = Columns {}
   for done, row in rows {
     invariant reading.entries.size + reading.problems.size == rows[..done].count(is_counted)
@@ -200,7 +200,7 @@ fn split_rows(text: Str) -> (List<Row>, Problem?) {
   }
 }
 
-pub fn read_pasted(text: Str, members: Network) -> Reading {
+pub fn read_pasted(text: Str, network: Network) -> Reading {
   // The page saves a paste only if it has no problems, and then no row has been left out.
   claim if split_rows(text) returns (rows, unreadable) {
     if unreadable is none {
@@ -219,7 +219,7 @@ pub fn read_pasted(text: Str, members: Network) -> Reading {
   claim every entry in result.entries { entry.fee <= entry.amount or entry.amount == 0 }
 
   (rows, unreadable) = split_rows(text)
-  var reading = read_rows(rows, members)
+  var reading = read_rows(rows, network)
   if unreadable is some(problem) { reading.problems.push(problem) }
   reading
 }

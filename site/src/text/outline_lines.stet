@@ -1,7 +1,7 @@
 // Reads each line of a pasted outline, such as "Ada Obi, Ikeja", as an indent, a name and a place.
 import unicode
 import ../rules/directory { Directory }
-import ../rules/network as networks { Network }
+import ../rules/network { Network }
 import ../rules/spelling
 
 pub data Line { number: Int, indent: Int, name: Text, place: Text, has_marker: Bool }

@@ -2,7 +2,7 @@
 import ../rules/company
 import ../rules/directory { Directory, Match }
 import ../rules/lines { People }
-import ../rules/network as networks { Network }
+import ../rules/network { Network }
 import ../rules/person { Id, Person, Role }
 import ../rules/spelling
 import ./cells { Problem }

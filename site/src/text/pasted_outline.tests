@@ -48,8 +48,8 @@ test "a name that's repeated or missing is a problem" {
 }
 
 test "a team isn't put under one of two people who share a name" {
-  members = json.decode<Network>(json.encode(small_network()).replace("Sani", "SADE"))
-  expect read_pasted("Sade\n  Obi", members).problems.map(it => "{it.line}: {it.message}")
+  network = json.decode<Network>(json.encode(small_network()).replace("Sani", "SADE"))
+  expect read_pasted("Sade\n  Obi", network).problems.map(it => "{it.line}: {it.message}")
     == ["1: Two people are called Sade. Rename one of them."]
 }
 
@@ -140,7 +140,7 @@ fn tangled_network() -> Network {
     people[at + 1] = Person { name, role: :supervisor, place }
   }
 
-  json.decode<Network>(json.encode(networks.empty.with_people(people)).replace("Twin", "SADE, Jos"))
+  json.decode<Network>(json.encode(network.empty.with_people(people)).replace("Twin", "SADE, Jos"))
 }
 
 type Meaning = newcomer(name: Text, place: Text) | head(Id?) | mistake
@@ -195,14 +195,14 @@ fn is_sound(drawn: [Drawn], at: Int) -> Bool {
 
 // Reads the outline, and returns the lines that aren't problems.
 fn check_reading(drawn: [Drawn]) -> List<Drawn> {
-  members = tangled_network()
+  network = tangled_network()
   var text = "", sound = List<Drawn>(), bad_lines = List<Int>()
   for at, line in drawn {
     text.add("{" ".repeat(line.indent)}{numbered(line.text, at)}\n\n")
     if is_sound(drawn, at) { sound.push(line) } else { bad_lines.push(2 * at + 1) }
   }
 
-  reading = read_pasted(text, members)
+  reading = read_pasted(text, network)
   expect reading.problems.map(it => it.line) == bad_lines
   if not bad_lines.is_empty() { return sound }
 
@@ -210,7 +210,7 @@ fn check_reading(drawn: [Drawn]) -> List<Drawn> {
   for at, line in drawn {
     match line.meaning {
       :newcomer(name, place) => {
-        id = members.people.size + added.size + 1
+        id = network.people.size + added.size + 1
         supervisor = if drawn_above(drawn, at) is some(above) { ids[above] } else { none }
         added.push((id, numbered(name, at), place, supervisor))
         ids.push(id)

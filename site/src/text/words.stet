@@ -6,7 +6,7 @@ import ../rules/lines
 import ../rules/money { kobo_per_naira }
 import ../rules/network { Network }
 import ../rules/person { Id, Person }
-import ../rules/refusal as refusals { Refusal }
+import ../rules/refusal { Refusal }
 
 pub fn naira(kobo: Int) -> Text {
   sign = if kobo < 0 { "−" } else { "" }

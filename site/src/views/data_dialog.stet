@@ -19,7 +19,7 @@ action start_over(fresh: Book) {
   skip if running
 
   @is_open = false
-  if desk.ledger != book.empty and desk.ledger != sample.book() {
+  if desk.book != book.empty and desk.book != sample.book() {
     detail = "Its network, activity, rates and pay runs will all go. Undo can bring them back until you leave the page."
     if not await dialog.confirm(
       "Replace what’s here?",
@@ -49,7 +49,7 @@ action restore(file: File) {
 }
 
 fn download_backup() {
-  Files.download(File([json.encode(desk.ledger)], "up-the-line.json"))
+  Files.download(File([json.encode(desk.book)], "up-the-line.json"))
 }
 
 pub view DataDialog() {

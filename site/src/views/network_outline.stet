@@ -54,7 +54,7 @@ pub view NetworkOutline() {
       }
     </movable.Movable>
     if preview.listed.is_empty() {
-      <p class="empty">{words.nobody_listed(desk.ledger.network)}</p>
+      <p class="empty">{words.nobody_listed(desk.book.network)}</p>
     }
   </section>
 }

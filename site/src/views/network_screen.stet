@@ -21,7 +21,7 @@ pub view NetworkScreen() {
 
   <div class="screen">
     <div class="card">
-      if desk.ledger.network.people.is_empty() {
+      if desk.book.network.people.is_empty() {
         <FirstStep/>
       } else {
         <Timeline/>
@@ -41,7 +41,7 @@ pub view NetworkScreen() {
 }
 
 view Tools() {
-  live everyone = picker.candidates(desk.ledger.network, desk.ledger.network.people.keys())
+  live everyone = picker.candidates(desk.book.network, desk.book.network.people.keys())
 
   <div class="tools">
     <Picker

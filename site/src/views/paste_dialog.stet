@@ -4,7 +4,7 @@ import time { YearMonth }
 import uploads
 import widgets/dialog
 import widgets/toasts
-import ../rules/book
+import ../rules/book { months_of }
 import ../rules/paste { Choice, Choices }
 import ../rules/payout { Entry }
 import ../state/desk
@@ -45,10 +45,10 @@ pub view PasteDialog() {
 }
 
 view PasteForm() {
-  live reading = activity.read_pasted(@pasted, desk.ledger.network)
-  live months = book.months_of(@reading.entries)
+  live reading = activity.read_pasted(@pasted, desk.book.network)
+  live months = months_of(@reading.entries)
   live is_read = @reading.problems.is_empty() and not @reading.entries.is_empty()
-  live undecided = @months.filter(month => paste.choice_for(desk.ledger, month, @choices) is none)
+  live undecided = @months.filter(month => paste.choice_for(desk.book, month, @choices) is none)
   live is_ready = @is_read and @undecided.is_empty()
 
   <form class="panel" on.submit={if @is_ready { await save(@reading.entries) }}>
@@ -75,7 +75,7 @@ view PasteForm() {
       <ul class="months bare">
         for month in @months key month { <MonthRead month={month} entries={@reading.entries}/> }
       </ul>
-      if @undecided.any(month => paste.state_of(desk.ledger, month) == :has_rows) {
+      if @undecided.any(month => paste.state_of(desk.book, month) == :has_rows) {
         <p class="warning">{words.refusal(:no_choice)}</p>
       }
     }
@@ -100,7 +100,7 @@ view MonthRead(month: YearMonth, entries: List<Entry>) {
   rows = entries.filter(entry => entry.date.year_month() == month)
   dates = rows.map(entry => entry.date)
   days = words.days(dates.min() else return, dates.max() else return)
-  state = paste.state_of(desk.ledger, month)
+  state = paste.state_of(desk.book, month)
 
   <li>
     <p>
@@ -110,7 +110,7 @@ view MonthRead(month: YearMonth, entries: List<Entry>) {
     match state {
       :empty => {}
       :has_rows => {
-        had = desk.ledger.entries_in(month)
+        had = desk.book.entries_in(month)
         <p>
           "It already has {had.size.with_noun("saved row", "saved rows")}, with {fees_of(had)} in fees."
         </p>
@@ -148,11 +148,11 @@ table label_for(choice: Choice) -> Str {
 
 fn save(entries: List<Entry>) {
   chosen = copy @choices
-  saving = paste.rows_to_save(desk.ledger, entries, chosen)
+  saving = paste.rows_to_save(desk.book, entries, chosen)
   done = "Saved {saving.size.with_noun("row", "rows")} of activity."
-  if not await desk.attempt(it => paste.apply(it, entries, chosen), done) { return }
+  if not await desk.attempt(book => paste.apply(book, entries, chosen), done) { return }
 
-  months = book.months_of(saving)
+  months = months_of(saving)
   if not months.has(desk.month) and months.last() is some(latest) {
     desk.go_to(desk.middle_of(latest))
   }

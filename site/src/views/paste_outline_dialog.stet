@@ -33,7 +33,7 @@ pub view PasteOutlineDialog() {
 }
 
 view OutlineForm() {
-  live reading = pasted_outline.read_pasted(@pasted, desk.ledger.network)
+  live reading = pasted_outline.read_pasted(@pasted, desk.book.network)
   live is_ready = @reading.problems.is_empty() and not @reading.people.is_empty()
 
   <form class="panel" on.submit={if @is_ready { await save(@reading.people) }}>

@@ -24,7 +24,7 @@ pub view PayRunCard() {
           if preview.pay_run is some(run) {
             "{who_is_paid(run)} {what_the_company_gets(run)}"
           } else {
-            "{words.not_next(closing.next_month(desk.ledger))}"
+            "{words.not_next(closing.next_month(desk.book))}"
           }
         </p>
       </hgroup>
@@ -54,12 +54,12 @@ view Buttons() {
 pub fn download_payments() {
   run = preview.pay_run else return
   suffix = if preview.is_draft { "-draft{preview.file_suffix}" } else { "" }
-  text = downloads.payments(desk.ledger.network, run)
+  text = downloads.payments(desk.book.network, run)
   Files.download(File([text], "pay-run-{run.month}{suffix}.csv"))
 }
 
 fn who_is_paid(run: PayRun) -> Text {
-  payments = run.payments(desk.ledger.network.people.keys())
+  payments = run.payments(desk.book.network.people.keys())
   if payments.is_empty() { return "It pays nobody." }
 
   "It pays {payments.size.with_noun("person", "people")} a total of {words.naira(payments.sum())}."
@@ -101,9 +101,9 @@ data Row {
 Row is fields.Fields
 
 view Payments(run: PayRun) {
-  live rows = listing.in_pay_run(desk.ledger.network, run).map(id => Row {
+  live rows = listing.in_pay_run(desk.book.network, run).map(id => Row {
     id,
-    name: desk.ledger.network.person(id).name,
+    name: desk.book.network.person(id).name,
     earned: run.earned(id),
     corrections: run.corrected(id),
     brought: run.brought(id),
@@ -126,7 +126,7 @@ view Payments(run: PayRun) {
     table={@table}
     label="Payments"
     class="payments"
-    empty={words.nobody_listed(desk.ledger.network)}
+    empty={words.nobody_listed(desk.book.network)}
   >
     view cell(row, field) {
       match field {

@@ -15,7 +15,7 @@ pub view Payslip(payee: Id?) {
       <Figures run={run} payee={payee}/>
       <Difference recorded={run.earned(payee)} now={preview.payout.share_of(payee)}/>
     } else {
-      <p class="muted">{words.not_next(closing.next_month(desk.ledger))}</p>
+      <p class="muted">{words.not_next(closing.next_month(desk.book))}</p>
     }
   </section>
 }

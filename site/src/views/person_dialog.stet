@@ -23,14 +23,14 @@ pub fn open_new() {
 
 fn selected_leader() -> Id? {
   id = try desk.selected
-  saved = desk.ledger.network
-  line = saved.line(id, desk.day)
-  heads = if saved.person(id).role == :agent { line[1..] } else { line[..] }
-  heads.first_where(head => not saved.has_left_before(head, desk.month))
+  saved_network = desk.book.network
+  line = saved_network.line(id, desk.day)
+  heads = if saved_network.person(id).role == :agent { line[1..] } else { line[..] }
+  heads.first_where(head => not saved_network.has_left_before(head, desk.month))
 }
 
 pub fn open(id: Id) {
-  @subject = Subject { id, member: desk.ledger.network.person(id) }
+  @subject = Subject { id, member: desk.book.network.person(id) }
 }
 
 pub view PersonDialog() {
@@ -49,17 +49,22 @@ view PersonForm(id: Id?, member: Person) {
   var last_month = member.last_month
   var problem: Text? = none
 
-  live saved = desk.ledger.network
+  live saved_network = desk.book.network
 
   // A correction reaches past months, so it may name someone who has left since.
-  live candidates = if id is none { @saved.working(desk.month) } else { @saved.people.keys() }
+  live candidates = if id is none {
+    @saved_network.working(desk.month)
+  } else {
+    @saved_network.people.keys()
+  }
+
   live supervisors = @candidates.filter(
-    it => it != id and (@saved.person(it).role != :agent or it == member.first_supervisor)
+    it => it != id and (@saved_network.person(it).role != :agent or it == member.first_supervisor)
   )
 
   // The fields keep what they opened with, so they'd write over what another tab has done since.
   live is_stale = id is some(known)
-    and @saved.people.get(known) is some(now)
+    and @saved_network.people.get(known) is some(now)
     and Person { ..now, transfers: [] } != Person { ..member, transfers: [] }
 
   fn save() {
@@ -83,7 +88,7 @@ view PersonForm(id: Id?, member: Person) {
 
     if not is_saved { return }
 
-    found = Directory(desk.ledger.network.people).find(details.name)
+    found = Directory(desk.book.network.people).find(details.name)
     desk.select(if found is :one(owner) { some(owner) } else { none })
     @subject = none
   }
@@ -123,7 +128,7 @@ view PersonForm(id: Id?, member: Person) {
       <select aria-label="First supervisor" value={edit @supervisor}>
         <option value="">{company.name}</option>
         for choice in @supervisors key choice {
-          <option value="{choice}">{@saved.person(choice).name}</option>
+          <option value="{choice}">{@saved_network.person(choice).name}</option>
         }
       </select>
       if id is not none {

@@ -98,8 +98,8 @@ fn new_supervisors(network: Network, id: Id, day: Date) -> List<Candidate> {
 
 // This lists what's saved, since a transfer in the preview has its own place.
 view Supervisors(id: Id) {
-  saved = desk.ledger.network
-  member = saved.people.get(id) else return
+  saved_network = desk.book.network
+  member = saved_network.people.get(id) else return
 
   <section>
     <h3>"Reports to"</h3>
@@ -108,12 +108,12 @@ view Supervisors(id: Id) {
         <span>
           if member.transfers.is_empty() { "On every date" } else { "At first" }
         </span>
-        <strong>{words.supervisor(saved, member.first_supervisor)}</strong>
+        <strong>{words.supervisor(saved_network, member.first_supervisor)}</strong>
       </li>
       for transfer in member.transfers key transfer.from {
         <li>
           <span>"From {words.date(transfer.from)}"</span>
-          <strong>{words.supervisor(saved, transfer.to)}</strong>
+          <strong>{words.supervisor(saved_network, transfer.to)}</strong>
           <button
             class="link"
             aria-label="Cancel the transfer on {words.date(transfer.from)}"

@@ -1,7 +1,7 @@
 // The transfers that are being tried out, what they'd do, and the buttons that settle it.
 import icons { Icon }
 import locale
-import ../rules/book
+import ../rules/book { months_of }
 import ../rules/network { Move }
 import ../state/desk
 import ../state/preview
@@ -10,7 +10,7 @@ import ../text/words
 import ./effects { Effects }
 
 pub view PreviewPanel() {
-  live later_months = book.months_of(desk.ledger.entries).filter(month => month > desk.month)
+  live later_months = months_of(desk.book.entries).filter(month => month > desk.month)
 
   <div class="panel preview">
     <div>
@@ -79,18 +79,18 @@ pub view PreviewBanner() {
 }
 
 view ProposedMove(move: Move) {
-  saved = desk.ledger.network
-  member = saved.people.get(move.person) else return
+  saved_network = desk.book.network
+  member = saved_network.people.get(move.person) else return
   current = member.supervisor_on(desk.day)
 
   <li>
     <p>
       <strong>{member.name}</strong>
       if current == move.to {
-        " already reports to {words.supervisor(saved, current)} on this date."
+        " already reports to {words.supervisor(saved_network, current)} on this date."
       } else {
-        " leaves {words.supervisor(saved, current)} for "
-        <strong>{words.supervisor(saved, move.to)}</strong>
+        " leaves {words.supervisor(saved_network, current)} for "
+        <strong>{words.supervisor(saved_network, move.to)}</strong>
         if member.transfers.first_where(it => it.from > desk.day) is some(next) {
           ", until the transfer on {words.date(next.from)}"
         }

@@ -15,7 +15,7 @@ import ./parts { Face }
 var draft: List<Typed>? = none
 
 // A cleared month keeps the tiers that it had, but these still hold for the months after it.
-live in_force = desk.ledger.plan_for(desk.month)
+live in_force = desk.book.plan_for(desk.month)
 
 live rows = @draft else tiers.as_typed(@in_force)
 live reading = tiers.read_typed(@rows)
@@ -39,7 +39,7 @@ fn save() {
 
 pub view RatesScreen() {
   live tried: Payout? = if @reading is :valid(typed) and typed != @in_force {
-    trial.of_plan(desk.ledger, preview.network, desk.month, typed)
+    trial.of_plan(desk.book, preview.network, desk.month, typed)
   } else {
     none
   }
@@ -70,7 +70,7 @@ view TierForm(is_changed: Bool) {
   <form class="tiers" on.submit={if is_changed { await save() }}>
     <h2>"Rates"</h2>
     <p class="muted">
-      "{reach(desk.ledger.next_plan_after(desk.month))} A rate is a share of the fee, and applies to the whole month."
+      "{reach(desk.book.next_plan_after(desk.month))} A rate is a share of the fee, and applies to the whole month."
       if desk.is_cleared {
         " This month was cleared, so its own figures stay as they are."
       }

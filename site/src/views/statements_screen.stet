@@ -76,7 +76,7 @@ pub view StatementsScreen() {
       table={@table}
       label="Statements"
       class="payees"
-      empty={words.nobody_listed(desk.ledger.network)}
+      empty={words.nobody_listed(desk.book.network)}
     >
       view cell(row, field) { <Cell row={row} field={field}/> }
       view buttons() {

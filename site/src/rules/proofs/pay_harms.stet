@@ -25,76 +25,76 @@ proof fn run_adds_up(run: PayRun, months: [YearMonth], payee: Id?) {
 }
 
 proof fn counts_what_is_earned(
-  saved: Book,
+  book: Book,
   month: YearMonth,
   after: Book,
   other: YearMonth,
   payee: Id?,
 ) {
-  require closing.close(saved, month) returns made and identical(made, after)
+  require closing.close(book, month) returns made and identical(made, after)
   require after.payroll.is_closed(other) and after.network.knows(payee)
   require after.settle(other) returns _
   claim counted_in(after.payroll.runs, other, payee) == after.settle(other).share_of(payee)
 
-  run = closing.draft(saved, month) else return
-  so_far = counted_in(saved.payroll.runs, other, payee)
+  run = closing.draft(book, month) else return
+  so_far = counted_in(book.payroll.runs, other, payee)
 
-  if not saved.payroll.is_closed(other) {
-    pay_run.counts_only_closed_months(saved.payroll)
-    prove every it in saved.payroll.runs { counted_by(it, other, payee) == 0 }
+  if not book.payroll.is_closed(other) {
+    pay_run.counts_only_closed_months(book.payroll)
+    prove every it in book.payroll.runs { counted_by(it, other, payee) == 0 }
     prove so_far == 0
 
     // It's before the first month to close, which is the earliest with rows.
     if other != month {
-      prove saved.payroll.runs.is_empty() and other < month
-      closing.earns_nothing(saved, other, payee)
+      prove book.payroll.runs.is_empty() and other < month
+      closing.earns_nothing(book, other, payee)
     }
   }
 
-  prove closing.earns(saved, other, payee, so_far + counted_by(run, other, payee))
+  prove closing.earns(book, other, payee, so_far + counted_by(run, other, payee))
 }
 
 proof fn counts_all_that_is_earned(
-  saved: Book,
+  book: Book,
   month: YearMonth,
   after: Book,
   months: [YearMonth],
   id: Id,
 ) {
-  require closing.close(saved, month) returns made and identical(made, after)
+  require closing.close(book, month) returns made and identical(made, after)
   require after.network.people.has(id)
   require every it in months { after.payroll.is_closed(it) and after.settle(it) returns _ }
   claim months.sum(it => counted_in(after.payroll.runs, it, id))
     == months.sum(it => after.settle(it).share_of(id))
 
   last = months.last() else return
-  counts_all_that_is_earned(saved, month, after, months[..months.size - 1], id)
-  counts_what_is_earned(saved, month, after, last, id)
+  counts_all_that_is_earned(book, month, after, months[..months.size - 1], id)
+  counts_what_is_earned(book, month, after, last, id)
 }
 
-proof fn month_adds_up(saved: Book, month: YearMonth, after: Book, other: YearMonth) {
-  require closing.close(saved, month) returns made and identical(made, after)
+proof fn month_adds_up(book: Book, month: YearMonth, after: Book, other: YearMonth) {
+  require closing.close(book, month) returns made and identical(made, after)
   require after.payroll.is_closed(other) and after.settle(other) returns _
   claim after.network.people.keys().sum(id => counted_in(after.payroll.runs, other, id))
     == fees_in(after, other) - counted_in(after.payroll.runs, other, none)
 
   now = after.settle(other)
   harms.nothing_goes_astray(after, other)
-  counts_what_is_earned(saved, month, after, other, none)
+  counts_what_is_earned(book, month, after, other, none)
   prove every id in after.network.people.keys() {
     counted_in(after.payroll.runs, other, id) == now.earned(id)
   } by {
-    counts_what_is_earned(saved, month, after, other, id)
+    counts_what_is_earned(book, month, after, other, id)
   }
 }
 
 // Adding up by pay run gives the same as adding up by the month that was paid for.
-proof fn runs_add_up(saved: Book, closed: [YearMonth], payee: Id?) {
-  require are_all_closed(closed, saved)
-  claim all_credited(saved, payee) == closed.sum(it => counted_in(saved.payroll.runs, it, payee))
+proof fn runs_add_up(book: Book, closed: [YearMonth], payee: Id?) {
+  require are_all_closed(closed, book)
+  claim all_credited(book, payee) == closed.sum(it => counted_in(book.payroll.runs, it, payee))
 
-  runs = saved.payroll.runs
-  pay_run.counts_only_closed_months(saved.payroll)
+  runs = book.payroll.runs
+  pay_run.counts_only_closed_months(book.payroll)
   prove every run in runs {
     credited(run, payee) == closed.sum(it => counted_by(run, it, payee))
   } by {
