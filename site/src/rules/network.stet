@@ -65,10 +65,43 @@ pub fn Network.next_id(self) -> Id {
   (@people.keys().max() else 0) + 1
 }
 
-// Older data may have someone with the company's name. Keeping it isn't taking it, so their
-// transfers can still be canceled.
-fn Network.takes_company_name(self, id: Id, person: Person) -> Bool {
-  company.is_called(person.name) and @people.get(id)?.name != person.name
+// `people` is everyone, once the change is made.
+fn Network.check_names(self, changed: People, people: People) {
+  proved require every id, member in changed { people.get(id) == member }
+  claim if succeeds {
+    every id, member in changed { not has_namesake(people, id, member) }
+  }
+
+  claim if succeeds {
+    every id, member in changed {
+      if company.is_called(member.name) { @people.get(id) is some(was) and was.name == member.name }
+    }
+  }
+
+  by_name = Directory(people)
+  for id, person in changed {
+    invariant every done, member in changed {
+      _rest.has(done) or not has_namesake(people, done, member)
+    }
+
+    invariant every done, member in changed {
+      _rest.has(done)
+        or not company.is_called(member.name)
+        or @people.get(done)?.name == member.name
+    }
+
+    if by_name.find(person.name) == :several { fail Refusal.name_taken(person.name) }
+
+    prove people.get(id) is some(member)
+      and member.name == person.name
+      and not has_namesake(people, id, member)
+    prove not has_namesake(people, id, person)
+
+    // Someone in older data may keep the company's name, so their transfers can still be canceled.
+    if company.is_called(person.name) and @people.get(id)?.name != person.name {
+      fail Refusal.company_name
+    }
+  }
 }
 
 // Adds these people, or replaces those who have the same ids. The form, a pasted outline and a
@@ -106,17 +139,8 @@ pub fn Network.with_people(self, changed: People) -> Network {
     people[id] = person
   }
 
-  by_name = Directory(people)
-  for id, person in changed {
-    if by_name.find(person.name) == :several { fail Refusal.name_taken(person.name) }
-    if @takes_company_name(id, person) { fail Refusal.company_name }
-  }
-
   prove every id, member in changed { people.get(id) == member }
-  prove every id, member in changed { not has_namesake(people, id, member) }
-  prove every id, member in changed {
-    if company.is_called(member.name) { @people.get(id) is some(was) and was.name == member.name }
-  }
+  @check_names(changed, people)
 
   prove every id, member in people {
     if changed.has(id) { changed.get(id) == member } else { @people.get(id) == member }

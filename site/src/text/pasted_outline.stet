@@ -169,6 +169,7 @@ fn nest(outline: [Line], network: Network) -> Reading {
       newcomers.people.size == outline[..at].count(it => is_new(it, network))
     }
 
+    spec before = newcomers.people
     position = position_of(above, at)
     supervisor = if above[at] is some(head) { line_ids[head] } else { none }
     id = {
@@ -179,6 +180,10 @@ fn nest(outline: [Line], network: Network) -> Reading {
     } catch bad {
       problems.push(Problem { line: line.number, message: bad.message })
       none
+    }
+
+    proof if problems.is_empty() {
+      nests_next_line(outline, above, line_ids, id, network, before, newcomers.people)
     }
 
     line_ids.push(id)

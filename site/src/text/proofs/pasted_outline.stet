@@ -28,3 +28,25 @@ spec fn is_nested(
       }
     }
 }
+
+proof fn nests_next_line(
+  outline: [Line],
+  above: [Size?],
+  line_ids: [Id?],
+  id: Id?,
+  network: Network,
+  before: People,
+  after: People,
+) {
+  at = line_ids.size
+
+  require is_nested(outline, above, line_ids, network, before) and at < outline.size
+  require every other, member in before { after.get(other) == member }
+  require if is_new(outline[at], network) {
+    is_added(outline, at, above[at], id, network, after)
+  } else {
+    heads_a_team(above, at) and has_name_of(outline[at], id, network.people)
+  }
+
+  claim is_nested(outline, above, line_ids + [id], network, after)
+}
