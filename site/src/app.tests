@@ -1,12 +1,13 @@
 import json
 import test_tabs { css, open_tab, role, wait }
-import ./helpers {
-  book_with_transfer, chidis_book, close_month, download_pay_run, paste_rows, ikeja, renamed,
-  open_with, outline, row_of, set_last_month, small_book, transfer,
-}
 import ./rules/book { Book }
 import ./rules/closing
-import ./rules/helpers as people { march }
+import ./testing/builders { march, renamed }
+import ./testing/chidis_cast { chidis_book, ikeja }
+import ./testing/page {
+  close_month, download_pay_run, open_with, outline, paste_rows, row_of, set_last_month, transfer,
+}
+import ./testing/pats_cast { book_with_transfer, small_book }
 
 with test_tabs
 

@@ -1,9 +1,10 @@
 // Reads every list off the page once someone has left. Chidi is over Bayo and Dayo, Ada is under
 // Bayo, and Emeka is under Dayo.
 import test_tabs { BrowserTab, css, open_tab, role }
-import ./helpers {
-  asked, close_month, download_lines, download_pay_run, earnings, find, open_at_april, open_backup,
-  outline, paste_rows, payments, set_last_month, transfer,
+import ./testing/chidis_cast { open_at_april }
+import ./testing/page {
+  asked, close_month, download_lines, download_pay_run, earnings, find, open_backup, outline,
+  paste_rows, payments, set_last_month, transfer,
 }
 
 with test_tabs

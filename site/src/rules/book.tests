@@ -1,6 +1,6 @@
 import json
 import time { Date }
-import ./helpers { ada, bayo, small_month, small_network, small_plan }
+import ../testing/pats_cast { ada, bayo, small_month, small_network, small_plan }
 import ./paste { Choice, Choices }
 
 const february = YearMonth { year: 2027, month: 2 }

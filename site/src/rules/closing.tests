@@ -1,7 +1,8 @@
 import json
-import ../helpers { chidis_book, march_and_april }
+import ../testing/builders { march }
+import ../testing/chidis_cast { chidis_book, march_and_april }
+import ../testing/pats_cast { small_plan }
 import ./comparison
-import ./helpers as people { march }
 import ./network { Move }
 import ./paste { Choice }
 import ./payout
@@ -67,8 +68,8 @@ test "someone who has been paid can't be removed, even with no rows left" {
 
 test "clearing a closed month keeps its figures through later transfers and rates" {
   kept = march_closed().with_month_cleared(in_march)
-  later = kept.with_moves([Move { person: ada, to: dayo }], march(1))
-    .with_plan(february, people.small_plan)
+  later =
+    kept.with_moves([Move { person: ada, to: dayo }], march(1)).with_plan(february, small_plan)
   expect later.entries_in(in_march).is_empty()
   expect (later.settle(in_march).fees(), later.settle(in_march).company) == (2_200_000, 1_100_000)
   expect comparison.standing(later.settle(in_march), chidi)

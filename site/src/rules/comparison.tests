@@ -1,4 +1,5 @@
-import ./helpers { ada, bayo, moved, pat, sade, sani, small_month, small_network, small_plan }
+import ../testing/builders { moved }
+import ../testing/pats_cast { ada, bayo, pat, sade, sani, small_month, small_network, small_plan }
 
 fn after_moving(person: Id, to: Id?, day: Int) -> (List<Change>, Int) {
   before = payout.settle(small_network(), small_plan, small_month)

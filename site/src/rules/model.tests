@@ -3,11 +3,11 @@
 // pay runs as a running total of what each month has been paid for.
 import json
 import time { Date, YearMonth }
+import ../testing/pats_cast { small_network }
 import ./book { Book }
 import ./closing
 import ./comparison
 import ./figures
-import ./helpers { small_network }
 import ./listing
 import ./network { Move }
 import ./paste { Choice, Choices }

@@ -1,5 +1,6 @@
 import json
-import ./helpers { ada, bayo, march, moved, pat, sade, sani, small_network }
+import ../testing/builders { march, moved }
+import ../testing/pats_cast { ada, bayo, pat, sade, sani, small_network }
 
 test "a line follows each supervisor on that day" {
   after = moved(moved(small_network(), ada, sani, 10), sani, none, 20)

@@ -1,6 +1,5 @@
-import ./helpers {
-  ada, bayo, march, moved, pat, sade, sani, small_month, small_network, small_plan,
-}
+import ../testing/builders { march, moved }
+import ../testing/pats_cast { ada, bayo, pat, sade, sani, small_month, small_network, small_plan }
 
 const everyone = [pat, sade, sani, ada, bayo]
 

@@ -1,4 +1,4 @@
-import ./helpers { march }
+import ../testing/builders { march }
 
 const ada = Person { name: "Ada", role: :agent, first_supervisor: 1 }
 

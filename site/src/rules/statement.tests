@@ -1,6 +1,5 @@
-import ./helpers {
-  ada, bayo, march, moved, pat, sade, sani, small_month, small_network, small_plan,
-}
+import ../testing/builders { march, moved }
+import ../testing/pats_cast { ada, bayo, pat, sade, sani, small_month, small_network, small_plan }
 
 fn brief(items: [Item]) -> List<(Id, Int, Int, Int)> {
   items.map(item => (item.agent, Int(item.paid_below), item.fees, item.earned))

@@ -1,4 +1,5 @@
-import ./helpers { ada, march, pat, sani, small_month, small_network, small_plan }
+import ../testing/builders { march }
+import ../testing/pats_cast { ada, pat, sani, small_month, small_network, small_plan }
 import ./payout { Entry }
 
 // April has a row of its own, and still has the standard rates.

@@ -1,10 +1,10 @@
 import json
 import test_tabs { BrowserTab, css }
-import ../helpers {
-  book_with_transfer, earnings, open_at_april, open_with, outline, row_of, small_book, transfer,
-}
-import ../rules/helpers as people { ada, march }
 import ../rules/payout { Entry }
+import ../testing/builders { march }
+import ../testing/chidis_cast { open_at_april }
+import ../testing/page { earnings, open_with, outline, row_of, transfer }
+import ../testing/pats_cast { ada, book_with_transfer, small_book }
 
 with test_tabs
 

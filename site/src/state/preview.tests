@@ -1,11 +1,12 @@
 // slow/plant_saved_figures.py checks that these tests notice any view that draws the wrong figures.
 import test_tabs { BrowserTab, css, role }
 import time { Date }
-import ../helpers { open_with, row_of, rows, small_book, styles, transfer }
 import ../rules/closing
-import ../rules/helpers as people { ada, march }
 import ../rules/payout { Entry }
 import ../rules/plan
+import ../testing/builders { march }
+import ../testing/page { open_with, row_of, rows, styles, transfer }
+import ../testing/pats_cast { ada, small_book }
 
 with test_tabs
 

@@ -1,6 +1,7 @@
 import time { Date }
-import ../rules/helpers { ada, bayo, march, small_network }
 import ../rules/money { Kobo }
+import ../testing/builders { march }
+import ../testing/pats_cast { ada, bayo, small_network }
 
 const two_rows: List<Entry> = [
   Entry { date: march(9), agent: ada, amount: 125_000, fee: 1_250 },

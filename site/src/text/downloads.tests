@@ -1,7 +1,8 @@
 import ../rules/cleared
-import ../rules/helpers { ada, march, moved, sani, small_month, small_network, small_plan }
 import ../rules/payout
 import ../rules/person { Person }
+import ../testing/builders { march, moved }
+import ../testing/pats_cast { ada, sani, small_month, small_network, small_plan }
 
 // Ada joins Sani on the 10th, and outranks him. So he has an item that earns nothing.
 test "the statements have every item of every payee" {

@@ -1,5 +1,5 @@
 import json
-import ../rules/helpers { small_network }
+import ../testing/pats_cast { small_network }
 import ./words
 
 fn described(text: Str) -> List<Text> {

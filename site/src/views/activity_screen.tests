@@ -1,10 +1,14 @@
 import test_tabs { BrowserTab, css, open_tab, role, wait }
-import ../helpers {
-  asked, chidis_book, close_month, download_pay_run, earnings, move_ada_to_dayo, open_at_april,
-  open_at_march, open_backup, open_with, paste_rows, row_of, rows, run_after_adas_move, small_book,
-  transfer, with_march_closed,
+import ../testing/builders { moved }
+import ../testing/chidis_cast {
+  chidis_book, move_ada_to_dayo, open_at_april, open_at_march, run_after_adas_move,
+  with_march_closed,
 }
-import ../rules/helpers as people { ada, moved, small_network }
+import ../testing/page {
+  asked, close_month, download_pay_run, earnings, open_backup, open_with, paste_rows, row_of, rows,
+  transfer,
+}
+import ../testing/pats_cast { ada, small_book, small_network }
 
 with test_tabs
 

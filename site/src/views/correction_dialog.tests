@@ -1,9 +1,11 @@
 import json
 import test_tabs { BrowserTab, css, role }
-import ../helpers {
-  asked, chidis_book, close_month, download_pay_run, march_and_april, move_ada_to_dayo,
-  open_at_march, paste_rows, pay_run_summary, payments, row_of, run_after_adas_move,
+import ../testing/chidis_cast {
+  chidis_book, march_and_april, move_ada_to_dayo, open_at_march, run_after_adas_move,
   with_march_closed,
+}
+import ../testing/page {
+  asked, close_month, download_pay_run, paste_rows, pay_run_summary, payments, row_of,
 }
 
 with test_tabs

@@ -1,8 +1,7 @@
 import json
 import test_tabs { css, open_blank_tab, open_tab }
-import ../helpers {
-  book_with_transfer, earnings, open_backup, open_with, outline, small_book, transfer,
-}
+import ../testing/page { earnings, open_backup, open_with, outline, transfer }
+import ../testing/pats_cast { book_with_transfer, small_book }
 
 with test_tabs
 

@@ -1,11 +1,12 @@
 import json
 import test_tabs { BrowserTab, css }
-import ../helpers {
-  add_rows, chidis_book, download_pay_run, earnings, open_at_april, open_with, paste_rows, problems,
-  small_book, transfer,
-}
 import ../rules/book { Book }
 import ../rules/paste { Choice }
+import ../testing/chidis_cast { chidis_book, open_at_april }
+import ../testing/page {
+  add_rows, download_pay_run, earnings, open_with, paste_rows, problems, transfer,
+}
+import ../testing/pats_cast { small_book }
 
 with test_tabs
 

@@ -1,9 +1,12 @@
 import test_tabs { css, open_tab }
-import ../helpers {
-  add_rows, close_month, download_pay_run, earnings, find, older_backup, open_at_april, open_backup,
-  pay_run_summary, open_with, outline, paste_outline, problems, set_last_month, small_book,
-}
 import ../rules/book
+import ../testing/backups { older_backup }
+import ../testing/chidis_cast { open_at_april }
+import ../testing/page {
+  add_rows, close_month, download_pay_run, earnings, find, open_backup, open_with, outline,
+  paste_outline, pay_run_summary, problems, set_last_month,
+}
+import ../testing/pats_cast { small_book }
 
 with test_tabs
 

@@ -1,9 +1,7 @@
 import json
 import test_tabs { css, open_tab, role }
-import ../helpers {
-  chidis_book, close_month, download_pay_run, march_and_april, open_at_march, payments,
-  pay_run_summary, transfer, with_march_closed,
-}
+import ../testing/chidis_cast { chidis_book, march_and_april, open_at_march, with_march_closed }
+import ../testing/page { close_month, download_pay_run, pay_run_summary, payments, transfer }
 
 with test_tabs
 

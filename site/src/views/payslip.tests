@@ -1,5 +1,6 @@
 import test_tabs { BrowserTab, css }
-import ../helpers { move_ada_to_dayo, paste_rows, with_march_closed }
+import ../testing/chidis_cast { move_ada_to_dayo, with_march_closed }
+import ../testing/page { paste_rows }
 
 with test_tabs
 

@@ -1,13 +1,15 @@
 import json
 import test_tabs { BrowserTab, css, open_tab }
-import ../helpers {
-  book_with_transfer, earnings, find, older_backup, open_at_april, open_backup, open_with, outline,
-  row_of, set_last_month, small_book, transfer,
-}
 import ../rules/book { Book }
-import ../rules/helpers as people { march, moved, sade, sani, small_network }
 import ../rules/network { Network }
 import ../rules/person { Person }
+import ../testing/backups { older_backup }
+import ../testing/builders { march, moved }
+import ../testing/chidis_cast { open_at_april }
+import ../testing/page {
+  earnings, find, open_backup, open_with, outline, row_of, set_last_month, transfer,
+}
+import ../testing/pats_cast { book_with_transfer, sade, sani, small_book, small_network }
 
 with test_tabs
 

@@ -1,9 +1,9 @@
 import test_tabs { css, open_tab }
-import ../helpers {
-  book_with_transfer, download_lines, open_at_april, open_with, outline, row_of, small_book, styles,
-}
 import ../rules/book { Book }
-import ../rules/helpers as people { ada, moved, sani, small_network }
+import ../testing/builders { moved }
+import ../testing/chidis_cast { open_at_april }
+import ../testing/page { download_lines, open_with, outline, row_of, styles }
+import ../testing/pats_cast { ada, book_with_transfer, sani, small_book, small_network }
 
 with test_tabs
 

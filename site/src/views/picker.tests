@@ -1,8 +1,7 @@
 import test_tabs { BrowserTab, css, wait }
-import ../helpers {
-  chidis_book, find, march_and_april, open_at_april, open_with, paste_outline, renamed,
-  set_last_month,
-}
+import ../testing/builders { renamed }
+import ../testing/chidis_cast { chidis_book, march_and_april, open_at_april }
+import ../testing/page { find, open_with, paste_outline, set_last_month }
 
 with test_tabs
 

@@ -1,12 +1,11 @@
 import json
 import test_tabs { css, role }
 import time { Date }
-import ../helpers {
-  book_with_transfer, earnings, open_with, outline, row_of, rows, small_book, styles, transfer,
-}
 import ../rules/book { Book }
-import ../rules/helpers as people { moved, sade, sani, small_network }
 import ../rules/payout { Entry }
+import ../testing/builders { moved }
+import ../testing/page { earnings, open_with, outline, row_of, rows, styles, transfer }
+import ../testing/pats_cast { ada, book_with_transfer, sade, sani, small_book, small_network }
 
 with test_tabs
 
@@ -123,7 +122,7 @@ test "the preview says when a transfer ends, and when it does nothing" {
 }
 
 test "a backdated transfer warns of the later months that it reaches" {
-  sale = Entry { date: Date { year: 2027, month: 4, day: 2 }, agent: people.ada, amount: 5, fee: 1 }
+  sale = Entry { date: Date { year: 2027, month: 4, day: 2 }, agent: ada, amount: 5, fee: 1 }
   tab = open_with(small_book().with_entries([sale]))
   tab.click("Previous month")
   transfer(tab, "Ada", "Sani", 9)

@@ -1,5 +1,7 @@
 import test_tabs { css }
-import ../helpers { open_at_april, open_with, paste_outline, small_book }
+import ../testing/chidis_cast { open_at_april }
+import ../testing/page { open_with, paste_outline }
+import ../testing/pats_cast { small_book }
 
 with test_tabs
 

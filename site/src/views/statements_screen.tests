@@ -1,8 +1,7 @@
 import test_tabs { css }
-import ../helpers {
-  book_with_long_names, book_with_transfer, download_lines, download_pay_run, find, ikeja,
-  open_at_april, open_with, row_of, rows, small_book, transfer, yaba,
-}
+import ../testing/chidis_cast { book_with_long_names, ikeja, open_at_april, yaba }
+import ../testing/page { download_lines, download_pay_run, find, open_with, row_of, rows, transfer }
+import ../testing/pats_cast { book_with_transfer, small_book }
 import ../text/cells
 
 with test_tabs

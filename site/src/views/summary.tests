@@ -1,5 +1,6 @@
 import test_tabs { css }
-import ../helpers { open_with, small_book, styles }
+import ../testing/page { open_with, styles }
+import ../testing/pats_cast { small_book }
 
 with test_tabs
 

@@ -1,5 +1,6 @@
 import test_tabs { css }
-import ../helpers { book_with_transfer, open_with, outline, small_book, styles }
+import ../testing/page { open_with, outline, styles }
+import ../testing/pats_cast { book_with_transfer, small_book }
 
 with test_tabs
 
