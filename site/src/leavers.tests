@@ -1,10 +1,10 @@
 // Reads every list off the page once someone has left. Chidi is over Bayo and Dayo, Ada is under
 // Bayo, and Emeka is under Dayo.
 import test_tabs { BrowserTab, css, open_tab, role }
-import ./testing/chidis_cast { open_at_april }
+import ./testing/chidis_cast { four_sales, march_closed }
 import ./testing/page {
-  asked, close_month, download_lines, download_pay_run, earnings, find, open_backup, outline,
-  paste_rows, payments, set_last_month, transfer,
+  asked, close_month, download_lines, download_pay_run, earnings, find, go_to, open_backup,
+  open_with, outline, paste_rows, payments, set_last_month, transfer,
 }
 
 with test_tabs
@@ -14,15 +14,9 @@ const everyone: List<Text> = ["Chidi", "Bayo", "Ada", "Dayo", "Emeka"]
 const all_but_emeka: List<Text> = ["Chidi", "Bayo", "Ada", "Dayo"]
 
 fn after_emeka_left() -> BrowserTab {
-  tab = open_at_april()
+  tab = open_with(march_closed(four_sales))
   set_last_month(tab, "Emeka", "2027-03")
   tab
-}
-
-fn go_to(tab: BrowserTab, date: Str) {
-  tab.click(role(:tab, "Network"))
-  tab.type("Transfers start on", date)
-  tab.press("enter")
 }
 
 // Returns the names between the header and the company's row.
@@ -56,7 +50,7 @@ fn three_downloads(tab: BrowserTab) -> List<List<Text>> {
 // Dayo has no figures of his own in the pay run, and is listed all the same.
 test "a last month asks nothing, and leaves that month as it was" {
   set_time_limit(2m)
-  tab = open_at_april()
+  tab = open_with(march_closed(four_sales))
   go_to(tab, "2027-03-31")
   before = three_downloads(tab)
   for name in ["Dayo", "Emeka"] {
@@ -73,7 +67,7 @@ test "a last month asks nothing, and leaves that month as it was" {
 
 test "the next month's lists leave a leaver out" {
   set_time_limit(2m)
-  tab = open_at_april()
+  tab = open_with(march_closed(four_sales))
   expect first_tier(tab) == ("5 people", 5)
   set_last_month(tab, "Emeka", "2027-03")
   expect outline(tab) == ["Chidi", "-Bayo", "--Ada", "-Dayo"]
@@ -137,7 +131,7 @@ test "a leaver can be found, keeps their name, and can be brought back" {
 
 test "someone who is added as a leaver is listed only up to their last month" {
   set_time_limit(2m)
-  tab = open_at_april()
+  tab = open_with(march_closed(four_sales))
   tab.click("Add a person")
   tab.type("Name", "Femi")
   tab.type("Last month", "2027-03")
@@ -152,7 +146,7 @@ test "someone who is added as a leaver is listed only up to their last month" {
 }
 
 test "a last month of December ends with the year" {
-  tab = open_at_april()
+  tab = open_with(march_closed(four_sales))
   set_last_month(tab, "Emeka", "2027-12")
   go_to(tab, "2027-12-31")
   expect outline(tab) == whole_outline
@@ -216,7 +210,7 @@ test "a leaver's debt stays in every pay run" {
 
 test "the outline keeps a leaver on the days when someone in it is under them" {
   set_time_limit(2m)
-  tab = open_at_april()
+  tab = open_with(march_closed(four_sales))
   transfer(tab, "Emeka", "Bayo", 10)
   tab.click("Confirm transfer")
   set_last_month(tab, "Dayo", "2027-03")
@@ -232,7 +226,7 @@ test "the outline keeps a leaver on the days when someone in it is under them" {
 // Ada's April row gives Bayo volume, but no earnings.
 test "a leaver with branch volume is listed until a transfer that takes it away is confirmed" {
   set_time_limit(2m)
-  tab = open_at_april()
+  tab = open_with(march_closed(four_sales))
   set_last_month(tab, "Bayo", "2027-03")
   expect totals_names(tab) == everyone and pay_run_names(tab) == ["Chidi", "Ada", "Dayo", "Emeka"]
 
@@ -252,7 +246,7 @@ test "a leaver with branch volume is listed until a transfer that takes it away 
 
 test "a month that everyone has left says so, and they can still be found" {
   set_time_limit(2m)
-  tab = open_at_april()
+  tab = open_with(march_closed(four_sales))
   for name in everyone { set_last_month(tab, name, "2027-04") }
   close_month(tab)
   tab.click("Next month")
@@ -276,7 +270,7 @@ fn new_supervisors(tab: BrowserTab, name: Str) -> List<Text> {
 
 test "a leaver is offered as a new supervisor until the end of their last month" {
   set_time_limit(2m)
-  tab = open_at_april()
+  tab = open_with(march_closed(four_sales))
   transfer(tab, "Emeka", "Bayo", 1)
   tab.click("Confirm transfer")
   set_last_month(tab, "Dayo", "2027-03")
@@ -288,7 +282,7 @@ test "a leaver is offered as a new supervisor until the end of their last month"
 
 test "a leaver who still has a team is offered for a correction, but for nobody new" {
   set_time_limit(2m)
-  tab = open_at_april()
+  tab = open_with(march_closed(four_sales))
   set_last_month(tab, "Bayo", "2027-03")
   expect new_supervisors(tab, "Emeka") == ["Chidi", "The company"]
   tab.click("Edit")
@@ -306,7 +300,7 @@ test "a leaver who still has a team is offered for a correction, but for nobody 
 }
 
 test "editing someone keeps a first supervisor who has left" {
-  tab = open_at_april()
+  tab = open_with(march_closed(four_sales))
   set_last_month(tab, "Dayo", "2027-03")
   set_last_month(tab, "Emeka", "2027-12")
   expect asked(tab).is_empty() and tab.texts(css(".history strong")) == ["Dayo"]
@@ -314,7 +308,7 @@ test "editing someone keeps a first supervisor who has left" {
 
 test "the welcome neither takes a leaver as its example nor suggests a transfer with one" {
   set_time_limit(2m)
-  tab = open_at_april()
+  tab = open_with(march_closed(four_sales))
   set_last_month(tab, "Ada", "2027-03")
   tab.click("Close Ada")
   expect tab.has_text(css(".welcome"), "If Emeka takes")

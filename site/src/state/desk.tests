@@ -2,7 +2,7 @@ import json
 import test_tabs { BrowserTab, css }
 import ../rules/payout { Entry }
 import ../testing/builders { march }
-import ../testing/chidis_cast { open_at_april }
+import ../testing/chidis_cast { four_sales, march_closed }
 import ../testing/page { earnings, open_with, outline, row_of, transfer }
 import ../testing/pats_cast { ada, book_with_transfer, small_book }
 
@@ -127,7 +127,7 @@ test "after a failed save, no other button erases that work either, and the page
 
 test "Undo goes back 30 changes, and no further" {
   set_time_limit(3m)
-  tab = open_at_april()
+  tab = open_with(march_closed(four_sales))
   tab.reload()
   for number in 1..=31 {
     tab.click("Add a person")

@@ -12,7 +12,7 @@ import ../rules/closing
 import ../text/activity
 import ../text/pasted_outline
 import ./builders { march, renamed }
-import ./page { open_with, transfer }
+import ./page { transfer }
 
 pub fn chidis_book(sales: Str) -> Book {
   nobody = book.empty.network
@@ -21,15 +21,18 @@ pub fn chidis_book(sales: Str) -> Book {
   Book { network }.with_entries(activity.read_pasted(sales, network).entries)
 }
 
-// In March these pay Ada ₦5,600, Emeka ₦3,200 and Chidi ₦2,200. In April they pay Ada ₦800 and
-// Emeka ₦400.
-pub const march_and_april = """
+// In March these pay Ada ₦5,600, Emeka ₦3,200 and Chidi ₦2,200. In April they pay Ada ₦800.
+pub const four_sales = """
   5/3/2027,Ada,3000000,10000
   10/3/2027,Emeka,4000000,8000
   20/3/2027,Ada,1000000,4000
   6/4/2027,Ada,1000000,2000
-  7/4/2027,Emeka,500000,1000
   """
+
+// The fifth pays Emeka ₦400 in April.
+pub const five_sales = "{four_sales}\n7/4/2027,Emeka,500000,1000"
+
+pub fn march_closed(sales: Str) -> Book { closing.close(chidis_book(sales), march(1).year_month()) }
 
 pub const ikeja = "Chukwuemeka Nwachukwu Global Enterprises Ikeja"
 pub const yaba = "Chukwuemeka Nwachukwu Global Enterprises Yaba"
@@ -39,40 +42,13 @@ pub fn book_with_long_names() -> Book {
   renamed(renamed(chidis_book(sales), "Ada", ikeja), "Emeka", yaba)
 }
 
-// Opens Chidi's book at the statements for March 2027.
-pub fn open_at_march(sales: Str) -> BrowserTab {
-  tab = open_with(chidis_book(sales))
-  tab.type("Transfers start on", "2027-03-15")
-  tab.press("enter")
-  tab.click("Statements")
-  tab
-}
-
-// March is closed, and paid Ada ₦5,600, Emeka ₦3,200 and Chidi ₦2,200. April pays Ada ₦800.
-pub fn open_at_april() -> BrowserTab {
-  sales = """
-    5/3/2027,Ada,3000000,10000
-    10/3/2027,Emeka,4000000,8000
-    20/3/2027,Ada,1000000,4000
-    6/4/2027,Ada,1000000,2000
-    """
-
-  open_with(closing.close(chidis_book(sales), march(1).year_month()))
-}
-
-pub fn with_march_closed() -> BrowserTab {
-  tab = open_with(closing.close(chidis_book(march_and_april), march(1).year_month()))
-  tab.click("Previous month")
-  tab
-}
-
 pub fn move_ada_to_dayo(tab: BrowserTab) {
   tab.click("Network")
   transfer(tab, "Ada", "Dayo", 16)
   tab.click("Confirm transfer")
 }
 
-// It's April's, if that move was made once March had closed.
+// It's April's for the five sales, if that move was made once March had closed.
 pub const run_after_adas_move: List<Text> = [
   "Name,Earned,Corrections,Debt brought forward,Payment,Debt carried forward",
   "Chidi,0.00,-1200.00,0.00,0.00,1200.00",

@@ -1,9 +1,9 @@
-// Steps that a user takes on the page, and ways to read it back. None depends on who is in the
-// book.
+// Steps that a user takes on the page, and ways to read it back, whoever is in the book.
 import json
 import test_tabs { BrowserTab, css, open_blank_tab, role }
 import ../rules/book { Book }
 
+// The page opens on Network, on the 15th of the latest month that has rows.
 pub fn open_with(book: Book) -> BrowserTab {
   tab = open_blank_tab()
   tab.store(:local, "book", json.encode(book))
@@ -11,10 +11,22 @@ pub fn open_with(book: Book) -> BrowserTab {
   tab
 }
 
+pub fn open_on_march(book: Book) -> BrowserTab {
+  tab = open_with(book)
+  go_to(tab, "2027-03-15")
+  tab
+}
+
 pub fn open_backup(tab: BrowserTab, contents: [u8]) {
   tab.add_file("backup.json", "application/json", contents)
   tab.click("Your data")
   tab.type(css("dialog input[type=file]"), "backup.json")
+}
+
+pub fn go_to(tab: BrowserTab, date: Str) {
+  tab.click(role(:tab, "Network"))
+  tab.type("Transfers start on", date)
+  tab.press("enter")
 }
 
 pub fn row_of(name: Str) -> Text { css(".outline .name", text: name) }

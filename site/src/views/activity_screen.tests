@@ -1,12 +1,11 @@
 import test_tabs { BrowserTab, css, open_tab, role, wait }
 import ../testing/builders { moved }
 import ../testing/chidis_cast {
-  chidis_book, move_ada_to_dayo, open_at_april, open_at_march, run_after_adas_move,
-  with_march_closed,
+  chidis_book, five_sales, four_sales, march_closed, move_ada_to_dayo, run_after_adas_move,
 }
 import ../testing/page {
-  asked, close_month, download_pay_run, earnings, open_backup, open_with, paste_rows, row_of, rows,
-  transfer,
+  asked, close_month, download_pay_run, earnings, open_backup, open_on_march, open_with, paste_rows,
+  row_of, rows, transfer,
 }
 import ../testing/pats_cast { ada, small_book, small_network }
 
@@ -47,7 +46,7 @@ fn clear_closed_month(tab: BrowserTab) {
 }
 
 test "a closed month is cleared only after a yes, and Undo brings its rows back" {
-  tab = with_march_closed()
+  tab = open_on_march(march_closed(five_sales))
   before = tab.stored(:local, "book")
   tab.click("Activity")
   tab.click("Clear the month")
@@ -63,7 +62,7 @@ test "a closed month is cleared only after a yes, and Undo brings its rows back"
 
 test "clearing takes no money back, and a correction that's due still comes" {
   set_time_limit(2m)
-  tab = with_march_closed()
+  tab = open_on_march(march_closed(five_sales))
   march = download_pay_run(tab)
   move_ada_to_dayo(tab)
   tab.click("Save the change")
@@ -96,8 +95,7 @@ test "clearing takes no money back, and a correction that's due still comes" {
 }
 
 test "the company's statement for a cleared month keeps its figures" {
-  tab = open_at_april()
-  tab.click("Previous month")
+  tab = open_on_march(march_closed(four_sales))
   clear_closed_month(tab)
   tab.click("Statements")
   tab.click("The company’s statement")
@@ -107,7 +105,7 @@ test "the company's statement for a cleared month keeps its figures" {
 }
 
 test "rows that are pasted for a cleared month can only be dropped" {
-  tab = with_march_closed()
+  tab = open_on_march(march_closed(five_sales))
   clear_closed_month(tab)
   paste_rows(tab, "9/3/2027,Ada,1000,10\n9/5/2027,Ada,1000,10")
   expect tab.texts(css(".months label")) == ["Leave it alone, and drop its pasted rows"]
@@ -121,7 +119,7 @@ test "rows that are pasted for a cleared month can only be dropped" {
 
 test "no preview or change of rates alters a cleared month, though new rates reach later ones" {
   set_time_limit(2m)
-  tab = with_march_closed()
+  tab = open_on_march(march_closed(five_sales))
   tab.click("Network")
   transfer(tab, "Ada", "Dayo", 16)
   tab.click("Activity")
@@ -144,7 +142,7 @@ test "no preview or change of rates alters a cleared month, though new rates rea
 }
 
 test "a cleared month's downloads keep its earnings, and the page still opens on it" {
-  tab = open_at_march("5/3/2027,Ada,100000,1000")
+  tab = open_on_march(chidis_book("5/3/2027,Ada,100000,1000"))
   close_month(tab)
   clear_closed_month(tab)
   wait(24h * 90)

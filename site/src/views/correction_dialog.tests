@@ -1,18 +1,18 @@
 import json
 import test_tabs { BrowserTab, css, role }
 import ../testing/chidis_cast {
-  chidis_book, march_and_april, move_ada_to_dayo, open_at_march, run_after_adas_move,
-  with_march_closed,
+  chidis_book, five_sales, march_closed, move_ada_to_dayo, run_after_adas_move,
 }
 import ../testing/page {
-  asked, close_month, download_pay_run, paste_rows, pay_run_summary, payments, row_of,
+  asked, close_month, download_pay_run, open_on_march, paste_rows, pay_run_summary, payments,
+  row_of,
 }
 
 with test_tabs
 
 test "a backdated transfer asks, leaves March's pay run alone, and goes through April's" {
   set_time_limit(2m)
-  tab = with_march_closed()
+  tab = open_on_march(march_closed(five_sales))
   march = download_pay_run(tab)
   move_ada_to_dayo(tab)
   expect asked(tab)
@@ -28,7 +28,7 @@ test "a backdated transfer asks, leaves March's pay run alone, and goes through 
 
 test "a debt is worked off, and a canceled transfer is corrected back" {
   set_time_limit(2m)
-  tab = with_march_closed()
+  tab = open_on_march(march_closed(five_sales))
   move_ada_to_dayo(tab)
   tab.click("Save the change")
   tab.click("Next month")
@@ -59,7 +59,7 @@ test "a debt is worked off, and a canceled transfer is corrected back" {
 }
 
 test "a reversed row leaves debts, which reduce nobody else's payment" {
-  tab = with_march_closed()
+  tab = open_on_march(march_closed(five_sales))
   tab.click("Activity")
   tab.click("Fee of Ada on 20 Mar")
   tab.click("Remove this row")
@@ -76,7 +76,7 @@ test "a reversed row leaves debts, which reduce nobody else's payment" {
 }
 
 test "late rows are asked about together, even for a month before the first" {
-  tab = with_march_closed()
+  tab = open_on_march(march_closed(five_sales))
   paste_rows(tab, "28/2/2027,Ada,100000,500\n31/3/2027,Emeka,1000000,0.03")
   tab.click("Add to its saved rows")
   tab.click("Save activity")
@@ -103,7 +103,7 @@ fn raise_first_rate(tab: BrowserTab) {
 }
 
 test "new rates from a closed month ask" {
-  tab = with_march_closed()
+  tab = open_on_march(march_closed(five_sales))
   raise_first_rate(tab)
   expect asked(tab)[1..] == ["Ada +₦700.00", "Emeka +₦400.00", "Chidi −₦1,100.00"]
   tab.click("Save the change")
@@ -116,7 +116,7 @@ test "new rates from a closed month ask" {
 }
 
 test "new rates from an open month don't" {
-  tab = with_march_closed()
+  tab = open_on_march(march_closed(five_sales))
   tab.click("Next month")
   raise_first_rate(tab)
   expect asked(tab).is_empty()
@@ -127,7 +127,7 @@ test "new rates from an open month don't" {
 }
 
 test "a change asks even if its months cancel out" {
-  tab = open_at_march("5/3/2027,Ada,100000,1000")
+  tab = open_on_march(chidis_book("5/3/2027,Ada,100000,1000"))
   close_month(tab)
   paste_rows(tab, "5/2/2027,Ada,100000,1000\n5/3/2027,Ada,100000,0")
   tab.click("Replace its saved rows")
@@ -174,7 +174,7 @@ fn try_to_save(tab: BrowserTab, kind: Edit) {
 test "declining saves nothing and loses nothing that was typed, and Undo and Redo don't ask" {
   set_time_limit(3m)
   kind = each(Edit.all)
-  tab = with_march_closed()
+  tab = open_on_march(march_closed(five_sales))
   try_to_save(tab, kind)
   before = tab.stored(:local, "book")
   tab.click("Don’t save")
@@ -194,9 +194,9 @@ test "declining saves nothing and loses nothing that was typed, and Undo and Red
 }
 
 test "a yes saves nothing if another tab has changed the book since the question" {
-  tab = with_march_closed()
+  tab = open_on_march(march_closed(five_sales))
   raise_first_rate(tab)
-  theirs = json.encode(chidis_book(march_and_april))
+  theirs = json.encode(chidis_book(five_sales))
   tab.store(:local, "book", theirs, is_heard: each(true, false))
   tab.click("Save the change")
   expect tab.stored(:local, "book") == theirs
@@ -205,7 +205,7 @@ test "a yes saves nothing if another tab has changed the book since the question
 
 test "someone who has been paid can be renamed but not removed, and empty months carry their debt" {
   set_time_limit(2m)
-  tab = open_at_march("5/3/2027,Ada,100000,1000")
+  tab = open_on_march(chidis_book("5/3/2027,Ada,100000,1000"))
   close_month(tab)
   tab.click("Activity")
   tab.click("Fee of Ada on 5 Mar")

@@ -2,7 +2,7 @@ import json
 import test_tabs { BrowserTab, css }
 import ../rules/book { Book }
 import ../rules/paste { Choice }
-import ../testing/chidis_cast { chidis_book, open_at_april }
+import ../testing/chidis_cast { chidis_book, four_sales, march_closed }
 import ../testing/page {
   add_rows, download_pay_run, earnings, open_with, paste_rows, problems, transfer,
 }
@@ -74,7 +74,7 @@ test "one bad row holds up the paste, and the text is still there after Cancel" 
 test "a paste counts all of its problems, and lists the first six" {
   (count, heading, listed) =
     each((8, "8 lines need", 6), (6, "6 lines need", 6), (1, "1 line needs", 1))
-  tab = open_at_april()
+  tab = open_with(march_closed(four_sales))
   paste_rows(tab, "8/4/2027,Zed,1000,10\n".repeat(count))
   expect tab.texts(css(".problems strong")) == ["{heading} mending first."]
 
@@ -275,7 +275,7 @@ test "a row is credited along the line of its Lagos day" {
 
 test "a row that didn't succeed is a problem, and the rest save once it's taken out" {
   set_time_limit(2m)
-  tab = open_at_april()
+  tab = open_with(march_closed(four_sales))
   sound = "Date,Agent,Amount,Fee,{each("Status", "TRANSACTION STATUS")}\n8/4/2027,Emeka,100000,1000,SUCCESSFUL"
   others = """
     8/4/2027,Emeka,5000000,10000,FAILED

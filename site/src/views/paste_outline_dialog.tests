@@ -1,7 +1,7 @@
 import test_tabs { css, open_tab }
 import ../rules/book
 import ../testing/backups { older_backup }
-import ../testing/chidis_cast { open_at_april }
+import ../testing/chidis_cast { four_sales, march_closed }
 import ../testing/page {
   add_rows, close_month, download_pay_run, earnings, find, open_backup, open_with, outline,
   paste_outline, pay_run_summary, problems, set_last_month,
@@ -54,7 +54,7 @@ test "a bullet can still be followed by a space, and a name by a tab" {
 
 test "a newcomer with a name that's taken is a problem, and isn't dropped" {
   set_time_limit(2m)
-  tab = open_at_april()
+  tab = open_with(march_closed(four_sales))
   set_last_month(tab, "Emeka", "2027-03")
   (line, name) = each(("Emeka, Kaduna", "Emeka"), ("Emeka", "Emeka"), ("Ada", "Ada"))
   paste_outline(tab, "Femi, Kano\n{line}\nGozie, Jos")
@@ -63,7 +63,7 @@ test "a newcomer with a name that's taken is a problem, and isn't dropped" {
 }
 
 test "a newcomer can't be named twice, though someone in the network can head two lists" {
-  tab = open_at_april()
+  tab = open_with(march_closed(four_sales))
   paste_outline(tab, "Femi\n  Gozie\nFEMI\n  Hauwa")
   expect problems(tab) == ["Line 3: There’s already someone called FEMI."]
 
@@ -75,7 +75,7 @@ test "a newcomer can't be named twice, though someone in the network can head tw
 
 test "a team doesn't join someone whose place is another" {
   set_time_limit(2m)
-  tab = open_at_april()
+  tab = open_with(march_closed(four_sales))
   paste_outline(tab, "Ada, Kaduna\n  Hauwa, Zaria")
   expect problems(tab)
     == ["Line 1: There’s already someone called Ada, and their place isn’t Kaduna."]
@@ -93,7 +93,7 @@ test "a team doesn't join someone whose place is another" {
 
 test "a team joins the supervisor whose name has a comma, and not his namesake" {
   set_time_limit(2m)
-  tab = open_at_april()
+  tab = open_with(march_closed(four_sales))
   tab.click("Add a person")
   tab.type("Name", "Bayo, Kano")
   tab.type("Role", "Supervisor")
@@ -119,7 +119,7 @@ test "a team joins the supervisor whose name has a comma, and not his namesake" 
 
 test "a team under the company reports to the company, which stays one row of the pay run" {
   set_time_limit(2m)
-  tab = open_at_april()
+  tab = open_with(march_closed(four_sales))
   paste_outline(tab, "The company\n  Femi\n  Gozie")
   expect tab.texts(css(".adds")) == ["This adds 2 kiosk agents."]
   tab.click("Add them")
@@ -132,7 +132,7 @@ test "a team under the company reports to the company, which stays one row of th
 }
 
 test "the company isn't put under anyone" {
-  tab = open_at_april()
+  tab = open_with(march_closed(four_sales))
   paste_outline(tab, "Chidi\n  the  COMPANY")
   expect problems(tab) == ["Line 2: The company can’t be under anyone."]
   expect tab.is_disabled("Add them")

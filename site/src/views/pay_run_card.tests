@@ -1,13 +1,16 @@
 import json
 import test_tabs { css, open_tab, role }
-import ../testing/chidis_cast { chidis_book, march_and_april, open_at_march, with_march_closed }
-import ../testing/page { close_month, download_pay_run, pay_run_summary, payments, transfer }
+import ../testing/chidis_cast { chidis_book, five_sales, march_closed }
+import ../testing/page {
+  close_month, download_pay_run, open_on_march, pay_run_summary, payments, transfer,
+}
 
 with test_tabs
 
 test "March closes before April, and Undo opens it again" {
   set_time_limit(2m)
-  tab = open_at_march(march_and_april)
+  tab = open_on_march(chidis_book(five_sales))
+  tab.click("Statements")
   tab.click("Next month")
   expect pay_run_summary(tab) == "March 2027 has to close first."
   expect tab.count(css(".pay-run :is(button, table)")) == 0
@@ -41,15 +44,16 @@ test "March closes before April, and Undo opens it again" {
 }
 
 test "declining leaves the month open" {
-  tab = open_at_march(march_and_april)
+  tab = open_on_march(chidis_book(five_sales))
+  tab.click("Statements")
   tab.click("Close March 2027")
   tab.click("Cancel")
-  expect tab.stored(:local, "book") == json.encode(chidis_book(march_and_april))
+  expect tab.stored(:local, "book") == json.encode(chidis_book(five_sales))
 }
 
 test "every screen marks a closed month, and one before it, but not an open one" {
   set_time_limit(2m)
-  tab = open_at_march(march_and_april)
+  tab = open_on_march(chidis_book(five_sales))
   close_month(tab)
   tab.click("Previous month")
   expect pay_run_summary(tab) == "It pays nobody. The company earns ₦0.00, with no corrections."
@@ -73,7 +77,7 @@ test "the sample has nothing closed, and a book with no rows has nothing to clos
 }
 
 test "a draft follows a preview, and nothing closes until that's over" {
-  tab = open_at_march(march_and_april)
+  tab = open_on_march(chidis_book(five_sales))
   tab.click("Network")
   transfer(tab, "Ada", "Dayo", 16)
   tab.click("Statements")
@@ -84,7 +88,7 @@ test "a draft follows a preview, and nothing closes until that's over" {
 }
 
 test "a preview in a closed month leaves its pay run as it was" {
-  tab = with_march_closed()
+  tab = open_on_march(march_closed(five_sales))
   recorded = payments(tab)
   tab.click("Network")
   transfer(tab, "Ada", "Dayo", 16)
@@ -93,7 +97,7 @@ test "a preview in a closed month leaves its pay run as it was" {
 
 test "a draft's download is named as one, and so is a preview's" {
   set_time_limit(2m)
-  tab = open_at_march(march_and_april)
+  tab = open_on_march(chidis_book(five_sales))
   draft = download_pay_run(tab)
   for is_closing in [true, false] {
     tab.click("Network")
@@ -110,7 +114,7 @@ test "a draft's download is named as one, and so is a preview's" {
 
 test "a pay run's own button gives the menu's file, for a draft and in a preview too" {
   set_time_limit(2m)
-  tab = open_at_march(march_and_april)
+  tab = open_on_march(chidis_book(five_sales))
   if each(false, true) { close_month(tab) }
   if each(false, true) {
     tab.click("Network")
@@ -124,7 +128,8 @@ test "a pay run's own button gives the menu's file, for a draft and in a preview
 }
 
 test "a month isn't closed on figures that another tab has changed since the question" {
-  tab = open_at_march(march_and_april)
+  tab = open_on_march(chidis_book(five_sales))
+  tab.click("Statements")
   tab.click("Close March 2027")
   theirs = json.encode(chidis_book("5/3/2027,Ada,100000,1000"))
   tab.store(:local, "book", theirs, is_heard: each(true, false))
@@ -135,7 +140,7 @@ test "a month isn't closed on figures that another tab has changed since the que
 }
 
 test "the keys for Undo do nothing behind a question" {
-  tab = open_at_march(march_and_april)
+  tab = open_on_march(chidis_book(five_sales))
   close_month(tab)
   tab.click("Next month")
   tab.click("Close April 2027")

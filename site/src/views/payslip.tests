@@ -1,6 +1,6 @@
 import test_tabs { BrowserTab, css }
-import ../testing/chidis_cast { move_ada_to_dayo, with_march_closed }
-import ../testing/page { paste_rows }
+import ../testing/chidis_cast { five_sales, march_closed, move_ada_to_dayo }
+import ../testing/page { open_on_march, paste_rows }
 
 with test_tabs
 
@@ -13,7 +13,7 @@ fn open_statement(tab: BrowserTab, button: Str) {
 fn payslip(tab: BrowserTab) -> List<Text> { tab.texts(css(".payslip :is(h3, li, p)")) }
 
 test "a closed month's statement gives what was paid and what's now earned" {
-  tab = with_march_closed()
+  tab = open_on_march(march_closed(five_sales))
   move_ada_to_dayo(tab)
   tab.click("Save the change")
   open_statement(tab, "Statement for Chidi")
@@ -32,7 +32,7 @@ test "a closed month's statement gives what was paid and what's now earned" {
 }
 
 test "it says nothing of a difference to someone who has none" {
-  tab = with_march_closed()
+  tab = open_on_march(march_closed(five_sales))
   move_ada_to_dayo(tab)
   tab.click("Save the change")
   open_statement(tab, "Pay of Ada")
@@ -41,7 +41,7 @@ test "it says nothing of a difference to someone who has none" {
 
 // February gets a row that pays Ada, and March one that lifts Emeka and Dayo to 50%.
 fn with_late_rows() -> BrowserTab {
-  tab = with_march_closed()
+  tab = open_on_march(march_closed(five_sales))
   paste_rows(tab, "28/2/2027,Ada,100000,500\n31/3/2027,Emeka,1000000,0.03")
   tab.click("Add to its saved rows")
   tab.click("Save activity")
@@ -80,7 +80,7 @@ test "a month before the first recorded nothing" {
 }
 
 test "a later month's statement says which has to close first" {
-  tab = with_march_closed()
+  tab = open_on_march(march_closed(five_sales))
   for _ in 0..2 { tab.click("Next month") }
   open_statement(tab, "Statement for Ada")
   expect payslip(tab) == ["Pay run", "April 2027 has to close first."]

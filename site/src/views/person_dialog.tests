@@ -5,7 +5,7 @@ import ../rules/network { Network }
 import ../rules/person { Person }
 import ../testing/backups { older_backup }
 import ../testing/builders { march, moved }
-import ../testing/chidis_cast { open_at_april }
+import ../testing/chidis_cast { four_sales, march_closed }
 import ../testing/page {
   earnings, find, open_backup, open_with, outline, row_of, set_last_month, transfer,
 }
@@ -221,7 +221,7 @@ test "older data opens with no last months" {
 }
 
 test "nobody is given the company's name" {
-  tab = open_at_april()
+  tab = open_with(march_closed(four_sales))
   before = tab.stored(:local, "book")
   if each(true, false) { open_form(tab, "Dayo") } else { tab.click("Add a person") }
   tab.type("Name", "the  COMPANY")
@@ -235,7 +235,7 @@ const too_early = "A last month can’t be before January 2000. Write its year i
 
 test "a last month before 2000 is refused, as one with a two-digit year is" {
   set_time_limit(2m)
-  tab = open_at_april()
+  tab = open_with(march_closed(four_sales))
   before = tab.stored(:local, "book")
   open_form(tab, "Emeka")
   if each(true, false) {

@@ -1,7 +1,7 @@
 import test_tabs { css, open_tab }
 import ../rules/book { Book }
 import ../testing/builders { moved }
-import ../testing/chidis_cast { open_at_april }
+import ../testing/chidis_cast { four_sales, march_closed }
 import ../testing/page { download_lines, open_with, outline, row_of, styles }
 import ../testing/pats_cast { ada, book_with_transfer, sani, small_book, small_network }
 
@@ -50,7 +50,7 @@ test "a transfer can be made without dragging, and the company can be what gains
 
 test "a transfer to the company says so in the preview and the statement" {
   set_time_limit(2m)
-  tab = open_at_april()
+  tab = open_with(march_closed(four_sales))
   tab.type("Day of the month", "6")
   tab.click(row_of("Ada"))
   tab.type("New supervisor", "the company")

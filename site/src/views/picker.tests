@@ -1,6 +1,6 @@
 import test_tabs { BrowserTab, css, wait }
 import ../testing/builders { renamed }
-import ../testing/chidis_cast { chidis_book, march_and_april, open_at_april }
+import ../testing/chidis_cast { chidis_book, five_sales, four_sales, march_closed }
 import ../testing/page { find, open_with, paste_outline, set_last_month }
 
 with test_tabs
@@ -14,7 +14,7 @@ fn open_with_adeyemis(have_teams: Bool) -> BrowserTab {
     if have_teams { text.add("  Kiosk {at}\n") }
   }
 
-  tab = open_at_april()
+  tab = open_with(march_closed(four_sales))
   paste_outline(tab, text)
   tab.click("Add them")
   tab
@@ -60,7 +60,7 @@ test "a new supervisor is found in the same way, among those on offer" {
 
 test "a table's search takes any kind of space too" {
   set_time_limit(2m)
-  tab = open_with(renamed(chidis_book(march_and_april), "Ada", "Ngozi  Eze"))
+  tab = open_with(renamed(chidis_book(five_sales), "Ada", "Ngozi  Eze"))
   (screen, table) = each(("Statements", ".payees"), ("Activity", ".activity"))
   tab.click(screen)
   for space in [" ", "   ", "\u{a0}", "\u{2007}", "\u{202f}", "\u{3000}"] {

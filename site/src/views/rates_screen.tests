@@ -1,5 +1,5 @@
 import test_tabs { css }
-import ../testing/chidis_cast { open_at_april }
+import ../testing/chidis_cast { four_sales, march_closed }
 import ../testing/page { open_with, paste_outline }
 import ../testing/pats_cast { small_book }
 
@@ -48,7 +48,7 @@ test "a half-filled form can't be saved, outlasts another screen, and can be res
 }
 
 test "a tier counts all of its people, and shows the first 24" {
-  tab = open_at_april()
+  tab = open_with(march_closed(four_sales))
   paste_outline(tab, "Dayo\n" + List.filled_by(30, at => "  Kiosk {at + 1}\n").join(""))
   tab.click("Add them")
   tab.click("Rates")

@@ -1,6 +1,8 @@
 import test_tabs { css }
-import ../testing/chidis_cast { book_with_long_names, ikeja, open_at_april, yaba }
-import ../testing/page { download_lines, download_pay_run, find, open_with, row_of, rows, transfer }
+import ../testing/chidis_cast { book_with_long_names, four_sales, ikeja, march_closed, yaba }
+import ../testing/page {
+  download_lines, download_pay_run, find, open_on_march, open_with, row_of, rows, transfer,
+}
 import ../testing/pats_cast { book_with_transfer, small_book }
 import ../text/cells
 
@@ -117,8 +119,7 @@ test "a statement shows two long names and a volume of over ₦1bn whole" {
 
 test "a pay run's file quotes only the names that need it, and none of its sums" {
   set_time_limit(2m)
-  tab = open_at_april()
-  tab.click("Previous month")
+  tab = open_on_march(march_closed(four_sales))
   tab.click("Activity")
   tab.click("Fee of Ada on 20 Mar")
   tab.click("Remove this row")
