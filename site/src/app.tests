@@ -5,7 +5,8 @@ import ./rules/closing
 import ./testing/builders { march, renamed }
 import ./testing/chidis_cast { chidis_book, ikeja }
 import ./testing/page {
-  close_month, download_pay_run, open_with, outline, paste_rows, row_of, set_last_month, transfer,
+  clear_closed_month, close_month, download_lines, download_pay_run, find, open_with, outline,
+  paste_rows, row_of, set_last_month, transfer,
 }
 import ./testing/pats_cast { book_with_transfer, small_book }
 
@@ -186,8 +187,7 @@ test "a thousand agents, with a row for every day" {
   expect tab.texts(css(".summary dd"))
     == ["₦1,240,000.00", "₦310,000.00", "₦697,500.00", "₦852,500.00"]
 
-  tab.type("Find someone", "Agent 999")
-  tab.press("enter")
+  find(tab, "Agent 999")
   tab.type("New supervisor", "Supervisor 0")
   tab.press("enter")
   tab.type("Day of the month", "1")
@@ -198,15 +198,10 @@ test "a thousand agents, with a row for every day" {
 
   tab.click("Confirm transfer")
   tab.click("Activity")
-  tab.click("Statements")
-  tab.click("Download")
-  tab.click("Every statement (CSV)")
-  expect tab.downloads()[0].text().lines().size == 4_001
+  expect download_lines(tab, "Every statement (CSV)").size == 4_001
 
   expect close_month(tab).contains("It pays 1,055 people a total of ₦2,247,500.00.")
-  tab.click("Activity")
-  tab.click("Clear the month")
-  tab.click("Clear its rows")
+  clear_closed_month(tab)
   expect download_pay_run(tab).size == 1_057
 
   set_last_month(tab, "Agent 0", "2027-03")

@@ -3,8 +3,8 @@
 import test_tabs { BrowserTab, css, open_tab, role }
 import ./testing/chidis_cast { four_sales, march_closed }
 import ./testing/page {
-  asked, close_month, download_lines, download_pay_run, earnings, find, go_to, open_backup,
-  open_with, outline, paste_rows, payments, set_last_month, transfer,
+  add_rows, asked, clear_closed_month, close_month, download_lines, download_pay_run, earnings,
+  find, go_to, open_backup, open_with, outline, payments, set_last_month, transfer,
 }
 
 with test_tabs
@@ -157,14 +157,10 @@ test "a last month of December ends with the year" {
 test "a leaver with a late row is listed, even if it has no amount, and once it's cleared" {
   set_time_limit(2m)
   tab = after_emeka_left()
-  paste_rows(tab, "2/4/2027,Emeka,{each(0, 500_000)},1000")
-  tab.click("Add to its saved rows")
-  tab.click("Save activity")
+  add_rows(tab, "2/4/2027,Emeka,{each(0, 500_000)},1000")
   if each(false, true) {
     close_month(tab)
-    tab.click("Activity")
-    tab.click("Clear the month")
-    tab.click("Clear its rows")
+    clear_closed_month(tab)
   }
 
   expect totals_names(tab) == everyone and pay_run_names(tab) == everyone
@@ -177,9 +173,7 @@ test "a leaver with a late row is listed, even if it has no amount, and once it'
 test "a leaver who is owed a correction is in that pay run, and in no other list" {
   set_time_limit(2m)
   tab = after_emeka_left()
-  paste_rows(tab, "31/3/2027,Emeka,100000,1000")
-  tab.click("Add to its saved rows")
-  tab.click("Save activity")
+  add_rows(tab, "31/3/2027,Emeka,100000,1000")
   tab.click("Save the change")
   go_to(tab, "2027-04-15")
   expect outline(tab) == whole_outline[..4] and totals_names(tab) == all_but_emeka

@@ -5,7 +5,7 @@ import ../rules/closing
 import ../rules/payout { Entry }
 import ../rules/plan
 import ../testing/builders { march }
-import ../testing/page { open_with, row_of, rows, styles, transfer }
+import ../testing/page { download, open_with, row_of, rows, styles, transfer }
 import ../testing/pats_cast { ada, small_book }
 
 with test_tabs
@@ -67,9 +67,7 @@ fn read_statements(tab: BrowserTab) -> List<Reading> {
   }
 
   for file in ["Everyone’s total (CSV)", "Every statement (CSV)", "Pay run (CSV)"] {
-    tab.click("Download")
-    tab.click(file)
-    found.push(Reading { place: file, figures: [tab.downloads().last()?.text() else ""] })
+    found.push(Reading { place: file, figures: [download(tab, file)] })
   }
 
   found

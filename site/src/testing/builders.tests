@@ -1,7 +1,6 @@
 // Ways to make and alter a book for a test, whichever people are in it.
-import json
+import json { Json }
 import time { Date }
-import ../rules/book { Book }
 import ../rules/network { Move, Network }
 import ../rules/person { Id }
 
@@ -11,6 +10,7 @@ pub fn moved(before: Network, person: Id, to: Id?, day: Int) -> Network {
   before.with_moves([Move { person, to }], march(day))
 }
 
-pub fn renamed(book: Book, name: Str, to: Str) -> Book {
-  json.decode<Book>(json.encode(book).replace("\"{name}\"", "\"{to}\""))
+// It edits a book or a network as JSON, so it can make namesakes, which the page would refuse.
+pub fn renamed<T: Json + Owned>(original: T, name: Str, to: Str) -> T {
+  json.decode<T>(json.encode(original).replace("\"{name}\"", "\"{to}\""))
 }

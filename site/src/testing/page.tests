@@ -77,6 +77,12 @@ pub fn close_month(tab: BrowserTab) -> ignorable Text {
   asked
 }
 
+pub fn clear_closed_month(tab: BrowserTab) {
+  tab.click("Activity")
+  tab.click("Clear the month")
+  tab.click("Clear its rows")
+}
+
 // Returns the names in the outline, each after a dash for every person above them.
 pub fn outline(tab: BrowserTab) -> List<Text> {
   tab.texts(css(".outline .name")).map(name => {
@@ -112,11 +118,16 @@ pub fn payments(tab: BrowserTab) -> List<Text> {
   rows(tab, ".payments").filter(row => not row.ends_with(" | ₦0.00".repeat(5)))
 }
 
-pub fn download_lines(tab: BrowserTab, file: Str) -> List<Text> {
+// `file` is an item of the menu on Statements.
+pub fn download(tab: BrowserTab, file: Str) -> Text {
   tab.click("Statements")
   tab.click("Download")
   tab.click(file)
-  (tab.downloads().last()?.text() else "").lines().map(line => copy line)
+  tab.downloads().last()?.text() else ""
+}
+
+pub fn download_lines(tab: BrowserTab, file: Str) -> List<Text> {
+  download(tab, file).lines().map(line => copy line)
 }
 
 pub fn download_pay_run(tab: BrowserTab) -> List<Text> { download_lines(tab, "Pay run (CSV)") }

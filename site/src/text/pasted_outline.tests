@@ -1,4 +1,4 @@
-import json
+import ../testing/builders { renamed }
 import ../testing/pats_cast { small_network }
 import ./words
 
@@ -48,7 +48,7 @@ test "a name that's repeated or missing is a problem" {
 }
 
 test "a team isn't put under one of two people who share a name" {
-  network = json.decode<Network>(json.encode(small_network()).replace("Sani", "SADE"))
+  network = renamed(small_network(), "Sani", "SADE")
   expect read_pasted("Sade\n  Obi", network).problems.map(it => "{it.line}: {it.message}")
     == ["1: Two people are called Sade. Rename one of them."]
 }
@@ -140,7 +140,7 @@ fn tangled_network() -> Network {
     people[at + 1] = Person { name, role: :supervisor, place }
   }
 
-  json.decode<Network>(json.encode(network.empty.with_people(people)).replace("Twin", "SADE, Jos"))
+  renamed(network.empty.with_people(people), "Twin", "SADE, Jos")
 }
 
 type Meaning = newcomer(name: Text, place: Text) | head(Id?) | mistake

@@ -4,8 +4,8 @@ import ../testing/chidis_cast {
   chidis_book, five_sales, four_sales, march_closed, move_ada_to_dayo, run_after_adas_move,
 }
 import ../testing/page {
-  asked, close_month, download_pay_run, earnings, open_backup, open_on_march, open_with, paste_rows,
-  row_of, rows, transfer,
+  asked, clear_closed_month, close_month, download_lines, download_pay_run, earnings, open_backup,
+  open_on_march, open_with, paste_rows, row_of, rows, transfer,
 }
 import ../testing/pats_cast { ada, small_book, small_network }
 
@@ -37,12 +37,6 @@ test "a month can be cleared" {
   tab.click("Activity")
   tab.click("Clear the month")
   expect tab.is_visible("There’s no activity for March 2027 yet. Paste it from a spreadsheet.")
-}
-
-fn clear_closed_month(tab: BrowserTab) {
-  tab.click("Activity")
-  tab.click("Clear the month")
-  tab.click("Clear its rows")
 }
 
 test "a closed month is cleared only after a yes, and Undo brings its rows back" {
@@ -147,14 +141,9 @@ test "a cleared month's downloads keep its earnings, and the page still opens on
   clear_closed_month(tab)
   wait(24h * 90)
   tab.reload()
-  tab.click("Statements")
-  for file in ["Everyone’s total (CSV)", "Every statement (CSV)"] {
-    tab.click("Download")
-    tab.click(file)
-  }
-
-  expect tab.downloads()[0].text().lines().has("Ada,Kiosk agent,,100000.00,40.00,400.00")
-  expect tab.downloads()[1].text().lines()[1..] == [
+  expect download_lines(tab, "Everyone’s total (CSV)")
+    .has("Ada,Kiosk agent,,100000.00,40.00,400.00")
+  expect download_lines(tab, "Every statement (CSV)")[1..] == [
     "Chidi,Items cleared,,,100000.00,,40.00,,0.00",
     "Bayo,Items cleared,,,100000.00,,40.00,,0.00",
     "Ada,Items cleared,,,100000.00,,40.00,,400.00",

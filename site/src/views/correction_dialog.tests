@@ -4,8 +4,8 @@ import ../testing/chidis_cast {
   chidis_book, five_sales, march_closed, move_ada_to_dayo, run_after_adas_move,
 }
 import ../testing/page {
-  asked, close_month, download_pay_run, open_on_march, paste_rows, pay_run_summary, payments,
-  row_of,
+  add_rows, asked, close_month, download_pay_run, open_on_march, paste_rows, pay_run_summary,
+  payments, row_of,
 }
 
 with test_tabs
@@ -77,9 +77,7 @@ test "a reversed row leaves debts, which reduce nobody else's payment" {
 
 test "late rows are asked about together, even for a month before the first" {
   tab = open_on_march(march_closed(five_sales))
-  paste_rows(tab, "28/2/2027,Ada,100000,500\n31/3/2027,Emeka,1000000,0.03")
-  tab.click("Add to its saved rows")
-  tab.click("Save activity")
+  add_rows(tab, "28/2/2027,Ada,100000,500\n31/3/2027,Emeka,1000000,0.03")
   expect asked(tab) == [
     "Change what was earned in February 2027 and March 2027?",
     "Emeka +₦800.01",

@@ -1,6 +1,7 @@
 import json
 import test_tabs { css, open_blank_tab, open_tab }
-import ../testing/page { earnings, open_backup, open_with, outline, transfer }
+import ../testing/builders { renamed }
+import ../testing/page { earnings, open_backup, open_with, outline, problems, transfer }
 import ../testing/pats_cast { book_with_transfer, small_book }
 
 with test_tabs
@@ -47,16 +48,15 @@ test "another file isn't taken for a backup" {
 
 test "a backup in which two people have one name can't pay the wrong one" {
   tab = open_tab("/")
-  open_backup(tab, json.encode(small_book()).replace("Bayo", "ADA").bytes)
+  open_backup(tab, json.encode(renamed(small_book(), "Bayo", "ADA")).bytes)
   tab.click("Paste activity")
   tab.type("Rows", "2/3/2027,Ada,1000,10")
-  expect tab.texts(css(".problems li"))
-    == ["Line 1: Two people are called “Ada”. Rename one of them."]
+  expect problems(tab) == ["Line 1: Two people are called “Ada”. Rename one of them."]
 }
 
 test "the page opens its own backup of a book that has namesakes" {
   tab = open_with(small_book())
-  tab.store(:local, "book", json.encode(small_book()).replace("Bayo", "ADA"))
+  tab.store(:local, "book", json.encode(renamed(small_book(), "Bayo", "ADA")))
   tab.click("Your data")
   tab.click("Download a backup")
 

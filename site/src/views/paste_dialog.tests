@@ -2,6 +2,7 @@ import json
 import test_tabs { BrowserTab, css }
 import ../rules/book { Book }
 import ../rules/paste { Choice }
+import ../testing/builders { renamed }
 import ../testing/chidis_cast { chidis_book, four_sales, march_closed }
 import ../testing/page {
   add_rows, download_pay_run, earnings, open_with, paste_rows, problems, transfer,
@@ -64,7 +65,7 @@ test "a file for another month opens that month, and leaves this one alone" {
 test "one bad row holds up the paste, and the text is still there after Cancel" {
   tab = open_with(small_book())
   paste_rows(tab, "{two_sales}\n5/3/2027\tChidi\t10\t1")
-  expect tab.texts(css(".problems li")) == ["Line 3: Nobody in the network is called “Chidi”."]
+  expect problems(tab) == ["Line 3: Nobody in the network is called “Chidi”."]
   expect tab.is_disabled("Save activity")
   tab.click("Cancel")
   tab.click("Paste activity")
@@ -99,10 +100,9 @@ test "the largest fees are divided to the kobo" {
 
 test "a row isn't paid to either of two people who were saved with one name" {
   tab = open_with(small_book())
-  tab.store(:local, "book", json.encode(small_book()).replace("Bayo", "ADA"))
+  tab.store(:local, "book", json.encode(renamed(small_book(), "Bayo", "ADA")))
   paste_rows(tab, "2/3/2027\tAda\t1,000\t10\n2/3/2027\tSade\t1,000\t10")
-  expect tab.texts(css(".problems li"))
-    == ["Line 1: Two people are called “Ada”. Rename one of them."]
+  expect problems(tab) == ["Line 1: Two people are called “Ada”. Rename one of them."]
 }
 
 const december = "5/12/2026,Ada,100000,1000\n31/12/2026,Emeka,200000,2000"
@@ -244,7 +244,7 @@ test "with nothing chosen, a paste is saved whole if its months are empty, and e
 test "a fee may equal its amount, and any fee may be charged on an amount of 0" {
   tab = open_with(chidis_book(""))
   paste_rows(tab, "1/3/2027,Ada,100,100.01\n2/3/2027,Ada,0,50")
-  expect tab.texts(css(".problems li"))
+  expect problems(tab)
     == ["Line 1: The fee, ₦100.01, is more than the amount, ₦100.00. Are they swapped?"]
   expect tab.is_disabled("Save activity")
 

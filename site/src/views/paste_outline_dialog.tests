@@ -13,8 +13,7 @@ with test_tabs
 test "from an empty page to a month's pay" {
   tab = open_with(book.empty)
   expect tab.is_visible("Begin with your network")
-  tab.click("Paste an outline")
-  tab.type("People", "Uche\n  Ify\n    Obi\n    Lola")
+  paste_outline(tab, "Uche\n  Ify\n    Obi\n    Lola")
   expect tab.texts(css(".adds"))
     == ["This adds 1 regional partner, 1 supervisor, and 2 kiosk agents."]
   tab.click("Add them")
@@ -29,9 +28,8 @@ test "from an empty page to a month's pay" {
 
 test "an outline can't move someone who is already there" {
   tab = open_with(small_book())
-  tab.click("Paste an outline")
-  tab.type("People", "Sani\n  Ada\n  Obi")
-  expect tab.texts(css(".problems li")) == ["Line 2: There’s already someone called Ada."]
+  paste_outline(tab, "Sani\n  Ada\n  Obi")
+  expect problems(tab) == ["Line 2: There’s already someone called Ada."]
   expect tab.is_disabled("Add them")
 }
 
@@ -40,7 +38,7 @@ test "a list from Word is refused, and adds nobody" {
   tab.click("Paste an outline")
   tab.paste("People", each("•\tChidi\no\tBayo", "1.\tChidi\na.\tBayo"))
   advice = "This begins with a list marker. Take the markers out, and indent the names."
-  expect tab.texts(css(".problems li")) == ["Line 1: {advice}", "Line 2: {advice}"]
+  expect problems(tab) == ["Line 1: {advice}", "Line 2: {advice}"]
   expect tab.is_disabled("Add them")
 }
 

@@ -1,6 +1,6 @@
 import test_tabs { BrowserTab, css }
 import ../testing/chidis_cast { five_sales, march_closed, move_ada_to_dayo }
-import ../testing/page { open_on_march, paste_rows }
+import ../testing/page { add_rows, open_on_march }
 
 with test_tabs
 
@@ -42,9 +42,7 @@ test "it says nothing of a difference to someone who has none" {
 // February gets a row that pays Ada, and March one that lifts Emeka and Dayo to 50%.
 fn with_late_rows() -> BrowserTab {
   tab = open_on_march(march_closed(five_sales))
-  paste_rows(tab, "28/2/2027,Ada,100000,500\n31/3/2027,Emeka,1000000,0.03")
-  tab.click("Add to its saved rows")
-  tab.click("Save activity")
+  add_rows(tab, "28/2/2027,Ada,100000,500\n31/3/2027,Emeka,1000000,0.03")
   tab.click("Save the change")
   tab
 }

@@ -4,7 +4,7 @@ import ../rules/book { Book }
 import ../rules/network { Network }
 import ../rules/person { Person }
 import ../testing/backups { older_backup }
-import ../testing/builders { march, moved }
+import ../testing/builders { march, moved, renamed }
 import ../testing/chidis_cast { four_sales, march_closed }
 import ../testing/page {
   earnings, find, open_backup, open_with, outline, row_of, set_last_month, transfer,
@@ -146,7 +146,7 @@ test "two pairs of namesakes can be told apart, one at a time" {
   tab.store(
     :local,
     "book",
-    json.encode(small_book()).replace("Bayo", "ADA").replace("Sani", "SADE"),
+    json.encode(renamed(renamed(small_book(), "Bayo", "ADA"), "Sani", "SADE")),
   )
   open_form(tab, "ADA")
   tab.type("Name", "Ada Obi")

@@ -2,7 +2,7 @@ import test_tabs { css, open_tab }
 import ../rules/book { Book }
 import ../testing/builders { moved }
 import ../testing/chidis_cast { four_sales, march_closed }
-import ../testing/page { download_lines, open_with, outline, row_of, styles }
+import ../testing/page { download_lines, find, open_with, outline, row_of, styles }
 import ../testing/pats_cast { ada, book_with_transfer, sani, small_book, small_network }
 
 with test_tabs
@@ -14,8 +14,7 @@ test "a person's panel has their figures, and the way to the next tier" {
   expect tab.texts(css(".next-tier")) == ["₦300,000.00 more volume would reach 70%."]
   expect styles(tab, [".progress span"]) == ["width: 90%;"]
 
-  tab.type("Find someone", "pat")
-  tab.press("enter")
+  find(tab, "pat")
   expect tab.texts(css(".next-tier")) == ["This is the top tier."]
 }
 

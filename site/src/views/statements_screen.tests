@@ -68,18 +68,14 @@ test "statements follow a preview, and say that it isn't saved" {
 
 test "the totals and the statements can be downloaded, and a preview's are named as such" {
   tab = open_with(small_book())
-  tab.click("Statements")
-  tab.click("Download")
-  tab.click("Everyone’s total (CSV)")
+  totals = download_lines(tab, "Everyone’s total (CSV)")
   tab.click("Network")
   transfer(tab, "Ada", "Sani", 9)
-  tab.click("Statements")
-  tab.click("Download")
-  tab.click("Every statement (CSV)")
+  items = download_lines(tab, "Every statement (CSV)")[1..]
 
-  files = tab.downloads()
-  expect files.map(file => file.name) == ["totals-2027-03.csv", "statements-2027-03-preview.csv"]
-  expect files[0].text().lines()[1..] == [
+  expect tab.downloads().map(file => file.name)
+    == ["totals-2027-03.csv", "statements-2027-03-preview.csv"]
+  expect totals[1..] == [
     "Pat,Regional partner,,3300000.00,70.00,315.00",
     "Sade,Supervisor,,2700000.00,55.00,55.00",
     "Sani,Supervisor,,600000.00,40.00,0.00",
@@ -88,7 +84,6 @@ test "the totals and the statements can be downloaded, and a preview's are named
     "The company,,,,,510.00",
   ]
 
-  items = files[1].text().lines()[1..]
   expect items.has("Sani,Bayo,2027-03-12,2027-03-12,600000.00,400.00,55.00,40.00,60.00")
   expect items.sum(item => cells.kobo(item.cut_last(',').1 else "") else panic("it ends in a sum"))
     == 170_000

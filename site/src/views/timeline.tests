@@ -1,5 +1,5 @@
 import test_tabs { css }
-import ../testing/page { open_with, outline, styles }
+import ../testing/page { go_to, open_with, outline, styles }
 import ../testing/pats_cast { book_with_transfer, small_book }
 
 with test_tabs
@@ -16,16 +16,14 @@ test "the outline follows the date" {
 
 test "a typed date can be in another month" {
   tab = open_with(small_book())
-  tab.type("Transfers start on", "2028-02-29")
-  tab.press("enter")
+  go_to(tab, "2028-02-29")
   expect tab.texts(css(".summary h2")) == ["February 2028"]
   expect tab.count(css(".chart li")) == 29 and tab.texts(css(".chart .chosen")) == ["29"]
 }
 
 test "a typed date can be in an unlikely year" {
   tab = open_with(small_book())
-  tab.type("Transfers start on", "1027-03-15")
-  tab.press("enter")
+  go_to(tab, "1027-03-15")
   expect tab.texts(css(".summary h2")) == ["March 1027"]
 }
 
