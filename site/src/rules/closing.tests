@@ -1,6 +1,6 @@
 import json
 import ../testing/builders { march }
-import ../testing/chidis_cast { chidis_book, five_sales, march_closed }
+import ../testing/chidis_cast { ada, chidi, chidis_book, dayo, emeka, five_sales, march_closed }
 import ../testing/pats_cast { small_plan }
 import ./comparison
 import ./network { Move }
@@ -10,11 +10,6 @@ import ./payout
 const february = YearMonth { year: 2027, month: 2 }
 const in_march = YearMonth { year: 2027, month: 3 }
 const april = YearMonth { year: 2027, month: 4 }
-
-const chidi = 1
-const ada = 3
-const dayo = 4
-const emeka = 5
 
 // Returns the five figures, in naira.
 fn figures(book: Book, month: YearMonth, id: Id) -> List<Int> {

@@ -1,10 +1,12 @@
 import json
 import test_tabs { BrowserTab, css }
+import ../rules/book { Book }
 import ../rules/payout { Entry }
 import ../testing/builders { march }
 import ../testing/chidis_cast { four_sales, march_closed }
-import ../testing/page { earnings, open_with, outline, row_of, transfer }
-import ../testing/pats_cast { ada, book_with_transfer, small_book }
+import ../testing/edits { Edit, book_to_edit, prepare }
+import ../testing/page { earnings, open_on_march, open_with, outline, transfer }
+import ../testing/pats_cast { book_with_transfer, small_book }
 
 with test_tabs
 
@@ -26,69 +28,28 @@ test "a transfer isn't confirmed on figures that another tab has just changed" {
   expect earnings(tab) == ["₦255.00", "₦115.00", "₦160.00", "₦0.00", "₦660.00"]
 }
 
-// Each way of changing the book, with the button that saves it.
-table Edit        | button: Str {
-  transfer        | "Confirm transfer"
-  cancel_transfer | "Cancel the transfer on 12 Mar 2027"
-  rates           | "Save rates"
-  paste           | "Save activity"
-  remove_row      | "Remove this row"
-  clear_month     | "Clear the month"
-  add_outline     | "Add them"
-  edit_person     | "Save"
-}
-
-fn prepare(tab: BrowserTab, kind: Edit) {
-  match kind {
-    :transfer => transfer(tab, "Ada", "Sani", 9)
-    :cancel_transfer => tab.click(row_of("Bayo"))
-    :rates => {
-      tab.click("Rates")
-      tab.type("Rate for tier 3", "80")
-    }
-    :paste => {
-      tab.click("Paste activity")
-      tab.type("Rows", "2/3/2027,Ada,1000,10")
-      tab.click("Replace its saved rows")
-    }
-    :remove_row => {
-      tab.click("Activity")
-      tab.click("Fee of Ada on 9 Mar")
-    }
-    :clear_month => tab.click("Activity")
-    :add_outline => {
-      tab.click("Paste an outline")
-      tab.type("People", "Sani\n  Obi")
-    }
-    :edit_person => {
-      tab.click(row_of("Ada"))
-      tab.click("Edit")
-      tab.type("Place", "Kano")
-    }
-  }
-}
-
-// It has one more sale than `book_with_transfer`, for a fee of ₦1.
-fn another_tabs_work() -> Text {
-  sale = Entry { date: march(30), agent: ada, amount: 10_000, fee: 100 }
-  json.encode(book_with_transfer().with_entries([sale]))
+// Returns what another tab would store on adding a sale to March, for a fee of ₦1.
+fn with_their_sale(book: Book) -> Text {
+  sale = Entry { ..book.entries[0], date: march(30), amount: 10_000, fee: 100 }
+  json.encode(book.with_entries([sale]))
 }
 
 test "a change is only ever made to the book that's on the screen" {
   set_time_limit(2m)
   kind = each(Edit.all)
-  tab = open_with(book_with_transfer())
+  tab = open_on_march(book_to_edit())
   prepare(tab, kind)
-  tab.store(:local, "book", another_tabs_work(), is_heard: false)
+  theirs = with_their_sale(book_to_edit())
+  tab.store(:local, "book", theirs, is_heard: false)
 
   tab.click(kind.button)
-  expect tab.stored(:local, "book") == another_tabs_work()
+  expect tab.stored(:local, "book") == theirs
   expect tab.has_text(css("body"), "Another tab has just changed the data")
-  expect tab.texts(css(".fees strong")) == ["₦1,701.00"]
+  expect tab.texts(css(".fees strong")) == ["₦22,001.00"]
 
   // Nothing that was typed or dragged has been lost.
   tab.click(kind.button)
-  expect tab.stored(:local, "book") != another_tabs_work()
+  expect tab.stored(:local, "book") != theirs
 }
 
 // After a save has failed, a tab keeps its own book and hears of no other.
@@ -102,9 +63,10 @@ fn fail_to_save(tab: BrowserTab, day: Int) {
 test "Undo after a failed save doesn't erase what another tab has saved since" {
   tab = open_with(book_with_transfer())
   fail_to_save(tab, 20)
-  tab.store(:local, "book", another_tabs_work())
+  theirs = with_their_sale(book_with_transfer())
+  tab.store(:local, "book", theirs)
   tab.click("Undo")
-  expect tab.stored(:local, "book") == another_tabs_work()
+  expect tab.stored(:local, "book") == theirs
 
   // This tab has nothing left that isn't stored, so it catches up.
   expect tab.texts(css(".fees strong")) == ["₦1,701.00"] and tab.count(css(".storage")) == 0
@@ -116,10 +78,11 @@ test "after a failed save, no other button erases that work either, and the page
     each(["Undo", "Redo"], ["Your data", "Start empty", "Replace"], ["Activity", "Clear the month"])
   tab = open_with(book_with_transfer())
   for day in [20, 19] { fail_to_save(tab, day) }
-  tab.store(:local, "book", another_tabs_work())
+  theirs = with_their_sale(book_with_transfer())
+  tab.store(:local, "book", theirs)
   for button in presses {
     tab.click(button)
-    expect tab.stored(:local, "book") == another_tabs_work()
+    expect tab.stored(:local, "book") == theirs
   }
 
   expect tab.has_text(css(".storage"), "reload")

@@ -14,6 +14,11 @@ import ../text/pasted_outline
 import ./builders { march, renamed }
 import ./page { transfer }
 
+pub const chidi = 1
+pub const ada = 3
+pub const dayo = 4
+pub const emeka = 5
+
 pub fn chidis_book(sales: Str) -> Book {
   nobody = book.empty.network
   people = pasted_outline.read_pasted("Chidi\n Bayo\n  Ada\n Dayo\n  Emeka", nobody).people

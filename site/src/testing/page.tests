@@ -37,6 +37,11 @@ pub fn find(tab: BrowserTab, name: Str) {
   tab.press("enter")
 }
 
+pub fn open_form(tab: BrowserTab, name: Str) {
+  tab.click(row_of(name))
+  tab.click("Edit")
+}
+
 pub fn transfer(tab: BrowserTab, name: Str, to: Str, day: Int) {
   tab.type("Day of the month", "{day}")
   tab.drag(row_of(name), row_of(to))

@@ -1,8 +1,11 @@
 import json
 import test_tabs { BrowserTab, css, role }
+import ../rules/closing
+import ../testing/builders { march }
 import ../testing/chidis_cast {
   chidis_book, five_sales, march_closed, move_ada_to_dayo, run_after_adas_move,
 }
+import ../testing/edits { Edit, book_to_edit, prepare }
 import ../testing/page {
   add_rows, asked, close_month, download_pay_run, open_on_march, paste_rows, pay_run_summary,
   payments, row_of,
@@ -13,12 +16,12 @@ with test_tabs
 test "a backdated transfer asks, leaves March's pay run alone, and goes through April's" {
   set_time_limit(2m)
   tab = open_on_march(march_closed(five_sales))
-  march = download_pay_run(tab)
+  recorded = download_pay_run(tab)
   move_ada_to_dayo(tab)
   expect asked(tab)
     == ["Change what was earned in March 2027?", "Dayo +₦1,200.00", "Chidi −₦1,200.00"]
   tab.click("Save the change")
-  expect download_pay_run(tab) == march
+  expect download_pay_run(tab) == recorded
 
   tab.click("Next month")
   expect close_month(tab).contains("It pays 3 people a total of ₦2,400.00.")
@@ -134,47 +137,13 @@ test "a change asks even if its months cancel out" {
   expect tab.is_visible("Over these months together, nobody gains or loses.")
 }
 
-// Each way of changing a closed month, with the button that saves it.
-table Edit         | button: Str {
-  paste            | "Save activity"
-  remove_row       | "Remove this row"
-  transfer         | "Confirm transfer"
-  cancel_transfer  | "Cancel the transfer on 16 Mar 2027"
-  first_supervisor | "Save"
-  rates            | "Save rates"
-}
-
-fn try_to_save(tab: BrowserTab, kind: Edit) {
-  match kind {
-    :paste => paste_rows(tab, "1/2/2027,Ada,1000,10")
-    :remove_row => {
-      tab.click("Activity")
-      tab.click("Fee of Ada on 20 Mar")
-    }
-    :transfer => return move_ada_to_dayo(tab)
-    :cancel_transfer => {
-      move_ada_to_dayo(tab)
-      tab.click("Save the change")
-      tab.click(row_of("Ada"))
-    }
-    :first_supervisor => {
-      tab.click("Network")
-      tab.click(row_of("Ada"))
-      tab.click("Edit")
-      tab.type("First supervisor", "Dayo")
-    }
-    :rates => return raise_first_rate(tab)
-  }
-
-  tab.click(kind.button)
-}
-
 test "declining saves nothing and loses nothing that was typed, and Undo and Redo don't ask" {
   set_time_limit(3m)
-  kind = each(Edit.all)
-  tab = open_on_march(march_closed(five_sales))
-  try_to_save(tab, kind)
+  kind = each(Edit.all.filter(it => it.is_correction))
+  tab = open_on_march(closing.close(book_to_edit(), march(1).year_month()))
   before = tab.stored(:local, "book")
+  prepare(tab, kind)
+  tab.click(kind.button)
   tab.click("Don’t save")
   tab.click(kind.button)
   tab.press("escape")

@@ -7,7 +7,7 @@ import ../testing/backups { older_backup }
 import ../testing/builders { march, moved, renamed }
 import ../testing/chidis_cast { four_sales, march_closed }
 import ../testing/page {
-  earnings, find, open_backup, open_with, outline, row_of, set_last_month, transfer,
+  earnings, find, open_backup, open_form, open_with, outline, row_of, set_last_month, transfer,
 }
 import ../testing/pats_cast { book_with_transfer, sade, sani, small_book, small_network }
 
@@ -17,11 +17,6 @@ fn add(tab: BrowserTab, name: Str) {
   tab.click("Add a person")
   tab.type("Name", name)
   tab.click("Save")
-}
-
-fn open_form(tab: BrowserTab, name: Str) {
-  tab.click(row_of(name))
-  tab.click("Edit")
 }
 
 test "a new agent joins the selected person's team" {
