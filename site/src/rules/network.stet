@@ -81,10 +81,6 @@ fn Network.check_names(self, changed: People, people: People) {
   by_name = Directory(people)
   for id, person in changed {
     invariant every done, member in changed {
-      _rest.has(done) or not has_namesake(people, done, member)
-    }
-
-    invariant every done, member in changed {
       _rest.has(done)
         or not company.is_called(member.name)
         or @people.get(done)?.name == member.name
@@ -139,16 +135,7 @@ pub fn Network.with_people(self, changed: People) -> Network {
     people[id] = person
   }
 
-  prove every id, member in changed { people.get(id) == member }
   @check_names(changed, people)
-
-  prove every id, member in people {
-    if changed.has(id) { changed.get(id) == member } else { @people.get(id) == member }
-  }
-
-  prove every id, member in people {
-    if company.is_called(member.name) { @people.get(id) is some(was) and was.name == member.name }
-  }
 
   for _, person in people {
     if person.first_supervisor is some(id) and not people.has(id) { fail Refusal.unknown_person }

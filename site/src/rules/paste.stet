@@ -55,8 +55,6 @@ pub fn rows_to_save(book: Book, pasted: [Entry], choices: Choices) -> List<Entry
   prove every entry in pasted {
     month = entry.date.year_month()
     left.has(month) == (choice_for(book, month, choices) == some(:leave_alone))
-  } by {
-    prove months_of(pasted).has(entry.date.year_month())
   }
 
   pasted.filter(entry => not left.has(entry.date.year_month()))
